@@ -1,0 +1,33 @@
+// The lines that a caller sends.
+import ./geometry { Coordinate, Distance, Length }
+
+pub type Command = weld(tolerance: Distance) | end
+
+// Why a stream was given up. A caller is sent the name and the message.
+pub table Refusal | message: Str {
+  bad_command     | "that isn't a command, or it has the wrong count of numbers"
+  bad_number      | "a number has at most 6 decimal places, and is within a billion of 0"
+  bad_tolerance   | "the tolerance can't be negative"
+  out_of_order    | "weld comes first, and only once"
+  line_too_long   | "the line is too long"
+  unfinished      | "the stream stopped without an end line"
+  idle            | "nothing arrived for too long"
+  full            | "the server has no room, so try again later"
+  shutting_down   | "the server is shutting down"
+}
+
+pub fn parse(line: [u8]) -> Command fails Refusal {
+  text = line.utf8() else fail Refusal.bad_command
+  words = text.words().list()
+  match words {
+    ["weld", tolerance] =>
+      :weld(Distance.of(parse_length(tolerance)) else fail Refusal.bad_tolerance)
+    ["end"] => :end
+    else => fail Refusal.bad_command
+  }
+}
+
+fn parse_length(word: Str) -> Coordinate fails Refusal {
+  length = Length.read(word) else fail Refusal.bad_number
+  Coordinate.of(length.units) else fail Refusal.bad_number
+}
