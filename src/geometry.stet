@@ -8,3 +8,9 @@ pub type Distance = Int where 0 <= it <= max_coordinate
 
 // A length as the protocol spells it.
 pub type Length = Decimal(6)
+
+// x grows to the east.
+pub data Point { x: Coordinate, y: Coordinate, z: Coordinate }
+pub data Triangle { a: Point, b: Point, c: Point }
+
+pub fn Triangle.corners(self) -> [Point; 3] { [@a, @b, @c] }

@@ -1,0 +1,37 @@
+// Faces and edges, which name vertices by their place in a mesh's list.
+
+pub type VertexIndex = u32
+pub type FaceIndex = u32
+
+// Seen from its front, a face's vertices run counterclockwise.
+pub data Face { a: VertexIndex, b: VertexIndex, c: VertexIndex } where a != b, b != c, c != a
+
+// A side has the direction in which its face runs, and an edge has none.
+pub data Side { from: VertexIndex, to: VertexIndex }
+pub data Edge { low: VertexIndex, high: VertexIndex }
+
+pub fn Side.edge(self) -> Edge { Edge { low: min(@from, @to), high: max(@from, @to) } }
+
+pub fn Face.sides(self) -> [Side; 3] {
+  [Side { from: @a, to: @b }, Side { from: @b, to: @c }, Side { from: @c, to: @a }]
+}
+
+// The same for any two faces on the same three vertices, however they're turned.
+pub fn Face.sorted(self) -> Face {
+  (low, high) = (min(@a, @b), max(@a, @b))
+  Face { a: min(low, @c), b: max(low, min(high, @c)), c: max(high, @c) }
+}
+
+pub spec fn Face.has_vertex(self, vertex: VertexIndex) -> Bool {
+  @a == vertex or @b == vertex or @c == vertex
+}
+
+pub spec fn Face.has_edge(self, edge: Edge) -> Bool {
+  edge.low < edge.high and @has_vertex(edge.low) and @has_vertex(edge.high)
+}
+
+pub spec fn Face.is_among(self, vertex_count: Int) -> Bool {
+  @a < vertex_count and @b < vertex_count and @c < vertex_count
+}
+
+pub spec fn faces_on(faces: [Face], edge: Edge) -> Int { faces.count(face => face.has_edge(edge)) }

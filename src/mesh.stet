@@ -1,0 +1,98 @@
+// A building that's still growing, with its faces turned as they arrived.
+import ./face { Edge, Face, FaceIndex, VertexIndex, faces_on }
+import ./geometry { Coordinate, Point, Triangle, max_coordinate }
+
+// How many faces an edge belongs to, and the first and last of them.
+pub data EdgeFaces { count: u32, first: FaceIndex, last: FaceIndex } where count >= 1
+
+pub type Mesh {
+  pub readonly vertices: Set<Point> = Set(),
+  pub readonly faces: List<Face> = [],
+  pub readonly edges: Map<Edge, EdgeFaces> = Map(),
+  pub readonly waiting_edges: Int = 0,
+  pub readonly east: Coordinate = -max_coordinate,
+  sorted_faces: Set<Face> = Set(),
+}
+  claim every face in @faces { face.is_among(@vertices.size) }
+  claim every vertex in @vertices { vertex.x <= @east }
+  claim every edge: Edge { counted_faces(@edges, edge) == faces_on(@faces, edge) }
+  // An edge is waiting for a neighbor while it has just one face.
+  claim @waiting_edges == single_edges(@edges)
+
+pub spec fn counted_faces(edges: Map<Edge, EdgeFaces>, edge: Edge) -> Int {
+  if edges.get(edge) is some(faces) { faces.count } else { 0 }
+}
+
+spec fn single_edges(edges: Map<Edge, EdgeFaces>) -> Int {
+  edges.values().count(faces => faces.count == 1)
+}
+
+pub fn Mesh.new() -> Mesh { Mesh {} }
+
+pub fn Mesh.triangle(self, face: Face) -> Triangle {
+  Triangle { a: @vertices.key_at(face.a), b: @vertices.key_at(face.b), c: @vertices.key_at(face.c) }
+}
+
+// Returns false, and adds nothing, if a face already has these three corners.
+pub fn Mesh.add(edit self, triangle: Triangle) -> Bool {
+  require triangle.a != triangle.b, triangle.b != triangle.c, triangle.c != triangle.a
+
+  // The new face is just where the triangle was, and no earlier face moves.
+  claim @faces.size == old @faces.size + Int(result)
+  claim if result { @triangle(@faces[old @faces.size]) == triangle }
+  claim every at, face in old @faces { @triangle(@faces[at]) == (old self).triangle(face) }
+
+  face = Face {
+    a: index_of(edit @vertices, triangle.a),
+    b: index_of(edit @vertices, triangle.b),
+    c: index_of(edit @vertices, triangle.c),
+  }
+
+  @east = max(max(@east, triangle.a.x), max(triangle.b.x, triangle.c.x))
+  if not @sorted_faces.add(face.sorted()) { return false }
+
+  for side in face.sides() {
+    @waiting_edges += attach(edit @edges, side.edge(), FaceIndex(@faces.size))
+  }
+
+  @faces.push(face)
+  true
+}
+
+// Adds the point if it's new.
+fn index_of(edit vertices: Set<Point>, point: Point) -> VertexIndex {
+  claim result < vertices.size and vertices.key_at(result) == point
+  claim vertices.size >= old vertices.size
+  claim every at in 0..old vertices.size { vertices.key_at(at) == (old vertices).key_at(at) }
+  claim every other: Point {
+    vertices.has(other) == (other == point or (old vertices).has(other))
+  }
+
+  if vertices.position(point) is some(index) { return VertexIndex(index) }
+  vertices.add(point)
+  VertexIndex(vertices.size - 1)
+}
+
+// Records that an edge has one more face, and returns the change in the number of waiting edges.
+fn attach(edit edges: Map<Edge, EdgeFaces>, edge: Edge, face: FaceIndex) -> Int {
+  claim every other: Edge {
+    counted_faces(edges, other) == counted_faces(old edges, other) + Int(other == edge)
+  }
+
+  claim single_edges(edges) == single_edges(old edges) + result
+
+  edit faces = edges.get(edge) else {
+    edges[edge] = EdgeFaces { count: 1, first: face, last: face }
+    return 1
+  }
+
+  faces.count += 1
+  faces.last = face
+  if faces.count == 2 { -1 } else { 0 }
+}
+
+pub fn Mesh.is_closed(self) -> Bool {
+  claim result == every edge: Edge { faces_on(@faces, edge) == 0 or faces_on(@faces, edge) == 2 }
+
+  @edges.all((_, faces) => faces.count == 2)
+}

@@ -1,0 +1,39 @@
+// Shapes that several modules' tests use.
+import ./geometry { Point, Triangle }
+import ./mesh { Mesh }
+
+pub fn at(x: Int, y: Int, z: Int) -> Point { Point { x, y, z } }
+
+pub fn tri(a: Point, b: Point, c: Point) -> Triangle { Triangle { a, b, c } }
+
+pub fn flipped(triangle: Triangle) -> Triangle { tri(triangle.a, triangle.c, triangle.b) }
+
+pub fn quad(a: Point, b: Point, c: Point, d: Point) -> List<Triangle> {
+  [tri(a, b, c), tri(a, c, d)]
+}
+
+// Twelve triangles that face outward, in pairs: the floor, the roof, and the south, north, west
+// and east walls.
+pub fn cube(low: Point = at(0, 0, 0), size: Int = 100) -> List<Triangle> {
+  corners =
+    List.filled_by(8, i => at(low.x + i % 2 * size, low.y + i / 2 % 2 * size, low.z + i / 4 * size))
+  walls = [(0, 2, 3, 1), (4, 5, 7, 6), (0, 1, 5, 4), (2, 6, 7, 3), (0, 4, 6, 2), (1, 3, 7, 5)]
+  walls.flat_map(((a, b, c, d)) => quad(corners[a], corners[b], corners[c], corners[d]))
+}
+
+// Three of a cube's eight corners. With so few, generated faces often share edges.
+pub type Corner = Int where 0 <= it < 8
+pub type Scrap = (Corner, Corner, Corner)
+
+pub fn soup(scraps: [Scrap]) -> List<Triangle> {
+  points = List.filled_by(8, i => at(i % 2, i / 2 % 2, i / 4))
+  scraps
+    .filter(((a, b, c)) => a != b and b != c and c != a)
+    .map(((a, b, c)) => tri(points[a], points[b], points[c]))
+}
+
+pub fn mesh_of(triangles: [Triangle]) -> Mesh {
+  var built = Mesh.new()
+  for triangle in triangles { _ = built.add(triangle) }
+  built
+}
