@@ -14,3 +14,33 @@ pub data Point { x: Coordinate, y: Coordinate, z: Coordinate }
 pub data Triangle { a: Point, b: Point, c: Point }
 
 pub fn Triangle.corners(self) -> [Point; 3] { [@a, @b, @c] }
+
+pub fn Point.squared_distance(self, other: Point) -> i128 {
+  claim result == exact_squared_distance(self, other)
+
+  (dx, dy, dz) = (i128(@x - other.x), i128(@y - other.y), i128(@z - other.z))
+  dx * dx + dy * dy + dz * dz
+}
+
+pub fn Point.is_near(self, other: Point, tolerance: Distance) -> Bool {
+  claim result == is_within(self, other, tolerance)
+
+  @squared_distance(other) <= i128(tolerance) * tolerance
+}
+
+pub spec fn exact_squared_distance(p: Point, q: Point) -> Int {
+  (p.x - q.x) * (p.x - q.x) + (p.y - q.y) * (p.y - q.y) + (p.z - q.z) * (p.z - q.z)
+}
+
+// Whether the straight line between two points is no longer than `distance`.
+pub spec fn is_within(p: Point, q: Point, distance: Int) -> Bool {
+  exact_squared_distance(p, q) <= distance * distance
+}
+
+pub proof fn near_on_each_axis(p: Point, q: Point, distance: Distance) {
+  require is_within(p, q, distance)
+
+  claim -distance <= p.x - q.x <= distance
+  claim -distance <= p.y - q.y <= distance
+  claim -distance <= p.z - q.z <= distance
+}
