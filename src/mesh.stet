@@ -59,6 +59,20 @@ pub fn Mesh.add(edit self, triangle: Triangle) -> Bool {
   true
 }
 
+// Adds all the faces of a mesh that has no vertex in common with this one.
+pub fn Mesh.absorb(edit self, other: Mesh) {
+  // No face of either mesh is lost or moved.
+  claim @faces.size == old @faces.size + other.faces.size
+  claim every at, face in old @faces { @triangle(@faces[at]) == (old self).triangle(face) }
+  claim every at, face in other.faces {
+    @triangle(@faces[old @faces.size + at]) == other.triangle(face)
+  }
+
+  for face in other.faces {
+    if not @add(other.triangle(face)) { panic("meshes with no common vertex have no common face") }
+  }
+}
+
 // Adds the point if it's new.
 fn index_of(edit vertices: Set<Point>, point: Point) -> VertexIndex {
   claim result < vertices.size and vertices.key_at(result) == point
