@@ -1,3 +1,5 @@
+import random
+import ./model { Model }
 import ./shapes { at, cube, flipped, tri }
 
 fn welded(tolerance: Distance, triangles: [Triangle]) -> Welder {
@@ -75,4 +77,35 @@ test "the end releases a building at the edge of the world" {
   far = max_coordinate
   var stream = welded(far, cube(at(-far, -far, -far), 2 * far))
   expect stream.only_building().is_closed()
+}
+
+// Corners come from a small window east of the line, so they often tie, chain and collapse.
+test "the welder agrees with the model after every step" (seed: u64) {
+  var rng = random.new(seed)
+  (tolerance, window) = (rng.below(4), 2 + rng.below(20))
+  var real = Welder(tolerance), plain = Model { tolerance }, line = -30
+  for steps_left in reverse 0..60 {
+    if steps_left > 0 and rng.below(4) > 0 {
+      points = List.filled_by(3, _ => at(line + rng.below(window), rng.below(window), rng.below(3)))
+      real.add(tri(points[0], points[1], points[2]))
+      plain.add(tri(points[0], points[1], points[2]))
+    } else {
+      line += if steps_left == 0 { 100 } else { rng.below(window) }
+      real.sweep(line)
+    }
+
+    var released = List<Set<Triangle>>(), east_ends = List<Int>()
+    while real.release() is some(building) {
+      released.push(Set.of(building.faces.map(face => building.triangle(face))))
+      east_ends.push(building.east)
+    }
+
+    expected = plain.release(line)
+    expect released.size == expected.size and expected.all(group => released.has(group))
+    expect east_ends.is_sorted()
+    expect (real.tally.collapsed, real.tally.duplicates) == (plain.collapsed, plain.duplicates)
+    expect (real.tally.held, real.waiting_edges) == (plain.held.size, plain.waiting_edges())
+  }
+
+  expect real.buildings.is_empty() and real.queue.is_empty()
 }
