@@ -12,8 +12,18 @@ pub data Edge { low: VertexIndex, high: VertexIndex }
 
 pub fn Side.edge(self) -> Edge { Edge { low: min(@from, @to), high: max(@from, @to) } }
 
+pub fn Side.reversed(self) -> Side { Side { from: @to, to: @from } }
+
+pub fn Face.flipped(self) -> Face { Face { a: @a, b: @c, c: @b } }
+
 pub fn Face.sides(self) -> [Side; 3] {
   [Side { from: @a, to: @b }, Side { from: @b, to: @c }, Side { from: @c, to: @a }]
+}
+
+// Two faces on an edge are turned the same way if they run along it in opposite directions.
+pub fn Face.agrees_with(self, neighbor: Face, edge: Edge) -> Bool {
+  upward = Side { from: edge.low, to: edge.high }
+  @sides().has(upward) != neighbor.sides().has(upward)
 }
 
 // The same for any two faces on the same three vertices, however they're turned.
