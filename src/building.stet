@@ -1,0 +1,59 @@
+// A finished building, as it's sent to the caller.
+import ./face { Edge, Face, faces_on }
+import ./geometry { Point }
+import ./holes { Hole, trace_holes }
+import ./mesh { Mesh }
+import ./orient { turned_faces }
+
+pub type Building {
+  pub readonly vertices: List<Point>,
+  pub readonly faces: List<Face>,
+  pub readonly is_closed: Bool,
+  // How many faces were turned over.
+  pub readonly flipped: Int,
+  // Each runs the way that a face would have to, to fill it.
+  pub readonly holes: List<Hole>,
+  // Edges with one face that are in no hole.
+  pub readonly strays: List<Edge>,
+  // Edges with three or more faces.
+  pub readonly crowded: List<Edge>,
+  // Edges whose two faces still disagree, since the surface has only one side.
+  pub readonly twisted: List<Edge>,
+}
+  // Every face refers only to the building's own vertices.
+  claim every each in @faces { each.is_among(@vertices.size) }
+  // It's called closed just when each of its edges belongs to exactly two faces.
+  claim @is_closed
+    == every edge: Edge { faces_on(@faces, edge) == 0 or faces_on(@faces, edge) == 2 }
+
+pub fn Building.new(welded: Mesh) -> Building {
+  // It has the welded mesh's vertices and faces, though a face may be turned over.
+  claim result.vertices.size == welded.vertices.size and result.faces.size == welded.faces.size
+  claim every at, vertex in result.vertices { vertex == welded.vertices.key_at(at) }
+  claim every at, given in welded.faces {
+    result.faces[at] == given or result.faces[at] == given.flipped()
+  }
+
+  faces = turned_faces(welded)
+  prove every edge: Edge { faces_on(faces, edge) == faces_on(welded.faces, edge) }
+  rim = faces.flat_map(each => each.sides().filter(side => welded.edges[side.edge()].count == 1))
+  tracing = trace_holes(rim.map(side => side.reversed()))
+  crowded = welded.edges.filter((_, on) => on.count > 2).keys()
+  twisted = welded.edges
+    .filter((edge, on) => on.count == 2 and not faces[on.first].agrees_with(faces[on.last], edge))
+    .keys()
+
+  var flipped = 0
+  for at, given in welded.faces { flipped += Int(faces[at] != given) }
+
+  Building {
+    vertices: welded.vertices.keys(),
+    faces,
+    is_closed: welded.is_closed(),
+    flipped,
+    holes: tracing.holes,
+    strays: tracing.strays,
+    crowded,
+    twisted,
+  }
+}

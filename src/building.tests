@@ -1,0 +1,58 @@
+import ./geometry { Triangle }
+import ./shapes { Scrap, at, cube, flipped, mesh_of, soup, tri }
+
+fn built(triangles: [Triangle]) -> Building { Building(mesh_of(triangles)) }
+
+test "a whole cube is closed, and says how many faces were turned" {
+  box = built([flipped(cube()[0])] + cube()[1..])
+  expect box.is_closed and box.flipped == 1
+  expect box.holes.is_empty() and (box.strays + box.crowded + box.twisted).is_empty()
+}
+
+test "a hole is the face that's missing" {
+  var triangles = cube()
+  Triangle { a, b, c } = triangles.remove(each(0..12))
+  box = built(triangles)
+  expect not box.is_closed and box.holes.size == 1
+  hole = box.holes[0].map(index => box.vertices[index])
+  expect hole == [a, b, c] or hole == [b, c, a] or hole == [c, a, b]
+}
+
+test "walls with no floor or roof have two holes" {
+  expect built(cube()[4..]).holes.map(hole => hole.size) == [4, 4]
+}
+
+test "a fin makes no hole, but the cube isn't closed" {
+  box = built(cube() + [tri(at(0, 0, 0), at(100, 0, 0), at(50, -90, 0))])
+  expect not box.is_closed
+  expect (box.holes.size, box.strays.size, box.crowded.size) == (0, 2, 1)
+}
+
+test "a Moebius strip has a twisted edge" {
+  strip = built(soup([(0, 1, 2), (1, 2, 3), (2, 3, 4), (3, 4, 0), (4, 0, 1)]))
+  expect strip.twisted.size == 1 and strip.holes.map(hole => hole.size) == [5]
+}
+
+// How often the loops go straight from one vertex to the other.
+fn steps(loops: [List<u32>], from: u32, to: u32) -> Int {
+  loops.count(ring => ring.find(from) is some(i) and ring[(i + 1) % ring.size] == to)
+}
+
+test "the report on any soup matches a count of each edge's faces" (scraps: List<Scrap>) {
+  report = built(soup(scraps))
+  rings: List<List<u32>> = report.faces.map(each => [each.a, each.b, each.c])
+  var is_closed = true
+  for high in 0..u32(report.vertices.size) {
+    for low in 0..high {
+      edge = Edge { low, high }
+      (up, down) = (steps(rings, low, high), steps(rings, high, low))
+      in_holes = steps(report.holes, low, high) + steps(report.holes, high, low)
+      expect in_holes + report.strays.count(other => other == edge) == Int(up + down == 1)
+      expect report.crowded.count(other => other == edge) == Int(up + down > 2)
+      expect report.twisted.count(other => other == edge) == Int(up + down == 2 and up != down)
+      if up + down is not 0 | 2 { is_closed = false }
+    }
+  }
+
+  expect report.is_closed == is_closed
+}
