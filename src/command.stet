@@ -1,7 +1,7 @@
 // The lines that a caller sends.
-import ./geometry { Coordinate, Distance, Length }
+import ./geometry { Coordinate, Distance, Length, Point, Triangle }
 
-pub type Command = weld(tolerance: Distance) | end
+pub type Command = weld(tolerance: Distance) | triangle(Triangle) | sweep(line: Coordinate) | end
 
 // Why a stream was given up. A caller is sent the name and the message.
 pub table Refusal | message: Str {
@@ -9,6 +9,7 @@ pub table Refusal | message: Str {
   bad_number      | "a number has at most 6 decimal places, and is within a billion of 0"
   bad_tolerance   | "the tolerance can't be negative"
   out_of_order    | "weld comes first, and only once"
+  behind_line     | "a corner is west of an earlier sweep"
   line_too_long   | "the line is too long"
   unfinished      | "the stream stopped without an end line"
   idle            | "nothing arrived for too long"
@@ -22,9 +23,19 @@ pub fn parse(line: [u8]) -> Command fails Refusal {
   match words {
     ["weld", tolerance] =>
       :weld(Distance.of(parse_length(tolerance)) else fail Refusal.bad_tolerance)
+    ["tri", ..] if words.size == 10 => :triangle(Triangle {
+      a: parse_point(words[1..4]),
+      b: parse_point(words[4..7]),
+      c: parse_point(words[7..10]),
+    })
+    ["sweep", x] => :sweep(parse_length(x))
     ["end"] => :end
     else => fail Refusal.bad_command
   }
+}
+
+fn parse_point(words: [Str]) -> Point fails Refusal {
+  Point { x: parse_length(words[0]), y: parse_length(words[1]), z: parse_length(words[2]) }
 }
 
 fn parse_length(word: Str) -> Coordinate fails Refusal {

@@ -18,3 +18,16 @@ expect parse([0xff]) fails :bad_command
 test "an unknown or miscounted line is refused" {
   expect parse(each("", "weld", "weld 1 2", "WELD 1", "end 1")) fails :bad_command
 }
+
+test "a triangle is three corners, each as x, y and z" {
+  expect parse("tri 1e-6 2e-6 3e-6 4e-6 5e-6 6e-6 7e-6 8e-6 -9e-6") == :triangle(Triangle {
+    a: Point { x: 1, y: 2, z: 3 },
+    b: Point { x: 4, y: 5, z: 6 },
+    c: Point { x: 7, y: 8, z: -9 },
+  })
+
+  expect parse("tri{" 1".repeat(each(0, 8, 10))}") fails :bad_command
+  expect parse("tri 1 2 3 4 5 6 7 8 x") fails :bad_number
+}
+
+expect parse("sweep -12.5") == :sweep(-12_500_000)

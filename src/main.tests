@@ -1,5 +1,6 @@
 // These tests run the real main on a simulated network and clock.
-import server/scenarios { write_bytes }
+import tasks
+import server/scenarios { checkpoint, close, send_sigterm, wait, write_bytes }
 
 with scenarios
 
@@ -30,5 +31,73 @@ test "a stream that doesn't begin with weld is closed" {
 test "a line that's too long is refused" {
   with_server(() => {
     expect send("a", "weld {"0".repeat(2000)}") == "error line_too_long the line is too long\n"
+  })
+}
+
+const roof = "tri 0 0 3 1 0 3 0 1 3\n"
+
+const welded_roof = """
+  building 1 open vertices=3 faces=1 holes=1 strays=0 crowded=0 twisted=0 flipped=0
+  v 0 0 3
+  v 1 0 3
+  v 0 1 3
+  f 1 2 3
+  hole 2 1 3
+
+  """
+
+const one_roof_done = "done triangles=1 faces=1 collapsed=0 duplicates=0 buildings=1\n"
+
+test "the end releases what's held, and closes the connection" {
+  with_server(() => {
+    answer = write_bytes("a", "weld 0.1\n{roof}end\n", 1s)
+    expect answer.bytes() == "ready 0.1\n{welded_roof}{one_roof_done}"
+    expect answer.is_closed()
+  })
+}
+
+test "a building that's finished is sent before the error for a later line" {
+  with_server(() => {
+    answer = send("a", "weld 0\n{roof}sweep 2\n{"x".repeat(each(1, 1024, 1025, 5000))}\n")
+    expect answer.starts_with("ready 0\n{welded_roof}swept 2 ")
+    expect answer.lines().last() is some(last) and last.starts_with("error ")
+  })
+}
+
+test "callers that stream the same place at once don't see each other's triangles" {
+  with_server(() => {
+    answers = simulate(only: [], () => tasks.map_index(3, i => {
+      send("caller-{i}", "weld 0.{i + 1}\n{roof}") + send("caller-{i}", "end\n")
+    }))
+
+    for i, answer in answers {
+      expect answer == "ready 0.{i + 1}\n{welded_roof}{one_roof_done}"
+    }
+  })
+}
+
+test "a caller that drops its connection leaves nothing for the next" {
+  with_server(() => {
+    expect send("a", "weld 0\n{roof}tri 1 1") == "ready 0\n"
+    close("a")
+    expect send("a", "weld 0\n{roof}end\n") == "ready 0\n{welded_roof}{one_roof_done}"
+  })
+}
+
+test "a silent caller is dropped, and gets no unfinished building" {
+  with_server(() => {
+    expect send("a", "weld 0\n{roof}") == "ready 0\n"
+    wait(61s)
+    expect send("a", "") == "error idle nothing arrived for too long\n"
+  })
+}
+
+test "a shutdown releases no unfinished building" {
+  with_server(() => {
+    expect send("a", "weld 0\n{roof}") == "ready 0\n"
+    since = checkpoint()
+    send_sigterm()
+    expect since.exit_codes() == [0]
+    expect send("a", "") == "error shutting_down the server is shutting down\n"
   })
 }

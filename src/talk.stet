@@ -3,8 +3,13 @@ import net
 import server/listener
 import ./command { Refusal }
 import ./reply
+import ./session { Session }
 
 const max_line_size = 1024
+const batch_size = 64 << 10
+
+// How much a caller may send while it isn't reading its replies.
+const max_read_ahead = 8 << 20
 
 pub const options: listener.Options = listener.Options {
   shutdown_timeout: 4s,
@@ -12,15 +17,25 @@ pub const options: listener.Options = listener.Options {
 }
 
 pub fn handle_connection(edit connection: listener.Connection) {
-  connection.mark_idle()
-  connection.send(greet(connection.read_line(max_line_size)) catch Refusal(refusal) {
-    reply.error_on_line(refusal, 1)
-  })
+  var stream = Session(), output = ""
+  while not stream.is_over {
+    connection.mark_idle()
+
+    // The replies to lines that have already arrived go out in one write.
+    loop {
+      stream.answer(connection.read_line(max_line_size), edit output)
+      if stream.is_over or output.size >= batch_size or not has_line_ready(connection) { break }
+    }
+
+    if not output.is_empty() {
+      connection.send_while_reading(replace(edit output, ""), max_read_ahead)
+    }
+  }
 }
 
-fn greet(line: [u8]) -> Text {
-  :weld(tolerance) = command.parse(line) else fail Refusal.out_of_order
-  reply.ready(tolerance)
+// Whether the next line can be read without waiting or failing.
+fn has_line_ready(connection: listener.Connection) -> Bool {
+  connection.buffered().first_items(max_line_size).has('\n')
 }
 
 // The listener calls this whenever a connection ends, unless handle_connection returned normally.
