@@ -1,5 +1,6 @@
 // Handles one connection, which carries one stream of triangles.
 import net
+import serving
 import server/listener
 import ./command { Refusal }
 import ./reply
@@ -23,7 +24,10 @@ pub fn handle_connection(edit connection: listener.Connection) {
 
     // The replies to lines that have already arrived go out in one write.
     loop {
-      stream.answer(connection.read_line(max_line_size), edit output)
+      line = connection.read_line(max_line_size)
+
+      // One line can join or release millions of faces, so let other callers run meanwhile.
+      serving.yielding(() => stream.answer(line, edit output))
       if stream.is_over or output.size >= batch_size or not has_line_ready(connection) { break }
     }
 
