@@ -10,6 +10,7 @@ pub table Refusal | message: Str {
   bad_tolerance   | "the tolerance can't be negative"
   out_of_order    | "weld comes first, and only once"
   behind_line     | "a corner is west of an earlier sweep"
+  over_quota      | "too many faces are waiting for the sweep"
   line_too_long   | "the line is too long"
   unfinished      | "the stream stopped without an end line"
   idle            | "nothing arrived for too long"

@@ -5,7 +5,7 @@ import server/scenarios { checkpoint, close, send_sigterm, wait, write_bytes }
 with scenarios
 
 fn with_server(scenario: fn()) {
-  scenarios.run(main, settings: ["--listen", "127.0.0.1:8090"], scenario)
+  scenarios.run(main, settings: ["--listen", "127.0.0.1:8090", "--max-held", "2"], scenario)
 }
 
 // Sends text on the named connection, which stays open, and returns what arrives within a second.
@@ -99,5 +99,15 @@ test "a shutdown releases no unfinished building" {
     send_sigterm()
     expect since.exit_codes() == [0]
     expect send("a", "") == "error shutting_down the server is shutting down\n"
+  })
+}
+
+test "the quota counts only the faces that are held" {
+  with_server(() => {
+    walls = List.filled_by(5, x => "tri {x} 0 0 {x} 1 0 {x} 0 1\n")
+    answer = send("a", "weld 0\n{walls[0]}{walls[1]}{walls[1]}sweep 2\n{walls[2]}{walls[3]}")
+    expect not answer.contains("error")
+    expect send("a", walls[4])
+      == "error over_quota line 8: too many faces are waiting for the sweep\n"
   })
 }

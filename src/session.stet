@@ -4,7 +4,11 @@ import ./command { Command, Refusal }
 import ./reply
 import ./welder { Welder }
 
+// How many faces a caller may have waiting for the sweep.
+pub type Quota = Int where 1 <= it <= 1_000_000_000  // This keeps a mesh's indexes in 32 bits.
+
 pub type Session {
+  max_held: Quota,
   // It has sent `done` or an error, and the connection should close.
   pub readonly is_over: Bool = false,
   stream: Welder? = none,
@@ -12,7 +16,7 @@ pub type Session {
   buildings_sent: Int = 0,
 }
 
-pub fn Session.new() -> Session { Session {} }
+pub fn Session.new(max_held: Quota) -> Session { Session { max_held } }
 
 // Any refusal ends the stream, since skipping a line would leave a hole that the model doesn't
 // have.
@@ -35,8 +39,9 @@ fn Session.run(edit self, request: Command, edit output: Text) fails Refusal {
 
   match request {
     :weld(_) => fail Refusal.out_of_order
-    :triangle(triangle) => stream.add(triangle) catch welder.BehindLine(_) {
-      fail Refusal.behind_line
+    :triangle(triangle) => {
+      stream.add(triangle) catch welder.BehindLine(_) { fail Refusal.behind_line }
+      if stream.tally.held > @max_held { fail Refusal.over_quota }
     }
     :sweep(line) => {
       stream.sweep(line)

@@ -1,5 +1,5 @@
 fn replies_to(lines: [Str]) -> List<Text> {
-  var conversation = Session(), output = ""
+  var conversation = Session(100), output = ""
   for line in lines {
     if not conversation.is_over { conversation.answer(line, edit output) }
   }

@@ -4,7 +4,7 @@ import serving
 import server/listener
 import ./command { Refusal }
 import ./reply
-import ./session { Session }
+import ./session { Quota, Session }
 
 const max_line_size = 1024
 const batch_size = 64 << 10
@@ -15,10 +15,13 @@ const max_read_ahead = 8 << 20
 pub const options: listener.Options = listener.Options {
   shutdown_timeout: 4s,
   files_per_connection: 0,
+  // A full read-ahead while its buffer grows, and some 30,000 held faces. A caller that holds more
+  // takes it from the half of memory that the listener doesn't divide into slots.
+  memory_per_connection: 4 * max_read_ahead,
 }
 
-pub fn handle_connection(edit connection: listener.Connection) {
-  var stream = Session(), output = ""
+pub fn handle_connection(edit connection: listener.Connection, max_held: Quota) {
+  var stream = Session(max_held), output = ""
   while not stream.is_over {
     connection.mark_idle()
 
