@@ -1,0 +1,156 @@
+#!/usr/bin/env python3
+"""Streams large models through the built server, and checks each reply as a caller would."""
+import os
+import random
+import socket
+import subprocess
+import threading
+from concurrent.futures import ThreadPoolExecutor
+
+ADDRESS = ("127.0.0.1", int(os.environ["PORT"]))
+EASTING, NORTHING = 500_000, 5_400_000
+TOLERANCE = 0.01
+WALLS = [(0, 2, 3, 1), (4, 5, 7, 6), (0, 1, 5, 4), (2, 6, 7, 3), (0, 4, 6, 2), (1, 3, 7, 5)]
+rng = random.Random(1)
+
+
+def loose(corners):
+    """A triangle that's turned either way, with each corner up to 7 mm out."""
+    words = ["tri"]
+    for x, y, z in rng.sample(corners, 3):
+        words += ["%.4f" % (n + rng.random() * 0.004) for n in (EASTING + x, NORTHING + y, z)]
+    return " ".join(words) + "\n"
+
+
+def house(x, y):
+    """A 10 m cube. Those in every fifth row lack a triangle, and have another twice."""
+    points = [(x + i % 2 * 10, y + i // 2 % 2 * 10, i // 4 * 10) for i in range(8)]
+    faces = [face for a, b, c, d in WALLS for face in ((a, b, c), (a, c, d))]
+    rng.shuffle(faces)
+    if y % 100 == 0:
+        faces[0] = faces[1]
+    return [loose([points[i] for i in face]) for face in faces]
+
+
+def city(streets, rows):
+    yield f"weld {TOLERANCE}\n"
+    for street in range(streets):
+        lines = [line for row in range(rows) for line in house(street * 20, row * 20)]
+        rng.shuffle(lines)
+        yield "".join(lines) + f"sweep {EASTING + street * 20 + 20}\n"
+    yield "end\n"
+
+
+def terrain(size):
+    """One sheet, which no marker can release."""
+    yield f"weld {TOLERANCE}\n"
+    for x in range(size):
+        for y in range(size):
+            a, b, c, d = (x, y, 0), (x + 1, y, 0), (x + 1, y + 1, 0), (x, y + 1, 0)
+            yield loose([a, b, c]) + loose([a, c, d])
+        yield f"sweep {EASTING + x + 1}\n"
+    yield "end\n"
+
+
+def replies(pieces):
+    """Sends the pieces, closes the sending side, and meanwhile yields each reply's words."""
+    with socket.create_connection(ADDRESS, timeout=120) as connection:
+        def send():
+            with connection.makefile("w") as stream:
+                stream.writelines(pieces)
+            connection.shutdown(socket.SHUT_WR)
+
+        sender = threading.Thread(target=send, daemon=True)
+        sender.start()
+        for line in connection.makefile():
+            yield line.split()
+        sender.join()
+
+
+def read_building(header, lines):
+    counts = {name: int(n) for name, n in (word.split("=") for word in header[3:])}
+
+    def read(kind, count, parse):
+        rows = [next(lines) for _ in range(count)]
+        assert all(row[0] == kind for row in rows)
+        return [[parse(word) for word in row[1:]] for row in rows]
+
+    vertices = read("v", counts["vertices"], float)
+    faces = read("f", counts["faces"], int)
+    holes = read("hole", counts["holes"], int)
+    assert {index for face in faces for index in face} == set(range(1, len(vertices) + 1))
+
+    # With its holes filled, each edge is run along once in each direction.
+    sides = [(ring[i - 1], ring[i]) for ring in faces + holes for i in range(len(ring))]
+    assert len(set(sides)) == len(sides) and set(sides) == {(b, a) for a, b in sides}
+    assert header[2] == ("open" if holes else "closed")
+    return vertices, faces, holes
+
+
+def volume(vertices, faces):
+    total = 0
+    for face in faces:
+        (ax, ay, az), (bx, by, bz), (cx, cy, cz) = (vertices[index - 1] for index in face)
+        total += ((bx - ax) * (cy - ay) - (by - ay) * (cx - ax)) * (az + bz + cz) / 6
+    return total
+
+
+def check_city(streets, rows):
+    lines = replies(city(streets, rows))
+    assert next(lines) == ["ready", str(TOLERANCE)]
+    for street in range(streets):
+        for _ in range(rows):
+            vertices, faces, holes = read_building(next(lines), lines)
+            west, south, _ = (round(min(axis)) for axis in zip(*vertices))
+            assert len(vertices) == 8 and west == EASTING + street * 20
+            if south % 100 == 0:
+                assert len(faces) == 11 and [len(hole) for hole in holes] == [3]
+            else:
+                assert not holes and abs(volume(vertices, faces) - 1000) < 2
+        assert next(lines)[2:] == ["held_buildings=0", "held_faces=0", "waiting_edges=0"]
+
+    houses = streets * rows
+    assert [" ".join(words) for words in lines] == [
+        f"done triangles={houses * 12} faces={houses * 12 - houses // 5} collapsed=0"
+        f" duplicates={houses // 5} buildings={houses}"
+    ]
+
+
+def check_terrain(size):
+    lines = replies(terrain(size))
+    assert next(lines)[0] == "ready"
+    for columns in range(1, size + 1):
+        held, waiting = 2 * size * columns, 2 * (size + columns)
+        assert next(lines)[3:] == [f"held_faces={held}", f"waiting_edges={waiting}"]
+
+    vertices, faces, holes = read_building(next(lines), lines)
+    assert (len(vertices), len(faces)) == ((size + 1) ** 2, 2 * size * size)
+    assert [len(hole) for hole in holes] == [4 * size]
+    assert [words[0] for words in lines] == ["done"]
+
+
+def check_cut_off_stream():
+    lines = replies(["weld 0.01\n"] + house(0, 20))
+    assert [words[:2] for words in lines] == [["ready", "0.01"], ["error", "unfinished"]]
+
+
+def main():
+    command = [os.environ["PROGRAM"], "--listen", "%s:%d" % ADDRESS]
+    server = subprocess.Popen(command, stdout=subprocess.PIPE)
+    try:
+        assert server.stdout.readline().startswith(b"listening")
+        with ThreadPoolExecutor() as callers:
+            checks = [
+                callers.submit(check_city, streets=280, rows=300),  # a million triangles
+                callers.submit(check_terrain, size=300),
+                callers.submit(check_cut_off_stream),
+            ]
+            for check in checks:
+                check.result()
+        server.terminate()
+        assert server.wait(10) == 0
+    finally:
+        server.kill()
+
+
+main()
