@@ -2,10 +2,9 @@
 //
 // It works on one patch at a time: the faces that can be reached from each other across edges that
 // have exactly two faces. Where three or more meet, no two of them have to agree.
-import big { Integer }
-import ./face { Edge, Face, FaceIndex }
-import ./geometry { Triangle }
+import ./face { Face, FaceIndex }
 import ./mesh { Mesh }
+import ./outside
 
 pub fn turned_faces(building: Mesh) -> List<Face> {
   // Turning doesn't add, lose or move a face.
@@ -23,10 +22,27 @@ fn turned(given: Face, is_flipped: Bool) -> Face {
 fn choose_flips(building: Mesh) -> List<Bool> {
   var flips = List.filled(building.faces.size, false)
   var is_reached = List.filled(building.faces.size, false)
+  var patches = List<List<FaceIndex>>()
   for seed in 0..building.faces.size {
     if is_reached[seed] { continue }
-    patch = spread(building, FaceIndex(seed), edit flips, edit is_reached)
-    if is_inside_out(building, patch, flips) {
+    patches.push(spread(building, FaceIndex(seed), edit flips, edit is_reached))
+  }
+
+  surfaces = patches.map(patch => {
+    outside.Patch(building, patch.map(index => turned(building.faces[index], flips[index])))
+  })
+
+  for at, facing in outside.facings(building, surfaces) {
+    patch = patches[at]
+    is_inside_out = match facing {
+      :outward => false
+      :inward => true
+      // It could be a dome or a bowl, so it goes with most of its faces, and in a tie with its
+      // first.
+      :unknown => 2 * patch.count(index => flips[index]) > patch.size
+    }
+
+    if is_inside_out {
       for index in patch { flips[index] = not flips[index] }
     }
   }
@@ -58,39 +74,3 @@ fn spread(
 
   patch
 }
-
-// A patch that encloses a volume faces outward. Any other could be a dome or a bowl, so it goes
-// with most of its faces, and in a tie with its first.
-fn is_inside_out(building: Mesh, patch: [FaceIndex], flips: [Bool]) -> Bool {
-  faces = patch.map(index => turned(building.faces[index], flips[index]))
-  if has_no_rim(faces) {
-    var volume = Integer.from_int(0)
-    for each in faces { volume = volume.add(volume_below(building.triangle(each))) }
-    if not volume.is_zero() { return volume.sign() < 0 }
-  }
-
-  2 * patch.count(index => flips[index]) > patch.size
-}
-
-// Whether the faces run along each edge as often in one direction as in the other.
-fn has_no_rim(faces: [Face]) -> Bool {
-  var unbalanced = Map<Edge, Int>()
-  for each in faces {
-    for side in each.sides() {
-      edit balance = unbalanced.get_or_insert(side.edge(), 0)
-      balance += if side.from < side.to { 1 } else { -1 }
-      if balance == 0 { unbalanced.swap_remove(side.edge()) }
-    }
-  }
-
-  unbalanced.is_empty()
-}
-
-// Six times the signed volume between a triangle and the plane z = 0. It may not fit in an i128.
-fn volume_below(triangle: Triangle) -> Integer {
-  Triangle { a, b, c } = triangle
-  shadow = product(b.x - a.x, c.y - a.y).sub(product(b.y - a.y, c.x - a.x))
-  shadow.mul_int(a.z + b.z + c.z)
-}
-
-fn product(a: Int, b: Int) -> Integer { Integer.from_int(a).mul_int(b) }

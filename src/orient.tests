@@ -1,6 +1,6 @@
 import random
-import ./geometry { max_coordinate }
-import ./shapes { at, cube, flipped, mesh_of, tri }
+import ./geometry { Triangle, max_coordinate }
+import ./shapes { at, cube, flipped, mesh_of, quad, tri }
 
 fn turned_triangles(triangles: [Triangle]) -> List<Triangle> {
   building = mesh_of(triangles)
@@ -51,4 +51,38 @@ test "a fin doesn't stop a cube from facing outward" {
 test "houses with a party wall keep their outsides out" {
   terrace = cube() + cube(at(100, 0, 0))
   expect turned_triangles(with_flips(terrace, 0x411_083)) == terrace[..20] + terrace[22..]
+}
+
+// Leans and stretches a triangle so that no edge is along an axis. It doesn't mirror it.
+fn skewed(triangle: Triangle) -> Triangle {
+  moved =
+    triangle.corners().map(p => at(9 * p.x + 2 * p.y - p.z, 7 * p.y - 3 * p.x + p.z, 5 * p.z + p.x))
+  tri(moved[0], moved[1], moved[2])
+}
+
+test "any block of rooms faces outward, however its faces arrive" (
+  rooms: u8,
+  seed: u64,
+  is_skewed: Bool,
+) {
+  var walls = List<Triangle>(), rng = random.new(seed)
+  for i in 0..8 {
+    if ((rooms >> i) & 1) == 1 {
+      walls.append(cube(at(i % 2 * 100, i / 2 % 2 * 100, i / 4 * 100)))
+    }
+  }
+
+  if is_skewed { walls = walls.map(skewed) }
+  rng.shuffle(edit walls)
+
+  // A wall between two rooms is in the list both ways round, and an outer wall only outward.
+  given = walls.map(wall => if rng.below(2) == 0 { flipped(wall) } else { wall })
+  expect turned_triangles(given).all(wall => walls.has(wall))
+}
+
+test "a party wall may be split along a different diagonal by each house" {
+  outer = cube()[..10] + cube(at(100, 0, 0))[..8] + cube(at(100, 0, 0))[10..]
+  party = cube()[10..] + quad(at(100, 100, 0), at(100, 100, 100), at(100, 0, 100), at(100, 0, 0))
+  expect turned_triangles(with_flips(outer + party, each(0, 0x3ff, 0xfffff, 0x5a5a5a)))[..20]
+    == outer
 }
