@@ -1,3 +1,101 @@
 # weld
 
-A TCP server that welds a city model's loose triangles into building meshes.
+A TCP server that welds a city model's loose triangles into building meshes. You stream triangles
+from west to east, with markers that promise that nothing more will come behind a line. As the line
+passes each building, you get it back as an indexed mesh, with its faces turned consistently and
+its holes listed.
+
+## Running it
+
+    stet build
+    tmp/main --listen 127.0.0.1:9000
+
+There's no sign-in or TLS, so listen only where your callers are trusted. Nothing is saved.
+`--max-held N` sets how many faces one caller may have waiting for the sweep (4,000,000).
+
+In bash, this sends three sides of a pyramid, one of them flipped, with corners a few mm apart:
+
+    exec 3<>/dev/tcp/127.0.0.1/9000
+    printf '%s\n' 'weld 0.01' \
+      'tri 0 0 0      0 4 0      4 0 0' \
+      'tri 0 0 0.004  4.003 0 0  0 0 2.5' \
+      'tri 0 0 0      0 4 0      0 0 2.501' \
+      'sweep 4' 'sweep 5' 'end' >&3
+    cat <&3
+
+The reply is:
+
+    ready 0.01
+    swept 4 held_buildings=1 held_faces=3 waiting_edges=3
+    building 1 open vertices=4 faces=3 holes=1 strays=0 crowded=0 twisted=0 flipped=1
+    v 0 0 0
+    v 0 4 0
+    v 4 0 0
+    v 0 0 2.5
+    f 1 2 3
+    f 1 3 4
+    f 1 4 2
+    hole 3 2 4
+    swept 5 held_buildings=0 held_faces=0 waiting_edges=0
+    done triangles=3 faces=3 collapsed=0 duplicates=0 buildings=1
+
+## The protocol
+
+A connection carries one stream, as lines of at most 1,024 bytes. x is east, y is north and z is
+up, in any one unit. A number is within a billion of 0 and has at most 6 decimal places, as `%f`
+prints. One with more is refused, since rounding it would move a corner.
+
+| You send | It means | The reply |
+|-|-|-|
+| `weld TOLERANCE` | How far a corner may move, in a straight line. It comes first, once | `ready` |
+| `tri X Y Z X Y Z X Y Z` | A triangle. Between markers, they may come in any order | none |
+| `sweep X` | No later corner will have an x less than X | finished buildings, then `swept` |
+| `end` | There are no more triangles | the other buildings, then `done` |
+
+A building is a group of faces that are connected by shared vertices. It's finished once the line is
+more than the tolerance east of all of it. Its `building` line says whether it's `closed` or `open`,
+how many faces were `flipped`, and how many lines of each kind follow:
+
+| Line | What it is |
+|-|-|
+| `v X Y Z` | A vertex. Each building numbers its own from 1, as an OBJ file does |
+| `f A B C` | A face, counterclockwise as seen from outside |
+| `hole A B C …` | A loop of edges that have only one face, in the order of a face that would fill it |
+| `stray A B` | An edge with one face that's in no loop, such as a fin's |
+| `crowded A B` | An edge with three or more faces, such as a party wall's |
+| `twisted A B` | An edge whose two faces can't be made to agree, as on a Möbius strip |
+
+`swept` counts what's still held, and the edges in it that have just one face so far.
+
+`error CODE MESSAGE` ends the stream. The buildings that you've been sent stay good, and those that
+were held are dropped. The message names your line for `bad_command`, `bad_number`, `bad_tolerance`,
+`out_of_order`, `behind_line` and `over_quota`. The other codes are `line_too_long`, `unfinished`,
+`idle` (after a minute of silence), `full` and `shutting_down`. If the server runs out of memory it
+resets the connection, so only `done` means that you have everything.
+
+**Read while you send.** The server reads at most 8 MB ahead of replies that you haven't taken.
+
+## Speed
+
+A stream uses one core. Two million triangles of houses, swept street by street, took 2.5 s and
+5 MB. Memory follows what's held: four million faces took 8 s and 0.8 GB as one solid, and 26 s
+and 4.3 GB as lone triangles.
+
+## What's proved, and what's tested
+
+These are proved of the code between reading a line and writing the reply:
+- When a triangle is kept, none of its corners moves farther than the tolerance. Adding a face,
+  joining two meshes and turning a building's faces neither lose a face nor move one.
+- Every face of a building refers only to that building's vertices.
+- A building is called closed exactly when each of its edges belongs to two faces.
+- No corner on or east of the line is within the tolerance of a released building. A corner west
+  of the line is refused, and the line never goes back.
+- The counts of collapsed, duplicate, held and released faces add up to the triangles accepted.
+
+These are only tested:
+- Reading and writing the lines, including that vertices are sent before their faces.
+- That a corner finds its nearest vertex, that just the right faces are dropped and joined, and
+  that each building is released at the first marker that allows it. A slow model checks these.
+- Which way faces are turned, and the lists of holes and faulty edges.
+- The quota, timeouts, shutdown and several callers at once. test/city.py, which needs Python,
+  streams a million triangles through the built server, and shows how to write a client.
