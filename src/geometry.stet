@@ -36,11 +36,3 @@ pub spec fn exact_squared_distance(p: Point, q: Point) -> Int {
 pub spec fn is_within(p: Point, q: Point, distance: Int) -> Bool {
   exact_squared_distance(p, q) <= distance * distance
 }
-
-pub proof fn near_on_each_axis(p: Point, q: Point, distance: Distance) {
-  require is_within(p, q, distance)
-
-  claim -distance <= p.x - q.x <= distance
-  claim -distance <= p.y - q.y <= distance
-  claim -distance <= p.z - q.z <= distance
-}

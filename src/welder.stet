@@ -1,5 +1,5 @@
 // Welds one stream's triangles into buildings, and holds each until the sweep has passed it.
-import ./geometry { Distance, Point, Triangle, is_within, max_coordinate, near_on_each_axis }
+import ./geometry { Distance, Point, Triangle, is_within, max_coordinate }
 import ./grid { BuildingId, Grid, Vertex }
 import ./mesh { Mesh }
 
@@ -177,8 +177,6 @@ proof fn out_of_reach(line: Int, tolerance: Distance) {
     every corner: Point {
       if vertex.x + tolerance < line <= corner.x { not is_within(corner, vertex, tolerance) }
     }
-  } by {
-    if is_within(corner, vertex, tolerance) { near_on_each_axis(corner, vertex, tolerance) }
   }
 }
 
