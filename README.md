@@ -86,6 +86,7 @@ and 4.3 GB as lone triangles.
 These are proved of the code between reading a line and writing the reply:
 - When a triangle is kept, none of its corners moves farther than the tolerance. Adding a face,
   joining two meshes and turning a building's faces neither lose a face nor move one.
+- A mesh drops a triangle as a duplicate only if one of its faces has the same three corners.
 - Every face of a building refers only to that building's vertices.
 - A building is called closed exactly when each of its edges belongs to two faces.
 - No corner on or east of the line is within the tolerance of a released building. A corner west

@@ -14,7 +14,11 @@ pub fn Side.edge(self) -> Edge { Edge { low: min(@from, @to), high: max(@from, @
 
 pub fn Side.reversed(self) -> Side { Side { from: @to, to: @from } }
 
-pub fn Face.flipped(self) -> Face { Face { a: @a, b: @c, c: @b } }
+pub fn Face.flipped(self) -> Face {
+  claim every vertex: VertexIndex { result.has_vertex(vertex) == @has_vertex(vertex) }
+
+  Face { a: @a, b: @c, c: @b }
+}
 
 pub fn Face.sides(self) -> [Side; 3] {
   [Side { from: @a, to: @b }, Side { from: @b, to: @c }, Side { from: @c, to: @a }]
@@ -28,6 +32,9 @@ pub fn Face.agrees_with(self, neighbor: Face, edge: Edge) -> Bool {
 
 // The same for any two faces on the same three vertices, however they're turned.
 pub fn Face.sorted(self) -> Face {
+  claim every vertex: VertexIndex { result.has_vertex(vertex) == @has_vertex(vertex) }
+  claim result.a < result.b < result.c
+
   (low, high) = (min(@a, @b), max(@a, @b))
   Face { a: min(low, @c), b: max(low, min(high, @c)), c: max(high, @c) }
 }

@@ -16,6 +16,9 @@ pub type Mesh {
   claim every face in @faces { face.is_among(@vertices.size) }
   claim every vertex in @vertices { vertex.x <= @east }
   claim every edge: Edge { counted_faces(@edges, edge) == faces_on(@faces, edge) }
+  claim every key: Face {
+    @sorted_faces.has(key) == any face in @faces { face.sorted() == key }
+  }
   // An edge is waiting for a neighbor while it has just one face.
   claim @waiting_edges == single_edges(@edges)
 
@@ -37,6 +40,9 @@ pub fn Mesh.triangle(self, face: Face) -> Triangle {
 pub fn Mesh.add(edit self, triangle: Triangle) -> Bool {
   require triangle.a != triangle.b, triangle.b != triangle.c, triangle.c != triangle.a
 
+  // A triangle is only dropped if a face has all of its corners.
+  claim result or any face in @faces { has_corners(@triangle(face), triangle) }
+
   // The new face is just where the triangle was, and no earlier face moves.
   claim @faces.size == old @faces.size + Int(result)
   claim if result { @triangle(@faces[old @faces.size]) == triangle }
@@ -57,6 +63,11 @@ pub fn Mesh.add(edit self, triangle: Triangle) -> Bool {
 
   @faces.push(face)
   true
+}
+
+spec fn has_corners(one: Triangle, other: Triangle) -> Bool {
+  corners = [one.a, one.b, one.c]
+  corners.has(other.a) and corners.has(other.b) and corners.has(other.c)
 }
 
 // Adds all the faces of a mesh that has no vertex in common with this one.
