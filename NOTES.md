@@ -1,16 +1,7 @@
 # Notes
 
 ## Open questions about the spec
-- **Are holes reported before their building is complete?** The spec has both "as the sweep passes
-  them" and a list with each building. Here they come with the building, at the first marker that
-  clears it, since a hole names vertices and those have to be sent first.
-- **Does touching at one corner make one building?** Here it does. So a terrace is one building, and
-  it isn't closed, since three faces meet around a party wall.
-- **Is a face collapsed if its three corners are far apart but in a line?** Here it isn't. Such a
-  sliver often seals a T-junction, and dropping it would open a closed mesh.
-- **Which side of an open surface is the outside?** A surface that encloses a volume faces outward.
-  Any other, such as a house with no floor, could be a dome or a bowl. Here it's turned the way that
-  most of its faces arrived, and in a tie the way of the one that's listed first.
+None.
 
 ## Rules that must always hold
 1. None of my corners moves farther than the tolerance that we agreed.
@@ -22,6 +13,12 @@
 7. I'm told of every edge that never found a neighbor, once.
 
 ## Other rules
+- Holes come with their building, at the first marker that clears it, and no earlier.
+- Touching at one corner makes one building. So a terrace is one building, and it isn't closed,
+  since three faces meet around a party wall.
+- A face whose three corners are far apart but in a line isn't collapsed.
+- A surface that encloses a volume faces outward. Any other, such as a house with no floor, is
+  turned the way that most of its faces arrived, and in a tie the way of the one that's listed first.
 - A corner goes to the nearest vertex within the tolerance, or becomes a new one. A tie goes to the
   west, then to the south, and then down. Vertices never move, so the order of arrival matters.
 - A triangle is collapsed if two of its corners weld together. It leaves no vertex behind.
