@@ -38,6 +38,24 @@ fn steps(loops: [List<u32>], from: u32, to: u32) -> Int {
   loops.count(ring => ring.find(from) is some(i) and ring[(i + 1) % ring.size] == to)
 }
 
+// The edges along which a face that fills the hole would agree with its neighbor.
+fn agreeing_edges(report: Building, hole: Hole) -> Int {
+  report.faces.sum(each => each.sides().sum(side => steps([hole], side.to, side.from)))
+}
+
+test "a hole that doesn't branch agrees with most of its neighbors, and not just the first" {
+  // A pyramid stands on the edge between the first two triangles, so they aren't made to agree.
+  sheet = built(soup([(0, 2, 1), (0, 2, 3), (0, 3, 4), (0, 2, 5), (0, 5, 6), (0, 6, 2), (2, 6, 5)]))
+  expect sheet.holes.map(hole => (hole.size, agreeing_edges(sheet, hole))) == [(5, 3)]
+}
+
+test "a floor that's filled in under a terrace doesn't face up into a house" {
+  houses = [0, 100, 200].map(x => cube(at(x, 0, 0)))
+  terrace = built([2, 4, 6, 8, 10].flat_map(i => houses.flat_map(house => copy house[i..i + 2])))
+  expect not terrace.holes.is_empty()
+  for hole in terrace.holes { expect 2 * agreeing_edges(terrace, hole) >= hole.size }
+}
+
 test "the report on any soup matches a count of each edge's faces" (scraps: List<Scrap>) {
   report = built(soup(scraps))
   rings: List<List<u32>> = report.faces.map(each => [each.a, each.b, each.c])
