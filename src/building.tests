@@ -74,3 +74,13 @@ test "the report on any soup matches a count of each edge's faces" (scraps: List
 
   expect report.is_closed == is_closed
 }
+
+test "any hole passes each vertex once, and its face agrees with at least half of its neighbors" (
+  scraps: List<Scrap>,
+) {
+  report = built(soup(scraps))
+  for hole in report.holes {
+    expect hole.size >= 3 and Set.of(hole).size == hole.size
+    expect 2 * agreeing_edges(report, hole) >= hole.size
+  }
+}
