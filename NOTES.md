@@ -10,7 +10,9 @@ None.
 4. I never get a building while a later triangle could still join it.
 5. By the end, each of my triangles has come back once, or was counted as collapsed or duplicate.
 6. Two faces that alone share an edge are turned the same way, or I'm told that they can't be.
-7. I'm told of every edge that never found a neighbor, once.
+7. I'm told of every edge that has one face exactly once, and no hole passes a vertex twice.
+8. If I fill a hole in the order given, the new face agrees with its neighbors along at least half
+   of its edges.
 
 ## Other rules
 - Holes come with their building, at the first marker that clears it, and no earlier.
@@ -28,5 +30,5 @@ None.
 - Faces needn't agree across an edge that has three or more. A wall between two rooms has no
   outside, so it's turned as an open surface is.
 - The outer rim of an open sheet, even of a lone triangle, is listed as a hole.
-- No hole passes a vertex twice. Where open edges branch, as under a terrace with no floor, they can
+- Where open edges branch, as under a terrace with no floor, they can
   be split into holes and strays in several ways, and the caller gets one of them.

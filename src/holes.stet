@@ -34,8 +34,10 @@ fn Unwalked.step_from(edit self, here: VertexIndex) -> VertexIndex? {
   none
 }
 
-// Each side has to be on a different edge, and ends up in one hole or as one stray.
+// Each side has to be on a different edge, and ends up in one hole or as one stray. A hole runs the
+// way that at least half of its sides do.
 pub fn trace_holes(sides: [Side]) -> Tracing {
+  given = Set.of(sides)
   var unwalked = Unwalked(sides), tracing = Tracing {}
   var path = Set<VertexIndex>()  // This stays in order, since only its last vertex is ever removed.
   for side in sides {
@@ -48,7 +50,7 @@ pub fn trace_holes(sides: [Side]) -> Tracing {
       }
 
       if path.position(next) is some(start) {
-        tracing.holes.push(cut_loop(edit path, start))
+        tracing.holes.push(turned_with_most(cut_loop(edit path, start), given))
       } else {
         path.add(next)
       }
@@ -66,5 +68,16 @@ fn last_of(path: Set<VertexIndex>) -> VertexIndex? {
 fn cut_loop(edit path: Set<VertexIndex>, start: Int) -> Hole {
   hole = List.filled_by(path.size - start, i => path.key_at(start + i))
   for vertex in reverse hole[1..] { path.swap_remove(vertex) }
+  hole
+}
+
+// The faces around a hole needn't all agree, so the way that it was walked may be the wrong one.
+fn turned_with_most(take hole: Hole, sides: Set<Side>) -> Hole {
+  var agreeing = 0
+  for i, from in hole {
+    agreeing += Int(sides.has(Side { from, to: hole[(i + 1) % hole.size] }))
+  }
+
+  if 2 * agreeing < hole.size { hole[1..].reverse() }
   hole
 }
