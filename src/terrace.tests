@@ -1,0 +1,115 @@
+// The holes and strays of houses that share party walls.
+import random
+import ./building { Building }
+import ./geometry { Point, Triangle }
+import ./shapes { at, mesh_of, quad, tri }
+
+const meter = 1_000_000
+
+fn spot(x: Int, y: Int, z: Int = 0) -> Point { at(x * meter, y * meter, z * meter) }
+
+fn spots(plan: [(Int, Int)], z: Int = 0) -> List<Point> { plan.map(((x, y)) => spot(x, y, z)) }
+
+// In pairs: the roof, the south, north, west and east walls, and the floor.
+fn house(x: Int = 0, y: Int = 0) -> List<Triangle> {
+  corners = List.filled_by(8, i => spot(x + i % 2 * 6, y + i / 2 % 2 * 10, i / 4 * 8))
+  walls = [(4, 5, 7, 6), (0, 1, 5, 4), (2, 6, 7, 3), (0, 4, 6, 2), (1, 3, 7, 5), (0, 2, 3, 1)]
+  walls.flat_map(((a, b, c, d)) => quad(corners[a], corners[b], corners[c], corners[d]))
+}
+
+fn floorless(x: Int, y: Int = 0) -> List<Triangle> { copy house(x, y)[..10] }
+
+// The three roofs, then the south walls, and so on.
+fn terrace() -> List<Triangle> {
+  [0, 2, 4, 6, 8].flat_map(i => [0, 6, 12].flat_map(x => copy house(x)[i..i + 2]))
+}
+
+fn terrace_foot() -> List<Point> {
+  spots([(0, 0), (0, 10), (6, 10), (12, 10), (18, 10), (18, 0), (12, 0), (6, 0)])
+}
+
+fn party_edges(z: Int = 0) -> List<List<Point>> { [6, 12].map(x => spots([(x, 0), (x, 10)], z)) }
+
+fn shuffled(take triangles: List<Triangle>, seed: Int) -> Building {
+  var rng = random.new(u64(seed))
+  rng.shuffle(edit triangles)
+  Building(mesh_of(triangles))
+}
+
+// Two lists of loops give the same result if they differ only in order and in where each starts.
+fn normalized(loops: [List<Point>]) -> List<List<(Int, Int, Int)>> {
+  loops
+    .map(ring => {
+      keys: List<(Int, Int, Int)> = ring.map(p => (p.x, p.y, p.z))
+      start = keys.find_min_by(key => key) else panic("a loop has vertices")
+      keys[start..] + keys[..start]
+    })
+    .sorted()
+}
+
+fn expect_openings(report: Building, holes: [List<Point>], strays: [List<Point>]) {
+  points = report.vertices
+  expect normalized(report.holes.map(hole => hole.map(index => points[index]))) == normalized(holes)
+  ends = report.strays.map(edge => [edge.low, edge.high].map(index => points[index]))
+  expect normalized(ends) == normalized(strays)
+}
+
+fn sizes(report: Building) -> (Int, Int, Int) {
+  (report.vertices.size, report.faces.size, report.crowded.size)
+}
+
+test "a floorless terrace has one hole, and the feet of its party walls are strays" {
+  report = Building(mesh_of(terrace()))
+  expect sizes(report) == (16, 26, 6) and report.twisted.is_empty() and report.flipped == 0
+  expect_openings(report, [terrace_foot()], party_edges())
+}
+
+test "a terrace may arrive in any order, with its party walls once or twice" {
+  triangles = each(terrace(), house(0)[..8] + house(6)[..8] + floorless(12))
+  expect_openings(shuffled(triangles, each(0..50)), [terrace_foot()], party_edges())
+}
+
+fn on_the_map(p: Point) -> Point {
+  at((3 * p.x - 4 * p.y) / 5 + 391_000 * meter, (4 * p.x + 3 * p.y) / 5 + 5_820_000 * meter, p.z)
+}
+
+test "a terrace may stand at an angle, far from the origin" {
+  triangles = terrace().map(t => tri(on_the_map(t.a), on_the_map(t.b), on_the_map(t.c)))
+  strays = party_edges().map(ends => ends.map(on_the_map))
+  expect_openings(shuffled(triangles, each(0..50)), [terrace_foot().map(on_the_map)], strays)
+}
+
+test "a row of 1,000 houses has one hole" {
+  report = shuffled(List.filled_by(1000, i => 6 * i).flat_map(x => floorless(x)), 1)
+  expect sizes(report) == (4004, 8002, 2997)
+  north = List.filled_by(1001, i => spot(6 * i, 10))
+  south = List.filled_by(1001, i => spot(6 * i, 0))
+  strays = List.filled_by(999, i => spots([(6 * i + 6, 0), (6 * i + 6, 10)]))
+  expect_openings(report, [north + south.reversed()], strays)
+}
+
+test "a block of four houses has one hole" {
+  triangles = floorless(0, 0) + floorless(6, 0) + floorless(0, 10) + floorless(6, 10)
+  report = shuffled(triangles, each(0..50))
+  expect sizes(report) == (18, 32, 9)
+  foot = spots([(0, 0), (0, 10), (0, 20), (6, 20), (12, 20), (12, 10), (12, 0), (6, 0)])
+  strays = [(0, 10), (12, 10), (6, 0), (6, 20)].map(end => spots([(6, 10), end]))
+  expect_openings(report, [foot], strays)
+}
+
+test "a terrace with floors and no roofs has one hole" {
+  report = shuffled(house(0)[2..] + house(6)[2..] + house(12)[2..], each(0..50))
+  eaves = spots([(0, 0), (6, 0), (12, 0), (18, 0), (18, 10), (12, 10), (6, 10), (0, 10)], 8)
+  expect_openings(report, [eaves], party_edges(8))
+}
+
+test "two missing triangles that touch are two holes" {
+  report = shuffled([house()[1]] + house()[3..], each(0..50))
+  expect_openings(report, [0, 2].map(i => copy house()[i].corners()[..]), [])
+}
+
+test "a house's fin is two strays" {
+  report = shuffled(house() + [tri(spot(0, 0), spot(6, 0), spot(3, -4))], each(0..50))
+  expect report.crowded.size == 1
+  expect_openings(report, [], [spots([(0, 0), (3, -4)]), spots([(6, 0), (3, -4)])])
+}
