@@ -1,8 +1,8 @@
 // The holes and strays of houses that share party walls.
-import random
+import random { Rng }
 import ./building { Building }
 import ./geometry { Point, Triangle }
-import ./shapes { at, mesh_of, quad, tri }
+import ./shapes { at, flipped, mesh_of, quad, tri }
 
 const meter = 1_000_000
 
@@ -112,4 +112,92 @@ test "a house's fin is two strays" {
   report = shuffled(house() + [tri(spot(0, 0), spot(6, 0), spot(3, -4))], each(0..50))
   expect report.crowded.size == 1
   expect_openings(report, [], [spots([(0, 0), (3, -4)]), spots([(6, 0), (3, -4)])])
+}
+
+// A block is drawn on a grid. Each column of its cells covers the rows from `south` up to `north`,
+// and all cover the middle one. Only some grid lines have party walls, so a house may be several
+// cells.
+const grid_size = 7
+
+type Lids = roofs | floors | neither
+type Block { cells: Set<(Int, Int)>, ground: Map<(Int, Int), Point> }
+
+fn Block.new(edit rng: Rng, is_staggered: Bool, is_curved: Bool) -> Block {
+  var cells = Set<(Int, Int)>(), south = 0, north = 0
+  for column in 0..rng.between(1, grid_size) {
+    if column == 0 or is_staggered {
+      south = rng.between(0, 3)
+      north = rng.between(4, grid_size)
+    }
+
+    for row in south..north { cells.add((column, row)) }
+  }
+
+  Block { cells, ground: drawn_ground(edit rng, is_curved) }
+}
+
+// The grid's corners, unevenly spaced, on any bearing and on rough ground, and each a few mm out.
+fn drawn_ground(edit rng: Rng, is_curved: Bool) -> Map<(Int, Int), Point> {
+  xs = List.filled_by(grid_size + 1, i => F64(20 * i + rng.below(18)))
+  ys = List.filled_by(grid_size + 1, i => F64(30 + 20 * i + rng.below(18)))
+  bearing = F64(if rng.chance(0.3) { 90 * rng.below(4) } else { rng.below(360) }).to_radians()
+  origin = rng.between(-999_000_000, 999_000_000) * meter
+  roughness = rng.below(2) * meter
+
+  var ground = Map<(Int, Int), Point>()
+  for column, along in xs {
+    (x, angle) = if is_curved { (0.0, bearing - along / 40.0) } else { (along, bearing) }
+    for row, y in ys {
+      plan = [x * angle.cos() - y * angle.sin(), x * angle.sin() + y * angle.cos()].map(
+        n => origin + rng.below(4000) + ((n * 1e6).round().to_int() else panic("it's small"))
+      )
+      ground[(column, row)] = at(plan[0], plan[1], rng.between(0, roughness))
+    }
+  }
+
+  ground
+}
+
+fn raised(p: Point) -> Point { at(p.x, p.y, p.z + 8 * meter) }
+
+test "any row or block is open along its outer walls, and its party walls' edges are strays" (
+  seed: u64,
+  lids: Lids,
+  is_staggered: Bool,
+  is_curved: Bool,
+) {
+  var rng = random.new(seed), triangles = List<Triangle>()
+  block = Block(edit rng, is_staggered, is_curved)
+  has_wall = List.filled_by(2 * grid_size, _ => rng.chance(0.7))
+  var clockwise = Map<Point, Point>(), party_feet = List<List<Point>>()
+  for (x, y) in block.cells {
+    feet = [(x, y), (x + 1, y), (x + 1, y + 1), (x, y + 1)].map(corner => block.ground[corner])
+    tops = feet.map(raised)
+    if lids is :roofs { triangles.append(quad(tops[0], tops[1], tops[2], tops[3])) }
+    if lids is :floors { triangles.append(quad(feet[3], feet[2], feet[1], feet[0])) }
+    for i, neighbor in [(x, y - 1), (x + 1, y), (x, y + 1), (x - 1, y)] {
+      (from, to) = (feet[i], feet[(i + 1) % 4])
+      wall = quad(from, to, raised(to), raised(from))
+      if not block.cells.has(neighbor) {
+        triangles.append(wall)
+        clockwise[to] = from
+      } else if (i == 0 and has_wall[y]) or (i == 3 and has_wall[grid_size + x]) {
+        versions = [wall, wall.map(flipped), wall + wall.map(flipped)]
+        triangles.extend(versions[rng.below(3)])
+        party_feet.push([from, to])
+      }
+    }
+  }
+
+  var foot: List<Point> = [clockwise.key_at(0)]
+  while foot.size < clockwise.size { foot.push(clockwise[foot[foot.size - 1]]) }
+  (eaves, party_tops) = (foot.reversed().map(raised), party_feet.map(ends => ends.map(raised)))
+
+  rng.shuffle(edit triangles)
+  report = Building(mesh_of(triangles))
+  match lids {
+    :roofs => expect_openings(report, [foot], party_feet)
+    :floors => expect_openings(report, [eaves], party_tops)
+    :neither => expect_openings(report, [foot, eaves], party_feet + party_tops)
+  }
 }
