@@ -30,5 +30,3 @@ None.
 - Faces needn't agree across an edge that has three or more. A wall between two rooms has no
   outside, so it's turned as an open surface is.
 - The outer rim of an open sheet, even of a lone triangle, is listed as a hole.
-- Where open edges branch, as under a terrace with no floor, they can
-  be split into holes and strays in several ways, and the caller gets one of them.

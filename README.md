@@ -61,7 +61,7 @@ how many faces were `flipped`, and how many lines of each kind follow:
 | `v X Y Z` | A vertex. Each building numbers its own from 1, as an OBJ file does |
 | `f A B C` | A face, counterclockwise as seen from outside |
 | `hole A B C …` | A loop of edges that have only one face, in the order of a face that would fill it |
-| `stray A B` | An edge with one face that's in no loop, such as a fin's |
+| `stray A B` | An edge with one face that's in none of the listed holes, such as a fin's or a party wall's foot |
 | `crowded A B` | An edge with three or more faces, such as a party wall's |
 | `twisted A B` | An edge whose two faces can't be made to agree, as on a Möbius strip |
 
@@ -74,6 +74,27 @@ were held are dropped. The message names your line for `bad_command`, `bad_numbe
 resets the connection, so only `done` means that you have everything.
 
 **Read while you send.** The server reads at most 8 MB ahead of replies that you haven't taken.
+
+## Holes and strays
+
+An edge is open if it has just one face. Each is listed once, in a hole or as a stray, and no hole
+passes a vertex twice. A face that fills a hole in the order given agrees with its neighbors along
+at least half of its edges.
+
+Loops that touch at just one vertex are separate holes. Where they share more, in a building with
+crowded edges, **the hole is their outline as seen from above, and their other edges are strays.**
+So a floorless row or block of houses has one hole, along the feet of its outer walls, and the foot
+of each party wall is a stray. The same goes for missing roofs. A building with no crowded edge has
+no party wall, so all of its open edges are in holes.
+
+The rule has its limits:
+- It can't tell a courtyard from a house, so the hole under a ring of houses covers the courtyard
+  too. Strays can therefore make loops, around a courtyard or a house in the middle of a block.
+- Loops that are upright or cross each other from above, as when a terrace has no front, have no
+  true outline. Which of them are holes then depends on the order of arrival, and a real gap may be
+  left as strays. With no crowded edge, that order can also decide how loops are split.
+- A gap is only a hole if all of its edges are open. One that borders a party wall may not be, as
+  when just one house of a terrace lacks its floor, and then its open edges are strays.
 
 ## Speed
 
@@ -97,6 +118,7 @@ These are only tested:
 - Reading and writing the lines, including that vertices are sent before their faces.
 - That a corner finds its nearest vertex, that just the right faces are dropped and joined, and
   that each building is released at the first marker that allows it. A slow model checks these.
-- Which way faces are turned, and the lists of holes and faulty edges.
+- Which way faces are turned, and the lists of holes and faulty edges. Drawn soups of triangles
+  check the first paragraph of "Holes and strays", and drawn rows and blocks check the outline.
 - The quota, timeouts, shutdown and several callers at once. test/city.py, which needs Python,
   streams a million triangles through the built server, and shows how to write a client.

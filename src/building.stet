@@ -4,6 +4,7 @@ import ./geometry { Point }
 import ./holes { Hole, trace_holes }
 import ./mesh { Mesh }
 import ./orient { turned_faces }
+import ./outline { inner_edges }
 
 pub type Building {
   pub readonly vertices: List<Point>,
@@ -11,7 +12,7 @@ pub type Building {
   pub readonly is_closed: Bool,
   // How many faces were turned over.
   pub readonly flipped: Int,
-  // Each runs the way that a face would have to, to fill it.
+  // Each runs as a face would that fills it and agrees with at least half of its neighbors.
   pub readonly holes: List<Hole>,
   // Edges with one face that are in no hole.
   pub readonly strays: List<Edge>,
@@ -37,8 +38,16 @@ pub fn Building.new(welded: Mesh) -> Building {
   faces = turned_faces(welded)
   prove every edge: Edge { faces_on(faces, edge) == faces_on(welded.faces, edge) }
   rim = faces.flat_map(each => each.sides().filter(side => welded.edges[side.edge()].count == 1))
-  tracing = trace_holes(rim.map(side => side.reversed()))
   crowded = welded.edges.filter((_, on) => on.count > 2).keys()
+
+  // With no crowded edge there's no party wall, and every open edge belongs in a hole.
+  inner = if crowded.is_empty() {
+    Set<Edge>()
+  } else {
+    inner_edges(welded, rim.map(side => side.edge()))
+  }
+
+  tracing = trace_holes(rim.filter(side => not inner.has(side.edge())).map(side => side.reversed()))
   twisted = welded.edges
     .filter((edge, on) => on.count == 2 and not faces[on.first].agrees_with(faces[on.last], edge))
     .keys()
@@ -52,7 +61,7 @@ pub fn Building.new(welded: Mesh) -> Building {
     is_closed: welded.is_closed(),
     flipped,
     holes: tracing.holes,
-    strays: tracing.strays,
+    strays: tracing.strays + inner.keys(),
     crowded,
     twisted,
   }

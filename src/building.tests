@@ -22,6 +22,17 @@ test "walls with no floor or roof have two holes" {
   expect built(cube()[4..]).holes.map(hole => hole.size) == [4, 4]
 }
 
+test "a cube has no strays, whichever of its faces are missing" {
+  for bits in 1..1 << 12 {
+    var left = List<Triangle>()
+    for i, triangle in cube() {
+      if ((bits >> i) & 1) == 1 { left.push(triangle) }
+    }
+
+    expect built(left).strays.is_empty()
+  }
+}
+
 test "a fin makes no hole, but the cube isn't closed" {
   box = built(cube() + [tri(at(0, 0, 0), at(100, 0, 0), at(50, -90, 0))])
   expect not box.is_closed

@@ -1,4 +1,5 @@
 // A building that's still growing, with its faces turned as they arrived.
+import vectors { Vec3 }
 import ./face { Edge, Face, FaceIndex, VertexIndex, faces_on }
 import ./geometry { Coordinate, Point, Triangle, max_coordinate }
 
@@ -34,6 +35,11 @@ pub fn Mesh.new() -> Mesh { Mesh {} }
 
 pub fn Mesh.triangle(self, face: Face) -> Triangle {
   Triangle { a: @vertices.key_at(face.a), b: @vertices.key_at(face.b), c: @vertices.key_at(face.c) }
+}
+
+pub fn Mesh.offset(self, from: VertexIndex, to: VertexIndex) -> Vec3<F64> {
+  (start, end) = (@vertices.key_at(from), @vertices.key_at(to))
+  Vec3 { x: F64(end.x - start.x), y: F64(end.y - start.y), z: F64(end.z - start.z) }
 }
 
 // Returns false, and adds nothing, if a face already has these three corners.

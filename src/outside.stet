@@ -92,15 +92,10 @@ fn join_skins(building: Mesh, patches: [Patch]) -> UnionFind {
 
 // The angle of a vertex around an edge, counterclockwise as seen from the edge's high end.
 fn angle_around(building: Mesh, edge: Edge, vertex: VertexIndex) -> F64 {
-  (axis, arm) = (offset(building, edge.low, edge.high), offset(building, edge.low, vertex))
+  (axis, arm) = (building.offset(edge.low, edge.high), building.offset(edge.low, vertex))
   is_upright = axis.x == 0.0 and axis.y == 0.0
   across = Vec3 { x: if is_upright { 1.0 } else { -axis.y }, y: axis.x, z: 0.0 }
   arm.dot(axis.cross(across)).atan2(arm.dot(across) * axis.length())
-}
-
-fn offset(building: Mesh, from: VertexIndex, to: VertexIndex) -> Vec3<F64> {
-  (start, end) = (building.vertices.key_at(from), building.vertices.key_at(to))
-  Vec3 { x: F64(end.x - start.x), y: F64(end.y - start.y), z: F64(end.z - start.z) }
 }
 
 // The edges that a patch runs along more often in one direction than in the other.

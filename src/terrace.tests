@@ -114,6 +114,35 @@ test "a house's fin is two strays" {
   expect_openings(report, [], [spots([(0, 0), (3, -4)]), spots([(6, 0), (3, -4)])])
 }
 
+test "a gap in a wall that touches a terrace's foot is a hole of its own" {
+  var triangles = terrace()
+  gap = triangles.remove(7)  // The upper half of the first south wall.
+  holes = [terrace_foot(), copy gap.corners()[..]]
+  expect_openings(shuffled(triangles, each(0..20)), holes, party_edges())
+}
+
+test "a gap beside a party wall is no loop, since two faces are left on their edge" {
+  var triangles = terrace()
+  Triangle { a, b, c } = triangles.remove(each(9, 11))
+  strays: List<List<Point>> = [[a, b], [b, c]]
+  expect_openings(shuffled(triangles, each(0..20)), [terrace_foot()], party_edges() + strays)
+}
+
+test "a low house's unwelded seam with its party wall doesn't hide its floor" {
+  lowered =
+    (house(12)[..6] + house(12)[8..10]).map(t => t.corners().map(p => at(p.x, p.y, p.z / 2)))
+  triangles = floorless(0) + floorless(6) + lowered.map(c => tri(c[0], c[1], c[2]))
+  seam = [spot(12, 0), spot(12, 0, 4), spot(12, 10, 4), spot(12, 10)]
+  strays = party_edges() + List.filled_by(3, i => copy seam[i..i + 2])
+  expect_openings(shuffled(triangles, each(0..50)), [terrace_foot()], strays)
+}
+
+test "the hole under a ring of houses covers their courtyard" {
+  ring = [(0, 0), (6, 0), (12, 0), (12, 10), (12, 20), (6, 20), (0, 20), (0, 10)]
+  report = shuffled(ring.flat_map(((x, y)) => floorless(x, y)), each(0..20))
+  expect report.holes.map(hole => hole.size) == [12] and report.strays.size == 8 + 4
+}
+
 // A block is drawn on a grid. Each column of its cells covers the rows from `south` up to `north`,
 // and all cover the middle one. Only some grid lines have party walls, so a house may be several
 // cells.

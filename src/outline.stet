@@ -1,0 +1,108 @@
+// Chooses one loop where open edges could make several, as they do under a floorless terrace.
+//
+// Two edges are in the same tangle if a loop can run along both without passing a vertex twice. A
+// tangle's hole is its outline, as seen from above.
+import graph { Network }
+import vectors { Vec3 }
+import ./face { Edge, Side, VertexIndex }
+import ./mesh { Mesh }
+
+// The open edges that aren't on their tangle's outline.
+pub fn inner_edges(building: Mesh, rim: [Edge]) -> Set<Edge> {
+  var inner = Set<Edge>()
+  for tangle in tangles(building.vertices.size, rim) {
+    outer = Set.of(outline_of(building, tangle).map(side => side.edge()))
+    inner.extend(tangle.filter(edge => not outer.has(edge)))
+  }
+
+  inner
+}
+
+// These are the graph's biconnected components. After a depth-first search, each edge joins a
+// vertex to one of its ancestors, which has a higher rank in the postorder.
+fn tangles(vertex_count: Size, edges: [Edge]) -> List<List<Edge>> {
+  pairs = edges.map(edge => (Int(edge.low), Int(edge.high)))
+  network = Network.undirected(vertex_count, pairs) else panic("an edge's ends are vertices")
+  order = network.graph.postorder(pairs.map(pair => pair.0))
+  var ranks = List.filled(vertex_count, 0)
+  for rank, vertex in order { ranks[vertex] = rank }
+
+  // By rank, the highest ancestor that a vertex or any of its descendants has an edge to.
+  var reach = List.filled(order.size, 0), joined = graph.UnionFind.new()
+  for rank, vertex in order {
+    ancestors = network.successors(vertex).map(other => ranks[other]).filter(other => other > rank)
+    parent = ancestors.min() else continue
+    for ancestor in ancestors { reach[rank] = max(reach[rank], ancestor) }
+    reach[parent] = max(reach[parent], reach[rank])
+    if reach[rank] > parent { _ = joined.union(rank, parent) }
+  }
+
+  var found = Map<Int, List<Edge>>()
+  for edge in edges {
+    found.get_or_insert(joined.find(min(ranks[edge.low], ranks[edge.high])), []).push(edge)
+  }
+
+  found.values()
+}
+
+// A walk that always turns as far left as it can goes counterclockwise around a room, and clockwise
+// only around the outside. So the outline is the walk with the least signed area.
+fn outline_of(building: Mesh, tangle: [Edge]) -> List<Side> {
+  var turns = left_turns(building, tangle), walks = List<List<Side>>()
+  while not turns.is_empty() {
+    var side = turns.key_at(0), walk = List<Side>()
+    while turns.swap_remove(side) is some(next) {
+      walk.push(side)
+      side = Side { from: side.to, to: next }
+    }
+
+    walks.push(walk)
+  }
+
+  walks.min_by(walk => plan_area(building, walk)) else panic("a tangle has an edge")
+}
+
+// For each edge in each direction, the vertex that's next after the sharpest turn to the left.
+fn left_turns(building: Mesh, tangle: [Edge]) -> Map<Side, VertexIndex> {
+  var neighbors = Map<VertexIndex, List<VertexIndex>>()
+  for edge in tangle {
+    neighbors.get_or_insert(edge.low, []).push(edge.high)
+    neighbors.get_or_insert(edge.high, []).push(edge.low)
+  }
+
+  var turns = Map<Side, VertexIndex>()
+  for here, others in neighbors {
+    var fan = copy others
+    if fan.size > 2 {
+      bearings = others.map(to => (bearing(building, neighbors, Side { from: here, to }), to))
+      fan = bearings.sorted_by(pair => pair.0).map(pair => pair.1)
+    }
+
+    for i, next in fan {
+      turns[Side { from: fan[(i + 1) % fan.size], to: here }] = next
+    }
+  }
+
+  turns
+}
+
+// The angle at which a side sets off, counterclockwise from east. An upright edge has none that can
+// be trusted, so this looks past steep edges, as far as the next branch.
+fn bearing(building: Mesh, neighbors: Map<VertexIndex, List<VertexIndex>>, first: Side) -> F64 {
+  var side = first
+  while is_steep(building.offset(side.from, side.to)) and neighbors[side.to] is [one, other] {
+    side = Side { from: side.to, to: if one == side.from { other } else { one } }
+  }
+
+  ahead = building.offset(first.from, side.to)
+  ahead.y.atan2(ahead.x)
+}
+
+fn is_steep(step: Vec3<F64>) -> Bool { step.z.abs() > step.x.hypot(step.y) }
+
+// Twice the area inside a closed walk, which is negative if it runs clockwise as seen from above.
+fn plan_area(building: Mesh, walk: [Side]) -> F64 {
+  walk.sum(side => {
+    building.offset(walk[0].from, side.from).cross(building.offset(side.from, side.to)).z
+  })
+}
