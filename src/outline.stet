@@ -23,6 +23,8 @@ pub fn inner_edges(building: Mesh, rim: [Edge]) -> Set<Edge> {
 fn tangles(vertex_count: Size, edges: [Edge]) -> List<List<Edge>> {
   pairs = edges.map(edge => (Int(edge.low), Int(edge.high)))
   network = Network.undirected(vertex_count, pairs) else panic("an edge's ends are vertices")
+
+  // allow(slow-guard): It checks each start once, which costs less than the search does.
   order = network.graph.postorder(pairs.map(pair => pair.0))
   var ranks = List.filled(vertex_count, 0)
   for rank, vertex in order { ranks[vertex] = rank }
