@@ -99,8 +99,8 @@ The rule has its limits:
 ## Speed
 
 A stream uses one core. Two million triangles of houses, swept street by street, took 2.5 s and
-5 MB. Memory follows what's held: four million faces took 8 s and 0.8 GB as one solid, and 26 s
-and 4.3 GB as lone triangles.
+5 MB. Memory follows what's held: four million faces took 8 s and 0.8 GB as one solid, 13 s and
+1.2 GB as a floorless terrace, and 26 s and 4.3 GB as lone triangles.
 
 ## What's proved, and what's tested
 

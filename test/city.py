@@ -22,9 +22,13 @@ def loose(corners):
     return " ".join(words) + "\n"
 
 
+def cube_corners(x, y):
+    return [(x + i % 2 * 10, y + i // 2 % 2 * 10, i // 4 * 10) for i in range(8)]
+
+
 def house(x, y):
     """A 10 m cube. Those in every fifth row lack a triangle, and have another twice."""
-    points = [(x + i % 2 * 10, y + i // 2 % 2 * 10, i // 4 * 10) for i in range(8)]
+    points = cube_corners(x, y)
     faces = [face for a, b, c, d in WALLS for face in ((a, b, c), (a, c, d))]
     rng.shuffle(faces)
     if y % 100 == 0:
@@ -50,6 +54,17 @@ def terrain(size):
             yield loose([a, b, c]) + loose([a, c, d])
         yield f"sweep {EASTING + x + 1}\n"
     yield "end\n"
+
+
+def terrace(houses):
+    """A row of 10 m cubes with no floors, in any order."""
+    lines = []
+    for x in range(0, 10 * houses, 10):
+        points = cube_corners(x, 0)
+        for a, b, c, d in WALLS[1:]:
+            lines += [loose([points[i] for i in face]) for face in ((a, b, c), (a, c, d))]
+    rng.shuffle(lines)
+    return [f"weld {TOLERANCE}\n"] + lines + ["end\n"]
 
 
 def replies(pieces):
@@ -129,6 +144,25 @@ def check_terrain(size):
     assert [words[0] for words in lines] == ["done"]
 
 
+def check_terrace(houses):
+    _, header, *rows, _ = replies(terrace(houses))
+    assert " ".join(header[:9]) == (
+        f"building 1 open vertices={4 * houses + 4} faces={8 * houses + 2} holes=1"
+        f" strays={houses - 1} crowded={3 * houses - 3} twisted=0"
+    )
+
+    def places(kind):
+        def place(index):
+            x, y, z = (round(float(word)) for word in rows[int(index) - 1][1:])
+            return (x - EASTING, y - NORTHING, z)
+
+        return sorted(sorted(map(place, row[1:])) for row in rows if row[0] == kind)
+
+    feet = [[(10 * i, 0, 0), (10 * i, 10, 0)] for i in range(houses + 1)]
+    assert places("hole") == [[end for foot in feet for end in foot]]
+    assert places("stray") == feet[1:-1]
+
+
 def check_cut_off_stream():
     lines = replies(["weld 0.01\n"] + house(0, 20))
     assert [words[:2] for words in lines] == [["ready", "0.01"], ["error", "unfinished"]]
@@ -143,6 +177,7 @@ def main():
             checks = [
                 callers.submit(check_city, streets=280, rows=300),  # a million triangles
                 callers.submit(check_terrain, size=300),
+                callers.submit(check_terrace, houses=20_000),
                 callers.submit(check_cut_off_stream),
             ]
             for check in checks:
