@@ -1,5 +1,5 @@
 import ./geometry { Triangle }
-import ./shapes { Scrap, at, cube, flipped, mesh_of, soup, tri }
+import ./shapes { Scrap, at, cube, flipped, mesh_of, moebius_strip, soup, tri }
 
 fn built(triangles: [Triangle]) -> Building { Building(mesh_of(triangles)) }
 
@@ -40,7 +40,7 @@ test "a fin makes no hole, but the cube isn't closed" {
 }
 
 test "a Moebius strip has a twisted edge" {
-  strip = built(soup([(0, 1, 2), (1, 2, 3), (2, 3, 4), (3, 4, 0), (4, 0, 1)]))
+  strip = built(soup(moebius_strip))
   expect strip.twisted.size == 1 and strip.holes.map(hole => hole.size) == [5]
 }
 

@@ -45,8 +45,7 @@ pub fn Model.waiting_edges(self) -> Int {
   sides.count(((p, q)) => @held.count(face => corners(face).has(p) and corners(face).has(q)) == 1)
 }
 
-// Removes and returns the buildings that no corner on or east of the line could reach.
-pub fn Model.release(edit self, line: Int) -> List<Set<Triangle>> {
+pub fn Model.buildings(self) -> List<List<Triangle>> {
   var groups = List<List<Triangle>>()
   for face in @held {
     var joined: List<Triangle> = [face], apart = List<List<Triangle>>()
@@ -61,6 +60,12 @@ pub fn Model.release(edit self, line: Int) -> List<Set<Triangle>> {
     groups = apart + [joined]
   }
 
+  groups
+}
+
+// Removes and returns the buildings that no corner on or east of the line could reach.
+pub fn Model.release(edit self, line: Int) -> List<Set<Triangle>> {
+  var groups = @buildings()
   groups.retain(group => group.flat_map(corners).all(vertex => line - vertex.x > @tolerance))
   @held.retain(face => not groups.any(group => group.has(face)))
   groups.map(group => Set.of(group))

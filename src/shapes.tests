@@ -32,6 +32,12 @@ pub fn soup(scraps: [Scrap]) -> List<Triangle> {
     .map(((a, b, c)) => tri(points[a], points[b], points[c]))
 }
 
+pub const moebius_strip: List<Scrap> = [(0, 1, 2), (1, 2, 3), (2, 3, 4), (3, 4, 0), (4, 0, 1)]
+
+// A Moebius strip with its one hole filled, so it's closed and has no outside.
+pub const projective_plane: List<Scrap> =
+  moebius_strip + [(0, 2, 5), (2, 4, 5), (4, 1, 5), (1, 3, 5), (3, 0, 5)]
+
 pub fn mesh_of(triangles: [Triangle]) -> Mesh {
   var built = Mesh.new()
   for triangle in triangles { _ = built.add(triangle) }
