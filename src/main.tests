@@ -111,3 +111,37 @@ test "the quota counts only the faces that are held" {
       == "error over_quota line 8: too many faces are waiting for the sweep\n"
   })
 }
+
+test "a line may have 1,024 bytes, and no more" {
+  with_server(() => {
+    expect send("a", "{"weld 1".pad_end(1024)}\n") == "ready 1\n"
+    expect send("b", "{"weld 1".pad_end(1025)}\n") == "error line_too_long the line is too long\n"
+  })
+}
+
+// The real main has as many slots as fit in memory, and a scene's has no limit. test/city.py fills
+// the real one.
+fn main_with_one_slot() -> u8 {
+  has_listened = listener.serve(
+    "127.0.0.1",
+    8090,
+    listener.Options { ..talk.options, max_connections: 1 },
+    _ => {},
+    connection => talk.handle_connection(edit connection, 2),
+    talk.send_goodbye,
+  )
+  if has_listened { 0 } else { 1 }
+}
+
+test "a caller who finds the server full is told so, and gets in once there's room" {
+  scenarios.run(main_with_one_slot, () => {
+    expect send("a", "weld 0\n{roof}") == "ready 0\n"
+    refused = write_bytes("b", "weld 0\n", 1s)
+    expect refused.bytes() == "error full the server has no room, so try again later\n"
+    expect refused.is_closed()
+
+    expect send("a", "end\n") == "{welded_roof}{one_roof_done}"
+    close("a")
+    expect send("c", "weld 0\n") == "ready 0\n"
+  })
+}

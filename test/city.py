@@ -6,8 +6,10 @@ import socket
 import subprocess
 import threading
 from concurrent.futures import ThreadPoolExecutor
+from contextlib import ExitStack, contextmanager
 
 ADDRESS = ("127.0.0.1", int(os.environ["PORT"]))
+COMMAND = [os.environ["PROGRAM"], "--listen", "%s:%d" % ADDRESS]
 EASTING, NORTHING = 500_000, 5_400_000
 TOLERANCE = 0.01
 WALLS = [(0, 2, 3, 1), (4, 5, 7, 6), (0, 1, 5, 4), (2, 6, 7, 3), (0, 4, 6, 2), (1, 3, 7, 5)]
@@ -168,24 +170,55 @@ def check_cut_off_stream():
     assert [words[:2] for words in lines] == [["ready", "0.01"], ["error", "unfinished"]]
 
 
-def main():
-    command = [os.environ["PROGRAM"], "--listen", "%s:%d" % ADDRESS]
-    server = subprocess.Popen(command, stdout=subprocess.PIPE)
+def check_full_server():
+    """Callers keep coming until one is refused, and those before it lose nothing."""
+    with ExitStack() as stack:
+        callers = []
+        for _ in range(200):
+            connection = stack.enter_context(socket.create_connection(ADDRESS, timeout=30))
+            lines = stack.enter_context(connection.makefile())
+            connection.sendall(b"weld 0\n")
+            answer = lines.readline()
+            if answer != "ready 0\n":
+                break
+            callers.append((connection, lines))
+
+        assert callers and answer == "error full the server has no room, so try again later\n"
+        for connection, lines in callers:
+            connection.sendall(b"end\n")
+            assert lines.readline().startswith("done ")
+
+
+def check_taken_port():
+    assert subprocess.run(COMMAND, capture_output=True, timeout=30).returncode == 1
+
+
+@contextmanager
+def running_server(**settings):
+    server = subprocess.Popen(COMMAND, stdout=subprocess.PIPE, env={**os.environ, **settings})
     try:
         assert server.stdout.readline().startswith(b"listening")
-        with ThreadPoolExecutor() as callers:
-            checks = [
-                callers.submit(check_city, streets=280, rows=300),  # a million triangles
-                callers.submit(check_terrain, size=300),
-                callers.submit(check_terrace, houses=20_000),
-                callers.submit(check_cut_off_stream),
-            ]
-            for check in checks:
-                check.result()
+        yield
         server.terminate()
         assert server.wait(10) == 0
     finally:
         server.kill()
+
+
+def main():
+    with running_server(), ThreadPoolExecutor() as callers:
+        checks = [
+            callers.submit(check_city, streets=280, rows=300),  # a million triangles
+            callers.submit(check_terrain, size=300),
+            callers.submit(check_terrace, houses=20_000),
+            callers.submit(check_cut_off_stream),
+        ]
+        for check in checks:
+            check.result()
+
+    with running_server(STET_MEMORY="512M"):
+        check_full_server()
+        check_taken_port()
 
 
 main()
