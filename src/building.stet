@@ -1,5 +1,5 @@
 // A finished building, as it's sent to the caller.
-import ./face { Edge, Face, faces_on }
+import ./face { Edge, Face, faces_on, is_turning_of, is_twisted }
 import ./geometry { Point }
 import ./holes { Hole, trace_holes }
 import ./mesh { Mesh }
@@ -26,19 +26,20 @@ pub type Building {
   // It's called closed just when each of its edges belongs to exactly two faces.
   claim @is_closed
     == every edge: Edge { faces_on(@faces, edge) == 0 or faces_on(@faces, edge) == 2 }
+  // The crowded and the twisted edges are each listed once, and no others are.
+  claim every edge: Edge { @crowded.count_of(edge) == Int(faces_on(@faces, edge) > 2) }
+  claim every edge: Edge { @twisted.count_of(edge) == Int(is_twisted(@faces, edge)) }
 
 pub fn Building.new(welded: Mesh) -> Building {
   // It has the welded mesh's vertices and faces, though a face may be turned over.
-  claim result.vertices.size == welded.vertices.size and result.faces.size == welded.faces.size
+  claim result.vertices.size == welded.vertices.size
   claim every at, vertex in result.vertices { vertex == welded.vertices.key_at(at) }
-  claim every at, given in welded.faces {
-    result.faces[at] == given or result.faces[at] == given.flipped()
-  }
+  claim is_turning_of(result.faces, welded.faces)
 
   faces = turned_faces(welded)
   prove every edge: Edge { faces_on(faces, edge) == faces_on(welded.faces, edge) }
   rim = faces.flat_map(each => each.sides().filter(side => welded.edges[side.edge()].count == 1))
-  crowded = welded.edges.filter((_, on) => on.count > 2).keys()
+  crowded = crowded_edges(welded)
 
   // With no crowded edge there's no party wall, and every open edge belongs in a hole.
   inner = if crowded.is_empty() {
@@ -48,9 +49,7 @@ pub fn Building.new(welded: Mesh) -> Building {
   }
 
   tracing = trace_holes(rim.filter(side => not inner.has(side.edge())).map(side => side.reversed()))
-  twisted = welded.edges
-    .filter((edge, on) => on.count == 2 and not faces[on.first].agrees_with(faces[on.last], edge))
-    .keys()
+  twisted = twisted_edges(welded, faces)
 
   var flipped = 0
   for at, given in welded.faces { flipped += Int(faces[at] != given) }
@@ -65,4 +64,22 @@ pub fn Building.new(welded: Mesh) -> Building {
     crowded,
     twisted,
   }
+}
+
+fn crowded_edges(welded: Mesh) -> List<Edge> {
+  claim every edge: Edge {
+    result.count_of(edge) == Int(faces_on(welded.faces, edge) > 2)
+  }
+
+  welded.edges.filter((_, on) => on.count > 2).keys()
+}
+
+fn twisted_edges(welded: Mesh, faces: [Face]) -> List<Edge> {
+  proved require is_turning_of(faces, welded.faces)
+  claim every edge: Edge { result.count_of(edge) == Int(is_twisted(faces, edge)) }
+
+  prove every edge: Edge { faces_on(faces, edge) == faces_on(welded.faces, edge) }
+  welded.edges
+    .filter((edge, on) => on.count == 2 and not faces[on.first].agrees_with(faces[on.last], edge))
+    .keys()
 }

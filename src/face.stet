@@ -16,6 +16,7 @@ pub fn Side.reversed(self) -> Side { Side { from: @to, to: @from } }
 
 pub fn Face.flipped(self) -> Face {
   claim every vertex: VertexIndex { result.has_vertex(vertex) == @has_vertex(vertex) }
+  claim every side: Side { result.runs(side.from, side.to) == @runs(side.to, side.from) }
 
   Face { a: @a, b: @c, c: @b }
 }
@@ -26,6 +27,10 @@ pub fn Face.sides(self) -> [Side; 3] {
 
 // Two faces on an edge are turned the same way if they run along it in opposite directions.
 pub fn Face.agrees_with(self, neighbor: Face, edge: Edge) -> Bool {
+  claim if @has_edge(edge) and neighbor.has_edge(edge) {
+    result == not @clashes_with(neighbor, edge)
+  }
+
   upward = Side { from: edge.low, to: edge.high }
   @sides().has(upward) != neighbor.sides().has(upward)
 }
@@ -52,3 +57,27 @@ pub spec fn Face.is_among(self, vertex_count: Int) -> Bool {
 }
 
 pub spec fn faces_on(faces: [Face], edge: Edge) -> Int { faces.count(face => face.has_edge(edge)) }
+
+// Whether it goes straight from one vertex to the other.
+pub spec fn Face.runs(self, from: VertexIndex, to: VertexIndex) -> Bool {
+  (@a == from and @b == to) or (@b == from and @c == to) or (@c == from and @a == to)
+}
+
+// Two faces that run the same way along an edge have their fronts on opposite sides.
+pub spec fn Face.clashes_with(self, other: Face, edge: Edge) -> Bool {
+  (@runs(edge.low, edge.high) and other.runs(edge.low, edge.high))
+    or (@runs(edge.high, edge.low) and other.runs(edge.high, edge.low))
+}
+
+// Whether just two faces share an edge, and they aren't turned the same way.
+pub spec fn is_twisted(faces: [Face], edge: Edge) -> Bool {
+  faces_on(faces, edge) == 2 and any j in 0..faces.size {
+    any i in 0..j { faces[i].clashes_with(faces[j], edge) }
+  }
+}
+
+// Whether two lists have the same faces in the same order, though some may be turned over.
+pub spec fn is_turning_of(faces: [Face], given: [Face]) -> Bool {
+  faces.size == given.size
+    and every at in 0..given.size { faces[at] == given[at] or faces[at] == given[at].flipped() }
+}

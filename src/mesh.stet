@@ -17,6 +17,9 @@ pub type Mesh {
   claim every face in @faces { face.is_among(@vertices.size) }
   claim every vertex in @vertices { vertex.x <= @east }
   claim every edge: Edge { counted_faces(@edges, edge) == faces_on(@faces, edge) }
+  claim every edge: Edge {
+    if @edges.get(edge) is some(on) { names_its_faces(on, edge, @faces) }
+  }
   claim every key: Face {
     @sorted_faces.has(key) == any face in @faces { face.sorted() == key }
   }
@@ -25,6 +28,17 @@ pub type Mesh {
 
 pub spec fn counted_faces(edges: Map<Edge, EdgeFaces>, edge: Edge) -> Int {
   if edges.get(edge) is some(faces) { faces.count } else { 0 }
+}
+
+// Whether `first` and `last` are on the edge, and are its only faces unless it has more than two.
+pub spec fn names_its_faces(on: EdgeFaces, edge: Edge, faces: [Face]) -> Bool {
+  on.first <= on.last < faces.size
+    and (on.first == on.last) == (on.count == 1)
+    and faces[on.first].has_edge(edge)
+    and faces[on.last].has_edge(edge)
+    and every at, face in faces {
+      if on.count <= 2 and face.has_edge(edge) { at == on.first or at == on.last }
+    }
 }
 
 spec fn single_edges(edges: Map<Edge, EdgeFaces>) -> Int {
@@ -63,10 +77,7 @@ pub fn Mesh.add(edit self, triangle: Triangle) -> Bool {
   @east = max(max(@east, triangle.a.x), max(triangle.b.x, triangle.c.x))
   if not @sorted_faces.add(face.sorted()) { return false }
 
-  for side in face.sides() {
-    @waiting_edges += attach(edit @edges, side.edge(), FaceIndex(@faces.size))
-  }
-
+  @waiting_edges += attach_sides(edit @edges, face, FaceIndex(@faces.size))
   @faces.push(face)
   true
 }
@@ -104,12 +115,33 @@ fn index_of(edit vertices: Set<Point>, point: Point) -> VertexIndex {
   VertexIndex(vertices.size - 1)
 }
 
-// Records that an edge has one more face, and returns the change in the number of waiting edges.
-fn attach(edit edges: Map<Edge, EdgeFaces>, edge: Edge, face: FaceIndex) -> Int {
-  claim every other: Edge {
-    counted_faces(edges, other) == counted_faces(old edges, other) + Int(other == edge)
+// Records a new face on each of its edges, and returns the change in the number of waiting edges.
+fn attach_sides(edit edges: Map<Edge, EdgeFaces>, face: Face, index: FaceIndex) -> Int {
+  claim every edge: Edge {
+    if face.has_edge(edge) {
+      has_gained(edges.get(edge), (old edges).get(edge), index)
+    } else {
+      edges.get(edge) == (old edges).get(edge)
+    }
   }
 
+  claim single_edges(edges) == single_edges(old edges) + result
+
+  var change = 0
+  for side in face.sides() { change += attach(edit edges, side.edge(), index) }
+  change
+}
+
+spec fn has_gained(now: EdgeFaces?, before: EdgeFaces?, face: FaceIndex) -> Bool {
+  now is some(on)
+    and on.count == (before?.count else 0) + 1
+    and on.first == (before?.first else face)
+    and on.last == face
+}
+
+fn attach(edit edges: Map<Edge, EdgeFaces>, edge: Edge, face: FaceIndex) -> Int {
+  claim has_gained(edges.get(edge), (old edges).get(edge), face)
+  claim every other: Edge { other == edge or edges.get(other) == (old edges).get(other) }
   claim single_edges(edges) == single_edges(old edges) + result
 
   edit faces = edges.get(edge) else {
