@@ -1,5 +1,6 @@
+import random
 import ./geometry { Triangle }
-import ./shapes { Scrap, at, cube, flipped, mesh_of, moebius_strip, soup, tri }
+import ./shapes { Scrap, at, cube, flipped, mesh_of, moebius_strip, projective_plane, soup, tri }
 
 fn built(triangles: [Triangle]) -> Building { Building(mesh_of(triangles)) }
 
@@ -93,5 +94,46 @@ test "any hole passes each vertex once, and its face agrees with at least half o
   for hole in report.holes {
     expect hole.size >= 3 and Set.of(hole).size == hole.size
     expect 2 * agreeing_edges(report, hole) >= hole.size
+  }
+}
+
+// The edges that two faces alone share and run along in the same direction, once the faces whose
+// bits are set have been turned over.
+fn clashes_after(faces: [Face], bits: Int) -> Set<(u32, u32)> {
+  var uses = Map<(u32, u32), Int>()
+  for i, each in faces {
+    (a, b, c) = if ((bits >> i) & 1) == 1 {
+      (each.a, each.c, each.b)
+    } else {
+      (each.a, each.b, each.c)
+    }
+
+    for side in [(a, b), (b, c), (c, a)] { uses.increment(side) }
+  }
+
+  clashes = uses.filter(((from, to), count) => count == 2 and not uses.has((to, from))).keys()
+  Set.of(clashes.map(((from, to)) => (min(from, to), max(from, to))))
+}
+
+// Few soups are one-sided by chance, so some start from part of a surface that is.
+test "no turning of any soup mends a twisted edge without twisting another" (
+  kept: u16,
+  scraps: List<Scrap>,
+  seed: u64,
+) {
+  var rng = random.new(seed), triangles = List<Triangle>()
+  for i, triangle in soup(projective_plane) {
+    if ((kept >> i) & 1) == 0 { triangles.push(triangle) }
+  }
+
+  triangles.append(soup(scraps))
+  triangles.truncate(10)
+  rng.shuffle(edit triangles)
+  report = built(triangles.map(one => if rng.chance(0.5) { flipped(one) } else { one }))
+
+  told = Set.of(report.twisted.map(edge => (edge.low, edge.high)))
+  for bits in 0..1 << report.faces.size {
+    left = clashes_after(report.faces, bits)
+    expect left == told or not told.has_all(left)
   }
 }

@@ -89,6 +89,25 @@ fn steps(rings: [Ring], from: Int, to: Int) -> Int {
   rings.count(ring => ring.find(from) is some(i) and ring[(i + 1) % ring.size] == to)
 }
 
+// Whether a chain of faces that agree leads from one face on an edge to the other. If so, turning
+// either means turning both.
+fn are_tied(faces: [Ring], edge: Ring) -> Bool {
+  on_edge = faces.filter(face => face.has(edge[0]) and face.has(edge[1]))
+  var tied = Set.of(on_edge[..1]), done = 0
+  while done < tied.size {
+    face = copy tied.key_at(done)
+    done += 1
+    for i, from in face {
+      to = face[(i + 1) % 3]
+      if steps(faces, from, to) == 1 and steps(faces, to, from) == 1 {
+        tied.extend(faces.filter(other => other.has(from) and other.has(to)))
+      }
+    }
+  }
+
+  tied.has_all(Set.of(on_edge))
+}
+
 // Checks rules 3, 6, 7 and 8 of NOTES.md, by counting the faces between each two vertices. Reading
 // the report has checked rule 2, and that no line names a vertex twice.
 pub fn Report.expect_true_to_its_faces(self) {
@@ -106,6 +125,7 @@ pub fn Report.expect_true_to_its_faces(self) {
   }
 
   expect @is_closed == is_closed
+  expect @twisted.all(edge => are_tied(@faces, edge))
   expect @strays.is_empty() or not @crowded.is_empty()
   for hole in @holes {
     agreeing = List.filled_by(hole.size, i => steps(@faces, hole[(i + 1) % hole.size], hole[i]))
