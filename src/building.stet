@@ -1,5 +1,5 @@
 // A finished building, as it's sent to the caller.
-import ./face { Edge, Face, faces_on, is_turning_of, is_twisted }
+import ./face { Edge, Face, faces_on, has_only_forced_twists, is_turning_of, is_twisted }
 import ./geometry { Point }
 import ./holes { Hole, trace_holes }
 import ./mesh { Mesh }
@@ -29,6 +29,7 @@ pub type Building {
   // The crowded and the twisted edges are each listed once, and no others are.
   claim every edge: Edge { @crowded.count_of(edge) == Int(faces_on(@faces, edge) > 2) }
   claim every edge: Edge { @twisted.count_of(edge) == Int(is_twisted(@faces, edge)) }
+  claim has_only_forced_twists(@faces)
 
 pub fn Building.new(welded: Mesh) -> Building {
   // It has the welded mesh's vertices and faces, though a face may be turned over.

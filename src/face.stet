@@ -81,3 +81,19 @@ pub spec fn is_turning_of(faces: [Face], given: [Face]) -> Bool {
   faces.size == given.size
     and every at in 0..given.size { faces[at] == given[at] or faces[at] == given[at].flipped() }
 }
+
+// No other way of turning the faces mends a twisted edge without twisting one that isn't. So if
+// there's a way to make all of them agree, they do.
+pub spec fn has_only_forced_twists(faces: [Face]) -> Bool {
+  every rival: List<Face> {
+    if is_turning_of(rival, faces) and twists_only_where(rival, faces) {
+      twists_only_where(faces, rival)
+    }
+  }
+}
+
+pub spec fn twists_only_where(faces: [Face], others: [Face]) -> Bool {
+  every edge: Edge {
+    if is_twisted(faces, edge) { is_twisted(others, edge) }
+  }
+}

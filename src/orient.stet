@@ -2,52 +2,69 @@
 //
 // It works on one patch at a time: the faces that can be reached from each other across edges that
 // have exactly two faces. Where three or more meet, no two of them have to agree.
-import ./face { Face, FaceIndex }
+part proofs/orient
+
+import ./face {
+  Edge, Face, FaceIndex, faces_on, has_only_forced_twists, is_turning_of, is_twisted,
+  twists_only_where,
+}
 import ./mesh { Mesh }
 import ./outside
 
 pub fn turned_faces(building: Mesh) -> List<Face> {
   // Turning doesn't add, lose or move a face.
-  claim result.size == building.faces.size
-  claim every at, given in building.faces { result[at] == given or result[at] == given.flipped() }
+  claim is_turning_of(result, building.faces)
+  claim has_only_forced_twists(result)
 
-  flips = choose_flips(building)
-  List.filled_by(building.faces.size, at => turned(building.faces[at], flips[at]))
+  var flips = List.filled(building.faces.size, false)
+  patches = spread_all(building, edit flips)
+  spec agreed = flips
+  turn_outward(building, patches, edit flips)
+  faces = List.filled_by(building.faces.size, at => turned(building.faces[at], flips[at]))
+  proof twists_are_seen_in_flips(building, flips, faces)
+  proof twists_are_forced(building, agreed, patches, faces)
+  faces
 }
 
 fn turned(given: Face, is_flipped: Bool) -> Face {
   if is_flipped { given.flipped() } else { given }
 }
 
-fn choose_flips(building: Mesh) -> List<Bool> {
-  var flips = List.filled(building.faces.size, false)
+// Makes the faces of each patch agree, and returns the patches.
+fn spread_all(building: Mesh, edit flips: [Bool]) -> List<List<FaceIndex>> {
+  proved require flips.size == building.faces.size
+  claim is_patchwork(building, flips, result)
+
   var is_reached = List.filled(building.faces.size, false)
   var patches = List<List<FaceIndex>>()
   for seed in 0..building.faces.size {
+    invariant is_reached.size == flips.size and has_no_frontier(building, is_reached)
+    invariant every patch in patches {
+      is_whole(building, patch) and is_tied(building, flips, patch)
+    }
+
+    invariant every patch in patches {
+      every index in patch { is_reached.get(index) == true }
+    }
+
+    invariant every at in 0..seed { is_reached[at] }
+    invariant every index: FaceIndex {
+      if is_reached.get(index) == true {
+        any patch in patches { patch.has(index) }
+      }
+    }
+
     if is_reached[seed] { continue }
-    patches.push(spread(building, FaceIndex(seed), edit flips, edit is_reached))
-  }
-
-  surfaces = patches.map(patch => {
-    outside.Patch(building, patch.map(index => turned(building.faces[index], flips[index])))
-  })
-
-  for at, facing in outside.facings(building, surfaces) {
-    patch = patches[at]
-    is_inside_out = match facing {
-      :outward => false
-      :inward => true
-      // It could be a dome or a bowl, so it goes with most of its faces, and in a tie with its
-      // first.
-      :unknown => 2 * patch.count(index => flips[index]) > patch.size
+    spec before = flips
+    found = spread(building, FaceIndex(seed), edit flips, edit is_reached)
+    prove every patch in patches { is_tied(building, flips, patch) } by {
+      stays_tied(building, before, flips, patch)
     }
 
-    if is_inside_out {
-      for index in patch { flips[index] = not flips[index] }
-    }
+    patches.push(found)
   }
 
-  flips
+  patches
 }
 
 // Turns the rest of the seed's patch to agree with it, and returns that patch.
@@ -57,20 +74,116 @@ fn spread(
   edit flips: [Bool],
   edit is_reached: [Bool],
 ) -> List<FaceIndex> {
+  proved require flips.size == building.faces.size and is_reached.size == flips.size
+  proved require is_reached.get(seed) == false and has_no_frontier(building, is_reached)
+  claim result.has(seed) and is_newly_reached(result, old is_reached, is_reached)
+  claim is_whole(building, result) and is_tied(building, flips, result)
+  claim has_no_frontier(building, is_reached)
+  claim are_settled(old is_reached, is_reached, old flips, flips)
+
   var patch: List<FaceIndex> = [seed], done = 0
   is_reached[seed] = true
   while patch.get(done) is some(index) {
-    done += 1
-    current = turned(building.faces[index], flips[index])
-    for side in current.sides() {
-      pair = building.edges[side.edge()]
-      neighbor = if pair.first == index { pair.last } else { pair.first }
-      if pair.count != 2 or is_reached[neighbor] { continue }
-      is_reached[neighbor] = true
-      flips[neighbor] = not current.agrees_with(building.faces[neighbor], side.edge())
-      patch.push(neighbor)
+    invariant 0 <= done <= patch.size
+    invariant patch.has(seed) and is_newly_reached(patch, old is_reached, is_reached)
+    invariant is_tied(building, flips, patch)
+    invariant are_settled(old is_reached, is_reached, old flips, flips)
+
+    invariant every k in 0..done {
+      every edge: Edge { is_crossed(building, is_reached, patch[k], edge) }
     }
+
+    done += 1
+    reach_neighbors(building, index, edit patch, edit flips, edit is_reached)
   }
 
   patch
+}
+
+fn reach_neighbors(
+  building: Mesh,
+  index: FaceIndex,
+  edit patch: List<FaceIndex>,
+  edit flips: [Bool],
+  edit is_reached: [Bool],
+) {
+  proved require flips.size == building.faces.size and is_reached.size == flips.size
+  proved require patch.has(index) and is_tied(building, flips, patch)
+  proved require every each in patch { is_reached.get(each) == true }
+  claim (old patch).is_prefix_of(patch) and is_tied(building, flips, patch)
+  claim is_newly_reached(patch[old patch.size..], old is_reached, is_reached)
+  claim are_settled(old is_reached, is_reached, old flips, flips)
+
+  claim every edge: Edge { is_crossed(building, is_reached, index, edge) }
+
+  current = turned(building.faces[index], flips[index])
+  for i, side in current.sides() {
+    invariant (old patch).is_prefix_of(patch) and is_tied(building, flips, patch)
+    invariant is_newly_reached(patch[old patch.size..], old is_reached, is_reached)
+    invariant every each in patch { is_reached.get(each) == true }
+    invariant are_settled(old is_reached, is_reached, old flips, flips)
+
+    invariant every j in 0..i {
+      is_crossed(building, is_reached, index, current.sides()[j].edge())
+    }
+
+    pair = building.edges[side.edge()]
+    neighbor = if pair.first == index { pair.last } else { pair.first }
+    if pair.count != 2 or is_reached[neighbor] { continue }
+    spec before = flips
+    is_reached[neighbor] = true
+    flips[neighbor] = not current.agrees_with(building.faces[neighbor], side.edge())
+    proof stays_tied(building, before, flips, patch)
+    prove are_paired(building, side.edge(), index, neighbor)
+    prove not is_twisted_by(building, flips, side.edge())
+    proof tie_on(building, flips, patch, index, side.edge(), neighbor)
+    patch.push(neighbor)
+  }
+}
+
+// Turns over each patch that's inside out.
+fn turn_outward(building: Mesh, patches: [List<FaceIndex>], edit flips: [Bool]) {
+  proved require every patch in patches { is_whole(building, patch) }
+  claim every edge: Edge {
+    is_twisted_by(building, flips, edge) == is_twisted_by(building, old flips, edge)
+  }
+
+  surfaces = patches.map(patch => {
+    outside.Patch(building, patch.map(index => turned(building.faces[index], flips[index])))
+  })
+
+  for at, facing in outside.facings(building, surfaces) {
+    invariant every edge: Edge {
+      is_twisted_by(building, flips, edge) == is_twisted_by(building, old flips, edge)
+    }
+
+    patch = patches[at]
+    is_inside_out = match facing {
+      :outward => false
+      :inward => true
+      // It could be a dome or a bowl, so it goes with most of its faces, and in a tie with its
+      // first.
+      :unknown => 2 * patch.count(index => flips[index]) > patch.size
+    }
+
+    if is_inside_out { turn_over(patch, edit flips) }
+  }
+}
+
+fn turn_over(patch: [FaceIndex], edit flips: [Bool]) {
+  claim every at: FaceIndex {
+    if at < flips.size {
+      (flips[at] == (old flips)[at]) == (patch.count_of(at) % 2 == 0)
+    }
+  }
+
+  for k, index in patch {
+    invariant every at: FaceIndex {
+      if at < flips.size {
+        (flips[at] == (old flips)[at]) == (patch[..k].count_of(at) % 2 == 0)
+      }
+    }
+
+    flips[index] = not flips[index]
+  }
 }

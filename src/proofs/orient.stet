@@ -1,0 +1,238 @@
+// Why the turning that's chosen can't be bettered. Each patch is tied together by edges whose faces
+// agree, so a rival that keeps those edges turns over all of a patch or none of it. And both faces
+// of a twisted edge are in one patch, so that edge stays twisted.
+part of orient
+
+// Whether these two faces, and no others, are on the edge.
+spec fn are_paired(building: Mesh, edge: Edge, one: Int, other: Int) -> Bool {
+  building.edges.get(edge) is some(on)
+    and on.count == 2
+    and ((on.first == one and on.last == other) or (on.first == other and on.last == one))
+}
+
+spec fn is_twisted_by(building: Mesh, flips: [Bool], edge: Edge) -> Bool {
+  building.edges.get(edge) is some(on)
+    and on.count == 2
+    and building.faces.get(on.first) is some(first)
+    and building.faces.get(on.last) is some(last)
+    and first.clashes_with(last, edge) == (flips.get(on.first) == flips.get(on.last))
+}
+
+// Each face after the first agrees with a neighbor that comes before it.
+spec fn is_tied(building: Mesh, flips: [Bool], patch: [FaceIndex]) -> Bool {
+  every k in 1..patch.size { is_tied_to(building, flips, patch[k], patch[..k]) }
+}
+
+spec fn is_tied_to(building: Mesh, flips: [Bool], index: FaceIndex, earlier: [FaceIndex]) -> Bool {
+  any edge: Edge {
+    any other in earlier {
+      are_paired(building, edge, other, index) and not is_twisted_by(building, flips, edge)
+    }
+  }
+}
+
+// No edge with two faces leads out of the patch.
+spec fn is_whole(building: Mesh, patch: [FaceIndex]) -> Bool {
+  every edge: Edge {
+    if building.edges.get(edge) is some(on) and on.count == 2 {
+      patch.count_of(on.first) == patch.count_of(on.last)
+    }
+  }
+}
+
+// Whether every face is in a patch that's whole and tied.
+spec fn is_patchwork(building: Mesh, flips: [Bool], patches: [List<FaceIndex>]) -> Bool {
+  (every patch in patches {
+    is_whole(building, patch) and is_tied(building, flips, patch)
+  })
+    and every index: FaceIndex {
+      index >= building.faces.size or any patch in patches { patch.has(index) }
+    }
+}
+
+// Whether the two faces on each edge have both been reached, or neither has.
+spec fn has_no_frontier(building: Mesh, is_reached: [Bool]) -> Bool {
+  every edge: Edge {
+    if building.edges.get(edge) is some(on) and on.count == 2 {
+      is_reached.get(on.first) == is_reached.get(on.last)
+    }
+  }
+}
+
+// Whether the list has each face that has been reached since `before`, once, and no others.
+spec fn is_newly_reached(patch: [FaceIndex], before: [Bool], now: [Bool]) -> Bool {
+  every index: FaceIndex {
+    patch.count_of(index) + Int(before.get(index) == true) == Int(now.get(index) == true)
+  }
+}
+
+// Whether the faces that had been reached still are, and haven't been turned since.
+spec fn are_settled(
+  was_reached: [Bool],
+  is_reached: [Bool],
+  before: [Bool],
+  flips: [Bool],
+) -> Bool {
+  every index: FaceIndex {
+    if was_reached.get(index) == true {
+      is_reached.get(index) == true and flips.get(index) == before.get(index)
+    }
+  }
+}
+
+// If this face is one of two on the edge, both have been reached.
+spec fn is_crossed(building: Mesh, is_reached: [Bool], index: FaceIndex, edge: Edge) -> Bool {
+  if building.edges.get(edge) is some(on)
+      and on.count == 2
+      and (on.first == index or on.last == index) {
+    is_reached.get(on.first) == true and is_reached.get(on.last) == true
+  } else {
+    true
+  }
+}
+
+proof fn stays_tied(building: Mesh, before: [Bool], flips: [Bool], patch: [FaceIndex]) {
+  require is_tied(building, before, patch)
+  require every index in patch { flips.get(index) == before.get(index) }
+  claim is_tied(building, flips, patch)
+}
+
+proof fn tie_on(
+  building: Mesh,
+  flips: [Bool],
+  patch: [FaceIndex],
+  index: FaceIndex,
+  edge: Edge,
+  neighbor: FaceIndex,
+) {
+  require is_tied(building, flips, patch), patch.has(index)
+  require are_paired(building, edge, index, neighbor), not is_twisted_by(building, flips, edge)
+  claim is_tied(building, flips, patch + [neighbor])
+
+  prove is_tied_to(building, flips, neighbor, patch)
+}
+
+proof fn twists_are_seen_in_flips(building: Mesh, flips: [Bool], faces: [Face]) {
+  require flips.size == building.faces.size, faces.size == building.faces.size
+  require every at in 0..faces.size { faces[at] == turned(building.faces[at], flips[at]) }
+  claim every edge: Edge {
+    is_twisted(faces, edge) == is_twisted_by(building, flips, edge)
+  }
+
+  prove every edge: Edge { faces_on(faces, edge) == faces_on(building.faces, edge) }
+}
+
+// A rival changes whether an edge is twisted just if it turns over one of its two faces.
+proof fn twist_follows_faces(
+  building: Mesh,
+  faces: [Face],
+  rival: [Face],
+  edge: Edge,
+  one: Int,
+  other: Int,
+) {
+  require is_turning_of(faces, building.faces), is_turning_of(rival, faces)
+  require are_paired(building, edge, one, other)
+  claim 0 <= one < faces.size and 0 <= other < faces.size
+  claim (is_twisted(rival, edge) == is_twisted(faces, edge))
+    == ((rival[one] == faces[one]) == (rival[other] == faces[other]))
+
+  prove faces_on(faces, edge) == faces_on(building.faces, edge)
+  prove faces_on(rival, edge) == faces_on(faces, edge)
+  prove is_twisted(faces, edge) == faces[one].clashes_with(faces[other], edge)
+  prove is_twisted(rival, edge) == rival[one].clashes_with(rival[other], edge)
+}
+
+proof fn patch_turns_as_one(
+  building: Mesh,
+  flips: [Bool],
+  faces: [Face],
+  rival: [Face],
+  patch: [FaceIndex],
+  k: Int,
+) {
+  require is_turning_of(faces, building.faces), is_turning_of(rival, faces)
+  require every edge: Edge {
+    is_twisted(faces, edge) == is_twisted_by(building, flips, edge)
+  }
+
+  require twists_only_where(rival, faces), is_tied(building, flips, patch), 0 <= k < patch.size
+  claim (rival.get(patch[k]) == faces.get(patch[k])) == (rival.get(patch[0]) == faces.get(patch[0]))
+  decreases k
+
+  if k > 0 {
+    prove is_tied_to(building, flips, patch[k], patch[..k])
+    prove every j in 0..k {
+      (rival.get(patch[j]) == faces.get(patch[j])) == (rival.get(patch[0]) == faces.get(patch[0]))
+    } by {
+      patch_turns_as_one(building, flips, faces, rival, patch, j)
+    }
+
+    prove every edge: Edge {
+      every other in patch[..k] {
+        if are_paired(building, edge, other, patch[k])
+            and not is_twisted_by(building, flips, edge) {
+          (rival.get(other) == faces.get(other)) == (rival.get(patch[k]) == faces.get(patch[k]))
+        }
+      }
+    } by {
+      twist_follows_faces(building, faces, rival, edge, other, patch[k])
+    }
+  }
+}
+
+proof fn twist_stays(
+  building: Mesh,
+  flips: [Bool],
+  patches: [List<FaceIndex>],
+  faces: [Face],
+  rival: [Face],
+  edge: Edge,
+) {
+  require is_turning_of(faces, building.faces), is_turning_of(rival, faces)
+  require every each: Edge {
+    is_twisted(faces, each) == is_twisted_by(building, flips, each)
+  }
+
+  require twists_only_where(rival, faces), is_patchwork(building, flips, patches)
+  require is_twisted(faces, edge)
+  claim is_twisted(rival, edge)
+
+  if building.edges.get(edge) is some(on) {
+    twist_follows_faces(building, faces, rival, edge, on.first, on.last)
+    if patches.first_where(each => each.has(on.first)) is some(patch) {
+      prove patch.has(on.last)
+      prove every k in 0..patch.size {
+        (rival.get(patch[k]) == faces.get(patch[k])) == (rival.get(patch[0]) == faces.get(patch[0]))
+      } by {
+        patch_turns_as_one(building, flips, faces, rival, patch, k)
+      }
+    }
+  }
+}
+
+proof fn twists_are_forced(
+  building: Mesh,
+  flips: [Bool],
+  patches: [List<FaceIndex>],
+  faces: [Face],
+) {
+  require is_turning_of(faces, building.faces), is_patchwork(building, flips, patches)
+  require every edge: Edge {
+    is_twisted(faces, edge) == is_twisted_by(building, flips, edge)
+  }
+
+  claim has_only_forced_twists(faces)
+
+  prove every rival: List<Face> {
+    every edge: Edge {
+      if is_turning_of(rival, faces)
+          and twists_only_where(rival, faces)
+          and is_twisted(faces, edge) {
+        is_twisted(rival, edge)
+      }
+    }
+  } by {
+    twist_stays(building, flips, patches, faces, rival, edge)
+  }
+}
