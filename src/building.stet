@@ -1,7 +1,7 @@
 // A finished building, as it's sent to the caller.
-import ./face { Edge, Face, faces_on, has_only_forced_twists, is_turning_of, is_twisted }
+import ./face { Edge, Face, Side, faces_on, has_only_forced_twists, is_turning_of, is_twisted }
 import ./geometry { Point }
-import ./holes { Hole, trace_holes }
+import ./holes { Hole, Tracing, covers, is_simple, times_listed, trace_holes }
 import ./mesh { Mesh }
 import ./orient { turned_faces }
 import ./outline { inner_edges }
@@ -30,6 +30,11 @@ pub type Building {
   claim every edge: Edge { @crowded.count_of(edge) == Int(faces_on(@faces, edge) > 2) }
   claim every edge: Edge { @twisted.count_of(edge) == Int(is_twisted(@faces, edge)) }
   claim has_only_forced_twists(@faces)
+  // Each edge that has one face is in one hole or is one stray, and no other edge is either.
+  claim every edge: Edge {
+    times_listed(@holes, @strays, edge) == Int(faces_on(@faces, edge) == 1)
+  }
+  claim every hole in @holes { is_simple(hole) }
 
 pub fn Building.new(welded: Mesh) -> Building {
   // It has the welded mesh's vertices and faces, though a face may be turned over.
@@ -39,17 +44,8 @@ pub fn Building.new(welded: Mesh) -> Building {
 
   faces = turned_faces(welded)
   prove every edge: Edge { faces_on(faces, edge) == faces_on(welded.faces, edge) }
-  rim = faces.flat_map(each => each.sides().filter(side => welded.edges[side.edge()].count == 1))
   crowded = crowded_edges(welded)
-
-  // With no crowded edge there's no party wall, and every open edge belongs in a hole.
-  inner = if crowded.is_empty() {
-    Set<Edge>()
-  } else {
-    inner_edges(welded, rim.map(side => side.edge()))
-  }
-
-  tracing = trace_holes(rim.filter(side => not inner.has(side.edge())).map(side => side.reversed()))
+  tracing = openings(welded, rim_of(welded, faces), has_crowded_edge: not crowded.is_empty())
   twisted = twisted_edges(welded, faces)
 
   var flipped = 0
@@ -61,10 +57,67 @@ pub fn Building.new(welded: Mesh) -> Building {
     is_closed: welded.is_closed(),
     flipped,
     holes: tracing.holes,
-    strays: tracing.strays + inner.keys(),
+    strays: tracing.strays,
     crowded,
     twisted,
   }
+}
+
+// The sides that have no neighbor.
+fn rim_of(welded: Mesh, faces: [Face]) -> List<Side> {
+  proved require every edge: Edge { faces_on(faces, edge) == faces_on(welded.faces, edge) }
+  claim every side in result { side.from != side.to }
+  claim every edge: Edge { covers(result, edge) == (faces_on(faces, edge) == 1) }
+
+  var rim = List<Side>()
+  for at, each in faces {
+    invariant every side in rim { side.from != side.to }
+    invariant every edge: Edge {
+      covers(rim, edge) == (faces_on(faces, edge) == 1 and faces_on(faces[..at], edge) > 0)
+    }
+
+    add_open_sides(edit rim, welded, each)
+  }
+
+  rim
+}
+
+fn add_open_sides(edit rim: List<Side>, welded: Mesh, given: Face) {
+  claim every side in rim { (old rim).has(side) or given.runs(side.from, side.to) }
+  claim every edge: Edge {
+    covers(rim, edge)
+      == (covers(old rim, edge) or (given.has_edge(edge) and faces_on(welded.faces, edge) == 1))
+  }
+
+  for side in given.sides() {
+    if welded.edges[side.edge()].count == 1 { rim.push(side) }
+  }
+}
+
+fn openings(welded: Mesh, rim: [Side], has_crowded_edge: Bool) -> Tracing {
+  proved require every side in rim { side.from != side.to }
+  claim every edge: Edge {
+    times_listed(result.holes, result.strays, edge) == Int(covers(rim, edge))
+  }
+
+  claim every hole in result.holes { is_simple(hole) }
+
+  // With no crowded edge there's no party wall, and every open edge belongs in a hole.
+  inner = if has_crowded_edge {
+    inner_edges(welded, rim.map(side => side.edge()))
+  } else {
+    Set<Edge>()
+  }
+
+  outer = rim.filter(side => not inner.has(side.edge())).map(side => side.reversed())
+  prove every edge: Edge {
+    Int(covers(outer, edge)) + Int(inner.has(edge)) == Int(covers(rim, edge))
+  }
+
+  prove every edge: Edge { inner.keys().count_of(edge) == Int(inner.has(edge)) }
+  var tracing = trace_holes(outer)
+  tracing.strays.append(inner.keys())
+  tracing
 }
 
 fn crowded_edges(welded: Mesh) -> List<Edge> {

@@ -1,8 +1,33 @@
 // Chains the edges that never found a neighbor into loops.
+part proofs/holes
+
 import ./face { Edge, Side, VertexIndex }
 
 // The vertices around a hole, each once. The last joins the first.
 pub type Hole = List<VertexIndex>
+
+pub spec fn is_simple(hole: [VertexIndex]) -> Bool {
+  hole.size >= 3 and hole.all_distinct(vertex => vertex)
+}
+
+// The side that leaves a hole's vertex for the next.
+pub spec fn side_at(hole: [VertexIndex], i: Int) -> Side {
+  require 0 <= i < hole.size
+
+  Side { from: hole[i], to: hole[if i + 1 == hole.size { 0 } else { i + 1 }] }
+}
+
+pub spec fn borders(hole: [VertexIndex], edge: Edge) -> Bool {
+  any i in 0..hole.size { side_at(hole, i).edge() == edge }
+}
+
+pub spec fn times_listed(holes: [Hole], strays: [Edge], edge: Edge) -> Int {
+  holes.count(hole => borders(hole, edge)) + strays.count_of(edge)
+}
+
+pub spec fn covers(sides: [Side], edge: Edge) -> Bool {
+  any side in sides { side.edge() == edge }
+}
 
 // A stray edge is in no loop. There can be some only if an edge has three or more faces, as at the
 // foot of a fin.
@@ -12,14 +37,24 @@ pub data Tracing { holes: List<Hole> = [], strays: List<Edge> = [] }
 type Unwalked { edges: Set<Edge> = Set(), neighbors: Map<VertexIndex, List<VertexIndex>> = Map() }
 
 fn Unwalked.new(sides: [Side]) -> Unwalked {
+  claim every edge: Edge { result.edges.has(edge) == covers(sides, edge) }
+  claim result.lists_both_ends()
+
   var unwalked = Unwalked {}
-  for side in sides {
+  for at, side in sides {
+    invariant every edge: Edge { unwalked.edges.has(edge) == covers(sides[..at], edge) }
+    invariant every done in sides[..at] { unwalked.lists(done.to, done.from) }
+
     unwalked.edges.add(side.edge())
     unwalked.neighbors.get_or_insert(side.to, []).push(side.from)
   }
 
   // These go last so that they're tried first: a walk only goes against a side when it has to.
-  for side in sides {
+  for at, side in sides {
+    invariant every edge: Edge { unwalked.edges.has(edge) == covers(sides, edge) }
+    invariant every each in sides { unwalked.lists(each.to, each.from) }
+    invariant every done in sides[..at] { unwalked.lists(done.from, done.to) }
+
     unwalked.neighbors.get_or_insert(side.from, []).push(side.to)
   }
 
@@ -27,7 +62,23 @@ fn Unwalked.new(sides: [Side]) -> Unwalked {
 }
 
 fn Unwalked.step_from(edit self, here: VertexIndex) -> VertexIndex? {
+  proved require @lists_both_ends()
+  claim @lists_both_ends()
+  claim if result is some(next) {
+    (old @edges).has(Side { from: here, to: next }.edge())
+  } else {
+    @is_done_with(here)
+  }
+
+  claim every edge: Edge {
+    @edges.has(edge)
+      == ((old @edges).has(edge)
+        and not (result is some(next) and edge == Side { from: here, to: next }.edge()))
+  }
+
   while @neighbors[here].pop() is some(next) {
+    invariant @lists_both_ends() and identical(@edges, old @edges)
+
     if @edges.swap_remove(Side { from: here, to: next }.edge()) { return next }
   }
 
@@ -37,22 +88,43 @@ fn Unwalked.step_from(edit self, here: VertexIndex) -> VertexIndex? {
 // Each side has to be on a different edge, and ends up in one hole or as one stray. A hole runs the
 // way that at least half of its sides do.
 pub fn trace_holes(sides: [Side]) -> Tracing {
+  proved require every side in sides { side.from != side.to }
+  claim every edge: Edge {
+    times_listed(result.holes, result.strays, edge) == Int(covers(sides, edge))
+  }
+
+  claim every hole in result.holes { is_simple(hole) }
+
   given = Set.of(sides)
   var unwalked = Unwalked(sides), tracing = Tracing {}
   var path = Set<VertexIndex>()  // This stays in order, since only its last vertex is ever removed.
-  for side in sides {
+  for at, side in sides {
+    invariant path.is_empty() and unwalked.lists_both_ends()
+    invariant accounts_for(sides, unwalked.edges, path, tracing)
+    invariant every hole in tracing.holes { is_simple(hole) }
+    invariant every done in sides[..at] { not unwalked.edges.has(done.edge()) }
+
     path.add(side.from)
     while last_of(path) is some(here) {
+      invariant unwalked.lists_both_ends()
+      invariant accounts_for(sides, unwalked.edges, path, tracing)
+      invariant every hole in tracing.holes { is_simple(hole) }
+      invariant every done in sides[..at] { not unwalked.edges.has(done.edge()) }
+      invariant if path.is_empty() {
+        not unwalked.edges.has(side.edge())
+      } else {
+        path.key_at(0) == side.from
+      }
+
       next = unwalked.step_from(here) else {
-        path.swap_remove(here)
-        if last_of(path) is some(from) { tracing.strays.push(Side { from, to: here }.edge()) }
+        if step_back(edit path) is some(edge) { tracing.strays.push(edge) }
         continue
       }
 
       if path.position(next) is some(start) {
         tracing.holes.push(turned_with_most(cut_loop(edit path, start), given))
       } else {
-        path.add(next)
+        step_on(edit path, next)
       }
     }
   }
@@ -64,20 +136,75 @@ fn last_of(path: Set<VertexIndex>) -> VertexIndex? {
   if path.is_empty() { none } else { path.key_at(path.size - 1) }
 }
 
+fn step_on(edit path: Set<VertexIndex>, next: VertexIndex) {
+  proved require path.size > 0 and not path.has(next)
+  claim path.size > 0 and path.key_at(0) == (old path).key_at(0)
+  claim every edge: Edge {
+    is_on(path, edge)
+      == (is_on(old path, edge)
+        or edge == Side { from: (old path).key_at(old path.size - 1), to: next }.edge())
+  }
+
+  path.add(next)
+}
+
+// Takes the last vertex off the path, and returns the edge that led to it.
+fn step_back(edit path: Set<VertexIndex>) -> Edge? {
+  proved require path.size > 0
+  claim path.size == old path.size - 1
+    and (path.size == 0 or path.key_at(0) == (old path).key_at(0))
+  claim every edge: Edge {
+    Int(is_on(path, edge)) + Int(result == edge) == Int(is_on(old path, edge))
+  }
+
+  here = path.key_at(path.size - 1)
+  path.swap_remove(here)
+  Side { from: try last_of(path), to: here }.edge()
+}
+
 // Returns the path from `start` on, and shortens it to end at `start`.
 fn cut_loop(edit path: Set<VertexIndex>, start: Int) -> Hole {
+  proved require 0 <= start and start + 3 <= path.size
+  claim is_simple(result)
+  claim path.size > 0 and path.key_at(0) == (old path).key_at(0)
+  claim every edge: Edge {
+    Int(is_on(path, edge)) + Int(borders(result, edge))
+      == Int(is_on(old path, edge)) + Int(
+        edge
+          == Side {
+            from: (old path).key_at(old path.size - 1),
+            to: (old path).key_at(start),
+          }.edge()
+      )
+  }
+
   hole = List.filled_by(path.size - start, i => path.key_at(start + i))
-  for vertex in reverse hole[1..] { path.swap_remove(vertex) }
+  for at, vertex in reverse hole[1..] {
+    invariant path.size == start + 1 + at
+    invariant every i in 0..path.size { path.key_at(i) == (old path).key_at(i) }
+
+    path.swap_remove(vertex)
+  }
+
+  proof loop_leaves_path(old path, path, hole, start)
   hole
 }
 
 // The faces around a hole needn't all agree, so the way that it was walked may be the wrong one.
 fn turned_with_most(take hole: Hole, sides: Set<Side>) -> Hole {
+  proved require is_simple(hole)
+  claim is_simple(result)
+  claim every edge: Edge { borders(result, edge) == borders(old hole, edge) }
+
   var agreeing = 0
   for i, from in hole {
     agreeing += Int(sides.has(Side { from, to: hole[(i + 1) % hole.size] }))
   }
 
-  if 2 * agreeing < hole.size { hole[1..].reverse() }
+  if 2 * agreeing < hole.size {
+    hole[1..].reverse()
+    proof reversal_keeps_edges(old hole, hole)
+  }
+
   hole
 }

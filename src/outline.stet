@@ -9,6 +9,8 @@ import ./mesh { Mesh }
 
 // The open edges that aren't on their tangle's outline.
 pub fn inner_edges(building: Mesh, rim: [Edge]) -> Set<Edge> {
+  claim every edge in result { rim.has(edge) }
+
   var inner = Set<Edge>()
   for tangle in tangles(building.vertices.size, rim) {
     outer = Set.of(outline_of(building, tangle).map(side => side.edge()))
@@ -21,6 +23,10 @@ pub fn inner_edges(building: Mesh, rim: [Edge]) -> Set<Edge> {
 // These are the graph's biconnected components. After a depth-first search, each edge joins a
 // vertex to one of its ancestors, which has a higher rank in the postorder.
 fn tangles(vertex_count: Size, edges: [Edge]) -> List<List<Edge>> {
+  claim every tangle in result {
+    every edge in tangle { edges.has(edge) }
+  }
+
   pairs = edges.map(edge => (Int(edge.low), Int(edge.high)))
   network = Network.undirected(vertex_count, pairs) else panic("an edge's ends are vertices")
 
@@ -41,6 +47,10 @@ fn tangles(vertex_count: Size, edges: [Edge]) -> List<List<Edge>> {
 
   var found = Map<Int, List<Edge>>()
   for edge in edges {
+    invariant every _, tangle in found {
+      every each in tangle { edges.has(each) }
+    }
+
     found.get_or_insert(joined.find(min(ranks[edge.low], ranks[edge.high])), []).push(edge)
   }
 
