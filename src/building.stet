@@ -1,7 +1,9 @@
 // A finished building, as it's sent to the caller.
 import ./face { Edge, Face, Side, faces_on, has_only_forced_twists, is_turning_of, is_twisted }
 import ./geometry { Point }
-import ./holes { Hole, Tracing, covers, is_simple, times_listed, trace_holes }
+import ./holes {
+  Hole, Tracing, covers, is_simple, mostly_follows, side_at, times_listed, trace_holes,
+}
 import ./mesh { Mesh }
 import ./orient { turned_faces }
 import ./outline { inner_edges }
@@ -35,6 +37,16 @@ pub type Building {
     times_listed(@holes, @strays, edge) == Int(faces_on(@faces, edge) == 1)
   }
   claim every hole in @holes { is_simple(hole) }
+  claim every hole in @holes { 2 * agreeing_neighbors(hole, @faces) >= hole.size }
+
+// Along how many of its edges a face that fills the hole would agree with its neighbor.
+spec fn agreeing_neighbors(hole: Hole, faces: [Face]) -> Int {
+  range_list(0, hole.size).count(i => has_side(faces, side_at(hole, i).reversed()))
+}
+
+spec fn has_side(faces: [Face], side: Side) -> Bool {
+  any each in faces { each.runs(side.from, side.to) }
+}
 
 pub fn Building.new(welded: Mesh) -> Building {
   // It has the welded mesh's vertices and faces, though a face may be turned over.
@@ -45,7 +57,7 @@ pub fn Building.new(welded: Mesh) -> Building {
   faces = turned_faces(welded)
   prove every edge: Edge { faces_on(faces, edge) == faces_on(welded.faces, edge) }
   crowded = crowded_edges(welded)
-  tracing = openings(welded, rim_of(welded, faces), has_crowded_edge: not crowded.is_empty())
+  tracing = openings(welded, faces, has_crowded_edge: not crowded.is_empty())
   twisted = twisted_edges(welded, faces)
 
   var flipped = 0
@@ -66,12 +78,12 @@ pub fn Building.new(welded: Mesh) -> Building {
 // The sides that have no neighbor.
 fn rim_of(welded: Mesh, faces: [Face]) -> List<Side> {
   proved require every edge: Edge { faces_on(faces, edge) == faces_on(welded.faces, edge) }
-  claim every side in result { side.from != side.to }
+  claim every side in result { has_side(faces, side) }
   claim every edge: Edge { covers(result, edge) == (faces_on(faces, edge) == 1) }
 
   var rim = List<Side>()
   for at, each in faces {
-    invariant every side in rim { side.from != side.to }
+    invariant every side in rim { has_side(faces, side) }
     invariant every edge: Edge {
       covers(rim, edge) == (faces_on(faces, edge) == 1 and faces_on(faces[..at], edge) > 0)
     }
@@ -94,13 +106,16 @@ fn add_open_sides(edit rim: List<Side>, welded: Mesh, given: Face) {
   }
 }
 
-fn openings(welded: Mesh, rim: [Side], has_crowded_edge: Bool) -> Tracing {
-  proved require every side in rim { side.from != side.to }
+fn openings(welded: Mesh, faces: [Face], has_crowded_edge: Bool) -> Tracing {
+  proved require every edge: Edge { faces_on(faces, edge) == faces_on(welded.faces, edge) }
   claim every edge: Edge {
-    times_listed(result.holes, result.strays, edge) == Int(covers(rim, edge))
+    times_listed(result.holes, result.strays, edge) == Int(faces_on(faces, edge) == 1)
   }
 
   claim every hole in result.holes { is_simple(hole) }
+  claim every hole in result.holes { 2 * agreeing_neighbors(hole, faces) >= hole.size }
+
+  rim = rim_of(welded, faces)
 
   // With no crowded edge there's no party wall, and every open edge belongs in a hole.
   inner = if has_crowded_edge {
@@ -115,9 +130,19 @@ fn openings(welded: Mesh, rim: [Side], has_crowded_edge: Bool) -> Tracing {
   }
 
   prove every edge: Edge { inner.keys().count_of(edge) == Int(inner.has(edge)) }
+  prove every side in outer { has_side(faces, side.reversed()) }
   var tracing = trace_holes(outer)
+  prove every hole in tracing.holes { 2 * agreeing_neighbors(hole, faces) >= hole.size } by {
+    fills_agree(hole, outer, faces)
+  }
+
   tracing.strays.append(inner.keys())
   tracing
+}
+
+proof fn fills_agree(hole: Hole, sides: [Side], faces: [Face]) {
+  require mostly_follows(hole, sides), every side in sides { has_side(faces, side.reversed()) }
+  claim 2 * agreeing_neighbors(hole, faces) >= hole.size
 }
 
 fn crowded_edges(welded: Mesh) -> List<Edge> {

@@ -12,7 +12,11 @@ pub data Edge { low: VertexIndex, high: VertexIndex }
 
 pub fn Side.edge(self) -> Edge { Edge { low: min(@from, @to), high: max(@from, @to) } }
 
-pub fn Side.reversed(self) -> Side { Side { from: @to, to: @from } }
+pub fn Side.reversed(self) -> Side {
+  claim result.from == @to and result.to == @from
+
+  Side { from: @to, to: @from }
+}
 
 pub fn Face.flipped(self) -> Face {
   claim every vertex: VertexIndex { result.has_vertex(vertex) == @has_vertex(vertex) }

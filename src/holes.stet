@@ -29,6 +29,11 @@ pub spec fn covers(sides: [Side], edge: Edge) -> Bool {
   any side in sides { side.edge() == edge }
 }
 
+// Whether at least half of a hole's sides are among these, and run the same way.
+pub spec fn mostly_follows(hole: [VertexIndex], sides: [Side]) -> Bool {
+  2 * range_list(0, hole.size).count(i => sides.has(side_at(hole, i))) >= hole.size
+}
+
 // A stray edge is in no loop. There can be some only if an edge has three or more faces, as at the
 // foot of a fin.
 pub data Tracing { holes: List<Hole> = [], strays: List<Edge> = [] }
@@ -93,7 +98,7 @@ pub fn trace_holes(sides: [Side]) -> Tracing {
     times_listed(result.holes, result.strays, edge) == Int(covers(sides, edge))
   }
 
-  claim every hole in result.holes { is_simple(hole) }
+  claim every hole in result.holes { is_simple(hole) and mostly_follows(hole, sides) }
 
   given = Set.of(sides)
   var unwalked = Unwalked(sides), tracing = Tracing {}
@@ -101,14 +106,14 @@ pub fn trace_holes(sides: [Side]) -> Tracing {
   for at, side in sides {
     invariant path.is_empty() and unwalked.lists_both_ends()
     invariant accounts_for(sides, unwalked.edges, path, tracing)
-    invariant every hole in tracing.holes { is_simple(hole) }
+    invariant every hole in tracing.holes { is_simple(hole) and mostly_follows(hole, sides) }
     invariant every done in sides[..at] { not unwalked.edges.has(done.edge()) }
 
     path.add(side.from)
     while last_of(path) is some(here) {
       invariant unwalked.lists_both_ends()
       invariant accounts_for(sides, unwalked.edges, path, tracing)
-      invariant every hole in tracing.holes { is_simple(hole) }
+      invariant every hole in tracing.holes { is_simple(hole) and mostly_follows(hole, sides) }
       invariant every done in sides[..at] { not unwalked.edges.has(done.edge()) }
       invariant if path.is_empty() {
         not unwalked.edges.has(side.edge())
@@ -122,7 +127,15 @@ pub fn trace_holes(sides: [Side]) -> Tracing {
       }
 
       if path.position(next) is some(start) {
-        tracing.holes.push(turned_with_most(cut_loop(edit path, start), given))
+        walked = cut_loop(edit path, start)
+        prove every edge: Edge {
+          if borders(walked, edge) { covers(sides, edge) }
+        }
+
+        prove every i in 0..walked.size { borders(walked, side_at(walked, i).edge()) }
+        hole = turned_with_most(walked, given)
+        proof follows_more(hole, given.keys(), sides)
+        tracing.holes.push(hole)
       } else {
         step_on(edit path, next)
       }
@@ -193,17 +206,25 @@ fn cut_loop(edit path: Set<VertexIndex>, start: Int) -> Hole {
 // The faces around a hole needn't all agree, so the way that it was walked may be the wrong one.
 fn turned_with_most(take hole: Hole, sides: Set<Side>) -> Hole {
   proved require is_simple(hole)
-  claim is_simple(result)
+  proved require every i in 0..hole.size {
+    sides.has(side_at(hole, i)) or sides.has(side_at(hole, i).reversed())
+  }
+
+  claim is_simple(result) and mostly_follows(result, sides.keys())
   claim every edge: Edge { borders(result, edge) == borders(old hole, edge) }
 
   var agreeing = 0
   for i, from in hole {
+    invariant agreeing == range_list(0, i).count(k => sides.keys().has(side_at(hole, k)))
+
+    prove side_at(hole, i) == Side { from, to: hole[(i + 1) % hole.size] }
     agreeing += Int(sides.has(Side { from, to: hole[(i + 1) % hole.size] }))
   }
 
   if 2 * agreeing < hole.size {
     hole[1..].reverse()
     proof reversal_keeps_edges(old hole, hole)
+    proof one_way_or_the_other(old hole, hole, sides.keys(), hole.size)
   }
 
   hole

@@ -89,3 +89,26 @@ proof fn reversal_keeps_edges(hole: [VertexIndex], other: [VertexIndex]) {
     side_at(hole, i) == side_at(other, hole.size - 1 - i).reversed()
   }
 }
+
+// Each side that a hole runs against, its reversal runs with.
+proof fn one_way_or_the_other(hole: [VertexIndex], other: [VertexIndex], sides: [Side], n: Int) {
+  require is_reversal(hole, other), 0 <= n <= hole.size
+  require every i in 0..hole.size {
+    sides.has(side_at(hole, i)) or sides.has(side_at(hole, i).reversed())
+  }
+
+  claim range_list(0, n).count(i => sides.has(side_at(hole, i)))
+      + range_list(hole.size - n, hole.size).count(i => sides.has(side_at(other, i)))
+    >= n
+  decreases n
+
+  if n > 0 {
+    one_way_or_the_other(hole, other, sides, n - 1)
+    prove side_at(other, hole.size - n) == side_at(hole, n - 1).reversed()
+  }
+}
+
+proof fn follows_more(hole: [VertexIndex], some_sides: [Side], sides: [Side]) {
+  require mostly_follows(hole, some_sides), every side in some_sides { sides.has(side) }
+  claim mostly_follows(hole, sides)
+}
