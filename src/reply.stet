@@ -1,8 +1,8 @@
 // The lines that the server sends.
 import ./building { Building }
 import ./command { Refusal }
-import ./face { VertexIndex }
-import ./geometry { Distance, Length }
+import ./face { Edge, Face, VertexIndex, faces_on }
+import ./geometry { Distance, Length, Point }
 import ./welder { Tally, Welder }
 
 pub fn ready(tolerance: Distance) -> Text { "ready {length_text(tolerance)}\n" }
@@ -10,36 +10,92 @@ pub fn ready(tolerance: Distance) -> Text { "ready {length_text(tolerance)}\n" }
 // The first line counts the lines of each kind that follow, so that a caller can tell a whole
 // building from one that was cut off.
 pub fn write_building(edit output: Text, number: Int, finished: Building) {
+  claim output.bytes == (old output).bytes + building_text(number, finished)
+
+  write_header(edit output, number, finished)
+  write_vertices(edit output, finished.vertices)
+  write_faces(edit output, finished.faces)
+  write_holes(edit output, finished.holes)
+  write_edges(edit output, "stray", finished.strays)
+  write_edges(edit output, "crowded", finished.crowded)
+  write_edges(edit output, "twisted", finished.twisted)
+}
+
+// A building as README.md spells it. Its vertices come before the faces that refer to them.
+pub spec fn building_text(number: Int, sent: Building) -> [u8] {
+  header_line(number, sent)
+    + sent.vertices.flat_map(vertex => vertex_line(vertex))
+    + sent.faces.flat_map(each => list_line("f", [each.a, each.b, each.c]))
+    + sent.holes.flat_map(hole => list_line("hole", hole))
+    + sent.strays.flat_map(edge => list_line("stray", [edge.low, edge.high]))
+    + sent.crowded.flat_map(edge => list_line("crowded", [edge.low, edge.high]))
+    + sent.twisted.flat_map(edge => list_line("twisted", [edge.low, edge.high]))
+}
+
+// The word that the caller reads follows from the faces that it's sent, and from nothing else.
+spec fn verdict(faces: [Face]) -> Str {
+  is_closed = every edge: Edge { faces_on(faces, edge) == 0 or faces_on(faces, edge) == 2 }
+  if is_closed { "closed" } else { "open" }
+}
+
+spec fn header_line(number: Int, sent: Building) -> [u8] {
+  "building {number} {verdict(sent.faces)} vertices={sent.vertices.size} faces={sent.faces.size}".bytes
+    + " holes={sent.holes.size} strays={sent.strays.size} crowded={sent.crowded.size}".bytes
+    + " twisted={sent.twisted.size} flipped={sent.flipped}\n".bytes
+}
+
+spec fn vertex_line(vertex: Point) -> [u8] {
+  "v {length_text(vertex.x)} {length_text(vertex.y)} {length_text(vertex.z)}\n".bytes
+}
+
+spec fn list_line(kind: Str, indexes: [VertexIndex]) -> [u8] {
+  kind.bytes + indexes.flat_map(index => [' '] + signed_decimal(index + 1)) + ['\n']
+}
+
+fn write_header(edit output: Text, number: Int, finished: Building) {
+  claim output.bytes == (old output).bytes + header_line(number, finished)
+
   output.add("building {number} {if finished.is_closed { "closed" } else { "open" }}")
   output.add(" vertices={finished.vertices.size} faces={finished.faces.size}")
   output.add(" holes={finished.holes.size} strays={finished.strays.size}")
   output.add(" crowded={finished.crowded.size} twisted={finished.twisted.size}")
   output.add(" flipped={finished.flipped}\n")
+}
 
-  for vertex in finished.vertices {
+fn write_vertices(edit output: Text, vertices: [Point]) {
+  claim output.bytes == (old output).bytes + vertices.flat_map(vertex => vertex_line(vertex))
+
+  for vertex in vertices {
     output.add("v {length_text(vertex.x)} {length_text(vertex.y)} {length_text(vertex.z)}\n")
   }
+}
 
-  for each in finished.faces {
+fn write_faces(edit output: Text, faces: [Face]) {
+  claim output.bytes
+    == (old output).bytes + faces.flat_map(each => list_line("f", [each.a, each.b, each.c]))
+
+  for each in faces {
     write_vertex_list(edit output, "f", [each.a, each.b, each.c])
   }
+}
 
-  for hole in finished.holes { write_vertex_list(edit output, "hole", hole) }
-  for edge in finished.strays {
-    write_vertex_list(edit output, "stray", [edge.low, edge.high])
-  }
+fn write_holes(edit output: Text, holes: [List<VertexIndex>]) {
+  claim output.bytes == (old output).bytes + holes.flat_map(hole => list_line("hole", hole))
 
-  for edge in finished.crowded {
-    write_vertex_list(edit output, "crowded", [edge.low, edge.high])
-  }
+  for hole in holes { write_vertex_list(edit output, "hole", hole) }
+}
 
-  for edge in finished.twisted {
-    write_vertex_list(edit output, "twisted", [edge.low, edge.high])
-  }
+fn write_edges(edit output: Text, kind: Str, edges: [Edge]) {
+  claim output.bytes
+    == (old output).bytes + edges.flat_map(edge => list_line(kind, [edge.low, edge.high]))
+
+  for edge in edges { write_vertex_list(edit output, kind, [edge.low, edge.high]) }
 }
 
 // A building's vertices are numbered from 1, as in an OBJ file.
 fn write_vertex_list(edit output: Text, kind: Str, indexes: [VertexIndex]) {
+  claim output.bytes == (old output).bytes + list_line(kind, indexes)
+
   output.add(kind)
   for index in indexes { output.add(" {Int(index) + 1}") }
   output.push('\n')
