@@ -16,6 +16,9 @@ pub type Mesh {
 }
   claim every face in @faces { face.is_among(@vertices.size) }
   claim every vertex in @vertices { vertex.x <= @east }
+  claim every at in 0..@vertices.size {
+    any face in @faces { face.a == at or face.b == at or face.c == at }
+  }
   claim every edge: Edge { counted_faces(@edges, edge) == faces_on(@faces, edge) }
   claim every edge: Edge {
     if @edges.get(edge) is some(on) { names_its_faces(on, edge, @faces) }
@@ -67,6 +70,11 @@ pub fn Mesh.add(edit self, triangle: Triangle) -> Bool {
   claim @faces.size == old @faces.size + Int(result)
   claim if result { @triangle(@faces[old @faces.size]) == triangle }
   claim every at, face in old @faces { @triangle(@faces[at]) == (old self).triangle(face) }
+  claim every point: Point {
+    @vertices.has(point) == ((old @vertices).has(point) or is_corner(point, triangle))
+  }
+
+  claim result or every point: Point { @vertices.has(point) == (old @vertices).has(point) }
 
   face = Face {
     a: index_of(edit @vertices, triangle.a),
@@ -82,9 +90,12 @@ pub fn Mesh.add(edit self, triangle: Triangle) -> Bool {
   true
 }
 
+pub spec fn is_corner(point: Point, triangle: Triangle) -> Bool {
+  point == triangle.a or point == triangle.b or point == triangle.c
+}
+
 spec fn has_corners(one: Triangle, other: Triangle) -> Bool {
-  corners = [one.a, one.b, one.c]
-  corners.has(other.a) and corners.has(other.b) and corners.has(other.c)
+  is_corner(other.a, one) and is_corner(other.b, one) and is_corner(other.c, one)
 }
 
 // Adds all the faces of a mesh that has no vertex in common with this one.
@@ -96,8 +107,41 @@ pub fn Mesh.absorb(edit self, other: Mesh) {
     @triangle(@faces[old @faces.size + at]) == other.triangle(face)
   }
 
-  for face in other.faces {
+  claim every point: Point {
+    @vertices.has(point) == ((old @vertices).has(point) or other.vertices.has(point))
+  }
+
+  for done, face in other.faces {
+    invariant @faces.size == old @faces.size + done
+    invariant every at, kept in old @faces { @triangle(@faces[at]) == (old self).triangle(kept) }
+    invariant every at in 0..done {
+      @triangle(@faces[old @faces.size + at]) == other.triangle(other.faces[at])
+    }
+
+    invariant every point: Point {
+      @vertices.has(point)
+        == ((old @vertices).has(point)
+          or any at in 0..done { is_corner(point, other.triangle(other.faces[at])) })
+    }
+
     if not @add(other.triangle(face)) { panic("meshes with no common vertex have no common face") }
+  }
+
+  proof vertices_are_corners(other)
+}
+
+proof fn vertices_are_corners(building: Mesh) {
+  claim every point: Point {
+    building.vertices.has(point) == any at in 0..building.faces.size {
+      is_corner(point, building.triangle(building.faces[at]))
+    }
+  }
+
+  prove every point: Point {
+    if building.vertices.position(point) is some(at) {
+      building.vertices.key_at(at) == point
+        and any face in building.faces { face.a == at or face.b == at or face.c == at }
+    }
   }
 }
 

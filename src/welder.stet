@@ -1,7 +1,7 @@
 // Welds one stream's triangles into buildings, and holds each until the sweep has passed it.
 import ./geometry { Distance, Point, Triangle, is_within, max_coordinate }
 import ./grid { BuildingId, Grid, Vertex }
-import ./mesh { Mesh }
+import ./mesh { Mesh, is_corner }
 
 // What has become of the triangles so far.
 pub data Tally {
@@ -27,6 +27,10 @@ pub type Welder {
   claim @tally.triangles == @tally.collapsed + @tally.duplicates + @tally.held + @tally.released
   claim @tally.held == face_total(@buildings)
 
+  // The grid has just the held vertices, each with its building. So faces that share a vertex are
+  // held as one building.
+  claim is_index_of(@grid, @buildings)
+
   // The sweep never goes back, and the tolerance never changes.
   claim every method {
     @line >= old @line and @grid.tolerance == old @grid.tolerance
@@ -34,6 +38,18 @@ pub type Welder {
 
 spec fn face_total(buildings: Map<BuildingId, Mesh>) -> Int {
   buildings.values().sum(building => building.faces.size)
+}
+
+spec fn is_index_of(vertices: Grid, buildings: Map<BuildingId, Mesh>) -> Bool {
+  every point: Point {
+    every id: BuildingId {
+      (vertices.owner(point) == id) == has_vertex(buildings, id, point)
+    }
+  }
+}
+
+spec fn has_vertex(buildings: Map<BuildingId, Mesh>, id: BuildingId, point: Point) -> Bool {
+  buildings.get(id) is some(building) and building.vertices.has(point)
 }
 
 pub data BehindLine {}
@@ -78,8 +94,27 @@ pub fn Welder.add(edit self, triangle: Triangle) fails BehindLine {
   @tally.held += 1
   @waiting_edges += building.waiting_edges - waiting_before
   if building.faces.size == 1 { @queue.push((building.east, id), is_before) }
+  add_new_vertices(edit @grid, landings, id)
+}
+
+fn add_new_vertices(edit vertices: Grid, landings: [Landing; 3], id: BuildingId) {
+  proved require landings.all_distinct(landing => landing.point)
+  proved require every landing in landings {
+    vertices.owner(landing.point) == if landing.building is none { none } else { some(id) }
+  }
+
+  claim vertices.tolerance == old vertices.tolerance
+  claim every point: Point {
+    vertices.owner(point)
+      == if landings.any(landing => landing.point == point) {
+        some(id)
+      } else {
+        (old vertices).owner(point)
+      }
+  }
+
   for landing in landings {
-    if landing.building is none { @grid.add(Vertex { point: landing.point, building: id }) }
+    if landing.building is none { vertices.add(Vertex { point: landing.point, building: id }) }
   }
 }
 
@@ -95,6 +130,8 @@ spec fn ends_near(building: Mesh, triangle: Triangle, tolerance: Int) -> Bool {
 // A corner goes to a vertex and the vertex stays put, so a chain of near corners can't drift.
 fn land(vertices: Grid, corner: Point) -> Landing {
   claim is_within(corner, result.point, vertices.tolerance)
+  claim result.building == vertices.owner(result.point)
+  claim result.building is not none or result.point == corner
 
   vertex = vertices.nearest(corner) else return Landing { point: corner, building: none }
   Landing { point: vertex.point, building: vertex.building }
@@ -103,6 +140,8 @@ fn land(vertices: Grid, corner: Point) -> Landing {
 // Two corners that landed this close are on one vertex, or would be once the first was added.
 // Asking before any is added keeps a collapsed triangle from leaving vertices behind.
 fn is_collapsed(welded: Triangle, tolerance: Distance) -> Bool {
+  claim result or (welded.a != welded.b and welded.b != welded.c and welded.c != welded.a)
+
   Triangle { a, b, c } = welded
   a.is_near(b, tolerance) or b.is_near(c, tolerance) or c.is_near(a, tolerance)
 }
@@ -114,19 +153,64 @@ fn join_all(
   edit vertices: Grid,
   landings: [Landing; 3],
 ) -> BuildingId? {
+  proved require is_index_of(vertices, buildings)
+  proved require every landing in landings { landing.building == vertices.owner(landing.point) }
   claim face_total(buildings) == face_total(old buildings)
-  claim vertices.tolerance == old vertices.tolerance
+  claim vertices.tolerance == old vertices.tolerance and is_index_of(vertices, buildings)
+  claim every point: Point {
+    (vertices.owner(point) is none) == ((old vertices).owner(point) is none)
+  }
+
+  claim every landing in landings {
+    landing.building is none or vertices.owner(landing.point) == result
+  }
 
   touched = landings.filter_map(landing => landing.building)
   largest = try touched.max_by(id => buildings[id].faces.size)
-  for id in touched {
-    if id == largest { continue }
-    smaller = buildings.swap_remove(id) else continue  // Two corners may be on one building.
-    for point in smaller.vertices { vertices.set_building(point, largest) }
-    buildings[largest].absorb(smaller)
+  for at, id in touched {
+    invariant face_total(buildings) == face_total(old buildings)
+    invariant vertices.tolerance == old vertices.tolerance and is_index_of(vertices, buildings)
+    invariant every point: Point {
+      vertices.owner(point)
+        == if (old vertices).owner(point) is some(was) and touched[..at].has(was) {
+          some(largest)
+        } else {
+          (old vertices).owner(point)
+        }
+    }
+
+    if id != largest { join(edit buildings, edit vertices, id, largest) }
   }
 
   largest
+}
+
+fn join(
+  edit buildings: Map<BuildingId, Mesh>,
+  edit vertices: Grid,
+  id: BuildingId,
+  largest: BuildingId,
+) {
+  proved require is_index_of(vertices, buildings) and id != largest
+  claim face_total(buildings) == face_total(old buildings)
+  claim vertices.tolerance == old vertices.tolerance and is_index_of(vertices, buildings)
+  claim every point: Point {
+    vertices.owner(point)
+      == if (old vertices).owner(point) == id { some(largest) } else { (old vertices).owner(point) }
+  }
+
+  smaller = buildings.swap_remove(id) else return  // Two corners may be on one building.
+  hand_over(edit vertices, smaller.vertices, largest)
+  buildings[largest].absorb(smaller)
+}
+
+fn hand_over(edit vertices: Grid, points: Set<Point>, id: BuildingId) {
+  claim vertices.tolerance == old vertices.tolerance
+  claim every point: Point {
+    vertices.owner(point) == if points.has(point) { some(id) } else { (old vertices).owner(point) }
+  }
+
+  for point in points { vertices.set_building(point, id) }
 }
 
 // A marker that's behind an earlier one promises nothing new.
@@ -150,6 +234,13 @@ pub fn Welder.release(edit self) -> Mesh? {
     }
   }
 
+  // Nor does it share a vertex with a building that's still held, and could still grow.
+  claim if result is some(building) {
+    every _, held in @buildings {
+      every vertex in building.vertices { not held.vertices.has(vertex) }
+    }
+  }
+
   claim @tally.released == old @tally.released + (result?.faces.size else 0)
 
   while @queue.peek() is some((east, id)) and east + @grid.tolerance < @line {
@@ -162,7 +253,7 @@ pub fn Welder.release(edit self) -> Mesh? {
 
     building = @buildings.swap_remove(id) else panic("the building was just found")
     proof out_of_reach(@line, @grid.tolerance)
-    for point in building.vertices { @grid.remove(point) }
+    forget(edit @grid, building.vertices)
     @waiting_edges -= building.waiting_edges
     @tally.held -= building.faces.size
     @tally.released += building.faces.size
@@ -170,6 +261,15 @@ pub fn Welder.release(edit self) -> Mesh? {
   }
 
   none
+}
+
+fn forget(edit vertices: Grid, points: Set<Point>) {
+  claim vertices.tolerance == old vertices.tolerance
+  claim every point: Point {
+    vertices.owner(point) == if points.has(point) { none } else { (old vertices).owner(point) }
+  }
+
+  for point in points { vertices.remove(point) }
 }
 
 proof fn out_of_reach(line: Int, tolerance: Distance) {
