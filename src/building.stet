@@ -157,8 +157,23 @@ fn twisted_edges(welded: Mesh, faces: [Face]) -> List<Edge> {
   proved require is_turning_of(faces, welded.faces)
   claim every edge: Edge { result.count_of(edge) == Int(is_twisted(faces, edge)) }
 
-  prove every edge: Edge { faces_on(faces, edge) == faces_on(welded.faces, edge) }
-  welded.edges
-    .filter((edge, on) => on.count == 2 and not faces[on.first].agrees_with(faces[on.last], edge))
-    .keys()
+  twisted = welded.edges.filter(
+    (edge, on) => on.count == 2 and not faces[on.first].agrees_with(faces[on.last], edge)
+  )
+  prove every edge: Edge { twisted.has(edge) == is_twisted(faces, edge) } by {
+    twist_is_in_its_faces(welded, faces, edge)
+  }
+
+  prove every edge: Edge { twisted.keys().count_of(edge) == Int(twisted.has(edge)) }
+  twisted.keys()
+}
+
+proof fn twist_is_in_its_faces(welded: Mesh, faces: [Face], edge: Edge) {
+  require is_turning_of(faces, welded.faces)
+  claim is_twisted(faces, edge)
+    == (welded.edges.get(edge) is some(on)
+      and on.count == 2
+      and not faces[on.first].agrees_with(faces[on.last], edge))
+
+  prove faces_on(faces, edge) == faces_on(welded.faces, edge)
 }

@@ -16,6 +16,11 @@ pub type Mesh {
 }
   claim every face in @faces { face.is_among(@vertices.size) }
   claim every vertex in @vertices { vertex.x <= @east }
+  claim if @vertices.is_empty() {
+    @east == -max_coordinate
+  } else {
+    any vertex in @vertices { vertex.x == @east }
+  }
   claim every at in 0..@vertices.size {
     any face in @faces { face.a == at or face.b == at or face.c == at }
   }
@@ -74,6 +79,7 @@ pub fn Mesh.add(edit self, triangle: Triangle) -> Bool {
     @vertices.has(point) == ((old @vertices).has(point) or is_corner(point, triangle))
   }
 
+  claim @east >= old @east
   claim result or every point: Point { @vertices.has(point) == (old @vertices).has(point) }
 
   face = Face {
@@ -111,8 +117,10 @@ pub fn Mesh.absorb(edit self, other: Mesh) {
     @vertices.has(point) == ((old @vertices).has(point) or other.vertices.has(point))
   }
 
+  claim @east >= old @east
+
   for done, face in other.faces {
-    invariant @faces.size == old @faces.size + done
+    invariant @faces.size == old @faces.size + done and @east >= old @east
     invariant every at, kept in old @faces { @triangle(@faces[at]) == (old self).triangle(kept) }
     invariant every at in 0..done {
       @triangle(@faces[old @faces.size + at]) == other.triangle(other.faces[at])

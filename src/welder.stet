@@ -31,6 +31,9 @@ pub type Welder {
   // held as one building.
   claim is_index_of(@grid, @buildings)
 
+  // No building is forgotten.
+  claim is_heap(@queue.items(), is_before) and are_queued(@buildings, @queue.items())
+
   // The sweep never goes back, and the tolerance never changes.
   claim every method {
     @line >= old @line and @grid.tolerance == old @grid.tolerance
@@ -50,6 +53,24 @@ spec fn is_index_of(vertices: Grid, buildings: Map<BuildingId, Mesh>) -> Bool {
 
 spec fn has_vertex(buildings: Map<BuildingId, Mesh>, id: BuildingId, point: Point) -> Bool {
   buildings.get(id) is some(building) and building.vertices.has(point)
+}
+
+spec fn are_queued(buildings: Map<BuildingId, Mesh>, entries: [(Int, BuildingId)]) -> Bool {
+  every id: BuildingId {
+    if buildings.get(id) is some(building) {
+      building.faces.size > 0
+        and any entry in entries { entry.1 == id and entry.0 <= building.east }
+    }
+  }
+}
+
+// Whether each building is one that was there before, and is no smaller.
+spec fn have_only_grown(buildings: Map<BuildingId, Mesh>, before: Map<BuildingId, Mesh>) -> Bool {
+  every id: BuildingId {
+    if buildings.get(id) is some(now) {
+      before.get(id) is some(was) and was.east <= now.east and was.faces.size <= now.faces.size
+    }
+  }
 }
 
 pub data BehindLine {}
@@ -156,6 +177,7 @@ fn join_all(
   proved require is_index_of(vertices, buildings)
   proved require every landing in landings { landing.building == vertices.owner(landing.point) }
   claim face_total(buildings) == face_total(old buildings)
+    and have_only_grown(buildings, old buildings)
   claim vertices.tolerance == old vertices.tolerance and is_index_of(vertices, buildings)
   claim every point: Point {
     (vertices.owner(point) is none) == ((old vertices).owner(point) is none)
@@ -169,6 +191,7 @@ fn join_all(
   largest = try touched.max_by(id => buildings[id].faces.size)
   for at, id in touched {
     invariant face_total(buildings) == face_total(old buildings)
+      and have_only_grown(buildings, old buildings)
     invariant vertices.tolerance == old vertices.tolerance and is_index_of(vertices, buildings)
     invariant every point: Point {
       vertices.owner(point)
@@ -193,6 +216,7 @@ fn join(
 ) {
   proved require is_index_of(vertices, buildings) and id != largest
   claim face_total(buildings) == face_total(old buildings)
+    and have_only_grown(buildings, old buildings)
   claim vertices.tolerance == old vertices.tolerance and is_index_of(vertices, buildings)
   claim every point: Point {
     vertices.owner(point)
@@ -241,9 +265,19 @@ pub fn Welder.release(edit self) -> Mesh? {
     }
   }
 
+  // It only stops once each building that's left has a vertex that the line hasn't cleared.
+  claim if result is none {
+    every _, held in @buildings {
+      any vertex in held.vertices { vertex.x + @grid.tolerance >= @line }
+    }
+  }
+
+  claim @line == old @line
   claim @tally.released == old @tally.released + (result?.faces.size else 0)
 
   while @queue.peek() is some((east, id)) and east + @grid.tolerance < @line {
+    invariant is_heap(@queue.items(), is_before) and are_queued(@buildings, @queue.items())
+
     @queue.pop(is_before)
     east_now = @buildings.get(id)?.east else continue
     if east_now > east {
