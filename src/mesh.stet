@@ -56,8 +56,13 @@ spec fn single_edges(edges: Map<Edge, EdgeFaces>) -> Int {
 pub fn Mesh.new() -> Mesh { Mesh {} }
 
 pub fn Mesh.triangle(self, face: Face) -> Triangle {
+  require face.a < @vertices.size, face.b < @vertices.size, face.c < @vertices.size
+  claim never panics
+
   Triangle { a: @vertices.key_at(face.a), b: @vertices.key_at(face.b), c: @vertices.key_at(face.c) }
 }
+
+pub spec fn Mesh.triangles(self) -> [Triangle] { @faces.map(face => @triangle(face)) }
 
 pub fn Mesh.offset(self, from: VertexIndex, to: VertexIndex) -> Vec3<F64> {
   (start, end) = (@vertices.key_at(from), @vertices.key_at(to))
@@ -69,7 +74,7 @@ pub fn Mesh.add(edit self, triangle: Triangle) -> Bool {
   require triangle.a != triangle.b, triangle.b != triangle.c, triangle.c != triangle.a
 
   // A triangle is only dropped if a face has all of its corners.
-  claim result or any face in @faces { has_corners(@triangle(face), triangle) }
+  claim result or any other in (old self).triangles() { has_corners(other, triangle) }
 
   // The new face is just where the triangle was, and no earlier face moves.
   claim @faces.size == old @faces.size + Int(result)
@@ -79,6 +84,8 @@ pub fn Mesh.add(edit self, triangle: Triangle) -> Bool {
     @vertices.has(point) == ((old @vertices).has(point) or is_corner(point, triangle))
   }
 
+  claim @triangles()
+    == if result { (old self).triangles() + [triangle] } else { (old self).triangles() }
   claim @east >= old @east
   claim result or every point: Point { @vertices.has(point) == (old @vertices).has(point) }
 
@@ -100,7 +107,7 @@ pub spec fn is_corner(point: Point, triangle: Triangle) -> Bool {
   point == triangle.a or point == triangle.b or point == triangle.c
 }
 
-spec fn has_corners(one: Triangle, other: Triangle) -> Bool {
+pub spec fn has_corners(one: Triangle, other: Triangle) -> Bool {
   is_corner(other.a, one) and is_corner(other.b, one) and is_corner(other.c, one)
 }
 
@@ -117,6 +124,7 @@ pub fn Mesh.absorb(edit self, other: Mesh) {
     @vertices.has(point) == ((old @vertices).has(point) or other.vertices.has(point))
   }
 
+  claim @triangles() == (old self).triangles() + other.triangles()
   claim @east >= old @east
 
   for done, face in other.faces {

@@ -1,7 +1,9 @@
 // Welds one stream's triangles into buildings, and holds each until the sweep has passed it.
-import ./geometry { Distance, Point, Triangle, is_within, max_coordinate }
+part proofs/welder
+
+import ./geometry { Distance, Point, Triangle, exact_squared_distance, is_within, max_coordinate }
 import ./grid { BuildingId, Grid, Vertex }
-import ./mesh { Mesh, is_corner }
+import ./mesh { Mesh, has_corners, is_corner }
 
 // What has become of the triangles so far.
 pub data Tally {
@@ -43,34 +45,9 @@ spec fn face_total(buildings: Map<BuildingId, Mesh>) -> Int {
   buildings.values().sum(building => building.faces.size)
 }
 
-spec fn is_index_of(vertices: Grid, buildings: Map<BuildingId, Mesh>) -> Bool {
-  every point: Point {
-    every id: BuildingId {
-      (vertices.owner(point) == id) == has_vertex(buildings, id, point)
-    }
-  }
-}
-
-spec fn has_vertex(buildings: Map<BuildingId, Mesh>, id: BuildingId, point: Point) -> Bool {
-  buildings.get(id) is some(building) and building.vertices.has(point)
-}
-
-spec fn are_queued(buildings: Map<BuildingId, Mesh>, entries: [(Int, BuildingId)]) -> Bool {
-  every id: BuildingId {
-    if buildings.get(id) is some(building) {
-      building.faces.size > 0
-        and any entry in entries { entry.1 == id and entry.0 <= building.east }
-    }
-  }
-}
-
-// Whether each building is one that was there before, and is no smaller.
-spec fn have_only_grown(buildings: Map<BuildingId, Mesh>, before: Map<BuildingId, Mesh>) -> Bool {
-  every id: BuildingId {
-    if buildings.get(id) is some(now) {
-      before.get(id) is some(was) and was.east <= now.east and was.faces.size <= now.faces.size
-    }
-  }
+// How many held faces have just these corners, in this order.
+pub spec fn copies(buildings: Map<BuildingId, Mesh>, triangle: Triangle) -> Int {
+  buildings.values().sum(building => building.triangles().count_of(triangle))
 }
 
 pub data BehindLine {}
@@ -93,6 +70,16 @@ pub fn Welder.add(edit self, triangle: Triangle) fails BehindLine {
     any _, building in @buildings { ends_near(building, triangle, @grid.tolerance) }
   }
 
+  // Each corner goes to its nearest vertex, and the triangle is then kept or rightly dropped.
+  claim if succeeds {
+    any welded: Triangle {
+      lands_at(old @grid, triangle.a, welded.a)
+        and lands_at(old @grid, triangle.b, welded.b)
+        and lands_at(old @grid, triangle.c, welded.c)
+        and @has_taken(welded, old self)
+    }
+  }
+
   if triangle.corners().any(corner => corner.x < @line) { fail BehindLine {} }
   @tally.triangles += 1
 
@@ -100,22 +87,70 @@ pub fn Welder.add(edit self, triangle: Triangle) fails BehindLine {
   welded = Triangle { a: landings[0].point, b: landings[1].point, c: landings[2].point }
   if is_collapsed(welded, @grid.tolerance) {
     @tally.collapsed += 1
+    prove @has_taken(welded, old self)
     return
   }
 
   // A new building's id is the number of its first triangle.
   id = join_all(edit @buildings, edit @grid, landings) else @tally.triangles
-  edit building = @buildings.get_or_insert_by(id, () => Mesh.new())
-  waiting_before = building.waiting_edges
-  if not building.add(welded) {
+  if not add_face(edit @buildings, edit @queue, edit @waiting_edges, id, welded) {
     @tally.duplicates += 1
+    prove @has_taken(welded, old self)
     return
   }
 
   @tally.held += 1
-  @waiting_edges += building.waiting_edges - waiting_before
-  if building.faces.size == 1 { @queue.push((building.east, id), is_before) }
   add_new_vertices(edit @grid, landings, id)
+  prove @has_taken(welded, old self)
+}
+
+// Adds a face to a building, which may be a new one. Returns false if it's a duplicate.
+fn add_face(
+  edit buildings: Map<BuildingId, Mesh>,
+  edit queue: Heap<(Int, BuildingId)>,
+  edit waiting_edges: Int,
+  id: BuildingId,
+  welded: Triangle,
+) -> Bool {
+  proved require is_heap(queue.items(), is_before) and are_queued(buildings, queue.items())
+  claim is_heap(queue.items(), is_before) and are_queued(buildings, queue.items())
+  claim face_total(buildings) == face_total(old buildings) + Int(result)
+  claim every other: Triangle {
+    copies(buildings, other) == copies(old buildings, other) + Int(result and other == welded)
+  }
+
+  claim result or has_duplicate(old buildings, welded)
+  claim result or every point: Point {
+    if is_corner(point, welded) { has_vertex(old buildings, id, point) }
+  }
+
+  claim if result {
+    buildings.get(id) is some(building)
+      and building.faces.last() is some(face)
+      and building.triangle(face) == welded
+  }
+
+  claim every point: Point {
+    every other: BuildingId {
+      has_vertex(buildings, other, point)
+        == (has_vertex(old buildings, other, point) or (other == id and is_corner(point, welded)))
+    }
+  }
+
+  edit building = buildings.get_or_insert_by(id, () => Mesh.new())
+  waiting_before = building.waiting_edges
+  if not building.add(welded) {
+    proof duplicate_is_held(old buildings, id, welded)
+    return false
+  }
+
+  waiting_edges += building.waiting_edges - waiting_before
+  if building.faces.size == 1 { queue.push((building.east, id), is_before) }
+  true
+}
+
+spec fn has_duplicate(buildings: Map<BuildingId, Mesh>, welded: Triangle) -> Bool {
+  any other: Triangle { copies(buildings, other) > 0 and has_corners(other, welded) }
 }
 
 fn add_new_vertices(edit vertices: Grid, landings: [Landing; 3], id: BuildingId) {
@@ -125,18 +160,45 @@ fn add_new_vertices(edit vertices: Grid, landings: [Landing; 3], id: BuildingId)
   }
 
   claim vertices.tolerance == old vertices.tolerance
+  claim every landing in landings { vertices.owner(landing.point) == id }
   claim every point: Point {
-    vertices.owner(point)
-      == if landings.any(landing => landing.point == point) {
-        some(id)
-      } else {
-        (old vertices).owner(point)
-      }
+    landings.any(each => each.point == point)
+      or vertices.owner(point) == (old vertices).owner(point)
   }
 
   for landing in landings {
     if landing.building is none { vertices.add(Vertex { point: landing.point, building: id }) }
   }
+}
+
+// Whether a triangle has been kept, or dropped for a true reason, and no other face has changed.
+spec fn Welder.has_taken(self, welded: Triangle, before: Welder) -> Bool {
+  Triangle { a, b, c } = welded
+  reach = @grid.tolerance
+  is_flat = is_within(a, b, reach) or is_within(b, c, reach) or is_within(c, a, reach)
+  is_kept = @tally.held > before.tally.held
+  @tally.triangles == before.tally.triangles + 1
+    and @tally.collapsed == before.tally.collapsed + Int(is_flat)
+    and @tally.duplicates == before.tally.duplicates + Int(not is_flat and not is_kept)
+    and @tally.held == before.tally.held + Int(is_kept)
+    and (is_flat or is_kept or has_duplicate(before.buildings, welded))
+    and every other: Triangle {
+      copies(@buildings, other)
+        == copies(before.buildings, other) + Int(is_kept and other == welded)
+    }
+}
+
+// Whether a corner has gone to the nearest vertex within the tolerance, or stayed put if there's
+// none.
+spec fn lands_at(vertices: Grid, corner: Point, point: Point) -> Bool {
+  is_within(corner, point, vertices.tolerance)
+    and (point == corner or vertices.owner(point) is not none)
+    and every other: Point {
+      if vertices.owner(other) is not none and is_within(corner, other, vertices.tolerance) {
+        vertices.owner(point) is not none
+          and exact_squared_distance(corner, point) <= exact_squared_distance(corner, other)
+      }
+    }
 }
 
 // Whether each corner of a mesh's newest face is near the triangle's corner of the same name.
@@ -150,7 +212,7 @@ spec fn ends_near(building: Mesh, triangle: Triangle, tolerance: Int) -> Bool {
 
 // A corner goes to a vertex and the vertex stays put, so a chain of near corners can't drift.
 fn land(vertices: Grid, corner: Point) -> Landing {
-  claim is_within(corner, result.point, vertices.tolerance)
+  claim lands_at(vertices, corner, result.point)
   claim result.building == vertices.owner(result.point)
   claim result.building is not none or result.point == corner
 
@@ -176,8 +238,7 @@ fn join_all(
 ) -> BuildingId? {
   proved require is_index_of(vertices, buildings)
   proved require every landing in landings { landing.building == vertices.owner(landing.point) }
-  claim face_total(buildings) == face_total(old buildings)
-    and have_only_grown(buildings, old buildings)
+  claim are_regrouped(buildings, old buildings)
   claim vertices.tolerance == old vertices.tolerance and is_index_of(vertices, buildings)
   claim every point: Point {
     (vertices.owner(point) is none) == ((old vertices).owner(point) is none)
@@ -190,8 +251,7 @@ fn join_all(
   touched = landings.filter_map(landing => landing.building)
   largest = try touched.max_by(id => buildings[id].faces.size)
   for at, id in touched {
-    invariant face_total(buildings) == face_total(old buildings)
-      and have_only_grown(buildings, old buildings)
+    invariant are_regrouped(buildings, old buildings)
     invariant vertices.tolerance == old vertices.tolerance and is_index_of(vertices, buildings)
     invariant every point: Point {
       vertices.owner(point)
@@ -215,8 +275,7 @@ fn join(
   largest: BuildingId,
 ) {
   proved require is_index_of(vertices, buildings) and id != largest
-  claim face_total(buildings) == face_total(old buildings)
-    and have_only_grown(buildings, old buildings)
+  claim are_regrouped(buildings, old buildings)
   claim vertices.tolerance == old vertices.tolerance and is_index_of(vertices, buildings)
   claim every point: Point {
     vertices.owner(point)
@@ -272,8 +331,18 @@ pub fn Welder.release(edit self) -> Mesh? {
     }
   }
 
+  // Its faces are those that stop being held.
+  claim every triangle: Triangle {
+    copies(old @buildings, triangle)
+      == copies(@buildings, triangle)
+        + if result is some(building) { building.triangles().count_of(triangle) } else { 0 }
+  }
+
   claim @line == old @line
   claim @tally.released == old @tally.released + (result?.faces.size else 0)
+  claim @tally.triangles == old @tally.triangles
+    and @tally.collapsed == old @tally.collapsed
+    and @tally.duplicates == old @tally.duplicates
 
   while @queue.peek() is some((east, id)) and east + @grid.tolerance < @line {
     invariant is_heap(@queue.items(), is_before) and are_queued(@buildings, @queue.items())
@@ -304,14 +373,6 @@ fn forget(edit vertices: Grid, points: Set<Point>) {
   }
 
   for point in points { vertices.remove(point) }
-}
-
-proof fn out_of_reach(line: Int, tolerance: Distance) {
-  claim every vertex: Point {
-    every corner: Point {
-      if vertex.x + tolerance < line <= corner.x { not is_within(corner, vertex, tolerance) }
-    }
-  }
 }
 
 fn is_before(a: (Int, BuildingId), b: (Int, BuildingId)) -> Bool { a < b }
