@@ -1,6 +1,6 @@
 // A finished building, as it's sent to the caller.
 import ./face { Edge, Face, Side, faces_on, has_only_forced_twists, is_turning_of, is_twisted }
-import ./geometry { Point }
+import ./geometry { Point, Triangle, count_either_way }
 import ./holes {
   Hole, Tracing, covers, is_simple, mostly_follows, side_at, times_listed, trace_holes,
 }
@@ -46,6 +46,34 @@ spec fn agreeing_neighbors(hole: Hole, faces: [Face]) -> Int {
 
 spec fn has_side(faces: [Face], side: Side) -> Bool {
   any each in faces { each.runs(side.from, side.to) }
+}
+
+pub spec fn Building.triangles(self) -> [Triangle] {
+  @faces.map(each => Triangle { a: @vertices[each.a], b: @vertices[each.b], c: @vertices[each.c] })
+}
+
+pub proof fn has_the_welded_faces(finished: Building, welded: Mesh) {
+  require finished.vertices == welded.vertices.keys(), is_turning_of(finished.faces, welded.faces)
+  claim every given: Triangle {
+    count_either_way(finished.triangles(), given) == count_either_way(welded.triangles(), given)
+  }
+
+  prove every given: Triangle {
+    count_either_way(finished.triangles(), given) == count_either_way(welded.triangles(), given)
+  } by {
+    turning_keeps_counts(finished.triangles(), welded.triangles(), given)
+  }
+}
+
+proof fn turning_keeps_counts(turned: [Triangle], triangles: [Triangle], given: Triangle) {
+  require turned.size == triangles.size
+  require every at, one in triangles { turned[at] == one or turned[at] == one.turned_over() }
+  claim count_either_way(turned, given) == count_either_way(triangles, given)
+  decreases triangles.size
+
+  if triangles.size > 0 {
+    turning_keeps_counts(turned[..turned.size - 1], triangles[..turned.size - 1], given)
+  }
 }
 
 pub fn Building.new(welded: Mesh) -> Building {

@@ -15,6 +15,13 @@ pub data Triangle { a: Point, b: Point, c: Point }
 
 pub fn Triangle.corners(self) -> [Point; 3] { [@a, @b, @c] }
 
+// How many of the triangles have these corners in this order, or are that one turned over.
+pub spec fn count_either_way(triangles: [Triangle], given: Triangle) -> Int {
+  triangles.count_of(given) + triangles.count_of(given.turned_over())
+}
+
+pub spec fn Triangle.turned_over(self) -> Triangle { Triangle { a: @a, b: @c, c: @b } }
+
 pub fn Point.squared_distance(self, other: Point) -> i128 {
   claim result == exact_squared_distance(self, other)
 

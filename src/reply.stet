@@ -21,8 +21,17 @@ pub fn write_building(edit output: Text, number: Int, finished: Building) {
   write_edges(edit output, "twisted", finished.twisted)
 }
 
+// Buildings one after another, numbered on from those that were sent before.
+pub spec fn buildings_text(sent_before: Int, batch: [Building]) -> [u8] {
+  last = batch.last() else return []
+  buildings_text(sent_before, batch[..batch.size - 1])
+    + building_text(sent_before + batch.size, last)
+}
+
 // A building as README.md spells it. Its vertices come before the faces that refer to them.
 pub spec fn building_text(number: Int, sent: Building) -> [u8] {
+  opaque
+
   header_line(number, sent)
     + sent.vertices.flat_map(vertex => vertex_line(vertex))
     + sent.faces.flat_map(each => list_line("f", [each.a, each.b, each.c]))

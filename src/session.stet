@@ -1,8 +1,9 @@
 // One caller's conversation, as lines in and text out.
 import ./building { Building }
 import ./command { Command, Refusal }
-import ./reply
-import ./welder { Welder }
+import ./geometry { Point, Triangle, count_either_way }
+import ./reply { buildings_text }
+import ./welder { Welder, copies }
 
 // How many faces a caller may have waiting for the sweep.
 pub type Quota = Int where 1 <= it <= 1_000_000_000  // This keeps a mesh's indexes in 32 bits.
@@ -14,6 +15,52 @@ pub type Session {
   stream: Welder? = none,
   lines_read: Int = 0,
   buildings_sent: Int = 0,
+  sent: ProofOnly<List<Building>> = proof_only([]),
+}
+  // No later triangle has joined a building that was sent, or ever can.
+  claim if @stream is some(stream) { are_out_of_reach(@sent, stream) } else { @sent.is_empty() }
+
+  // The counts in `done` are those of what was sent.
+  claim @buildings_sent == @sent.size
+  claim if @stream is some(stream) { stream.tally.released == @sent.sum(each => each.faces.size) }
+
+  // A stream is never started again, and its tolerance never changes.
+  claim every method {
+    if old @stream is some(before) {
+      @stream is some(now)
+        and now.grid.tolerance == before.grid.tolerance
+        and now.line >= before.line
+    }
+  }
+
+spec fn Session.has_sent_all_finished(self, earlier: Session) -> Bool {
+  earlier.sent.is_prefix_of(@sent)
+    and earlier.stream is some(before)
+    and @stream is some(now)
+    and now.holds_nothing_finished()
+    and has_handed_over(@sent[earlier.sent.size..], before, now)
+}
+
+spec fn Session.text_since(self, earlier: Session) -> [u8] {
+  buildings_text(earlier.sent.size, @sent[earlier.sent.size..])
+}
+
+spec fn are_out_of_reach(sent: [Building], stream: Welder) -> Bool {
+  every each in sent {
+    every vertex in each.vertices { stream.is_out_of_reach(vertex) }
+  }
+}
+
+// Whether these buildings have just the faces that have stopped being held.
+spec fn has_handed_over(batch: [Building], before: Welder, stream: Welder) -> Bool {
+  every given: Triangle {
+    held_copies(before, given)
+      == held_copies(stream, given) + batch.sum(each => count_either_way(each.triangles(), given))
+  }
+}
+
+spec fn held_copies(stream: Welder, given: Triangle) -> Int {
+  copies(stream.buildings, given) + copies(stream.buildings, given.turned_over())
 }
 
 pub fn Session.new(max_held: Quota) -> Session { Session { max_held } }
@@ -31,6 +78,36 @@ pub fn Session.answer(edit self, line: [u8], edit output: Text) {
 }
 
 fn Session.run(edit self, request: Command, edit output: Text) fails Refusal {
+  claim if fails or request is :weld(_) | :triangle(_) { identical(@sent, old @sent) }
+  claim if fails { output == old output }
+  claim if succeeds and request is :weld(tolerance) {
+    @stream is some(now) and now.grid.tolerance == tolerance
+  }
+
+  // A triangle is only refused if it's behind the line or over the quota.
+  claim if request is :triangle(given) and old @stream is some(before) and @stream is some(now) {
+    if succeeds {
+      now.has_welded(given, before) and output == old output
+    } else {
+      given.corners().any(corner => corner.x < before.line) or now.tally.held > @max_held
+    }
+  }
+
+  claim if request is :sweep(line) and old @stream is some(before) and @stream is some(now) {
+    succeeds
+      and now.line == max(before.line, line)
+      and @has_sent_all_finished(old self)
+      and output.bytes == (old output).bytes + @text_since(old self) + reply.swept(now).bytes
+  }
+
+  claim if request is :end and old @stream is not none and @stream is some(now) {
+    succeeds
+      and now.tally.held == 0
+      and @has_sent_all_finished(old self)
+      and output.bytes
+        == (old output).bytes + @text_since(old self) + reply.done(now.tally, @buildings_sent).bytes
+  }
+
   edit stream = @stream else {
     :weld(tolerance) = request else fail Refusal.out_of_order
     @stream = Welder(tolerance)
@@ -45,21 +122,52 @@ fn Session.run(edit self, request: Command, edit output: Text) fails Refusal {
     }
     :sweep(line) => {
       stream.sweep(line)
-      write_released(edit stream, edit @buildings_sent, edit output)
+      released = write_released(edit stream, edit @buildings_sent, edit output)
+      @sent = proof_only(@sent + released)
       output.add(reply.swept(stream))
     }
     :end => {
       stream.sweep_to_end()
-      write_released(edit stream, edit @buildings_sent, edit output)
+      released = write_released(edit stream, edit @buildings_sent, edit output)
+      @sent = proof_only(@sent + released)
       output.add(reply.done(stream.tally, @buildings_sent))
       @is_over = true
     }
   }
 }
 
-fn write_released(edit stream: Welder, edit buildings_sent: Int, edit output: Text) {
+fn write_released(
+  edit stream: Welder,
+  edit buildings_sent: Int,
+  edit output: Text,
+) -> ProofOnly<List<Building>> {
+  claim stream.holds_nothing_finished() and has_released(result, old stream, stream)
+  claim buildings_sent == old buildings_sent + result.size
+  claim output.bytes == (old output).bytes + buildings_text(old buildings_sent, result)
+
+  var batch: ProofOnly<List<Building>> = proof_only([])
   while stream.release() is some(welded) {
+    invariant has_released(batch, old stream, stream)
+    invariant buildings_sent == old buildings_sent + batch.size
+    invariant output.bytes == (old output).bytes + buildings_text(old buildings_sent, batch)
+
     buildings_sent += 1
-    reply.write_building(edit output, buildings_sent, Building(welded))
+    finished = Building(welded)
+    proof building.has_the_welded_faces(finished, welded)
+    reply.write_building(edit output, buildings_sent, finished)
+    batch = proof_only(batch + [finished])
   }
+
+  batch
+}
+
+spec fn has_released(batch: [Building], before: Welder, stream: Welder) -> Bool {
+  has_handed_over(batch, before, stream)
+    and are_out_of_reach(batch, stream)
+    and (every vertex: Point {
+      if before.is_out_of_reach(vertex) { stream.is_out_of_reach(vertex) }
+    })
+    and stream.line == before.line
+    and stream.grid.tolerance == before.grid.tolerance
+    and stream.tally.released == before.tally.released + batch.sum(each => each.faces.size)
 }

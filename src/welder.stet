@@ -41,6 +41,27 @@ pub type Welder {
     @line >= old @line and @grid.tolerance == old @grid.tolerance
   }
 
+  // A vertex that's out of reach stays so, whatever arrives later.
+  claim every method {
+    every vertex: Point {
+      if (old self).is_out_of_reach(vertex) { @is_out_of_reach(vertex) }
+    }
+  }
+
+// Whether no held face has this vertex, and no corner that can still arrive is near it.
+pub spec fn Welder.is_out_of_reach(self, vertex: Point) -> Bool {
+  @grid.owner(vertex) is none and every corner: Point {
+    corner.x < @line or not is_within(corner, vertex, @grid.tolerance)
+  }
+}
+
+// Whether each building that's held has a vertex that the line hasn't cleared.
+pub spec fn Welder.holds_nothing_finished(self) -> Bool {
+  every _, held in @buildings {
+    any vertex in held.vertices { vertex.x + @grid.tolerance >= @line }
+  }
+}
+
 spec fn face_total(buildings: Map<BuildingId, Mesh>) -> Int {
   buildings.values().sum(building => building.faces.size)
 }
@@ -70,15 +91,7 @@ pub fn Welder.add(edit self, triangle: Triangle) fails BehindLine {
     any _, building in @buildings { ends_near(building, triangle, @grid.tolerance) }
   }
 
-  // Each corner goes to its nearest vertex, and the triangle is then kept or rightly dropped.
-  claim if succeeds {
-    any welded: Triangle {
-      lands_at(old @grid, triangle.a, welded.a)
-        and lands_at(old @grid, triangle.b, welded.b)
-        and lands_at(old @grid, triangle.c, welded.c)
-        and @has_taken(welded, old self)
-    }
-  }
+  claim if succeeds { @has_welded(triangle, old self) }
 
   if triangle.corners().any(corner => corner.x < @line) { fail BehindLine {} }
   @tally.triangles += 1
@@ -168,6 +181,16 @@ fn add_new_vertices(edit vertices: Grid, landings: [Landing; 3], id: BuildingId)
 
   for landing in landings {
     if landing.building is none { vertices.add(Vertex { point: landing.point, building: id }) }
+  }
+}
+
+// Whether each corner has gone to its nearest vertex, and the triangle has been taken from there.
+pub spec fn Welder.has_welded(self, given: Triangle, before: Welder) -> Bool {
+  any welded: Triangle {
+    lands_at(before.grid, given.a, welded.a)
+      and lands_at(before.grid, given.b, welded.b)
+      and lands_at(before.grid, given.c, welded.c)
+      and @has_taken(welded, before)
   }
 }
 
@@ -324,12 +347,11 @@ pub fn Welder.release(edit self) -> Mesh? {
     }
   }
 
-  // It only stops once each building that's left has a vertex that the line hasn't cleared.
-  claim if result is none {
-    every _, held in @buildings {
-      any vertex in held.vertices { vertex.x + @grid.tolerance >= @line }
-    }
+  claim if result is some(building) {
+    every vertex in building.vertices { @is_out_of_reach(vertex) }
   }
+
+  claim if result is none { @holds_nothing_finished() }
 
   // Its faces are those that stop being held.
   claim every triangle: Triangle {
