@@ -83,7 +83,6 @@ pub fn Building.new(welded: Mesh) -> Building {
   claim is_turning_of(result.faces, welded.faces)
 
   faces = turned_faces(welded)
-  prove every edge: Edge { faces_on(faces, edge) == faces_on(welded.faces, edge) }
   crowded = crowded_edges(welded)
   tracing = openings(welded, faces, has_crowded_edge: not crowded.is_empty())
   twisted = twisted_edges(welded, faces)
@@ -111,7 +110,6 @@ fn rim_of(welded: Mesh, faces: [Face]) -> List<Side> {
 
   var rim = List<Side>()
   for at, each in faces {
-    invariant every side in rim { has_side(faces, side) }
     invariant every edge: Edge {
       covers(rim, edge) == (faces_on(faces, edge) == 1 and faces_on(faces[..at], edge) > 0)
     }

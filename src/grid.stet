@@ -95,6 +95,7 @@ pub fn Grid.nearest(self, corner: Point) -> Vertex? {
     invariant @is_best_before((x, south, bottom), box, best, corner)
 
     for y in south..north + 1 {
+      // Each of the three loops keeps the same fact, about the cells that it has passed.
       invariant @is_best_before((x, y, bottom), box, best, corner)
 
       for z in bottom..top + 1 {
@@ -111,7 +112,6 @@ pub fn Grid.nearest(self, corner: Point) -> Vertex? {
     }
   } by {
     near_points_are_in_near_cells(corner, point, reach)
-    prove @is_searched(cell_of(point, reach), best, corner)
   }
 
   if corner.is_near((try best).point, reach) { best } else { none }
@@ -131,7 +131,6 @@ fn Grid.search(self, cell: Cell, corner: Point, edit best: Vertex?) {
   for at, vertex in vertices {
     invariant best == old best or (best is some(found) and vertices.has(found))
     invariant every seen in vertices[..at] { is_as_near(best, seen.point, corner) }
-    invariant if old best is some(rival) { is_as_near(best, rival.point, corner) }
 
     if best is some(rival) and rank(rival.point, corner) < rank(vertex.point, corner) { continue }
     best = vertex

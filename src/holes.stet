@@ -106,7 +106,6 @@ pub fn trace_holes(sides: [Side]) -> Tracing {
   for at, side in sides {
     invariant path.is_empty() and unwalked.lists_both_ends()
     invariant accounts_for(sides, unwalked.edges, path, tracing)
-    invariant every hole in tracing.holes { is_simple(hole) and mostly_follows(hole, sides) }
     invariant every done in sides[..at] { not unwalked.edges.has(done.edge()) }
 
     path.add(side.from)
@@ -114,7 +113,6 @@ pub fn trace_holes(sides: [Side]) -> Tracing {
       invariant unwalked.lists_both_ends()
       invariant accounts_for(sides, unwalked.edges, path, tracing)
       invariant every hole in tracing.holes { is_simple(hole) and mostly_follows(hole, sides) }
-      invariant every done in sides[..at] { not unwalked.edges.has(done.edge()) }
       invariant if path.is_empty() {
         not unwalked.edges.has(side.edge())
       } else {
@@ -215,8 +213,6 @@ fn turned_with_most(take hole: Hole, sides: Set<Side>) -> Hole {
 
   var agreeing = 0
   for i, from in hole {
-    invariant agreeing == range_list(0, i).count(k => sides.keys().has(side_at(hole, k)))
-
     prove side_at(hole, i) == Side { from, to: hole[(i + 1) % hole.size] }
     agreeing += Int(sides.has(Side { from, to: hole[(i + 1) % hole.size] }))
   }

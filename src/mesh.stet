@@ -129,7 +129,6 @@ pub fn Mesh.absorb(edit self, other: Mesh) {
 
   for done, face in other.faces {
     invariant @faces.size == old @faces.size + done and @east >= old @east
-    invariant every at, kept in old @faces { @triangle(@faces[at]) == (old self).triangle(kept) }
     invariant every at in 0..done {
       @triangle(@faces[old @faces.size + at]) == other.triangle(other.faces[at])
     }

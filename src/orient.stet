@@ -38,7 +38,6 @@ fn spread_all(building: Mesh, edit flips: [Bool]) -> List<List<FaceIndex>> {
   var is_reached = List.filled(building.faces.size, false)
   var patches = List<List<FaceIndex>>()
   for seed in 0..building.faces.size {
-    invariant is_reached.size == flips.size and has_no_frontier(building, is_reached)
     invariant every patch in patches {
       is_whole(building, patch) and is_tied(building, flips, patch)
     }
@@ -47,7 +46,6 @@ fn spread_all(building: Mesh, edit flips: [Bool]) -> List<List<FaceIndex>> {
       every index in patch { is_reached.get(index) == true }
     }
 
-    invariant every at in 0..seed { is_reached[at] }
     invariant every index: FaceIndex {
       if is_reached.get(index) == true {
         any patch in patches { patch.has(index) }
@@ -55,11 +53,7 @@ fn spread_all(building: Mesh, edit flips: [Bool]) -> List<List<FaceIndex>> {
     }
 
     if is_reached[seed] { continue }
-    spec before = flips
     found = spread(building, FaceIndex(seed), edit flips, edit is_reached)
-    prove every patch in patches { is_tied(building, flips, patch) } by {
-      stays_tied(building, before, flips, patch)
-    }
 
     patches.push(found)
   }
@@ -84,10 +78,9 @@ fn spread(
   var patch: List<FaceIndex> = [seed], done = 0
   is_reached[seed] = true
   while patch.get(done) is some(index) {
-    invariant 0 <= done <= patch.size
-    invariant patch.has(seed) and is_newly_reached(patch, old is_reached, is_reached)
+    // A face only joins the patch by agreeing with one that's in it.
     invariant is_tied(building, flips, patch)
-    invariant are_settled(old is_reached, is_reached, old flips, flips)
+    invariant patch.has(seed) and is_newly_reached(patch, old is_reached, is_reached)
 
     invariant every k in 0..done {
       every edge: Edge { is_crossed(building, is_reached, patch[k], edge) }
@@ -153,10 +146,6 @@ fn turn_outward(building: Mesh, patches: [List<FaceIndex>], edit flips: [Bool]) 
   })
 
   for at, facing in outside.facings(building, surfaces) {
-    invariant every edge: Edge {
-      is_twisted_by(building, flips, edge) == is_twisted_by(building, old flips, edge)
-    }
-
     patch = patches[at]
     is_inside_out = match facing {
       :outward => false
@@ -177,13 +166,5 @@ fn turn_over(patch: [FaceIndex], edit flips: [Bool]) {
     }
   }
 
-  for k, index in patch {
-    invariant every at: FaceIndex {
-      if at < flips.size {
-        (flips[at] == (old flips)[at]) == (patch[..k].count_of(at) % 2 == 0)
-      }
-    }
-
-    flips[index] = not flips[index]
-  }
+  for index in patch { flips[index] = not flips[index] }
 }

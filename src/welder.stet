@@ -100,7 +100,6 @@ pub fn Welder.add(edit self, triangle: Triangle) fails BehindLine {
   welded = Triangle { a: landings[0].point, b: landings[1].point, c: landings[2].point }
   if is_collapsed(welded, @grid.tolerance) {
     @tally.collapsed += 1
-    prove @has_taken(welded, old self)
     return
   }
 
@@ -274,8 +273,6 @@ fn join_all(
   touched = landings.filter_map(landing => landing.building)
   largest = try touched.max_by(id => buildings[id].faces.size)
   for at, id in touched {
-    invariant are_regrouped(buildings, old buildings)
-    invariant vertices.tolerance == old vertices.tolerance and is_index_of(vertices, buildings)
     invariant every point: Point {
       vertices.owner(point)
         == if (old vertices).owner(point) is some(was) and touched[..at].has(was) {

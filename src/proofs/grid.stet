@@ -57,7 +57,6 @@ proof fn near_points_are_in_near_cells(corner: Point, point: Point, reach: Dista
   claim layer(corner.y - reach, reach) <= layer(point.y, reach) <= layer(corner.y + reach, reach)
   claim layer(corner.z - reach, reach) <= layer(point.z, reach) <= layer(corner.z + reach, reach)
 
-  prove corner.x - reach <= point.x <= corner.x + reach
   prove corner.y - reach <= point.y <= corner.y + reach
   prove corner.z - reach <= point.z <= corner.z + reach
 

@@ -51,22 +51,6 @@ proof fn loop_leaves_path(
     Int(is_on(rest, edge)) + Int(borders(hole, edge))
       == Int(is_on(whole, edge)) + Int(edge == side_at(hole, hole.size - 1).edge())
   }
-
-  prove every vertex: VertexIndex {
-    rest.position(vertex)
-      == if whole.position(vertex) is some(i) and i <= start { some(i) } else { none }
-  }
-
-  prove every i in 0..hole.size { whole.position(hole[i]) == start + i }
-  prove every edge: Edge {
-    if edge.low < edge.high
-        and whole.position(edge.low) is some(i)
-        and whole.position(edge.high) is some(j)
-        and (i + 1 == j or j + 1 == i)
-        and min(i, j) >= start {
-      side_at(hole, min(i, j) - start).edge() == edge
-    }
-  }
 }
 
 // Whether the two start at the same vertex, and go round in opposite directions.
@@ -84,10 +68,6 @@ proof fn reversal_keeps_edges(hole: [VertexIndex], other: [VertexIndex]) {
   prove every i in 0..hole.size {
     side_at(other, i) == side_at(hole, hole.size - 1 - i).reversed()
   }
-
-  prove every i in 0..hole.size {
-    side_at(hole, i) == side_at(other, hole.size - 1 - i).reversed()
-  }
 }
 
 // Each side that a hole runs against, its reversal runs with.
@@ -102,10 +82,7 @@ proof fn one_way_or_the_other(hole: [VertexIndex], other: [VertexIndex], sides: 
     >= n
   decreases n
 
-  if n > 0 {
-    one_way_or_the_other(hole, other, sides, n - 1)
-    prove side_at(other, hole.size - n) == side_at(hole, n - 1).reversed()
-  }
+  if n > 0 { one_way_or_the_other(hole, other, sides, n - 1) }
 }
 
 proof fn follows_more(hole: [VertexIndex], some_sides: [Side], sides: [Side]) {

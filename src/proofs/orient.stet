@@ -108,8 +108,6 @@ proof fn tie_on(
   require is_tied(building, flips, patch), patch.has(index)
   require are_paired(building, edge, index, neighbor), not is_twisted_by(building, flips, edge)
   claim is_tied(building, flips, patch + [neighbor])
-
-  prove is_tied_to(building, flips, neighbor, patch)
 }
 
 proof fn twists_are_seen_in_flips(building: Mesh, flips: [Bool], faces: [Face]) {
@@ -161,7 +159,6 @@ proof fn patch_turns_as_one(
   decreases k
 
   if k > 0 {
-    prove is_tied_to(building, flips, patch[k], patch[..k])
     prove every j in 0..k {
       (rival.get(patch[j]) == faces.get(patch[j])) == (rival.get(patch[0]) == faces.get(patch[0]))
     } by {

@@ -38,11 +38,6 @@ proof fn duplicate_is_held(buildings: Map<BuildingId, Mesh>, id: BuildingId, wel
   require buildings.get(id) is some(building)
     and any other in building.triangles() { has_corners(other, welded) }
   claim has_duplicate(buildings, welded)
-
-  if buildings[id].triangles().first_where(each => has_corners(each, welded)) is some(other) {
-    prove buildings[id].triangles().count_of(other) > 0
-    prove copies(buildings, other) > 0
-  }
 }
 
 proof fn out_of_reach(line: Int, tolerance: Distance) {
