@@ -1,4 +1,6 @@
 // A finished building, as it's sent to the caller.
+part proofs/building
+
 import ./face { Edge, Face, Side, faces_on, has_only_forced_twists, is_turning_of, is_twisted }
 import ./geometry { Point, Triangle, count_either_way }
 import ./holes {
@@ -31,11 +33,13 @@ pub type Building {
   // The crowded and the twisted edges are each listed once, and no others are.
   claim every edge: Edge { @crowded.count_of(edge) == Int(faces_on(@faces, edge) > 2) }
   claim every edge: Edge { @twisted.count_of(edge) == Int(is_twisted(@faces, edge)) }
+  // No other turning would mend a twisted edge without twisting another.
   claim has_only_forced_twists(@faces)
   // Each edge that has one face is in one hole or is one stray, and no other edge is either.
   claim every edge: Edge {
     times_listed(@holes, @strays, edge) == Int(faces_on(@faces, edge) == 1)
   }
+  // No hole passes a vertex twice, and filling it agrees with at least half of its neighbors.
   claim every hole in @holes { is_simple(hole) }
   claim every hole in @holes { 2 * agreeing_neighbors(hole, @faces) >= hole.size }
 
@@ -50,30 +54,6 @@ spec fn has_side(faces: [Face], side: Side) -> Bool {
 
 pub spec fn Building.triangles(self) -> [Triangle] {
   @faces.map(each => Triangle { a: @vertices[each.a], b: @vertices[each.b], c: @vertices[each.c] })
-}
-
-pub proof fn has_the_welded_faces(finished: Building, welded: Mesh) {
-  require finished.vertices == welded.vertices.keys(), is_turning_of(finished.faces, welded.faces)
-  claim every given: Triangle {
-    count_either_way(finished.triangles(), given) == count_either_way(welded.triangles(), given)
-  }
-
-  prove every given: Triangle {
-    count_either_way(finished.triangles(), given) == count_either_way(welded.triangles(), given)
-  } by {
-    turning_keeps_counts(finished.triangles(), welded.triangles(), given)
-  }
-}
-
-proof fn turning_keeps_counts(turned: [Triangle], triangles: [Triangle], given: Triangle) {
-  require turned.size == triangles.size
-  require every at, one in triangles { turned[at] == one or turned[at] == one.turned_over() }
-  claim count_either_way(turned, given) == count_either_way(triangles, given)
-  decreases triangles.size
-
-  if triangles.size > 0 {
-    turning_keeps_counts(turned[..turned.size - 1], triangles[..turned.size - 1], given)
-  }
 }
 
 pub fn Building.new(welded: Mesh) -> Building {
@@ -166,11 +146,6 @@ fn openings(welded: Mesh, faces: [Face], has_crowded_edge: Bool) -> Tracing {
   tracing
 }
 
-proof fn fills_agree(hole: Hole, sides: [Side], faces: [Face]) {
-  require mostly_follows(hole, sides), every side in sides { has_side(faces, side.reversed()) }
-  claim 2 * agreeing_neighbors(hole, faces) >= hole.size
-}
-
 fn crowded_edges(welded: Mesh) -> List<Edge> {
   claim every edge: Edge {
     result.count_of(edge) == Int(faces_on(welded.faces, edge) > 2)
@@ -192,14 +167,4 @@ fn twisted_edges(welded: Mesh, faces: [Face]) -> List<Edge> {
 
   prove every edge: Edge { twisted.keys().count_of(edge) == Int(twisted.has(edge)) }
   twisted.keys()
-}
-
-proof fn twist_is_in_its_faces(welded: Mesh, faces: [Face], edge: Edge) {
-  require is_turning_of(faces, welded.faces)
-  claim is_twisted(faces, edge)
-    == (welded.edges.get(edge) is some(on)
-      and on.count == 2
-      and not faces[on.first].agrees_with(faces[on.last], edge))
-
-  prove faces_on(faces, edge) == faces_on(welded.faces, edge)
 }

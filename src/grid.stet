@@ -92,10 +92,11 @@ pub fn Grid.nearest(self, corner: Point) -> Vertex? {
 
   var best: Vertex? = none
   for x in west..east + 1 {
+    // No vertex in the cells that have been passed beats the best.
     invariant @is_best_before((x, south, bottom), box, best, corner)
 
     for y in south..north + 1 {
-      // Each of the three loops keeps the same fact, about the cells that it has passed.
+      // The same, within this layer.
       invariant @is_best_before((x, y, bottom), box, best, corner)
 
       for z in bottom..top + 1 {

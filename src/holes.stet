@@ -108,9 +108,16 @@ pub fn trace_holes(sides: [Side]) -> Tracing {
     invariant accounts_for(sides, unwalked.edges, path, tracing)
     invariant every done in sides[..at] { not unwalked.edges.has(done.edge()) }
 
+    // No walk spoils a hole that has been found.
+    invariant every hole in tracing.holes { is_simple(hole) and mostly_follows(hole, sides) }
+
     path.add(side.from)
     while last_of(path) is some(here) {
+      // The walk only backs out of a vertex that has no edge left.
       invariant unwalked.lists_both_ends()
+
+      // An edge that has been walked stays so.
+      invariant every done in sides[..at] { not unwalked.edges.has(done.edge()) }
       invariant accounts_for(sides, unwalked.edges, path, tracing)
       invariant every hole in tracing.holes { is_simple(hole) and mostly_follows(hole, sides) }
       invariant if path.is_empty() {
@@ -151,9 +158,7 @@ fn step_on(edit path: Set<VertexIndex>, next: VertexIndex) {
   proved require path.size > 0 and not path.has(next)
   claim path.size > 0 and path.key_at(0) == (old path).key_at(0)
   claim every edge: Edge {
-    is_on(path, edge)
-      == (is_on(old path, edge)
-        or edge == Side { from: (old path).key_at(old path.size - 1), to: next }.edge())
+    is_on(path, edge) == (is_on(old path, edge) or edge == edge_from_end(old path, next))
   }
 
   path.add(next)
@@ -180,13 +185,7 @@ fn cut_loop(edit path: Set<VertexIndex>, start: Int) -> Hole {
   claim path.size > 0 and path.key_at(0) == (old path).key_at(0)
   claim every edge: Edge {
     Int(is_on(path, edge)) + Int(borders(result, edge))
-      == Int(is_on(old path, edge)) + Int(
-        edge
-          == Side {
-            from: (old path).key_at(old path.size - 1),
-            to: (old path).key_at(start),
-          }.edge()
-      )
+      == Int(is_on(old path, edge)) + Int(edge == edge_from_end(old path, (old path).key_at(start)))
   }
 
   hole = List.filled_by(path.size - start, i => path.key_at(start + i))

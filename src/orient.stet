@@ -53,9 +53,7 @@ fn spread_all(building: Mesh, edit flips: [Bool]) -> List<List<FaceIndex>> {
     }
 
     if is_reached[seed] { continue }
-    found = spread(building, FaceIndex(seed), edit flips, edit is_reached)
-
-    patches.push(found)
+    patches.push(spread(building, FaceIndex(seed), edit flips, edit is_reached))
   }
 
   patches
@@ -81,7 +79,6 @@ fn spread(
     // A face only joins the patch by agreeing with one that's in it.
     invariant is_tied(building, flips, patch)
     invariant patch.has(seed) and is_newly_reached(patch, old is_reached, is_reached)
-
     invariant every k in 0..done {
       every edge: Edge { is_crossed(building, is_reached, patch[k], edge) }
     }
@@ -93,6 +90,7 @@ fn spread(
   patch
 }
 
+// Adds a face's new neighbors to its patch, each turned to agree with it.
 fn reach_neighbors(
   building: Mesh,
   index: FaceIndex,
@@ -106,7 +104,6 @@ fn reach_neighbors(
   claim (old patch).is_prefix_of(patch) and is_tied(building, flips, patch)
   claim is_newly_reached(patch[old patch.size..], old is_reached, is_reached)
   claim are_settled(old is_reached, is_reached, old flips, flips)
-
   claim every edge: Edge { is_crossed(building, is_reached, index, edge) }
 
   current = turned(building.faces[index], flips[index])
@@ -115,7 +112,6 @@ fn reach_neighbors(
     invariant is_newly_reached(patch[old patch.size..], old is_reached, is_reached)
     invariant every each in patch { is_reached.get(each) == true }
     invariant are_settled(old is_reached, is_reached, old flips, flips)
-
     invariant every j in 0..i {
       is_crossed(building, is_reached, index, current.sides()[j].edge())
     }

@@ -23,6 +23,10 @@ spec fn is_on(path: Set<VertexIndex>, edge: Edge) -> Bool {
     and (i + 1 == j or j + 1 == i)
 }
 
+spec fn edge_from_end(path: Set<VertexIndex>, to: VertexIndex) -> Edge {
+  Side { from: path.key_at(path.size - 1), to }.edge()
+}
+
 spec fn Unwalked.lists(self, from: VertexIndex, to: VertexIndex) -> Bool {
   @neighbors.get(from) is some(others) and others.has(to)
 }
