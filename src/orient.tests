@@ -1,6 +1,6 @@
 import random
-import ./geometry { Triangle, max_coordinate }
-import ./shapes { at, cube, flipped, mesh_of, quad, tri }
+import ./geometry { Point, Triangle, max_coordinate }
+import ./shapes { at, cube, flipped, mesh_of, projective_plane, quad, soup, tri }
 
 fn turned_triangles(triangles: [Triangle]) -> List<Triangle> {
   building = mesh_of(triangles)
@@ -85,4 +85,20 @@ test "a party wall may be split along a different diagonal by each house" {
   party = cube()[10..] + quad(at(100, 100, 0), at(100, 100, 100), at(100, 0, 100), at(100, 0, 0))
   expect turned_triangles(with_flips(outer + party, each(0, 0x3ff, 0xfffff, 0x5a5a5a)))[..20]
     == outer
+}
+
+fn tetrahedron(a: Point, b: Point, c: Point, d: Point) -> List<Triangle> {
+  [tri(a, c, b), tri(a, b, d), tri(b, c, d), tri(c, a, d)]
+}
+
+test "solids on one edge each face outward, even if one cuts through the other" {
+  (foot, top) = (at(0, 0, 0), at(0, 0, 100))
+  pair = tetrahedron(foot, at(100, 0, 0), at(0, 100, 0), top)
+    + tetrahedron(foot, at(90, 90, 0), each(at(-90, 90, 0), at(40, 90, 0)), top)
+  expect turned_triangles(with_flips(pair, each(0..1 << 8))) == pair
+}
+
+test "a closed surface with only one side goes with most of its faces" {
+  given = with_flips(soup(projective_plane).map(skewed), each(0..1 << 10))
+  expect 2 * turned_triangles(given).count(one => given.has(one)) >= given.size
 }
