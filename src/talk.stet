@@ -47,13 +47,16 @@ fn has_line_ready(connection: listener.Connection) -> Bool {
 
 // The listener calls this whenever a connection ends, unless handle_connection returned normally.
 pub fn send_goodbye(socket: net.Conn, reason: listener.EndReason) {
+  // These may come partway through a line, which an error would then seem to finish.
+  claim if reason is :stopped(_) | :aborted { Net.write never called }
+
   refusal: Refusal = match reason {
     :full => :full
     :idle => :idle
     :draining => :shutting_down
     :too_long => :line_too_long
     :closed => :unfinished
-    :stopped(_) | :aborted => return  // These may come partway through a line.
+    :stopped(_) | :aborted => return
   }
 
   _ = Net.write(socket, reply.error(refusal))

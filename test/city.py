@@ -2,6 +2,7 @@
 """Streams large models through the built server, and checks each reply as a caller would."""
 import os
 import random
+import select
 import socket
 import subprocess
 import threading
@@ -170,6 +171,38 @@ def check_cut_off_stream():
     assert [words[:2] for words in lines] == [["ready", "0.01"], ["error", "unfinished"]]
 
 
+def check_read_ahead():
+    """A caller may send several MB before it reads, though their replies are larger still."""
+    markers = 600_000
+    with socket.socket() as connection:
+        for buffer in (socket.SO_SNDBUF, socket.SO_RCVBUF):
+            connection.setsockopt(socket.SOL_SOCKET, buffer, 64 << 10)
+        connection.settimeout(30)
+        connection.connect(ADDRESS)
+        connection.sendall(b"weld 0\n" + b"sweep 12345\n" * markers + b"end\n")
+        kinds = [line.split()[0] for line in connection.makefile()]
+        assert kinds == ["ready"] + ["swept"] * markers + ["done"]
+
+
+def check_sharing_a_core():
+    """One caller is answered again and again while another's large building is being finished."""
+    with socket.create_connection(ADDRESS, timeout=120) as large:
+        large.sendall("".join(terrace(20_000)[:-1] + ["sweep 0\n"]).encode())
+        with large.makefile() as lines:
+            assert [next(lines).split()[0] for _ in range(2)] == ["ready", "swept"]
+
+        with socket.create_connection(ADDRESS, timeout=120) as small, small.makefile() as lines:
+            small.sendall(b"weld 0\n")
+            assert next(lines) == "ready 0\n"
+            large.sendall(b"end\n")
+            answers = 0
+            while not select.select([large], [], [], 0.002)[0]:
+                small.sendall(b"sweep 0\n")
+                assert next(lines).startswith("swept 0 ")
+                answers += 1
+            assert answers >= 3
+
+
 def check_full_server():
     """Callers keep coming until one is refused, and those before it lose nothing."""
     with ExitStack() as stack:
@@ -212,9 +245,13 @@ def main():
             callers.submit(check_terrain, size=300),
             callers.submit(check_terrace, houses=20_000),
             callers.submit(check_cut_off_stream),
+            callers.submit(check_read_ahead),
         ]
         for check in checks:
             check.result()
+
+    with running_server(STET_CORES="1"):
+        check_sharing_a_core()
 
     with running_server(STET_MEMORY="512M"):
         check_full_server()
