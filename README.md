@@ -104,21 +104,43 @@ A stream uses one core. Two million triangles of houses, swept street by street,
 
 ## What's proved, and what's tested
 
-These are proved of the code between reading a line and writing the reply:
-- When a triangle is kept, none of its corners moves farther than the tolerance. Adding a face,
-  joining two meshes and turning a building's faces neither lose a face nor move one.
-- A mesh drops a triangle as a duplicate only if one of its faces has the same three corners.
-- Every face of a building refers only to that building's vertices.
-- A building is called closed exactly when each of its edges belongs to two faces.
-- No corner on or east of the line is within the tolerance of a released building. A corner west
-  of the line is refused, and the line never goes back.
-- The counts of collapsed, duplicate, held and released faces add up to the triangles accepted.
+The proofs start at a command that has been parsed, and stop at the text of its reply. The numbers
+are those of the rules in NOTES.md.
+
+1. Each corner goes to the nearest held vertex within the tolerance, or stays put if there's none.
+   Nothing moves it after that.
+2. A building's `v` lines come before its faces, which refer only to them. Each of its lists is
+   written whole, and its first line counts them correctly.
+3. The word is `closed` exactly when each edge of the faces that follow belongs to two of them.
+4. Faces that share a vertex are held as one building. Once a building is sent, none of its vertices
+   is ever held again, or within the tolerance of a corner that can still be accepted. A corner west
+   of the line is refused, and the line never goes back. A marker holds back no building that it has
+   cleared.
+5. A triangle is collapsed just when two of its corners land within the tolerance of each other.
+   It's only a duplicate if a held face has the same corners, and otherwise it's kept. The faces
+   that are sent are just those that stop being held, though they may be turned over. `end` leaves
+   none held, and the totals add up to the triangles accepted.
+6. The `twisted` lines are just the edges whose two faces disagree, and no other turning would mend
+   one without twisting another. So there are none if the faces can all agree. The `crowded` lines
+   are just the edges with three or more faces.
+7. Each edge that has one face is listed once, in a hole or as a stray, and no other edge is. No
+   hole passes a vertex twice.
+8. A face that fills a hole in the order given agrees with its neighbors along at least half of its
+   edges.
+
+They cover the commands that finish, and don't show that one can't panic or run on. Indexes, sums
+and a few lookups are checked at run time. A failed check resets that caller's connection, and it's
+proved that the server's goodbye then adds nothing to a line that was cut off.
 
 These are only tested:
-- Reading and writing the lines, including that vertices are sent before their faces.
-- That a corner finds its nearest vertex, that just the right faces are dropped and joined, and
-  that each building is released at the first marker that allows it. A slow model checks these.
-- Which way faces are turned, and the lists of holes and faulty edges. Drawn soups of triangles
-  check the first paragraph of "Holes and strays", and drawn rows and blocks check the outline.
-- The quota, timeouts, shutdown and several callers at once. test/city.py, which needs Python,
-  streams a million triangles through the built server, and shows how to write a client.
+- Parsing a line and passing it on, how a coordinate is spelled, and the wording of `ready`,
+  `swept`, `done` and `error`. So are the counts `flipped` and `waiting_edges`.
+- How a tie between vertices is broken, that every duplicate is dropped, that faces which don't
+  touch stay separate buildings, and the order of buildings. A slow model checks the first three,
+  and src/stream.tests reads drawn streams' replies as a caller would and compares them with it.
+- Which side of a surface is its outside, and which open edges are holes and which are strays. Rules
+  7 and 8 would hold even if all were strays. Drawn soups check that there are no strays without a
+  crowded edge, and drawn rows and blocks check the outline.
+- That the text reaches the caller, and the quota, timeouts, a full server, shutdown, the read-ahead
+  and several callers at once. test/city.py, which needs Python, streams a million triangles through
+  the built server, and shows how to write a client.
