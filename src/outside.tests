@@ -1,5 +1,5 @@
 // Which way whole houses face, when their neighbors aren't just like them.
-import random
+import random { Rng }
 import ./geometry { Point }
 import ./orient
 import ./shapes { at, flipped, mesh_of, tri }
@@ -74,4 +74,85 @@ test "a terrace faces outward though one ridge is higher" {
 test "a house faces outward though a wall is sent again along its other diagonal" {
   house = House {}
   expect_mended(house.triangles() + fan(house.polygons()[0], 1), house.exposed())
+}
+
+// Splits a triangle at the middle of one side, and seals the T-junction there with a sliver.
+fn with_sliver(edit rng: Rng, edit triangles: List<Triangle>) -> Triangle {
+  Triangle { a, b, c } = spellings(triangles.remove(rng.below(triangles.size)))[rng.below(3)]
+  middle = at((a.x + b.x) / 2, (a.y + b.y) / 2, (a.z + b.z) / 2)
+  triangles.extend([tri(a, middle, c), tri(middle, b, c)])
+  tri(a, b, middle)
+}
+
+// `exposed` has the faces of whole houses that have the open air in front of them.
+data Block { triangles: List<Triangle> = [], exposed: List<Triangle> = [] }
+
+type Flaw = nothing | gaps | slivers | doubled_walls
+
+fn Block.add(edit self, edit rng: Rng, house: House, has_neighbor: [Bool], flaw: Flaw) {
+  is_flawed = rng.chance(0.4)
+  for i, polygon in house.polygons() {
+    from = rng.below(polygon.size)
+    var triangles = fan(polygon, from)
+    if is_flawed and rng.chance(0.3) {
+      match flaw {
+        :nothing => {}
+        :gaps => triangles.retain(_ => rng.chance(0.5))
+        :slivers => @triangles.push(with_sliver(edit rng, edit triangles))
+        :doubled_walls => {
+          // Either copy may be taken for the inner one, so neither has to face outward.
+          @triangles.append(triangles + fan(polygon, (from + 1) % polygon.size))
+          continue
+        }
+      }
+    }
+
+    is_whole = not (is_flawed and flaw is :gaps)
+    if is_whole and has_neighbor.get(i) != true { @exposed.extend(triangles) }
+    @triangles.append(triangles)
+  }
+}
+
+// Puts the block anywhere and on any bearing, with each vertex up to `slack` out along each axis.
+fn Block.placed(self, edit rng: Rng, slack: Int) -> Block {
+  bearing = F64(if rng.chance(0.3) { 0 } else { rng.below(360) }).to_radians()
+  origin = rng.between(-999_000_000, 999_000_000) * meter
+  var places = Map<Point, Point>()
+  for p in @triangles.flat_map(one => copy one.corners()[..]) {
+    (x, y) = (F64(p.x), F64(p.y))
+    moved = [
+      x * bearing.cos() - y * bearing.sin(),
+      x * bearing.sin() + y * bearing.cos(),
+      F64(p.z),
+    ].map(n => origin + rng.between(0, slack) + (n.round().to_int() else panic("it's small")))
+    places[p] = at(moved[0], moved[1], moved[2])
+  }
+
+  Block {
+    triangles: @triangles.map(one => tri(places[one.a], places[one.b], places[one.c])),
+    exposed: @exposed.map(one => tri(places[one.a], places[one.b], places[one.c])),
+  }
+}
+
+test "any whole house faces outward, whatever its neighbors are like" (seed: u64, flaw: Flaw) {
+  var rng = random.new(seed), block = Block {}
+  (columns, rows) = (rng.between(1, 5), rng.between(1, 3))
+  for column in 0..columns {
+    for row in 0..rows {
+      house = House {
+        column,
+        row,
+        eaves: [8, 8, 11][rng.below(3)],
+        rise: [0, 3, 3, 4][rng.below(4)],
+      }
+
+      block.add(edit rng, house, [column > 0, column < columns - 1, row > 0, row < rows - 1], flaw)
+    }
+  }
+
+  block = block.placed(edit rng, slack: [0, 10_000][rng.below(2)])
+  rng.shuffle(edit block.triangles)
+  flip_chance = [0.0, 0.5, 1.0][rng.below(3)]
+  given = block.triangles.map(one => if rng.chance(flip_chance) { flipped(one) } else { one })
+  expect inward_count(given, block.exposed) == 0
 }
