@@ -1,0 +1,45 @@
+import random { Rng }
+import ./geometry { Point }
+import ./shapes { at, cube }
+
+fn vector(p: Point) -> Vec3<F64> { Vec3 { x: F64(p.x), y: F64(p.y), z: F64(p.z) } }
+
+fn ray_between(from: Point, to: Point) -> Ray {
+  Ray { from: vector(from), direction: vector(to) - vector(from) }
+}
+
+fn cube_walls() -> Obstacles {
+  var walls: List<Corners> = cube().map(one => [vector(one.a), vector(one.b), vector(one.c)])
+  Obstacles(edit walls)
+}
+
+test "no ray gets out of a cube, even through a corner, an edge or a diagonal" {
+  to = at(each(0, 30, 100), each(0, 30, 100), each(0, 30, 100))
+  expect cube_walls().stop(ray_between(each(at(41, 53, 67), at(30, 30, 50)), to))
+}
+
+test "a cube only stops a ray that heads for it" {
+  expect cube_walls().stop(ray_between(at(150, 50, 50), at(100, 99, 51)))
+  expect not cube_walls().stop(ray_between(at(150, 50, 50), at(100, 101, 51)))
+  expect not cube_walls().stop(ray_between(at(150, 50, 50), at(200, 50, 50)))
+  expect cube_walls().stop(ray_between(at(150, 0, 50), at(100, 0, 50)))
+}
+
+fn drawn_vector(edit rng: Rng, size: F64) -> Vec3<F64> {
+  Vec3 { x: rng.float() - 0.5, y: rng.float() - 0.5, z: rng.float() - 0.5 }.scale(size)
+}
+
+test "the tree stops just the rays that hit one of its triangles" (seed: u64) {
+  var rng = random.new(seed)
+  triangles: List<Corners> = List.filled_by(rng.between(1, 200), _ => {
+    a = drawn_vector(edit rng, 100.0)
+    [a, a + drawn_vector(edit rng, 60.0), a + drawn_vector(edit rng, 60.0)]
+  })
+
+  var sorted = copy triangles
+  tree = Obstacles(edit sorted)
+  for _ in 0..20 {
+    ray = Ray { from: drawn_vector(edit rng, 100.0), direction: drawn_vector(edit rng, 1.0) }
+    expect tree.stop(ray) == triangles.any(corners => ray.hits(corners))
+  }
+}
