@@ -21,6 +21,9 @@ None.
 - A face whose three corners are far apart but in a line isn't collapsed.
 - A surface that encloses a volume faces outward. Any other, such as a house with no floor, is
   turned the way that most of its faces arrived, and in a tie the way of the one that's listed first.
+- Where walls lie against each other, their outside is the side that can see the open air, looking
+  straight out or steeply up or down. If that doesn't settle it, or thousands of faces overlap, they
+  are turned as an open surface is.
 - A corner goes to the nearest vertex within the tolerance, or becomes a new one. A tie goes to the
   west, then to the south, and then down. Vertices never move, so the order of arrival matters.
 - A triangle is collapsed if two of its corners weld together. It leaves no vertex behind.

@@ -1,13 +1,18 @@
 // Finds which side of each patch of a mesh is in the open air.
+//
+// The sides that plainly face one space are joined into a shell. If a shell is closed, its volume
+// says whether that space is the air or a room. If not, rays are sent out from it.
 import big { Integer }
 import graph { UnionFind }
+import math { tau }
 import vectors { Vec3 }
-import ./face { Edge, Face, VertexIndex }
+import ./face { Edge, Face, Side, VertexIndex }
 import ./geometry { Triangle }
 import ./mesh { Mesh }
+import ./rays { Corners, Obstacles, Ray }
 
 // Faces that have been turned to agree with each other.
-pub type Patch { faces: List<Face>, rim: List<Edge>, volume: Integer }
+pub type Patch { faces: List<Face>, rim: Set<Edge>, volume: Integer }
 
 pub fn Patch.new(building: Mesh, take faces: List<Face>) -> Patch {
   var volume = Integer.from_int(0)
@@ -18,88 +23,172 @@ pub fn Patch.new(building: Mesh, take faces: List<Face>) -> Patch {
 pub type Facing = outward | inward | unknown
 
 pub fn facings(building: Mesh, patches: [Patch]) -> List<Facing> {
-  is_outside = outer_skins(building, patches)
-  List.filled_by(patches.size, at => {
-    // A patch that's a solid by itself needs no others, which may even cut through it.
-    sign = if patches[at].rim.is_empty() {
-      patches[at].volume.sign()
-    } else {
-      Int(is_outside[front(at)]) - Int(is_outside[back(at)])
-    }
+  shells = Shells(building, patches)
 
+  // A closed shell's volume is positive if it faces the air around a solid, negative if it faces a
+  // room, and 0 around a sheet that encloses nothing.
+  var is_outside = List.filled_by(
+    shells.volumes.size,
+    shell => not shells.unclosed.has(shell) and shells.volumes[shell].sign() > 0,
+  )
+  if not shells.unclosed.is_empty() { look_outside(building, patches, shells, edit is_outside) }
+
+  List.filled_by(patches.size, at => {
+    sign = Int(is_outside[shells.of[front(at)]]) - Int(is_outside[shells.of[back(at)]])
     if sign > 0 { Facing.outward } else if sign < 0 { Facing.inward } else { Facing.unknown }
   })
 }
 
-// A skin is one side of a patch.
+// A skin is one side of a patch. A shell goes by the number of one of its skins.
 type Skin = Size
+type Shell = Size
 
 fn front(patch: Size) -> Skin { 2 * patch }
 
 fn back(patch: Size) -> Skin { 2 * patch + 1 }
 
-// The skins that face one space make a closed shell. Its volume is positive if that space is the
-// air around a solid, negative if it's a room, and 0 around a sheet that encloses nothing.
-fn outer_skins(building: Mesh, patches: [Patch]) -> List<Bool> {
-  var shells = join_skins(building, patches)
-  var enclosed = List.filled(2 * patches.size, Integer.from_int(0))
+// `of` has each skin's shell. One that's unclosed ends where it isn't clear which skin comes next.
+type Shells { of: List<Shell>, volumes: List<Integer>, unclosed: Set<Shell> }
+
+fn Shells.new(building: Mesh, patches: [Patch]) -> Shells {
+  var joined = UnionFind.new(), books = Map<Edge, List<Page>>()
   for at, patch in patches {
-    (ahead, behind) = (shells.find(front(at)), shells.find(back(at)))
-    enclosed[ahead] = enclosed[ahead].add(patch.volume)
-    enclosed[behind] = enclosed[behind].sub(patch.volume)
+    // The air gets from the front to the back around an open edge, or along a twist.
+    if patch.rim.any(edge => building.edges[edge].count <= 2) {
+      _ = joined.union(front(at), back(at))
+    } else {
+      add_pages(edit books, building, patch, at)
+    }
   }
 
-  List.filled_by(enclosed.size, skin => enclosed[shells.find(skin)].sign() > 0)
+  for _, book in books { join_pages(edit joined, book) }
+
+  of = List.filled_by(2 * patches.size, skin => joined.find(skin))
+  var volumes = List.filled(of.size, Integer.from_int(0)), unclosed = Set<Shell>()
+  for at, patch in patches {
+    (ahead, behind) = (of[front(at)], of[back(at)])
+    volumes[ahead] = volumes[ahead].add(patch.volume)
+    volumes[behind] = volumes[behind].sub(patch.volume)
+  }
+
+  for _, book in books { unclosed.extend(shells_ending_at(book, of)) }
+  Shells { of, volumes, unclosed }
 }
 
 // One of the faces that stand around a crowded edge like the pages of a book. `ahead` is the skin
-// that faces the way in which the angle grows.
-data Page { angle: F64, ahead: Skin, behind: Skin }
+// that faces the way in which the angle grows, and the angle may be out by as much as `blur`.
+data Page { angle: F64, blur: F64, ahead: Skin, behind: Skin }
 
-// Joins the skins that face the same space.
-fn join_skins(building: Mesh, patches: [Patch]) -> UnionFind {
-  var shells = UnionFind.new(), books = Map<Edge, List<Page>>()
-  for at, patch in patches {
-    for edge in patch.rim {
-      // The air gets from the front to the back around an open edge, or along a twist.
-      if building.edges[edge].count <= 2 { _ = shells.union(front(at), back(at)) }
-    }
+// How far a corner may be out of place, as a part of its face's size.
+const looseness = 0.01
 
-    for each in patch.faces {
-      for i, side in each.sides() {
-        if building.edges[side.edge()].count <= 2 { continue }
-        angle = angle_around(building, side.edge(), each.sides()[(i + 1) % 3].to)
-        (ahead, behind) = if side.from < side.to {
-          (front(at), back(at))
-        } else {
-          (back(at), front(at))
-        }
-
-        books.get_or_insert(side.edge(), []).push(Page { angle, ahead, behind })
+// Away from its rim, a patch only touches the others, and may even cut through them.
+fn add_pages(edit books: Map<Edge, List<Page>>, building: Mesh, patch: Patch, at: Size) {
+  for each in patch.faces {
+    for i, side in each.sides() {
+      if not patch.rim.has(side.edge()) { continue }
+      (angle, blur) = angle_around(building, side.edge(), each.sides()[(i + 1) % 3].to)
+      (ahead, behind) = if side.from < side.to {
+        (front(at), back(at))
+      } else {
+        (back(at), front(at))
       }
+
+      books.get_or_insert(side.edge(), []).push(Page { angle, blur, ahead, behind })
     }
   }
-
-  for _, book in books {
-    pages = book.sorted_by(page => page.angle)
-    for i, page in pages {
-      _ = shells.union(page.ahead, pages[(i + 1) % pages.size].behind)
-    }
-  }
-
-  shells
 }
 
-// The angle of a vertex around an edge, counterclockwise as seen from the edge's high end.
-fn angle_around(building: Mesh, edge: Edge, vertex: VertexIndex) -> F64 {
+// Joins the skins that face each other, unless the order of their pages is in doubt. Walls that lie
+// against each other may be in either order, and a wrong guess would let the air into a room.
+fn join_pages(edit joined: UnionFind, book: [Page]) {
+  pages = book.sorted_by(page => page.angle)
+  blur = pages.map(page => page.blur).max() else panic("a book has a page")
+  is_apart = List.filled_by(pages.size, i => {
+    next_angle = if i + 1 < pages.size { pages[i + 1].angle } else { pages[0].angle + tau }
+    next_angle - pages[i].angle > 2.0 * blur
+  })
+
+  for i, page in pages {
+    if [i - 1, i, i + 1].all(gap => is_apart[gap.floor_mod(pages.size)]) {
+      _ = joined.union(page.ahead, pages[(i + 1) % pages.size].behind)
+    }
+  }
+}
+
+// A shell that goes on across an edge has as many skins there that look ahead as behind.
+fn shells_ending_at(book: [Page], shell_of: [Shell]) -> List<Shell> {
+  var balance = Map<Shell, Int>()
+  for page in book {
+    balance.get_or_insert(shell_of[page.ahead], 0) += 1
+    balance.get_or_insert(shell_of[page.behind], 0) -= 1
+  }
+
+  balance.filter((_, surplus) => surplus != 0).keys()
+}
+
+// Marks the unclosed shells from which a ray gets away. None can from a room.
+fn look_outside(building: Mesh, patches: [Patch], shells: Shells, edit is_outside: [Bool]) {
+  var walls = List<Corners>(), doubtful = List<Size>()
+  for at, patch in patches {
+    sides = [shells.of[front(at)], shells.of[back(at)]]
+    if sides[0] == sides[1] { continue }
+    for each in patch.faces { walls.push(corners_of(building, each)) }
+    if not sides.any(shell => is_outside[shell]) { doubtful.push(at) }
+  }
+
+  if doubtful.is_empty() { return }
+  var obstacles = Obstacles(walls)
+  for at in doubtful {
+    faces = broad_faces(building, patches[at])
+    for (skin, way) in [(front(at), 1.0), (back(at), -1.0)] {
+      shell = shells.of[skin]
+      if is_outside[shell] or not shells.unclosed.has(shell) { continue }
+      is_outside[shell] =
+        faces.any(corners => rays_from(corners, way).any(ray => not obstacles.stop(ray)))
+    }
+  }
+}
+
+fn corners_of(building: Mesh, given: Face) -> Corners {
+  [building.offset(0, given.a), building.offset(0, given.b), building.offset(0, given.c)]
+}
+
+// This leaves out a patch's slivers, whose fronts may look any way.
+fn broad_faces(building: Mesh, patch: Patch) -> List<Corners> {
+  faces = patch.faces.map(each => corners_of(building, each))
+  broadest = faces.map(breadth).max() else panic("a patch has a face")
+  faces.filter(corners => breadth(corners) > broadest / 10.0)
+}
+
+// A triangle's height above its longest side.
+fn breadth(corners: Corners) -> F64 {
+  [a, b, c] = corners
+  (b - a).cross(c - a).length() / max((b - a).length(), max((c - b).length(), (a - c).length()))
+}
+
+// Straight out from a face's front (1) or back (-1), and steeply up and down to clear a neighbor.
+// They start just off the face, so that neither it nor a second copy of its wall is in the way.
+fn rays_from(corners: Corners, way: F64) -> List<Ray> {
+  [a, b, c] = corners
+  out = (b - a).cross(c - a).normalize_or_zero().scale(way)
+  from = (a + b + c).scale(1.0 / 3.0) + out.scale(breadth(corners) * 1e-5)
+  [0.0, 20.0, -20.0].map(climb => Ray { from, direction: Vec3 { ..out, z: out.z + climb } })
+}
+
+// The angle of a vertex around an edge, counterclockwise as seen from the edge's high end, and how
+// far it may be out. If the three make a sliver, it could be anything.
+fn angle_around(building: Mesh, edge: Edge, vertex: VertexIndex) -> (F64, F64) {
   (axis, arm) = (building.offset(edge.low, edge.high), building.offset(edge.low, vertex))
   is_upright = axis.x == 0.0 and axis.y == 0.0
   across = Vec3 { x: if is_upright { 1.0 } else { -axis.y }, y: axis.x, z: 0.0 }
-  arm.dot(axis.cross(across)).atan2(arm.dot(across) * axis.length())
+  angle = arm.dot(axis.cross(across)).atan2(arm.dot(across) * axis.length())
+  distance = arm.cross(axis).length() / axis.length()
+  (angle, looseness * (axis.length() + arm.length()) / distance)
 }
 
 // The edges that a patch runs along more often in one direction than in the other.
-fn rim_of(faces: [Face]) -> List<Edge> {
+fn rim_of(faces: [Face]) -> Set<Edge> {
   var unbalanced = Map<Edge, Int>()
   for each in faces {
     for side in each.sides() {
@@ -109,7 +198,7 @@ fn rim_of(faces: [Face]) -> List<Edge> {
     }
   }
 
-  unbalanced.keys()
+  Set.of(unbalanced.keys())
 }
 
 // Six times the signed volume between a triangle and the plane z = 0. It may not fit in an i128.

@@ -2,7 +2,7 @@
 import random { Rng }
 import ./geometry { Point }
 import ./orient
-import ./shapes { at, flipped, mesh_of, tri }
+import ./shapes { at, cube, flipped, mesh_of, tri }
 
 const meter = 1_000_000
 
@@ -74,6 +74,29 @@ test "a terrace faces outward though one ridge is higher" {
 test "a house faces outward though a wall is sent again along its other diagonal" {
   house = House {}
   expect_mended(house.triangles() + fan(house.polygons()[0], 1), house.exposed())
+}
+
+// A box that's 20 m square, between two heights in cm.
+fn slab(west: Int, bottom: Int, top: Int) -> List<Triangle> {
+  cube(size: 1).map(one => {
+    corners = one.corners()
+      .map(p => at((west + 20 * p.x) * meter, 20 * p.y * meter, [bottom, top][p.z] * meter / 100))
+    tri(corners[0], corners[1], corners[2])
+  })
+}
+
+test "a thin slab between two stories faces outward, and so does its balcony" {
+  (floor, balcony) = (slab(0, 300, 310), slab(20, 300, 310))
+  exposed = floor[4..10] + balcony[..8] + balcony[10..]
+  expect_mended(slab(0, 0, 300) + floor + balcony + slab(0, 310, 600), exposed)
+}
+
+test "a floorless house is left as it arrived, even if a wall is sent twice" {
+  polygons = House {}.polygons()
+  walls = (polygons[..4] + polygons[5..]).flat_map(polygon => fan(polygon))
+  given = walls + fan(polygons[each(0, 2, 5)], 1)
+  expect inward_count(given, walls) == 0
+  expect inward_count(given.map(flipped), walls.map(flipped)) == 0
 }
 
 // Splits a triangle at the middle of one side, and seals the T-junction there with a sliver.

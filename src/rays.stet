@@ -7,34 +7,50 @@ pub data Ray { from: Vec3<F64>, direction: Vec3<F64> }
 
 type Bounds { low: Vec3<F64>, high: Vec3<F64> }
 
-// A tree of boxes, so that a ray only has to try the triangles that are near its way.
-pub type Obstacles { bounds: Bounds, triangles: List<Corners> = [], halves: List<Obstacles> = [] }
+pub type Obstacles { tree: Tree, tries_left: Int }
+
+// A block of houses needs a small part of this. Without a limit, thousands of triangles that
+// overlap would have each ray try most of them.
+const tries_per_triangle = 1000
+
+pub fn Obstacles.new(take triangles: List<Corners>) -> Obstacles {
+  require not triangles.is_empty()
+
+  Obstacles { tries_left: tries_per_triangle * triangles.size, tree: Tree(edit triangles) }
+}
+
+// Once the tries are used up, every ray counts as stopped.
+pub fn Obstacles.stop(edit self, ray: Ray) -> Bool {
+  @tries_left <= 0 or @tree.stops(ray, edit @tries_left)
+}
+
+// Boxes within boxes, so that a ray only has to try the triangles that are near its way.
+type Tree { bounds: Bounds, triangles: List<Corners> = [], halves: List<Tree> = [] }
 
 const leaf_size = 8
 
-pub fn Obstacles.new(edit triangles: [Corners]) -> Obstacles {
-  require not triangles.is_empty()
-
+fn Tree.new(edit triangles: [Corners]) -> Tree {
   var bounds = Bounds { low: triangles[0][0], high: triangles[0][0] }
   for [a, b, c] in triangles {
     bounds.low = bounds.low.min(a).min(b).min(c)
     bounds.high = bounds.high.max(a).max(b).max(c)
   }
 
-  if triangles.size <= leaf_size { return Obstacles { bounds, triangles: copy triangles } }
+  if triangles.size <= leaf_size { return Tree { bounds, triangles: copy triangles } }
 
   axis = (bounds.high - bounds.low).dominant_axis()
   triangles.sort_by(([a, b, c]) => (a + b + c).component(axis))
   middle = triangles.size / 2
-  Obstacles {
-    bounds,
-    halves: [Obstacles(edit triangles[..middle]), Obstacles(edit triangles[middle..])],
-  }
+  Tree { bounds, halves: [Tree(edit triangles[..middle]), Tree(edit triangles[middle..])] }
 }
 
-pub fn Obstacles.stop(self, ray: Ray) -> Bool {
-  ray.enters(@bounds)
-    and (@triangles.any(corners => ray.hits(corners)) or @halves.any(half => half.stop(ray)))
+fn Tree.stops(self, ray: Ray, edit tries_left: Int) -> Bool {
+  tries_left -= 1
+  if not ray.enters(@bounds) { return false }
+
+  tries_left -= @triangles.size
+  @triangles.any(corners => ray.hits(corners))
+    or @halves.any(half => half.stops(ray, edit tries_left))
 }
 
 // The box is taken to be a little larger, so that a ray along one of its sides is inside it.

@@ -9,20 +9,28 @@ fn ray_between(from: Point, to: Point) -> Ray {
 }
 
 fn cube_walls() -> Obstacles {
-  var walls: List<Corners> = cube().map(one => [vector(one.a), vector(one.b), vector(one.c)])
-  Obstacles(edit walls)
+  Obstacles(cube().map(one => [vector(one.a), vector(one.b), vector(one.c)]))
 }
 
 test "no ray gets out of a cube, even through a corner, an edge or a diagonal" {
+  var walls = cube_walls()
   to = at(each(0, 30, 100), each(0, 30, 100), each(0, 30, 100))
-  expect cube_walls().stop(ray_between(each(at(41, 53, 67), at(30, 30, 50)), to))
+  expect walls.stop(ray_between(each(at(41, 53, 67), at(30, 30, 50)), to))
 }
 
 test "a cube only stops a ray that heads for it" {
-  expect cube_walls().stop(ray_between(at(150, 50, 50), at(100, 99, 51)))
-  expect not cube_walls().stop(ray_between(at(150, 50, 50), at(100, 101, 51)))
-  expect not cube_walls().stop(ray_between(at(150, 50, 50), at(200, 50, 50)))
-  expect cube_walls().stop(ray_between(at(150, 0, 50), at(100, 0, 50)))
+  var walls = cube_walls()
+  expect walls.stop(ray_between(at(150, 50, 50), at(100, 99, 51)))
+  expect not walls.stop(ray_between(at(150, 50, 50), at(100, 101, 51)))
+  expect not walls.stop(ray_between(at(150, 50, 50), at(200, 50, 50)))
+  expect walls.stop(ray_between(at(150, 0, 50), at(100, 0, 50)))
+}
+
+test "no ray gets away once the tries are used up" {
+  var walls = cube_walls()
+  away = ray_between(at(150, 50, 50), at(200, 50, 50))
+  for _ in 0..tries_per_triangle * 12 { expect not walls.stop(away) }
+  expect walls.stop(away)
 }
 
 fn drawn_vector(edit rng: Rng, size: F64) -> Vec3<F64> {
@@ -36,8 +44,7 @@ test "the tree stops just the rays that hit one of its triangles" (seed: u64) {
     [a, a + drawn_vector(edit rng, 60.0), a + drawn_vector(edit rng, 60.0)]
   })
 
-  var sorted = copy triangles
-  tree = Obstacles(edit sorted)
+  var tree = Obstacles(triangles)
   for _ in 0..20 {
     ray = Ray { from: drawn_vector(edit rng, 100.0), direction: drawn_vector(edit rng, 1.0) }
     expect tree.stop(ray) == triangles.any(corners => ray.hits(corners))

@@ -70,6 +70,18 @@ def terrace(houses):
     return [f"weld {TOLERANCE}\n"] + lines + ["end\n"]
 
 
+def uneven_terrace(houses):
+    """A row of whole houses of two heights, each split along its own diagonals."""
+    lines = []
+    for x in range(0, 10 * houses, 10):
+        stretch = rng.choice([1, 1.3])
+        points = [(px, py, pz * stretch) for px, py, pz in cube_corners(x, 0)]
+        for wall in WALLS:
+            a, b, c, d = rng.choice([wall, wall[1:] + wall[:1]])
+            lines += [loose([points[i] for i in face]) for face in ((a, b, c), (a, c, d))]
+    return [f"weld {TOLERANCE}\n"] + lines + ["end\n"]
+
+
 def replies(pieces):
     """Sends the pieces, closes the sending side, and meanwhile yields each reply's words."""
     with socket.create_connection(ADDRESS, timeout=120) as connection:
@@ -166,6 +178,20 @@ def check_terrace(houses):
     assert places("stray") == feet[1:-1]
 
 
+def check_uneven_terrace(houses):
+    """Each floor, roof, front and back faces away from a line that runs through all the rooms."""
+    rows = list(replies(uneven_terrace(houses)))
+    vertices = [[float(word) for word in row[1:]] for row in rows if row[0] == "v"]
+    outward = 0
+    for face in (row[1:] for row in rows if row[0] == "f"):
+        (ax, ay, az), (bx, by, bz), (cx, cy, cz) = (vertices[int(index) - 1] for index in face)
+        north = (bz - az) * (cx - ax) - (bx - ax) * (cz - az)
+        up = (bx - ax) * (cy - ay) - (by - ay) * (cx - ax)
+        is_across = max(ax, bx, cx) - min(ax, bx, cx) < 1
+        outward += not is_across and north * (ay - NORTHING - 5) + up * (az - 5) > 0
+    assert outward == 8 * houses
+
+
 def check_cut_off_stream():
     lines = replies(["weld 0.01\n"] + house(0, 20))
     assert [words[:2] for words in lines] == [["ready", "0.01"], ["error", "unfinished"]]
@@ -244,6 +270,7 @@ def main():
             callers.submit(check_city, streets=280, rows=300),  # a million triangles
             callers.submit(check_terrain, size=300),
             callers.submit(check_terrace, houses=20_000),
+            callers.submit(check_uneven_terrace, houses=20_000),
             callers.submit(check_cut_off_stream),
             callers.submit(check_read_ahead),
         ]
