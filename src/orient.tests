@@ -102,3 +102,24 @@ test "a closed surface with only one side goes with most of its faces" {
   given = with_flips(soup(projective_plane).map(skewed), each(0..1 << 10))
   expect 2 * turned_triangles(given).count(one => given.has(one)) >= given.size
 }
+
+test "one twisted edge doesn't turn over the good faces around it" {
+  // Two floorless houses have lost three triangles. What's left of their party wall is joined to
+  // the first house's roof and to the second's front, so one of those edges has to be twisted.
+  (first, second) = (cube(), cube(at(100, 0, 0)))
+  var given = first[2..4] + first[5..10] + [first[11]] + [second[2]] + second[4..8] + second[10..]
+  var rng = random.new(u64(each(0..20)))
+  rng.shuffle(edit given)
+  expect turned_triangles(given) == given
+}
+
+test "a twisted strip doesn't turn over the terrain that it's tied to" {
+  ground = List.filled_by(400, i => (i % 20, i / 20)).flat_map(((x, y)) => {
+    quad(at(x, y, 0), at(x + 1, y, 0), at(x + 1, y + 1, 0), at(x, y + 1, 0))
+  })
+
+  strip = quad(at(0, 0, 0), at(1, 0, 0), at(1, 0, 5), at(0, 0, 5))
+    + quad(at(0, 0, 5), at(1, 0, 5), at(19, 20, 5), at(20, 20, 5))
+    + quad(at(20, 20, 5), at(19, 20, 5), at(19, 20, 0), at(20, 20, 0))
+  expect turned_triangles(ground + strip).count(one => ground.has(one)) == ground.size
+}
