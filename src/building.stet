@@ -1,7 +1,9 @@
 // A finished building, as it's sent to the caller.
 part proofs/building
 
-import ./face { Edge, Face, Side, faces_on, has_only_forced_twists, is_turning_of, is_twisted }
+import ./face {
+  Edge, Face, Side, faces_on, has_only_forced_twists, is_turning_of, is_twisted, twists_only_where,
+}
 import ./geometry { Point, Triangle, count_either_way }
 import ./holes {
   Hole, Tracing, covers, is_simple, mostly_follows, side_at, times_listed, trace_holes,
@@ -61,6 +63,9 @@ pub fn Building.new(welded: Mesh) -> Building {
   claim result.vertices.size == welded.vertices.size
   claim every at, vertex in result.vertices { vertex == welded.vertices.key_at(at) }
   claim is_turning_of(result.faces, welded.faces)
+
+  // An edge is only twisted if it arrived so.
+  claim twists_only_where(result.faces, welded.faces)
 
   faces = turned_faces(welded)
   crowded = crowded_edges(welded)

@@ -16,6 +16,9 @@ pub fn turned_faces(building: Mesh) -> List<Face> {
   claim is_turning_of(result, building.faces)
   claim has_only_forced_twists(result)
 
+  // Two faces that arrived agreeing still do.
+  claim twists_only_where(result, building.faces)
+
   var flips = List.filled(building.faces.size, false)
   patches = spread_all(building, edit flips)
   spec agreed = flips
