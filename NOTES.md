@@ -30,6 +30,8 @@ None.
 - A triangle is a duplicate if a face has the same three vertices, in any order. The first stays.
 - A marker that's behind an earlier one changes nothing, and `swept` gives the line that holds.
 - Buildings are sent in the order of their east ends, and numbered from 1.
+- Two faces that alone share an edge, and arrive agreeing, are never turned against each other. So a
+  twisted edge is always one that was sent that way.
 - Faces needn't agree across an edge that has three or more. A wall between two rooms has no
   outside, so it's turned as an open surface is.
 - The outer rim of an open sheet, even of a lone triangle, is listed as a hole.

@@ -26,6 +26,7 @@ pub fn turned_faces(building: Mesh) -> List<Face> {
   faces = List.filled_by(building.faces.size, at => turned(building.faces[at], flips[at]))
   proof twists_are_seen_in_flips(building, flips, faces)
   proof twists_are_forced(building, agreed, patches, faces)
+  proof twists_are_seen_as_they_arrived(building)
   faces
 }
 
@@ -37,10 +38,14 @@ fn turned(given: Face, is_flipped: Bool) -> Face {
 fn spread_all(building: Mesh, edit flips: [Bool]) -> List<List<FaceIndex>> {
   proved require flips.size == building.faces.size
   claim is_patchwork(building, flips, result)
+  claim every edge: Edge {
+    if is_twisted_by(building, flips, edge) { arrived_twisted(building, edge) }
+  }
 
   var is_reached = List.filled(building.faces.size, false)
   var patches = List<List<FaceIndex>>()
   for seed in 0..building.faces.size {
+    invariant keeps_agreements(building, is_reached, flips, false)
     invariant every patch in patches {
       is_whole(building, patch) and is_tied(building, flips, patch)
     }
@@ -63,6 +68,9 @@ fn spread_all(building: Mesh, edit flips: [Bool]) -> List<List<FaceIndex>> {
 }
 
 // Turns the rest of the seed's patch to agree with it, and returns that patch.
+//
+// It only crosses an edge that arrived twisted when there's no other way on. Otherwise it could
+// come at good faces through a fault, and turn them over.
 fn spread(
   building: Mesh,
   seed: FaceIndex,
@@ -71,32 +79,51 @@ fn spread(
 ) -> List<FaceIndex> {
   proved require flips.size == building.faces.size and is_reached.size == flips.size
   proved require is_reached.get(seed) == false and has_no_frontier(building, is_reached)
+  proved require keeps_agreements(building, is_reached, flips, false)
   claim result.has(seed) and is_newly_reached(result, old is_reached, is_reached)
   claim is_whole(building, result) and is_tied(building, flips, result)
   claim has_no_frontier(building, is_reached)
   claim are_settled(old is_reached, is_reached, old flips, flips)
+  claim keeps_agreements(building, is_reached, flips, false)
 
-  var patch: List<FaceIndex> = [seed], done = 0
+  // The first `followed` faces have reached the neighbors that agreed, and the first `done` all.
+  var patch: List<FaceIndex> = [seed], followed = 0, done = 0
   is_reached[seed] = true
-  while patch.get(done) is some(index) {
+  spec var next_flip = flips[seed]
+  while done < patch.size {
     // A face only joins the patch by agreeing with one that's in it.
     invariant is_tied(building, flips, patch)
     invariant patch.has(seed) and is_newly_reached(patch, old is_reached, is_reached)
+    invariant 0 <= done <= followed <= patch.size
     invariant every k in 0..done {
       every edge: Edge { is_crossed(building, is_reached, patch[k], edge) }
     }
 
-    done += 1
-    reach_neighbors(building, index, edit patch, edit flips, edit is_reached)
+    invariant every k in 0..followed {
+      every edge: Edge {
+        arrived_twisted(building, edge) or is_crossed(building, is_reached, patch[k], edge)
+      }
+    }
+
+    invariant every k in followed..patch.size { flips.get(patch[k]) == next_flip }
+    invariant keeps_agreements(building, is_reached, flips, next_flip)
+
+    across_twists = followed == patch.size
+    index = patch[if across_twists { done } else { followed }]
+    if across_twists { done += 1 } else { followed += 1 }
+    spec next_flip = flips[index] != across_twists
+    reach_neighbors(building, index, across_twists, edit patch, edit flips, edit is_reached)
   }
 
   patch
 }
 
-// Adds a face's new neighbors to its patch, each turned to agree with it.
+// Adds a face's new neighbors to its patch, each turned to agree with it. It takes either those
+// that arrived disagreeing with it, or the others.
 fn reach_neighbors(
   building: Mesh,
   index: FaceIndex,
+  across_twists: Bool,
   edit patch: List<FaceIndex>,
   edit flips: [Bool],
   edit is_reached: [Bool],
@@ -107,24 +134,38 @@ fn reach_neighbors(
   claim (old patch).is_prefix_of(patch) and is_tied(building, flips, patch)
   claim is_newly_reached(patch[old patch.size..], old is_reached, is_reached)
   claim are_settled(old is_reached, is_reached, old flips, flips)
-  claim every edge: Edge { is_crossed(building, is_reached, index, edge) }
+  claim every each in patch[old patch.size..] {
+    flips.get(each) == ((flips.get(index) == true) != across_twists)
+  }
 
-  current = turned(building.faces[index], flips[index])
+  claim every edge: Edge {
+    arrived_twisted(building, edge) != across_twists
+      or is_crossed(building, is_reached, index, edge)
+  }
+
+  current = building.faces[index]
   for i, side in current.sides() {
     invariant (old patch).is_prefix_of(patch) and is_tied(building, flips, patch)
     invariant is_newly_reached(patch[old patch.size..], old is_reached, is_reached)
     invariant every each in patch { is_reached.get(each) == true }
     invariant are_settled(old is_reached, is_reached, old flips, flips)
+    invariant every each in patch[old patch.size..] {
+      flips.get(each) == ((flips.get(index) == true) != across_twists)
+    }
+
     invariant every j in 0..i {
-      is_crossed(building, is_reached, index, current.sides()[j].edge())
+      edge = current.sides()[j].edge()
+      arrived_twisted(building, edge) != across_twists
+        or is_crossed(building, is_reached, index, edge)
     }
 
     pair = building.edges[side.edge()]
     neighbor = if pair.first == index { pair.last } else { pair.first }
     if pair.count != 2 or is_reached[neighbor] { continue }
+    if current.agrees_with(building.faces[neighbor], side.edge()) == across_twists { continue }
     spec before = flips
     is_reached[neighbor] = true
-    flips[neighbor] = not current.agrees_with(building.faces[neighbor], side.edge())
+    flips[neighbor] = flips[index] != across_twists
     proof stays_tied(building, before, flips, patch)
     prove are_paired(building, side.edge(), index, neighbor)
     prove not is_twisted_by(building, flips, side.edge())

@@ -18,6 +18,36 @@ spec fn is_twisted_by(building: Mesh, flips: [Bool], edge: Edge) -> Bool {
     and first.clashes_with(last, edge) == (flips.get(on.first) == flips.get(on.last))
 }
 
+spec fn arrived_twisted(building: Mesh, edge: Edge) -> Bool {
+  building.edges.get(edge) is some(on)
+    and on.count == 2
+    and building.faces.get(on.first) is some(first)
+    and building.faces.get(on.last) is some(last)
+    and first.clashes_with(last, edge)
+}
+
+// Whether faces that arrived agreeing would still agree, if those that haven't been reached were
+// all given `next_flip`.
+spec fn keeps_agreements(
+  building: Mesh,
+  is_reached: [Bool],
+  flips: [Bool],
+  next_flip: Bool,
+) -> Bool {
+  every edge: Edge {
+    if building.edges.get(edge) is some(on)
+        and on.count == 2
+        and not arrived_twisted(building, edge) {
+      flip_of(on.first, is_reached, flips, next_flip)
+        == flip_of(on.last, is_reached, flips, next_flip)
+    }
+  }
+}
+
+spec fn flip_of(index: FaceIndex, is_reached: [Bool], flips: [Bool], next_flip: Bool) -> Bool {
+  if is_reached.get(index) == true { flips.get(index) == true } else { next_flip }
+}
+
 // Each face after the first agrees with a neighbor that comes before it.
 spec fn is_tied(building: Mesh, flips: [Bool], patch: [FaceIndex]) -> Bool {
   every k in 1..patch.size { is_tied_to(building, flips, patch[k], patch[..k]) }
@@ -118,6 +148,12 @@ proof fn twists_are_seen_in_flips(building: Mesh, flips: [Bool], faces: [Face]) 
   }
 
   prove every edge: Edge { faces_on(faces, edge) == faces_on(building.faces, edge) }
+}
+
+proof fn twists_are_seen_as_they_arrived(building: Mesh) {
+  claim every edge: Edge {
+    is_twisted(building.faces, edge) == arrived_twisted(building, edge)
+  }
 }
 
 // A rival changes whether an edge is twisted just if it turns over one of its two faces.
