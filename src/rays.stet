@@ -30,6 +30,8 @@ type Tree { bounds: Bounds, triangles: List<Corners> = [], halves: List<Tree> = 
 const leaf_size = 8
 
 fn Tree.new(edit triangles: [Corners]) -> Tree {
+  claim terminates
+
   var bounds = Bounds { low: triangles[0][0], high: triangles[0][0] }
   for [a, b, c] in triangles {
     bounds.low = bounds.low.min(a).min(b).min(c)
