@@ -43,6 +43,8 @@ fn Tree.new(edit triangles: [Corners]) -> Tree {
   axis = (bounds.high - bounds.low).dominant_axis()
   triangles.sort_by(([a, b, c]) => (a + b + c).component(axis))
   middle = triangles.size / 2
+
+  // allow(deep-input): Each level halves the triangles.
   Tree { bounds, halves: [Tree(edit triangles[..middle]), Tree(edit triangles[middle..])] }
 }
 
