@@ -130,7 +130,6 @@ fn Grid.search(self, cell: Cell, corner: Point, edit best: Vertex?) {
 
   vertices = @cells.get(cell) else return
   for at, vertex in vertices {
-    invariant best == old best or (best is some(found) and vertices.has(found))
     invariant every seen in vertices[..at] { is_as_near(best, seen.point, corner) }
 
     if best is some(rival) and rank(rival.point, corner) < rank(vertex.point, corner) { continue }

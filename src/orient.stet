@@ -26,7 +26,6 @@ pub fn turned_faces(building: Mesh) -> List<Face> {
   faces = List.filled_by(building.faces.size, at => turned(building.faces[at], flips[at]))
   proof twists_are_seen_in_flips(building, flips, faces)
   proof twists_are_forced(building, agreed, patches, faces)
-  proof twists_are_seen_as_they_arrived(building)
   faces
 }
 

@@ -150,12 +150,6 @@ proof fn twists_are_seen_in_flips(building: Mesh, flips: [Bool], faces: [Face]) 
   prove every edge: Edge { faces_on(faces, edge) == faces_on(building.faces, edge) }
 }
 
-proof fn twists_are_seen_as_they_arrived(building: Mesh) {
-  claim every edge: Edge {
-    is_twisted(building.faces, edge) == arrived_twisted(building, edge)
-  }
-}
-
 // A rival changes whether an edge is twisted just if it turns over one of its two faces.
 proof fn twist_follows_faces(
   building: Mesh,
