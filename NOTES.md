@@ -1,7 +1,21 @@
 # Notes
 
 ## Open questions about the spec
-None.
+- **May a party wall be called twisted, to keep both of its houses facing outward?** If one house
+  lacks its floor and the next its roof, their wall is left with one neighbor above and one below.
+  Rule 6 then turns a whole house inside out, with no warning, even if every triangle arrived
+  outward. Losing any two triangles did that to about 3 in 100 short terraces. Instead, the wall's
+  edge could be listed as twisted, or both copies of the wall could be kept.
+- **Should the houses of an open terrace be turned together?** Each is turned by the vote of its own
+  faces, so one can face inward among neighbors that face outward. In the middle of a floorless
+  block, one flipped roof triangle can win the tie and turn the whole roof down. Instead, outer
+  faces could be made to agree across a party wall, with one vote for the building.
+- **May a hole run along an edge that has two faces?** If one house of a terrace lacks its floor,
+  the reply has `holes=0` and only strays, so a caller who fills the holes leaves that gap. A
+  terrace with no front can lose its middle houses' gaps in the same way. Instead, a hole could be
+  closed along the party wall, which would change rules 7 and 8.
+- **Should a courtyard be left out of the hole under a ring of houses?** Filling that hole now paves
+  the courtyard. Leaving it out needs a way to list a hole's inner rim.
 
 ## Rules that must always hold
 1. None of my corners moves farther than the tolerance that we agreed.

@@ -41,9 +41,10 @@ The reply is:
 
 ## The protocol
 
-A connection carries one stream, as lines of at most 1,024 bytes. x is east, y is north and z is
-up, in any one unit. A number is within a billion of 0 and has at most 6 decimal places, as `%f`
-prints. One with more is refused, since rounding it would move a corner.
+A connection carries one stream, as lines of at most 1,024 bytes. None may be blank, and even the
+last ends in LF or CR LF. x is east, y is north and z is up, in any one unit. A number is within a
+billion of 0 and has at most 6 decimal places, as `%f` prints. One with more is refused, since
+rounding it would move a corner.
 
 | You send | It means | The reply |
 |-|-|-|
@@ -64,6 +65,9 @@ how many faces were `flipped`, and how many lines of each kind follow:
 | `stray A B` | An edge with one face that's in none of the listed holes, such as a fin's or a party wall's foot |
 | `crowded A B` | An edge with three or more faces, such as a party wall's |
 | `twisted A B` | An edge whose two faces can't be made to agree, as on a Möbius strip |
+
+Only a surface that encloses a volume has an outside. Any other, such as a house with a gap, is
+turned the way that most of its faces arrived, and may face inward.
 
 `swept` counts what's still held, and the edges in it that have just one face so far.
 
@@ -121,8 +125,8 @@ are those of the rules in NOTES.md.
    that are sent are just those that stop being held, though they may be turned over. `end` leaves
    none held, and the totals add up to the triangles accepted.
 6. The `twisted` lines are just the edges whose two faces disagree, and no other turning would mend
-   one without twisting another. So there are none if the faces can all agree. The `crowded` lines
-   are just the edges with three or more faces.
+   one without twisting another. So there are none if the faces can all agree. An edge is only
+   twisted if it arrived so. The `crowded` lines are just the edges with three or more faces.
 7. Each edge that has one face is listed once, in a hole or as a stray, and no other edge is. No
    hole passes a vertex twice.
 8. A face that fills a hole in the order given agrees with its neighbors along at least half of its
@@ -138,9 +142,11 @@ These are only tested:
 - How a tie between vertices is broken, that every duplicate is dropped, that faces which don't
   touch stay separate buildings, and the order of buildings. A slow model checks the first three,
   and src/stream.tests reads drawn streams' replies as a caller would and compares them with it.
-- Which side of a surface is its outside, and which open edges are holes and which are strays. Rules
-  7 and 8 would hold even if all were strays. Drawn soups check that there are no strays without a
-  crowded edge, and drawn rows and blocks check the outline.
+- Which side of a surface is its outside. Drawn blocks check that each whole house faces outward,
+  whatever its neighbors' heights, ridges and gaps, and despite slivers and walls sent twice.
+- Which open edges are holes and which are strays. Rules 7 and 8 would hold even if all were strays.
+  Drawn soups check that there are no strays without a crowded edge, and drawn rows and blocks check
+  the outline.
 - That the text reaches the caller, and the quota, timeouts, a full server, shutdown, the read-ahead
   and several callers at once. test/city.py, which needs Python, streams a million triangles through
   the built server, and shows how to write a client.
