@@ -2,22 +2,8 @@
 import random { Rng }
 import ./building { Building }
 import ./geometry { Point, Triangle }
+import ./houses { floorless, house, meter, normalized, on_the_map, spot, spots }
 import ./shapes { at, flipped, mesh_of, quad, tri }
-
-const meter = 1_000_000
-
-fn spot(x: Int, y: Int, z: Int = 0) -> Point { at(x * meter, y * meter, z * meter) }
-
-fn spots(plan: [(Int, Int)], z: Int = 0) -> List<Point> { plan.map(((x, y)) => spot(x, y, z)) }
-
-// In pairs: the roof, the south, north, west and east walls, and the floor.
-fn house(x: Int = 0, y: Int = 0) -> List<Triangle> {
-  corners = List.filled_by(8, i => spot(x + i % 2 * 6, y + i / 2 % 2 * 10, i / 4 * 8))
-  walls = [(4, 5, 7, 6), (0, 1, 5, 4), (2, 6, 7, 3), (0, 4, 6, 2), (1, 3, 7, 5), (0, 2, 3, 1)]
-  walls.flat_map(((a, b, c, d)) => quad(corners[a], corners[b], corners[c], corners[d]))
-}
-
-fn floorless(x: Int, y: Int = 0) -> List<Triangle> { copy house(x, y)[..10] }
 
 // The three roofs, then the south walls, and so on.
 fn terrace() -> List<Triangle> {
@@ -34,17 +20,6 @@ fn shuffled(take triangles: List<Triangle>, seed: Int) -> Building {
   var rng = random.new(u64(seed))
   rng.shuffle(edit triangles)
   Building(mesh_of(triangles))
-}
-
-// Two lists of loops give the same result if they differ only in order and in where each starts.
-fn normalized(loops: [List<Point>]) -> List<List<(Int, Int, Int)>> {
-  loops
-    .map(ring => {
-      keys: List<(Int, Int, Int)> = ring.map(p => (p.x, p.y, p.z))
-      start = keys.find_min_by(key => key) else panic("a loop has vertices")
-      keys[start..] + keys[..start]
-    })
-    .sorted()
 }
 
 fn expect_openings(report: Building, holes: [List<Point>], strays: [List<Point>]) {
@@ -67,10 +42,6 @@ test "a floorless terrace has one hole, and the feet of its party walls are stra
 test "a terrace may arrive in any order, with its party walls once or twice" {
   triangles = each(terrace(), house(0)[..8] + house(6)[..8] + floorless(12))
   expect_openings(shuffled(triangles, each(0..50)), [terrace_foot()], party_edges())
-}
-
-fn on_the_map(p: Point) -> Point {
-  at((3 * p.x - 4 * p.y) / 5 + 391_000 * meter, (4 * p.x + 3 * p.y) / 5 + 5_820_000 * meter, p.z)
 }
 
 test "a terrace may stand at an angle, far from the origin" {

@@ -1,0 +1,119 @@
+// Rows and blocks of houses, and what the server makes of them.
+import random { Rng }
+import ./caller { read_reply }
+import ./geometry { Length, Point, Triangle }
+import ./session { Session }
+import ./shapes { at, flipped, quad, tri }
+
+pub const meter = 1_000_000
+
+pub fn spot(x: Int, y: Int, z: Int = 0) -> Point { at(x * meter, y * meter, z * meter) }
+
+pub fn spots(plan: [(Int, Int)], z: Int = 0) -> List<Point> { plan.map(((x, y)) => spot(x, y, z)) }
+
+// In pairs: the roof, the south, north, west and east walls, and the floor.
+pub fn house(x: Int = 0, y: Int = 0) -> List<Triangle> {
+  corners = List.filled_by(8, i => spot(x + i % 2 * 6, y + i / 2 % 2 * 10, i / 4 * 8))
+  walls = [(4, 5, 7, 6), (0, 1, 5, 4), (2, 6, 7, 3), (0, 4, 6, 2), (1, 3, 7, 5), (0, 2, 3, 1)]
+  walls.flat_map(((a, b, c, d)) => quad(corners[a], corners[b], corners[c], corners[d]))
+}
+
+pub fn floorless(x: Int, y: Int = 0) -> List<Triangle> { copy house(x, y)[..10] }
+
+pub fn on_the_map(p: Point) -> Point {
+  at((3 * p.x - 4 * p.y) / 5 + 391_000 * meter, (4 * p.x + 3 * p.y) / 5 + 5_820_000 * meter, p.z)
+}
+
+// Two lists of loops give the same result if they differ only in order and in where each starts.
+pub fn normalized(loops: [List<Point>]) -> List<List<(Int, Int, Int)>> {
+  loops
+    .map(ring => {
+      keys: List<(Int, Int, Int)> = ring.map(p => (p.x, p.y, p.z))
+      start = keys.find_min_by(key => key) else panic("a loop has vertices")
+      keys[start..] + keys[..start]
+    })
+    .sorted()
+}
+
+// A triangle that two houses both have is in `party`, once, and any other is in `outer`.
+pub data Terrace { outer: List<Triangle>, party: List<Triangle> }
+
+pub fn Terrace.new(triangles: [Triangle]) -> Terrace {
+  copies = triangles.group_by(one => one.corners().map(p => (p.x, p.y, p.z)).sorted()).values()
+  Terrace {
+    outer: copies.filter(same => same.size == 1).map(same => same[0]),
+    party: copies.filter(same => same.size == 2).map(same => same[0]),
+  }
+}
+
+pub fn row(count: Int) -> Terrace {
+  Terrace(List.filled_by(count, i => house(6 * i)).flat_map(triangles => triangles))
+}
+
+pub fn Terrace.without(self, gaps: [Triangle]) -> Terrace {
+  Terrace { ..self, outer: @outer.filter(one => not gaps.has(one)) }
+}
+
+// A building that came back, with its vertices put back where they were drawn.
+pub data Outcome {
+  header: Text,
+  faces: List<Triangle>,
+  holes: List<List<Point>>,
+  strays: List<List<Point>>,
+  twisted: List<List<Point>>,
+}
+
+// Sends it in any order, with its party walls once or twice and turned either way. Half of the time
+// it's far away and at an angle, with each coordinate up to 2 mm out.
+pub fn Terrace.sent(self, edit rng: Rng, turned_over: [Triangle] = []) -> Outcome {
+  var triangles = @outer.map(one => if turned_over.has(one) { flipped(one) } else { one })
+  for _ in 0..rng.between(1, 2) {
+    triangles.append(@party.map(one => if rng.chance(0.5) { flipped(one) } else { one }))
+  }
+
+  rng.shuffle(edit triangles)
+  is_far = rng.chance(0.5)
+  var conversation = Session(10_000), output = "", drawn = Map<Point, Point>()
+  conversation.answer("weld 0.01", edit output)
+  for one in triangles {
+    var line = "tri"
+    for corner in one.corners() {
+      p = if is_far { jogged(edit rng, on_the_map(corner)) } else { corner }
+      drawn[p] = corner
+      for n in [p.x, p.y, p.z] { line.add(" {Length.units(n).text()}") }
+    }
+
+    conversation.answer(line, edit output)
+  }
+
+  output.clear()
+  conversation.answer("end", edit output)
+  [report] = read_reply(output).reports else panic("a terrace is one building")
+  report.expect_true_to_its_faces()
+  points = report.vertices.map(vertex => drawn[vertex])
+  Outcome {
+    header: copy output.lines()[0],
+    faces: placed(report.faces, points).map(corners => tri(corners[0], corners[1], corners[2])),
+    holes: placed(report.holes, points),
+    strays: placed(report.strays, points),
+    twisted: placed(report.twisted, points),
+  }
+}
+
+fn jogged(edit rng: Rng, p: Point) -> Point {
+  [x, y, z] = [p.x, p.y, p.z].map(n => n + rng.between(-2000, 2000)) else panic("there are three")
+  at(x, y, z)
+}
+
+fn placed(rings: [List<Int>], points: [Point]) -> List<List<Point>> {
+  rings.map(ring => ring.map(number => points[number - 1]))
+}
+
+pub fn Outcome.says(self, words: Str) -> Bool {
+  words.words().all(word => @header.words().has(word))
+}
+
+// How many of these came back turned over, or not at all.
+pub fn Outcome.inward_count(self, outward: [Triangle]) -> Int {
+  outward.count(one => not @faces.has(one))
+}
