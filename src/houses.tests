@@ -117,3 +117,35 @@ pub fn Outcome.says(self, words: Str) -> Bool {
 pub fn Outcome.inward_count(self, outward: [Triangle]) -> Int {
   outward.count(one => not @faces.has(one))
 }
+
+// Up to five by three houses, each of which may lack one of its outer sides or half of one. In
+// some, all of the floors are missing as well, but no house lacks the whole of both floor and roof.
+pub fn drawn_terrace(edit rng: Rng) -> Terrace {
+  (columns, rows) = (rng.between(2, 5), rng.between(1, 3))
+  (has_floors, flaw_chance) = (rng.chance(0.6), [0.2, 0.6, 1.0][rng.below(3)])
+  var triangles = List<Triangle>(), gaps = List<Triangle>()
+  for i in 0..columns * rows {
+    (x, y) = (6 * (i % columns), 10 * (i / columns))
+    sides = if has_floors { house(x, y) } else { floorless(x, y) }
+    triangles.extend(sides)
+    if not rng.chance(flaw_chance) { continue }
+    lost = rng.below(sides.size)
+    gaps.push(sides[lost])
+    if (has_floors or lost >= 2) and rng.chance(0.5) { gaps.push(sides[lost ^ 1]) }
+  }
+
+  Terrace(triangles).without(gaps)
+}
+
+pub fn edges_of(one: Triangle) -> List<List<Point>> {
+  [[one.a, one.b], [one.b, one.c], [one.c, one.a]]
+}
+
+pub fn faces_on(triangles: [Triangle], ends: [Point]) -> Int {
+  triangles.count(one => ends.all(end => one.corners().has(end)))
+}
+
+// Whether the edge has just a party wall and one outer face.
+pub fn Terrace.is_seam(self, ends: [Point]) -> Bool {
+  faces_on(@party, ends) == 1 and faces_on(@outer, ends) == 1
+}
