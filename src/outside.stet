@@ -4,11 +4,11 @@
 // says whether that space is the air or a room. If not, rays are sent out from it.
 import big { Integer }
 import graph { UnionFind }
-import math { tau }
 import vectors { Vec3 }
-import ./face { Edge, Face, Side, VertexIndex }
+import ./face { Edge, Face }
 import ./geometry { Triangle }
 import ./mesh { Mesh }
+import ./book { Page, back, front, opening_after }
 import ./rays { Corners, Obstacles, Ray }
 
 // Faces that have been turned to agree with each other.
@@ -39,13 +39,8 @@ pub fn facings(building: Mesh, patches: [Patch]) -> List<Facing> {
   })
 }
 
-// A skin is one side of a patch. A shell goes by the number of one of its skins.
-type Skin = Size
+// A shell goes by the number of one of its skins.
 type Shell = Size
-
-fn front(patch: Size) -> Skin { 2 * patch }
-
-fn back(patch: Size) -> Skin { 2 * patch + 1 }
 
 // `of` has each skin's shell. One that's unclosed ends where it isn't clear which skin comes next.
 type Shells { of: List<Shell>, volumes: List<Integer>, unclosed: Set<Shell> }
@@ -61,7 +56,7 @@ fn Shells.new(building: Mesh, patches: [Patch]) -> Shells {
     }
   }
 
-  for _, book in books { join_pages(edit joined, book) }
+  for _, pages in books { join_pages(edit joined, pages) }
 
   of = List.filled_by(2 * patches.size, skin => joined.find(skin))
   var volumes = List.filled(of.size, Integer.from_int(0)), unclosed = Set<Shell>()
@@ -71,44 +66,26 @@ fn Shells.new(building: Mesh, patches: [Patch]) -> Shells {
     volumes[behind] = volumes[behind].sub(patch.volume)
   }
 
-  for _, book in books { unclosed.extend(shells_ending_at(book, of)) }
+  for _, pages in books { unclosed.extend(shells_ending_at(pages, of)) }
   Shells { of, volumes, unclosed }
 }
-
-// One of the faces that stand around a crowded edge like the pages of a book. `ahead` is the skin
-// that faces the way in which the angle grows, and the angle may be out by as much as `blur`.
-data Page { angle: F64, blur: F64, ahead: Skin, behind: Skin }
-
-// How far a corner may be out of place, as a part of its face's size.
-const looseness = 0.01
 
 // Away from its rim, a patch only touches the others, and may even cut through them.
 fn add_pages(edit books: Map<Edge, List<Page>>, building: Mesh, patch: Patch, at: Size) {
   for each in patch.faces {
-    for i, side in each.sides() {
+    for side in each.sides() {
       if not patch.rim.has(side.edge()) { continue }
-      (angle, blur) = angle_around(building, side.edge(), each.sides()[(i + 1) % 3].to)
-      (ahead, behind) = if side.from < side.to {
-        (front(at), back(at))
-      } else {
-        (back(at), front(at))
-      }
-
-      books.get_or_insert(side.edge(), []).push(Page { angle, blur, ahead, behind })
+      books.get_or_insert(side.edge(), []).push(Page(building, each, side.edge(), at))
     }
   }
 }
 
 // Joins the skins that face each other, unless the order of their pages is in doubt. Walls that lie
 // against each other may be in either order, and a wrong guess would let the air into a room.
-fn join_pages(edit joined: UnionFind, book: [Page]) {
-  pages = book.sorted_by(page => page.angle)
+fn join_pages(edit joined: UnionFind, given: [Page]) {
+  pages = given.sorted_by(page => page.angle)
   blur = pages.map(page => page.blur).max() else panic("a book has a page")
-  is_apart = List.filled_by(pages.size, i => {
-    next_angle = if i + 1 < pages.size { pages[i + 1].angle } else { pages[0].angle + tau }
-    next_angle - pages[i].angle > 2.0 * blur
-  })
-
+  is_apart = List.filled_by(pages.size, i => opening_after(pages, i) > 2.0 * blur)
   for i, page in pages {
     if [i - 1, i, i + 1].all(gap => is_apart[gap.floor_mod(pages.size)]) {
       _ = joined.union(page.ahead, pages[(i + 1) % pages.size].behind)
@@ -117,9 +94,9 @@ fn join_pages(edit joined: UnionFind, book: [Page]) {
 }
 
 // A shell that goes on across an edge has as many skins there that look ahead as behind.
-fn shells_ending_at(book: [Page], shell_of: [Shell]) -> List<Shell> {
+fn shells_ending_at(pages: [Page], shell_of: [Shell]) -> List<Shell> {
   var balance = Map<Shell, Int>()
-  for page in book {
+  for page in pages {
     balance.get_or_insert(shell_of[page.ahead], 0) += 1
     balance.get_or_insert(shell_of[page.behind], 0) -= 1
   }
@@ -174,17 +151,6 @@ fn rays_from(corners: Corners, way: F64) -> List<Ray> {
   out = (b - a).cross(c - a).normalize_or_zero().scale(way)
   from = (a + b + c).scale(1.0 / 3.0) + out.scale(breadth(corners) * 1e-5)
   [0.0, 20.0, -20.0].map(climb => Ray { from, direction: Vec3 { ..out, z: out.z + climb } })
-}
-
-// The angle of a vertex around an edge, counterclockwise as seen from the edge's high end, and how
-// far it may be out. If the three make a sliver, it could be anything.
-fn angle_around(building: Mesh, edge: Edge, vertex: VertexIndex) -> (F64, F64) {
-  (axis, arm) = (building.offset(edge.low, edge.high), building.offset(edge.low, vertex))
-  is_upright = axis.x == 0.0 and axis.y == 0.0
-  across = Vec3 { x: if is_upright { 1.0 } else { -axis.y }, y: axis.x, z: 0.0 }
-  angle = arm.dot(axis.cross(across)).atan2(arm.dot(across) * axis.length())
-  distance = arm.cross(axis).length() / axis.length()
-  (angle, looseness * (axis.length() + arm.length()) / distance)
 }
 
 // The edges that a patch runs along more often in one direction than in the other.

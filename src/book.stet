@@ -1,0 +1,47 @@
+// The faces on an edge stand around it like the pages of a book.
+import math { tau }
+import vectors { Vec3 }
+import ./face { Edge, Face, VertexIndex }
+import ./mesh { Mesh }
+
+// A skin is one side of a surface, which may be a single face or a patch of them.
+pub type Skin = Size
+
+pub fn front(surface: Size) -> Skin { 2 * surface }
+
+pub fn back(surface: Size) -> Skin { 2 * surface + 1 }
+
+// `ahead` is the skin that faces the way in which the angle grows, and the angle may be out by as
+// much as `blur`.
+pub data Page { angle: F64, blur: F64, ahead: Skin, behind: Skin }
+
+// How far a corner may be out of place, as a part of its face's size.
+const looseness = 0.01
+
+pub fn Page.new(building: Mesh, given: Face, edge: Edge, surface: Size) -> Page {
+  sides = given.sides()
+  i = sides.find_where(side => side.edge() == edge) else panic("the face is on the edge")
+  (angle, blur) = angle_around(building, edge, sides[(i + 1) % 3].to)
+  if sides[i].from == edge.low {
+    Page { angle, blur, ahead: front(surface), behind: back(surface) }
+  } else {
+    Page { angle, blur, ahead: back(surface), behind: front(surface) }
+  }
+}
+
+// The angle from a page to the next, among pages that are sorted by their angles.
+pub fn opening_after(pages: [Page], i: Int) -> F64 {
+  next_angle = if i + 1 < pages.size { pages[i + 1].angle } else { pages[0].angle + tau }
+  next_angle - pages[i].angle
+}
+
+// The angle of a vertex around an edge, counterclockwise as seen from the edge's high end, and how
+// far it may be out. If the three make a sliver, it could be anything.
+fn angle_around(building: Mesh, edge: Edge, vertex: VertexIndex) -> (F64, F64) {
+  (axis, arm) = (building.offset(edge.low, edge.high), building.offset(edge.low, vertex))
+  is_upright = axis.x == 0.0 and axis.y == 0.0
+  across = Vec3 { x: if is_upright { 1.0 } else { -axis.y }, y: axis.x, z: 0.0 }
+  angle = arm.dot(axis.cross(across)).atan2(arm.dot(across) * axis.length())
+  distance = arm.cross(axis).length() / axis.length()
+  (angle, looseness * (axis.length() + arm.length()) / distance)
+}
