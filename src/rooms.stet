@@ -1,0 +1,160 @@
+// Finds a building's party walls, which are the walls that have a house on both sides.
+//
+// A house may have gaps, so it can't be told by what it encloses. Instead, skins that meet in an
+// inside corner are taken to face one space, and each space is judged by what's around it.
+import graph { UnionFind }
+import math { pi }
+import ./book { Page, Skin, back, front, opening_after }
+import ./face { Edge, Face, FaceIndex, faces_on }
+import ./mesh { Mesh }
+
+pub type Rooms {
+  // For each face, whether it's in a party wall.
+  pub readonly is_party: List<Bool>,
+}
+
+pub fn Rooms.new(building: Mesh) -> Rooms {
+  claim result.is_party.size == building.faces.size
+
+  // A building with no crowded edge has no party wall.
+  claim result.is_party.all(is_party => not is_party)
+    or any edge: Edge { faces_on(building.faces, edge) > 2 }
+
+  if building.edges.all((_, on) => on.count <= 2) {
+    return Rooms { is_party: List.filled(building.faces.size, false) }
+  }
+
+  var survey = Survey(building)
+  is_indoors = survey.indoor_skins()
+  is_shareable = survey.shareable_faces(building)
+  Rooms {
+    is_party: List.filled_by(
+      building.faces.size,
+      at => is_shareable[at] and is_indoors[front(at)] and is_indoors[back(at)],
+    ),
+  }
+}
+
+// `pieces` joins faces into walls, which are upright and flat, and lids, which are roofs or floors
+// of any shape. A piece ends at a crowded edge. `spaces` joins the skins that face one space.
+type Survey {
+  tilts: List<F64>,
+  pieces: UnionFind = UnionFind.new(),
+  spaces: UnionFind = UnionFind.new(),
+  corners: List<Corner> = [],
+  // Faces that have a crowded edge, and faces that lie against another.
+  crowded: List<FaceIndex> = [],
+  doubled: List<FaceIndex> = [],
+}
+
+// Two skins that meet along an edge, at less than a straight angle or at more.
+data Corner { one: Skin, other: Skin, is_inside: Bool }
+
+fn face_of(skin: Skin) -> FaceIndex { FaceIndex(skin / 2) }
+
+fn Survey.new(building: Mesh) -> Survey {
+  var survey = Survey { tilts: building.faces.map(each => tilt(building, each)) }
+  var books = Map<Edge, List<FaceIndex>>()
+  for edge, on in building.edges {
+    if on.count == 2 { survey.read(building, edge, [on.first, on.last]) }
+    if on.count > 2 { books[edge] = [] }
+  }
+
+  for at, each in building.faces {
+    for side in each.sides() {
+      if edit books.get(side.edge()) is some(faces) { faces.push(FaceIndex(at)) }
+    }
+  }
+
+  for edge, faces in books {
+    survey.read(building, edge, faces)
+    survey.crowded.extend(faces)
+  }
+
+  survey
+}
+
+// The sine of 5 degrees.
+const max_lean = 0.087
+
+// It's positive unless the face is upright. It grows with the face's area, so that a sliver, which
+// may look any way, counts for nothing in a sum.
+fn tilt(building: Mesh, given: Face) -> F64 {
+  normal = building.offset(given.a, given.b).cross(building.offset(given.a, given.c))
+  normal.z.abs() - max_lean * normal.length()
+}
+
+fn Survey.is_upright(self, skin: Skin) -> Bool { @tilts[face_of(skin)] <= 0.0 }
+
+// Notes how each of the faces on an edge meets the next.
+fn Survey.read(edit self, building: Mesh, edge: Edge, faces: [FaceIndex]) {
+  var pages = faces.map(at => Page(building, building.faces[at], edge, at))
+  pages.sort_by(page => page.angle)
+  for i, page in pages {
+    next = pages[(i + 1) % pages.size]
+    (opening, blur) = (opening_after(pages, i), page.blur + next.blur)
+    is_straight = (opening - pi).abs() <= blur
+    is_lid = not @is_upright(page.ahead) and not @is_upright(next.behind)
+    if faces.size == 2 and (is_straight or is_lid) {
+      @join(page.ahead, next.behind)
+    } else if is_straight {
+      continue
+    } else if opening <= blur {
+      // Each house may have its own copy of a wall, and the two may be in either order.
+      @join(page.ahead, next.ahead)
+      @join(page.behind, next.behind)
+      @doubled.push(face_of(page.ahead))
+    } else {
+      @corners.push(Corner { one: page.ahead, other: next.behind, is_inside: opening < pi })
+      if opening < pi { _ = @spaces.union(page.ahead, next.behind) }
+    }
+  }
+}
+
+fn Survey.join(edit self, one: Skin, other: Skin) {
+  _ = @pieces.union(face_of(one), face_of(other))
+  _ = @spaces.union(one, other)
+}
+
+// For each skin, whether its space is in a house. A yard has no lid, and a fin touches only one
+// wall. Eaves and the ground touch several, but from outside, where most of their corners are
+// outside ones.
+fn Survey.indoor_skins(edit self) -> List<Bool> {
+  space_of = List.filled_by(2 * @tilts.size, skin => @spaces.find(skin))
+  var inward_turns = List.filled(space_of.size, 0), has_lid = List.filled(space_of.size, false)
+  var first_walls = Map<(Size, Size), Size>()
+  for corner in @corners {
+    Corner { one, other, is_inside } = corner
+    space = space_of[one]
+    if space != space_of[other] { continue }
+    if @is_upright(one) and @is_upright(other) {
+      inward_turns[space] += if is_inside { 1 } else { -1 }
+    } else if is_inside and not has_lid[space] and @is_upright(one) != @is_upright(other) {
+      ends = if @is_upright(one) { [one, other] } else { [other, one] }
+      (wall, lid) = (@pieces.find(face_of(ends[0])), @pieces.find(face_of(ends[1])))
+      has_lid[space] = first_walls.get_or_insert((space, lid), wall) != wall
+    }
+  }
+
+  space_of.map(space => has_lid[space] and inward_turns[space] > 0)
+}
+
+// For each face, whether it's in a wall that has a crowded edge. Two walls that lie against each
+// other only count if they match corner for corner, so that neither has a roof or wall to itself.
+fn Survey.shareable_faces(edit self, building: Mesh) -> List<Bool> {
+  piece_of = List.filled_by(@tilts.size, at => @pieces.find(at))
+  var tilts = List.filled(piece_of.size, 0.0), is_shareable = List.filled(piece_of.size, false)
+  for at, piece in piece_of { tilts[piece] += @tilts[at] }
+  for at in @crowded { is_shareable[piece_of[at]] = tilts[piece_of[at]] <= 0.0 }
+
+  doubled = Set.of(@doubled.map(at => piece_of[at]))
+  for _, on in building.edges {
+    ends = [piece_of[on.first], piece_of[on.last]]
+    if on.count != 2 or ends[0] == ends[1] { continue }
+    for piece in ends {
+      if doubled.has(piece) { is_shareable[piece] = false }
+    }
+  }
+
+  piece_of.map(piece => is_shareable[piece])
+}
