@@ -1,11 +1,6 @@
 # Notes
 
 ## Open questions about the spec
-- **May a party wall be called twisted, to keep both of its houses facing outward?** If one house
-  lacks its floor and the next its roof, their wall is left with one neighbor above and one below.
-  Rule 6 then turns a whole house inside out, with no warning, even if every triangle arrived
-  outward. Losing any two triangles did that to about 3 in 100 short terraces. Instead, the wall's
-  edge could be listed as twisted, or both copies of the wall could be kept.
 - **Should the houses of an open terrace be turned together?** Each is turned by the vote of its own
   faces, so one can face inward among neighbors that face outward. In the middle of a floorless
   block, one flipped roof triangle can win the tie and turn the whole roof down. Instead, outer
@@ -23,7 +18,7 @@
 3. A mesh is called closed only if each of its edges belongs to exactly two faces.
 4. I never get a building while a later triangle could still join it.
 5. By the end, each of my triangles has come back once, or was counted as collapsed or duplicate.
-6. Two faces that alone share an edge are turned the same way, or I'm told that they can't be.
+6. Two faces that alone share an edge are turned the same way, or I'm told of that edge.
 7. I'm told of every edge that has one face exactly once, and no hole passes a vertex twice.
 8. If I fill a hole in the order given, the new face agrees with its neighbors along at least half
    of its edges.
@@ -44,8 +39,9 @@
 - A triangle is a duplicate if a face has the same three vertices, in any order. The first stays.
 - A marker that's behind an earlier one changes nothing, and `swept` gives the line that holds.
 - Buildings are sent in the order of their east ends, and numbered from 1.
-- Two faces that alone share an edge, and arrive agreeing, are never turned against each other. So a
-  twisted edge is always one that was sent that way.
+- Two faces that alone share an edge, and arrive agreeing, are never turned against each other,
+  unless just one of them is a party wall. Any other twisted edge is one that was sent that way.
+- A party wall goes with most of the outer faces that share an edge with it alone.
 - Faces needn't agree across an edge that has three or more. A wall between two rooms has no
   outside, so it's turned as an open surface is.
 - The outer rim of an open sheet, even of a lone triangle, is listed as a hole.

@@ -64,7 +64,7 @@ how many faces were `flipped`, and how many lines of each kind follow:
 | `hole A B C …` | A loop of edges that have only one face, in the order of a face that would fill it |
 | `stray A B` | An edge with one face that's in none of the listed holes, such as a fin's or a party wall's foot |
 | `crowded A B` | An edge with three or more faces, such as a party wall's |
-| `twisted A B` | An edge whose two faces can't be made to agree, as on a Möbius strip |
+| `twisted A B` | An edge whose two faces disagree, as on a Möbius strip, or where a party wall can't agree with both houses |
 
 Only a surface that encloses a volume has an outside. Any other, such as a house with a gap, is
 turned the way that most of its faces arrived, and may face inward.
@@ -78,6 +78,26 @@ were held are dropped. The message names your line for `bad_command`, `bad_numbe
 resets the connection, so only `done` means that you have everything.
 
 **Read while you send.** The server reads at most 8 MB ahead of replies that you haven't taken.
+
+## Party walls
+
+A party wall is one that two houses share corner for corner, whether it's sent once or twice. Their
+other faces are outer faces. The server goes by this rule: **a party wall is a flat, upright wall
+that has a crowded edge, and a different room on each side.** Faces that meet in an inside corner
+look into the same space. That space is a room if a roof or floor joins two of its walls, and its
+walls make more inside corners than outside ones. Upright means within 5°.
+
+The rule has its limits:
+- A house with neither roof nor floor is taken for a yard, and a walled yard that's paved for a house
+  with no roof.
+- A wall that leans, or has lost all of its crowded edges, or has a gap that joins its two rooms, is
+  treated as an outer wall. So are the walls of neighbors whose corners don't all match.
+- If a party wall runs straight on into an outer wall, and the face that should meet them there is
+  missing, both are taken for the party wall.
+
+No outer face is turned for the sake of a party wall. Beside a gap, the wall shares an edge with just
+one outer face, and that edge is a *seam*. If the wall can't agree with both houses, a seam is listed
+as `twisted`, even if it arrived agreeing, but only where turning the wall itself wouldn't help.
 
 ## Holes and strays
 

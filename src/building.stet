@@ -2,7 +2,7 @@
 part proofs/building
 
 import ./face {
-  Edge, Face, Side, faces_on, has_only_forced_twists, is_turning_of, is_twisted, twists_only_where,
+  Edge, Face, Side, faces_on, has_only_forced_twists, is_turning_of, is_twisted, twists_only_seams,
 }
 import ./geometry { Point, Triangle, count_either_way }
 import ./holes {
@@ -11,6 +11,7 @@ import ./holes {
 import ./mesh { Mesh }
 import ./orient { turned_faces }
 import ./outline { inner_edges }
+import ./rooms { Rooms }
 
 pub type Building {
   pub readonly vertices: List<Point>,
@@ -24,8 +25,10 @@ pub type Building {
   pub readonly strays: List<Edge>,
   // Edges with three or more faces.
   pub readonly crowded: List<Edge>,
-  // Edges whose two faces still disagree, since the surface has only one side.
+  // Edges whose two faces still disagree, on a one-sided surface or at a party wall's seam.
   pub readonly twisted: List<Edge>,
+  // For each face, whether it was taken for part of a party wall.
+  pub readonly is_party: List<Bool>,
 }
   // Every face refers only to the building's own vertices.
   claim every each in @faces { each.is_among(@vertices.size) }
@@ -35,8 +38,10 @@ pub type Building {
   // The crowded and the twisted edges are each listed once, and no others are.
   claim every edge: Edge { @crowded.count_of(edge) == Int(faces_on(@faces, edge) > 2) }
   claim every edge: Edge { @twisted.count_of(edge) == Int(is_twisted(@faces, edge)) }
-  // No other turning would mend a twisted edge without twisting another.
-  claim has_only_forced_twists(@faces)
+  // No other turning would mend a twisted edge without twisting another, except by turning an outer
+  // face for the sake of a party wall. Without a crowded edge, there's no such wall.
+  claim has_only_forced_twists(@faces, @is_party)
+  claim @is_party.all(is_party => not is_party) or not @crowded.is_empty()
   // Each edge that has one face is in one hole or is one stray, and no other edge is either.
   claim every edge: Edge {
     times_listed(@holes, @strays, edge) == Int(faces_on(@faces, edge) == 1)
@@ -64,10 +69,11 @@ pub fn Building.new(welded: Mesh) -> Building {
   claim every at, vertex in result.vertices { vertex == welded.vertices.key_at(at) }
   claim is_turning_of(result.faces, welded.faces)
 
-  // An edge is only twisted if it arrived so.
-  claim twists_only_where(result.faces, welded.faces)
+  // An edge is only twisted if it arrived so, or is a seam.
+  claim twists_only_seams(result.faces, welded.faces, result.is_party)
 
-  faces = turned_faces(welded)
+  layout = Rooms(welded)
+  faces = turned_faces(welded, layout)
   crowded = crowded_edges(welded)
   tracing = openings(welded, faces, has_crowded_edge: not crowded.is_empty())
   twisted = twisted_edges(welded, faces)
@@ -84,6 +90,7 @@ pub fn Building.new(welded: Mesh) -> Building {
     strays: tracing.strays,
     crowded,
     twisted,
+    is_party: layout.is_party,
   }
 }
 

@@ -45,6 +45,16 @@ test "a Moebius strip has a twisted edge" {
   expect strip.twisted.size == 1 and strip.holes.map(hole => hole.size) == [5]
 }
 
+// Whether an edge has just a party wall and one outer face.
+fn is_seam_in(report: Building, edge: Edge) -> Bool {
+  var kinds = List<Bool>()
+  for at, each in report.faces {
+    if each.sides().any(side => side.edge() == edge) { kinds.push(report.is_party[at]) }
+  }
+
+  kinds.sorted() == [false, true]
+}
+
 // How often the loops go straight from one vertex to the other.
 fn steps(loops: [List<u32>], from: u32, to: u32) -> Int {
   loops.count(ring => ring.find(from) is some(i) and ring[(i + 1) % ring.size] == to)
@@ -132,8 +142,14 @@ test "no turning of any soup mends a twisted edge without twisting another" (
   report = built(triangles.map(one => if rng.chance(0.5) { flipped(one) } else { one }))
 
   told = Set.of(report.twisted.map(edge => (edge.low, edge.high)))
+  outer_bits = List.filled_by(report.faces.size, i => Int(not report.is_party[i]) << i).sum()
   for bits in 0..1 << report.faces.size {
     left = clashes_after(report.faces, bits)
-    expect left == told or not told.has_all(left)
+    if not told.has_all(left) { continue }
+
+    // A seam may be twisted to spare an outer face.
+    expect told.difference(left).all(((low, high)) => {
+      (bits & outer_bits) != 0 and is_seam_in(report, Edge { low, high })
+    })
   }
 }

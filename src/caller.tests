@@ -1,5 +1,6 @@
 // Reads the server's replies as a caller would. It's written from README.md, and shares only the
 // type of points with the server.
+import vectors { Vec3 }
 import ./geometry { Point }
 
 // Vertices by their numbers, which start at 1. The last joins the first.
@@ -108,6 +109,20 @@ fn are_tied(faces: [Ring], edge: Ring) -> Bool {
   tied.has_all(Set.of(on_edge))
 }
 
+// Whether one of the faces on an edge could be a party wall.
+fn Report.could_be_seam(self, edge: Ring) -> Bool {
+  on_edge = @faces.filter(face => face.has(edge[0]) and face.has(edge[1]))
+  not @crowded.is_empty() and on_edge.any(face => is_upright(face.map(n => @vertices[n - 1])))
+}
+
+fn is_upright(corners: [Point]) -> Bool {
+  arms = corners[1..].map(p => {
+    Vec3 { x: F64(p.x - corners[0].x), y: F64(p.y - corners[0].y), z: F64(p.z - corners[0].z) }
+  })
+
+  arms[0].cross(arms[1]).normalize_or_zero().z.abs() <= 5.0.to_radians().sin()
+}
+
 // Checks rules 3, 6, 7 and 8 of NOTES.md, by counting the faces between each two vertices. Reading
 // the report has checked rule 2, and that no line names a vertex twice.
 pub fn Report.expect_true_to_its_faces(self) {
@@ -125,7 +140,7 @@ pub fn Report.expect_true_to_its_faces(self) {
   }
 
   expect @is_closed == is_closed
-  expect @twisted.all(edge => are_tied(@faces, edge))
+  expect @twisted.all(edge => are_tied(@faces, edge) or @could_be_seam(edge))
   expect @strays.is_empty() or not @crowded.is_empty()
   for hole in @holes {
     agreeing = List.filled_by(hole.size, i => steps(@faces, hole[(i + 1) % hole.size], hole[i]))

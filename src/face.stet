@@ -86,18 +86,41 @@ pub spec fn is_turning_of(faces: [Face], given: [Face]) -> Bool {
     and every at in 0..given.size { faces[at] == given[at] or faces[at] == given[at].flipped() }
 }
 
-// No other way of turning the faces mends a twisted edge without twisting one that isn't. So if
-// there's a way to make all of them agree, they do.
-pub spec fn has_only_forced_twists(faces: [Face]) -> Bool {
+// Whether an edge has just a party wall and one outer face, as it does beside a gap.
+pub spec fn is_seam(faces: [Face], is_party: [Bool], edge: Edge) -> Bool {
+  faces_on(faces, edge) == 2
+    and (any at, each in faces { each.has_edge(edge) and is_party.get(at) == true })
+    and (any at, each in faces { each.has_edge(edge) and is_party.get(at) != true })
+}
+
+// No other way of turning the faces mends a twisted edge without twisting one that isn't, unless
+// that edge is a seam and it turns an outer face.
+pub spec fn has_only_forced_twists(faces: [Face], is_party: [Bool]) -> Bool {
   every rival: List<Face> {
-    if is_turning_of(rival, faces) and twists_only_where(rival, faces) {
-      twists_only_where(faces, rival)
+    every edge: Edge {
+      if is_turning_of(rival, faces)
+          and twists_only_where(rival, faces)
+          and is_twisted(faces, edge) {
+        is_twisted(rival, edge)
+          or (is_seam(faces, is_party, edge) and not keeps_outer_faces(rival, faces, is_party))
+      }
     }
   }
+}
+
+pub spec fn keeps_outer_faces(rival: [Face], faces: [Face], is_party: [Bool]) -> Bool {
+  every at, each in faces { is_party.get(at) == true or rival.get(at) == each }
 }
 
 pub spec fn twists_only_where(faces: [Face], others: [Face]) -> Bool {
   every edge: Edge {
     if is_twisted(faces, edge) { is_twisted(others, edge) }
+  }
+}
+
+// Whether two faces that arrived agreeing still do, unless their edge is a seam.
+pub spec fn twists_only_seams(faces: [Face], given: [Face], is_party: [Bool]) -> Bool {
+  every edge: Edge {
+    if is_twisted(faces, edge) { is_twisted(given, edge) or is_seam(faces, is_party, edge) }
   }
 }

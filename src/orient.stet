@@ -1,31 +1,35 @@
 // Turns a finished mesh's faces so that neighbors agree.
 //
 // It works on one patch at a time: the faces that can be reached from each other across edges that
-// have exactly two faces. Where three or more meet, no two of them have to agree.
+// have exactly two faces. Where three or more meet, no two of them have to agree. A patch also ends
+// at a seam, since a party wall may not be able to agree with both of its houses.
 part proofs/orient
 
 import ./face {
-  Edge, Face, FaceIndex, faces_on, has_only_forced_twists, is_turning_of, is_twisted,
-  twists_only_where,
+  Edge, Face, FaceIndex, faces_on, has_only_forced_twists, is_seam, is_turning_of, is_twisted,
+  keeps_outer_faces, twists_only_seams, twists_only_where,
 }
 import ./mesh { Mesh }
 import ./outside
+import ./rooms { Rooms }
 
-pub fn turned_faces(building: Mesh) -> List<Face> {
+pub fn turned_faces(building: Mesh, layout: Rooms) -> List<Face> {
+  proved require layout.is_party.size == building.faces.size
+
   // Turning doesn't add, lose or move a face.
   claim is_turning_of(result, building.faces)
-  claim has_only_forced_twists(result)
+  claim has_only_forced_twists(result, layout.is_party)
+  claim twists_only_seams(result, building.faces, layout.is_party)
 
-  // Two faces that arrived agreeing still do.
-  claim twists_only_where(result, building.faces)
-
+  is_party = layout.is_party
   var flips = List.filled(building.faces.size, false)
-  patches = spread_all(building, edit flips)
+  patches = spread_all(building, is_party, edit flips)
   spec agreed = flips
-  turn_outward(building, patches, edit flips)
+  turn_outward(building, is_party, patches, edit flips)
+  turn_party_walls(building, is_party, patches, edit flips)
   faces = List.filled_by(building.faces.size, at => turned(building.faces[at], flips[at]))
   proof twists_are_seen_in_flips(building, flips, faces)
-  proof twists_are_forced(building, agreed, patches, faces)
+  proof twists_are_forced(building, is_party, agreed, patches, faces)
   faces
 }
 
@@ -34,19 +38,21 @@ fn turned(given: Face, is_flipped: Bool) -> Face {
 }
 
 // Makes the faces of each patch agree, and returns the patches.
-fn spread_all(building: Mesh, edit flips: [Bool]) -> List<List<FaceIndex>> {
+fn spread_all(building: Mesh, is_party: [Bool], edit flips: [Bool]) -> List<List<FaceIndex>> {
   proved require flips.size == building.faces.size
-  claim is_patchwork(building, flips, result)
+  claim is_patchwork(building, is_party, flips, result)
   claim every edge: Edge {
-    if is_twisted_by(building, flips, edge) { arrived_twisted(building, edge) }
+    if binds(building, is_party, edge) and is_twisted_by(building, flips, edge) {
+      arrived_twisted(building, edge)
+    }
   }
 
   var is_reached = List.filled(building.faces.size, false)
   var patches = List<List<FaceIndex>>()
   for seed in 0..building.faces.size {
-    invariant keeps_agreements(building, is_reached, flips, false)
+    invariant keeps_agreements(building, is_party, is_reached, flips, false)
     invariant every patch in patches {
-      is_whole(building, patch) and is_tied(building, flips, patch)
+      is_whole(building, is_party, patch) and is_tied(building, flips, patch)
     }
 
     invariant every patch in patches {
@@ -60,7 +66,7 @@ fn spread_all(building: Mesh, edit flips: [Bool]) -> List<List<FaceIndex>> {
     }
 
     if is_reached[seed] { continue }
-    patches.push(spread(building, FaceIndex(seed), edit flips, edit is_reached))
+    patches.push(spread(building, is_party, FaceIndex(seed), edit flips, edit is_reached))
   }
 
   patches
@@ -72,18 +78,19 @@ fn spread_all(building: Mesh, edit flips: [Bool]) -> List<List<FaceIndex>> {
 // come at good faces through a fault, and turn them over.
 fn spread(
   building: Mesh,
+  is_party: [Bool],
   seed: FaceIndex,
   edit flips: [Bool],
   edit is_reached: [Bool],
 ) -> List<FaceIndex> {
   proved require flips.size == building.faces.size and is_reached.size == flips.size
-  proved require is_reached.get(seed) == false and has_no_frontier(building, is_reached)
-  proved require keeps_agreements(building, is_reached, flips, false)
+  proved require is_reached.get(seed) == false and has_no_frontier(building, is_party, is_reached)
+  proved require keeps_agreements(building, is_party, is_reached, flips, false)
   claim result.has(seed) and is_newly_reached(result, old is_reached, is_reached)
-  claim is_whole(building, result) and is_tied(building, flips, result)
-  claim has_no_frontier(building, is_reached)
+  claim is_whole(building, is_party, result) and is_tied(building, flips, result)
+  claim has_no_frontier(building, is_party, is_reached)
   claim are_settled(old is_reached, is_reached, old flips, flips)
-  claim keeps_agreements(building, is_reached, flips, false)
+  claim keeps_agreements(building, is_party, is_reached, flips, false)
 
   // The first `followed` faces have reached the neighbors that agreed, and the first `done` all.
   var patch: List<FaceIndex> = [seed], followed = 0, done = 0
@@ -95,23 +102,32 @@ fn spread(
     invariant patch.has(seed) and is_newly_reached(patch, old is_reached, is_reached)
     invariant 0 <= done <= followed <= patch.size
     invariant every k in 0..done {
-      every edge: Edge { is_crossed(building, is_reached, patch[k], edge) }
+      every edge: Edge { is_crossed(building, is_party, is_reached, patch[k], edge) }
     }
 
     invariant every k in 0..followed {
       every edge: Edge {
-        arrived_twisted(building, edge) or is_crossed(building, is_reached, patch[k], edge)
+        arrived_twisted(building, edge)
+          or is_crossed(building, is_party, is_reached, patch[k], edge)
       }
     }
 
     invariant every k in followed..patch.size { flips.get(patch[k]) == next_flip }
-    invariant keeps_agreements(building, is_reached, flips, next_flip)
+    invariant keeps_agreements(building, is_party, is_reached, flips, next_flip)
 
     across_twists = followed == patch.size
     index = patch[if across_twists { done } else { followed }]
     if across_twists { done += 1 } else { followed += 1 }
     spec next_flip = flips[index] != across_twists
-    reach_neighbors(building, index, across_twists, edit patch, edit flips, edit is_reached)
+    reach_neighbors(
+      building,
+      is_party,
+      index,
+      across_twists,
+      edit patch,
+      edit flips,
+      edit is_reached,
+    )
   }
 
   patch
@@ -121,6 +137,7 @@ fn spread(
 // that arrived disagreeing with it, or the others.
 fn reach_neighbors(
   building: Mesh,
+  is_party: [Bool],
   index: FaceIndex,
   across_twists: Bool,
   edit patch: List<FaceIndex>,
@@ -139,7 +156,7 @@ fn reach_neighbors(
 
   claim every edge: Edge {
     arrived_twisted(building, edge) != across_twists
-      or is_crossed(building, is_reached, index, edge)
+      or is_crossed(building, is_party, is_reached, index, edge)
   }
 
   current = building.faces[index]
@@ -155,12 +172,13 @@ fn reach_neighbors(
     invariant every j in 0..i {
       edge = current.sides()[j].edge()
       arrived_twisted(building, edge) != across_twists
-        or is_crossed(building, is_reached, index, edge)
+        or is_crossed(building, is_party, is_reached, index, edge)
     }
 
     pair = building.edges[side.edge()]
     neighbor = if pair.first == index { pair.last } else { pair.first }
     if pair.count != 2 or is_reached[neighbor] { continue }
+    if is_party[neighbor] != is_party[index] { continue }
     if current.agrees_with(building.faces[neighbor], side.edge()) == across_twists { continue }
     spec before = flips
     is_reached[neighbor] = true
@@ -174,10 +192,12 @@ fn reach_neighbors(
 }
 
 // Turns over each patch that's inside out.
-fn turn_outward(building: Mesh, patches: [List<FaceIndex>], edit flips: [Bool]) {
-  proved require every patch in patches { is_whole(building, patch) }
+fn turn_outward(building: Mesh, is_party: [Bool], patches: [List<FaceIndex>], edit flips: [Bool]) {
+  proved require every patch in patches { is_whole(building, is_party, patch) }
   claim every edge: Edge {
-    is_twisted_by(building, flips, edge) == is_twisted_by(building, old flips, edge)
+    if binds(building, is_party, edge) {
+      is_twisted_by(building, flips, edge) == is_twisted_by(building, old flips, edge)
+    }
   }
 
   surfaces = patches.map(patch => {
@@ -196,6 +216,42 @@ fn turn_outward(building: Mesh, patches: [List<FaceIndex>], edit flips: [Bool]) 
 
     if is_inside_out { turn_over(patch, edit flips) }
   }
+}
+
+// Turns over each party wall that disagrees with most of the outer faces along its seams.
+fn turn_party_walls(
+  building: Mesh,
+  is_party: [Bool],
+  patches: [List<FaceIndex>],
+  edit flips: [Bool],
+) {
+  if not is_party.has(true) { return }
+  patch_of = patch_numbers(patches, flips.size)
+  var agreeing = List.filled(patches.size, 0), twisted = List.filled(patches.size, 0)
+  for edge, on in building.edges {
+    if on.count != 2 or is_party[on.first] == is_party[on.last] { continue }
+    wall = patch_of[if is_party[on.first] { on.first } else { on.last }]
+    arrived_agreeing = building.faces[on.first].agrees_with(building.faces[on.last], edge)
+    if arrived_agreeing == (flips[on.first] == flips[on.last]) {
+      agreeing[wall] += 1
+    } else {
+      twisted[wall] += 1
+    }
+  }
+
+  for at, wall in patch_of {
+    if is_party[at] and twisted[wall] > agreeing[wall] { flips[at] = not flips[at] }
+  }
+}
+
+// For each face, the place of its patch in the list.
+fn patch_numbers(patches: [List<FaceIndex>], face_count: Size) -> List<Int> {
+  var numbers = List.filled(face_count, 0)
+  for number, patch in patches {
+    for index in patch { numbers[index] = number }
+  }
+
+  numbers
 }
 
 fn turn_over(patch: [FaceIndex], edit flips: [Bool]) {

@@ -12,7 +12,7 @@ import ./book { Page, back, front, opening_after }
 import ./rays { Corners, Obstacles, Ray }
 
 // Faces that have been turned to agree with each other.
-pub type Patch { faces: List<Face>, rim: Set<Edge>, volume: Integer }
+pub type Patch { faces: List<Face>, rim: Map<Edge, Int>, volume: Integer }
 
 pub fn Patch.new(building: Mesh, take faces: List<Face>) -> Patch {
   var volume = Integer.from_int(0)
@@ -49,7 +49,7 @@ fn Shells.new(building: Mesh, patches: [Patch]) -> Shells {
   var joined = UnionFind.new(), books = Map<Edge, List<Page>>()
   for at, patch in patches {
     // The air gets from the front to the back around an open edge, or along a twist.
-    if patch.rim.any(edge => building.edges[edge].count <= 2) {
+    if patch.rim.any((edge, surplus) => is_exposed(building.edges[edge].count, surplus)) {
       _ = joined.union(front(at), back(at))
     } else {
       add_pages(edit books, building, patch, at)
@@ -68,6 +68,11 @@ fn Shells.new(building: Mesh, patches: [Patch]) -> Shells {
 
   for _, pages in books { unclosed.extend(shells_ending_at(pages, of)) }
   Shells { of, volumes, unclosed }
+}
+
+// Whether an edge of a patch's rim has one or two faces, and they're all the patch's own.
+fn is_exposed(face_count: Int, surplus: Int) -> Bool {
+  face_count <= 2 and surplus.abs() == face_count
 }
 
 // Away from its rim, a patch only touches the others, and may even cut through them.
@@ -153,8 +158,9 @@ fn rays_from(corners: Corners, way: F64) -> List<Ray> {
   [0.0, 20.0, -20.0].map(climb => Ray { from, direction: Vec3 { ..out, z: out.z + climb } })
 }
 
-// The edges that a patch runs along more often in one direction than in the other.
-fn rim_of(faces: [Face]) -> Set<Edge> {
+// The edges that a patch runs along more often in one direction than in the other, and by how
+// much.
+fn rim_of(faces: [Face]) -> Map<Edge, Int> {
   var unbalanced = Map<Edge, Int>()
   for each in faces {
     for side in each.sides() {
@@ -164,7 +170,7 @@ fn rim_of(faces: [Face]) -> Set<Edge> {
     }
   }
 
-  Set.of(unbalanced.keys())
+  unbalanced
 }
 
 // Six times the signed volume between a triangle and the plane z = 0. It may not fit in an i128.

@@ -8,6 +8,9 @@ import ./book { Page, Skin, back, front, opening_after }
 import ./face { Edge, Face, FaceIndex, faces_on }
 import ./mesh { Mesh }
 
+// The space in a house. It goes by the number of one of its skins.
+type Room = u32
+
 pub type Rooms {
   // For each face, whether it's in a party wall.
   pub readonly is_party: List<Bool>,
@@ -25,14 +28,19 @@ pub fn Rooms.new(building: Mesh) -> Rooms {
   }
 
   var survey = Survey(building)
-  is_indoors = survey.indoor_skins()
+  room_of = survey.rooms()
   is_shareable = survey.shareable_faces(building)
   Rooms {
     is_party: List.filled_by(
       building.faces.size,
-      at => is_shareable[at] and is_indoors[front(at)] and is_indoors[back(at)],
+      at => is_shareable[at] and are_two(room_of[front(at)], room_of[back(at)]),
     ),
   }
+}
+
+// Solids that cut through each other have one room on both sides of a wall.
+fn are_two(one: Room?, other: Room?) -> Bool {
+  one is not none and other is not none and one != other
 }
 
 // `pieces` joins faces into walls, which are upright and flat, and lids, which are roofs or floors
@@ -116,10 +124,10 @@ fn Survey.join(edit self, one: Skin, other: Skin) {
   _ = @spaces.union(one, other)
 }
 
-// For each skin, whether its space is in a house. A yard has no lid, and a fin touches only one
+// For each skin, the room that it faces, if any. A yard has no lid, and a fin touches only one
 // wall. Eaves and the ground touch several, but from outside, where most of their corners are
 // outside ones.
-fn Survey.indoor_skins(edit self) -> List<Bool> {
+fn Survey.rooms(edit self) -> List<Room?> {
   space_of = List.filled_by(2 * @tilts.size, skin => @spaces.find(skin))
   var inward_turns = List.filled(space_of.size, 0), has_lid = List.filled(space_of.size, false)
   var first_walls = Map<(Size, Size), Size>()
@@ -136,7 +144,7 @@ fn Survey.indoor_skins(edit self) -> List<Bool> {
     }
   }
 
-  space_of.map(space => has_lid[space] and inward_turns[space] > 0)
+  space_of.map(space => if has_lid[space] and inward_turns[space] > 0 { Room(space) } else { none })
 }
 
 // For each face, whether it's in a wall that has a crowded edge. Two walls that lie against each

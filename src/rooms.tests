@@ -82,6 +82,15 @@ test "walls that lie against each other aren't a party wall unless all of their 
   expect_party_walls(house(0) + taller, [])
 }
 
+test "solids that cut through each other have no party wall" {
+  (foot, top) = (spot(0, 0), spot(0, 0, 9))
+  pair = [(spot(9, 0), spot(0, 9)), (spot(8, 8), spot(-8, 8))].flat_map(((b, c)) => {
+    [tri(foot, c, b), tri(foot, b, top), tri(b, c, top), tri(c, foot, top)]
+  })
+
+  expect_party_walls(pair, [])
+}
+
 test "a floor between two stories isn't a party wall" {
   stories = Terrace(house() + moved(house(), p => at(p.x, p.y, p.z + 8 * meter)))
   expect stories.party.size == 2

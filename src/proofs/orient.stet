@@ -10,6 +10,13 @@ spec fn are_paired(building: Mesh, edge: Edge, one: Int, other: Int) -> Bool {
     and ((on.first == one and on.last == other) or (on.first == other and on.last == one))
 }
 
+// Whether the edge has two faces and isn't a seam, so that they're in one patch.
+spec fn binds(building: Mesh, is_party: [Bool], edge: Edge) -> Bool {
+  building.edges.get(edge) is some(on)
+    and on.count == 2
+    and is_party.get(on.first) == is_party.get(on.last)
+}
+
 spec fn is_twisted_by(building: Mesh, flips: [Bool], edge: Edge) -> Bool {
   building.edges.get(edge) is some(on)
     and on.count == 2
@@ -30,13 +37,14 @@ spec fn arrived_twisted(building: Mesh, edge: Edge) -> Bool {
 // all given `next_flip`.
 spec fn keeps_agreements(
   building: Mesh,
+  is_party: [Bool],
   is_reached: [Bool],
   flips: [Bool],
   next_flip: Bool,
 ) -> Bool {
   every edge: Edge {
     if building.edges.get(edge) is some(on)
-        and on.count == 2
+        and binds(building, is_party, edge)
         and not arrived_twisted(building, edge) {
       flip_of(on.first, is_reached, flips, next_flip)
         == flip_of(on.last, is_reached, flips, next_flip)
@@ -61,29 +69,34 @@ spec fn is_tied_to(building: Mesh, flips: [Bool], index: FaceIndex, earlier: [Fa
   }
 }
 
-// No edge with two faces leads out of the patch.
-spec fn is_whole(building: Mesh, patch: [FaceIndex]) -> Bool {
+// No edge with two faces leads out of the patch, unless it's a seam.
+spec fn is_whole(building: Mesh, is_party: [Bool], patch: [FaceIndex]) -> Bool {
   every edge: Edge {
-    if building.edges.get(edge) is some(on) and on.count == 2 {
+    if building.edges.get(edge) is some(on) and binds(building, is_party, edge) {
       patch.count_of(on.first) == patch.count_of(on.last)
     }
   }
 }
 
 // Whether every face is in a patch that's whole and tied.
-spec fn is_patchwork(building: Mesh, flips: [Bool], patches: [List<FaceIndex>]) -> Bool {
+spec fn is_patchwork(
+  building: Mesh,
+  is_party: [Bool],
+  flips: [Bool],
+  patches: [List<FaceIndex>],
+) -> Bool {
   (every patch in patches {
-    is_whole(building, patch) and is_tied(building, flips, patch)
+    is_whole(building, is_party, patch) and is_tied(building, flips, patch)
   })
     and every index: FaceIndex {
       index >= building.faces.size or any patch in patches { patch.has(index) }
     }
 }
 
-// Whether the two faces on each edge have both been reached, or neither has.
-spec fn has_no_frontier(building: Mesh, is_reached: [Bool]) -> Bool {
+// Whether the two faces on each edge that binds have both been reached, or neither has.
+spec fn has_no_frontier(building: Mesh, is_party: [Bool], is_reached: [Bool]) -> Bool {
   every edge: Edge {
-    if building.edges.get(edge) is some(on) and on.count == 2 {
+    if building.edges.get(edge) is some(on) and binds(building, is_party, edge) {
       is_reached.get(on.first) == is_reached.get(on.last)
     }
   }
@@ -110,10 +123,16 @@ spec fn are_settled(
   }
 }
 
-// If this face is one of two on the edge, both have been reached.
-spec fn is_crossed(building: Mesh, is_reached: [Bool], index: FaceIndex, edge: Edge) -> Bool {
+// If this face is one of two that the edge binds, both have been reached.
+spec fn is_crossed(
+  building: Mesh,
+  is_party: [Bool],
+  is_reached: [Bool],
+  index: FaceIndex,
+  edge: Edge,
+) -> Bool {
   if building.edges.get(edge) is some(on)
-      and on.count == 2
+      and binds(building, is_party, edge)
       and (on.first == index or on.last == index) {
     is_reached.get(on.first) == true and is_reached.get(on.last) == true
   } else {
@@ -210,6 +229,7 @@ proof fn patch_turns_as_one(
 
 proof fn twist_stays(
   building: Mesh,
+  is_party: [Bool],
   flips: [Bool],
   patches: [List<FaceIndex>],
   faces: [Face],
@@ -221,7 +241,7 @@ proof fn twist_stays(
     is_twisted(faces, each) == is_twisted_by(building, flips, each)
   }
 
-  require twists_only_where(rival, faces), is_patchwork(building, flips, patches)
+  require twists_only_where(rival, faces), is_patchwork(building, is_party, flips, patches)
   require is_twisted(faces, edge)
   claim is_twisted(rival, edge)
 
@@ -240,16 +260,17 @@ proof fn twist_stays(
 
 proof fn twists_are_forced(
   building: Mesh,
+  is_party: [Bool],
   flips: [Bool],
   patches: [List<FaceIndex>],
   faces: [Face],
 ) {
-  require is_turning_of(faces, building.faces), is_patchwork(building, flips, patches)
+  require is_turning_of(faces, building.faces), is_patchwork(building, is_party, flips, patches)
   require every edge: Edge {
     is_twisted(faces, edge) == is_twisted_by(building, flips, edge)
   }
 
-  claim has_only_forced_twists(faces)
+  claim has_only_forced_twists(faces, is_party)
 
   prove every rival: List<Face> {
     every edge: Edge {
@@ -260,6 +281,6 @@ proof fn twists_are_forced(
       }
     }
   } by {
-    twist_stays(building, flips, patches, faces, rival, edge)
+    twist_stays(building, is_party, flips, patches, faces, rival, edge)
   }
 }
