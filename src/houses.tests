@@ -20,6 +20,23 @@ pub fn house(x: Int = 0, y: Int = 0) -> List<Triangle> {
 
 pub fn floorless(x: Int, y: Int = 0) -> List<Triangle> { copy house(x, y)[..10] }
 
+pub type Roof = flat | ridge_along | ridge_across
+
+// A floorless house. Each gable is one triangle.
+pub fn roofed(x: Int, roof: Roof) -> List<Triangle> {
+  eaves = spots([(x, 0), (x + 6, 0), (x + 6, 10), (x, 10)], 8)
+  (around, ridge) = match roof {
+    :flat => return floorless(x)
+    :ridge_along => (eaves, spots([(x, 5), (x + 6, 5)], 12))
+    :ridge_across => (eaves[1..] + eaves[..1], spots([(x + 3, 0), (x + 3, 10)], 12))
+  }
+
+  floorless(x)[2..]
+    + quad(around[0], around[1], ridge[1], ridge[0])
+    + quad(around[2], around[3], ridge[0], ridge[1])
+    + [tri(around[1], around[2], ridge[1]), tri(around[3], around[0], ridge[0])]
+}
+
 pub fn on_the_map(p: Point) -> Point {
   at((3 * p.x - 4 * p.y) / 5 + 391_000 * meter, (4 * p.x + 3 * p.y) / 5 + 5_820_000 * meter, p.z)
 }
@@ -46,8 +63,16 @@ pub fn Terrace.new(triangles: [Triangle]) -> Terrace {
   }
 }
 
-pub fn row(count: Int) -> Terrace {
-  Terrace(List.filled_by(count, i => house(6 * i)).flat_map(triangles => triangles))
+pub fn block(columns: Int, rows: Int, each_house: fn(Int, Int) -> List<Triangle>) -> Terrace {
+  houses = List.filled_by(columns * rows, i => each_house(6 * (i % columns), 10 * (i / columns)))
+  Terrace(houses.flat_map(triangles => triangles))
+}
+
+pub fn row(count: Int) -> Terrace { block(count, 1, (x, y) => house(x, y)) }
+
+// A row in which only the houses with these numbers, from 1, have floors.
+pub fn row_with_floors(count: Int, floored: [Int]) -> Terrace {
+  block(count, 1, (x, _) => if floored.has(x / 6 + 1) { house(x) } else { floorless(x) })
 }
 
 pub fn Terrace.without(self, gaps: [Triangle]) -> Terrace {
@@ -148,4 +173,9 @@ pub fn faces_on(triangles: [Triangle], ends: [Point]) -> Int {
 // Whether the edge has just a party wall and one outer face.
 pub fn Terrace.is_seam(self, ends: [Point]) -> Bool {
   faces_on(@party, ends) == 1 and faces_on(@outer, ends) == 1
+}
+
+pub fn Outcome.expect_openings(self, holes: [List<Point>], strays: [List<Point>]) {
+  expect normalized(@holes) == normalized(holes)
+  expect normalized(@strays) == normalized(strays)
 }

@@ -1,7 +1,11 @@
 // What a caller is told of houses that share party walls, when they have gaps or flipped faces.
 import random
 import ./geometry { Triangle }
-import ./houses { Terrace, drawn_terrace, edges_of, faces_on, floorless, house, row, spot }
+import ./houses {
+  Roof, Terrace, block, drawn_terrace, edges_of, faces_on, floorless, house, roofed, row,
+  row_with_floors, spot, spots,
+}
+import ./shapes { tri }
 
 test "a house with no floor, beside one with no roof, isn't turned inside out" {
   var rng = random.new(u64(each(0..40)))
@@ -43,4 +47,48 @@ test "any row or block that's sent right comes back right, whatever it lacks" (s
 fn middle_of(one: Triangle) -> (Int, Int) {
   (xs, ys) = (one.corners().map(p => p.x).sorted(), one.corners().map(p => p.y).sorted())
   (xs[0] + xs[2], ys[0] + ys[2])
+}
+
+test "a floorless house that arrives inside out is turned to match its neighbors" {
+  var rng = random.new(u64(each(0..20)))
+  (roof, outer_count, counts) = each(
+    (Roof.flat, 22, "vertices=16 faces=26 crowded=6"),
+    (Roof.ridge_along, 30, "faces=36 crowded=8"),
+    (Roof.ridge_across, 34, "faces=38 crowded=6"),
+  )
+  terrace = block(3, 1, (x, _) => roofed(x, roof))
+  outcome = terrace.sent(edit rng, turned_over: roofed(6, roof))
+  expect terrace.outer.size == outer_count and outcome.inward_count(terrace.outer) == 0
+  expect outcome.says("{counts} holes=1 strays=2 twisted=0")
+  outcome.expect_openings(
+    [spots([(0, 0), (0, 10), (6, 10), (12, 10), (18, 10), (18, 0), (12, 0), (6, 0)])],
+    [6, 12].map(x => spots([(x, 0), (x, 10)])),
+  )
+}
+
+test "the middle roof of a floorless block is turned to match the rest" {
+  var rng = random.new(u64(each(0..10)))
+  terrace = block(3, 3, (x, y) => floorless(x, y))
+  (from, to) = each((0, 1), (1, 2), (0, 2))
+  outcome = terrace.sent(edit rng, turned_over: house(6, 10)[from..to])
+  expect terrace.outer.size == 42 and outcome.inward_count(terrace.outer) == 0
+  expect outcome.says("vertices=32 faces=66 holes=1 strays=12 crowded=24 twisted=0")
+}
+
+test "one whole house turns its floorless neighbors outward" {
+  var rng = random.new(u64(each(0..20)))
+  terrace = row_with_floors(3, [1])
+  outcome = terrace.sent(edit rng, turned_over: terrace.outer)
+  expect terrace.outer.size == 24 and outcome.inward_count(terrace.outer) == 0
+  expect outcome.says("faces=28 twisted=0")
+}
+
+test "a fin doesn't stop a row from facing outward, and its edges are strays" {
+  var rng = random.new(u64(each(0..20)))
+  whole = row(3)
+  finned = Terrace { ..whole, outer: whole.outer + [tri(spot(6, 0), spot(12, 0), spot(9, -4))] }
+  outcome = finned.sent(edit rng, turned_over: whole.outer[..each(0, 14, 28)])
+  expect outcome.inward_count(whole.outer) == 0
+  expect outcome.says("faces=33 holes=0 strays=2 crowded=9 twisted=0")
+  outcome.expect_openings([], [6, 12].map(x => spots([(x, 0), (9, -4)])))
 }
