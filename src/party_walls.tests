@@ -92,3 +92,37 @@ test "a fin doesn't stop a row from facing outward, and its edges are strays" {
   expect outcome.says("faces=33 holes=0 strays=2 crowded=9 twisted=0")
   outcome.expect_openings([], [6, 12].map(x => spots([(x, 0), (9, -4)])))
 }
+
+test "any row or block faces outward if a house is whole, or else as most of it arrived" (
+  seed: u64,
+) {
+  var rng = random.new(seed)
+  terrace = drawn_terrace(edit rng)
+  var turned_over = copy terrace.outer
+  rng.shuffle(edit turned_over)
+  count = terrace.outer.size
+  turned_over.truncate([rng.between(0, count), count / 2 + rng.between(-1, 1)][rng.below(2)])
+  outcome = terrace.sent(edit rng, turned_over)
+
+  first = outcome.faces.first_where(one => faces_on(terrace.outer, one.corners()) == 1)
+    else panic("a house has an outer face")
+  is_outward = has_whole_house(terrace)
+    or 2 * turned_over.size < count
+    or (2 * turned_over.size == count and faces_on(turned_over, first.corners()) == 0)
+  expect outcome.inward_count(terrace.outer) == if is_outward { 0 } else { count }
+}
+
+fn has_whole_house(terrace: Terrace) -> Bool {
+  triangles = terrace.outer + terrace.party
+  List
+    .filled_by(15, i => house(i % 5 * 6, i / 5 * 10))
+    .any(sides => sides.all(one => faces_on(triangles, one.corners()) == 1))
+}
+
+test "two rows that only touch at a corner are turned separately" {
+  var rng = random.new(u64(each(0..10)))
+  (near, far) = (block(3, 1, (x, _) => floorless(x)), block(2, 1, (x, _) => floorless(x + 18, 10)))
+  both = Terrace { outer: near.outer + far.outer, party: near.party + far.party }
+  outcome = both.sent(edit rng, turned_over: far.outer)
+  expect outcome.inward_count(near.outer) == 0 and outcome.inward_count(far.outer) == far.outer.size
+}
