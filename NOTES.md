@@ -1,10 +1,6 @@
 # Notes
 
 ## Open questions about the spec
-- **Should the houses of an open terrace be turned together?** Each is turned by the vote of its own
-  faces, so one can face inward among neighbors that face outward. In the middle of a floorless
-  block, one flipped roof triangle can win the tie and turn the whole roof down. Instead, outer
-  faces could be made to agree across a party wall, with one vote for the building.
 - **May a hole run along an edge that has two faces?** If one house of a terrace lacks its floor,
   the reply has `holes=0` and only strays, so a caller who fills the holes leaves that gap. A
   terrace with no front can lose its middle houses' gaps in the same way. Instead, a hole could be
@@ -30,6 +26,7 @@
 - A face whose three corners are far apart but in a line isn't collapsed.
 - A surface that encloses a volume faces outward. Any other, such as a house with no floor, is
   turned the way that most of its faces arrived, and in a tie the way of the one that's listed first.
+  The outer faces of a row or block count as one surface, but rows that only touch at a corner don't.
 - Where walls lie against each other, their outside is the side that can see the open air, looking
   straight out or steeply up or down. If that doesn't settle it, or thousands of faces overlap, they
   are turned as an open surface is.
@@ -41,7 +38,6 @@
 - Buildings are sent in the order of their east ends, and numbered from 1.
 - Two faces that alone share an edge, and arrive agreeing, are never turned against each other,
   unless just one of them is a party wall. Any other twisted edge is one that was sent that way.
-- A party wall goes with most of the outer faces that share an edge with it alone.
 - Faces needn't agree across an edge that has three or more. A wall between two rooms has no
-  outside, so it's turned as an open surface is.
+  outside, so it agrees with most of its seams, or in a tie is turned as an open surface is.
 - The outer rim of an open sheet, even of a lone triangle, is listed as a hole.

@@ -66,7 +66,7 @@ how many faces were `flipped`, and how many lines of each kind follow:
 | `crowded A B` | An edge with three or more faces, such as a party wall's |
 | `twisted A B` | An edge whose two faces disagree, as on a Möbius strip, or where a party wall can't agree with both houses |
 
-Only a surface that encloses a volume has an outside. Any other, such as a house with a gap, is
+Only a surface that encloses a volume has an outside. Any other, such as a lone house with a gap, is
 turned the way that most of its faces arrived, and may face inward.
 
 `swept` counts what's still held, and the edges in it that have just one face so far.
@@ -94,6 +94,10 @@ The rule has its limits:
   treated as an outer wall. So are the walls of neighbors whose corners don't all match.
 - If a party wall runs straight on into an outer wall, and the face that should meet them there is
   missing, both are taken for the party wall.
+
+The outer faces of a row or block are turned together. If any of its houses is whole, they face
+outward. Otherwise they go the way that most of them arrived, and in a tie the way of the one that's
+listed first. Party walls have no vote.
 
 No outer face is turned for the sake of a party wall. Beside a gap, the wall shares an edge with just
 one outer face, and that edge is a *seam*. If the wall can't agree with both houses, a seam is listed

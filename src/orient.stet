@@ -5,6 +5,7 @@
 // at a seam, since a party wall may not be able to agree with both of its houses.
 part proofs/orient
 
+import ./blocks
 import ./face {
   Edge, Face, FaceIndex, faces_on, has_only_forced_twists, is_seam, is_turning_of, is_twisted,
   keeps_outer_faces, twists_only_seams, twists_only_where,
@@ -25,7 +26,7 @@ pub fn turned_faces(building: Mesh, layout: Rooms) -> List<Face> {
   var flips = List.filled(building.faces.size, false)
   patches = spread_all(building, is_party, edit flips)
   spec agreed = flips
-  turn_outward(building, is_party, patches, edit flips)
+  turn_outward(building, layout, patches, edit flips)
   turn_party_walls(building, is_party, patches, edit flips)
   faces = List.filled_by(building.faces.size, at => turned(building.faces[at], flips[at]))
   proof twists_are_seen_in_flips(building, flips, faces)
@@ -192,10 +193,10 @@ fn reach_neighbors(
 }
 
 // Turns over each patch that's inside out.
-fn turn_outward(building: Mesh, is_party: [Bool], patches: [List<FaceIndex>], edit flips: [Bool]) {
-  proved require every patch in patches { is_whole(building, is_party, patch) }
+fn turn_outward(building: Mesh, layout: Rooms, patches: [List<FaceIndex>], edit flips: [Bool]) {
+  proved require every patch in patches { is_whole(building, layout.is_party, patch) }
   claim every edge: Edge {
-    if binds(building, is_party, edge) {
+    if binds(building, layout.is_party, edge) {
       is_twisted_by(building, flips, edge) == is_twisted_by(building, old flips, edge)
     }
   }
@@ -204,17 +205,9 @@ fn turn_outward(building: Mesh, is_party: [Bool], patches: [List<FaceIndex>], ed
     outside.Patch(building, patch.map(index => turned(building.faces[index], flips[index])))
   })
 
-  for at, facing in outside.facings(building, surfaces) {
-    patch = patches[at]
-    is_inside_out = match facing {
-      :outward => false
-      :inward => true
-      // It could be a dome or a bowl, so it goes with most of its faces, and in a tie with its
-      // first.
-      :unknown => 2 * patch.count(index => flips[index]) > patch.size
-    }
-
-    if is_inside_out { turn_over(patch, edit flips) }
+  is_inside_out = blocks.inside_out(layout, patches, flips, outside.facings(building, surfaces))
+  for at, patch in patches {
+    if is_inside_out[at] { turn_over(patch, edit flips) }
   }
 }
 

@@ -9,11 +9,13 @@ import ./face { Edge, Face, FaceIndex, faces_on }
 import ./mesh { Mesh }
 
 // The space in a house. It goes by the number of one of its skins.
-type Room = u32
+pub type Room = u32
 
 pub type Rooms {
   // For each face, whether it's in a party wall.
   pub readonly is_party: List<Bool>,
+  // It's empty if there's no crowded edge.
+  by_skin: List<Room?> = [],
 }
 
 pub fn Rooms.new(building: Mesh) -> Rooms {
@@ -29,13 +31,22 @@ pub fn Rooms.new(building: Mesh) -> Rooms {
 
   var survey = Survey(building)
   room_of = survey.rooms()
-  is_shareable = survey.shareable_faces(building)
-  Rooms {
-    is_party: List.filled_by(
-      building.faces.size,
-      at => is_shareable[at] and are_two(room_of[front(at)], room_of[back(at)]),
-    ),
+  var is_party = survey.shareable_faces(building), has_party_wall = Set<Room?>()
+  for at in 0..is_party.size {
+    sides = [room_of[front(at)], room_of[back(at)]]
+    is_party[at] = is_party[at] and are_two(sides[0], sides[1])
+    if is_party[at] { has_party_wall.extend(sides) }
   }
+
+  Rooms {
+    is_party,
+    by_skin: room_of.map(room => if has_party_wall.has(room) { room } else { none }),
+  }
+}
+
+// The room that one side of a face looks into, if that room has a party wall.
+pub fn Rooms.room_at(self, skin: Skin) -> Room? {
+  if @by_skin.is_empty() { none } else { @by_skin[skin] }
 }
 
 // Solids that cut through each other have one room on both sides of a wall.
