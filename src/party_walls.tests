@@ -12,8 +12,10 @@ test "a house with no floor, beside one with no roof, isn't turned inside out" {
   pair = Terrace(floorless(0) + house(6)[2..])
   outcome = pair.sent(edit rng)
   expect pair.outer.size == 16 and outcome.inward_count(pair.outer) == 0
-  expect outcome.says("open vertices=12 faces=18 crowded=2 twisted=1")
+  expect outcome.says("open vertices=12 faces=18 holes=2 strays=0 crowded=2 twisted=1")
   expect outcome.twisted[0].all(end => end.x == spot(6, 0).x)
+  floor = spots([(0, 0), (0, 10), (6, 10), (6, 0)])
+  outcome.expect_openings([floor, spots([(6, 0), (12, 0), (12, 10), (6, 10)], 8)], [])
 }
 
 test "a row of three that lacks any two outer triangles has no outer face inward" {
@@ -80,7 +82,11 @@ test "one whole house turns its floorless neighbors outward" {
   terrace = row_with_floors(3, [1])
   outcome = terrace.sent(edit rng, turned_over: terrace.outer)
   expect terrace.outer.size == 24 and outcome.inward_count(terrace.outer) == 0
-  expect outcome.says("faces=28 twisted=0")
+  expect outcome.says("faces=28 holes=1 strays=1 twisted=0")
+  outcome.expect_openings(
+    [spots([(6, 0), (6, 10), (12, 10), (18, 10), (18, 0), (12, 0)])],
+    [spots([(12, 0), (12, 10)])],
+  )
 }
 
 test "a fin doesn't stop a row from facing outward, and its edges are strays" {
@@ -125,4 +131,41 @@ test "two rows that only touch at a corner are turned separately" {
   both = Terrace { outer: near.outer + far.outer, party: near.party + far.party }
   outcome = both.sent(edit rng, turned_over: far.outer)
   expect outcome.inward_count(near.outer) == 0 and outcome.inward_count(far.outer) == far.outer.size
+}
+
+test "a missing floor between two party walls is a hole" {
+  var rng = random.new(u64(each(0..20)))
+  outcome = row_with_floors(3, [1, 3]).sent(edit rng)
+  expect outcome.says("vertices=16 faces=30 holes=1 strays=0 crowded=6 twisted=0")
+  outcome.expect_openings([spots([(6, 0), (6, 10), (12, 10), (12, 0)])], [])
+}
+
+test "missing floors that meet are one hole, and those that don't are two" {
+  var rng = random.new(u64(each(0..20)))
+  outcome = row_with_floors(5, [3, 5]).sent(edit rng)
+  expect outcome.says("holes=2 strays=1 twisted=0")
+  west = spots([(0, 0), (0, 10), (6, 10), (12, 10), (12, 0), (6, 0)])
+  east = spots([(18, 0), (18, 10), (24, 10), (24, 0)])
+  outcome.expect_openings([west, east], [spots([(6, 0), (6, 10)])])
+}
+
+test "any one outer triangle that a row of ten lacks is its hole" {
+  var rng = random.new(u64(each(0..4)))
+  whole = row(10)
+  expect whole.outer.size == 84
+  for gap in whole.outer {
+    outcome = whole.without([gap]).sent(edit rng)
+    expect outcome.says("holes=1 strays=0 twisted=0")
+    outcome.expect_openings([copy gap.corners()[..]], [])
+  }
+}
+
+test "a floor or roof that's missing from the middle of a block is a hole, with no open edge" {
+  var rng = random.new(u64(each(0..10)))
+  (from, rim) = each(
+    (10, spots([(6, 10), (6, 20), (12, 20), (12, 10)])),
+    (0, spots([(6, 10), (12, 10), (12, 20), (6, 20)], 8)),
+  )
+  terrace = block(3, 3, (x, y) => house(x, y)).without(house(6, 10)[from..from + 2])
+  terrace.sent(edit rng).expect_openings([rim], [])
 }

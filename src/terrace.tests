@@ -92,11 +92,11 @@ test "a gap in a wall that touches a terrace's foot is a hole of its own" {
   expect_openings(shuffled(triangles, each(0..20)), holes, party_edges())
 }
 
-test "a gap beside a party wall is no loop, since two faces are left on their edge" {
+test "a gap beside a party wall is a hole, though two faces are left on their edge" {
   var triangles = terrace()
-  Triangle { a, b, c } = triangles.remove(each(9, 11))
-  strays: List<List<Point>> = [[a, b], [b, c]]
-  expect_openings(shuffled(triangles, each(0..20)), [terrace_foot()], party_edges() + strays)
+  gap = triangles.remove(each(9, 11))
+  holes = [terrace_foot(), copy gap.corners()[..]]
+  expect_openings(shuffled(triangles, each(0..20)), holes, party_edges())
 }
 
 test "a low house's unwelded seam with its party wall doesn't hide its floor" {
