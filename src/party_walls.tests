@@ -169,3 +169,17 @@ test "a floor or roof that's missing from the middle of a block is a hole, with 
   terrace = block(3, 3, (x, y) => house(x, y)).without(house(6, 10)[from..from + 2])
   terrace.sent(edit rng).expect_openings([rim], [])
 }
+
+test "filling the holes of any row or block closes its outer faces" (seed: u64) {
+  var rng = random.new(seed)
+  terrace = drawn_terrace(edit rng)
+  outcome = terrace.sent(edit rng)
+
+  // Each edge is then run along once in each direction.
+  rings = terrace.outer.map(one => copy one.corners()[..]) + outcome.holes
+  sides =
+    rings.flat_map(ring => List.filled_by(ring.size, i => (ring[i], ring[(i + 1) % ring.size])))
+  expect Set.of(sides).size == sides.size
+  expect Set.of(sides) == Set.of(sides.map(((from, to)) => (to, from)))
+  expect outcome.strays.all(ends => faces_on(terrace.party, ends) == 1)
+}
