@@ -1,12 +1,10 @@
 # Notes
 
 ## Open questions about the spec
-- **May a hole run along an edge that has two faces?** If one house of a terrace lacks its floor,
-  the reply has `holes=0` and only strays, so a caller who fills the holes leaves that gap. A
-  terrace with no front can lose its middle houses' gaps in the same way. Instead, a hole could be
-  closed along the party wall, which would change rules 7 and 8.
-- **Should a courtyard be left out of the hole under a ring of houses?** Filling that hole now paves
-  the courtyard. Leaving it out needs a way to list a hole's inner rim.
+- **May a hole close along a crowded edge?** It closes only along a party wall's edges that have two
+  faces. A gap at a block's inside corner, where two party walls share the edge, leaves three, and so
+  does one beside a wall that each house splits along its own diagonal. Their open edges are strays.
+  Instead, a hole could close along any edge that has party walls and just one outer face.
 
 ## Rules that must always hold
 1. None of my corners moves farther than the tolerance that we agreed.

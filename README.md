@@ -61,7 +61,7 @@ how many faces were `flipped`, and how many lines of each kind follow:
 |-|-|
 | `v X Y Z` | A vertex. Each building numbers its own from 1, as an OBJ file does |
 | `f A B C` | A face, counterclockwise as seen from outside |
-| `hole A B C …` | A loop of edges that have only one face, in the order of a face that would fill it |
+| `hole A B C …` | The loop of edges around a gap, in the order of a face that would fill it |
 | `stray A B` | An edge with one face that's in none of the listed holes, such as a fin's or a party wall's foot |
 | `crowded A B` | An edge with three or more faces, such as a party wall's |
 | `twisted A B` | An edge whose two faces disagree, as on a Möbius strip, or where a party wall can't agree with both houses |
@@ -109,6 +109,11 @@ An edge is open if it has just one face. Each is listed once, in a hole or as a 
 passes a vertex twice. A face that fills a hole in the order given agrees with its neighbors along
 at least half of its edges.
 
+A gap beside a party wall runs along its open edges and closes along the wall's seams, in the order
+of a face that would agree with the outer faces. No other edge with two faces is ever in a hole. A
+floor that's missing from the middle of a block is a hole made of seams alone. Gaps that meet along a
+party wall's open edge are one hole, and that edge is a stray.
+
 Loops that touch at just one vertex are separate holes. Where they share more, in a building with
 crowded edges, **the hole is their outline as seen from above, and their other edges are strays.**
 So a floorless row or block of houses has one hole, along the feet of its outer walls, and the foot
@@ -118,11 +123,13 @@ no party wall, so all of its open edges are in holes.
 The rule has its limits:
 - It can't tell a courtyard from a house, so the hole under a ring of houses covers the courtyard
   too. Strays can therefore make loops, around a courtyard or a house in the middle of a block.
-- Loops that are upright or cross each other from above, as when a terrace has no front, have no
-  true outline. Which of them are holes then depends on the order of arrival, and a real gap may be
-  left as strays. With no crowded edge, that order can also decide how loops are split.
-- A gap is only a hole if all of its edges are open. One that borders a party wall may not be, as
-  when just one house of a terrace lacks its floor, and then its open edges are strays.
+- Loops that are upright or cross each other from above have no true outline. Which of them are
+  holes then depends on the order of arrival, and a real gap may be left as strays. If the loops
+  include a seam, or there's no crowded edge, they're all holes, but that order can decide how
+  they're split.
+- A hole can't close along a crowded edge, or along a wall that isn't taken for a party wall. So a
+  gap is left as strays if it borders two party walls on one edge, as at a block's inside corner, or
+  a wall that each house splits along a different diagonal.
 
 ## Speed
 

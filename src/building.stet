@@ -2,7 +2,8 @@
 part proofs/building
 
 import ./face {
-  Edge, Face, Side, faces_on, has_only_forced_twists, is_turning_of, is_twisted, twists_only_seams,
+  Edge, Face, Side, faces_on, has_only_forced_twists, is_seam, is_turning_of, is_twisted,
+  twists_only_seams,
 }
 import ./geometry { Point, Triangle, count_either_way }
 import ./holes {
@@ -42,17 +43,41 @@ pub type Building {
   // face for the sake of a party wall. Without a crowded edge, there's no such wall.
   claim has_only_forced_twists(@faces, @is_party)
   claim @is_party.all(is_party => not is_party) or not @crowded.is_empty()
-  // Each edge that has one face is in one hole or is one stray, and no other edge is either.
-  claim every edge: Edge {
-    times_listed(@holes, @strays, edge) == Int(faces_on(@faces, edge) == 1)
-  }
+  claim every edge: Edge { is_listed_rightly(@holes, @strays, @faces, @is_party, edge) }
   // No hole passes a vertex twice, and filling it agrees with at least half of its neighbors.
   claim every hole in @holes { is_simple(hole) }
-  claim every hole in @holes { 2 * agreeing_neighbors(hole, @faces) >= hole.size }
+  claim every hole in @holes { 2 * agreeing_neighbors(hole, @faces, @is_party) >= hole.size }
+
+// An edge that has one face is in one hole or is one stray. A seam may be in one hole, and no other
+// edge is listed.
+spec fn is_listed_rightly(
+  holes: [Hole],
+  strays: [Edge],
+  faces: [Face],
+  is_party: [Bool],
+  edge: Edge,
+) -> Bool {
+  times = times_listed(holes, strays, edge)
+  if faces_on(faces, edge) == 1 {
+    times == 1
+  } else {
+    times <= Int(is_seam(faces, is_party, edge)) and not strays.has(edge)
+  }
+}
 
 // Along how many of its edges a face that fills the hole would agree with its neighbor.
-spec fn agreeing_neighbors(hole: Hole, faces: [Face]) -> Int {
-  range_list(0, hole.size).count(i => has_side(faces, side_at(hole, i).reversed()))
+spec fn agreeing_neighbors(hole: Hole, faces: [Face], is_party: [Bool]) -> Int {
+  range_list(0, hole.size).count(i => has_neighbor(faces, is_party, side_at(hole, i).reversed()))
+}
+
+// A hole's neighbor is the only face on an open edge, and the outer face on a seam.
+spec fn has_neighbor(faces: [Face], is_party: [Bool], side: Side) -> Bool {
+  (faces_on(faces, side.edge()) == 1 and has_side(faces, side))
+    or has_outer_side(faces, is_party, side)
+}
+
+spec fn has_outer_side(faces: [Face], is_party: [Bool], side: Side) -> Bool {
+  any at, each in faces { each.runs(side.from, side.to) and is_party.get(at) != true }
 }
 
 spec fn has_side(faces: [Face], side: Side) -> Bool {
@@ -75,7 +100,7 @@ pub fn Building.new(welded: Mesh) -> Building {
   layout = Rooms(welded)
   faces = turned_faces(welded, layout)
   crowded = crowded_edges(welded)
-  tracing = openings(welded, faces, has_crowded_edge: not crowded.is_empty())
+  tracing = openings(welded, faces, layout.is_party, has_crowded_edge: not crowded.is_empty())
   twisted = twisted_edges(welded, faces)
 
   var flipped = 0
@@ -124,20 +149,31 @@ fn add_open_sides(edit rim: List<Side>, welded: Mesh, given: Face) {
   }
 }
 
-fn openings(welded: Mesh, faces: [Face], has_crowded_edge: Bool) -> Tracing {
+// The outer faces' sides along the seams.
+fn seam_sides(welded: Mesh, faces: [Face], is_party: [Bool]) -> List<Side> {
+  proved require is_turning_of(faces, welded.faces)
+  claim every side in result {
+    is_seam(faces, is_party, side.edge()) and has_outer_side(faces, is_party, side)
+  }
+
+  rooms.seams(welded, is_party).map(seam => faces[seam.outer].side_on(seam.edge))
+}
+
+fn openings(welded: Mesh, faces: [Face], is_party: [Bool], has_crowded_edge: Bool) -> Tracing {
+  proved require is_turning_of(faces, welded.faces)
   proved require every edge: Edge { faces_on(faces, edge) == faces_on(welded.faces, edge) }
   claim every edge: Edge {
-    times_listed(result.holes, result.strays, edge) == Int(faces_on(faces, edge) == 1)
+    is_listed_rightly(result.holes, result.strays, faces, is_party, edge)
   }
 
   claim every hole in result.holes { is_simple(hole) }
-  claim every hole in result.holes { 2 * agreeing_neighbors(hole, faces) >= hole.size }
+  claim every hole in result.holes { 2 * agreeing_neighbors(hole, faces, is_party) >= hole.size }
 
-  rim = rim_of(welded, faces)
+  rim = rim_of(welded, faces) + seam_sides(welded, faces, is_party)
 
   // With no crowded edge there's no party wall, and every open edge belongs in a hole.
   inner = if has_crowded_edge {
-    inner_edges(welded, rim.map(side => side.edge()))
+    inner_edges(welded, is_party, rim.map(side => side.edge()))
   } else {
     Set<Edge>()
   }
@@ -148,13 +184,17 @@ fn openings(welded: Mesh, faces: [Face], has_crowded_edge: Bool) -> Tracing {
   }
 
   prove every edge: Edge { inner.keys().count_of(edge) == Int(inner.has(edge)) }
-  prove every side in outer { has_side(faces, side.reversed()) }
+  prove every side in outer { has_neighbor(faces, is_party, side.reversed()) }
   var tracing = trace_holes(outer)
-  prove every hole in tracing.holes { 2 * agreeing_neighbors(hole, faces) >= hole.size } by {
-    fills_agree(hole, outer, faces)
+  prove every hole in tracing.holes {
+    2 * agreeing_neighbors(hole, faces, is_party) >= hole.size
+  } by {
+    fills_agree(hole, outer, faces, is_party)
   }
 
+  // A seam that closes no hole isn't listed.
   tracing.strays.append(inner.keys())
+  tracing.strays.retain(edge => welded.edges[edge].count == 1)
   tracing
 }
 

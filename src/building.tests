@@ -87,7 +87,9 @@ test "the report on any soup matches a count of each edge's faces" (scraps: List
       edge = Edge { low, high }
       (up, down) = (steps(rings, low, high), steps(rings, high, low))
       in_holes = steps(report.holes, low, high) + steps(report.holes, high, low)
-      expect in_holes + report.strays.count(other => other == edge) == Int(up + down == 1)
+      closes_hole = in_holes == 1 and is_seam_in(report, edge)
+      in_strays = report.strays.count(other => other == edge)
+      expect in_holes - Int(closes_hole) + in_strays == Int(up + down == 1)
       expect report.crowded.count(other => other == edge) == Int(up + down > 2)
       expect report.twisted.count(other => other == edge) == Int(up + down == 2 and up != down)
       if up + down is not 0 | 2 { is_closed = false }

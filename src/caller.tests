@@ -132,7 +132,8 @@ pub fn Report.expect_true_to_its_faces(self) {
     for low in 1..high {
       (up, down) = (steps(@faces, low, high), steps(@faces, high, low))
       in_holes = steps(@holes, low, high) + steps(@holes, high, low)
-      expect in_holes + steps(@strays, low, high) == Int(up + down == 1)
+      closes_hole = in_holes == 1 and up + down == 2 and @could_be_seam([low, high])
+      expect in_holes - Int(closes_hole) + steps(@strays, low, high) == Int(up + down == 1)
       expect steps(@crowded, low, high) == Int(up + down > 2)
       expect steps(@twisted, low, high) == Int(up + down == 2 and up != down)
       if up + down is not 0 | 2 { is_closed = false }

@@ -29,6 +29,12 @@ pub fn Face.sides(self) -> [Side; 3] {
   [Side { from: @a, to: @b }, Side { from: @b, to: @c }, Side { from: @c, to: @a }]
 }
 
+pub fn Face.side_on(self, edge: Edge) -> Side {
+  claim result.edge() == edge and @runs(result.from, result.to)
+
+  @sides().first_where(side => side.edge() == edge) else panic("the face has the edge")
+}
+
 // Two faces on an edge are turned the same way if they run along it in opposite directions.
 pub fn Face.agrees_with(self, neighbor: Face, edge: Edge) -> Bool {
   claim if @has_edge(edge) and neighbor.has_edge(edge) {

@@ -218,17 +218,16 @@ fn turn_party_walls(
   patches: [List<FaceIndex>],
   edit flips: [Bool],
 ) {
-  if not is_party.has(true) { return }
+  seams = rooms.seams(building, is_party)
+  if seams.is_empty() { return }
   patch_of = patch_numbers(patches, flips.size)
   var agreeing = List.filled(patches.size, 0), twisted = List.filled(patches.size, 0)
-  for edge, on in building.edges {
-    if on.count != 2 or is_party[on.first] == is_party[on.last] { continue }
-    wall = patch_of[if is_party[on.first] { on.first } else { on.last }]
-    arrived_agreeing = building.faces[on.first].agrees_with(building.faces[on.last], edge)
-    if arrived_agreeing == (flips[on.first] == flips[on.last]) {
-      agreeing[wall] += 1
+  for seam in seams {
+    arrived_agreeing = building.faces[seam.wall].agrees_with(building.faces[seam.outer], seam.edge)
+    if arrived_agreeing == (flips[seam.wall] == flips[seam.outer]) {
+      agreeing[patch_of[seam.wall]] += 1
     } else {
-      twisted[wall] += 1
+      twisted[patch_of[seam.wall]] += 1
     }
   }
 

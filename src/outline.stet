@@ -1,23 +1,60 @@
 // Chooses one loop where open edges could make several, as they do under a floorless terrace.
 //
 // Two edges are in the same tangle if a loop can run along both without passing a vertex twice. A
-// tangle's hole is its outline, as seen from above.
-import graph { Network }
+// tangle's hole is its outline, as seen from above. Seams count here as open edges do.
+import graph { Network, UnionFind }
 import vectors { Vec3 }
 import ./face { Edge, Side, VertexIndex }
 import ./mesh { Mesh }
 
-// The open edges that aren't on their tangle's outline.
-pub fn inner_edges(building: Mesh, rim: [Edge]) -> Set<Edge> {
+// The edges that are left out of their tangle's holes.
+pub fn inner_edges(building: Mesh, is_party: [Bool], rim: [Edge]) -> Set<Edge> {
   claim every edge in result { rim.has(edge) }
 
-  var inner = Set<Edge>()
+  // No two tangles share two vertices, so one tangle's chains can't join those of another.
+  var inner = Set<Edge>(), chains = UnionFind.new()
   for tangle in tangles(building.vertices.size, rim) {
-    outer = Set.of(outline_of(building, tangle).map(side => side.edge()))
+    outer = hole_edges(building, is_party, tangle, edit chains)
     inner.extend(tangle.filter(edge => not outer.has(edge)))
   }
 
   inner
+}
+
+fn hole_edges(
+  building: Mesh,
+  is_party: [Bool],
+  tangle: [Edge],
+  edit chains: UnionFind,
+) -> Set<Edge> {
+  // A party wall's open edges cross a gap, so they're left out if the others go all the way round.
+  around = tangle.filter(edge => {
+    on = building.edges[edge]
+    not is_party[on.first] or not is_party[on.last]
+  })
+
+  goes_round = makes_loops(around)
+  outline = outline_of(building, if goes_round { around[..] } else { tangle })
+  if not goes_round or around.all(edge => building.edges[edge].count == 1) {
+    return Set.of(outline.map(side => side.edge()))
+  }
+
+  // Gaps beside party walls may touch each other in a ring, and then one outline would hide some.
+  for edge in around { _ = chains.union(edge.low, edge.high) }
+  chain = chains.find(outline[0].from)
+  Set.of(around.filter(edge => chains.find(edge.low) == chain))
+}
+
+// Whether there are some edges, and an even number of them meet at each vertex.
+fn makes_loops(edges: [Edge]) -> Bool {
+  var loose_ends = Set<VertexIndex>()
+  for edge in edges {
+    for end in [edge.low, edge.high] {
+      if not loose_ends.add(end) { loose_ends.swap_remove(end) }
+    }
+  }
+
+  loose_ends.is_empty() and not edges.is_empty()
 }
 
 // These are the graph's biconnected components. After a depth-first search, each edge joins a
@@ -36,7 +73,7 @@ fn tangles(vertex_count: Size, edges: [Edge]) -> List<List<Edge>> {
   for rank, vertex in order { ranks[vertex] = rank }
 
   // By rank, the highest ancestor that a vertex or any of its descendants has an edge to.
-  var reach = List.filled(order.size, 0), joined = graph.UnionFind.new()
+  var reach = List.filled(order.size, 0), joined = UnionFind.new()
   for rank, vertex in order {
     ancestors = network.successors(vertex).map(other => ranks[other]).filter(other => other > rank)
     parent = ancestors.min() else continue

@@ -1,8 +1,8 @@
 // What a caller is told of houses that share party walls, when they have gaps or flipped faces.
 import random
-import ./geometry { Triangle }
+import ./geometry { Point, Triangle }
 import ./houses {
-  Roof, Terrace, block, drawn_terrace, edges_of, faces_on, floorless, house, roofed, row,
+  Outcome, Roof, Terrace, block, drawn_terrace, edges_of, faces_on, floorless, house, roofed, row,
   row_with_floors, spot, spots,
 }
 import ./shapes { tri }
@@ -170,16 +170,45 @@ test "a floor or roof that's missing from the middle of a block is a hole, with 
   terrace.sent(edit rng).expect_openings([rim], [])
 }
 
-test "filling the holes of any row or block closes its outer faces" (seed: u64) {
-  var rng = random.new(seed)
-  terrace = drawn_terrace(edit rng)
-  outcome = terrace.sent(edit rng)
-
-  // Each edge is then run along once in each direction.
+// With the holes filled, each edge is run along once in each direction.
+fn expect_closed_by_holes(terrace: Terrace, outcome: Outcome) {
   rings = terrace.outer.map(one => copy one.corners()[..]) + outcome.holes
   sides =
     rings.flat_map(ring => List.filled_by(ring.size, i => (ring[i], ring[(i + 1) % ring.size])))
   expect Set.of(sides).size == sides.size
   expect Set.of(sides) == Set.of(sides.map(((from, to)) => (to, from)))
   expect outcome.strays.all(ends => faces_on(terrace.party, ends) == 1)
+}
+
+test "filling the holes of any row or block closes its outer faces" (seed: u64) {
+  var rng = random.new(seed)
+  terrace = drawn_terrace(edit rng)
+  expect_closed_by_holes(terrace, terrace.sent(edit rng))
+}
+
+test "a row of three that's inside out and lacks any two outer triangles can be mended" {
+  var rng = random.new(1)
+  whole = row(3)
+  for i, one in whole.outer {
+    for other in whole.outer[..i] {
+      rest = whole.without([one, other])
+      outcome = rest.sent(edit rng, turned_over: rest.outer)
+      expect outcome.inward_count(rest.outer) == 0
+      expect_closed_by_holes(rest, outcome)
+    }
+  }
+}
+
+test "gaps in a floorless row's front that touch each other and its foot are all in holes" {
+  var rng = random.new(u64(each(0..20)))
+  terrace = row_with_floors(3, []).without([house(0)[3], house(6)[3]])
+  expect_closed_by_holes(terrace, terrace.sent(edit rng))
+}
+
+test "a row with no front has one hole, and the ends of its party walls are strays" {
+  var rng = random.new(u64(each(0..20)))
+  terrace = row(3).without([0, 6, 12].flat_map(x => copy house(x)[2..4]))
+  front = [0, 6, 12, 18].map(x => spot(x, 0))[..] + [18, 12, 6, 0].map(x => spot(x, 0, 8))
+  ends: List<List<Point>> = [[spot(6, 0), spot(6, 0, 8)], [spot(12, 0), spot(12, 0, 8)]]
+  terrace.sent(edit rng).expect_openings([front], ends)
 }

@@ -49,6 +49,21 @@ pub fn Rooms.room_at(self, skin: Skin) -> Room? {
   if @by_skin.is_empty() { none } else { @by_skin[skin] }
 }
 
+// An edge that has just a party wall and one outer face.
+pub data Seam { edge: Edge, wall: FaceIndex, outer: FaceIndex }
+
+pub fn seams(building: Mesh, is_party: [Bool]) -> List<Seam> {
+  var found = List<Seam>()
+  if not is_party.has(true) { return found }
+  for edge, on in building.edges {
+    if on.count != 2 or is_party[on.first] == is_party[on.last] { continue }
+    (wall, outer) = if is_party[on.first] { (on.first, on.last) } else { (on.last, on.first) }
+    found.push(Seam { edge, wall, outer })
+  }
+
+  found
+}
+
 // Solids that cut through each other have one room on both sides of a wall.
 fn are_two(one: Room?, other: Room?) -> Bool {
   one is not none and other is not none and one != other

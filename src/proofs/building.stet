@@ -25,9 +25,10 @@ proof fn turning_keeps_counts(turned: [Triangle], triangles: [Triangle], given: 
   }
 }
 
-proof fn fills_agree(hole: Hole, sides: [Side], faces: [Face]) {
-  require mostly_follows(hole, sides), every side in sides { has_side(faces, side.reversed()) }
-  claim 2 * agreeing_neighbors(hole, faces) >= hole.size
+proof fn fills_agree(hole: Hole, sides: [Side], faces: [Face], is_party: [Bool]) {
+  require mostly_follows(hole, sides)
+  require every side in sides { has_neighbor(faces, is_party, side.reversed()) }
+  claim 2 * agreeing_neighbors(hole, faces, is_party) >= hole.size
 }
 
 proof fn twist_is_in_its_faces(welded: Mesh, faces: [Face], edge: Edge) {
