@@ -1,6 +1,6 @@
 // These tests run the real main on a simulated network and clock.
 import tasks
-import server/scenarios { checkpoint, close, send_sigterm, wait, write_bytes }
+import server/scenarios { checkpoint, close, run_command, send_sigterm, wait, write_bytes }
 
 with scenarios
 
@@ -143,5 +143,13 @@ test "a caller who finds the server full is told so, and gets in once there's ro
     expect send("a", "end\n") == "{welded_roof}{one_roof_done}"
     close("a")
     expect send("c", "weld 0\n") == "ready 0\n"
+  })
+}
+
+// The help is written from the option's own default.
+test "by default a caller may hold 4,000,000 faces" {
+  scenarios.run(main, autostart: false, () => {
+    lines = run_command("--help").stdout.lines().map(line => copy line)
+    expect lines.any(line => line.contains("--max-held") and line.ends_with("(4000000 by default)"))
   })
 }
