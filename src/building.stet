@@ -152,6 +152,7 @@ fn add_open_sides(edit rim: List<Side>, welded: Mesh, given: Face) {
 // The outer faces' sides along the seams.
 fn seam_sides(welded: Mesh, faces: [Face], is_party: [Bool]) -> List<Side> {
   proved require is_turning_of(faces, welded.faces)
+  proved require every edge: Edge { faces_on(faces, edge) == faces_on(welded.faces, edge) }
   claim every side in result {
     is_seam(faces, is_party, side.edge()) and has_outer_side(faces, is_party, side)
   }

@@ -49,6 +49,13 @@ pub spec fn names_its_faces(on: EdgeFaces, edge: Edge, faces: [Face]) -> Bool {
     }
 }
 
+// Whether these two faces, and no others, are on the edge.
+pub spec fn are_paired(building: Mesh, edge: Edge, one: Int, other: Int) -> Bool {
+  building.edges.get(edge) is some(on)
+    and on.count == 2
+    and ((on.first == one and on.last == other) or (on.first == other and on.last == one))
+}
+
 spec fn single_edges(edges: Map<Edge, EdgeFaces>) -> Int {
   edges.values().count(faces => faces.count == 1)
 }

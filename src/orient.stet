@@ -3,16 +3,16 @@
 // It works on one patch at a time: the faces that can be reached from each other across edges that
 // have exactly two faces. Where three or more meet, no two of them have to agree. A patch also ends
 // at a seam, since a party wall may not be able to agree with both of its houses.
-part proofs/orient
+part orient_walls, proofs/orient
 
 import ./blocks
 import ./face {
   Edge, Face, FaceIndex, faces_on, has_only_forced_twists, is_seam, is_turning_of, is_twisted,
   keeps_outer_faces, twists_only_seams, twists_only_where,
 }
-import ./mesh { Mesh }
+import ./mesh { Mesh, are_paired }
 import ./outside
-import ./rooms { Rooms }
+import ./rooms { Rooms, Seam }
 
 pub fn turned_faces(building: Mesh, layout: Rooms) -> List<Face> {
   proved require layout.is_party.size == building.faces.size
@@ -27,10 +27,13 @@ pub fn turned_faces(building: Mesh, layout: Rooms) -> List<Face> {
   patches = spread_all(building, is_party, edit flips)
   spec agreed = flips
   turn_outward(building, layout, patches, edit flips)
+  proof stays_patchwork(building, is_party, agreed, flips, patches)
   turn_party_walls(building, is_party, patches, edit flips)
+  proof stays_patchwork(building, is_party, agreed, flips, patches)
   faces = List.filled_by(building.faces.size, at => turned(building.faces[at], flips[at]))
   proof twists_are_seen_in_flips(building, flips, faces)
-  proof twists_are_forced(building, is_party, agreed, patches, faces)
+  proof other_twists_are_seams(building, is_party, faces)
+  proof twists_are_forced(building, is_party, flips, patches, faces)
   faces
 }
 
@@ -53,7 +56,7 @@ fn spread_all(building: Mesh, is_party: [Bool], edit flips: [Bool]) -> List<List
   for seed in 0..building.faces.size {
     invariant keeps_agreements(building, is_party, is_reached, flips, false)
     invariant every patch in patches {
-      is_whole(building, is_party, patch) and is_tied(building, flips, patch)
+      is_whole(building, is_party, patch) and is_tied(building, is_party, flips, patch)
     }
 
     invariant every patch in patches {
@@ -88,7 +91,7 @@ fn spread(
   proved require is_reached.get(seed) == false and has_no_frontier(building, is_party, is_reached)
   proved require keeps_agreements(building, is_party, is_reached, flips, false)
   claim result.has(seed) and is_newly_reached(result, old is_reached, is_reached)
-  claim is_whole(building, is_party, result) and is_tied(building, flips, result)
+  claim is_whole(building, is_party, result) and is_tied(building, is_party, flips, result)
   claim has_no_frontier(building, is_party, is_reached)
   claim are_settled(old is_reached, is_reached, old flips, flips)
   claim keeps_agreements(building, is_party, is_reached, flips, false)
@@ -99,7 +102,7 @@ fn spread(
   spec var next_flip = flips[seed]
   while done < patch.size {
     // A face only joins the patch by agreeing with one that's in it.
-    invariant is_tied(building, flips, patch)
+    invariant is_tied(building, is_party, flips, patch)
     invariant patch.has(seed) and is_newly_reached(patch, old is_reached, is_reached)
     invariant 0 <= done <= followed <= patch.size
     invariant every k in 0..done {
@@ -146,9 +149,9 @@ fn reach_neighbors(
   edit is_reached: [Bool],
 ) {
   proved require flips.size == building.faces.size and is_reached.size == flips.size
-  proved require patch.has(index) and is_tied(building, flips, patch)
+  proved require patch.has(index) and is_tied(building, is_party, flips, patch)
   proved require every each in patch { is_reached.get(each) == true }
-  claim (old patch).is_prefix_of(patch) and is_tied(building, flips, patch)
+  claim (old patch).is_prefix_of(patch) and is_tied(building, is_party, flips, patch)
   claim is_newly_reached(patch[old patch.size..], old is_reached, is_reached)
   claim are_settled(old is_reached, is_reached, old flips, flips)
   claim every each in patch[old patch.size..] {
@@ -162,7 +165,7 @@ fn reach_neighbors(
 
   current = building.faces[index]
   for i, side in current.sides() {
-    invariant (old patch).is_prefix_of(patch) and is_tied(building, flips, patch)
+    invariant (old patch).is_prefix_of(patch) and is_tied(building, is_party, flips, patch)
     invariant is_newly_reached(patch[old patch.size..], old is_reached, is_reached)
     invariant every each in patch { is_reached.get(each) == true }
     invariant are_settled(old is_reached, is_reached, old flips, flips)
@@ -184,10 +187,10 @@ fn reach_neighbors(
     spec before = flips
     is_reached[neighbor] = true
     flips[neighbor] = flips[index] != across_twists
-    proof stays_tied(building, before, flips, patch)
+    proof stays_tied(building, is_party, before, flips, patch)
     prove are_paired(building, side.edge(), index, neighbor)
     prove not is_twisted_by(building, flips, side.edge())
-    proof tie_on(building, flips, patch, index, side.edge(), neighbor)
+    proof tie_on(building, is_party, flips, patch, index, side.edge(), neighbor)
     patch.push(neighbor)
   }
 }
@@ -195,11 +198,7 @@ fn reach_neighbors(
 // Turns over each patch that's inside out.
 fn turn_outward(building: Mesh, layout: Rooms, patches: [List<FaceIndex>], edit flips: [Bool]) {
   proved require every patch in patches { is_whole(building, layout.is_party, patch) }
-  claim every edge: Edge {
-    if binds(building, layout.is_party, edge) {
-      is_twisted_by(building, flips, edge) == is_twisted_by(building, old flips, edge)
-    }
-  }
+  claim keeps_bonds(building, layout.is_party, old flips, flips)
 
   surfaces = patches.map(patch => {
     outside.Patch(building, patch.map(index => turned(building.faces[index], flips[index])))
@@ -209,41 +208,6 @@ fn turn_outward(building: Mesh, layout: Rooms, patches: [List<FaceIndex>], edit 
   for at, patch in patches {
     if is_inside_out[at] { turn_over(patch, edit flips) }
   }
-}
-
-// Turns over each party wall that disagrees with most of the outer faces along its seams.
-fn turn_party_walls(
-  building: Mesh,
-  is_party: [Bool],
-  patches: [List<FaceIndex>],
-  edit flips: [Bool],
-) {
-  seams = rooms.seams(building, is_party)
-  if seams.is_empty() { return }
-  patch_of = patch_numbers(patches, flips.size)
-  var agreeing = List.filled(patches.size, 0), twisted = List.filled(patches.size, 0)
-  for seam in seams {
-    arrived_agreeing = building.faces[seam.wall].agrees_with(building.faces[seam.outer], seam.edge)
-    if arrived_agreeing == (flips[seam.wall] == flips[seam.outer]) {
-      agreeing[patch_of[seam.wall]] += 1
-    } else {
-      twisted[patch_of[seam.wall]] += 1
-    }
-  }
-
-  for at, wall in patch_of {
-    if is_party[at] and twisted[wall] > agreeing[wall] { flips[at] = not flips[at] }
-  }
-}
-
-// For each face, the place of its patch in the list.
-fn patch_numbers(patches: [List<FaceIndex>], face_count: Size) -> List<Int> {
-  var numbers = List.filled(face_count, 0)
-  for number, patch in patches {
-    for index in patch { numbers[index] = number }
-  }
-
-  numbers
 }
 
 fn turn_over(patch: [FaceIndex], edit flips: [Bool]) {

@@ -6,7 +6,7 @@ import graph { UnionFind }
 import math { pi }
 import ./book { Page, Skin, back, front, opening_after }
 import ./face { Edge, Face, FaceIndex, faces_on }
-import ./mesh { Mesh }
+import ./mesh { Mesh, are_paired }
 
 // The space in a house. It goes by the number of one of its skins.
 pub type Room = u32
@@ -52,10 +52,22 @@ pub fn Rooms.room_at(self, skin: Skin) -> Room? {
 // An edge that has just a party wall and one outer face.
 pub data Seam { edge: Edge, wall: FaceIndex, outer: FaceIndex }
 
+pub spec fn Seam.is_in(self, building: Mesh, is_party: [Bool]) -> Bool {
+  are_paired(building, @edge, @wall, @outer)
+    and is_party.get(@wall) == true
+    and is_party.get(@outer) == false
+}
+
 pub fn seams(building: Mesh, is_party: [Bool]) -> List<Seam> {
+  claim every seam: Seam { result.has(seam) == seam.is_in(building, is_party) }
+
   var found = List<Seam>()
   if not is_party.has(true) { return found }
   for edge, on in building.edges {
+    invariant every seam: Seam {
+      found.has(seam) == (seam.is_in(building, is_party) and not _rest.has(seam.edge))
+    }
+
     if on.count != 2 or is_party[on.first] == is_party[on.last] { continue }
     (wall, outer) = if is_party[on.first] { (on.first, on.last) } else { (on.last, on.first) }
     found.push(Seam { edge, wall, outer })

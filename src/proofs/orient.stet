@@ -1,14 +1,8 @@
 // Why the turning that's chosen can't be bettered. Each patch is tied together by edges whose faces
 // agree, so a rival that keeps those edges turns over all of a patch or none of it. And both faces
-// of a twisted edge are in one patch, so that edge stays twisted.
+// of a twisted edge are in one patch, so that edge stays twisted, unless it's a seam. Then its wall
+// is held by another seam, so only turning an outer face would mend it.
 part of orient
-
-// Whether these two faces, and no others, are on the edge.
-spec fn are_paired(building: Mesh, edge: Edge, one: Int, other: Int) -> Bool {
-  building.edges.get(edge) is some(on)
-    and on.count == 2
-    and ((on.first == one and on.last == other) or (on.first == other and on.last == one))
-}
 
 // Whether the edge has two faces and isn't a seam, so that they're in one patch.
 spec fn binds(building: Mesh, is_party: [Bool], edge: Edge) -> Bool {
@@ -57,14 +51,22 @@ spec fn flip_of(index: FaceIndex, is_reached: [Bool], flips: [Bool], next_flip: 
 }
 
 // Each face after the first agrees with a neighbor that comes before it.
-spec fn is_tied(building: Mesh, flips: [Bool], patch: [FaceIndex]) -> Bool {
-  every k in 1..patch.size { is_tied_to(building, flips, patch[k], patch[..k]) }
+spec fn is_tied(building: Mesh, is_party: [Bool], flips: [Bool], patch: [FaceIndex]) -> Bool {
+  every k in 1..patch.size { is_tied_to(building, is_party, flips, patch[k], patch[..k]) }
 }
 
-spec fn is_tied_to(building: Mesh, flips: [Bool], index: FaceIndex, earlier: [FaceIndex]) -> Bool {
+spec fn is_tied_to(
+  building: Mesh,
+  is_party: [Bool],
+  flips: [Bool],
+  index: FaceIndex,
+  earlier: [FaceIndex],
+) -> Bool {
   any edge: Edge {
     any other in earlier {
-      are_paired(building, edge, other, index) and not is_twisted_by(building, flips, edge)
+      are_paired(building, edge, other, index)
+        and binds(building, is_party, edge)
+        and not is_twisted_by(building, flips, edge)
     }
   }
 }
@@ -86,7 +88,7 @@ spec fn is_patchwork(
   patches: [List<FaceIndex>],
 ) -> Bool {
   (every patch in patches {
-    is_whole(building, is_party, patch) and is_tied(building, flips, patch)
+    is_whole(building, is_party, patch) and is_tied(building, is_party, flips, patch)
   })
     and every index: FaceIndex {
       index >= building.faces.size or any patch in patches { patch.has(index) }
@@ -140,23 +142,31 @@ spec fn is_crossed(
   }
 }
 
-proof fn stays_tied(building: Mesh, before: [Bool], flips: [Bool], patch: [FaceIndex]) {
-  require is_tied(building, before, patch)
+proof fn stays_tied(
+  building: Mesh,
+  is_party: [Bool],
+  before: [Bool],
+  flips: [Bool],
+  patch: [FaceIndex],
+) {
+  require is_tied(building, is_party, before, patch)
   require every index in patch { flips.get(index) == before.get(index) }
-  claim is_tied(building, flips, patch)
+  claim is_tied(building, is_party, flips, patch)
 }
 
 proof fn tie_on(
   building: Mesh,
+  is_party: [Bool],
   flips: [Bool],
   patch: [FaceIndex],
   index: FaceIndex,
   edge: Edge,
   neighbor: FaceIndex,
 ) {
-  require is_tied(building, flips, patch), patch.has(index)
+  require is_tied(building, is_party, flips, patch), patch.has(index)
   require are_paired(building, edge, index, neighbor), not is_twisted_by(building, flips, edge)
-  claim is_tied(building, flips, patch + [neighbor])
+  require binds(building, is_party, edge)
+  claim is_tied(building, is_party, flips, patch + [neighbor])
 }
 
 proof fn twists_are_seen_in_flips(building: Mesh, flips: [Bool], faces: [Face]) {
@@ -192,6 +202,7 @@ proof fn twist_follows_faces(
 
 proof fn patch_turns_as_one(
   building: Mesh,
+  is_party: [Bool],
   flips: [Bool],
   faces: [Face],
   rival: [Face],
@@ -203,7 +214,9 @@ proof fn patch_turns_as_one(
     is_twisted(faces, edge) == is_twisted_by(building, flips, edge)
   }
 
-  require twists_only_where(rival, faces), is_tied(building, flips, patch), 0 <= k < patch.size
+  require twists_only_where(rival, faces),
+    is_tied(building, is_party, flips, patch),
+    0 <= k < patch.size
   claim (rival.get(patch[k]) == faces.get(patch[k])) == (rival.get(patch[0]) == faces.get(patch[0]))
   decreases k
 
@@ -211,7 +224,7 @@ proof fn patch_turns_as_one(
     prove every j in 0..k {
       (rival.get(patch[j]) == faces.get(patch[j])) == (rival.get(patch[0]) == faces.get(patch[0]))
     } by {
-      patch_turns_as_one(building, flips, faces, rival, patch, j)
+      patch_turns_as_one(building, is_party, flips, faces, rival, patch, j)
     }
 
     prove every edge: Edge {
@@ -225,6 +238,116 @@ proof fn patch_turns_as_one(
       twist_follows_faces(building, faces, rival, edge, other, patch[k])
     }
   }
+}
+
+// Whether each wall that has a twisted seam also has one that isn't.
+spec fn are_walls_held(
+  building: Mesh,
+  is_party: [Bool],
+  flips: [Bool],
+  patches: [List<FaceIndex>],
+) -> Bool {
+  every seam: Seam {
+    if seam.is_in(building, is_party) and is_twisted_by(building, flips, seam.edge) {
+      any other: Seam {
+        other.is_in(building, is_party)
+          and not is_twisted_by(building, flips, other.edge)
+          and any patch in patches { patch.has(seam.wall) and patch.has(other.wall) }
+      }
+    }
+  }
+}
+
+proof fn walls_are_held(
+  building: Mesh,
+  is_party: [Bool],
+  flips: [Bool],
+  patches: [List<FaceIndex>],
+  seams: [Seam],
+  patch_of: [Int],
+) {
+  require every seam: Seam { seams.has(seam) == seam.is_in(building, is_party) }
+  require every seam in seams {
+    patch_of.get(seam.wall) is some(k) and patches.get(k) is some(patch) and patch.has(seam.wall)
+  }
+
+  require every seam in seams {
+    any other in seams {
+      patch_of[other.wall] == patch_of[seam.wall] and not is_twisted_by(building, flips, other.edge)
+    }
+  }
+
+  claim are_walls_held(building, is_party, flips, patches)
+}
+
+// Whether a rival has turned over both faces or neither, if they're in one patch.
+spec fn turns_patches_whole(rival: [Face], faces: [Face], patches: [List<FaceIndex>]) -> Bool {
+  every patch in patches {
+    every one in patch {
+      every other in patch {
+        (rival.get(one) == faces.get(one)) == (rival.get(other) == faces.get(other))
+      }
+    }
+  }
+}
+
+proof fn patches_turn_whole(
+  building: Mesh,
+  is_party: [Bool],
+  flips: [Bool],
+  patches: [List<FaceIndex>],
+  faces: [Face],
+  rival: [Face],
+) {
+  require is_turning_of(faces, building.faces), is_turning_of(rival, faces)
+  require every edge: Edge {
+    is_twisted(faces, edge) == is_twisted_by(building, flips, edge)
+  }
+
+  require twists_only_where(rival, faces), is_patchwork(building, is_party, flips, patches)
+  claim turns_patches_whole(rival, faces, patches)
+
+  prove every patch in patches {
+    every k in 0..patch.size {
+      (rival.get(patch[k]) == faces.get(patch[k])) == (rival.get(patch[0]) == faces.get(patch[0]))
+    }
+  } by {
+    patch_turns_as_one(building, is_party, flips, faces, rival, patch, k)
+  }
+}
+
+// A rival that keeps the outer faces can't turn a wall, or it would twist the seam that holds it.
+proof fn seam_stays(
+  building: Mesh,
+  is_party: [Bool],
+  flips: [Bool],
+  patches: [List<FaceIndex>],
+  faces: [Face],
+  rival: [Face],
+  seam: Seam,
+) {
+  require is_turning_of(faces, building.faces), is_turning_of(rival, faces)
+  require every edge: Edge {
+    is_twisted(faces, edge) == is_twisted_by(building, flips, edge)
+  }
+
+  require twists_only_where(rival, faces), turns_patches_whole(rival, faces, patches)
+  require are_walls_held(building, is_party, flips, patches)
+  require keeps_outer_faces(rival, faces, is_party)
+  require seam.is_in(building, is_party), is_twisted(faces, seam.edge)
+  claim is_twisted(rival, seam.edge)
+
+  prove every other: Seam {
+    if other.is_in(building, is_party) and not is_twisted_by(building, flips, other.edge) {
+      rival.get(other.wall) == faces.get(other.wall)
+    }
+  } by {
+    twist_follows_faces(building, faces, rival, other.edge, other.wall, other.outer)
+  }
+
+  prove rival.get(seam.wall) == faces.get(seam.wall)
+
+  twist_follows_faces(building, faces, rival, seam.edge, seam.wall, seam.outer)
 }
 
 proof fn twist_stays(
@@ -242,18 +365,19 @@ proof fn twist_stays(
   }
 
   require twists_only_where(rival, faces), is_patchwork(building, is_party, flips, patches)
+  require is_party.size == faces.size, are_walls_held(building, is_party, flips, patches)
   require is_twisted(faces, edge)
+  require binds(building, is_party, edge) or keeps_outer_faces(rival, faces, is_party)
   claim is_twisted(rival, edge)
 
+  patches_turn_whole(building, is_party, flips, patches, faces, rival)
   if building.edges.get(edge) is some(on) {
-    twist_follows_faces(building, faces, rival, edge, on.first, on.last)
-    if patches.first_where(each => each.has(on.first)) is some(patch) {
-      prove patch.has(on.last)
-      prove every k in 0..patch.size {
-        (rival.get(patch[k]) == faces.get(patch[k])) == (rival.get(patch[0]) == faces.get(patch[0]))
-      } by {
-        patch_turns_as_one(building, flips, faces, rival, patch, k)
-      }
+    if binds(building, is_party, edge) {
+      twist_follows_faces(building, faces, rival, edge, on.first, on.last)
+      prove any patch in patches { patch.has(on.first) and patch.has(on.last) }
+    } else {
+      (wall, outer) = if is_party[on.first] { (on.first, on.last) } else { (on.last, on.first) }
+      seam_stays(building, is_party, flips, patches, faces, rival, Seam { edge, wall, outer })
     }
   }
 }
@@ -270,17 +394,66 @@ proof fn twists_are_forced(
     is_twisted(faces, edge) == is_twisted_by(building, flips, edge)
   }
 
+  require is_party.size == faces.size, are_walls_held(building, is_party, flips, patches)
+  require twists_bind_or_are_seams(building, is_party, faces)
   claim has_only_forced_twists(faces, is_party)
 
   prove every rival: List<Face> {
     every edge: Edge {
       if is_turning_of(rival, faces)
           and twists_only_where(rival, faces)
-          and is_twisted(faces, edge) {
+          and is_twisted(faces, edge)
+          and (binds(building, is_party, edge) or keeps_outer_faces(rival, faces, is_party)) {
         is_twisted(rival, edge)
       }
     }
   } by {
     twist_stays(building, is_party, flips, patches, faces, rival, edge)
+  }
+}
+
+spec fn twists_bind_or_are_seams(building: Mesh, is_party: [Bool], faces: [Face]) -> Bool {
+  every edge: Edge {
+    if is_twisted(faces, edge) {
+      binds(building, is_party, edge) or is_seam(faces, is_party, edge)
+    }
+  }
+}
+
+proof fn other_twists_are_seams(building: Mesh, is_party: [Bool], faces: [Face]) {
+  require is_turning_of(faces, building.faces), is_party.size == faces.size
+  claim twists_bind_or_are_seams(building, is_party, faces)
+
+  prove every edge: Edge { faces_on(faces, edge) == faces_on(building.faces, edge) }
+}
+
+spec fn keeps_bonds(building: Mesh, is_party: [Bool], before: [Bool], flips: [Bool]) -> Bool {
+  every edge: Edge {
+    if binds(building, is_party, edge) {
+      is_twisted_by(building, flips, edge) == is_twisted_by(building, before, edge)
+    }
+  }
+}
+
+proof fn stays_patchwork(
+  building: Mesh,
+  is_party: [Bool],
+  before: [Bool],
+  flips: [Bool],
+  patches: [List<FaceIndex>],
+) {
+  require is_patchwork(building, is_party, before, patches)
+  require keeps_bonds(building, is_party, before, flips)
+  claim is_patchwork(building, is_party, flips, patches)
+}
+
+// Whether each face has the number of the last patch that it's in.
+spec fn names_last_patches(numbers: [Int], patches: [List<FaceIndex>]) -> Bool {
+  every k, patch in patches {
+    every index: FaceIndex {
+      if index < numbers.size and patch.has(index) {
+        k <= numbers[index] < patches.size and patches[numbers[index]].has(index)
+      }
+    }
   }
 }
