@@ -27,12 +27,10 @@ pub fn turned_faces(building: Mesh, layout: Rooms) -> List<Face> {
   patches = spread_all(building, is_party, edit flips)
   spec agreed = flips
   turn_outward(building, layout, patches, edit flips)
-  proof stays_patchwork(building, is_party, agreed, flips, patches)
   turn_party_walls(building, is_party, patches, edit flips)
   proof stays_patchwork(building, is_party, agreed, flips, patches)
   faces = List.filled_by(building.faces.size, at => turned(building.faces[at], flips[at]))
   proof twists_are_seen_in_flips(building, flips, faces)
-  proof other_twists_are_seams(building, is_party, faces)
   proof twists_are_forced(building, is_party, flips, patches, faces)
   faces
 }

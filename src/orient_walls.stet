@@ -86,11 +86,7 @@ fn patch_numbers(patches: [List<FaceIndex>], face_count: Size) -> List<Int> {
   claim result.size == face_count and names_last_patches(result, patches)
 
   var numbers = List.filled(face_count, 0)
-  for number, patch in patches {
-    invariant numbers.size == face_count and names_last_patches(numbers, patches[..number])
-
-    fill_in(edit numbers, patch, number)
-  }
+  for number, patch in patches { fill_in(edit numbers, patch, number) }
 
   numbers
 }

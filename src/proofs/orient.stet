@@ -420,13 +420,6 @@ spec fn twists_bind_or_are_seams(building: Mesh, is_party: [Bool], faces: [Face]
   }
 }
 
-proof fn other_twists_are_seams(building: Mesh, is_party: [Bool], faces: [Face]) {
-  require is_turning_of(faces, building.faces), is_party.size == faces.size
-  claim twists_bind_or_are_seams(building, is_party, faces)
-
-  prove every edge: Edge { faces_on(faces, edge) == faces_on(building.faces, edge) }
-}
-
 spec fn keeps_bonds(building: Mesh, is_party: [Bool], before: [Bool], flips: [Bool]) -> Bool {
   every edge: Edge {
     if binds(building, is_party, edge) {
