@@ -59,12 +59,12 @@ def terrain(size):
     yield "end\n"
 
 
-def terrace(houses):
-    """A row of 10 m cubes with no floors, in any order."""
+def terrace(houses, floored=()):
+    """A row of 10 m cubes, in any order. Only those whose numbers are given have floors."""
     lines = []
     for x in range(0, 10 * houses, 10):
         points = cube_corners(x, 0)
-        for a, b, c, d in WALLS[1:]:
+        for a, b, c, d in WALLS if x // 10 in floored else WALLS[1:]:
             lines += [loose([points[i] for i in face]) for face in ((a, b, c), (a, c, d))]
     rng.shuffle(lines)
     return [f"weld {TOLERANCE}\n"] + lines + ["end\n"]
@@ -178,9 +178,8 @@ def check_terrace(houses):
     assert places("stray") == feet[1:-1]
 
 
-def check_uneven_terrace(houses):
-    """Each floor, roof, front and back faces away from a line that runs through all the rooms."""
-    rows = list(replies(uneven_terrace(houses)))
+def count_outward(rows):
+    """The floors, roofs, fronts and backs that face away from a line through all the rooms."""
     vertices = [[float(word) for word in row[1:]] for row in rows if row[0] == "v"]
     outward = 0
     for face in (row[1:] for row in rows if row[0] == "f"):
@@ -189,7 +188,20 @@ def check_uneven_terrace(houses):
         up = (bx - ax) * (cy - ay) - (by - ay) * (cx - ax)
         is_across = max(ax, bx, cx) - min(ax, bx, cx) < 1
         outward += not is_across and north * (ay - NORTHING - 5) + up * (az - 5) > 0
-    assert outward == 8 * houses
+    return outward
+
+
+def check_uneven_terrace(houses):
+    assert count_outward(list(replies(uneven_terrace(houses)))) == 8 * houses
+
+
+def check_terrace_with_gaps(houses):
+    """Every third house has a floor, so each hole is under two houses and crosses one wall."""
+    floored = range(0, houses, 3)
+    rows = list(replies(terrace(houses, floored)))
+    assert count_outward(rows) == 6 * houses + 2 * len(floored)
+    assert [len(row[1:]) for row in rows if row[0] == "hole"] == [6] * len(floored)
+    assert f"strays={len(floored)}" in rows[1] and "twisted=0" in rows[1]
 
 
 def check_cut_off_stream():
@@ -271,6 +283,7 @@ def main():
             callers.submit(check_terrain, size=300),
             callers.submit(check_terrace, houses=20_000),
             callers.submit(check_uneven_terrace, houses=20_000),
+            callers.submit(check_terrace_with_gaps, houses=21_000),
             callers.submit(check_cut_off_stream),
             callers.submit(check_read_ahead),
         ]
