@@ -2,9 +2,12 @@
 
 ## Open questions about the spec
 - **May a hole close along a crowded edge?** It closes only along a party wall's edges that have two
-  faces. A gap at a block's inside corner, where two party walls share the edge, leaves three, and so
-  does one beside a wall that each house splits along its own diagonal. Their open edges are strays.
-  Instead, a hole could close along any edge that has party walls and just one outer face.
+  faces. A gap at a block's inside corner, where two party walls share the edge, leaves three, and
+  so does one beside a wall that each house splits along its own diagonal. Their open edges are
+  strays. Instead, a hole could close along any edge that has party walls and just one outer face.
+- **Is a gap with no open edge a hole?** It is now, so that a floor or roof that's missing from the
+  middle of a block is listed. But a paved yard inside a ring of houses has the same faces as a
+  house with no roof, so it gets a hole across its top. Instead, a hole could need one open edge.
 
 ## Rules that must always hold
 1. None of my corners moves farther than the tolerance that we agreed.
@@ -22,9 +25,9 @@
 - Touching at one corner makes one building. So a terrace is one building, and it isn't closed,
   since three faces meet around a party wall.
 - A face whose three corners are far apart but in a line isn't collapsed.
-- A surface that encloses a volume faces outward. Any other, such as a house with no floor, is
-  turned the way that most of its faces arrived, and in a tie the way of the one that's listed first.
-  The outer faces of a row or block count as one surface, but rows that only touch at a corner don't.
+- A surface that encloses a volume faces outward. Any other, such as a lone house with no floor, is
+  turned the way that most of its faces arrived, and in a tie the way of the one that's listed
+  first. Rows that only touch at a corner are turned separately.
 - Where walls lie against each other, their outside is the side that can see the open air, looking
   straight out or steeply up or down. If that doesn't settle it, or thousands of faces overlap, they
   are turned as an open surface is.
@@ -35,7 +38,7 @@
 - A marker that's behind an earlier one changes nothing, and `swept` gives the line that holds.
 - Buildings are sent in the order of their east ends, and numbered from 1.
 - Two faces that alone share an edge, and arrive agreeing, are never turned against each other,
-  unless just one of them is a party wall. Any other twisted edge is one that was sent that way.
+  unless that edge is a party wall's seam.
 - Faces needn't agree across an edge that has three or more. A wall between two rooms has no
   outside, so it agrees with most of its seams, or in a tie is turned as an open surface is.
 - The outer rim of an open sheet, even of a lone triangle, is listed as a hole.

@@ -88,8 +88,8 @@ look into the same space. That space is a room if a roof or floor joins two of i
 walls make more inside corners than outside ones. Upright means within 5°.
 
 The rule has its limits:
-- A house with neither roof nor floor is taken for a yard, and a walled yard that's paved for a house
-  with no roof.
+- A house is taken for a yard if it has no roof or floor left that joins two walls. A walled yard
+  that's paved is taken for a house with no roof.
 - A wall that leans, or has lost all of its crowded edges, or has a gap that joins its two rooms, is
   treated as an outer wall. So are the walls of neighbors whose corners don't all match.
 - If a party wall runs straight on into an outer wall, and the face that should meet them there is
@@ -99,9 +99,10 @@ The outer faces of a row or block are turned together. If any of its houses is w
 outward. Otherwise they go the way that most of them arrived, and in a tie the way of the one that's
 listed first. Party walls have no vote.
 
-No outer face is turned for the sake of a party wall. Beside a gap, the wall shares an edge with just
-one outer face, and that edge is a *seam*. If the wall can't agree with both houses, a seam is listed
-as `twisted`, even if it arrived agreeing, but only where turning the wall itself wouldn't help.
+No outer face is turned for the sake of a party wall. Beside a gap, the wall shares an edge with
+just one outer face, and that edge is a *seam*. If the wall can't agree with both houses, a seam is
+listed as `twisted`, even if it arrived agreeing, but only where turning the wall itself wouldn't
+help.
 
 ## Holes and strays
 
@@ -111,8 +112,8 @@ at least half of its edges.
 
 A gap beside a party wall runs along its open edges and closes along the wall's seams, in the order
 of a face that would agree with the outer faces. No other edge with two faces is ever in a hole. A
-floor that's missing from the middle of a block is a hole made of seams alone. Gaps that meet along a
-party wall's open edge are one hole, and that edge is a stray.
+floor that's missing from the middle of a block is a hole made of seams alone. Gaps that meet along
+a party wall's open edge are one hole, and that edge is a stray.
 
 Loops that touch at just one vertex are separate holes. Where they share more, in a building with
 crowded edges, **the hole is their outline as seen from above, and their other edges are strays.**
@@ -135,7 +136,8 @@ The rule has its limits:
 
 A stream uses one core. Two million triangles of houses, swept street by street, took 2.5 s and
 5 MB. Memory follows what's held: four million faces took 8 s and 0.8 GB as one solid, 13 s and
-1.2 GB as a floorless terrace, and 26 s and 4.3 GB as lone triangles.
+1.2 GB as a floorless terrace, 15 s and 1.7 GB as a block with gaps, and 26 s and 4.3 GB as lone
+triangles.
 
 ## What's proved, and what's tested
 
@@ -155,13 +157,14 @@ are those of the rules in NOTES.md.
    It's only a duplicate if a held face has the same corners, and otherwise it's kept. The faces
    that are sent are just those that stop being held, though they may be turned over. `end` leaves
    none held, and the totals add up to the triangles accepted.
-6. The `twisted` lines are just the edges whose two faces disagree, and no other turning would mend
-   one without twisting another. So there are none if the faces can all agree. An edge is only
-   twisted if it arrived so. The `crowded` lines are just the edges with three or more faces.
-7. Each edge that has one face is listed once, in a hole or as a stray, and no other edge is. No
-   hole passes a vertex twice.
+6. The `twisted` lines are just the edges whose two faces disagree. No other turning would mend one
+   without twisting another, except that turning an outer face might mend a seam. An edge is only
+   twisted if it arrived so, or is a seam. A building with no crowded edge has no seam. The
+   `crowded` lines are just the edges with three or more faces.
+7. Each edge that has one face is listed once, in a hole or as a stray. A seam may be in one hole,
+   and no other edge is listed. No hole passes a vertex twice.
 8. A face that fills a hole in the order given agrees with its neighbors along at least half of its
-   edges.
+   edges. Its neighbor on a seam is the outer face.
 
 They cover the commands that finish, and don't show that one can't panic or run on. Indexes, sums
 and a few lookups are checked at run time. A failed check resets that caller's connection, and it's
@@ -173,11 +176,16 @@ These are only tested:
 - How a tie between vertices is broken, that every duplicate is dropped, that faces which don't
   touch stay separate buildings, and the order of buildings. A slow model checks the first three,
   and src/stream.tests reads drawn streams' replies as a caller would and compares them with it.
+- Which faces are party walls. The proofs hold whichever are chosen. Drawn rows and blocks with gaps
+  check the choice, and so do examples of courtyards, crescents, fins and eaves.
+- That a row's outer faces are turned together, by their vote, and never for a party wall's sake,
+  and that a wall agrees with at least half of its seams. The same drawn rows and blocks check
+  those.
 - Which side of a surface is its outside. Drawn blocks check that each whole house faces outward,
   whatever its neighbors' heights, ridges and gaps, and despite slivers and walls sent twice.
 - Which open edges are holes and which are strays. Rules 7 and 8 would hold even if all were strays.
   Drawn soups check that there are no strays without a crowded edge, and drawn rows and blocks check
-  the outline.
+  the outline, and that filling the holes closes their outer faces.
 - That the text reaches the caller, and the quota, timeouts, a full server, shutdown, the read-ahead
   and several callers at once. test/city.py, which needs Python, streams a million triangles through
   the built server, and shows how to write a client.
