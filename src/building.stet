@@ -14,6 +14,9 @@ import ./orient { turned_faces }
 import ./outline { inner_edges }
 import ./rooms { Rooms }
 
+// A part's own faces come first, then those that it shares with a neighbor, and then the new ones.
+pub data Part { group: Int, shared: Size, filled: Size }
+
 pub type Building {
   pub readonly vertices: List<Point>,
   pub readonly faces: List<Face>,
@@ -30,6 +33,8 @@ pub type Building {
   pub readonly twisted: List<Edge>,
   // For each face, whether it was taken for part of a party wall.
   pub readonly is_party: List<Bool>,
+  // It's none unless the caller asked for solids.
+  pub readonly as_part: Part? = none,
 }
   // Every face refers only to the building's own vertices.
   claim every each in @faces { each.is_among(@vertices.size) }
@@ -117,6 +122,10 @@ pub fn Building.new(welded: Mesh) -> Building {
     twisted,
     is_party: layout.is_party,
   }
+}
+
+pub fn Building.new_part(welded: Mesh, as_part: Part) -> Building {
+  Building { ..Building(welded), as_part }
 }
 
 // The sides that have no neighbor.

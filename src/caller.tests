@@ -7,9 +7,14 @@ import ./geometry { Point }
 pub type Ring = List<Int>
 
 pub data Report {
+  header: Text,
   number: Int,
   is_closed: Bool,
   flipped: Int,
+  // These three are 0 without solids.
+  group: Int,
+  shared: Int,
+  filled: Int,
   vertices: List<Point>,
   faces: List<Ring>,
   holes: List<Ring>,
@@ -45,18 +50,23 @@ fn Reader.rings(edit self, kind: Str, count: Int, vertex_count: Int) -> List<Rin
   rings
 }
 
-fn Reader.report(edit self) -> Report {
+fn Reader.report(edit self, has_solids: Bool) -> Report {
   header = @row("building")
-  names = ["vertices", "faces", "holes", "strays", "crowded", "twisted", "flipped"]
+  var names: List<Str> = ["vertices", "faces", "holes", "strays", "crowded", "twisted", "flipped"]
+  if has_solids { names.extend(["group", "shared", "filled"]) }
   expect header.size == 2 + names.size and (header[1] == "closed" or header[1] == "open")
   counts = List.filled_by(names.size, i => {
     whole_number(header[2 + i].strip_prefix("{names[i]}=") else panic("a count is misnamed"))
   })
 
   Report {
+    header: header.join(" "),
     number: whole_number(header[0]),
     is_closed: header[1] == "closed",
     flipped: counts[6],
+    group: if has_solids { counts[7] } else { 0 },
+    shared: if has_solids { counts[8] } else { 0 },
+    filled: if has_solids { counts[9] } else { 0 },
     vertices: List.filled_by(counts[0], _ => {
       [x, y, z] = @row("v") else panic("a vertex has three numbers")
       Point { x: millionths(x), y: millionths(y), z: millionths(z) }
@@ -69,9 +79,9 @@ fn Reader.report(edit self) -> Report {
   }
 }
 
-pub fn read_reply(text: Str) -> Reply {
+pub fn read_reply(text: Str, has_solids: Bool = false) -> Reply {
   var reader = Reader { lines: text.lines().map(line => copy line) }, reports = List<Report>()
-  while reader.done < reader.lines.size - 1 { reports.push(reader.report()) }
+  while reader.done < reader.lines.size - 1 { reports.push(reader.report(has_solids)) }
   expect text.ends_with("\n")
   Reply { reports, last_line: reader.lines[reader.done] }
 }

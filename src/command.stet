@@ -1,7 +1,14 @@
 // The lines that a caller sends.
 import ./geometry { Coordinate, Distance, Length, Point, Triangle }
 
-pub type Command = weld(tolerance: Distance) | triangle(Triangle) | sweep(line: Coordinate) | end
+// Whether each group of connected faces is sent as one building, or cut into houses and filled.
+pub type Mode = plain | solids
+
+pub type Command =
+  | weld(tolerance: Distance, mode: Mode)
+  | triangle(Triangle)
+  | sweep(line: Coordinate)
+  | end
 
 // Why a stream was given up. A caller is sent the name and the message.
 pub table Refusal | message: Str {
@@ -22,8 +29,8 @@ pub fn parse(line: [u8]) -> Command fails Refusal {
   text = line.utf8() else fail Refusal.bad_command
   words = text.words().list()
   match words {
-    ["weld", tolerance] =>
-      :weld(Distance.of(parse_length(tolerance)) else fail Refusal.bad_tolerance)
+    ["weld", tolerance] => :weld(parse_tolerance(tolerance), :plain)
+    ["weld", tolerance, "solids"] => :weld(parse_tolerance(tolerance), :solids)
     ["tri", ..] if words.size == 10 => :triangle(Triangle {
       a: parse_point(words[1..4]),
       b: parse_point(words[4..7]),
@@ -33,6 +40,10 @@ pub fn parse(line: [u8]) -> Command fails Refusal {
     ["end"] => :end
     else => fail Refusal.bad_command
   }
+}
+
+fn parse_tolerance(word: Str) -> Distance fails Refusal {
+  Distance.of(parse_length(word)) else fail Refusal.bad_tolerance
 }
 
 fn parse_point(words: [Str]) -> Point fails Refusal {

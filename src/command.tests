@@ -1,9 +1,9 @@
 test "numbers are read exactly" {
-  expect parse("weld 0.01") == :weld(10_000)
-  expect parse("weld 0") == :weld(0)
-  expect parse(" weld\t1e-6 ") == :weld(1)
-  expect parse("weld 1.250000000") == :weld(1_250_000)
-  expect parse("weld 1000000000") == :weld(1_000_000_000_000_000)
+  expect parse("weld 0.01") == :weld(10_000, :plain)
+  expect parse("weld 0") == :weld(0, :plain)
+  expect parse(" weld\t1e-6 ") == :weld(1, :plain)
+  expect parse("weld 1.250000000") == :weld(1_250_000, :plain)
+  expect parse("weld 1000000000") == :weld(1_000_000_000_000_000, :plain)
 }
 
 test "a number that would have to be rounded or cut down is refused" {
@@ -31,3 +31,9 @@ test "a triangle is three corners, each as x, y and z" {
 }
 
 expect parse("sweep -12.5") == :sweep(-12_500_000)
+
+test "only solids may follow the tolerance" {
+  expect parse("weld 0.01 solids") == :weld(10_000, :solids)
+  expect parse("weld -1 solids") fails :bad_tolerance
+  expect parse("weld 0.01 {each("solid", "Solids", "plain", "solids solids")}") fails :bad_command
+}

@@ -1,11 +1,13 @@
 // The lines that the server sends.
-import ./building { Building }
-import ./command { Refusal }
+import ./building { Building, Part }
+import ./command { Mode, Refusal }
 import ./face { Edge, Face, VertexIndex, faces_on }
 import ./geometry { Distance, Length, Point }
 import ./welder { Tally, Welder }
 
-pub fn ready(tolerance: Distance) -> Text { "ready {length_text(tolerance)}\n" }
+pub fn ready(tolerance: Distance, mode: Mode) -> Text {
+  "ready {length_text(tolerance)}{if mode is :solids { " solids" } else { "" }}\n"
+}
 
 // The first line counts the lines of each kind that follow, so that a caller can tell a whole
 // building from one that was cut off.
@@ -50,7 +52,13 @@ spec fn verdict(faces: [Face]) -> Str {
 spec fn header_line(number: Int, sent: Building) -> [u8] {
   "building {number} {verdict(sent.faces)} vertices={sent.vertices.size} faces={sent.faces.size}".bytes
     + " holes={sent.holes.size} strays={sent.strays.size} crowded={sent.crowded.size}".bytes
-    + " twisted={sent.twisted.size} flipped={sent.flipped}\n".bytes
+    + " twisted={sent.twisted.size} flipped={sent.flipped}".bytes
+    + header_end(sent.as_part)
+}
+
+spec fn header_end(as_part: Part?) -> [u8] {
+  counts = as_part else return "\n".bytes
+  " group={counts.group} shared={counts.shared} filled={counts.filled}\n".bytes
 }
 
 spec fn vertex_line(vertex: Point) -> [u8] {
@@ -68,7 +76,12 @@ fn write_header(edit output: Text, number: Int, finished: Building) {
   output.add(" vertices={finished.vertices.size} faces={finished.faces.size}")
   output.add(" holes={finished.holes.size} strays={finished.strays.size}")
   output.add(" crowded={finished.crowded.size} twisted={finished.twisted.size}")
-  output.add(" flipped={finished.flipped}\n")
+  output.add(" flipped={finished.flipped}")
+  if finished.as_part is some(counts) {
+    output.add(" group={counts.group} shared={counts.shared} filled={counts.filled}")
+  }
+
+  output.push('\n')
 }
 
 fn write_vertices(edit output: Text, vertices: [Point]) {
@@ -115,9 +128,13 @@ pub fn swept(stream: Welder) -> Text {
     + " held_faces={stream.tally.held} waiting_edges={stream.waiting_edges}\n"
 }
 
-pub fn done(tally: Tally, building_count: Int) -> Text {
+// What has been sent so far.
+pub data Totals { groups: Int = 0, buildings: Int = 0, filled: Int = 0 }
+
+pub fn done(tally: Tally, totals: Totals, mode: Mode) -> Text {
   "done triangles={tally.triangles} faces={tally.released} collapsed={tally.collapsed}"
-    + " duplicates={tally.duplicates} buildings={building_count}\n"
+    + " duplicates={tally.duplicates} buildings={totals.buildings}"
+    + if mode is :solids { " filled={totals.filled}\n" } else { "\n" }
 }
 
 pub fn error(refusal: Refusal) -> Text { "error {refusal.name} {refusal.message}\n" }

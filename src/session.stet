@@ -1,8 +1,8 @@
 // One caller's conversation, as lines in and text out.
 import ./building { Building }
-import ./command { Command, Refusal }
+import ./command { Command, Mode, Refusal }
 import ./geometry { Point, Triangle, count_either_way }
-import ./reply { buildings_text }
+import ./reply { Totals, buildings_text }
 import ./welder { Welder, copies }
 
 // How many faces a caller may have waiting for the sweep.
@@ -14,22 +14,24 @@ pub type Session {
   pub readonly is_over: Bool = false,
   stream: Welder? = none,
   lines_read: Int = 0,
-  buildings_sent: Int = 0,
+  mode: Mode = :plain,
+  totals: Totals = Totals {},
   sent: ProofOnly<List<Building>> = proof_only([]),
 }
   // No later triangle has joined a building that was sent, or ever can.
   claim if @stream is some(stream) { are_out_of_reach(@sent, stream) } else { @sent.is_empty() }
 
   // The counts in `done` are those of what was sent.
-  claim @buildings_sent == @sent.size
+  claim @totals.buildings == @sent.size
   claim if @stream is some(stream) { stream.tally.released == @sent.sum(each => each.faces.size) }
 
-  // A stream is never started again, and its tolerance never changes.
+  // A stream is never started again, and its tolerance and mode never change.
   claim every method {
     if old @stream is some(before) {
       @stream is some(now)
         and now.grid.tolerance == before.grid.tolerance
         and now.line >= before.line
+        and @mode == old @mode
     }
   }
 
@@ -78,10 +80,10 @@ pub fn Session.answer(edit self, line: [u8], edit output: Text) {
 }
 
 fn Session.run(edit self, request: Command, edit output: Text) fails Refusal {
-  claim if fails or request is :weld(_) | :triangle(_) { identical(@sent, old @sent) }
+  claim if fails or request is :weld(_, _) | :triangle(_) { identical(@sent, old @sent) }
   claim if fails { output == old output }
-  claim if succeeds and request is :weld(tolerance) {
-    @stream is some(now) and now.grid.tolerance == tolerance
+  claim if succeeds and request is :weld(tolerance, mode) {
+    @stream is some(now) and now.grid.tolerance == tolerance and @mode == mode
   }
 
   // A triangle is only refused if it's behind the line or over the quota.
@@ -105,32 +107,33 @@ fn Session.run(edit self, request: Command, edit output: Text) fails Refusal {
       and now.tally.held == 0
       and @has_sent_all_finished(old self)
       and output.bytes
-        == (old output).bytes + @text_since(old self) + reply.done(now.tally, @buildings_sent).bytes
+        == (old output).bytes + @text_since(old self) + reply.done(now.tally, @totals, @mode).bytes
   }
 
   edit stream = @stream else {
-    :weld(tolerance) = request else fail Refusal.out_of_order
+    :weld(tolerance, mode) = request else fail Refusal.out_of_order
     @stream = Welder(tolerance)
-    return output.add(reply.ready(tolerance))
+    @mode = mode
+    return output.add(reply.ready(tolerance, mode))
   }
 
   match request {
-    :weld(_) => fail Refusal.out_of_order
+    :weld(_, _) => fail Refusal.out_of_order
     :triangle(triangle) => {
       stream.add(triangle) catch welder.BehindLine(_) { fail Refusal.behind_line }
       if stream.tally.held > @max_held { fail Refusal.over_quota }
     }
     :sweep(line) => {
       stream.sweep(line)
-      released = write_released(edit stream, edit @buildings_sent, edit output)
+      released = write_released(edit stream, @mode, edit @totals, edit output)
       @sent = proof_only(@sent + released)
       output.add(reply.swept(stream))
     }
     :end => {
       stream.sweep_to_end()
-      released = write_released(edit stream, edit @buildings_sent, edit output)
+      released = write_released(edit stream, @mode, edit @totals, edit output)
       @sent = proof_only(@sent + released)
-      output.add(reply.done(stream.tally, @buildings_sent))
+      output.add(reply.done(stream.tally, @totals, @mode))
       @is_over = true
     }
   }
@@ -138,23 +141,30 @@ fn Session.run(edit self, request: Command, edit output: Text) fails Refusal {
 
 fn write_released(
   edit stream: Welder,
-  edit buildings_sent: Int,
+  mode: Mode,
+  edit totals: Totals,
   edit output: Text,
 ) -> ProofOnly<List<Building>> {
   claim stream.holds_nothing_finished() and has_released(result, old stream, stream)
-  claim buildings_sent == old buildings_sent + result.size
-  claim output.bytes == (old output).bytes + buildings_text(old buildings_sent, result)
+  claim totals.buildings == old totals.buildings + result.size
+  claim output.bytes == (old output).bytes + buildings_text(old totals.buildings, result)
 
   var batch: ProofOnly<List<Building>> = proof_only([])
   while stream.release() is some(welded) {
     invariant has_released(batch, old stream, stream)
-    invariant buildings_sent == old buildings_sent + batch.size
-    invariant output.bytes == (old output).bytes + buildings_text(old buildings_sent, batch)
+    invariant totals.buildings == old totals.buildings + batch.size
+    invariant output.bytes == (old output).bytes + buildings_text(old totals.buildings, batch)
 
-    buildings_sent += 1
-    finished = Building(welded)
+    totals.buildings += 1
+    totals.groups += 1
+    finished = match mode {
+      :plain => Building(welded)
+      :solids =>
+        Building.new_part(welded, building.Part { group: totals.groups, shared: 0, filled: 0 })
+    }
+
     proof building.has_the_welded_faces(finished, welded)
-    reply.write_building(edit output, buildings_sent, finished)
+    reply.write_building(edit output, totals.buildings, finished)
     batch = proof_only(batch + [finished])
   }
 

@@ -38,6 +38,16 @@ test "a building comes back at the first marker that clears it" {
     ]
 }
 
+test "with solids, the replies also count groups, and shared and new faces" {
+  replies =
+    replies_to(["weld 0.01 solids", "tri 0 0 0 1 0 0 0 1 0", "tri 5 0 0 6 0 0 5 1 0", "end"])
+  counts = "open vertices=3 faces=1 holes=1 strays=0 crowded=0 twisted=0 flipped=0"
+  expect replies[0] == "ready 0.01 solids"
+  expect replies[1] == "building 1 {counts} group=1 shared=0 filled=0"
+  expect replies[7] == "building 2 {counts} group=2 shared=0 filled=0"
+  expect replies[13] == "done triangles=2 faces=2 collapsed=0 duplicates=0 buildings=2 filled=0"
+}
+
 test "three faces on one edge are reported" {
   book = replies_to([
     "weld 0",
