@@ -1,7 +1,7 @@
 // The faces on an edge stand around it like the pages of a book.
 import math { tau }
 import vectors { Vec3 }
-import ./face { Edge, Face, VertexIndex }
+import ./face { Edge, Face, FaceIndex, VertexIndex }
 import ./mesh { Mesh }
 
 // A skin is one side of a surface, which may be a single face or a patch of them.
@@ -10,6 +10,26 @@ pub type Skin = Size
 pub fn front(surface: Size) -> Skin { 2 * surface }
 
 pub fn back(surface: Size) -> Skin { 2 * surface + 1 }
+
+pub fn face_of(skin: Skin) -> FaceIndex { FaceIndex(skin / 2) }
+
+pub fn other_side(skin: Skin) -> Skin { skin ^ 1 }
+
+// The faces on each edge that has three or more.
+pub fn crowded_books(building: Mesh) -> Map<Edge, List<FaceIndex>> {
+  var books = Map<Edge, List<FaceIndex>>()
+  for edge, on in building.edges {
+    if on.count > 2 { books[edge] = [] }
+  }
+
+  for at, each in building.faces {
+    for side in each.sides() {
+      if edit books.get(side.edge()) is some(faces) { faces.push(FaceIndex(at)) }
+    }
+  }
+
+  books
+}
 
 // `ahead` is the skin that faces the way in which the angle grows, and the angle may be out by as
 // much as `blur`.
@@ -27,6 +47,11 @@ pub fn Page.new(building: Mesh, given: Face, edge: Edge, surface: Size) -> Page 
   } else {
     Page { angle, blur, ahead: back(surface), behind: front(surface) }
   }
+}
+
+// The same page, if its corners are known to be out by at most this part of its edge's length.
+pub fn Page.sharpened(self, known_looseness: F64) -> Page {
+  Page { ..self, blur: @blur * min(known_looseness / looseness, 1.0) }
 }
 
 // The angle from a page to the next, among pages that are sorted by their angles.

@@ -4,7 +4,7 @@
 // inside corner are taken to face one space, and each space is judged by what's around it.
 import graph { UnionFind }
 import math { pi }
-import ./book { Page, Skin, back, front, opening_after }
+import ./book { Page, Skin, back, face_of, front, opening_after }
 import ./face { Edge, Face, FaceIndex, faces_on }
 import ./mesh { Mesh, are_paired }
 
@@ -96,23 +96,13 @@ type Survey {
 // Two skins that meet along an edge, at less than a straight angle or at more.
 data Corner { one: Skin, other: Skin, is_inside: Bool }
 
-fn face_of(skin: Skin) -> FaceIndex { FaceIndex(skin / 2) }
-
 fn Survey.new(building: Mesh) -> Survey {
   var survey = Survey { tilts: building.faces.map(each => tilt(building, each)) }
-  var books = Map<Edge, List<FaceIndex>>()
   for edge, on in building.edges {
     if on.count == 2 { survey.read(building, edge, [on.first, on.last]) }
-    if on.count > 2 { books[edge] = [] }
   }
 
-  for at, each in building.faces {
-    for side in each.sides() {
-      if edit books.get(side.edge()) is some(faces) { faces.push(FaceIndex(at)) }
-    }
-  }
-
-  for edge, faces in books {
+  for edge, faces in book.crowded_books(building) {
     survey.read(building, edge, faces)
     survey.crowded.extend(faces)
   }
@@ -125,7 +115,7 @@ const max_lean = 0.087
 
 // It's positive unless the face is upright. It grows with the face's area, so that a sliver, which
 // may look any way, counts for nothing in a sum.
-fn tilt(building: Mesh, given: Face) -> F64 {
+pub fn tilt(building: Mesh, given: Face) -> F64 {
   normal = building.offset(given.a, given.b).cross(building.offset(given.a, given.c))
   normal.z.abs() - max_lean * normal.length()
 }

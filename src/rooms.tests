@@ -1,7 +1,7 @@
 import random
-import ./geometry { Point, Triangle }
+import ./geometry { Triangle }
 import ./houses { Terrace, drawn_terrace, floorless, house, meter, row, spot, spots }
-import ./shapes { at, flipped, mesh_of, quad, tri }
+import ./shapes { at, flipped, mesh_of, moved, quad, tri }
 
 // Sends the triangles in any order and turned either way.
 fn expect_party_walls(others: [Triangle], party: [Triangle], seed: u64? = none) {
@@ -48,10 +48,6 @@ test "eaves and the ground don't make party walls, even in an inside corner" {
   far = spots([(-1, -1), (6, -1), (13, -1), (13, 11), (7, 11), (7, 21), (-1, 21), (-1, 10)], z)
   apron = List.filled_by(8, i => quad(near[i], far[i], far[(i + 1) % 8], near[(i + 1) % 8]))
   expect_party_walls(terrace.outer + apron.flat_map(halves => halves), terrace.party)
-}
-
-fn moved(triangles: [Triangle], to: fn(Point) -> Point) -> List<Triangle> {
-  triangles.map(one => tri(to(one.a), to(one.b), to(one.c)))
 }
 
 test "a crescent's party walls are found, and its concave front isn't one" {

@@ -8,6 +8,10 @@ pub fn tri(a: Point, b: Point, c: Point) -> Triangle { Triangle { a, b, c } }
 
 pub fn flipped(triangle: Triangle) -> Triangle { tri(triangle.a, triangle.c, triangle.b) }
 
+pub fn moved(triangles: [Triangle], to: fn(Point) -> Point) -> List<Triangle> {
+  triangles.map(one => tri(to(one.a), to(one.b), to(one.c)))
+}
+
 pub fn quad(a: Point, b: Point, c: Point, d: Point) -> List<Triangle> {
   [tri(a, b, c), tri(a, c, d)]
 }

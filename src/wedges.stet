@@ -1,0 +1,137 @@
+// Works out which skins face each other around each edge of a group.
+//
+// Where two houses each bring their own wall, the walls lie against each other, and their angles
+// can't say which comes first. So each is put on the side of the house that it's joined to.
+import graph { UnionFind }
+import math { pi }
+import ./book { Page, Skin, face_of, opening_after, other_side }
+import ./face { Edge, FaceIndex }
+import ./mesh { Mesh }
+import ./rooms
+
+// From the narrowest to the widest. A fold is the crack between faces that lie against each other.
+pub type Bend = fold | sharp | blunt | straight | outside
+
+// The space between one face on an edge and the next. A hinge is an edge where one surface goes on
+// and no other meets it.
+pub data Wedge { edge: Edge, one: Skin, other: Skin, bend: Bend, is_hinge: Bool }
+
+pub fn Wedge.is_inside(self) -> Bool { @bend is :sharp | :blunt }
+
+pub fn Wedge.skins(self) -> [Skin; 2] { [@one, @other] }
+
+pub type Wedges {
+  // A skin that lies against another face is in none of these.
+  pub readonly all: List<Wedge>,
+  // For each face, whether it's upright. Any other is a lid, such as a roof or a floor.
+  walls: List<Bool>,
+}
+
+// `slack` is how far a vertex may be out of place.
+pub fn Wedges.new(group: Mesh, slack: F64) -> Wedges {
+  var found = Wedges { all: [], walls: group.faces.map(each => rooms.tilt(group, each) <= 0.0) }
+  for edge, on in group.edges {
+    if on.count == 2 { found.read(group, edge, [on.first, on.last], slack) }
+  }
+
+  for edge, faces in book.crowded_books(group) { found.read(group, edge, faces, slack) }
+  if found.all.any(wedge => wedge.bend is :fold) { found.unfold(group) }
+  found
+}
+
+pub fn Wedges.is_wall(self, skin: Skin) -> Bool { @walls[face_of(skin)] }
+
+pub fn Wedges.joins_wall_to_lid(self, wedge: Wedge) -> Bool {
+  wedge.is_inside() and @is_wall(wedge.one) != @is_wall(wedge.other)
+}
+
+// Two degrees, for models that were rounded more coarsely than their tolerance.
+const least_blur = pi / 90.0
+
+// A face with more blur than this is a sliver, which may look any way.
+const most_blur = pi / 5.0
+
+fn Wedges.read(edit self, group: Mesh, edge: Edge, faces: [FaceIndex], slack: F64) {
+  length = group.offset(edge.low, edge.high).length()
+  var pages = faces.map(at => Page(group, group.faces[at], edge, at).sharpened(slack / length))
+  pages.sort_by(page => page.angle)
+  has_sliver = pages.any(page => page.blur > most_blur)
+  if has_sliver and pages.size > 2 { return }
+
+  // Two walls alone on an edge may be the feet of two houses. Two lids are one's sharp eaves.
+  can_fold = pages.size > 2 or pages.all(page => @is_wall(page.ahead))
+  openings = List.filled_by(pages.size, i => opening_after(pages, i))
+  widest = openings.find_max_by(opening => opening)
+  bends = List.filled_by(pages.size, i => {
+    blur = least_blur + pages[i].blur + pages[(i + 1) % pages.size].blur
+    if has_sliver { Bend.straight } else { bend_of(openings[i], blur, can_fold and i != widest) }
+  })
+
+  is_hinge = pages.size == 2 and not bends.has(:fold)
+  for i, bend in bends {
+    other = pages[(i + 1) % pages.size].behind
+    @all.push(Wedge { edge, one: pages[i].ahead, other, bend, is_hinge })
+  }
+}
+
+fn bend_of(opening: F64, blur: F64, can_fold: Bool) -> Bend {
+  if can_fold and opening <= blur { return :fold }
+  if (opening - pi).abs() <= blur { return :straight }
+  if opening > pi { :outside } else if opening > 0.75 * pi { :blunt } else { :sharp }
+}
+
+// Takes out the hidden skins. If one was on the outside of a fold, the fold's faces were in the
+// wrong order, and the skin behind it takes its place.
+fn Wedges.unfold(edit self, group: Mesh) {
+  var behind = Map<(Edge, Skin), Skin>()
+  for wedge in @all {
+    if wedge.bend is not :fold { continue }
+    behind[(wedge.edge, other_side(wedge.one))] = wedge.other
+    behind[(wedge.edge, other_side(wedge.other))] = wedge.one
+  }
+
+  is_hidden = @hidden_skins(group, behind)
+  @all.retain(wedge => wedge.bend is not :fold)
+  for edit wedge in @all {
+    wedge.one = uncovered(wedge.edge, wedge.one, behind, is_hidden)
+    wedge.other = uncovered(wedge.edge, wedge.other, behind, is_hidden)
+  }
+
+  @all.retain(wedge => not wedge.skins().any(skin => is_hidden[skin]))
+}
+
+// This ends, since an edge's widest wedge is never a fold.
+fn uncovered(edge: Edge, first: Skin, behind: Map<(Edge, Skin), Skin>, is_hidden: [Bool]) -> Skin {
+  var skin = first
+  while is_hidden[skin] and behind.get((edge, skin)) is some(next) { skin = next }
+  skin
+}
+
+// Two flat walls that lie against each other show opposite sides. Each shows the side on which it
+// makes corners of its own, above all with a roof or floor. If neither has any, either way will do.
+fn Wedges.hidden_skins(self, group: Mesh, behind: Map<(Edge, Skin), Skin>) -> List<Bool> {
+  var alike = UnionFind.new()
+  for wedge in @all {
+    if wedge.bend is :fold or (wedge.is_hinge and wedge.bend is :straight) {
+      _ = alike.union(wedge.one, wedge.other)
+      _ = alike.union(other_side(wedge.one), other_side(wedge.other))
+    }
+  }
+
+  sides = List.filled_by(2 * group.faces.size, skin => alike.find(skin))
+  var votes = List.filled(sides.size, 0.0), is_folded = List.filled(sides.size, false)
+  for wedge in @all {
+    if wedge.bend is :fold { is_folded[sides[wedge.one]] = true }
+    if not wedge.is_inside() { continue }
+    weight = if @joins_wall_to_lid(wedge) { 1000.0 } else { 1.0 }
+    for skin in wedge.skins() {
+      if behind.has((wedge.edge, skin)) { continue }
+      votes[sides[skin]] += weight * group.offset(wedge.edge.low, wedge.edge.high).length()
+    }
+  }
+
+  List.filled_by(sides.size, skin => {
+    (side, rival) = (sides[skin], sides[other_side(skin)])
+    (is_folded[side] or is_folded[rival]) and (votes[side], side) < (votes[rival], rival)
+  })
+}
