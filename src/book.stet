@@ -15,6 +15,13 @@ pub fn face_of(skin: Skin) -> FaceIndex { FaceIndex(skin / 2) }
 
 pub fn other_side(skin: Skin) -> Skin { skin ^ 1 }
 
+// The way that one side of a face looks. It's twice as long as the face's area.
+pub fn normal(building: Mesh, skin: Skin) -> Vec3<F64> {
+  Face { a, b, c } = building.faces[face_of(skin)]
+  ahead = building.offset(a, b).cross(building.offset(a, c))
+  if skin == front(face_of(skin)) { ahead } else { ahead.scale(-1.0) }
+}
+
 // The faces on each edge that has three or more.
 pub fn crowded_books(building: Mesh) -> Map<Edge, List<FaceIndex>> {
   var books = Map<Edge, List<FaceIndex>>()

@@ -37,6 +37,36 @@ pub fn roofed(x: Int, roof: Roof) -> List<Triangle> {
     + [tri(around[1], around[2], ridge[1]), tri(around[3], around[0], ridge[0])]
 }
 
+// The strip between two loops that have as many corners.
+fn band(one: [Point], other: [Point]) -> List<Triangle> {
+  quads = List.filled_by(one.size, i => {
+    next = (i + 1) % one.size
+    quad(one[i], one[next], other[next], other[i])
+  })
+
+  quads.flat_map(halves => halves)
+}
+
+// They face outward if the plan runs counterclockwise.
+pub fn walls_on(plan: [(Int, Int)], foot: Int = 0, top: Int = 8) -> List<Triangle> {
+  band(spots(plan, foot), spots(plan, top))
+}
+
+// A level ring that looks up.
+pub fn apron(near: [(Int, Int)], far: [(Int, Int)], z: Int = 0) -> List<Triangle> {
+  band(spots(far, z), spots(near, z))
+}
+
+pub fn square(from: Int, to: Int) -> List<(Int, Int)> {
+  [(from, from), (to, from), (to, to), (from, to)]
+}
+
+// One floorless house around a courtyard.
+pub fn ring_house() -> List<Triangle> {
+  (outer, inner) = (square(0, 30), square(10, 20))
+  walls_on(outer) + walls_on(inner.reversed()) + apron(inner, outer, 8)
+}
+
 pub fn on_the_map(p: Point) -> Point {
   at((3 * p.x - 4 * p.y) / 5 + 391_000 * meter, (4 * p.x + 3 * p.y) / 5 + 5_820_000 * meter, p.z)
 }

@@ -147,7 +147,7 @@ fn bearing(building: Mesh, neighbors: Map<VertexIndex, List<VertexIndex>>, first
   ahead.y.atan2(ahead.x)
 }
 
-fn is_steep(step: Vec3<F64>) -> Bool { step.z.abs() > step.x.hypot(step.y) }
+pub fn is_steep(step: Vec3<F64>) -> Bool { step.z.abs() > step.x.hypot(step.y) }
 
 // Twice the area inside a closed walk, which is negative if it runs clockwise as seen from above.
 fn plan_area(building: Mesh, walk: [Side]) -> F64 {

@@ -1,0 +1,202 @@
+// Finds the rooms of a group that's to be cut, and from them its party walls and its ground.
+//
+// src/rooms.stet does a like job for a building that's sent whole, and its answers mustn't change.
+// It can't serve here: it finds no room in a house around a courtyard, and doesn't say whose wall
+// is whose.
+import graph { UnionFind }
+import vectors { Vec2 }
+import ./book { Skin, back, face_of, front, other_side }
+import ./face { VertexIndex }
+import ./geometry { max_coordinate }
+import ./mesh { Mesh }
+import ./outline { is_steep }
+import ./wedges { Wedge, Wedges }
+
+// A fin that isn't upright counts as ground.
+pub type Role = outer | party | ground
+
+pub data Spaces { roles: List<Role>, faces_room: List<Bool> }
+
+pub fn Spaces.role(self, skin: Skin) -> Role { @roles[face_of(skin)] }
+
+pub fn Spaces.new(group: Mesh, around: Wedges, slack: F64) -> Spaces {
+  layout = Layout(group, around)
+  kinds = layout.kinds(group, around, slack)
+  faces_room = layout.space_of.map(space => kinds[space] is not :air)
+  is_party = layout.party_pieces(group, around, kinds, slack)
+  var has_open_edge = List.filled(group.faces.size, false)
+  for _, on in group.edges {
+    if on.count == 1 { has_open_edge[layout.piece_of[on.first]] = true }
+  }
+
+  roles = List.filled_by(group.faces.size, at => {
+    piece = layout.piece_of[at]
+    is_loose = has_open_edge[piece] and not faces_room[front(at)] and not faces_room[back(at)]
+    if is_loose and not around.is_wall(front(at)) { return Role.ground }
+    if is_party[piece] { Role.party } else { Role.outer }
+  })
+
+  Spaces { roles, faces_room }
+}
+
+// A piece is a flat wall, or a lid of any shape, and goes by the number of one of its faces.
+type Piece = Size
+
+// Skins that meet in an inside corner face one space, which goes by the number of one of them.
+type Space = Size
+
+type Layout { piece_of: List<Piece>, space_of: List<Space> }
+
+fn Layout.new(group: Mesh, around: Wedges) -> Layout {
+  var pieces = UnionFind.new(), spaces = UnionFind.new()
+  for wedge in around.all {
+    is_lid = not wedge.skins().any(skin => around.is_wall(skin))
+    runs_on = wedge.is_hinge and (wedge.bend is :straight or is_lid)
+    if runs_on { _ = pieces.union(face_of(wedge.one), face_of(wedge.other)) }
+
+    // Between walls on a crowded edge, a blunt wedge may be two, with a gap where they should part.
+    is_corner = wedge.bend is :sharp or (wedge.bend is :blunt and wedge.is_hinge)
+    if runs_on or is_corner or around.joins_wall_to_lid(wedge) {
+      _ = spaces.union(wedge.one, wedge.other)
+    }
+  }
+
+  Layout {
+    piece_of: pieces.labels(group.faces.size),
+    space_of: spaces.labels(2 * group.faces.size),
+  }
+}
+
+fn Layout.piece(self, skin: Skin) -> Piece { @piece_of[face_of(skin)] }
+
+// Any space but the air is a room.
+type Kind = air | roofed | roofless
+
+// A space is a room if its walls go round a roof or floor. Around the ground or under eaves, they
+// go the other way.
+fn Layout.kinds(self, group: Mesh, around: Wedges, slack: F64) -> List<Kind> {
+  var areas = List.filled(@space_of.size, 0.0), has_roof = List.filled(@space_of.size, false)
+  for lid, border in @borders(group, around) {
+    area = border.area(slack)
+    areas[lid.space] += area
+    if lid.is_roof and area > 0.0 { has_roof[lid.space] = true }
+  }
+
+  // The ground in a street or a recess has only other rooms' walls, and they don't go all round it.
+  var has_own_wall = List.filled(areas.size, false), has_open_side = List.filled(areas.size, false)
+  for skin, space in @space_of {
+    if around.is_wall(skin) and areas[@space_of[other_side(skin)]] <= 0.0 {
+      has_own_wall[space] = true
+    }
+  }
+
+  for wedge in around.all {
+    if @space_of[wedge.one] == @space_of[wedge.other] { continue }
+    if not is_steep(group.offset(wedge.edge.low, wedge.edge.high)) { continue }
+    for skin in wedge.skins() { has_open_side[@space_of[skin]] = true }
+  }
+
+  List.filled_by(areas.size, space => {
+    if areas[space] <= 0.0 { return Kind.air }
+    if has_roof[space] { return Kind.roofed }
+    if has_own_wall[space] or not has_open_side[space] { Kind.roofless } else { Kind.air }
+  })
+}
+
+data Lid { space: Space, piece: Piece, is_roof: Bool }
+
+// Sums over the edges along which a lid meets walls, as seen from above. An edge's normal is as
+// long as the edge, and points the way that its wall faces.
+data Border {
+  count: F64 = 0.0,
+  length: F64 = 0.0,
+  middles: Vec2<F64> = Vec2.zero(),
+  normals: Vec2<F64> = Vec2.zero(),
+  flux: F64 = 0.0,
+}
+
+fn Layout.borders(self, group: Mesh, around: Wedges) -> Map<Lid, Border> {
+  var borders = Map<Lid, Border>()
+  for wedge in around.all {
+    if not around.joins_wall_to_lid(wedge) { continue }
+    [wall, lid] = if around.is_wall(wedge.one) { wedge.skins() } else { [wedge.other, wedge.one] }
+    (from, to) = (group.offset(0, wedge.edge.low).xy(), group.offset(0, wedge.edge.high).xy())
+    (middle, across) = ((from + to).scale(0.5), Vec2 { x: from.y - to.y, y: to.x - from.x })
+    normal = across.scale(if across.dot(book.normal(group, wall).xy()) < 0.0 { -1.0 } else { 1.0 })
+    is_roof = book.normal(group, lid).z < 0.0
+    key = Lid { space: @space_of[lid], piece: @piece(lid), is_roof }
+    edit border = borders.get_or_insert(key, Border {})
+    border.count += 1.0
+    border.length += normal.length()
+    border.middles += middle
+    border.normals += normal
+    border.flux += middle.dot(normal)
+  }
+
+  borders
+}
+
+// The area between the edges and their middle, which is negative if the walls face away from it.
+// It's 0 if they're in a line, as a fin's are.
+fn Border.area(self, slack: F64) -> F64 {
+  area = (@middles.dot(@normals) / @count - @flux) / 2.0
+  if area.abs() > @length * min(slack, @length / 1000.0) { area } else { 0.0 }
+}
+
+// A party wall has a different room on each side. So have the walls of a porch, or of a well in a
+// roof, so it also needs a crowded edge, or to stand between a house and a yard at its foot.
+fn Layout.party_pieces(self, group: Mesh, around: Wedges, kinds: [Kind], slack: F64) -> List<Bool> {
+  var is_crowded = List.filled(@piece_of.size, false)
+  for wedge in around.all {
+    if wedge.is_hinge { continue }
+    for skin in wedge.skins() { is_crowded[@piece(skin)] = true }
+  }
+
+  var feet: List<Int> = List.filled(@space_of.size, max_coordinate)
+  for skin, space in @space_of {
+    for corner in group.triangle(group.faces[face_of(skin)]).corners() {
+      feet[space] = min(feet[space], corner.z)
+    }
+  }
+
+  var is_party = List.filled(@piece_of.size, false)
+  for skin, space in @space_of {
+    behind = @space_of[other_side(skin)]
+    if space == behind or kinds[space] is :air or kinds[behind] is :air { continue }
+    is_yard = kinds[space] is :roofless and F64(feet[space] - feet[behind]) <= slack
+    if is_yard or is_crowded[@piece(skin)] { is_party[@piece(skin)] = true }
+  }
+
+  for piece in @misfits(group, around, is_party) { is_party[piece] = false }
+  is_party
+}
+
+// Beside a gap, a party wall turns away from the room into another piece. It doesn't fit that room
+// unless one of the room's other pieces reaches the line along which it does so.
+fn Layout.misfits(self, group: Mesh, around: Wedges, is_party: [Bool]) -> List<Piece> {
+  var is_reached = Map<(Space, Piece, Piece), Bool>()
+  var lines_at = Map<(Space, VertexIndex), List<(Piece, Piece)>>()
+  for wedge in around.all {
+    if not wedge.is_hinge or wedge.bend is not :outside { continue }
+    for (skin, next) in [(wedge.one, wedge.other), (wedge.other, wedge.one)] {
+      if not is_party[@piece(skin)] or @space_of[skin] == @space_of[next] { continue }
+      is_reached[(@space_of[skin], @piece(skin), @piece(next))] = false
+      for end in [wedge.edge.low, wedge.edge.high] {
+        lines_at.get_or_insert((@space_of[skin], end), []).push((@piece(skin), @piece(next)))
+      }
+    }
+  }
+
+  for skin, space in @space_of {
+    for side in group.faces[face_of(skin)].sides() {
+      edit lines = lines_at.get((space, side.from)) else continue
+      for (wall, next) in lines {
+        if wall != @piece(skin) { is_reached[(space, wall, next)] = true }
+      }
+
+      lines.retain(((wall, _)) => wall == @piece(skin))
+    }
+  }
+
+  is_reached.filter((_, reached) => not reached).keys().map(((_, wall, _)) => wall)
+}
