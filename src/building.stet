@@ -124,8 +124,15 @@ pub fn Building.new(welded: Mesh) -> Building {
   }
 }
 
-pub fn Building.new_part(welded: Mesh, as_part: Part) -> Building {
-  Building { ..Building(welded), as_part }
+// For each of the part's own faces, `is_turned` says whether it has already been turned over.
+pub fn Building.new_part(welded: Mesh, as_part: Part, is_turned: [Bool]) -> Building {
+  whole = Building(welded)
+  var flipped = 0
+  for at, was_turned in is_turned {
+    flipped += Int((whole.faces[at] != welded.faces[at]) != was_turned)
+  }
+
+  Building { ..whole, flipped, as_part }
 }
 
 // The sides that have no neighbor.

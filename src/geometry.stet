@@ -20,7 +20,7 @@ pub spec fn count_either_way(triangles: [Triangle], given: Triangle) -> Int {
   triangles.count_of(given) + triangles.count_of(given.turned_over())
 }
 
-pub spec fn Triangle.turned_over(self) -> Triangle { Triangle { a: @a, b: @c, c: @b } }
+pub fn Triangle.turned_over(self) -> Triangle { Triangle { a: @a, b: @c, c: @b } }
 
 pub fn Point.squared_distance(self, other: Point) -> i128 {
   claim result == exact_squared_distance(self, other)

@@ -155,7 +155,7 @@ pub fn Terrace.sent(self, edit rng: Rng, turned_over: [Triangle] = []) -> Outcom
   }
 }
 
-fn jogged(edit rng: Rng, p: Point) -> Point {
+pub fn jogged(edit rng: Rng, p: Point) -> Point {
   [x, y, z] = [p.x, p.y, p.z].map(n => n + rng.between(-2000, 2000)) else panic("there are three")
   at(x, y, z)
 }

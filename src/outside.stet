@@ -160,7 +160,7 @@ fn rays_from(corners: Corners, way: F64) -> List<Ray> {
 
 // The edges that a patch runs along more often in one direction than in the other, and by how
 // much.
-fn rim_of(faces: [Face]) -> Map<Edge, Int> {
+pub fn rim_of(faces: [Face]) -> Map<Edge, Int> {
   var unbalanced = Map<Edge, Int>()
   for each in faces {
     for side in each.sides() {

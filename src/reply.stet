@@ -9,9 +9,20 @@ pub fn ready(tolerance: Distance, mode: Mode) -> Text {
   "ready {length_text(tolerance)}{if mode is :solids { " solids" } else { "" }}\n"
 }
 
+// What has been sent so far.
+pub data Totals { groups: Int = 0, buildings: Int = 0, filled: Int = 0 }
+
+pub fn write_buildings(edit output: Text, edit totals: Totals, batch: [Building]) {
+  for finished in batch {
+    totals.buildings += 1
+    totals.filled += finished.as_part?.filled else 0
+    write_building(edit output, totals.buildings, finished)
+  }
+}
+
 // The first line counts the lines of each kind that follow, so that a caller can tell a whole
 // building from one that was cut off.
-pub fn write_building(edit output: Text, number: Int, finished: Building) {
+fn write_building(edit output: Text, number: Int, finished: Building) {
   claim output.bytes == (old output).bytes + building_text(number, finished)
 
   write_header(edit output, number, finished)
@@ -127,9 +138,6 @@ pub fn swept(stream: Welder) -> Text {
   "swept {length_text(stream.line)} held_buildings={stream.buildings.size}"
     + " held_faces={stream.tally.held} waiting_edges={stream.waiting_edges}\n"
 }
-
-// What has been sent so far.
-pub data Totals { groups: Int = 0, buildings: Int = 0, filled: Int = 0 }
 
 pub fn done(tally: Tally, totals: Totals, mode: Mode) -> Text {
   "done triangles={tally.triangles} faces={tally.released} collapsed={tally.collapsed}"

@@ -1,7 +1,9 @@
 // One caller's conversation, as lines in and text out.
 import ./building { Building }
 import ./command { Command, Mode, Refusal }
-import ./geometry { Point, Triangle, count_either_way }
+import ./geometry { Distance, Point, Triangle, count_either_way }
+import ./mesh { Mesh }
+import ./parts { parts_of }
 import ./reply { Totals, buildings_text }
 import ./welder { Welder, copies }
 
@@ -155,20 +157,20 @@ fn write_released(
     invariant totals.buildings == old totals.buildings + batch.size
     invariant output.bytes == (old output).bytes + buildings_text(old totals.buildings, batch)
 
-    totals.buildings += 1
     totals.groups += 1
-    finished = match mode {
-      :plain => Building(welded)
-      :solids =>
-        Building.new_part(welded, building.Part { group: totals.groups, shared: 0, filled: 0 })
-    }
-
-    proof building.has_the_welded_faces(finished, welded)
-    reply.write_building(edit output, totals.buildings, finished)
-    batch = proof_only(batch + [finished])
+    finished = buildings_of(welded, mode, totals.groups, stream.grid.tolerance)
+    reply.write_buildings(edit output, edit totals, finished)
+    batch = proof_only(batch + finished)
   }
 
   batch
+}
+
+fn buildings_of(group: Mesh, mode: Mode, number: Int, tolerance: Distance) -> List<Building> {
+  if mode is :solids { return parts_of(group, number, tolerance) }
+  whole = Building(group)
+  proof building.has_the_welded_faces(whole, group)
+  [whole]
 }
 
 spec fn has_released(batch: [Building], before: Welder, stream: Welder) -> Bool {

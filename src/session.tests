@@ -1,3 +1,7 @@
+import ./caller
+import ./houses { house }
+import ./solids
+
 fn replies_to(lines: [Str]) -> List<Text> {
   var conversation = Session(100), output = ""
   for line in lines {
@@ -83,4 +87,31 @@ test "any lines end in done or an error" (lines: List<Text>) {
   script: List<Text> = ["weld 1"] + lines + ["end"]
   last = replies_to(script.map(line => line[..])).last() else panic("there's no reply")
   expect last.starts_with("done ") or last.starts_with("error ")
+}
+
+fn Session.hear(edit self, triangles: [Triangle], line: Str) -> caller.Reply {
+  var output = ""
+  for one in triangles { @answer(solids.tri_line(one.corners()), edit output) }
+  @answer(line, edit output)
+  caller.read_reply(output, has_solids: true)
+}
+
+test "a group is held whole, and its parts come together" {
+  var conversation = Session(100)
+  _ = conversation.hear([], "weld 0.01 solids")
+  held = conversation.hear(house(0) + house(6) + house(12), "sweep 18.01")
+  expect held.reports.is_empty()
+  expect held.last_line == "swept 18.01 held_buildings=1 held_faces=32 waiting_edges=0"
+
+  box = "closed vertices=8 faces=12 holes=0 strays=0 crowded=0 twisted=0 flipped=0"
+  expect conversation.hear([], "sweep 19").reports.map(report => report.header) == [
+    "1 {box} group=1 shared=2 filled=0",
+    "2 {box} group=1 shared=4 filled=0",
+    "3 {box} group=1 shared=2 filled=0",
+  ]
+
+  last = conversation.hear(house(30), "end")
+  expect last.reports.map(report => report.header) == ["4 {box} group=2 shared=0 filled=0"]
+  expect last.last_line
+    == "done triangles=48 faces=44 collapsed=0 duplicates=4 buildings=4 filled=0"
 }

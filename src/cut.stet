@@ -1,0 +1,159 @@
+// Decides which faces of a group go in which of its parts.
+import graph { UnionFind }
+import vectors { Vec3 }
+import ./book { Skin, back, face_of, front, other_side }
+import ./face { Edge, Face }
+import ./mesh { Mesh }
+import ./outside { rim_of }
+import ./spaces { Spaces }
+import ./wedges { Wedges }
+
+// A face goes to the part behind it as it arrived, and to the part in front of it turned over.
+pub data Owners { behind: Size?, in_front: Size? } where behind != in_front
+
+// The parts are numbered from 0, and the houses come first.
+pub data Cut { owners: List<Owners>, house_count: Size, part_count: Size }
+
+pub fn Cut.new(group: Mesh, slack: F64) -> Cut {
+  claim result.owners.size == group.faces.size
+
+  houses = if group.is_closed() { closed_surfaces(group) } else { houses_in(group, slack) }
+  var house_of: List<Size?> = List.filled(2 * group.faces.size, none)
+  for number, skins in houses {
+    for skin in skins { house_of[skin] = number }
+  }
+
+  var joined = UnionFind.new()
+  for at, each in group.faces {
+    if house_of[front(at)] is not none or house_of[back(at)] is not none { continue }
+    for side in each.sides() { _ = joined.union(side.from, side.to) }
+  }
+
+  var owners = List<Owners>(), others = Map<Size, Size>()
+  for at, each in group.faces {
+    (behind, in_front) = (house_of[back(at)], house_of[front(at)])
+    if behind is none and in_front is none {
+      other = others.get_or_insert(joined.find(each.a), houses.size + others.size)
+      owners.push(Owners { behind: other, in_front })
+    } else {
+      owners.push(Owners { behind, in_front })
+    }
+  }
+
+  Cut { owners, house_count: houses.size, part_count: houses.size + others.size }
+}
+
+// These can only touch at vertices. Their faces are left as they arrived, since a closed part is
+// turned outward in any case.
+fn closed_surfaces(group: Mesh) -> List<List<Skin>> {
+  var joined = UnionFind.new()
+  for _, on in group.edges { _ = joined.union(on.first, on.last) }
+  surface_of = joined.labels(group.faces.size)
+  List.filled_by(group.faces.size, back).group_by(skin => surface_of[face_of(skin)]).values()
+}
+
+// The skins that line a house.
+data House { skins: List<Skin>, is_sealed: Bool }
+
+fn houses_in(group: Mesh, slack: F64) -> List<List<Skin>> {
+  around = Wedges(group, slack)
+  layout = Spaces(group, around, slack)
+  lining_of = linings(around, layout)
+  var has_room = List.filled(lining_of.size, false)
+  for wedge in around.all {
+    if around.joins_wall_to_lid(wedge) and lining_of[wedge.one] == lining_of[wedge.other] {
+      if layout.faces_room[wedge.one] { has_room[lining_of[wedge.one]] = true }
+    }
+  }
+
+  // A face with the same lining on both sides is a fin.
+  var by_lining = Map<Size, List<Skin>>()
+  for skin, lining in lining_of {
+    if lining != lining_of[other_side(skin)] and layout.role(skin) is not :ground {
+      by_lining.get_or_insert(lining, []).push(skin)
+    }
+  }
+
+  var houses = List<House>(), is_inside = List.filled(lining_of.size, false)
+  for lining, skins in by_lining {
+    faces = skins.map(skin => facing_away(group, skin))
+    rim = rim_of(faces).keys()
+    if (rim.is_empty() or has_room[lining]) and volume(group, faces, rim) > 0.0 {
+      for skin in skins { is_inside[skin] = true }
+      houses.push(House { skins, is_sealed: rim.is_empty() })
+    }
+  }
+
+  // A hollow in the outside of other houses has no face of its own.
+  houses.retain(
+    house => house.is_sealed or house.skins.any(skin => not is_inside[other_side(skin)])
+  )
+  houses.map(house => house.skins)
+}
+
+// For each skin, the lining that it's in. A lining covers the inside of one house, or some of the
+// outside, and mustn't get from the one to the other through a gap.
+fn linings(around: Wedges, layout: Spaces) -> List<Size> {
+  var joined = UnionFind.new(), outer_corners = List<Skin>(), crowded = List<Size>()
+  for at, wedge in around.all {
+    roles = [layout.role(wedge.one), layout.role(wedge.other)]
+    if roles.has(:ground) { continue }
+    if not wedge.is_hinge {
+      crowded.push(at)
+    } else if wedge.bend is not :outside or not roles.has(:party) {
+      _ = joined.union(wedge.one, wedge.other)
+      if wedge.bend is :outside and backs_on_room(layout, wedge.one) {
+        outer_corners.push(wedge.one)
+      }
+    }
+  }
+
+  // A sheet is as much of a lining as the hinges join.
+  sheet_of = joined.labels(layout.faces_room.size)
+  outer_sheets = Set.of(outer_corners.map(skin => sheet_of[skin]))
+  for on_edge in crowded.chunks_by(at => around.all[at].edge) {
+    var visits = Map<Size, Int>()
+    for at in on_edge {
+      for skin in around.all[at].skins() { visits.increment(sheet_of[skin]) }
+    }
+
+    for at in on_edge {
+      // A sheet that's on the edge twice only touches it, and may even cut through the others.
+      wedge = around.all[at]
+      is_barred = wedge.skins().any(skin => {
+        visits[sheet_of[skin]] == 2
+          or (backs_on_room(layout, skin) and outer_sheets.has(sheet_of[skin]))
+      })
+
+      if wedge.bend is not :outside and not is_barred { _ = joined.union(wedge.one, wedge.other) }
+    }
+  }
+
+  joined.labels(sheet_of.size)
+}
+
+fn backs_on_room(layout: Spaces, skin: Skin) -> Bool {
+  layout.role(skin) is :outer and layout.faces_room[other_side(skin)]
+}
+
+fn facing_away(group: Mesh, skin: Skin) -> Face {
+  given = group.faces[face_of(skin)]
+  if skin == back(face_of(skin)) { given } else { given.flipped() }
+}
+
+// Six times the volume behind some faces, once their rim is closed by a cone from its middle.
+fn volume(group: Mesh, faces: [Face], rim: [Edge]) -> F64 {
+  origin = faces[0].a
+  var moment = Vec3<F64>.zero(), length = 0.0
+  for edge in rim {
+    weight = group.offset(edge.low, edge.high).length()
+    moment += (group.offset(origin, edge.low) + group.offset(origin, edge.high)).scale(weight / 2.0)
+    length += weight
+  }
+
+  apex = if rim.is_empty() { moment } else { moment.scale(1.0 / length) }
+  faces.sum(each => {
+    normal = group.offset(each.a, each.b).cross(group.offset(each.a, each.c))
+    normal.dot(group.offset(origin, each.a) - apex)
+  })
+}

@@ -1,0 +1,44 @@
+import ./houses { house, spot }
+import ./shapes { at, moved, quad, tri }
+import ./solids { sent, sent_each_way }
+
+test "a row of whole houses is cut into boxes, from the west" {
+  parts = sent(house(12) + house(0) + house(6))
+  expect parts.all(one => one.is_box() and one.says("flipped=0 group=1 filled=0"))
+  expect parts.map(one => one.report.shared) == [2, 4, 2]
+}
+
+test "whole houses that meet at an edge or a corner are cut apart" {
+  (x, y, z) = each((6, 10, 0), (6, 10, 8), (6, 0, 8))
+  parts = sent_each_way(house() + moved(house(x, y), p => at(p.x, p.y, p.z + z * houses.meter)))
+  expect parts.size == 2 and parts.all(one => one.is_box() and one.says("group=1 shared=0"))
+}
+
+test "a fin is a part by itself, whether it's outside a house or inside" {
+  fin = tri(spot(6, 0), spot(12, 0), each(spot(9, -4), spot(9, 4, 4), spot(9, 0, -4), spot(9, 0)))
+  parts = sent_each_way(house(0) + house(6) + house(12) + [fin])
+  expect parts.size == 4 and parts.count(one => one.is_box() and one.says("group=1")) == 3
+  expect parts.any(one => {
+    one.says("open vertices=3 faces=1 holes=1 strays=0 group=1 shared=0 filled=0")
+  })
+}
+
+test "solids that cut through each other are cut apart" {
+  (foot, top) = (spot(0, 0), spot(0, 0, 9))
+  parts = sent_each_way([(spot(8, 0), spot(0, 8)), (spot(8, 8), spot(-8, 0))].flat_map(((b, c)) => {
+    [tri(foot, c, b), tri(foot, b, top), tri(b, c, top), tri(c, foot, top)]
+  }))
+
+  expect parts.size == 2 and parts.all(one => one.holds(96))
+}
+
+test "two stories share the floor between them" {
+  parts = sent_each_way(house() + moved(house(), p => at(p.x, p.y, p.z + 8 * houses.meter)))
+  expect parts.size == 2 and parts.all(one => one.is_box() and one.says("shared=2"))
+}
+
+test "a second copy of an outer wall is left over" {
+  parts = sent_each_way(house() + quad(spot(6, 10), spot(6, 10, 8), spot(6, 0, 8), spot(6, 0)))
+  expect parts.size == 2 and parts.any(one => one.is_box())
+  expect parts.any(one => one.says("open faces=2 shared=0"))
+}
