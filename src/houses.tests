@@ -67,6 +67,22 @@ pub fn ring_house() -> List<Triangle> {
   walls_on(outer) + walls_on(inner.reversed()) + apron(inner, outer, 8)
 }
 
+// A floorless house that's 10 m deep, with its roof in 1 m squares and its walls in 1 m strips.
+pub fn hall(length: Int) -> List<Triangle> {
+  plan: List<(Int, Int)> = List.filled_by(2 * length + 20, i => {
+    along = i % (length + 10)
+    (x, y) = (min(along, length), max(along - length, 0))
+    if i == along { (x, y) } else { (length - x, 10 - y) }
+  })
+
+  roof = List.filled_by(10 * length, i => {
+    (x, y) = (i / 10, i % 10)
+    quad(spot(x, y, 8), spot(x + 1, y, 8), spot(x + 1, y + 1, 8), spot(x, y + 1, 8))
+  })
+
+  walls_on(plan) + roof.flat_map(halves => halves)
+}
+
 pub fn on_the_map(p: Point) -> Point {
   at((3 * p.x - 4 * p.y) / 5 + 391_000 * meter, (4 * p.x + 3 * p.y) / 5 + 5_820_000 * meter, p.z)
 }

@@ -1,6 +1,7 @@
 // Makes the buildings that a finished group is sent as, when the caller has asked for solids.
 import ./building { Building, Part }
 import ./cut { Cut, Owners }
+import ./fill { fill_gaps }
 import ./geometry { Distance, Triangle, max_coordinate }
 import ./mesh { Mesh }
 
@@ -9,12 +10,13 @@ pub fn parts_of(group: Mesh, number: Int, tolerance: Distance) -> List<Building>
   // Even with no tolerance, coordinates were rounded to millionths.
   slack = F64(tolerance + 2)
   var parts = List<Building>()
-  for draft in take drafts(group, Cut(group, slack)) { parts.push(draft.finished(number)) }
+  for draft in take drafts(group, Cut(group, slack)) { parts.push(draft.finished(number, slack)) }
   parts
 }
 
 // A part's faces. For each of its own, `is_turned` says whether it arrived the other way round.
 data Draft {
+  is_house: Bool,
   own: List<Triangle> = [],
   is_turned: List<Bool> = [],
   shared: List<Triangle> = [],
@@ -22,7 +24,7 @@ data Draft {
 }
 
 fn drafts(group: Mesh, plan: Cut) -> List<Draft> {
-  var found = List.filled(plan.part_count, Draft {})
+  var found = List.filled_by(plan.part_count, at => Draft { is_house: at < plan.house_count })
   for at, each in group.faces { deal(edit found, group.triangle(each), plan.owners[at]) }
   found.sort_by(draft => draft.east)
   found
@@ -45,11 +47,13 @@ fn Draft.add(edit self, given: Triangle, is_turned: Bool, is_shared: Bool) {
   }
 }
 
-fn Draft.finished(self, group: Int) -> Building {
+fn Draft.finished(self, group: Int, slack: F64) -> Building {
   var welded = Mesh.new()
   add_all(edit welded, @own)
   add_all(edit welded, @shared)
-  Building.new_part(welded, Part { group, shared: @shared.size, filled: 0 }, @is_turned)
+  if @is_house { fill_gaps(edit welded, slack) }
+  filled = welded.faces.size - @own.size - @shared.size
+  Building.new_part(welded, Part { group, shared: @shared.size, filled }, @is_turned)
 }
 
 fn add_all(edit welded: Mesh, triangles: [Triangle]) {

@@ -115,3 +115,10 @@ test "a group is held whole, and its parts come together" {
   expect last.last_line
     == "done triangles=48 faces=44 collapsed=0 duplicates=4 buildings=4 filled=0"
 }
+
+test "new faces don't count against the quota" {
+  var conversation = Session(10)
+  _ = conversation.hear([], "weld 0.01 solids")
+  expect conversation.hear(houses.floorless(0), "end").last_line
+    == "done triangles=10 faces=10 collapsed=0 duplicates=0 buildings=1 filled=2"
+}

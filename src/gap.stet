@@ -1,0 +1,92 @@
+// The shape of a gap in a house, and the faces that would cover it.
+import vectors { Axis, Vec3 }
+import ./cover { Spot, Stretch }
+import ./face { Face, Side, VertexIndex }
+import ./holes { Hole }
+import ./mesh { Mesh }
+
+// `rim` runs as a face would that fills it, and `normal` is twice as long as that face's area.
+pub data Gap { rim: Hole, normal: Vec3<F64> }
+
+pub fn Gap.new(house: Mesh, take rim: Hole) -> Gap {
+  var normal = Vec3<F64>.zero()
+  for side in sides_of(rim) {
+    normal += house.offset(rim[0], side.from).cross(house.offset(side.from, side.to))
+  }
+
+  Gap { rim, normal }
+}
+
+fn sides_of(ring: Hole) -> List<Side> {
+  List.filled_by(ring.size, i => Side { from: ring[i], to: ring[(i + 1) % ring.size] })
+}
+
+const max_edges = 2000
+
+// `slack` is how far a vertex may be out of place.
+pub fn Gap.patch(self, house: Mesh, slack: F64) -> List<Face>? {
+  sides = sides_of(@rim)
+  if sides.size > max_edges { return none }
+  if sides.size == 3 { return fan(@rim, 0) }
+
+  if @is_level_with(house, sides.map(side => side.from), slack) {
+    if @covered(house, sides, @view()) is some(faces) { return faces }
+  } else if not sides.any(side => is_upright(house.offset(side.from, side.to), slack)) {
+    if @covered(house, sides, from_above) is some(faces) { return faces }
+  }
+
+  fan(@rim, try @crack_end(house, slack))
+}
+
+const from_above: Axis = 2
+
+// The axis to look along, which is the upright one unless the gap is almost upright itself.
+fn Gap.view(self) -> Axis { Vec3 { ..@normal, z: 4.0 * @normal.z }.dominant_axis() }
+
+// Whether the vertices are in one plane that looks the way that the gap does.
+fn Gap.is_level_with(self, house: Mesh, vertices: [VertexIndex], slack: F64) -> Bool {
+  (ahead, size) = (@normal.normalize_or_zero(), @normal.length().sqrt())
+  var low = 0.0, high = 0.0
+  for vertex in vertices {
+    height = house.offset(@rim[0], vertex).dot(ahead)
+    (low, high) = (min(low, height), max(high, height))
+  }
+
+  // The tolerance may be finer than the model's rounding, or as coarse as the gap itself.
+  high - low <= (2.0 * slack).clamp(size / 1000.0, size / 10.0)
+}
+
+// As seen from above, a gap meets itself at such an edge.
+fn is_upright(step: Vec3<F64>, slack: F64) -> Bool {
+  step.xy().length() <= min(slack, step.z.abs() / 10.0)
+}
+
+fn Gap.covered(self, house: Mesh, sides: [Side], view: Axis) -> List<Face>? {
+  border = sides.map(side => {
+    Stretch { from: @spot(house, side.from, view), to: @spot(house, side.to, view) }
+  })
+
+  cover.cover(border, edge => house.edges.has(edge))
+}
+
+// Where a vertex is as seen along an axis, from the end at which the rim runs counterclockwise.
+fn Gap.spot(self, house: Mesh, vertex: VertexIndex, view: Axis) -> Spot {
+  point = house.vertices.key_at(vertex)
+  (x, y) = [(point.y, point.z), (point.z, point.x), (point.x, point.y)][view]
+  if @normal.component(view) > 0.0 { Spot { vertex, x, y } } else { Spot { vertex, x: y, y: x } }
+}
+
+// A crack's vertices are in a line, as at a T-junction. This is the place in the rim of one end.
+fn Gap.crack_end(self, house: Mesh, slack: F64) -> Size? {
+  at = try @rim.find_max_by(vertex => house.offset(@rim[0], vertex).length())
+  arms = @rim.map(vertex => house.offset(@rim[at], vertex))
+  line = try arms.max_by(arm => arm.length())
+  width = min(slack, line.length() / 100.0)
+  if arms.all(arm => arm.cross(line).length() <= width * line.length()) { at } else { none }
+}
+
+fn fan(ring: Hole, from: Size) -> List<Face> {
+  List.filled_by(ring.size - 2, i => {
+    Face { a: ring[from], b: ring[(from + i + 1) % ring.size], c: ring[(from + i + 2) % ring.size] }
+  })
+}
