@@ -34,6 +34,19 @@ pub fn cover(border: [Stretch], is_taken: fn(Edge) -> Bool) -> List<Face>? {
   faces
 }
 
+// Whether the middle of a stretch is in the region.
+pub fn surrounds(border: [Stretch], inner: Stretch) -> Bool {
+  var winding = 0
+  for stretch in border {
+    leftness = stretch.leftness(inner.from) + stretch.leftness(inner.to)
+    twice_y = inner.from.y + inner.to.y
+    if 2 * stretch.from.y <= twice_y < 2 * stretch.to.y and leftness > 0 { winding += 1 }
+    if 2 * stretch.to.y <= twice_y < 2 * stretch.from.y and leftness < 0 { winding -= 1 }
+  }
+
+  winding != 0
+}
+
 fn apex_for(base: Stretch, front: [Stretch], is_taken: fn(Edge) -> Bool) -> Spot? {
   var choices = List<Spot>()
   for stretch in front {

@@ -1,4 +1,5 @@
 // Fills a house's gaps. The geometry only proposes a patch, and `fits` decides whether it's used.
+import ./courtyards { nested }
 import ./face { Face, Side }
 import ./gap { Gap }
 import ./holes { trace_holes }
@@ -6,13 +7,13 @@ import ./mesh { Mesh }
 
 // The house's faces have to agree with each other already.
 pub fn fill_gaps(edit house: Mesh, slack: F64) {
-  for opening in gaps_in(house) {
+  for opening in nested(house, loops_in(house), slack) {
     patch = opening.patch(house, slack) else continue
     if fits(house, patch) { add_patch(edit house, patch) }
   }
 }
 
-fn gaps_in(house: Mesh) -> List<Gap> {
+fn loops_in(house: Mesh) -> List<Gap> {
   var sides = List<Side>()
   for edge, on in house.edges {
     if on.count == 1 { sides.push(house.faces[on.first].side_on(edge).reversed()) }

@@ -1,16 +1,7 @@
 import ./geometry { Triangle }
 import ./houses { floorless, hall, house, meter, spot, spots, walls_on }
 import ./shapes { at, flipped, mesh_of, moved, quad, tri }
-import ./solids { Solid, corner_set, plan_area, sent, sent_each_way }
-
-fn only(parts: [Solid]) -> Solid {
-  expect parts.size == 1
-  parts[0]
-}
-
-fn Solid.has_floor_of(self, area: F64) -> Bool {
-  @filled().all(one => plan_area(one) < 0.0) and @filled().sum(plan_area) == -area
-}
+import ./solids { corner_set, only, sent, sent_each_way }
 
 test "a floorless house that arrives inside out gets a floor, and faces outward" {
   box = only(sent(floorless(0).map(flipped)))

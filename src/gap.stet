@@ -5,8 +5,9 @@ import ./face { Face, Side, VertexIndex }
 import ./holes { Hole }
 import ./mesh { Mesh }
 
-// `rim` runs as a face would that fills it, and `normal` is twice as long as that face's area.
-pub data Gap { rim: Hole, normal: Vec3<F64> }
+// `rim` runs as a face would that fills it, and `normal` is twice as long as that face's area. An
+// island, such as a courtyard, stays uncovered.
+pub data Gap { rim: Hole, normal: Vec3<F64>, islands: List<Hole> = [] }
 
 pub fn Gap.new(house: Mesh, take rim: Hole) -> Gap {
   var normal = Vec3<F64>.zero()
@@ -17,6 +18,8 @@ pub fn Gap.new(house: Mesh, take rim: Hole) -> Gap {
   Gap { rim, normal }
 }
 
+pub fn Gap.sides(self) -> List<Side> { sides_of(@rim) + @islands.flat_map(sides_of) }
+
 fn sides_of(ring: Hole) -> List<Side> {
   List.filled_by(ring.size, i => Side { from: ring[i], to: ring[(i + 1) % ring.size] })
 }
@@ -25,7 +28,7 @@ const max_edges = 2000
 
 // `slack` is how far a vertex may be out of place.
 pub fn Gap.patch(self, house: Mesh, slack: F64) -> List<Face>? {
-  sides = sides_of(@rim)
+  sides = @sides()
   if sides.size > max_edges { return none }
   if sides.size == 3 { return fan(@rim, 0) }
 
@@ -35,7 +38,19 @@ pub fn Gap.patch(self, house: Mesh, slack: F64) -> List<Face>? {
     if @covered(house, sides, from_above) is some(faces) { return faces }
   }
 
-  fan(@rim, try @crack_end(house, slack))
+  if @islands.is_empty() { fan(@rim, try @crack_end(house, slack)) } else { none }
+}
+
+// Whether another loop runs the other way inside this one, in its plane or as seen from above.
+pub fn Gap.surrounds(self, house: Mesh, inner: Gap, slack: F64) -> Bool {
+  view = @view()
+  if @normal.component(view) * inner.normal.component(view) >= 0.0 { return false }
+  are_lids = view == from_above and inner.view() == from_above
+  (are_lids or @is_level_with(house, inner.rim, slack))
+    and cover.surrounds(
+      sides_of(@rim).map(side => @stretch(house, side, view)),
+      @stretch(house, Side { from: inner.rim[0], to: inner.rim[1] }, view),
+    )
 }
 
 const from_above: Axis = 2
@@ -62,11 +77,11 @@ fn is_upright(step: Vec3<F64>, slack: F64) -> Bool {
 }
 
 fn Gap.covered(self, house: Mesh, sides: [Side], view: Axis) -> List<Face>? {
-  border = sides.map(side => {
-    Stretch { from: @spot(house, side.from, view), to: @spot(house, side.to, view) }
-  })
+  cover.cover(sides.map(side => @stretch(house, side, view)), edge => house.edges.has(edge))
+}
 
-  cover.cover(border, edge => house.edges.has(edge))
+fn Gap.stretch(self, house: Mesh, side: Side, view: Axis) -> Stretch {
+  Stretch { from: @spot(house, side.from, view), to: @spot(house, side.to, view) }
 }
 
 // Where a vertex is as seen along an axis, from the end at which the rim runs counterclockwise.

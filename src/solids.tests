@@ -33,6 +33,15 @@ pub fn Solid.holds(self, volume: Int) -> Bool {
 
 pub fn Solid.is_box(self) -> Bool { @holds(480) and @says("vertices=8 faces=12") }
 
+pub fn only(parts: [Solid]) -> Solid {
+  expect parts.size == 1
+  parts[0]
+}
+
+pub fn Solid.has_floor_of(self, area: F64) -> Bool {
+  @filled().all(one => plan_area(one) < 0.0) and @filled().sum(plan_area) == -area
+}
+
 pub fn tri_line(corners: [Point]) -> Text {
   "tri " + corners.flat_map(p => [p.x, p.y, p.z]).map(n => "{Length.units(n).text()}").join(" ")
 }
