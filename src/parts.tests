@@ -1,0 +1,133 @@
+// What a caller gets for rows and blocks.
+import random
+import ./houses {
+  Terrace, apron, drawn_terrace, floorless, house, meter, roofed, spot, spots, square,
+}
+import ./reply
+import ./shapes { Scrap, at, flipped, mesh_of, moved, quad, soup, tri }
+import ./solids { Solid, corner_set, only, sent, sent_anyhow, sent_each_way }
+
+// A row of three, with or without its floors.
+fn row_of(each_house: fn(Int) -> List<Triangle>) -> List<Solid> {
+  has_floors = each(true, false)
+  parts = sent_each_way([0, 6, 12].flat_map(x => {
+    if has_floors { each_house(x) + house(x)[10..] } else { each_house(x) }
+  }))
+
+  expect parts.size == 3 and parts.all(one => one.report.filled == if has_floors { 0 } else { 2 })
+  parts
+}
+
+test "neighbors that split their wall along different diagonals share nothing" {
+  parts = row_of(x => {
+    floorless(x)[..8] + quad(spot(x + 6, 10), spot(x + 6, 10, 8), spot(x + 6, 0, 8), spot(x + 6, 0))
+  })
+
+  expect parts.all(one => one.is_box() and one.says("shared=0"))
+}
+
+test "a taller house keeps its own wall" {
+  parts =
+    row_of(x => moved(floorless(x), p => if x == 12 { at(p.x, p.y, p.z / 8 * 11) } else { p }))
+  expect parts.map(one => one.report.shared) == [2, 2, 0]
+  expect parts[0].holds(480) and parts[1].holds(480) and parts[2].holds(660)
+}
+
+test "gables are shared too" {
+  parts = row_of(x => roofed(x, :ridge_along))
+  expect parts.all(one => one.holds(600) and one.says("vertices=10 faces=16"))
+  expect parts.map(one => one.report.shared) == [3, 6, 3]
+}
+
+fn floorless_block(lots: [Int]) -> List<Triangle> {
+  lots.flat_map(i => floorless(i % 3 * 6, i / 3 * 10))
+}
+
+test "a floorless block gives a box for each house" {
+  parts = sent_each_way(floorless_block([0, 1, 2, 3, 4, 5, 6, 7, 8]))
+  expect parts.all(one => one.is_box() and one.says("filled=2"))
+  expect parts.map(one => one.report.shared).sorted() == [4, 4, 4, 4, 6, 6, 6, 6, 8]
+}
+
+const around_a_yard = [0, 1, 2, 3, 5, 6, 7, 8]
+
+test "an open courtyard is no house" {
+  parts = sent_each_way(floorless_block(around_a_yard))
+  expect parts.size == 8 and parts.all(one => one.is_box() and one.says("shared=4 filled=2"))
+}
+
+test "a paved yard is taken for a house, and gets a roof" {
+  parts = sent_each_way(floorless_block(around_a_yard) + house(6, 10)[10..])
+  expect parts.size == 9 and parts.all(one => one.is_box() and one.says("filled=2"))
+}
+
+test "floorless houses that meet along an edge are cut apart" {
+  parts = sent_each_way(floorless_block([0, 4]))
+  expect parts.size == 2
+    and parts.all(one => one.is_box() and one.says("group=1 shared=0 filled=2"))
+}
+
+test "any outer triangle of three houses around an inside corner is put back" {
+  var rng = random.new(u64(each(0..8)))
+  whole = house(0, 0) + house(6, 0) + house(0, 10)
+  lost = Terrace(whole).outer[each(0..28)]
+  parts = sent_anyhow(edit rng, whole.filter(one => one != lost))
+  expect parts.size == 3 and parts.all(one => one.is_box())
+  expect parts.flat_map(one => one.filled().map(corner_set)) == [corner_set(lost)]
+}
+
+test "the ground is cut from a row's feet, and isn't filled" {
+  feet = [(0, 0), (6, 0), (12, 0), (12, 10), (6, 10), (0, 10)]
+  ground = apron(feet, [(-3, -3), (6, -3), (15, -3), (15, 13), (6, 13), (-3, 13)])
+  parts = sent_each_way(floorless(0) + each(house(6), floorless(6)) + ground)
+  expect parts.size == 3 and parts[0].is_box() and parts[1].is_box()
+  expect parts[2].says("open faces=12 holes=2 shared=0 filled=0")
+}
+
+test "what has no house comes back as it does without solids" {
+  corners = spots(square(0, 20))
+  var given = each(
+    List.filled_by(4, i => tri(corners[i], corners[(i + 1) % 4], spot(10, 10, 1))),
+    copy house()[2..4],
+  )
+  for i in 0..each(0, 1, 2) { given[i] = flipped(given[i]) }
+  group = mesh_of(given)
+  var plain = "", cut_up = "", totals = reply.Totals {}, other_totals = reply.Totals {}
+  reply.write_buildings(edit plain, edit totals, [Building(group)])
+  reply.write_buildings(edit cut_up, edit other_totals, parts_of(group, 1, 10_000))
+  expect cut_up.lines()[0] == "{plain.lines()[0]} group=1 shared=0 filled=0"
+  expect cut_up.lines()[1..] == plain.lines()[1..]
+}
+
+test "each house of any row or block is a part, whatever it lacks" (seed: u64) {
+  var rng = random.new(seed)
+  terrace = drawn_terrace(edit rng)
+  given = Set.of((terrace.outer + terrace.party).map(corner_set))
+  lots = List.filled_by(15, i => house(i % 5 * 6, i / 5 * 10).map(corner_set))
+  drawn = lots.map(lot => lot.filter(face => given.has(face)).sorted()).filter(lot => lot.size > 4)
+  parts = sent_anyhow(edit rng, terrace.outer + terrace.party)
+  expect parts.map(one => (one.own() + one.shared()).map(corner_set).sorted()).sorted()
+    == drawn.sorted()
+
+  // All that's left open is a gap that runs from the floor up into a wall.
+  for one in parts {
+    expect one.is_box() or (one.report.holes is [hole] and hole.size > 4 and one.says("filled=0"))
+  }
+}
+
+test "any soup comes back whole, and no new face is on a crowded or twisted edge" (
+  kept: u16,
+  scraps: List<Scrap>,
+) {
+  var triangles = soup(scraps)
+  for i, one in shapes.cube(size: 1) {
+    if ((kept >> i) & 1) == 0 { triangles.push(one) }
+  }
+
+  for one in sent(moved(triangles, p => spot(p.x, p.y, p.z))) {
+    new_faces = one.report.faces[one.faces.size - one.report.filled..]
+    for edge in one.report.crowded + one.report.twisted {
+      expect not new_faces.any(face => face.has(edge[0]) and face.has(edge[1]))
+    }
+  }
+}
