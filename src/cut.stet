@@ -5,19 +5,26 @@ import ./book { Skin, back, face_of, front, other_side }
 import ./face { Edge, Face }
 import ./mesh { Mesh }
 import ./outside { rim_of }
+import ./rows { Row, rows_of }
 import ./spaces { Spaces }
-import ./wedges { Wedges }
+import ./wedges { Wedge, Wedges }
 
 // A face goes to the part behind it as it arrived, and to the part in front of it turned over.
 pub data Owners { behind: Size?, in_front: Size? } where behind != in_front
 
-// The parts are numbered from 0, and the houses come first.
-pub data Cut { owners: List<Owners>, house_count: Size, part_count: Size }
+// The parts are numbered from 0. The houses come first, and `rows` has the row of each.
+pub data Cut { owners: List<Owners>, rows: List<Row>, part_count: Size }
 
 pub fn Cut.new(group: Mesh, slack: F64) -> Cut {
   claim result.owners.size == group.faces.size
 
-  houses = if group.is_closed() { closed_surfaces(group) } else { houses_in(group, slack) }
+  (houses, folds) = if group.is_closed() {
+    (closed_surfaces(group), List<Wedge>())
+  } else {
+    around = Wedges(group, slack)
+    (houses_in(group, around, slack), around.folds)
+  }
+
   var house_of: List<Size?> = List.filled(2 * group.faces.size, none)
   for number, skins in houses {
     for skin in skins { house_of[skin] = number }
@@ -40,7 +47,7 @@ pub fn Cut.new(group: Mesh, slack: F64) -> Cut {
     }
   }
 
-  Cut { owners, house_count: houses.size, part_count: houses.size + others.size }
+  Cut { owners, rows: rows_of(house_of, houses.size, folds), part_count: houses.size + others.size }
 }
 
 // These can only touch at vertices. Their faces are left as they arrived, since a closed part is
@@ -55,8 +62,7 @@ fn closed_surfaces(group: Mesh) -> List<List<Skin>> {
 // The skins that line a house.
 data House { skins: List<Skin>, is_sealed: Bool }
 
-fn houses_in(group: Mesh, slack: F64) -> List<List<Skin>> {
-  around = Wedges(group, slack)
+fn houses_in(group: Mesh, around: Wedges, slack: F64) -> List<List<Skin>> {
   layout = Spaces(group, around, slack)
   lining_of = linings(around, layout)
   var has_room = List.filled(lining_of.size, false)

@@ -5,7 +5,7 @@ import ./gap { Gap }
 import ./holes { trace_holes }
 import ./mesh { Mesh }
 
-// The house's faces have to agree with each other already.
+// The house's faces have to face outward already, unless it has no gap.
 pub fn fill_gaps(edit house: Mesh, slack: F64) {
   for opening in nested(house, loops_in(house), slack) {
     patch = opening.patch(house, slack) else continue

@@ -121,6 +121,8 @@ pub fn Mesh.add_face(edit self, face: Face) {
   @faces.push(face)
 }
 
+pub fn Mesh.turn_over(edit self) { @faces = @faces.map(face => face.flipped()) }
+
 pub spec fn is_corner(point: Point, triangle: Triangle) -> Bool {
   point == triangle.a or point == triangle.b or point == triangle.c
 }

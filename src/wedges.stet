@@ -21,8 +21,9 @@ pub fn Wedge.is_inside(self) -> Bool { @bend is :sharp | :blunt }
 pub fn Wedge.skins(self) -> [Skin; 2] { [@one, @other] }
 
 pub type Wedges {
-  // A skin that lies against another face is in none of these.
+  // These leave out the folds, and every skin that lies against another face.
   pub readonly all: List<Wedge>,
+  pub readonly folds: List<Wedge> = [],
   // For each face, whether it's upright. Any other is a lid, such as a roof or a floor.
   walls: List<Bool>,
 }
@@ -35,7 +36,7 @@ pub fn Wedges.new(group: Mesh, slack: F64) -> Wedges {
   }
 
   for edge, faces in book.crowded_books(group) { found.read(group, edge, faces, slack) }
-  if found.all.any(wedge => wedge.bend is :fold) { found.unfold(group) }
+  if not found.folds.is_empty() { found.unfold(group) }
   found
 }
 
@@ -70,7 +71,8 @@ fn Wedges.read(edit self, group: Mesh, edge: Edge, faces: [FaceIndex], slack: F6
   is_hinge = pages.size == 2 and not bends.has(:fold)
   for i, bend in bends {
     other = pages[(i + 1) % pages.size].behind
-    @all.push(Wedge { edge, one: pages[i].ahead, other, bend, is_hinge })
+    wedge = Wedge { edge, one: pages[i].ahead, other, bend, is_hinge }
+    if bend is :fold { @folds.push(wedge) } else { @all.push(wedge) }
   }
 }
 
@@ -84,14 +86,12 @@ fn bend_of(opening: F64, blur: F64, can_fold: Bool) -> Bend {
 // wrong order, and the skin behind it takes its place.
 fn Wedges.unfold(edit self, group: Mesh) {
   var behind = Map<(Edge, Skin), Skin>()
-  for wedge in @all {
-    if wedge.bend is not :fold { continue }
+  for wedge in @folds {
     behind[(wedge.edge, other_side(wedge.one))] = wedge.other
     behind[(wedge.edge, other_side(wedge.other))] = wedge.one
   }
 
   is_hidden = @hidden_skins(group, behind)
-  @all.retain(wedge => wedge.bend is not :fold)
   for edit wedge in @all {
     wedge.one = uncovered(wedge.edge, wedge.one, behind, is_hidden)
     wedge.other = uncovered(wedge.edge, wedge.other, behind, is_hidden)
@@ -112,16 +112,18 @@ fn uncovered(edge: Edge, first: Skin, behind: Map<(Edge, Skin), Skin>, is_hidden
 fn Wedges.hidden_skins(self, group: Mesh, behind: Map<(Edge, Skin), Skin>) -> List<Bool> {
   var alike = UnionFind.new()
   for wedge in @all {
-    if wedge.bend is :fold or (wedge.is_hinge and wedge.bend is :straight) {
-      _ = alike.union(wedge.one, wedge.other)
-      _ = alike.union(other_side(wedge.one), other_side(wedge.other))
-    }
+    if wedge.is_hinge and wedge.bend is :straight { _ = alike.union(wedge.one, wedge.other) }
+  }
+
+  for fold in @folds {
+    _ = alike.union(fold.one, fold.other)
+    _ = alike.union(other_side(fold.one), other_side(fold.other))
   }
 
   sides = List.filled_by(2 * group.faces.size, skin => alike.find(skin))
   var votes = List.filled(sides.size, 0.0), is_folded = List.filled(sides.size, false)
+  for fold in @folds { is_folded[sides[fold.one]] = true }
   for wedge in @all {
-    if wedge.bend is :fold { is_folded[sides[wedge.one]] = true }
     if not wedge.is_inside() { continue }
     weight = if @joins_wall_to_lid(wedge) { 1000.0 } else { 1.0 }
     for skin in wedge.skins() {
