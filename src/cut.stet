@@ -75,7 +75,7 @@ fn houses_in(group: Mesh, around: Wedges, slack: F64) -> List<List<Skin>> {
   // A face with the same lining on both sides is a fin.
   var by_lining = Map<Size, List<Skin>>()
   for skin, lining in lining_of {
-    if lining != lining_of[other_side(skin)] and layout.role(skin) is not :ground {
+    if lining != lining_of[other_side(skin)] and not layout.is_left_out[skin] {
       by_lining.get_or_insert(lining, []).push(skin)
     }
   }
@@ -102,11 +102,10 @@ fn houses_in(group: Mesh, around: Wedges, slack: F64) -> List<List<Skin>> {
 fn linings(around: Wedges, layout: Spaces) -> List<Size> {
   var joined = UnionFind.new(), outer_corners = List<Skin>(), crowded = List<Size>()
   for at, wedge in around.all {
-    roles = [layout.role(wedge.one), layout.role(wedge.other)]
-    if roles.has(:ground) { continue }
+    if wedge.skins().any(skin => layout.is_left_out[skin]) { continue }
     if not wedge.is_hinge {
       crowded.push(at)
-    } else if wedge.bend is not :outside or not roles.has(:party) {
+    } else if wedge.bend is not :outside or wedge.skins().all(skin => layout.role(skin) is :outer) {
       _ = joined.union(wedge.one, wedge.other)
       if wedge.bend is :outside and backs_on_room(layout, wedge.one) {
         outer_corners.push(wedge.one)

@@ -42,3 +42,12 @@ test "a second copy of an outer wall is left over" {
   expect parts.size == 2 and parts.any(one => one.is_box())
   expect parts.any(one => one.says("open faces=2 shared=0"))
 }
+
+test "a house with a gap in its own wall doesn't take its neighbor's" {
+  height = each(5, 11)
+  var gapped = moved(house(6), p => at(p.x, p.y, p.z / 8 * height))
+  _ = gapped.remove(each(6, 7))
+  parts = sent_each_way(gapped + each(house(0), houses.floorless(0), copy house(0)[1..]))
+  expect parts.size == 2 and parts.all(one => one.says("shared=0"))
+  expect parts[0].is_box() and parts[1].holds(60 * height)
+}

@@ -15,7 +15,8 @@ import ./wedges { Wedge, Wedges }
 // A fin that isn't upright counts as ground.
 pub type Role = outer | party | ground
 
-pub data Spaces { roles: List<Role>, faces_room: List<Bool> }
+// `roles` goes by face, and the others by skin. No house may take a skin that's left out.
+pub data Spaces { roles: List<Role>, faces_room: List<Bool>, is_left_out: List<Bool> }
 
 pub fn Spaces.role(self, skin: Skin) -> Role { @roles[face_of(skin)] }
 
@@ -23,7 +24,9 @@ pub fn Spaces.new(group: Mesh, around: Wedges, slack: F64) -> Spaces {
   layout = Layout(group, around)
   kinds = layout.kinds(group, around, slack)
   faces_room = layout.space_of.map(space => kinds[space] is not :air)
-  is_party = layout.party_pieces(group, around, kinds, slack)
+  misfits = layout.misfits(group, around, kinds)
+  var is_party = layout.party_pieces(group, around, kinds, slack)
+  for (_, piece) in misfits { is_party[piece] = true }
   var has_open_edge = List.filled(group.faces.size, false)
   for _, on in group.edges {
     if on.count == 1 { has_open_edge[layout.piece_of[on.first]] = true }
@@ -36,7 +39,11 @@ pub fn Spaces.new(group: Mesh, around: Wedges, slack: F64) -> Spaces {
     if is_party[piece] { Role.party } else { Role.outer }
   })
 
-  Spaces { roles, faces_room }
+  is_left_out = List.filled_by(faces_room.size, skin => {
+    roles[face_of(skin)] is :ground or misfits.has(layout.panel(skin))
+  })
+
+  Spaces { roles, faces_room, is_left_out }
 }
 
 // A piece is a flat wall, or a lid of any shape, and goes by the number of one of its faces.
@@ -161,42 +168,63 @@ fn Layout.party_pieces(self, group: Mesh, around: Wedges, kinds: [Kind], slack: 
 
   var is_party = List.filled(@piece_of.size, false)
   for skin, space in @space_of {
+    if not @is_between_rooms(kinds, skin) { continue }
     behind = @space_of[other_side(skin)]
-    if space == behind or kinds[space] is :air or kinds[behind] is :air { continue }
     is_yard = kinds[space] is :roofless and F64(feet[space] - feet[behind]) <= slack
     if is_yard or is_crowded[@piece(skin)] { is_party[@piece(skin)] = true }
   }
 
-  for piece in @misfits(group, around, is_party) { is_party[piece] = false }
   is_party
 }
 
-// Beside a gap, a party wall turns away from the room into another piece. It doesn't fit that room
-// unless one of the room's other pieces reaches the line along which it does so.
-fn Layout.misfits(self, group: Mesh, around: Wedges, is_party: [Bool]) -> List<Piece> {
-  var is_reached = Map<(Space, Piece, Piece), Bool>()
-  var lines_at = Map<(Space, VertexIndex), List<(Piece, Piece)>>()
+fn Layout.is_between_rooms(self, kinds: [Kind], skin: Skin) -> Bool {
+  (ahead, behind) = (@space_of[skin], @space_of[other_side(skin)])
+  ahead != behind and kinds[ahead] is not :air and kinds[behind] is not :air
+}
+
+// One side of a piece.
+type Panel = (Space, Piece)
+
+fn Layout.panel(self, skin: Skin) -> Panel { (@space_of[skin], @piece(skin)) }
+
+// A house with a gap in its own wall sees its neighbor's through it. That wall doesn't fit it,
+// since it only touches the house along one piece, though it meets several of the neighbor's.
+fn Layout.misfits(self, group: Mesh, around: Wedges, kinds: [Kind]) -> Set<Panel> {
+  var first_met = Map<Panel, Piece>(), meets_several = Set<Panel>()
   for wedge in around.all {
-    if not wedge.is_hinge or wedge.bend is not :outside { continue }
+    if not wedge.is_inside() { continue }
     for (skin, next) in [(wedge.one, wedge.other), (wedge.other, wedge.one)] {
-      if not is_party[@piece(skin)] or @space_of[skin] == @space_of[next] { continue }
-      is_reached[(@space_of[skin], @piece(skin), @piece(next))] = false
-      for end in [wedge.edge.low, wedge.edge.high] {
-        lines_at.get_or_insert((@space_of[skin], end), []).push((@piece(skin), @piece(next)))
+      if not @is_between_rooms(kinds, skin) { continue }
+      if first_met.get_or_insert(@panel(skin), @piece(next)) != @piece(next) {
+        meets_several.add(@panel(skin))
       }
     }
   }
 
+  var suspects = List<Skin>(), pieces_at = Map<(Space, VertexIndex), Set<Piece>>()
+  for skin, space in @space_of {
+    if not first_met.has(@panel(skin)) or meets_several.has(@panel(skin)) { continue }
+    if not meets_several.has(@panel(other_side(skin))) { continue }
+    suspects.push(skin)
+    for side in group.faces[face_of(skin)].sides() { pieces_at[(space, side.from)] = Set() }
+  }
+
+  if suspects.is_empty() { return Set() }
   for skin, space in @space_of {
     for side in group.faces[face_of(skin)].sides() {
-      edit lines = lines_at.get((space, side.from)) else continue
-      for (wall, next) in lines {
-        if wall != @piece(skin) { is_reached[(space, wall, next)] = true }
-      }
-
-      lines.retain(((wall, _)) => wall == @piece(skin))
+      if edit pieces_at.get((space, side.from)) is some(pieces) { pieces.add(@piece(skin)) }
     }
   }
 
-  is_reached.filter((_, reached) => not reached).keys().map(((_, wall, _)) => wall)
+  var found = Set.of(suspects.map(skin => @panel(skin)))
+  for skin in suspects {
+    for side in group.faces[face_of(skin)].sides() {
+      pieces = pieces_at[(@space_of[skin], side.from)]
+      if pieces.size > 1 and not pieces.has(first_met[@panel(skin)]) {
+        found.swap_remove(@panel(skin))
+      }
+    }
+  }
+
+  found
 }

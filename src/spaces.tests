@@ -43,9 +43,3 @@ test "the walls around a paved yard are party walls" {
   outer = ring_house().filter(one => not inner.has(one)) + paving(10, 10, 20, 20)
   expect_roles(Terrace { outer, party: inner })
 }
-
-test "a taller house with a gap in its wall doesn't take its neighbor's" {
-  var taller = moved(house(6), p => at(p.x, p.y, 2 * p.z))
-  _ = taller.remove(each(6, 7))
-  expect_roles(Terrace(house(0) + taller))
-}
