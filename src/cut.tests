@@ -1,3 +1,4 @@
+import ./geometry { Triangle }
 import ./houses { house, spot }
 import ./shapes { at, moved, quad, tri }
 import ./solids { sent, sent_each_way }
@@ -50,4 +51,38 @@ test "a house with a gap in its own wall doesn't take its neighbor's" {
   parts = sent_each_way(gapped + each(house(0), houses.floorless(0), copy house(0)[1..]))
   expect parts.size == 2 and parts.all(one => one.says("shared=0"))
   expect parts[0].is_box() and parts[1].holds(60 * height)
+}
+
+test "a floor isn't lost to the ground where a wall lacks a triangle" {
+  var gapped = house()
+  _ = gapped.remove(each(2..8))
+  feet = [(0, 0), (6, 0), (12, 0), (12, 10), (6, 10), (0, 10)]
+  ground = houses.apron(feet, [(-3, -3), (6, -3), (15, -3), (15, 13), (6, 13), (-3, 13)])
+  parts = sent_each_way(gapped + house(6) + ground)
+  expect parts.size == 3 and parts[0].is_box() and parts[1].is_box()
+  expect parts[2].says("faces=12 filled=0")
+}
+
+test "a party wall may go on up as an outer wall, even beside a gap in the lower roof" {
+  upstairs = moved(house(6)[..10], p => at(p.x, p.y, p.z + 8 * houses.meter))
+  var low = house(0)
+  _ = low.remove(each(0, 1))
+  parts = sent_each_way(low + house(6)[2..each(10, 12)] + upstairs)
+  expect parts.size == 2 and parts.all(one => one.says("shared=2"))
+  expect parts[0].is_box() and parts[1].holds(960)
+}
+
+test "a gap is put back however the sides around it are split" {
+  (bits, lost) = (each(0..16), each(0..8))
+  var sides = List<Triangle>()
+  for i, from in [0, 2, 4, 10] {
+    [one, other] = house()[from..from + 2] else panic("a side has two halves")
+    sides.extend(
+      if ((bits >> i) & 1) == 0 { [one, other] } else { quad(one.b, one.c, other.c, one.a) }
+    )
+  }
+
+  _ = sides.remove(lost)
+  parts = sent(house(-6) + sides + house(6))
+  expect parts.size == 3 and parts.all(one => one.is_box())
 }

@@ -5,7 +5,7 @@
 import graph { UnionFind }
 import math { pi }
 import ./book { Page, Skin, face_of, opening_after, other_side }
-import ./face { Edge, FaceIndex }
+import ./face { Edge, Face, FaceIndex, Side, VertexIndex }
 import ./mesh { Mesh }
 import ./rooms
 
@@ -36,8 +36,47 @@ pub fn Wedges.new(group: Mesh, slack: F64) -> Wedges {
   }
 
   for edge, faces in book.crowded_books(group) { found.read(group, edge, faces, slack) }
+
+  // A missing triangle may have stood between a floor and the ground, or between two walls.
+  doubtful = gap_edges(group)
+  found.all.retain(wedge => wedge.bend is not :straight or not doubtful.has(wedge.edge))
   if not found.folds.is_empty() { found.unfold(group) }
   found
+}
+
+// Where open edges come to a dead end, the gap goes on along edges that have other faces. If it's a
+// triangle that's missing from a flat side, these are the edges where it would meet other sides.
+fn gap_edges(group: Mesh) -> Set<Edge> {
+  var far_ends = Map<VertexIndex, List<VertexIndex>>()
+  for edge, on in group.edges {
+    if on.count != 1 { continue }
+    far_ends.get_or_insert(edge.low, []).push(edge.high)
+    far_ends.get_or_insert(edge.high, []).push(edge.low)
+  }
+
+  far_ends.retain((_, ends) => ends.size == 1)
+  var found = Set<Edge>()
+  for edge, on in group.edges {
+    if on.count == 1 { continue }
+    for (a, c) in [(edge.low, edge.high), (edge.high, edge.low)] {
+      ends = far_ends.get(a) else continue
+      missing = Face { a, b: ends[0], c }
+      edges = missing.sides().map(side => side.edge())
+      if not group.edges.has(edges[1]) or group.has_face(missing) { continue }
+      if continues(group, missing, edges[0]) {
+        found.extend(edges.filter(each => not continues(group, missing, each)))
+      }
+    }
+  }
+
+  found
+}
+
+// Whether a face would be in the plane of the first face on one of its edges.
+fn continues(group: Mesh, missing: Face, edge: Edge) -> Bool {
+  one = group.offset(missing.a, missing.b).cross(group.offset(missing.a, missing.c))
+  other = book.normal(group, book.front(group.edges[edge].first))
+  one.cross(other).length() < least_blur * one.length() * other.length()
 }
 
 pub fn Wedges.is_wall(self, skin: Skin) -> Bool { @walls[face_of(skin)] }
