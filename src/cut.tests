@@ -34,7 +34,7 @@ test "solids that cut through each other are cut apart" {
 }
 
 test "two stories share the floor between them" {
-  parts = sent_each_way(house() + moved(house(), p => at(p.x, p.y, p.z + 8 * houses.meter)))
+  parts = sent_each_way(house() + raised(house()))
   expect parts.size == 2 and parts.all(one => one.is_box() and one.says("shared=2"))
 }
 
@@ -64,7 +64,7 @@ test "a floor isn't lost to the ground where a wall lacks a triangle" {
 }
 
 test "a party wall may go on up as an outer wall, even beside a gap in the lower roof" {
-  upstairs = moved(house(6)[..10], p => at(p.x, p.y, p.z + 8 * houses.meter))
+  upstairs = raised(houses.floorless(6))
   var low = house(0)
   _ = low.remove(each(0, 1))
   parts = sent_each_way(low + house(6)[2..each(10, 12)] + upstairs)
@@ -85,4 +85,28 @@ test "a gap is put back however the sides around it are split" {
   _ = sides.remove(lost)
   parts = sent(house(-6) + sides + house(6))
   expect parts.size == 3 and parts.all(one => one.is_box())
+}
+
+fn raised(triangles: [Triangle]) -> List<Triangle> {
+  moved(triangles, p => at(p.x, p.y, p.z + 8 * houses.meter))
+}
+
+test "a floorless house shares the middle of its wall with a low annex that has a floor" {
+  lots = [0, 10, 20].flat_map(y => house(0, y)[2..10] + raised(houses.floorless(0, y)))
+  parts = sent_each_way(houses.Terrace(lots).outer + house(6, 10))
+  expect parts.size == 2 and parts.all(one => one.says("shared=2"))
+  expect parts.any(one => one.holds(2880)) and parts.any(one => one.is_box())
+}
+
+test "a floorless house doesn't take the wall of one whose eaves it stands on" {
+  parts = sent_each_way(house() + raised(houses.floorless(6)))
+  expect parts.size == 2 and parts.all(one => one.is_box() and one.says("shared=0"))
+}
+
+test "a deep house that lacks part of its roof still shares its walls with shallow ones" {
+  var deep = houses.Terrace(houses.floorless(0, 0) + houses.floorless(0, 10)).outer
+  deep.retain(one => one != house(0, 10)[0])
+  parts = sent_each_way(deep + houses.floorless(6, 10) + houses.floorless(-6, 10))
+  expect parts.size == 3 and parts.any(one => one.holds(960) and one.says("shared=4"))
+  expect parts.count(one => one.is_box()) == 2
 }

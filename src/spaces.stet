@@ -60,17 +60,24 @@ fn Layout.new(group: Mesh, around: Wedges) -> Layout {
     is_lid = not wedge.skins().any(skin => around.is_wall(skin))
     runs_on = wedge.is_hinge and (wedge.bend is :straight or is_lid)
     if runs_on { _ = pieces.union(face_of(wedge.one), face_of(wedge.other)) }
-
-    // Between walls on a crowded edge, a blunt wedge may be two, with a gap where they should part.
-    is_corner = wedge.bend is :sharp or (wedge.bend is :blunt and wedge.is_hinge)
-    if runs_on or is_corner or around.joins_wall_to_lid(wedge) {
-      _ = spaces.union(wedge.one, wedge.other)
-    }
+    if runs_on or is_one_space(group, around, wedge) { _ = spaces.union(wedge.one, wedge.other) }
   }
 
   Layout {
     piece_of: pieces.labels(group.faces.size),
     space_of: spaces.labels(2 * group.faces.size),
+  }
+}
+
+// A wide wedge on a crowded edge may be two, with a gap where a face should part them.
+fn is_one_space(group: Mesh, around: Wedges, wedge: Wedge) -> Bool {
+  match wedge.bend {
+    :sharp => true
+    :blunt => wedge.is_hinge or around.joins_wall_to_lid(wedge)
+    // A wall goes on up past a neighbor's roof.
+    :straight => wedge.skins().all(skin => around.is_wall(skin))
+      and not is_steep(group.offset(wedge.edge.low, wedge.edge.high))
+    :fold | :outside => false
   }
 }
 
@@ -188,16 +195,21 @@ type Panel = (Space, Piece)
 fn Layout.panel(self, skin: Skin) -> Panel { (@space_of[skin], @piece(skin)) }
 
 // A house with a gap in its own wall sees its neighbor's through it. That wall doesn't fit it,
-// since it only touches the house along one piece, though it meets several of the neighbor's.
+// since it only touches the house where it meets one piece, though it meets several of the
+// neighbor's.
 fn Layout.misfits(self, group: Mesh, around: Wedges, kinds: [Kind]) -> Set<Panel> {
   var first_met = Map<Panel, Piece>(), meets_several = Set<Panel>()
   for wedge in around.all {
-    if not wedge.is_inside() { continue }
+    if @piece(wedge.one) == @piece(wedge.other) { continue }
     for (skin, next) in [(wedge.one, wedge.other), (wedge.other, wedge.one)] {
       if not @is_between_rooms(kinds, skin) { continue }
-      if first_met.get_or_insert(@panel(skin), @piece(next)) != @piece(next) {
-        meets_several.add(@panel(skin))
+      meets_another = if is_one_space(group, around, wedge) {
+        first_met.get_or_insert(@panel(skin), @piece(next)) != @piece(next)
+      } else {
+        wedge.bend is :straight and kinds[@space_of[next]] is not :air
       }
+
+      if meets_another { meets_several.add(@panel(skin)) }
     }
   }
 
