@@ -90,10 +90,18 @@ fn houses_in(group: Mesh, around: Wedges, slack: F64) -> List<List<Skin>> {
     }
   }
 
-  // A hollow in the outside of other houses has no face of its own.
-  houses.retain(
-    house => house.is_sealed or house.skins.any(skin => not is_inside[other_side(skin)])
-  )
+  // A hollow in the outside of other houses has no face of its own. Wells go first, since one may
+  // have taken the only such face of the house below it.
+  for has_roof in [false, true] {
+    houses.retain(house => {
+      is_hollow = not house.is_sealed
+        and house.skins.all(skin => is_inside[other_side(skin)])
+        and house.skins.any(skin => around.is_ceiling(group, skin)) == has_roof
+      for skin in house.skins { is_inside[skin] = not is_hollow }
+      not is_hollow
+    })
+  }
+
   houses.map(house => house.skins)
 }
 

@@ -1,5 +1,5 @@
 import ./geometry { Triangle }
-import ./houses { house, spot }
+import ./houses { floorless, house, spot }
 import ./shapes { at, moved, quad, tri }
 import ./solids { sent, sent_each_way }
 
@@ -48,7 +48,7 @@ test "a house with a gap in its own wall doesn't take its neighbor's" {
   height = each(5, 11)
   var gapped = moved(house(6), p => at(p.x, p.y, p.z / 8 * height))
   _ = gapped.remove(each(6, 7))
-  parts = sent_each_way(gapped + each(house(0), houses.floorless(0), copy house(0)[1..]))
+  parts = sent_each_way(gapped + each(house(0), floorless(0), copy house(0)[1..]))
   expect parts.size == 2 and parts.all(one => one.says("shared=0"))
   expect parts[0].is_box() and parts[1].holds(60 * height)
 }
@@ -64,7 +64,7 @@ test "a floor isn't lost to the ground where a wall lacks a triangle" {
 }
 
 test "a party wall may go on up as an outer wall, even beside a gap in the lower roof" {
-  upstairs = raised(houses.floorless(6))
+  upstairs = raised(floorless(6))
   var low = house(0)
   _ = low.remove(each(0, 1))
   parts = sent_each_way(low + house(6)[2..each(10, 12)] + upstairs)
@@ -92,21 +92,28 @@ fn raised(triangles: [Triangle]) -> List<Triangle> {
 }
 
 test "a floorless house shares the middle of its wall with a low annex that has a floor" {
-  lots = [0, 10, 20].flat_map(y => house(0, y)[2..10] + raised(houses.floorless(0, y)))
+  lots = [0, 10, 20].flat_map(y => house(0, y)[2..10] + raised(floorless(0, y)))
   parts = sent_each_way(houses.Terrace(lots).outer + house(6, 10))
   expect parts.size == 2 and parts.all(one => one.says("shared=2"))
   expect parts.any(one => one.holds(2880)) and parts.any(one => one.is_box())
 }
 
 test "a floorless house doesn't take the wall of one whose eaves it stands on" {
-  parts = sent_each_way(house() + raised(houses.floorless(6)))
+  parts = sent_each_way(house() + raised(floorless(6)))
   expect parts.size == 2 and parts.all(one => one.is_box() and one.says("shared=0"))
 }
 
 test "a deep house that lacks part of its roof still shares its walls with shallow ones" {
-  var deep = houses.Terrace(houses.floorless(0, 0) + houses.floorless(0, 10)).outer
+  var deep = houses.Terrace(floorless(0, 0) + floorless(0, 10)).outer
   deep.retain(one => one != house(0, 10)[0])
-  parts = sent_each_way(deep + houses.floorless(6, 10) + houses.floorless(-6, 10))
+  parts = sent_each_way(deep + floorless(6, 10) + floorless(-6, 10))
   expect parts.size == 3 and parts.any(one => one.holds(960) and one.says("shared=4"))
   expect parts.count(one => one.is_box()) == 2
+}
+
+test "the well above a low house among taller ones is no house" {
+  ring = [0, 1, 2, 3, 5, 6, 7, 8].map(i => floorless(i % 3 * 6, i / 3 * 10))
+  parts = sent_each_way(ring.flat_map(low => low[2..] + raised(low)) + floorless(6, 10))
+  expect parts.size == 9 and parts.count(one => one.holds(960)) == 8
+  expect parts.any(one => one.is_box() and one.says("shared=8"))
 }

@@ -137,8 +137,7 @@ fn Layout.borders(self, group: Mesh, around: Wedges) -> Map<Lid, Border> {
     (from, to) = (group.offset(0, wedge.edge.low).xy(), group.offset(0, wedge.edge.high).xy())
     (middle, across) = ((from + to).scale(0.5), Vec2 { x: from.y - to.y, y: to.x - from.x })
     normal = across.scale(if across.dot(book.normal(group, wall).xy()) < 0.0 { -1.0 } else { 1.0 })
-    is_roof = book.normal(group, lid).z < 0.0
-    key = Lid { space: @space_of[lid], piece: @piece(lid), is_roof }
+    key = Lid { space: @space_of[lid], piece: @piece(lid), is_roof: around.is_ceiling(group, lid) }
     edit border = borders.get_or_insert(key, Border {})
     border.count += 1.0
     border.length += normal.length()

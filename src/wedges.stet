@@ -81,6 +81,10 @@ fn continues(group: Mesh, missing: Face, edge: Edge) -> Bool {
 
 pub fn Wedges.is_wall(self, skin: Skin) -> Bool { @walls[face_of(skin)] }
 
+pub fn Wedges.is_ceiling(self, group: Mesh, skin: Skin) -> Bool {
+  not @is_wall(skin) and book.normal(group, skin).z < 0.0
+}
+
 pub fn Wedges.joins_wall_to_lid(self, wedge: Wedge) -> Bool {
   wedge.is_inside() and @is_wall(wedge.one) != @is_wall(wedge.other)
 }
