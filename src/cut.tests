@@ -117,3 +117,9 @@ test "the well above a low house among taller ones is no house" {
   expect parts.size == 9 and parts.count(one => one.holds(960)) == 8
   expect parts.any(one => one.is_box() and one.says("shared=8"))
 }
+
+test "an annex that lacks part of its side doesn't take the outer wall beside its party wall" {
+  deep = houses.Terrace(floorless(0, 0) + floorless(0, 10)).outer
+  parts = sent_each_way(deep + floorless(6, 10).filter(one => one != house(6, 10)[3]))
+  expect parts.size == 2 and parts.any(one => one.holds(960)) and parts.any(one => one.is_box())
+}

@@ -63,7 +63,7 @@ fn gap_edges(group: Mesh) -> Set<Edge> {
       missing = Face { a, b: ends[0], c }
       edges = missing.sides().map(side => side.edge())
       if not group.edges.has(edges[1]) or group.has_face(missing) { continue }
-      if continues(group, missing, edges[0]) {
+      if edges.any(each => group.edges[each].count == 1 and continues(group, missing, each)) {
         found.extend(edges.filter(each => not continues(group, missing, each)))
       }
     }
