@@ -52,7 +52,7 @@ test "a roof inside a parapet is no courtyard, and no house" {
 
 test "a courtyard's edges count toward the limit, and it stays uncovered if the floor is left" {
   // The south wall's lower triangle is cut into this many.
-  count = each(1993, 1994)
+  count = each(1993, 1994, 2100)
   foot = List.filled_by(count + 1, i => at(30 * houses.meter * i / count, 0, 0))
   strips = List.filled_by(count, i => tri(foot[i], foot[i + 1], spot(30, 0, 8)))
   solid = only(sent(strips + ring_house()[1..]))

@@ -46,8 +46,11 @@ pub fn Gap.surrounds(self, house: Mesh, inner: Gap, slack: F64) -> Bool {
   view = @view()
   if @normal.component(view) * inner.normal.component(view) >= 0.0 { return false }
   are_lids = view == from_above and inner.view() == from_above
-  (are_lids or @is_level_with(house, inner.rim, slack))
-    and cover.surrounds(
+  if not are_lids and not @is_level_with(house, inner.rim, slack) { return false }
+
+  // A rim that's too long to fill would be too slow to try against each of many courtyards.
+  @rim.size > max_edges
+    or cover.surrounds(
       sides_of(@rim).map(side => @stretch(house, side, view)),
       @stretch(house, Side { from: inner.rim[0], to: inner.rim[1] }, view),
     )
