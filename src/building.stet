@@ -3,7 +3,7 @@ part proofs/building
 
 import ./face {
   Edge, Face, Side, faces_on, has_only_forced_twists, is_seam, is_turning_of, is_twisted,
-  twists_only_seams,
+  twists_only_seams, twists_only_where,
 }
 import ./geometry { Point, Triangle, count_either_way }
 import ./holes {
@@ -36,6 +36,7 @@ pub type Building {
   // It's none unless the caller asked for solids.
   pub readonly as_part: Part? = none,
 }
+  claim if @as_part is some(counts) { counts.shared + counts.filled <= @faces.size }
   // Every face refers only to the building's own vertices.
   claim every each in @faces { each.is_among(@vertices.size) }
   // It's called closed just when each of its edges belongs to exactly two faces.
@@ -93,7 +94,39 @@ pub spec fn Building.triangles(self) -> [Triangle] {
   @faces.map(each => Triangle { a: @vertices[each.a], b: @vertices[each.b], c: @vertices[each.c] })
 }
 
-pub fn Building.new(welded: Mesh) -> Building {
+pub spec fn Building.shared_count(self) -> Int { @as_part?.shared else 0 }
+
+pub spec fn Building.filled_count(self) -> Int { @as_part?.filled else 0 }
+
+pub spec fn Building.own_count(self) -> Int { @faces.size - @shared_count() - @filled_count() }
+
+// How much of a triangle it gives back: two halves if it's an own face, and one if it's shared.
+pub spec fn Building.halves_of(self, given: Triangle) -> Int {
+  2 * count_either_way(@triangles()[..@own_count()], given)
+    + count_either_way(@triangles()[@own_count()..@own_count() + @shared_count()], given)
+}
+
+pub spec fn Building.halves(self) -> Int { 2 * @own_count() + @shared_count() }
+
+// Whether these buildings give back just a group's faces, and have no other vertices.
+pub spec fn make_up(batch: [Building], group: Mesh) -> Bool {
+  batch.sum(each => each.halves()) == 2 * group.faces.size
+    and (every each in batch {
+      every vertex in each.vertices { group.vertices.has(vertex) }
+    })
+    and every given: Triangle {
+      batch.sum(each => each.halves_of(given)) == 2 * count_either_way(group.triangles(), given)
+    }
+}
+
+pub fn Building.new(welded: Mesh) -> Building { Building.with_layout(welded, Rooms(welded)) }
+
+fn Building.with_layout(welded: Mesh, take layout: Rooms) -> Building {
+  proved require layout.is_party.size == welded.faces.size
+  proved require layout.is_party.all(is_party => not is_party)
+    or any edge: Edge { faces_on(welded.faces, edge) > 2 }
+  claim result.as_part is none
+
   // It has the welded mesh's vertices and faces, though a face may be turned over.
   claim result.vertices.size == welded.vertices.size
   claim every at, vertex in result.vertices { vertex == welded.vertices.key_at(at) }
@@ -102,7 +135,6 @@ pub fn Building.new(welded: Mesh) -> Building {
   // An edge is only twisted if it arrived so, or is a seam.
   claim twists_only_seams(result.faces, welded.faces, result.is_party)
 
-  layout = Rooms(welded)
   faces = turned_faces(welded, layout)
   crowded = crowded_edges(welded)
   tracing = openings(welded, faces, layout.is_party, has_crowded_edge: not crowded.is_empty())
@@ -126,7 +158,16 @@ pub fn Building.new(welded: Mesh) -> Building {
 
 // For each of the part's own faces, `is_turned` says whether it has already been turned over.
 pub fn Building.new_part(welded: Mesh, as_part: Part, is_turned: [Bool]) -> Building {
-  whole = Building(welded)
+  require as_part.shared + as_part.filled <= welded.faces.size
+  claim result.as_part == as_part and result.vertices == welded.vertices.keys()
+  claim is_turning_of(result.faces, welded.faces)
+  claim twists_only_seams(result.faces, welded.faces, result.is_party)
+  claim as_part.filled == 0 or twists_only_where(result.faces, welded.faces)
+
+  // A house that touches itself mustn't be read as having a party wall, or a new face could make a
+  // seam with it, and that could be twisted.
+  layout = if as_part.filled > 0 { Rooms.undivided(welded) } else { Rooms(welded) }
+  whole = Building.with_layout(welded, layout)
   var flipped = 0
   for at, was_turned in is_turned {
     flipped += Int((whole.faces[at] != welded.faces[at]) != was_turned)

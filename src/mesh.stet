@@ -110,18 +110,27 @@ pub fn Mesh.add(edit self, triangle: Triangle) -> Bool {
   true
 }
 
-pub fn Mesh.has_face(self, face: Face) -> Bool { @sorted_faces.has(face.sorted()) }
+pub fn Mesh.has_face(self, face: Face) -> Bool {
+  claim result == any other in @faces { other.sorted() == face.sorted() }
+
+  @sorted_faces.has(face.sorted())
+}
 
 // Adds a new face on vertices that it already has.
 pub fn Mesh.add_face(edit self, face: Face) {
   require face.a < @vertices.size, face.b < @vertices.size, face.c < @vertices.size
+  claim @faces == old @faces + [face] and identical(@vertices, old @vertices)
 
   @sorted_faces.add(face.sorted())
   @waiting_edges += attach_sides(edit @edges, face, FaceIndex(@faces.size))
   @faces.push(face)
 }
 
-pub fn Mesh.turn_over(edit self) { @faces = @faces.map(face => face.flipped()) }
+pub fn Mesh.turn_over(edit self) {
+  claim @faces == (old @faces).map(face => face.flipped()) and identical(@vertices, old @vertices)
+
+  @faces = @faces.map(face => face.flipped())
+}
 
 pub spec fn is_corner(point: Point, triangle: Triangle) -> Bool {
   point == triangle.a or point == triangle.b or point == triangle.c

@@ -13,7 +13,15 @@ pub fn ready(tolerance: Distance, mode: Mode) -> Text {
 pub data Totals { groups: Int = 0, buildings: Int = 0, filled: Int = 0 }
 
 pub fn write_buildings(edit output: Text, edit totals: Totals, batch: [Building]) {
-  for finished in batch {
+  claim output.bytes == (old output).bytes + buildings_text(old totals.buildings, batch)
+  claim totals.buildings == old totals.buildings + batch.size
+  claim totals.filled == old totals.filled + batch.sum(each => each.filled_count())
+
+  for at, finished in batch {
+    invariant output.bytes == (old output).bytes + buildings_text(old totals.buildings, batch[..at])
+    invariant totals.buildings == old totals.buildings + at
+    invariant totals.filled == old totals.filled + batch[..at].sum(each => each.filled_count())
+
     totals.buildings += 1
     totals.filled += finished.as_part?.filled else 0
     write_building(edit output, totals.buildings, finished)
@@ -39,6 +47,14 @@ pub spec fn buildings_text(sent_before: Int, batch: [Building]) -> [u8] {
   last = batch.last() else return []
   buildings_text(sent_before, batch[..batch.size - 1])
     + building_text(sent_before + batch.size, last)
+}
+
+pub proof fn texts_join(sent_before: Int, first: [Building], rest: [Building]) {
+  claim buildings_text(sent_before, first + rest)
+    == buildings_text(sent_before, first) + buildings_text(sent_before + first.size, rest)
+  decreases rest.size
+
+  if rest.size > 0 { texts_join(sent_before, first, rest[..rest.size - 1]) }
 }
 
 // A building as README.md spells it. Its vertices come before the faces that refer to them.

@@ -25,9 +25,7 @@ pub fn Rooms.new(building: Mesh) -> Rooms {
   claim result.is_party.all(is_party => not is_party)
     or any edge: Edge { faces_on(building.faces, edge) > 2 }
 
-  if building.edges.all((_, on) => on.count <= 2) {
-    return Rooms { is_party: List.filled(building.faces.size, false) }
-  }
+  if building.edges.all((_, on) => on.count <= 2) { return Rooms.undivided(building) }
 
   var survey = Survey(building)
   room_of = survey.rooms()
@@ -42,6 +40,10 @@ pub fn Rooms.new(building: Mesh) -> Rooms {
     is_party,
     by_skin: room_of.map(room => if has_party_wall.has(room) { room } else { none }),
   }
+}
+
+pub fn Rooms.undivided(building: Mesh) -> Rooms {
+  Rooms { is_party: List.filled(building.faces.size, false) }
 }
 
 // The room that one side of a face looks into, if that room has a party wall.

@@ -1,5 +1,5 @@
 // One caller's conversation, as lines in and text out.
-import ./building { Building }
+import ./building { Building, make_up }
 import ./command { Command, Mode, Refusal }
 import ./geometry { Distance, Point, Triangle, count_either_way }
 import ./mesh { Mesh }
@@ -25,7 +25,13 @@ pub type Session {
 
   // The counts in `done` are those of what was sent.
   claim @totals.buildings == @sent.size
-  claim if @stream is some(stream) { stream.tally.released == @sent.sum(each => each.faces.size) }
+  claim if @stream is some(stream) {
+    2 * stream.tally.released == @sent.sum(each => each.halves())
+  }
+  claim @totals.filled == @sent.sum(each => each.filled_count())
+
+  // Only with solids is a face ever shared or filled.
+  claim are_in_mode(@sent, @mode)
 
   // A stream is never started again, and its tolerance and mode never change.
   claim every method {
@@ -49,6 +55,10 @@ spec fn Session.text_since(self, earlier: Session) -> [u8] {
   buildings_text(earlier.sent.size, @sent[earlier.sent.size..])
 }
 
+spec fn are_in_mode(sent: [Building], mode: Mode) -> Bool {
+  every each in sent { (each.as_part is not none) == (mode is :solids) }
+}
+
 spec fn are_out_of_reach(sent: [Building], stream: Welder) -> Bool {
   every each in sent {
     every vertex in each.vertices { stream.is_out_of_reach(vertex) }
@@ -58,8 +68,8 @@ spec fn are_out_of_reach(sent: [Building], stream: Welder) -> Bool {
 // Whether these buildings have just the faces that have stopped being held.
 spec fn has_handed_over(batch: [Building], before: Welder, stream: Welder) -> Bool {
   every given: Triangle {
-    held_copies(before, given)
-      == held_copies(stream, given) + batch.sum(each => count_either_way(each.triangles(), given))
+    2 * held_copies(before, given)
+      == 2 * held_copies(stream, given) + batch.sum(each => each.halves_of(given))
   }
 }
 
@@ -148,18 +158,23 @@ fn write_released(
   edit output: Text,
 ) -> ProofOnly<List<Building>> {
   claim stream.holds_nothing_finished() and has_released(result, old stream, stream)
+  claim are_in_mode(result, mode)
+  claim totals.filled == old totals.filled + result.sum(each => each.filled_count())
   claim totals.buildings == old totals.buildings + result.size
   claim output.bytes == (old output).bytes + buildings_text(old totals.buildings, result)
 
   var batch: ProofOnly<List<Building>> = proof_only([])
   while stream.release() is some(welded) {
     invariant has_released(batch, old stream, stream)
+    invariant are_in_mode(batch, mode)
+    invariant totals.filled == old totals.filled + batch.sum(each => each.filled_count())
     invariant totals.buildings == old totals.buildings + batch.size
     invariant output.bytes == (old output).bytes + buildings_text(old totals.buildings, batch)
 
     totals.groups += 1
     finished = buildings_of(welded, mode, totals.groups, stream.grid.tolerance)
     reply.write_buildings(edit output, edit totals, finished)
+    proof reply.texts_join(old totals.buildings, batch, finished)
     batch = proof_only(batch + finished)
   }
 
@@ -167,6 +182,8 @@ fn write_released(
 }
 
 fn buildings_of(group: Mesh, mode: Mode, number: Int, tolerance: Distance) -> List<Building> {
+  claim make_up(result, group) and are_in_mode(result, mode)
+
   if mode is :solids { return parts_of(group, number, tolerance) }
   whole = Building(group)
   proof building.has_the_welded_faces(whole, group)
@@ -181,5 +198,5 @@ spec fn has_released(batch: [Building], before: Welder, stream: Welder) -> Bool 
     })
     and stream.line == before.line
     and stream.grid.tolerance == before.grid.tolerance
-    and stream.tally.released == before.tally.released + batch.sum(each => each.faces.size)
+    and 2 * stream.tally.released == 2 * before.tally.released + batch.sum(each => each.halves())
 }

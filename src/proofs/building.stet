@@ -14,7 +14,7 @@ pub proof fn has_the_welded_faces(finished: Building, welded: Mesh) {
   }
 }
 
-proof fn turning_keeps_counts(turned: [Triangle], triangles: [Triangle], given: Triangle) {
+pub proof fn turning_keeps_counts(turned: [Triangle], triangles: [Triangle], given: Triangle) {
   require turned.size == triangles.size
   require every at, one in triangles { turned[at] == one or turned[at] == one.turned_over() }
   claim count_either_way(turned, given) == count_either_way(triangles, given)

@@ -1,0 +1,52 @@
+// Why a patch that fits does no harm. Of three faces on an edge, two would run the same way.
+part of fill
+
+proof fn fitting_is_harmless(patch: [Face], given: [Face]) {
+  require is_fitting(patch, given)
+  claim is_filling_of(given + patch, given)
+  decreases patch.size
+
+  if patch.size > 0 {
+    (rest, last) = (patch[..patch.size - 1], patch[patch.size - 1])
+    fitting_is_harmless(rest, given)
+    prove given + patch == (given + rest) + [last]
+    prove every edge: Edge {
+      faces_on(given + patch, edge) <= max(faces_on(given, edge), 2)
+    } by {
+      counts_by_direction(patch, given, edge)
+    }
+
+    prove every edge: Edge {
+      if is_twisted(given + patch, edge) { is_twisted(given + rest, edge) }
+    } by {
+      adds_no_twist(given + rest, last, edge)
+    }
+  }
+}
+
+spec fn any_runs(faces: [Face], from: face.VertexIndex, to: face.VertexIndex) -> Bool {
+  any each in faces { each.runs(from, to) }
+}
+
+proof fn counts_by_direction(patch: [Face], given: [Face], edge: Edge) {
+  require is_fitting(patch, given)
+  claim if faces_on(given, edge) <= 1 {
+    faces_on(given + patch, edge)
+      <= Int(any_runs(given + patch, edge.low, edge.high))
+        + Int(any_runs(given + patch, edge.high, edge.low))
+  } else {
+    faces_on(patch, edge) == 0
+  }
+
+  decreases patch.size
+
+  if patch.size > 0 {
+    counts_by_direction(patch[..patch.size - 1], given, edge)
+    prove given + patch == (given + patch[..patch.size - 1]) + [patch[patch.size - 1]]
+  }
+}
+
+proof fn adds_no_twist(faces: [Face], added: Face, edge: Edge) {
+  require every other in faces { not added.clashes_with(other, edge) }
+  claim if is_twisted(faces + [added], edge) { is_twisted(faces, edge) }
+}
