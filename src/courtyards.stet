@@ -7,7 +7,9 @@ import ./mesh { Mesh }
 pub fn nested(house: Mesh, take loops: List<Gap>, slack: F64) -> List<Gap> {
   var gaps = List<Gap>(), yards = List<Gap>()
   for each in take loops {
-    if is_yard(house, each) { yards.push(each) } else { gaps.push(each) }
+    // A crack may seem to look any way.
+    is_island = is_yard(house, each) and each.crack_end(house, slack) is none
+    if is_island { yards.push(each) } else { gaps.push(each) }
   }
 
   if yards.is_empty() { return gaps }

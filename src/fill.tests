@@ -20,15 +20,16 @@ test "any side of a house is filled, and so are two that are opposite" {
   expect if opposite == 5 { rest.says("open holes=2 filled=0") } else { rest.is_box() }
 }
 
-test "a crack at a T-junction is filled with faces that have no area" {
+test "a crack at a T-junction is filled with faces that have no area, with or without a floor" {
   stops: List<Int> = each([0, 3, 6], [0, 1, 3, 4, 6])
   roof = List.filled_by(stops.size - 1, i => {
     tri(spot(stops[i], 0, 8), spot(stops[i + 1], 0, 8), spot(6, 10, 8))
   })
 
-  (solid, extra) = (only(sent_each_way(roof + house()[1..])), stops.size - 2)
+  (lost, extra) = (each(0, 2), stops.size - 2)
+  solid = only(sent_each_way(roof + house()[1..12 - lost]))
   expect solid.holds(480)
-  expect solid.says("vertices={8 + extra} faces={12 + 2 * extra} filled={extra}")
+  expect solid.says("vertices={8 + extra} faces={12 + 2 * extra} filled={lost + extra}")
 }
 
 test "a concave foot is covered once" {

@@ -95,7 +95,7 @@ fn Gap.spot(self, house: Mesh, vertex: VertexIndex, view: Axis) -> Spot {
 }
 
 // A crack's vertices are in a line, as at a T-junction. This is the place in the rim of one end.
-fn Gap.crack_end(self, house: Mesh, slack: F64) -> Size? {
+pub fn Gap.crack_end(self, house: Mesh, slack: F64) -> Size? {
   at = try @rim.find_max_by(vertex => house.offset(@rim[0], vertex).length())
   arms = @rim.map(vertex => house.offset(@rim[at], vertex))
   line = try arms.max_by(arm => arm.length())
