@@ -1,5 +1,6 @@
 // What a caller gets for rows and blocks.
 import random
+import ./geometry { Point }
 import ./houses {
   Terrace, apron, drawn_terrace, floorless, house, meter, roofed, spot, spots, square,
 }
@@ -112,6 +113,32 @@ test "each house of any row or block is a part, whatever it lacks" (seed: u64) {
   // All that's left open is a gap that runs from the floor up into a wall.
   for one in parts {
     expect one.is_box() or (one.report.holes is [hole] and hole.size > 4 and one.says("filled=0"))
+  }
+}
+
+// The same sides, with any of them split along the other diagonal.
+fn resplit(edit rng: random.Rng, sides: [Triangle]) -> List<Triangle> {
+  sides.chunks(2).list().flat_map(pair => {
+    if rng.chance(0.5) { copy pair } else { quad(pair[0].b, pair[0].c, pair[1].c, pair[0].a) }
+  })
+}
+
+test "any block gives solids, whatever its heights, diagonals, floors and empty lots" (seed: u64) {
+  var rng = random.new(seed), triangles = List<Triangle>(), heights = Map<Point, Int>()
+  for i in 0..16 {
+    if rng.chance(0.2) { continue }
+    (x, y) = (i % 4 * 6, i / 4 * 10)
+    (foot, top) = ([0, 0, 1][rng.below(3)], [8, 8, 11, 14][rng.below(4)])
+    sides = resplit(edit rng, if rng.chance(0.5) { house(x, y) } else { floorless(x, y) })
+    triangles.append(moved(sides, p => at(p.x, p.y, meter * if p.z == 0 { foot } else { top })))
+    heights[spot(x, y, foot)] = top - foot
+  }
+
+  parts = sent_anyhow(edit rng, triangles)
+  expect parts.size == heights.size
+  for one in parts {
+    corner = one.faces.flat_map(face => copy face.corners()[..]).min_by(p => (p.x, p.y, p.z))
+    expect one.says("faces=12") and one.holds(60 * heights[corner else panic("it has corners")])
   }
 }
 

@@ -204,6 +204,18 @@ def check_terrace_with_gaps(houses):
     assert f"strays={len(floored)}" in rows[1] and "twisted=0" in rows[1]
 
 
+def check_solids(pieces, houses, filled):
+    """A terrace comes back as one solid for each house, from west to east."""
+    lines = replies([f"weld {TOLERANCE} solids\n"] + pieces[1:])
+    assert next(lines) == ["ready", str(TOLERANCE), "solids"]
+    for number in range(houses):
+        vertices, faces, holes = read_building(next(lines), lines)
+        east, _, top = (round(max(axis)) for axis in zip(*vertices))
+        assert len(faces) == 12 and not holes and east == EASTING + 10 * number + 10
+        assert abs(volume(vertices, faces) - 100 * top) < 3
+    assert [words[-2:] for words in lines] == [[f"buildings={houses}", f"filled={filled}"]]
+
+
 def check_cut_off_stream():
     lines = replies(["weld 0.01\n"] + house(0, 20))
     assert [words[:2] for words in lines] == [["ready", "0.01"], ["error", "unfinished"]]
@@ -284,6 +296,8 @@ def main():
             callers.submit(check_terrace, houses=20_000),
             callers.submit(check_uneven_terrace, houses=20_000),
             callers.submit(check_terrace_with_gaps, houses=21_000),
+            callers.submit(check_solids, terrace(6_000, range(0, 6_000, 3)), 6_000, 8_000),
+            callers.submit(check_solids, uneven_terrace(3_000), 3_000, 0),
             callers.submit(check_cut_off_stream),
             callers.submit(check_read_ahead),
         ]
