@@ -30,7 +30,7 @@
   first. Rows that only touch at a corner are turned separately.
 - Where walls lie against each other, their outside is the side that can see the open air, looking
   straight out or steeply up or down. If that doesn't settle it, or thousands of faces overlap, they
-  are turned as an open surface is.
+  are turned as an open surface is. With `solids`, each faces out of its own house.
 - A corner goes to the nearest vertex within the tolerance, or becomes a new one. A tie goes to the
   west, then to the south, and then down. Vertices never move, so the order of arrival matters.
 - A triangle is collapsed if two of its corners weld together. It leaves no vertex behind.

@@ -3,7 +3,7 @@
 A TCP server that welds a city model's loose triangles into building meshes. You stream triangles
 from west to east, with markers that promise that nothing more will come behind a line. As the line
 passes each building, you get it back as an indexed mesh, with its faces turned consistently and
-its holes listed.
+its holes listed. Or you can ask for [each house as a closed solid](#solids).
 
 ## Running it
 
@@ -49,6 +49,7 @@ rounding it would move a corner.
 | You send | It means | The reply |
 |-|-|-|
 | `weld TOLERANCE` | How far a corner may move, in a straight line. It comes first, once | `ready` |
+| `weld TOLERANCE solids` | The same, but cut out each house and fill its gaps | `ready` |
 | `tri X Y Z X Y Z X Y Z` | A triangle. Between markers, they may come in any order | none |
 | `sweep X` | No later corner will have an x less than X | finished buildings, then `swept` |
 | `end` | There are no more triangles | the other buildings, then `done` |
@@ -80,6 +81,8 @@ resets the connection, so only `done` means that you have everything.
 **Read while you send.** The server reads at most 8 MB ahead of replies that you haven't taken.
 
 ## Party walls
+
+This section and the next are about a building that's sent whole, without `solids`.
 
 A party wall is one that two houses share corner for corner, whether it's sent once or twice. Their
 other faces are outer faces. The server goes by this rule: **a party wall is a flat, upright wall
@@ -132,12 +135,75 @@ The rule has its limits:
   gap is left as strays if it borders two party walls on one edge, as at a block's inside corner, or
   a wall that each house splits along a different diagonal.
 
+## Solids
+
+With `solids`, what would have been a building is a *group*. It's welded, held, counted by `swept`
+and released just the same, and then cut into parts. Each part is sent as a building, in the order of
+their east ends, and its counts and lists describe its own faces after filling. Its line ends with:
+
+| Count | What it is |
+|-|-|
+| `group=G` | The number that the group would have had as a building |
+| `shared=S` | Faces that a neighbor also gets, turned the other way. They follow the part's own |
+| `filled=F` | New faces, which come last |
+
+`flipped` counts only the part's own faces. In `done`, `buildings` counts parts, `faces` counts each
+kept triangle once, and a final `filled=N` totals the new faces.
+
+### What is a house
+
+**A house is a space that's sealed, or whose upright walls go round a roof or floor,** at least
+partway. Each house is a part. If neighbors each brought a wall, each gets the one that's joined to
+its own roof, floor or walls, and only a triangle that both sent is shared. Faces in no house make
+further parts, connected by their vertices, and are never filled. Fins, the ground, bare walls and
+an open courtyard are no house. Nor is a porch or a well in a roof, or a paved street or recess.
+
+**A paved yard with walls all round is taken for a house with no roof.** It shares those walls, has
+its top filled like any other gap, and comes back as a solid. Leave out the paving to keep it open.
+
+A closed house faces outward. One that stays open goes with its row or block: outward if any house
+in it is closed, even by filling, and otherwise the way that most of their own faces arrived.
+
+The rule has its limits:
+- A floorless house with no upright walls, such as a dome, is taken for the ground.
+- A canopy that joins two walls may be taken for a house's roof, and so may the ground above a
+  cliff. A partition, or a floor between two stories, makes two houses.
+- Faces have to be joined by edges. A wall that a house's gaps have all but cut off may be left out
+  of it, or a neighbor's may be taken in through a gap. The house then usually stays open.
+- If a party wall has a gap, its two houses are one. If one of two walls that lie against each other
+  has a gap or a sliver, either house may be left open, or the two may be joined.
+- A yard inside a single floorless house is only cut out if its paving is as low as that house's
+  foot. Otherwise it's a well in the roof, and the new floor goes under it.
+
+### Which gaps are filled
+
+**A gap is filled if it has three edges, or doesn't meet itself as seen in its own plane if it's
+flat, or else from above.** So is a crack, whose vertices are all in a line, with faces that have no
+area. Flat and in a line mean within about the tolerance. Otherwise, each new face has some area,
+and they cover the gap once.
+
+A loop that has the house's walls rising from it, inside a gap that runs the other way, is a
+courtyard. The new faces go between the two loops, and both count toward the limit of 2,000 edges.
+
+Any other gap is left, and listed as a hole. That includes one with more than 2,000 edges, and one
+whose new faces would repeat a face or make an edge crowded or twisted. The rule has its limits:
+- A gap that isn't flat is left if it has an upright edge, as when it runs from a missing floor up
+  into a wall, or the foot has a step.
+- A missing pitched roof is filled somehow between its eaves and gables, and may not get its ridge.
+- A floorless house that has lost the whole roof inside its parapet is taken to have a courtyard.
+- New faces avoid the house's existing edges one at a time, without going back. So a gap that such
+  an edge crosses may be left, though there was a way.
+
 ## Speed
 
 A stream uses one core. Two million triangles of houses, swept street by street, took 2.5 s and
 5 MB. Memory follows what's held: four million faces took 8 s and 0.8 GB as one solid, 13 s and
 1.2 GB as a floorless terrace, 15 s and 1.7 GB as a block with gaps, and 26 s and 4.3 GB as lone
 triangles.
+
+With `solids`, separate floorless houses took about a third longer. A terrace of four million faces
+took a tenth longer, and 1.6 GB. The time to fill a gap grows with the square of its edges, and was
+0.2 s for 2,000.
 
 ## What's proved, and what's tested
 
@@ -155,8 +221,9 @@ are those of the rules in NOTES.md.
    cleared.
 5. A triangle is collapsed just when two of its corners land within the tolerance of each other.
    It's only a duplicate if a held face has the same corners, and otherwise it's kept. The faces
-   that are sent are just those that stop being held, though they may be turned over. `end` leaves
-   none held, and the totals add up to the triangles accepted.
+   that are sent are just those that stop being held, though they may be turned over. With `solids`,
+   each is sent once as a part's own, or twice as shared within its group, and any other face is
+   counted in `filled`. `end` leaves none held, and the totals add up to the triangles accepted.
 6. The `twisted` lines are just the edges whose two faces disagree. No other turning would mend one
    without twisting another, except that turning an outer face might mend a seam. An edge is only
    twisted if it arrived so, or is a seam. A building with no crowded edge has no seam. The
@@ -165,10 +232,13 @@ are those of the rules in NOTES.md.
    and no other edge is listed. No hole passes a vertex twice.
 8. A face that fills a hole in the order given agrees with its neighbors along at least half of its
    edges. Its neighbor on a seam is the outer face.
+9. Filling keeps a house's vertices and faces. It repeats no face, adds none to an edge that would
+   then have more than two, and twists no edge. That would also hold if no gap were ever filled.
 
 They cover the commands that finish, and don't show that one can't panic or run on. Indexes, sums
-and a few lookups are checked at run time. A failed check resets that caller's connection, and it's
-proved that the server's goodbye then adds nothing to a line that was cut off.
+and a few lookups are checked at run time, and so is that a shared face's two parts differ. A failed
+check resets that caller's connection, and it's proved that the server's goodbye then adds nothing
+to a line that was cut off.
 
 These are only tested:
 - Parsing a line and passing it on, how a coordinate is spelled, and the wording of `ready`,
@@ -186,6 +256,11 @@ These are only tested:
 - Which open edges are holes and which are strays. Rules 7 and 8 would hold even if all were strays.
   Drawn soups check that there are no strays without a crowded edge, and drawn rows and blocks check
   the outline, and that filling the holes closes their outer faces.
+- With `solids`, which faces make a house, which way it faces, and the order and group numbers of
+  parts. Drawn blocks check the houses' faces and volumes, with gaps, or with uneven heights and
+  diagonals.
+- Which gaps are filled, and that the new faces cover them once and have some area. Examples check
+  the first, and drawn stars and sets of squares check the rest.
 - That the text reaches the caller, and the quota, timeouts, a full server, shutdown, the read-ahead
   and several callers at once. test/city.py, which needs Python, streams a million triangles through
   the built server, and shows how to write a client.

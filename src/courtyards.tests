@@ -24,6 +24,11 @@ test "a courtyard may be on uneven ground" {
   expect solid.says("closed twisted=0 filled=8") and solid.has_floor_of(800.0)
 }
 
+test "one house's paved yard is taken for another house" {
+  parts = sent_each_way(ring_house() + lid(square(10, 20), 0))
+  expect parts.size == 2 and parts[0].holds(800) and parts[1].holds(6400)
+}
+
 test "a gap in the roof isn't taken for a courtyard" {
   var triangles = ring_house()
   _ = triangles.remove(each(16..24))
