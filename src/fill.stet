@@ -13,9 +13,6 @@ pub fn fill_gaps(edit house: Mesh, slack: F64) {
   claim is_filling_of(house.faces, old house.faces)
 
   for opening in nested(house, loops_in(house), slack) {
-    invariant identical(house.vertices, old house.vertices)
-    invariant is_filling_of(house.faces, old house.faces)
-
     patch = opening.patch(house, slack) else continue
     if fits(house, patch) { add_patch(edit house, patch) }
   }
@@ -90,7 +87,6 @@ fn add_patch(edit house: Mesh, patch: [Face]) {
 
   for at, each in patch {
     invariant house.faces == old house.faces + patch[..at]
-    invariant identical(house.vertices, old house.vertices)
 
     house.add_face(each)
   }

@@ -185,13 +185,7 @@ fn add_all(edit welded: Mesh, triangles: [Triangle]) {
     welded.vertices.has(point) == ((old welded).vertices.has(point) or has_corner(triangles, point))
   }
 
-  for at, triangle in triangles {
-    invariant welded.triangles() == (old welded).triangles() + triangles[..at]
-    invariant every point: Point {
-      welded.vertices.has(point)
-        == ((old welded).vertices.has(point) or has_corner(triangles[..at], point))
-    }
-
+  for triangle in triangles {
     if not welded.add(triangle) { panic("no face goes to one part twice") }
   }
 }

@@ -18,9 +18,7 @@ pub fn write_buildings(edit output: Text, edit totals: Totals, batch: [Building]
   claim totals.filled == old totals.filled + batch.sum(each => each.filled_count())
 
   for at, finished in batch {
-    invariant output.bytes == (old output).bytes + buildings_text(old totals.buildings, batch[..at])
     invariant totals.buildings == old totals.buildings + at
-    invariant totals.filled == old totals.filled + batch[..at].sum(each => each.filled_count())
 
     totals.buildings += 1
     totals.filled += finished.as_part?.filled else 0

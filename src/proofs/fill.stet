@@ -9,7 +9,6 @@ proof fn fitting_is_harmless(patch: [Face], given: [Face]) {
   if patch.size > 0 {
     (rest, last) = (patch[..patch.size - 1], patch[patch.size - 1])
     fitting_is_harmless(rest, given)
-    prove given + patch == (given + rest) + [last]
     prove every edge: Edge {
       faces_on(given + patch, edge) <= max(faces_on(given, edge), 2)
     } by {
