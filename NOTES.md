@@ -1,12 +1,15 @@
 # Notes
 
 ## Open questions about the spec
-- **With `solids`, does a house that was closed by filling settle its row?** It does now, so a house
-  that stays open faces outward beside it, even if the whole row arrived inside out. Instead, only a
-  house that arrived whole could count, but then the open house would face against its neighbors.
+- **Does rule 1 go by a corner as it was sent, or as it's rounded?** As it was sent, since the
+  ticket that brought in rounding doesn't change that rule. So with `weld 0.01`, a corner at
+  0.0100004 isn't welded to a vertex at 0, and with `weld 0` a corner that needs rounding still gets
+  `bad_number`. Instead, the rule could allow for the rounding, which is under a millionth, and then
+  the first would be welded and the second accepted.
 
 ## Rules that must always hold
-1. None of my corners moves farther than the tolerance that we agreed.
+1. None of my corners moves farther than the tolerance that we agreed. That's measured from where I
+   sent it, so rounding counts as moving.
 2. Every face refers only to vertices that I've already been sent.
 3. A mesh is called closed only if each of its edges belongs to exactly two faces.
 4. I never get a building while a later triangle could still join it.
@@ -19,8 +22,14 @@
    of its edges.
 9. Filling never adds or moves a vertex, repeats a face of its part, or makes an edge crowded or
    twisted.
+10. Two spellings of the same number always get the same reply.
+11. If I keep my markers' promises, I never get `behind_line`, however many places I send.
 
 ## Other rules
+- The agreed tolerance is the one in `ready`, which has been rounded like any other number.
+- Corners and markers are compared once they're rounded, so a corner that's west of a marker is
+  accepted if it rounds onto the line.
+- A tolerance below minus a billion gets `bad_number`, and not `bad_tolerance`.
 - Holes come with their building, at the first marker that clears it, and no earlier.
 - Touching at one corner makes one building, or with `solids` one group. So without `solids` a
   terrace is one building, and it isn't closed, since three faces meet around a party wall.
@@ -33,6 +42,9 @@
   are turned as an open surface is. With `solids`, each faces out of its own house.
 - A corner goes to the nearest vertex within the tolerance, or becomes a new one. A tie goes to the
   west, then to the south, and then down. Vertices never move, so the order of arrival matters.
+- A vertex has to be within the tolerance of a corner both as it was sent and as it's rounded, and
+  nearness goes by the rounded one. If only digits past the 24th place could show that it's within
+  the tolerance, it's taken not to be.
 - A triangle is collapsed if two of its corners weld together. It leaves no vertex behind.
 - A triangle is a duplicate if a face has the same three vertices, in any order. The first stays.
 - A marker that's behind an earlier one changes nothing, and `swept` gives the line that holds.
