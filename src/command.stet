@@ -1,5 +1,6 @@
 // The lines that a caller sends.
 import ./geometry { Coordinate, Distance, Length, Point, Triangle }
+import ./number { Number }
 
 // Whether each group of connected faces is sent as one building, or cut into houses and filled.
 pub type Mode = plain | solids
@@ -36,14 +37,20 @@ pub fn parse(line: [u8]) -> Command fails Refusal {
       b: parse_point(words[4..7]),
       c: parse_point(words[7..10]),
     })
-    ["sweep", x] => :sweep(parse_length(x))
+    ["sweep", x] => :sweep(parse_number(x).nearest)
     ["end"] => :end
     else => fail Refusal.bad_command
   }
 }
 
 fn parse_tolerance(word: Str) -> Distance fails Refusal {
-  Distance.of(parse_length(word)) else fail Refusal.bad_tolerance
+  tolerance = parse_number(word)
+  if tolerance.is_negative() { fail Refusal.bad_tolerance }
+  tolerance.nearest
+}
+
+fn parse_number(word: Str) -> Number fails Refusal {
+  Number.read(word) else fail Refusal.bad_number
 }
 
 fn parse_point(words: [Str]) -> Point fails Refusal {

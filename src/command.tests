@@ -6,13 +6,22 @@ test "numbers are read exactly" {
   expect parse("weld 1000000000") == :weld(1_000_000_000_000_000, :plain)
 }
 
-test "a number that would have to be rounded or cut down is refused" {
-  number =
-    each("0.0000001", "1000000000.000001", "-1000000000.000001", "1e999", "nan", "inf", "1,5")
+test "a tolerance and a marker are taken to the nearest millionth" {
+  expect parse("weld 0.0000001") == :weld(0, :plain)
+  expect parse("weld 0.29999999999999999 solids") == :weld(300_000, :solids)
+  expect parse("sweep -2.0000005") == :sweep(-2_000_001)
+}
+
+test "a number that would have to be cut down, or isn't one, is refused" {
+  number = each("1000000000.000001", "-1000000000.000001", "1e999", "nan", "inf", "1,5")
   expect parse("weld {number}") fails :bad_number
 }
 
-expect parse("weld -0.01") fails :bad_tolerance
+test "a tolerance that's below zero, however slightly, is refused" {
+  expect parse("weld {each("-0.01", "-0.0000001", "-1e-400")}") fails :bad_tolerance
+  expect parse("weld {each("-0", "-0.00000000", "-0e-4000")}") == :weld(0, :plain)
+}
+
 expect parse([0xff]) fails :bad_command
 
 test "an unknown or miscounted line is refused" {
