@@ -23,6 +23,8 @@ pub fn Number.read(word: Str) -> Number? {
   (try Digits.read(word)).rounded()
 }
 
+pub fn Number.is_exact(self) -> Bool { @low == 0 and @high == 0 }
+
 pub fn Number.is_negative(self) -> Bool { @nearest < 0 or (@nearest == 0 and @low < 0) }
 
 type Steps = Int where 0 <= it < steps_per_millionth

@@ -55,3 +55,10 @@ fn without_leading_zeros(digits: Str) -> Str { digits[digits.bytes.skip(0, "0").
 fn without_trailing_zeros(digits: Str) -> Str {
   digits[..(digits.bytes.find_last_where(digit => digit != '0') else -1) + 1]
 }
+
+// Whether a move by these exact amounts along the axes is no longer than the tolerance.
+pub fn is_within(move: [Integer], tolerance: Int) -> Bool {
+  var room = exact(tolerance).pow(2)
+  for along in move { room = room.sub(along.pow(2)) }
+  room.sign() >= 0
+}
