@@ -1,5 +1,6 @@
 // The lines that a caller sends.
-import ./geometry { Coordinate, Distance, Length, Point, Triangle }
+import ./corner { Corner }
+import ./geometry { Coordinate, Distance }
 import ./number { Number }
 
 // Whether each group of connected faces is sent as one building, or cut into houses and filled.
@@ -7,14 +8,14 @@ pub type Mode = plain | solids
 
 pub type Command =
   | weld(tolerance: Distance, mode: Mode)
-  | triangle(Triangle)
+  | triangle([Corner; 3])
   | sweep(line: Coordinate)
   | end
 
 // Why a stream was given up. A caller is sent the name and the message.
 pub table Refusal | message: Str {
   bad_command     | "that isn't a command, or it has the wrong count of numbers"
-  bad_number      | "a number has at most 6 decimal places, and is within a billion of 0"
+  bad_number      | "a number is decimal and within a billion of 0, and a corner is only rounded if the tolerance is above 0"
   bad_tolerance   | "the tolerance can't be negative"
   out_of_order    | "weld comes first, and only once"
   behind_line     | "a corner is west of an earlier sweep"
@@ -32,11 +33,8 @@ pub fn parse(line: [u8]) -> Command fails Refusal {
   match words {
     ["weld", tolerance] => :weld(parse_tolerance(tolerance), :plain)
     ["weld", tolerance, "solids"] => :weld(parse_tolerance(tolerance), :solids)
-    ["tri", ..] if words.size == 10 => :triangle(Triangle {
-      a: parse_point(words[1..4]),
-      b: parse_point(words[4..7]),
-      c: parse_point(words[7..10]),
-    })
+    ["tri", ..] if words.size == 10 =>
+      :triangle([parse_corner(words[1..4]), parse_corner(words[4..7]), parse_corner(words[7..10])])
     ["sweep", x] => :sweep(parse_number(x).nearest)
     ["end"] => :end
     else => fail Refusal.bad_command
@@ -49,15 +47,10 @@ fn parse_tolerance(word: Str) -> Distance fails Refusal {
   tolerance.nearest
 }
 
+fn parse_corner(words: [Str]) -> Corner fails Refusal {
+  Corner { x: parse_number(words[0]), y: parse_number(words[1]), z: parse_number(words[2]) }
+}
+
 fn parse_number(word: Str) -> Number fails Refusal {
   Number.read(word) else fail Refusal.bad_number
-}
-
-fn parse_point(words: [Str]) -> Point fails Refusal {
-  Point { x: parse_length(words[0]), y: parse_length(words[1]), z: parse_length(words[2]) }
-}
-
-fn parse_length(word: Str) -> Coordinate fails Refusal {
-  length = Length.read(word) else fail Refusal.bad_number
-  Coordinate.of(length.units) else fail Refusal.bad_number
 }

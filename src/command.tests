@@ -1,3 +1,5 @@
+import ./shapes { at, exactly }
+
 test "numbers are read exactly" {
   expect parse("weld 0.01") == :weld(10_000, :plain)
   expect parse("weld 0") == :weld(0, :plain)
@@ -29,11 +31,8 @@ test "an unknown or miscounted line is refused" {
 }
 
 test "a triangle is three corners, each as x, y and z" {
-  expect parse("tri 1e-6 2e-6 3e-6 4e-6 5e-6 6e-6 7e-6 8e-6 -9e-6") == :triangle(Triangle {
-    a: Point { x: 1, y: 2, z: 3 },
-    b: Point { x: 4, y: 5, z: 6 },
-    c: Point { x: 7, y: 8, z: -9 },
-  })
+  expect parse("tri 1e-6 2e-6 3e-6 4e-6 5e-6 6e-6 7e-6 8e-6 -9e-6")
+    == :triangle([exactly(at(1, 2, 3)), exactly(at(4, 5, 6)), exactly(at(7, 8, -9))])
 
   expect parse("tri{" 1".repeat(each(0, 8, 10))}") fails :bad_command
   expect parse("tri 1 2 3 4 5 6 7 8 x") fails :bad_number

@@ -1,5 +1,5 @@
 // A triangle's corner as it was sent. Rounding moves it, and that counts against the tolerance.
-import ./geometry { Coordinate, Distance, Point }
+import ./geometry { Coordinate, Distance, Point, is_within }
 import ./number { Number, steps_per_millionth }
 
 pub data Corner { x: Number, y: Number, z: Number }
@@ -9,7 +9,24 @@ pub fn Corner.rounded(self) -> Point { Point { x: @x.nearest, y: @y.nearest, z: 
 pub fn Corner.is_exact(self) -> Bool { @x.is_exact() and @y.is_exact() and @z.is_exact() }
 
 // Whether a point is within the tolerance of the corner, both as it was sent and as it's rounded.
+pub spec fn Corner.reaches(self, point: Point, tolerance: Int) -> Bool {
+  is_within(@rounded(), point, tolerance) and @was_sent_within(point, tolerance)
+}
+
+// Whether it's within the distance of a point, whatever its digits past the last step were.
+pub spec fn Corner.was_sent_within(self, point: Point, distance: Int) -> Bool {
+  farthest_square(@x, point.x) + farthest_square(@y, point.y) + farthest_square(@z, point.z)
+    <= (distance * steps_per_millionth) * (distance * steps_per_millionth)
+}
+
+spec fn farthest_square(number: Number, to: Int) -> Int {
+  gap = (number.nearest - to) * steps_per_millionth
+  max((gap + number.low) * (gap + number.low), (gap + number.high) * (gap + number.high))
+}
+
 pub fn Corner.can_move_to(self, point: Point, tolerance: Distance) -> Bool {
+  claim result == @reaches(point, tolerance)
+
   room = i128(tolerance) * tolerance - @rounded().squared_distance(point)
   room >= 0 and (@is_exact() or @added_by_remainders(point) <= room)
 }

@@ -29,12 +29,6 @@ pub fn Point.squared_distance(self, other: Point) -> i128 {
   dx * dx + dy * dy + dz * dz
 }
 
-pub fn Point.is_near(self, other: Point, tolerance: Distance) -> Bool {
-  claim result == is_within(self, other, tolerance)
-
-  @squared_distance(other) <= i128(tolerance) * tolerance
-}
-
 pub spec fn exact_squared_distance(p: Point, q: Point) -> Int {
   (p.x - q.x) * (p.x - q.x) + (p.y - q.y) * (p.y - q.y) + (p.z - q.z) * (p.z - q.z)
 }

@@ -2,10 +2,12 @@
 // one to weld to.
 part proofs/grid
 
+import ./corner { Corner }
 import ./geometry { Distance, Point, exact_squared_distance, is_within, max_coordinate }
 
 // With wider cells a search visits fewer of them, but each holds more vertices. Vertices are more
-// than a tolerance apart, so no input can put more than a few hundred in one.
+// than a tolerance apart, give or take their rounding, so no input can put more than a few hundred
+// in one.
 const tolerances_per_cell = 6
 
 pub type BuildingId = Int
@@ -72,22 +74,22 @@ pub spec fn Grid.is_only_changed_at(self, point: Point, before: Grid) -> Bool {
     and every other: Point { other == point or @owner(other) == before.owner(other) }
 }
 
-// Returns the nearest vertex that's within the tolerance of a corner.
-pub fn Grid.nearest(self, corner: Point) -> Vertex? {
+// Of the vertices that a corner can move to, returns the nearest to where it's rounded to.
+pub fn Grid.nearest(self, corner: Corner) -> Vertex? {
   claim if result is some(found) {
-    @owner(found.point) == found.building and is_within(corner, found.point, @tolerance)
+    @owner(found.point) == found.building and corner.reaches(found.point, @tolerance)
   }
 
   claim every point: Point {
-    if @owner(point) is not none and is_within(corner, point, @tolerance) {
+    if @owner(point) is not none and corner.reaches(point, @tolerance) {
       is_as_near(result, point, corner)
     }
   }
 
-  reach = @tolerance
-  (west, east) = (layer(corner.x - reach, reach), layer(corner.x + reach, reach))
-  (south, north) = (layer(corner.y - reach, reach), layer(corner.y + reach, reach))
-  (bottom, top) = (layer(corner.z - reach, reach), layer(corner.z + reach, reach))
+  (center, reach) = (corner.rounded(), @tolerance)
+  (west, east) = (layer(center.x - reach, reach), layer(center.x + reach, reach))
+  (south, north) = (layer(center.y - reach, reach), layer(center.y + reach, reach))
+  (bottom, top) = (layer(center.z - reach, reach), layer(center.z + reach, reach))
   spec box = ((west, south, bottom), (east, north, top))
 
   var best: Vertex? = none
@@ -108,36 +110,40 @@ pub fn Grid.nearest(self, corner: Point) -> Vertex? {
   }
 
   prove every point: Point {
-    if @owner(point) is not none and is_within(corner, point, reach) {
+    if @owner(point) is not none and corner.reaches(point, reach) {
       is_as_near(best, point, corner)
     }
   } by {
-    near_points_are_in_near_cells(corner, point, reach)
+    near_points_are_in_near_cells(center, point, reach)
   }
 
-  if corner.is_near((try best).point, reach) { best } else { none }
+  best
 }
 
-pub spec fn is_as_near(found: Vertex?, other: Point, corner: Point) -> Bool {
+pub spec fn is_as_near(found: Vertex?, other: Point, corner: Corner) -> Bool {
+  center = corner.rounded()
   found is some(vertex)
-    and exact_squared_distance(corner, vertex.point) <= exact_squared_distance(corner, other)
+    and exact_squared_distance(center, vertex.point) <= exact_squared_distance(center, other)
 }
 
-fn Grid.search(self, cell: Cell, corner: Point, edit best: Vertex?) {
-  claim best == old best or (best is some(found) and @owner(found.point) == found.building)
+fn Grid.search(self, cell: Cell, corner: Corner, edit best: Vertex?) {
+  claim best == old best or (best is some(found) and @can_take(found, corner))
   claim @is_searched(cell, best, corner)
   claim if old best is some(rival) { is_as_near(best, rival.point, corner) }
 
   vertices = @cells.get(cell) else return
   for at, vertex in vertices {
-    invariant every seen in vertices[..at] { is_as_near(best, seen.point, corner) }
+    invariant every seen in vertices[..at] {
+      if corner.reaches(seen.point, @tolerance) { is_as_near(best, seen.point, corner) }
+    }
 
+    if not corner.can_move_to(vertex.point, @tolerance) { continue }
     if best is some(rival) and rank(rival.point, corner) < rank(vertex.point, corner) { continue }
     best = vertex
   }
 }
 
 // A tie goes to the west, then to the south, and then down.
-fn rank(point: Point, corner: Point) -> (i128, Int, Int, Int) {
-  (corner.squared_distance(point), point.x, point.y, point.z)
+fn rank(point: Point, corner: Corner) -> (i128, Int, Int, Int) {
+  (corner.rounded().squared_distance(point), point.x, point.y, point.z)
 }

@@ -98,12 +98,12 @@ fn Session.run(edit self, request: Command, edit output: Text) fails Refusal {
     @stream is some(now) and now.grid.tolerance == tolerance and @mode == mode
   }
 
-  // A triangle is only refused if it's behind the line or over the quota.
+  // A triangle is only refused if it's behind the line, can't be rounded or is over the quota.
   claim if request is :triangle(given) and old @stream is some(before) and @stream is some(now) {
     if succeeds {
       now.has_welded(given, before) and output == old output
     } else {
-      given.corners().any(corner => corner.x < before.line) or now.tally.held > @max_held
+      given.any(corner => before.must_refuse(corner)) or now.tally.held > @max_held
     }
   }
 
@@ -131,8 +131,14 @@ fn Session.run(edit self, request: Command, edit output: Text) fails Refusal {
 
   match request {
     :weld(_, _) => fail Refusal.out_of_order
-    :triangle(triangle) => {
-      stream.add(triangle) catch welder.BehindLine(_) { fail Refusal.behind_line }
+    :triangle(corners) => {
+      stream.add(corners) catch e {
+        match e {
+          welder.BehindLine(_) => fail Refusal.behind_line
+          welder.CannotRound(_) => fail Refusal.bad_number
+        }
+      }
+
       if stream.tally.held > @max_held { fail Refusal.over_quota }
     }
     :sweep(line) => {

@@ -1,10 +1,25 @@
 // Shapes that several modules' tests use.
+import ./corner
 import ./geometry { Point, Triangle }
 import ./mesh { Mesh }
+import ./number { Number }
 
 pub fn at(x: Int, y: Int, z: Int) -> Point { Point { x, y, z } }
 
 pub fn tri(a: Point, b: Point, c: Point) -> Triangle { Triangle { a, b, c } }
+
+// A corner that was sent as whole millionths.
+pub fn exactly(p: Point) -> corner.Corner {
+  corner.Corner {
+    x: Number { nearest: p.x },
+    y: Number { nearest: p.y },
+    z: Number { nearest: p.z },
+  }
+}
+
+pub fn exact_corners(triangle: Triangle) -> [corner.Corner; 3] {
+  [exactly(triangle.a), exactly(triangle.b), exactly(triangle.c)]
+}
 
 pub fn flipped(triangle: Triangle) -> Triangle { tri(triangle.a, triangle.c, triangle.b) }
 

@@ -1,6 +1,7 @@
 // Welds one stream's triangles into buildings, and holds each until the sweep has passed it.
 part proofs/welder
 
+import ./corner { Corner }
 import ./geometry { Distance, Point, Triangle, exact_squared_distance, is_within, max_coordinate }
 import ./grid { BuildingId, Grid, Vertex }
 import ./mesh { Mesh, has_corners, is_corner }
@@ -73,6 +74,9 @@ pub spec fn copies(buildings: Map<BuildingId, Mesh>, triangle: Triangle) -> Int 
 
 pub data BehindLine {}
 
+// The tolerance is 0, so even rounding would move a corner too far.
+pub data CannotRound {}
+
 // Where a corner ends up, and the building that already has a vertex there.
 data Landing { point: Point, building: BuildingId? }
 
@@ -82,23 +86,25 @@ pub fn Welder.new(tolerance: Distance) -> Welder {
   Welder { grid: Grid(tolerance) }
 }
 
-pub fn Welder.add(edit self, triangle: Triangle) fails BehindLine {
-  claim fails == (triangle.a.x < old @line or triangle.b.x < old @line or triangle.c.x < old @line)
+pub fn Welder.add(edit self, corners: [Corner; 3]) fails BehindLine | CannotRound {
+  claim fails == corners.any(corner => (old self).must_refuse(corner))
+  claim if fails BehindLine(_) { corners.any(corner => corner.x.nearest < @line) }
   claim if fails { identical(self, old self) }
 
   // If the triangle is kept, none of its corners has moved farther than the tolerance.
   claim if @tally.held > old @tally.held {
-    any _, building in @buildings { ends_near(building, triangle, @grid.tolerance) }
+    any _, building in @buildings { ends_near(building, corners, @grid.tolerance) }
   }
 
-  claim if succeeds { @has_welded(triangle, old self) }
+  claim if succeeds { @has_welded(corners, old self) }
 
-  if triangle.corners().any(corner => corner.x < @line) { fail BehindLine {} }
+  if @grid.tolerance == 0 and not corners.all(corner => corner.is_exact()) { fail CannotRound {} }
+  if corners.any(corner => corner.x.nearest < @line) { fail BehindLine {} }
   @tally.triangles += 1
 
-  landings = [land(@grid, triangle.a), land(@grid, triangle.b), land(@grid, triangle.c)]
+  landings = [land(@grid, corners[0]), land(@grid, corners[1]), land(@grid, corners[2])]
   welded = Triangle { a: landings[0].point, b: landings[1].point, c: landings[2].point }
-  if is_collapsed(welded, @grid.tolerance) {
+  if is_collapsed(corners, landings, @grid.tolerance) {
     @tally.collapsed += 1
     return
   }
@@ -107,13 +113,17 @@ pub fn Welder.add(edit self, triangle: Triangle) fails BehindLine {
   id = join_all(edit @buildings, edit @grid, landings) else @tally.triangles
   if not add_face(edit @buildings, edit @queue, edit @waiting_edges, id, welded) {
     @tally.duplicates += 1
-    prove @has_taken(welded, old self)
+    prove @has_taken(corners, welded, old self)
     return
   }
 
   @tally.held += 1
   add_new_vertices(edit @grid, landings, id)
-  prove @has_taken(welded, old self)
+  prove @has_taken(corners, welded, old self)
+}
+
+pub spec fn Welder.must_refuse(self, corner: Corner) -> Bool {
+  corner.x.nearest < @line or (@grid.tolerance == 0 and not corner.is_exact())
 }
 
 // Adds a face to a building, which may be a new one. Returns false if it's a duplicate.
@@ -184,20 +194,21 @@ fn add_new_vertices(edit vertices: Grid, landings: [Landing; 3], id: BuildingId)
 }
 
 // Whether each corner has gone to its nearest vertex, and the triangle has been taken from there.
-pub spec fn Welder.has_welded(self, given: Triangle, before: Welder) -> Bool {
+pub spec fn Welder.has_welded(self, given: [Corner; 3], before: Welder) -> Bool {
   any welded: Triangle {
-    lands_at(before.grid, given.a, welded.a)
-      and lands_at(before.grid, given.b, welded.b)
-      and lands_at(before.grid, given.c, welded.c)
-      and @has_taken(welded, before)
+    lands_at(before.grid, given[0], welded.a)
+      and lands_at(before.grid, given[1], welded.b)
+      and lands_at(before.grid, given[2], welded.c)
+      and @has_taken(given, welded, before)
   }
 }
 
 // Whether a triangle has been kept, or dropped for a true reason, and no other face has changed.
-spec fn Welder.has_taken(self, welded: Triangle, before: Welder) -> Bool {
+spec fn Welder.has_taken(self, given: [Corner; 3], welded: Triangle, before: Welder) -> Bool {
   Triangle { a, b, c } = welded
-  reach = @grid.tolerance
-  is_flat = is_within(a, b, reach) or is_within(b, c, reach) or is_within(c, a, reach)
+  is_flat = joins(before.grid, given[1], b, a)
+    or joins(before.grid, given[2], c, a)
+    or joins(before.grid, given[2], c, b)
   is_kept = @tally.held > before.tally.held
   @tally.triangles == before.tally.triangles + 1
     and @tally.collapsed == before.tally.collapsed + Int(is_flat)
@@ -210,45 +221,62 @@ spec fn Welder.has_taken(self, welded: Triangle, before: Welder) -> Bool {
     }
 }
 
-// Whether a corner has gone to the nearest vertex within the tolerance, or stayed put if there's
-// none.
-spec fn lands_at(vertices: Grid, corner: Point, point: Point) -> Bool {
-  is_within(corner, point, vertices.tolerance)
-    and (point == corner or vertices.owner(point) is not none)
+// Whether a corner has landed where an earlier one of its triangle did, or has found no vertex and
+// is within the tolerance of there.
+spec fn joins(vertices: Grid, corner: Corner, landed: Point, earlier: Point) -> Bool {
+  landed == earlier
+    or (vertices.owner(landed) is none and corner.reaches(earlier, vertices.tolerance))
+}
+
+// Whether a corner has gone to the nearest vertex within the tolerance, or only been rounded if
+// there's none.
+spec fn lands_at(vertices: Grid, corner: Corner, point: Point) -> Bool {
+  center = corner.rounded()
+  corner.reaches(point, vertices.tolerance)
+    and (point == center or vertices.owner(point) is not none)
     and every other: Point {
-      if vertices.owner(other) is not none and is_within(corner, other, vertices.tolerance) {
+      if vertices.owner(other) is not none and corner.reaches(other, vertices.tolerance) {
         vertices.owner(point) is not none
-          and exact_squared_distance(corner, point) <= exact_squared_distance(corner, other)
+          and exact_squared_distance(center, point) <= exact_squared_distance(center, other)
       }
     }
 }
 
-// Whether each corner of a mesh's newest face is near the triangle's corner of the same name.
-spec fn ends_near(building: Mesh, triangle: Triangle, tolerance: Int) -> Bool {
+// Whether each corner of a mesh's newest face is near where that corner was sent.
+spec fn ends_near(building: Mesh, corners: [Corner; 3], tolerance: Int) -> Bool {
   face = building.faces.last() else return false
   welded = building.triangle(face)
-  is_within(triangle.a, welded.a, tolerance)
-    and is_within(triangle.b, welded.b, tolerance)
-    and is_within(triangle.c, welded.c, tolerance)
+  corners[0].was_sent_within(welded.a, tolerance)
+    and corners[1].was_sent_within(welded.b, tolerance)
+    and corners[2].was_sent_within(welded.c, tolerance)
 }
 
 // A corner goes to a vertex and the vertex stays put, so a chain of near corners can't drift.
-fn land(vertices: Grid, corner: Point) -> Landing {
+fn land(vertices: Grid, corner: Corner) -> Landing {
+  proved require vertices.tolerance > 0 or corner.is_exact()
   claim lands_at(vertices, corner, result.point)
   claim result.building == vertices.owner(result.point)
-  claim result.building is not none or result.point == corner
+  claim result.building is not none or result.point == corner.rounded()
 
-  vertex = vertices.nearest(corner) else return Landing { point: corner, building: none }
+  vertex = vertices.nearest(corner) else return Landing { point: corner.rounded(), building: none }
   Landing { point: vertex.point, building: vertex.building }
 }
 
-// Two corners that landed this close are on one vertex, or would be once the first was added.
-// Asking before any is added keeps a collapsed triangle from leaving vertices behind.
-fn is_collapsed(welded: Triangle, tolerance: Distance) -> Bool {
-  claim result or (welded.a != welded.b and welded.b != welded.c and welded.c != welded.a)
+// Whether two corners are on one vertex, or would be once the first was added. Asking before any is
+// added keeps a collapsed triangle from leaving vertices behind.
+fn is_collapsed(corners: [Corner; 3], landings: [Landing; 3], tolerance: Distance) -> Bool {
+  claim result or landings.all_distinct(landing => landing.point)
 
-  Triangle { a, b, c } = welded
-  a.is_near(b, tolerance) or b.is_near(c, tolerance) or c.is_near(a, tolerance)
+  [a, b, c] = landings
+  b.falls_on(a, corners[1], tolerance)
+    or c.falls_on(a, corners[2], tolerance)
+    or c.falls_on(b, corners[2], tolerance)
+}
+
+// It isn't enough for the two to be near, since rounding can leave two vertices within the
+// tolerance of each other.
+fn Landing.falls_on(self, earlier: Landing, corner: Corner, tolerance: Distance) -> Bool {
+  @point == earlier.point or (@building is none and corner.can_move_to(earlier.point, tolerance))
 }
 
 // Makes one building of all those that a triangle touches. The largest absorbs the others, so a

@@ -1,10 +1,10 @@
 import random
 import ./model { Model }
-import ./shapes { at, cube, flipped, tri }
+import ./shapes { at, cube, exact_corners, flipped, tri }
 
 fn welded(tolerance: Distance, triangles: [Triangle]) -> Welder {
   var stream = Welder(tolerance)
-  for triangle in triangles { stream.add(triangle) }
+  for triangle in triangles { stream.add(exact_corners(triangle)) }
   stream
 }
 
@@ -50,7 +50,7 @@ test "even a closed building is held until the line is more than the tolerance p
   stream.sweep(105)
   expect stream.release() is none
 
-  stream.add(tri(at(105, 0, 0), at(200, 0, 0), at(200, 50, 0)))
+  stream.add(exact_corners(tri(at(105, 0, 0), at(200, 0, 0), at(200, 50, 0))))
   stream.sweep(205)
   expect stream.release() is none
 
@@ -61,7 +61,7 @@ test "even a closed building is held until the line is more than the tolerance p
 test "one triangle joins three buildings" {
   var stream = welded(5, cube() + cube(at(200, 0, 0)) + cube(at(0, 200, 0)))
   expect stream.buildings.size == 3
-  stream.add(tri(at(100, 100, 0), at(200, 100, 0), at(100, 200, 0)))
+  stream.add(exact_corners(tri(at(100, 100, 0), at(200, 100, 0), at(100, 200, 0))))
   expect stream.only_building().faces.size == 37
 }
 
@@ -69,8 +69,10 @@ test "a corner behind the line is refused, even after a marker that goes back" {
   var stream = Welder(5)
   stream.sweep(10)
   stream.sweep(0)
-  expect stream.add(tri(at(50, 0, 0), at(50, 50, 0), at(9, 0, 0))) fails BehindLine {}
-  stream.add(tri(at(50, 0, 0), at(50, 50, 0), at(10, 0, 0)))
+  expect stream.add(
+    exact_corners(tri(at(50, 0, 0), at(50, 50, 0), at(9, 0, 0)))
+  ) fails BehindLine {}
+  stream.add(exact_corners(tri(at(50, 0, 0), at(50, 50, 0), at(10, 0, 0))))
 }
 
 test "the end releases a building at the edge of the world" {
@@ -87,7 +89,7 @@ test "the welder agrees with the model after every step" (seed: u64) {
   for steps_left in reverse 0..60 {
     if steps_left > 0 and rng.below(4) > 0 {
       points = List.filled_by(3, _ => at(line + rng.below(window), rng.below(window), rng.below(3)))
-      real.add(tri(points[0], points[1], points[2]))
+      real.add(exact_corners(tri(points[0], points[1], points[2])))
       plain.add(tri(points[0], points[1], points[2]))
     } else {
       line += if steps_left == 0 { 100 } else { rng.below(window) }

@@ -21,9 +21,15 @@ proof fn pushing_adds_one(vertices: [Vertex], added: Vertex, cell: Cell, toleran
   }
 }
 
-spec fn Grid.is_searched(self, cell: Cell, best: Vertex?, corner: Point) -> Bool {
+spec fn Grid.is_searched(self, cell: Cell, best: Vertex?, corner: Corner) -> Bool {
   vertices = @cells.get(cell) else return true
-  every vertex in vertices { is_as_near(best, vertex.point, corner) }
+  every vertex in vertices {
+    if corner.reaches(vertex.point, @tolerance) { is_as_near(best, vertex.point, corner) }
+  }
+}
+
+spec fn Grid.can_take(self, vertex: Vertex, corner: Corner) -> Bool {
+  @owner(vertex.point) == vertex.building and corner.reaches(vertex.point, @tolerance)
 }
 
 // Whether `best` is a vertex that none beats, in the cells of the box that come before `next`.
@@ -32,18 +38,14 @@ spec fn Grid.is_best_before(
   next: Cell,
   box: (Cell, Cell),
   best: Vertex?,
-  corner: Point,
+  corner: Corner,
 ) -> Bool {
   (low, high) = box
-  (if best is some(found) { @owner(found.point) == found.building } else { true })
-    and every cell: Cell {
-      if cell < next
-          and low.0 <= cell.0
-          and low.1 <= cell.1 <= high.1
-          and low.2 <= cell.2 <= high.2 {
-        @is_searched(cell, best, corner)
-      }
+  (if best is some(found) { @can_take(found, corner) } else { true }) and every cell: Cell {
+    if cell < next and low.0 <= cell.0 and low.1 <= cell.1 <= high.1 and low.2 <= cell.2 <= high.2 {
+      @is_searched(cell, best, corner)
     }
+  }
 }
 
 proof fn layers_rise(low: Int, high: Int, tolerance: Distance) {
