@@ -1,6 +1,8 @@
 // A slow welder, written from the rules alone, that keeps a plain list of triangles. It shares
 // only the types of points and triangles with the real one.
+import big { Integer }
 import ./geometry { Point, Triangle }
+import ./spelling { exact, is_within, nearest_millionth }
 
 pub data Model {
   tolerance: Int,
@@ -17,17 +19,37 @@ fn shared_corners(one: Triangle, other: Triangle) -> Int {
   corners(one).count(corner => corners(other).has(corner))
 }
 
-fn nearest(vertices: [Point], corner: Point, tolerance: Int) -> Point? {
-  near = vertices.filter(vertex => gap(vertex, corner) <= tolerance * tolerance)
+// A corner's exact x, y and z.
+pub type Sent = List<Integer>
+
+fn rounded(sent: Sent) -> Point {
+  [x, y, z] = sent.map(nearest_millionth) else panic("a corner has three numbers")
+  Point { x, y, z }
+}
+
+pub fn is_near_as_sent(sent: Sent, p: Point, tolerance: Int) -> Bool {
+  is_within([sent[0].sub(exact(p.x)), sent[1].sub(exact(p.y)), sent[2].sub(exact(p.z))], tolerance)
+}
+
+fn nearest(vertices: [Point], sent: Sent, tolerance: Int) -> Point? {
+  corner = rounded(sent)
+  near = vertices.filter(vertex => {
+    gap(vertex, corner) <= tolerance * tolerance and is_near_as_sent(sent, vertex, tolerance)
+  })
+
   near.min_by(vertex => (gap(vertex, corner), vertex.x, vertex.y, vertex.z))
 }
 
 pub fn Model.add(edit self, triangle: Triangle) {
+  @add_sent(corners(triangle).map(p => [p.x, p.y, p.z].map(exact)))
+}
+
+pub fn Model.add_sent(edit self, triangle: [Sent]) {
   vertices = @held.flat_map(corners)
   var welded = List<Point>()
-  for corner in corners(triangle) {
+  for corner in triangle {
     vertex = nearest(vertices, corner, @tolerance) else nearest(welded, corner, @tolerance)
-    welded.push(vertex else corner)
+    welded.push(vertex else rounded(corner))
   }
 
   face = Triangle { a: welded[0], b: welded[1], c: welded[2] }

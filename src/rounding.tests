@@ -1,4 +1,5 @@
 // Streams whose numbers have more places than a reply does.
+import ./houses { floorless, meter }
 import ./session { Session }
 
 fn replies_to(lines: [Str]) -> List<Text> {
@@ -86,6 +87,29 @@ test "markers are rounded as corners are" {
       "swept 7 held_buildings=0 held_faces=0 waiting_edges=0",
       "error behind_line line 6: a corner is west of an earlier sweep",
     ]
+}
+
+test "a turned row that's printed with ten places is cut into solids" {
+  (sine, cosine) = (30.0.to_radians().sin(), 30.0.to_radians().cos())
+  lines = [0, 6, 12].flat_map(x => floorless(x)).map(triangle => {
+    corners = triangle.corners().map(p => {
+      (x, y) = (F64(p.x / meter), F64(p.y / meter))
+      (east, north) = (391_000.0 + x * cosine - y * sine, 5_820_000.0 + x * sine + y * cosine)
+      "{east.to_fixed(10)} {north.to_fixed(10)} {p.z / meter}"
+    })
+
+    "tri " + corners.join(" ")
+  })
+
+  replies = replies_to(["weld 0.01 solids"] + lines.map(line => line[..]) + ["end"])
+  box = "closed vertices=8 faces=12 holes=0 strays=0 crowded=0 twisted=0 flipped=0"
+  expect replies.filter(line => line.starts_with("building ")) == [
+    "building 1 {box} group=1 shared=2 filled=2",
+    "building 2 {box} group=1 shared=4 filled=2",
+    "building 3 {box} group=1 shared=2 filled=2",
+  ]
+  expect replies.last()
+    == "done triangles=30 faces=26 collapsed=0 duplicates=4 buildings=3 filled=6"
 }
 
 test "a number may be nearly a billion, very long or very small" {

@@ -1,10 +1,12 @@
 // Whole streams, judged only by the text that goes in and the text that comes out.
+import big { Integer }
 import random { Rng }
 import ./caller { Reply, Report, read_reply }
 import ./geometry { Point, Triangle }
-import ./model { Model }
+import ./model { Model, Sent, is_near_as_sent }
 import ./session { Session }
 import ./shapes { Scrap, at, cube, flipped, moebius_strip, projective_plane, soup, tri }
+import ./spelling { drawn_near, nearest_millionth, spelled_anyhow }
 
 fn Session.say(edit self, line: Str) -> Text {
   var output = ""
@@ -160,4 +162,66 @@ test "any stream's replies have the model's buildings, and tell the truth about 
   expect reply.last_line
     == "done triangles={street.size} faces={faces} collapsed={plain.collapsed}"
       + " duplicates={plain.duplicates} buildings={buildings + reply.reports.size}"
+}
+
+// Sends a line to two sessions, each with its own spelling of the numbers, and returns their reply.
+fn say_both(edit pair: [Session], edit rng: Rng, command: Str, numbers: [Integer]) -> Text {
+  var replies = List<Text>()
+  for edit conversation in pair {
+    words = numbers.map(number => spelled_anyhow(edit rng, number))
+    replies.push(conversation.say("{command} {words.join(" ")}"))
+  }
+
+  expect replies[0] == replies[1]
+  replies[0]
+}
+
+// Each face has to be some triangle that was sent, either way round, with no corner moved too far.
+fn expect_none_moved_far(reply: Reply, street: [List<Sent>], tolerance: Int) {
+  for report in reply.reports {
+    for face in report.faces {
+      [a, b, c] = face.map(number => report.vertices[number - 1]) else panic("a face has three")
+      expect street.any(sent => {
+        is_near_as_sent(sent[0], a, tolerance) and [(b, c), (c, b)].any(((second, third)) => {
+          is_near_as_sent(sent[1], second, tolerance) and is_near_as_sent(sent[2], third, tolerance)
+        })
+      })
+    }
+  }
+}
+
+// The whole stream is a few millionths across, so rounding often decides a weld or meets a marker.
+test "however numbers are spelled, no corner moves too far and no promise is refused" (seed: u64) {
+  var rng = random.new(seed)
+  asked = drawn_near(edit rng, 2)
+  tolerance = nearest_millionth(asked)
+  street: List<List<Sent>> = List.filled_by(16, i => {
+    List.filled_by(3, _ => {
+      place = [i - 12 + rng.below(8), rng.between(-4, 4), rng.below(2)]
+      place.map(n => drawn_near(edit rng, n, most_places: 24))
+    })
+  })
+
+  var pair = [Session(100), Session(100)], plain = Model { tolerance }, buildings = 0
+  expect say_both(edit pair, edit rng, "weld", [asked]) == "ready {spelled(tolerance)}\n"
+  for i in 0..=street.size {
+    if i == street.size or rng.chance(0.3) {
+      var line = spelling.exact(100)
+      for later in street[i..].flat_map(triangle => triangle) {
+        if later[0].compare(line) < 0 { line = later[0] }
+      }
+
+      reply = read_reply(say_both(edit pair, edit rng, "sweep", [line]))
+      _ = checked_faces(reply, plain.release(nearest_millionth(line)), buildings + 1)
+      buildings += reply.reports.size
+      expect_none_moved_far(reply, street, tolerance)
+    }
+
+    triangle = street.get(i) else break
+    expect say_both(edit pair, edit rng, "tri", triangle.flat_map(corner => corner)) == ""
+    plain.add_sent(triangle)
+  }
+
+  expect say_both(edit pair, edit rng, "end", [])
+    .contains(" collapsed={plain.collapsed} duplicates={plain.duplicates} buildings={buildings}\n")
 }
