@@ -27,13 +27,17 @@ pub table Refusal | message: Str {
   shutting_down   | "the server is shutting down"
 }
 
+const words_per_triangle = 10
+
 pub fn parse(line: [u8]) -> Command fails Refusal {
   text = line.utf8() else fail Refusal.bad_command
-  words = text.words().list()
+  var words = List<Str>()
+  words.reserve(words_per_triangle)
+  for word in text.words() { words.push(word) }
   match words {
     ["weld", tolerance] => :weld(parse_tolerance(tolerance), :plain)
     ["weld", tolerance, "solids"] => :weld(parse_tolerance(tolerance), :solids)
-    ["tri", ..] if words.size == 10 =>
+    ["tri", ..] if words.size == words_per_triangle =>
       :triangle([parse_corner(words[1..4]), parse_corner(words[4..7]), parse_corner(words[7..10])])
     ["sweep", x] => :sweep(parse_number(x).nearest)
     ["end"] => :end

@@ -24,7 +24,7 @@ spec fn farthest_square(number: Number, to: Int) -> Int {
   max((gap + number.low) * (gap + number.low), (gap + number.high) * (gap + number.high))
 }
 
-pub fn Corner.can_move_to(self, point: Point, tolerance: Distance) -> Bool {
+pub inline fn Corner.can_move_to(self, point: Point, tolerance: Distance) -> Bool {
   claim result == @reaches(point, tolerance)
 
   room = i128(tolerance) * tolerance - @rounded().squared_distance(point)
