@@ -11,7 +11,7 @@ pub type Remainder = Int where -half_millionth <= it <= half_millionth
 
 // As it was sent, it's from `low` to `high` steps above `nearest`. Those two are the same, unless
 // it had digits that are finer than a step.
-pub data Number { nearest: Coordinate, low: Remainder = 0, high: Remainder = 0 }
+pub data Number { nearest: Coordinate, low: Remainder = 0, high: Remainder = 0 } where low <= high
 
 // Returns none if the word isn't a number, or is more than a billion from 0.
 pub fn Number.read(word: Str) -> Number? {
@@ -58,7 +58,28 @@ fn value_between(digits: [u8], from: Int, to: Int) -> Int {
   value * Int(10).pow(to - end)
 }
 
+// Its value in halves of a step. That's odd if it's between two steps, so numbers keep their order.
+spec fn Digits.halves(self) -> Int {
+  size = 2 * (@millionths * steps_per_millionth + @steps) + Int(@has_more)
+  if @is_negative { -size } else { size }
+}
+
+// Whether no millionth is nearer, and a tie has gone away from zero.
+spec fn is_nearest(millionths: Int, halves: Int) -> Bool {
+  excess = 2 * millionths * steps_per_millionth - halves
+  -steps_per_millionth < excess < steps_per_millionth
+    or excess == if halves < 0 { -steps_per_millionth } else { steps_per_millionth }
+}
+
 fn Digits.rounded(self) -> Number? {
+  claim (result is none) == (max(@halves(), -@halves()) > 2 * max_coordinate * steps_per_millionth)
+  claim if result is some(number) {
+    is_nearest(number.nearest, @halves())
+      and 2 * number.nearest * steps_per_millionth + number.low + number.high == @halves()
+      and 0 <= number.high - number.low <= 1
+      and number.is_negative() == (@halves() < 0)
+  }
+
   most_steps = @steps + Int(@has_more)
   if @millionths + Int(most_steps > 0) > max_coordinate { return none }
 
@@ -67,4 +88,12 @@ fn Digits.rounded(self) -> Number? {
   (low, high) = (@steps - carry * steps_per_millionth, most_steps - carry * steps_per_millionth)
   if @is_negative { return Number { nearest: -nearest, low: -high, high: -low } }
   Number { nearest, low, high }
+}
+
+// A corner that keeps a marker's promise still keeps it once both are rounded.
+pub proof fn rounding_keeps_order(marker: Digits, corner: Digits) {
+  require marker.halves() <= corner.halves()
+  claim if marker.rounded() is some(line) and corner.rounded() is some(x) {
+    line.nearest <= x.nearest
+  }
 }

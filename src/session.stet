@@ -107,6 +107,12 @@ fn Session.run(edit self, request: Command, edit output: Text) fails Refusal {
     }
   }
 
+  claim if fails :behind_line {
+    request is :triangle(given)
+      and old @stream is some(before)
+      and given.any(corner => corner.x.nearest < before.line)
+  }
+
   claim if request is :sweep(line) and old @stream is some(before) and @stream is some(now) {
     succeeds
       and now.line == max(before.line, line)
