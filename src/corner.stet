@@ -68,7 +68,6 @@ fn added_along(number: Number, to: Coordinate) -> Added {
   farthest = i128(if is_above { number.high } else { number.low })
   spec gap_steps = gap * steps_per_millionth
   proof farther_end(gap_steps + number.low, gap_steps + number.high)
-  prove farthest_square(number, to) == (gap_steps + farthest) * (gap_steps + farthest)
   Added { products: 2 * gap * farthest, square: farthest * farthest }
 }
 

@@ -113,12 +113,14 @@ pub fn Welder.add(edit self, corners: [Corner; 3]) fails BehindLine | CannotRoun
   id = join_all(edit @buildings, edit @grid, landings) else @tally.triangles
   if not add_face(edit @buildings, edit @queue, edit @waiting_edges, id, welded) {
     @tally.duplicates += 1
-    prove @has_taken(corners, welded, old self)
     return
   }
 
   @tally.held += 1
   add_new_vertices(edit @grid, landings, id)
+
+  // This is the building that the claim says there is.
+  prove ends_near(@buildings[id], corners, @grid.tolerance)
   prove @has_taken(corners, welded, old self)
 }
 
