@@ -31,9 +31,16 @@ const words_per_triangle = 10
 
 pub fn parse(line: [u8]) -> Command fails Refusal {
   text = line.utf8() else fail Refusal.bad_command
-  var words = List<Str>()
-  words.reserve(words_per_triangle)
-  for word in text.words() { words.push(word) }
+
+  // No command is longer than a triangle, and an array saves an allocation for each line.
+  var found: [Str; words_per_triangle] = [""; words_per_triangle], count = 0
+  for word in text.words() {
+    if count == found.size { fail Refusal.bad_command }
+    found[count] = word
+    count += 1
+  }
+
+  words = found[..count]
   match words {
     ["weld", tolerance] => :weld(parse_tolerance(tolerance), :plain)
     ["weld", tolerance, "solids"] => :weld(parse_tolerance(tolerance), :solids)

@@ -300,6 +300,10 @@ fn join_all(
     landing.building is none or vertices.owner(landing.point) == result
   }
 
+  // Most triangles touch no more than one, so there's nothing to join.
+  first = landings[0].building else landings[1].building else landings[2].building
+  if landings.all(landing => landing.building is none or landing.building == first) { return first }
+
   touched = landings.filter_map(landing => landing.building)
   largest = try touched.max_by(id => buildings[id].faces.size)
   for at, id in touched {
