@@ -82,6 +82,16 @@ def uneven_terrace(houses):
     return [f"weld {TOLERANCE}\n"] + lines + ["end\n"]
 
 
+def in_full(lines, form):
+    """The same lines, with each corner moved by under a millionth and printed in this form."""
+    def respell(line):
+        command, *numbers = line.split()
+        spelled = [form % (float(word) + rng.random() * 1e-6) for word in numbers]
+        return " ".join([command] + spelled) + "\n" if command == "tri" else line
+
+    return [respell(line) for line in lines]
+
+
 def replies(pieces):
     """Sends the pieces, closes the sending side, and meanwhile yields each reply's words."""
     with socket.create_connection(ADDRESS, timeout=120) as connection:
@@ -298,6 +308,8 @@ def main():
             callers.submit(check_terrace_with_gaps, houses=21_000),
             callers.submit(check_solids, terrace(6_000, range(0, 6_000, 3)), 6_000, 8_000),
             callers.submit(check_solids, uneven_terrace(3_000), 3_000, 0),
+            callers.submit(check_solids, in_full(terrace(300), "%r"), 300, 600),
+            callers.submit(check_solids, in_full(terrace(300), "%.105e"), 300, 600),  # full lines
             callers.submit(check_cut_off_stream),
             callers.submit(check_read_ahead),
         ]
