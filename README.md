@@ -42,9 +42,8 @@ The reply is:
 ## The protocol
 
 A connection carries one stream, as lines of at most 1,024 bytes. None may be blank, and even the
-last ends in LF or CR LF. x is east, y is north and z is up, in any one unit. A number is within a
-billion of 0 and has at most 6 decimal places, as `%f` prints. One with more is refused, since
-rounding it would move a corner.
+last ends in LF or CR LF. x is east, y is north and z is up, in any one unit. A [number](#numbers) may
+have any count of decimal places.
 
 | You send | It means | The reply |
 |-|-|-|
@@ -79,6 +78,20 @@ were held are dropped. The message names your line for `bad_command`, `bad_numbe
 resets the connection, so only `done` means that you have everything.
 
 **Read while you send.** The server reads at most 8 MB ahead of replies that you haven't taken.
+
+## Numbers
+
+A number is decimal, with or without an exponent, as in `391234.12345678912` or
+`6.123233995736766e-17`. As it's sent, it has to be within a billion of 0, and a tolerance can't be
+below 0. Each is taken to the nearest millionth by its digits as written, and exactly half goes away
+from zero. Replies have at most 6 decimal places, no exponent, and never `-0`.
+
+**Rounding a corner counts as moving it,** and no corner moves farther than the tolerance that
+`ready` gives. That shows in two cases:
+- A corner is only welded to a vertex that's within the tolerance both before and after rounding. So
+  with `weld 0.01`, one at 0.0100004 isn't welded to a vertex at 0, and becomes a vertex at 0.01.
+- With a tolerance of 0, a corner that would have to be rounded gets `bad_number`. `weld 0.000001`
+  allows for any rounding.
 
 ## Party walls
 
@@ -201,6 +214,8 @@ A stream uses one core. Two million triangles of houses, swept street by street,
 1.2 GB as a floorless terrace, 15 s and 1.7 GB as a block with gaps, and 26 s and 4.3 GB as lone
 triangles.
 
+Houses whose numbers were doubles in full took nearly twice as long as with four places.
+
 With `solids`, separate floorless houses took about a third longer. A terrace of four million faces
 took a tenth longer, and 1.6 GB. The time to fill a gap grows with the square of its edges, and was
 0.2 s for 2,000.
@@ -210,20 +225,21 @@ took a tenth longer, and 1.6 GB. The time to fill a gap grows with the square of
 The proofs start at a command that has been parsed, and stop at the text of its reply. The numbers
 are those of the rules in NOTES.md.
 
-1. Each corner goes to the nearest held vertex within the tolerance, or stays put if there's none.
-   Nothing moves it after that.
+1. Each corner goes to the nearest held vertex within the tolerance, or is only rounded if there's
+   none. Either way, it ends within the tolerance of where it was sent. Nothing moves it after that.
 2. A building's `v` lines come before its faces, which refer only to them. Each of its lists is
    written whole, and its first line counts them correctly.
 3. The word is `closed` exactly when each edge of the faces that follow belongs to two of them.
 4. Faces that share a vertex are held as one building. Once a building is sent, none of its vertices
-   is ever held again, or within the tolerance of a corner that can still be accepted. A corner west
-   of the line is refused, and the line never goes back. A marker holds back no building that it has
-   cleared.
-5. A triangle is collapsed just when two of its corners land within the tolerance of each other.
-   It's only a duplicate if a held face has the same corners, and otherwise it's kept. The faces
-   that are sent are just those that stop being held, though they may be turned over. With `solids`,
-   each is sent once as a part's own, or twice as shared within its group, and any other face is
-   counted in `filled`. `end` leaves none held, and the totals add up to the triangles accepted.
+   is ever held again, or within the tolerance of a corner that can still be accepted. A corner that
+   rounds to west of the line is refused, and the line never goes back. A marker holds back no
+   building that it has cleared.
+5. A triangle is collapsed just when two of its corners land on one point, or one finds no vertex
+   and is within the tolerance of where an earlier one landed. It's only a duplicate if a held face
+   has the same corners, and otherwise it's kept. The faces that are sent are just those that stop
+   being held, though they may be turned over. With `solids`, each is sent once as a part's own, or
+   twice as shared within its group, and any other face is counted in `filled`. `end` leaves none
+   held, and the totals add up to the triangles accepted.
 6. The `twisted` lines are just the edges whose two faces disagree. No other turning would mend one
    without twisting another, except that turning an outer face might mend a seam. An edge is only
    twisted if it arrived so, or is a seam. A building with no crowded edge has no seam. The
@@ -235,6 +251,12 @@ are those of the rules in NOTES.md.
 9. Filling keeps a house's vertices and faces. It repeats no face, adds none to an edge that would
    then have more than two, and twists no edge. That would also hold if no gap were ever filled.
 
+For rule 11, it's proved that only a corner that rounds to west of the line gets `behind_line`. Once
+a long number's digits have been read, it's proved that they go to the nearest millionth, with
+halves away from zero, that the limit and the sign go by the number as sent, and that rounding never
+puts two such numbers in the opposite order. Reading the digits is only tested, and so is the
+shortcut for a number that needs no rounding.
+
 They cover the commands that finish, and don't show that one can't panic or run on. Indexes, sums
 and a few lookups are checked at run time, and so is that a shared face's two parts differ. A failed
 check resets that caller's connection, and it's proved that the server's goodbye then adds nothing
@@ -243,6 +265,9 @@ to a line that was cut off.
 These are only tested:
 - Parsing a line and passing it on, how a coordinate is spelled, and the wording of `ready`,
   `swept`, `done` and `error`. So are the counts `flipped` and `waiting_edges`.
+- That two spellings of a number get the same reply, which is rule 10. Drawn numbers of up to 40
+  places are spelled in many ways, and checked against exact arithmetic. Drawn streams of them are
+  checked against the slow model, and against rules 1 and 11.
 - How a tie between vertices is broken, that every duplicate is dropped, that faces which don't
   touch stay separate buildings, and the order of buildings. A slow model checks the first three,
   and src/stream.tests reads drawn streams' replies as a caller would and compares them with it.

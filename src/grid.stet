@@ -6,8 +6,8 @@ import ./corner { Corner }
 import ./geometry { Distance, Point, exact_squared_distance, is_within, max_coordinate }
 
 // With wider cells a search visits fewer of them, but each holds more vertices. Vertices are more
-// than a tolerance apart, give or take their rounding, so no input can put more than a few hundred
-// in one.
+// than a tolerance apart, give or take their rounding, so no input can put more than about a
+// thousand in one.
 const tolerances_per_cell = 6
 
 pub type BuildingId = Int
