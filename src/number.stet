@@ -1,6 +1,5 @@
 // Numbers as a caller spells them, with any count of places, taken to the nearest millionth.
 import decimal
-import hint
 import ./geometry { Coordinate, Length, max_coordinate }
 
 // What rounding takes off a number is kept to 18 more places, in steps.
@@ -37,7 +36,6 @@ data Digits { is_negative: Bool, millionths: Size, steps: Steps, has_more: Bool 
 const max_digits = 16
 
 fn Digits.read(word: Str) -> Digits? {
-  hint.no_inline()
   written = try decimal.split(word)
   (digits, scale) = written.significant()
 
