@@ -222,11 +222,13 @@ took a tenth longer, and 1.6 GB. The time to fill a gap grows with the square of
 
 ## What's proved, and what's tested
 
-The proofs start at a command that has been parsed, and stop at the text of its reply. The numbers
-are those of the rules in NOTES.md.
+The proofs start once a line and its numbers have been read, and stop at the text of the reply. With
+`solids`, they don't show that a part is a house, or that a gap gets filled. The rules below are
+numbered as in NOTES.md.
 
-1. Each corner goes to the nearest held vertex within the tolerance, or is only rounded if there's
-   none. Either way, it ends within the tolerance of where it was sent. Nothing moves it after that.
+1. Each corner ends within the tolerance of where it was sent, and nothing moves it after that. It
+   goes to the nearest held vertex that's within the tolerance both before and after rounding. If
+   there's none, it's only rounded.
 2. A building's `v` lines come before its faces, which refer only to them. Each of its lists is
    written whole, and its first line counts them correctly.
 3. The word is `closed` exactly when each edge of the faces that follow belongs to two of them.
@@ -234,33 +236,31 @@ are those of the rules in NOTES.md.
    is ever held again, or within the tolerance of a corner that can still be accepted. A corner that
    rounds to west of the line is refused, and the line never goes back. A marker holds back no
    building that it has cleared.
-5. A triangle is collapsed just when two of its corners land on one point, or one finds no vertex
-   and is within the tolerance of where an earlier one landed. It's only a duplicate if a held face
-   has the same corners, and otherwise it's kept. The faces that are sent are just those that stop
-   being held, though they may be turned over. With `solids`, each is sent once as a part's own, or
-   twice as shared within its group, and any other face is counted in `filled`. `end` leaves none
-   held, and the totals add up to the triangles accepted.
-6. The `twisted` lines are just the edges whose two faces disagree. No other turning would mend one
-   without twisting another, except that turning an outer face might mend a seam. An edge is only
-   twisted if it arrived so, or is a seam. A building with no crowded edge has no seam. The
-   `crowded` lines are just the edges with three or more faces.
+5. A triangle is collapsed just when two of its corners weld together, and is only a duplicate if a
+   held face has the same corners. Any other is kept, and has come back once by the `end`, though it
+   may be turned over. With `solids`, it may instead come back twice, as shared within its group.
+   Any face that you didn't send is counted in `filled`. The totals add up to the triangles accepted.
+6. The `twisted` lines are just the edges whose two faces disagree, and the `crowded` lines just
+   those with three or more faces. No other way of turning the faces would mend a twisted edge
+   without twisting another, except that turning an outer face might mend a seam. A building with no
+   crowded edge has no seam. An edge is only twisted if it arrived so, or is a seam, but that isn't
+   proved with `solids`, where cutting out a house also turns faces.
 7. Each edge that has one face is listed once, in a hole or as a stray. A seam may be in one hole,
    and no other edge is listed. No hole passes a vertex twice.
 8. A face that fills a hole in the order given agrees with its neighbors along at least half of its
    edges. Its neighbor on a seam is the outer face.
-9. Filling keeps a house's vertices and faces. It repeats no face, adds none to an edge that would
-   then have more than two, and twists no edge. That would also hold if no gap were ever filled.
+9. Filling keeps a house's vertices and faces. It repeats no face of that house, and makes no edge
+   crowded or twisted. A new face may still lie on one that went to another part.
 
-For rule 11, it's proved that only a corner that rounds to west of the line gets `behind_line`. Once
-a long number's digits have been read, it's proved that they go to the nearest millionth, with
-halves away from zero, that the limit and the sign go by the number as sent, and that rounding never
-puts two such numbers in the opposite order. Reading the digits is only tested, and so is the
-shortcut for a number that needs no rounding.
+Rule 11 is proved in part. Only a corner that rounds to west of the line gets `behind_line`, and
+rounding never puts two numbers in the opposite order. A number goes to the nearest millionth, with
+halves away from zero, and its limit and sign are judged before it's rounded. Reading its digits is
+only tested, and so is the shortcut that's taken for a number that needs no rounding.
 
-They cover the commands that finish, and don't show that one can't panic or run on. Indexes, sums
-and a few lookups are checked at run time, and so is that a shared face's two parts differ. A failed
-check resets that caller's connection, and it's proved that the server's goodbye then adds nothing
-to a line that was cut off.
+The proofs cover the commands that finish, and don't show that one can't crash or run forever.
+Indexes, sums and a few lookups are checked at run time, and so is that a shared face goes to two
+different parts. A failed check resets that caller's connection. It's proved that no `error` is then
+sent, where it could seem to finish a line that was cut off.
 
 These are only tested:
 - Parsing a line and passing it on, how a coordinate is spelled, and the wording of `ready`,
