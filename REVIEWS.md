@@ -122,3 +122,141 @@ README.md or NOTES.md names each of these, and each was seen. They could still h
 - **Without `solids`, filling the holes as listed can do harm.** The hole under a floorless ring of
   houses covers the courtyard. Rarely, a floorless block whose neighbors use different diagonals
   gets a hole under its middle house as well as its outline, so that floor would be laid twice.
+
+## 2027-01-08, second review, at 6308d43
+
+The code is the same as in the review above, so its two bugs still stand. This one looked at other
+shapes and at slow callers, on the built server:
+- Some 80 houses and rows with hips, eaves, parapets, towers, arches and windows. They were sent
+  whole, floorless and less one triangle, with and without `solids`, and in other units.
+- Neighbors that are staggered, stacked or overlapping, and 24,000 layouts of houses on the ground.
+- Callers that read slowly or late, half-close, or go on sending after `end` or an error. None lost
+  any of its reply, unless it read nothing for a minute.
+- Gaps of 2,000 edges, 22,500 courtyards, 200,000 faces on one edge, and dense soups. None took 6 s.
+
+Four more bugs were found, all with `solids`. Every face in their inputs arrives facing outward.
+
+### Bug 3: a house with eaves all round loses its roof, or gets no floor
+
+This house is 10 by 10 by 6 high, under a hipped roof that overhangs by 1. Whole, it comes back as
+one solid of volume 744. Here it lacks only one side of its roof, `tri -1 -1 6 11 -1 6 5 5 9`.
+
+    weld 0.01 solids
+    tri 10 0 0 0 0 0 0 10 0
+    tri 0 10 0 10 10 0 10 0 0
+    tri 10 0 0 0 0 6 0 0 0
+    tri 0 0 6 10 0 0 10 0 6
+    tri 10 10 0 10 0 6 10 0 0
+    tri 10 0 6 10 10 0 10 10 6
+    tri 10 10 0 0 10 0 0 10 6
+    tri 0 10 6 10 10 6 10 10 0
+    tri 0 10 0 0 0 0 0 0 6
+    tri 0 0 6 0 10 6 0 10 0
+    tri 11 -1 6 -1 -1 6 0 0 6
+    tri 0 0 6 10 0 6 11 -1 6
+    tri 11 -1 6 10 0 6 10 10 6
+    tri 10 10 6 11 11 6 11 -1 6
+    tri 11 11 6 0 10 6 -1 11 6
+    tri 0 10 6 11 11 6 10 10 6
+    tri 0 0 6 -1 -1 6 -1 11 6
+    tri -1 11 6 0 10 6 0 0 6
+    tri 5 5 9 11 -1 6 11 11 6
+    tri -1 11 6 5 5 9 11 11 6
+    tri -1 -1 6 5 5 9 -1 11 6
+    end
+
+**Right:** one `closed` part of volume 744, with `faces=22 filled=1`. README.md says that a gap with
+three edges is filled, and the rest of the roof is joined to the walls all round.
+
+**Seen:** a `closed` flat-topped box of volume 600, with `faces=12 filled=2`. The roof and eaves are
+a second building, `open` with `faces=11`. So a caller who takes the closed solids gets a volume
+that's a fifth too small. The house comes back in two parts for 16 of its 22 triangles, if that one
+alone is missing.
+
+With the whole roof, and without the first two triangles, which are the floor, it stays `open` with
+`faces=20 holes=1 filled=0`. It should close with `filled=2`, since its upright walls go round a roof
+and the gap is a flat square. Both faults show with an overhang from 0.05 to 1, level or sloping.
+Neither does if the eaves have an upright edge board.
+
+### Bug 4: one missing triangle turns the air inside a parapet into a closed building
+
+This house is 10 by 10 by 9 high, with a parapet 0.5 thick and 1 high. It lacks only
+`tri 0 0 9 10 0 0 10 0 9`, in its south wall.
+
+    weld 0.01 solids
+    tri 10 0 0 0 0 0 0 10 0
+    tri 0 10 0 10 10 0 10 0 0
+    tri 10 0 0 0 0 9 0 0 0
+    tri 10 10 0 10 0 9 10 0 0
+    tri 10 0 9 10 10 0 10 10 9
+    tri 10 10 0 0 10 0 0 10 9
+    tri 0 10 9 10 10 9 10 10 0
+    tri 0 10 0 0 0 0 0 0 9
+    tri 0 0 9 0 10 9 0 10 0
+    tri 10 0 9 0.5 0.5 9 0 0 9
+    tri 0.5 0.5 9 10 0 9 9.5 0.5 9
+    tri 10 0 9 9.5 9.5 9 9.5 0.5 9
+    tri 9.5 9.5 9 10 0 9 10 10 9
+    tri 10 10 9 0 10 9 0.5 9.5 9
+    tri 0.5 9.5 9 9.5 9.5 9 10 10 9
+    tri 0.5 0.5 9 0 10 9 0 0 9
+    tri 0 10 9 0.5 0.5 9 0.5 9.5 9
+    tri 9.5 0.5 8 0.5 0.5 8 0.5 0.5 9
+    tri 0.5 0.5 9 9.5 0.5 9 9.5 0.5 8
+    tri 9.5 9.5 8 9.5 0.5 8 9.5 0.5 9
+    tri 9.5 0.5 9 9.5 9.5 9 9.5 9.5 8
+    tri 9.5 9.5 8 0.5 9.5 9 0.5 9.5 8
+    tri 0.5 9.5 9 9.5 9.5 8 9.5 9.5 9
+    tri 0.5 9.5 8 0.5 0.5 9 0.5 0.5 8
+    tri 0.5 0.5 9 0.5 9.5 8 0.5 9.5 9
+    tri 9.5 0.5 8 0.5 9.5 8 0.5 0.5 8
+    tri 0.5 9.5 8 9.5 0.5 8 9.5 9.5 8
+    end
+
+**Right:** one `closed` part of volume 819, with `faces=28 shared=0 filled=1`. README.md says that a
+well in a roof is no house, and that a yard is only cut out if it's as low as the house's foot.
+
+**Seen:** two `closed` parts, each with `shared=8`. The first is the air above the roof, of
+volume 81. It takes the real roof as its floor, and the house gets an invented roof, with
+`filled=3`. Nothing warns of it. It happens for 8 of the 28 triangles, on houses from 10 to 30 wide,
+and also when the house is turned, shuffled and partly flipped.
+
+### Bug 5: paving a yard leaves the four houses round it uncut
+
+After `weld 0.01 solids`, send four floorless boxes of 6 by 6, with each side two triangles. Those
+from (6,0), (0,6) and (12,6) are 9 high, and the one from (6,12) is 12 high. Pave the yard between
+them with `tri 12 6 0 6 12 0 6 6 0` and `tri 6 12 0 12 6 0 12 12 0`.
+
+**Right:** four `closed` houses, of volumes 324, 324, 324 and 432, each with `filled=2`, and the yard
+as a further part. README.md says that each house is a part. The four do close if the paving is left
+out, or their floors are sent, or they're all 9 high.
+
+**Seen:** one part, `open vertices=26 faces=42 holes=4 strays=0 crowded=2 twisted=3 flipped=12`, with
+`filled=0`. No house is cut out or gets a floor, and 12 faces that arrived right are turned over.
+
+### Bug 6: two whole boxes that overlap at a corner are both broken open
+
+After `weld 0.01 solids`, send an L-shaped house as two whole wings, with each side two triangles.
+One box is from (0,0,0) to (6,10,8), and the other from (0,0,0) to (10,4,8). They share one upright
+edge, and no other vertex.
+
+**Right:** two `closed` parts, of volumes 480 and 320. Each arrived sealed, with no gap or sliver,
+and README.md says that a sealed space is a house. They do come back so if the second is 5 high.
+
+**Seen:** two `open` parts, with `faces=4` and `faces=20`, each with a hole that the input didn't
+have. It's the same with a tower from (0,0,0) to (6,4,12) as the second box.
+
+### For the owner to decide
+
+Each of these was seen, and follows from a rule in README.md. They could still hurt a caller.
+
+- **With `solids`, a parapet with no thickness makes a second solid.** Four bare walls 1 high, on the
+  edge of a flat roof of 6 by 10, are given a lid and come back `closed`, with volume 60. So does a
+  skirt below the floor.
+- **With `solids`, a two-sided model can give each house twice.** If the back of each wall, roof and
+  floor is split along the other diagonal, a box comes back as two `closed` boxes in the same place.
+- **With `solids`, a floorless house on a closed block of terrain isn't cut out.** The two come back
+  as one solid.
+- **Without `solids`, a terrace whose fronts and backs lean can hide its gaps,** though its party
+  walls are upright. In a row of three that lean by 7°, 16 of the 28 outer triangles aren't listed
+  as a hole when they're missing.
