@@ -12,8 +12,11 @@ pub fn spot(x: Int, y: Int, z: Int = 0) -> Point { at(x * meter, y * meter, z * 
 pub fn spots(plan: [(Int, Int)], z: Int = 0) -> List<Point> { plan.map(((x, y)) => spot(x, y, z)) }
 
 // In pairs: the roof, the south, north, west and east walls, and the floor.
-pub fn house(x: Int = 0, y: Int = 0) -> List<Triangle> {
-  corners = List.filled_by(8, i => spot(x + i % 2 * 6, y + i / 2 % 2 * 10, i / 4 * 8))
+pub fn house(x: Int = 0, y: Int = 0) -> List<Triangle> { box(spot(x, y), spot(x + 6, y + 10, 8)) }
+
+pub fn box(low: Point, high: Point) -> List<Triangle> {
+  ends = [low, high]
+  corners = List.filled_by(8, i => at(ends[i % 2].x, ends[i / 2 % 2].y, ends[i / 4].z))
   walls = [(4, 5, 7, 6), (0, 1, 5, 4), (2, 6, 7, 3), (0, 4, 6, 2), (1, 3, 7, 5), (0, 2, 3, 1)]
   walls.flat_map(((a, b, c, d)) => quad(corners[a], corners[b], corners[c], corners[d]))
 }
