@@ -23,6 +23,13 @@ pub fn box(low: Point, high: Point) -> List<Triangle> {
 
 pub fn floorless(x: Int, y: Int = 0) -> List<Triangle> { copy house(x, y)[..10] }
 
+// The same sides, with any of them split along the other diagonal.
+pub fn resplit(edit rng: Rng, sides: [Triangle]) -> List<Triangle> {
+  sides.chunks(2).list().flat_map(pair => {
+    if rng.chance(0.5) { copy pair } else { quad(pair[0].b, pair[0].c, pair[1].c, pair[0].a) }
+  })
+}
+
 pub type Roof = flat | ridge_along | ridge_across
 
 // A floorless house. Each gable is one triangle.

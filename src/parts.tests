@@ -2,7 +2,7 @@
 import random
 import ./geometry { Point }
 import ./houses {
-  Terrace, apron, drawn_terrace, floorless, house, meter, roofed, spot, spots, square,
+  Terrace, apron, drawn_terrace, floorless, house, meter, resplit, roofed, spot, spots, square,
 }
 import ./reply
 import ./shapes { Scrap, at, flipped, mesh_of, moved, quad, soup, tri }
@@ -114,13 +114,6 @@ test "each house of any row or block is a part, whatever it lacks" (seed: u64) {
   for one in parts {
     expect one.is_box() or (one.report.holes is [hole] and hole.size > 4 and one.says("filled=0"))
   }
-}
-
-// The same sides, with any of them split along the other diagonal.
-fn resplit(edit rng: random.Rng, sides: [Triangle]) -> List<Triangle> {
-  sides.chunks(2).list().flat_map(pair => {
-    if rng.chance(0.5) { copy pair } else { quad(pair[0].b, pair[0].c, pair[1].c, pair[0].a) }
-  })
 }
 
 test "any block gives solids, whatever its heights, diagonals, floors and empty lots" (seed: u64) {
