@@ -1,12 +1,11 @@
 // Decides which faces of a group go in which of its parts.
 import graph { UnionFind }
-import vectors { Vec3 }
 import ./book { Skin, back, face_of, front, other_side }
-import ./face { Edge, Face }
+import ./lining { Lining }
 import ./mesh { Mesh }
-import ./outside { rim_of }
 import ./rows { Row, rows_of }
 import ./spaces { Spaces }
+import ./surfaces { whole_houses }
 import ./wedges { Wedge, Wedges }
 
 // A face goes to the part behind it as it arrived, and to the part in front of it turned over.
@@ -21,8 +20,7 @@ pub fn Cut.new(group: Mesh, slack: F64) -> Cut {
   (houses, folds) = if group.is_closed() {
     (closed_surfaces(group), List<Wedge>())
   } else {
-    around = Wedges(group, slack)
-    (houses_in(group, around, slack), around.folds)
+    houses_and_folds(group, slack)
   }
 
   var house_of: List<Size?> = List.filled(2 * group.faces.size, none)
@@ -59,11 +57,24 @@ fn closed_surfaces(group: Mesh) -> List<List<Skin>> {
   List.filled_by(group.faces.size, back).group_by(skin => surface_of[face_of(skin)]).values()
 }
 
-// The skins that line a house.
-data House { skins: List<Skin>, is_sealed: Bool }
+// The houses come in the order of their first faces.
+fn houses_and_folds(group: Mesh, slack: F64) -> (List<List<Skin>>, List<Wedge>) {
+  whole = whole_houses(group, slack)
+  if whole.sum(skins => skins.size) == group.faces.size { return (whole, []) }
 
-fn houses_in(group: Mesh, around: Wedges, slack: F64) -> List<List<Skin>> {
-  layout = Spaces(group, around, slack)
+  around = Wedges(group, slack)
+  var houses = whole + other_houses(group, around, Spaces(group, around, slack), whole)
+  houses.sort_by(skins => skins[0])
+  (houses, around.folds)
+}
+
+// The houses that only their rooms show. They may share the walls of those that are `known`.
+fn other_houses(
+  group: Mesh,
+  around: Wedges,
+  layout: Spaces,
+  known: [List<Skin>],
+) -> List<List<Skin>> {
   lining_of = linings(around, layout)
   var has_room = List.filled(lining_of.size, false)
   for wedge in around.all {
@@ -80,13 +91,19 @@ fn houses_in(group: Mesh, around: Wedges, slack: F64) -> List<List<Skin>> {
     }
   }
 
-  var houses = List<House>(), is_inside = List.filled(lining_of.size, false)
+  // What's inside a known house is no other house, and nor is the air between them.
+  var is_inside = List.filled(lining_of.size, false)
+  for skin in known.flat_map(skins => skins) { is_inside[skin] = true }
+  by_lining.retain((_, skins) => {
+    not skins.any(skin => is_inside[skin]) and not skins.all(skin => is_inside[other_side(skin)])
+  })
+
+  var houses = List<Lining>()
   for lining, skins in by_lining {
-    faces = skins.map(skin => facing_away(group, skin))
-    rim = rim_of(faces).keys()
-    if (rim.is_empty() or has_room[lining]) and volume(group, faces, rim) > 0.0 {
+    house = Lining(group, skins)
+    if (house.is_sealed or has_room[lining]) and house.volume > 0.0 {
       for skin in skins { is_inside[skin] = true }
-      houses.push(House { skins, is_sealed: rim.is_empty() })
+      houses.push(house)
     }
   }
 
@@ -147,26 +164,4 @@ fn linings(around: Wedges, layout: Spaces) -> List<Size> {
 
 fn backs_on_room(layout: Spaces, skin: Skin) -> Bool {
   layout.role(skin) is :outer and layout.faces_room[other_side(skin)]
-}
-
-fn facing_away(group: Mesh, skin: Skin) -> Face {
-  given = group.faces[face_of(skin)]
-  if skin == back(face_of(skin)) { given } else { given.flipped() }
-}
-
-// Six times the volume behind some faces, once their rim is closed by a cone from its middle.
-fn volume(group: Mesh, faces: [Face], rim: [Edge]) -> F64 {
-  origin = faces[0].a
-  var moment = Vec3<F64>.zero(), length = 0.0
-  for edge in rim {
-    weight = group.offset(edge.low, edge.high).length()
-    moment += (group.offset(origin, edge.low) + group.offset(origin, edge.high)).scale(weight / 2.0)
-    length += weight
-  }
-
-  apex = if rim.is_empty() { moment } else { moment.scale(1.0 / length) }
-  faces.sum(each => {
-    normal = group.offset(each.a, each.b).cross(group.offset(each.a, each.c))
-    normal.dot(group.offset(origin, each.a) - apex)
-  })
 }

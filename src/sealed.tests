@@ -17,7 +17,7 @@ fn is_same_box(solid: Solid, given: [Triangle]) -> Bool {
   (low, high) = (given[10].a, given[0].c)
   sizes = [high.x - low.x, high.y - low.y, high.z - low.z].map(size => size / houses.meter)
   solid.holds(sizes[0] * sizes[1] * sizes[2])
-    and solid.says("faces=12 shared=0 filled=0")
+    and solid.says("faces=12 filled=0")
     and solid.faces.all(face => {
       face.corners().all(corner => given.any(one => one.corners().has(corner)))
     })
@@ -27,6 +27,9 @@ fn expect_boxes_back(edit rng: Rng, boxes: [List<Triangle>], given: [Triangle]) 
   parts = sent_anyhow(edit rng, given)
   expect parts.count(one => one.report.is_closed) == boxes.size
   expect boxes.all(sides => parts.any(one => is_same_box(one, sides)))
+
+  // Any other face may be taken for a canopy, whose house shares their walls.
+  expect given.size > 12 * boxes.size or parts.all(one => one.says("shared=0"))
 }
 
 fn drawn_span(edit rng: Rng, stops: [Int]) -> (Int, Int) {
@@ -34,7 +37,7 @@ fn drawn_span(edit rng: Rng, stops: [Int]) -> (Int, Int) {
   (stops[from], stops[rng.between(from + 1, stops.size - 1)])
 }
 
-test "any boxes that share no face come back closed, even with ground at their feet" (seed: u64) {
+test "any boxes that share no face come back closed, even with a flap at one's foot" (seed: u64) {
   var rng = random.new(seed), boxes = List<List<Triangle>>(), given = List<Triangle>()
   for _ in 0..rng.between(2, 10) {
     (west, east) = drawn_span(edit rng, [0, 6, 10])

@@ -95,20 +95,37 @@ const least_blur = pi / 90.0
 // A face with more blur than this is a sliver, which may look any way.
 const most_blur = pi / 5.0
 
-fn Wedges.read(edit self, group: Mesh, edge: Edge, faces: [FaceIndex], slack: F64) {
+// These faces in their order around an edge.
+pub fn pages_on(group: Mesh, edge: Edge, faces: [FaceIndex], slack: F64) -> List<Page> {
   length = group.offset(edge.low, edge.high).length()
   var pages = faces.map(at => Page(group, group.faces[at], edge, at).sharpened(slack / length))
   pages.sort_by(page => page.angle)
-  has_sliver = pages.any(page => page.blur > most_blur)
-  if has_sliver and pages.size > 2 { return }
+  pages
+}
+
+pub fn has_sliver(pages: [Page]) -> Bool { pages.any(page => page.blur > most_blur) }
+
+fn blur_after(pages: [Page], i: Int) -> F64 {
+  least_blur + pages[i].blur + pages[(i + 1) % pages.size].blur
+}
+
+pub fn lies_against_next(pages: [Page], i: Int) -> Bool {
+  opening_after(pages, i) <= blur_after(pages, i)
+}
+
+fn Wedges.read(edit self, group: Mesh, edge: Edge, faces: [FaceIndex], slack: F64) {
+  pages = pages_on(group, edge, faces, slack)
+  is_blurred = has_sliver(pages)
+  if is_blurred and pages.size > 2 { return }
 
   // Two walls alone on an edge may be the feet of two houses. Two lids are one's sharp eaves.
   can_fold = pages.size > 2 or pages.all(page => @is_wall(page.ahead))
   openings = List.filled_by(pages.size, i => opening_after(pages, i))
   widest = openings.find_max_by(opening => opening)
   bends = List.filled_by(pages.size, i => {
-    blur = least_blur + pages[i].blur + pages[(i + 1) % pages.size].blur
-    if has_sliver { Bend.straight } else { bend_of(openings[i], blur, can_fold and i != widest) }
+    if is_blurred { return Bend.straight }
+    if can_fold and i != widest and lies_against_next(pages, i) { return Bend.fold }
+    bend_of(openings[i], blur_after(pages, i))
   })
 
   is_hinge = pages.size == 2 and not bends.has(:fold)
@@ -119,8 +136,7 @@ fn Wedges.read(edit self, group: Mesh, edge: Edge, faces: [FaceIndex], slack: F6
   }
 }
 
-fn bend_of(opening: F64, blur: F64, can_fold: Bool) -> Bend {
-  if can_fold and opening <= blur { return :fold }
+fn bend_of(opening: F64, blur: F64) -> Bend {
   if (opening - pi).abs() <= blur { return :straight }
   if opening > pi { :outside } else if opening > 0.75 * pi { :blunt } else { :sharp }
 }
