@@ -48,7 +48,7 @@ pub fn roofed(x: Int, roof: Roof) -> List<Triangle> {
 }
 
 // The strip between two loops that have as many corners.
-fn band(one: [Point], other: [Point]) -> List<Triangle> {
+pub fn band(one: [Point], other: [Point]) -> List<Triangle> {
   quads = List.filled_by(one.size, i => {
     next = (i + 1) % one.size
     quad(one[i], one[next], other[next], other[i])

@@ -1,0 +1,108 @@
+// Houses with eaves, parapets, porches and balconies, when they lack some of their faces.
+import random
+import ./geometry { Point, Triangle }
+import ./houses { apron, band, meter, spot, spots, square, walls_on }
+import ./shapes { at, flipped, moved, quad, tri }
+import ./solids { only, sent_anyhow }
+
+fn fan(corners: [Point]) -> List<Triangle> {
+  List.filled_by(corners.size - 2, i => tri(corners[0], corners[i + 1], corners[i + 2]))
+}
+
+fn level(plan: [(Int, Int)], z: Int) -> List<Triangle> { fan(spots(plan, z)) }
+
+fn floor(plan: [(Int, Int)]) -> List<Triangle> { level(plan, 0).map(flipped) }
+
+// Its eaves drop by this many millionths. The four sides of its roof come last.
+fn hipped(drop: Int = 0) -> List<Triangle> {
+  edge = spots(square(-1, 11), 6).map(p => at(p.x, p.y, p.z - drop))
+  floor(square(0, 10))
+    + walls_on(square(0, 10), top: 6)
+    + band(spots(square(0, 10), 6), edge)
+    + List.filled_by(4, i => tri(edge[i], edge[(i + 1) % 4], spot(5, 5, 9)))
+}
+
+fn with_parapet() -> List<Triangle> {
+  (outer, inner) = (square(0, 20), square(1, 19))
+  twice_as_wide = floor(outer)
+    + walls_on(outer, top: 9)
+    + apron(inner, outer, 9)
+    + walls_on(inner.reversed(), foot: 8, top: 9)
+    + level(inner, 8)
+  moved(twice_as_wide, p => at(p.x / 2, p.y / 2, p.z))
+}
+
+// A wall from its corners' distances along it and heights, which all can be seen from the first.
+fn wall(corners: [(Int, Int)], place: fn(Int, Int) -> Point) -> List<Triangle> {
+  fan(corners.map(((along, z)) => place(along, z)))
+}
+
+// A lid for a plan that's 12 m deep, with a notch in the middle of its west side.
+fn notched(width: Int, notch: Int, z: Int) -> List<Triangle> {
+  level([(notch, 4), (0, 4), (0, 0), (width, 0), (width, 12), (notch, 8)], z)
+    + level([(notch, 8), (width, 12), (0, 12), (0, 8)], z)
+}
+
+fn with_porch() -> List<Triangle> {
+  side = [(5, 3), (10, 3), (10, 6), (0, 6), (0, 0), (5, 0)]
+  notched(15, 5, 0).map(flipped)
+    + notched(15, 10, 6)
+    + walls_on([(0, 4), (0, 0), (15, 0), (15, 12), (0, 12), (0, 8)], top: 6)[..10]
+    + wall(side, (x, z) => spot(x, 4, z))
+    + wall(side, (x, z) => spot(x, 8, z)).map(flipped)
+    + quad(spot(5, 8), spot(5, 4), spot(5, 4, 3), spot(5, 8, 3))
+    + level([(5, 4), (10, 4), (10, 8), (5, 8)], 3)
+    + quad(spot(10, 8, 3), spot(10, 4, 3), spot(10, 4, 6), spot(10, 8, 6))
+}
+
+fn with_balcony() -> List<Triangle> {
+  (outer, inner) = ([(0, 0), (10, 0), (10, 12), (0, 12)], [(0, 4), (2, 4), (2, 8), (0, 8)])
+  floor(outer)
+    + notched(10, 2, 6)
+    + walls_on(outer, top: 6)[..6]
+    + walls_on(inner, foot: 3, top: 6)[..6].map(flipped)
+    + level(inner, 3)
+    + wall([(4, 3), (8, 3), (0, 0), (0, 6), (4, 6)], (y, z) => spot(0, y, z))
+    + wall([(8, 3), (8, 6), (12, 6), (12, 0), (0, 0)], (y, z) => spot(0, y, z))
+}
+
+// The test is run for each of a few ways.
+fn sent_less(whole: [Triangle], lost: [Triangle]) -> List<solids.Solid> {
+  var rng = random.new(u64(each(0..4) + 4 * (whole.find(lost[0]) else panic("it had the face"))))
+  sent_anyhow(edit rng, whole.filter(one => not lost.has(one)))
+}
+
+fn expect_any_triangle_back(whole: [Triangle], counts: Str, volume: Int) {
+  solid = only(sent_less(whole, [whole[each(0..whole.size)]]))
+  expect solid.holds(volume) and solid.says("{counts} shared=0 filled=1")
+}
+
+test "a house with eaves gets any one triangle back" {
+  expect_any_triangle_back(hipped(), "vertices=13 faces=22", 744)
+}
+
+test "a house with a parapet gets any one triangle back" {
+  expect_any_triangle_back(with_parapet(), "vertices=16 faces=28", 819)
+}
+
+test "a house with a porch gets any one triangle back" {
+  expect_any_triangle_back(with_porch(), "vertices=20 faces=36", 900)
+}
+
+test "a house with a balcony gets any one triangle back" {
+  expect_any_triangle_back(with_balcony(), "vertices=16 faces=28", 696)
+}
+
+test "two houses with parapets and a party wall get any other triangle back" {
+  pair = houses.Terrace(with_parapet() + moved(with_parapet(), p => at(20 * meter - p.x, p.y, p.z)))
+  expect pair.outer.size == 52
+  lost = pair.outer[each(0..52)]
+  parts = sent_less(pair.outer + pair.party, [lost])
+  expect parts.size == 2 and parts.all(one => one.holds(819) and one.says("faces=28 shared=2"))
+  expect parts.all(one => one.report.filled == Int(one.faces.any(face => is_same(face, lost))))
+  expect parts.sum(one => one.report.filled) == 1
+}
+
+fn is_same(one: Triangle, other: Triangle) -> Bool {
+  solids.corner_set(one) == solids.corner_set(other)
+}
