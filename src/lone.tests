@@ -1,0 +1,95 @@
+// Drawn houses of any shape, which come back as they do when they're whole, whatever they lack.
+import random { Rng }
+import ./geometry { Point, Triangle }
+import ./houses { Terrace, apron, band, box, spot, spots, square }
+import ./shapes { at, flipped, mesh_of, moved, quad, tri }
+import ./solids { Solid, corner_set, only, sent, sent_anyhow }
+
+// Its steps make recesses, porches, balconies, wells, arches and courtyards. It has one flat wall
+// all along x = 0.
+fn stacked(edit rng: Rng) -> List<Triangle> {
+  (depth, height) = (rng.between(1, 3), rng.between(1, 3))
+  loop {
+    var cells = List<Triangle>()
+    for i in 0..4 * depth * height {
+      (x, y, z) = (i % 4, i / 4 % depth, i / 4 / depth)
+      if x > 0 and rng.chance(0.25) { continue }
+      cells.extend(box(spot(4 * x, 4 * y, 3 * z), spot(4 * x + 4, 4 * y + 4, 3 * z + 3)))
+    }
+
+    outer = Terrace(cells).outer
+    if mesh_of(outer).is_closed() and sent(outer).size == 1 { return outer }
+  }
+}
+
+// How far each square ring is out from the walls, and how high, from the top of the walls on.
+const profiles: List<List<(Int, Int)>> = [
+  [],
+  [(1, 6)],
+  [(2, 5)],
+  [(1, 6), (1, 7)],
+  [(1, 7), (1, 9)],
+  [(-1, 6), (-1, 4)],
+  [(-1, 6), (-1, 8), (1, 8)],
+  [(1, 6), (-1, 8), (-1, 9)],
+  [(1, 6), (1, 8), (0, 8), (0, 7)],
+]
+
+const plan = square(0, 12)
+
+// Its profile makes eaves, jetties, parapets and towers, and its top is a pyramid.
+fn turned(edit rng: Rng) -> List<Triangle> {
+  profile = [(0, 0), (0, 6)] + profiles[rng.below(profiles.size)]
+  rings = profile.map(((out, z)) => spots(square(-out, 12 + out), z))
+  (foot, top) = (rings[0], rings[rings.size - 1])
+  peak = spot(6, 6, profile[profile.size - 1].1 + rng.between(1, 4))
+  quad(foot[0], foot[3], foot[2], foot[1])
+    + List.filled_by(rings.size - 1, i => band(rings[i], rings[i + 1])).flat_map(faces => faces)
+    + List.filled_by(4, i => tri(top[i], top[(i + 1) % 4], peak))
+}
+
+// It has no upright wall.
+fn tent(edit rng: Rng) -> List<Triangle> {
+  foot = spots([(0, 0), (12, 0), (12, 12), (0, 12)][..rng.between(3, 4)])
+  peak = spot(9, 3, rng.between(1, 9))
+  List.filled_by(foot.size, i => tri(foot[i], foot[(i + 1) % foot.size], peak))
+    + List.filled_by(foot.size - 2, i => tri(foot[0], foot[i + 2], foot[i + 1]))
+}
+
+fn less_one(edit rng: Rng, triangles: [Triangle]) -> List<Triangle> {
+  lost = triangles[rng.below(triangles.size)]
+  triangles.filter(one => one != lost)
+}
+
+// Each face with the way that it looks, whichever corner it starts at.
+fn outline(faces: [Triangle]) -> List<List<(Int, Int, Int)>> {
+  houses.normalized(faces.map(one => copy one.corners()[..]))
+}
+
+fn Solid.is_just(self, whole: [Triangle]) -> Bool {
+  @says("closed twisted=0") and outline(@faces) == outline(whole)
+}
+
+test "any lone house that lacks a triangle is the same solid" (seed: u64) {
+  var rng = random.new(seed)
+  for whole in [stacked(edit rng), turned(edit rng), tent(edit rng)] {
+    expect only(sent_anyhow(edit rng, less_one(edit rng, whole))).is_just(whole)
+  }
+}
+
+test "so is any house on the ground" (seed: u64) {
+  var rng = random.new(seed)
+  (whole, ground) = (turned(edit rng), apron(plan, square(-10, 22)))
+  parts = sent_anyhow(edit rng, less_one(edit rng, whole) + ground)
+  expect parts.size == 2 and parts.any(one => one.is_just(whole))
+}
+
+test "so is any house that shares a wall with its mirror image" (seed: u64) {
+  var rng = random.new(seed)
+  whole = stacked(edit rng)
+  mirrored = moved(whole, p => at(-p.x, p.y, p.z)).map(flipped)
+  pair = Terrace(whole + mirrored)
+  parts = sent_anyhow(edit rng, less_one(edit rng, pair.outer) + pair.party)
+  expect parts.size == 2
+  expect parts.any(one => one.is_just(whole)) and parts.any(one => one.is_just(mirrored))
+}
