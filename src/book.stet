@@ -22,6 +22,13 @@ pub fn normal(building: Mesh, skin: Skin) -> Vec3<F64> {
   if skin == front(face_of(skin)) { ahead } else { ahead.scale(-1.0) }
 }
 
+// The way that a face runs out from one of its edges, at a right angle. It's 0 if it has no area.
+pub fn leaf(building: Mesh, given: Face, edge: Edge) -> Vec3<F64> {
+  side = given.side_on(edge)
+  ahead = building.offset(given.a, given.b).cross(building.offset(given.a, given.c))
+  ahead.cross(building.offset(side.from, side.to))
+}
+
 // The faces on each edge that has three or more.
 pub fn crowded_books(building: Mesh) -> Map<Edge, List<FaceIndex>> {
   var books = Map<Edge, List<FaceIndex>>()

@@ -3,6 +3,7 @@ import graph { UnionFind }
 import ./book { Skin, back, face_of, front, other_side }
 import ./lining { Lining }
 import ./mesh { Mesh }
+import ./missing { missing_triangles }
 import ./rows { Row, rows_of }
 import ./spaces { Spaces }
 import ./surfaces { whole_houses }
@@ -20,7 +21,7 @@ pub fn Cut.new(group: Mesh, slack: F64) -> Cut {
   (houses, folds) = if group.is_closed() {
     (closed_surfaces(group), List<Wedge>())
   } else {
-    houses_and_folds(group, slack)
+    as_if_whole(group, slack)
   }
 
   var house_of: List<Size?> = List.filled(2 * group.faces.size, none)
@@ -55,6 +56,20 @@ fn closed_surfaces(group: Mesh) -> List<List<Skin>> {
   for _, on in group.edges { _ = joined.union(on.first, on.last) }
   surface_of = joined.labels(group.faces.size)
   List.filled_by(group.faces.size, back).group_by(skin => surface_of[face_of(skin)]).values()
+}
+
+// The missing triangles only help to find the houses. Each house's own gaps are filled later.
+fn as_if_whole(group: Mesh, slack: F64) -> (List<List<Skin>>, List<Wedge>) {
+  missing = missing_triangles(group, slack)
+  if missing.is_empty() { return houses_and_folds(group, slack) }
+
+  var mended = copy group
+  for each in missing { mended.add_face(each) }
+  var (houses, folds) = houses_and_folds(mended, slack)
+  for edit skins in houses { skins.retain(skin => face_of(skin) < group.faces.size) }
+  houses.retain(skins => not skins.is_empty())
+  folds.retain(fold => fold.skins().all(skin => face_of(skin) < group.faces.size))
+  (houses, folds)
 }
 
 // The houses come in the order of their first faces.

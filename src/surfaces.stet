@@ -4,9 +4,8 @@ import ./book { Skin, back, face_of, front, other_side }
 import ./face { Edge, FaceIndex }
 import ./lining { Lining }
 import ./mesh { Mesh }
-import ./rooms
 import ./tracer { Crossing, Tracer }
-import ./wedges { has_sliver, lies_against_next, pages_on }
+import ./wedges { has_sliver, is_wall, lies_against_next, pages_on }
 
 // The skins that line each house that's sealed by faces of its own.
 pub fn whole_houses(group: Mesh, slack: F64) -> List<List<Skin>> {
@@ -20,7 +19,7 @@ pub fn whole_houses(group: Mesh, slack: F64) -> List<List<Skin>> {
   }
 
   for edge, crossings in traced.crossings.group_by(each => each.edge) {
-    walls = traced.ends_on(edge).filter(at => rooms.tilt(group, group.faces[at]) <= 0.0)
+    walls = traced.ends_on(edge).filter(at => is_wall(group, at))
     for at in doubtful_faces(group, edge, crossings, walls, house_of, slack) { traced.give_up(at) }
   }
 

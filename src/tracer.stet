@@ -7,8 +7,7 @@ import graph { UnionFind }
 import ./book { face_of, opening_after }
 import ./face { Edge, FaceIndex }
 import ./mesh { Mesh }
-import ./rooms
-import ./wedges { has_sliver, lies_against_next, pages_on }
+import ./wedges { has_sliver, is_wall, lies_against_next, pages_on }
 
 // It goes by the number of one of its faces.
 type Surface = Size
@@ -44,7 +43,7 @@ pub fn Tracer.new(group: Mesh, slack: F64) -> Tracer {
   }
 
   // The ground mustn't come between a house's floor and its walls.
-  tracer.end_where(at => not may_close[at] and rooms.tilt(group, group.faces[at]) > 0.0)
+  tracer.end_where(at => not may_close[at] and not is_wall(group, at))
   tracer.run(group, slack)
   tracer.end_where(_ => true)
   tracer

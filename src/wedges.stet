@@ -7,6 +7,7 @@ import math { pi }
 import ./book { Page, Skin, face_of, opening_after, other_side }
 import ./face { Edge, Face, FaceIndex, Side, VertexIndex }
 import ./mesh { Mesh }
+import ./outline { is_steep }
 import ./rooms
 
 // From the narrowest to the widest. A fold is the crack between faces that lie against each other.
@@ -30,7 +31,7 @@ pub type Wedges {
 
 // `slack` is how far a vertex may be out of place.
 pub fn Wedges.new(group: Mesh, slack: F64) -> Wedges {
-  var found = Wedges { all: [], walls: group.faces.map(each => rooms.tilt(group, each) <= 0.0) }
+  var found = Wedges { all: [], walls: List.filled_by(group.faces.size, at => is_wall(group, at)) }
   for edge, on in group.edges {
     if on.count == 2 { found.read(group, edge, [on.first, on.last], slack) }
   }
@@ -47,19 +48,13 @@ pub fn Wedges.new(group: Mesh, slack: F64) -> Wedges {
 // Where open edges come to a dead end, the gap goes on along edges that have other faces. If it's a
 // triangle that's missing from a flat side, these are the edges where it would meet other sides.
 fn gap_edges(group: Mesh) -> Set<Edge> {
-  var far_ends = Map<VertexIndex, List<VertexIndex>>()
-  for edge, on in group.edges {
-    if on.count != 1 { continue }
-    far_ends.get_or_insert(edge.low, []).push(edge.high)
-    far_ends.get_or_insert(edge.high, []).push(edge.low)
-  }
-
-  far_ends.retain((_, ends) => ends.size == 1)
+  var dead_ends = far_ends(group)
+  dead_ends.retain((_, ends) => ends.size == 1)
   var found = Set<Edge>()
   for edge, on in group.edges {
     if on.count == 1 { continue }
     for (a, c) in [(edge.low, edge.high), (edge.high, edge.low)] {
-      ends = far_ends.get(a) else continue
+      ends = dead_ends.get(a) else continue
       missing = Face { a, b: ends[0], c }
       edges = missing.sides().map(side => side.edge())
       if not group.edges.has(edges[1]) or group.has_face(missing) { continue }
@@ -72,11 +67,32 @@ fn gap_edges(group: Mesh) -> Set<Edge> {
   found
 }
 
+// For each vertex that has open edges, where they lead.
+pub fn far_ends(group: Mesh) -> Map<VertexIndex, List<VertexIndex>> {
+  var found = Map<VertexIndex, List<VertexIndex>>()
+  for edge, on in group.edges {
+    if on.count != 1 { continue }
+    found.get_or_insert(edge.low, []).push(edge.high)
+    found.get_or_insert(edge.high, []).push(edge.low)
+  }
+
+  found
+}
+
 // Whether a face would be in the plane of the first face on one of its edges.
 fn continues(group: Mesh, missing: Face, edge: Edge) -> Bool {
   one = group.offset(missing.a, missing.b).cross(group.offset(missing.a, missing.c))
   other = book.normal(group, book.front(group.edges[edge].first))
   one.cross(other).length() < least_blur * one.length() * other.length()
+}
+
+pub fn is_wall(group: Mesh, at: Size) -> Bool { rooms.tilt(group, group.faces[at]) <= 0.0 }
+
+// Whether a face is a wall that rises from this edge.
+pub fn is_foot(group: Mesh, at: FaceIndex, edge: Edge) -> Bool {
+  not is_steep(group.offset(edge.low, edge.high))
+    and book.leaf(group, group.faces[at], edge).z > 0.0
+    and is_wall(group, at)
 }
 
 pub fn Wedges.is_wall(self, skin: Skin) -> Bool { @walls[face_of(skin)] }

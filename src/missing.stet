@@ -1,0 +1,57 @@
+// Finds the single triangles that a group plainly lacks, so that it can be cut as if it were whole.
+import math { pi }
+import ./book { leaf }
+import ./face { Edge, Face, Side, VertexIndex }
+import ./gap { Gap }
+import ./mesh { Mesh }
+import ./wedges { far_ends, is_foot, is_wall }
+
+// Each has three open edges, or two that come to a dead end at a party wall or the ground.
+pub fn missing_triangles(group: Mesh, slack: F64) -> List<Face> {
+  var found = Set<Face>()
+  ends_at = far_ends(group)
+  for b, ends in ends_at {
+    [a, c] = ends else continue
+    third = group.edges.get(Side { from: a, to: c }.edge()) else continue
+    if third.count > 1 and ends_at[a].size > 1 and ends_at[c].size > 1 { continue }
+    missing = Face { a, b, c }.sorted()
+    if not group.has_face(missing) and is_gap(group, missing, slack) { found.add(missing) }
+  }
+
+  found.keys()
+}
+
+// Three open edges may also be the outline of the ground, the feet of a courtyard's walls or a
+// crack, and two may be of different gaps.
+fn is_gap(group: Mesh, missing: Face, slack: F64) -> Bool {
+  open = missing.sides().map(side => side.edge()).filter(edge => group.edges[edge].count == 1)
+  widest = open.map(edge => angle_at(group, missing, edge)).max() else panic("it has open edges")
+  is_crack = Gap(group, [missing.a, missing.b, missing.c]).crack_end(group, slack) is not none
+  if open.size == 2 { return widest > pi - flat and not is_crack }
+
+  // If they're the only ones, it's a house that lacks a face, unless it lies there like the ground.
+  if group.waiting_edges == 3 {
+    return is_crack or widest > if has_wall_on_lid(group) { steepest_ground } else { flat }
+  }
+
+  is_courtyard = open.all(edge => is_foot(group, group.edges[edge].first, edge))
+  widest > steepest_ground and not is_courtyard and not is_crack
+}
+
+const flat = pi / 36.0
+const steepest_ground = pi / 6.0
+
+// The angle between a missing face and its neighbor, which is 0 if that lies against it.
+fn angle_at(group: Mesh, missing: Face, edge: Edge) -> F64 {
+  neighbor = group.faces[group.edges[edge].first]
+  (one, other) = (leaf(group, missing, edge), leaf(group, neighbor, edge))
+  one.cross(other).length().atan2(one.dot(other))
+}
+
+fn has_wall_on_lid(group: Mesh) -> Bool {
+  group.edges.any((edge, on) => {
+    [(on.first, on.last), (on.last, on.first)].any(((wall, lid)) => {
+      is_foot(group, wall, edge) and not is_wall(group, lid)
+    })
+  })
+}
