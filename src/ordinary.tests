@@ -106,3 +106,24 @@ test "two houses with parapets and a party wall get any other triangle back" {
 fn is_same(one: Triangle, other: Triangle) -> Bool {
   solids.corner_set(one) == solids.corner_set(other)
 }
+
+fn floor_of(whole: [Triangle]) -> List<Triangle> {
+  whole.filter(one => one.corners().all(p => p.z == 0))
+}
+
+test "a house with eaves gets its floor back, whether they're level or slope" {
+  (whole, volume) = each((hipped(), 744.0), (hipped(meter / 2), 707.0 + 1.0 / 3.0))
+  solid = only(sent_less(whole, floor_of(whole)))
+  expect solid.says("closed faces=22 filled=2") and (solid.volume() - volume).abs() < 1e-6
+}
+
+test "a floorless house with eaves is cut from the ground" {
+  parts = sent_less(hipped() + apron(square(0, 10), square(-10, 20)), floor_of(hipped()))
+  expect parts.size == 2 and parts[0].holds(744) and parts[0].says("faces=22 filled=2")
+  expect parts[1].says("open faces=8 filled=0")
+}
+
+test "a house with a porch gets its floor back" {
+  solid = only(sent_less(with_porch(), floor_of(with_porch())))
+  expect solid.holds(900) and solid.says("vertices=20 faces=36 shared=0 filled=6")
+}

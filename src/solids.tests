@@ -25,10 +25,14 @@ pub fn plan_area(one: Triangle) -> F64 {
   F64((b.x - a.x) * (c.y - a.y) - (b.y - a.y) * (c.x - a.x)) / F64(2 * meter * meter)
 }
 
+// In cubic meters, and negative if it faces inward.
+pub fn Solid.volume(self) -> F64 {
+  @faces.sum(one => plan_area(one) * F64(one.a.z + one.b.z + one.c.z) / F64(3 * meter))
+}
+
 // Whether it's closed, faces outward and holds this many cubic meters.
 pub fn Solid.holds(self, volume: Int) -> Bool {
-  held = @faces.sum(one => plan_area(one) * F64(one.a.z + one.b.z + one.c.z) / F64(3 * meter))
-  @says("closed holes=0 strays=0 crowded=0 twisted=0") and (held - F64(volume)).abs() < 1e-6
+  @says("closed holes=0 strays=0 crowded=0 twisted=0") and (@volume() - F64(volume)).abs() < 1e-6
 }
 
 pub fn Solid.is_box(self) -> Bool { @holds(480) and @says("vertices=8 faces=12") }
