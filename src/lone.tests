@@ -93,3 +93,29 @@ test "so is any house that shares a wall with its mirror image" (seed: u64) {
   expect parts.size == 2
   expect parts.any(one => one.is_just(whole)) and parts.any(one => one.is_just(mirrored))
 }
+
+fn floorless(whole: [Triangle]) -> List<Triangle> {
+  whole.filter(one => one.corners().any(p => p.z > 0))
+}
+
+// The new floor may be split along other diagonals.
+fn Solid.is_refloored(self, whole: [Triangle]) -> Bool {
+  floor = whole.filter(one => one.corners().all(p => p.z == 0))
+  @says("closed twisted=0")
+    and outline(floorless(@faces)) == outline(floorless(whole))
+    and @has_floor_of(-floor.sum(solids.plan_area))
+}
+
+test "any lone house with upright walls that lacks its floor is the same solid" (seed: u64) {
+  var rng = random.new(seed)
+  for whole in [stacked(edit rng), turned(edit rng)] {
+    expect only(sent_anyhow(edit rng, floorless(whole))).is_refloored(whole)
+  }
+}
+
+test "so is any floorless house on the ground" (seed: u64) {
+  var rng = random.new(seed)
+  (whole, ground) = (turned(edit rng), apron(plan, square(-10, 22)))
+  parts = sent_anyhow(edit rng, floorless(whole) + ground)
+  expect parts.size == 2 and parts.any(one => one.is_refloored(whole))
+}
