@@ -74,11 +74,19 @@ fn as_if_whole(group: Mesh, slack: F64) -> (List<List<Skin>>, List<Wedge>) {
 
 // The houses come in the order of their first faces.
 fn houses_and_folds(group: Mesh, slack: F64) -> (List<List<Skin>>, List<Wedge>) {
-  whole = whole_houses(group, slack)
-  if whole.sum(skins => skins.size) == group.faces.size { return (whole, []) }
+  var houses = whole_houses(group, Set(), slack)
+  is_all = houses.sum(skins => skins.size) == group.faces.size
+
+  // Folds only matter where one house may stay open beside another.
+  if is_all and (houses.size == 1 or group.waiting_edges == 0) { return (houses, []) }
 
   around = Wedges(group, slack)
-  var houses = whole + other_houses(group, around, Spaces(group, around, slack), whole)
+  if is_all { return (houses, around.folds) }
+
+  layout = Spaces(group, around, slack)
+  ground = layout.ground()
+  if not ground.is_empty() { houses = whole_houses(group, ground, slack) }
+  houses.append(other_houses(group, around, layout, houses))
   houses.sort_by(skins => skins[0])
   (houses, around.folds)
 }

@@ -40,7 +40,7 @@ spec fn are_compatible(one: Face, other: Face) -> Bool {
   one.sorted() != other.sorted() and every edge: Edge { not one.clashes_with(other, edge) }
 }
 
-fn loops_in(house: Mesh) -> List<Gap> {
+pub fn loops_in(house: Mesh) -> List<Gap> {
   var sides = List<Side>()
   for edge, on in house.edges {
     if on.count == 1 { sides.push(house.faces[on.first].side_on(edge).reversed()) }

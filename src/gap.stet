@@ -103,6 +103,10 @@ pub fn Gap.crack_end(self, house: Mesh, slack: F64) -> Size? {
   if arms.all(arm => arm.cross(line).length() <= width * line.length()) { at } else { none }
 }
 
+pub fn is_sliver(house: Mesh, given: Face, slack: F64) -> Bool {
+  Gap(house, [given.a, given.b, given.c]).crack_end(house, slack) is not none
+}
+
 fn fan(ring: Hole, from: Size) -> List<Face> {
   List.filled_by(ring.size - 2, i => {
     Face { a: ring[from], b: ring[(from + i + 1) % ring.size], c: ring[(from + i + 2) % ring.size] }

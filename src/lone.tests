@@ -1,4 +1,5 @@
 // Drawn houses of any shape, which come back as they do when they're whole, whatever they lack.
+import graph
 import random { Rng }
 import ./geometry { Point, Triangle }
 import ./houses { Terrace, apron, band, box, spot, spots, square }
@@ -18,8 +19,14 @@ fn stacked(edit rng: Rng) -> List<Triangle> {
     }
 
     outer = Terrace(cells).outer
-    if mesh_of(outer).is_closed() and sent(outer).size == 1 { return outer }
+    if mesh_of(outer).is_closed() and holds_together(outer) { return outer }
   }
+}
+
+fn holds_together(triangles: [Triangle]) -> Bool {
+  var joined = graph.UnionFind.new()
+  for _, on in mesh_of(triangles).edges { _ = joined.union(on.first, on.last) }
+  Set.of(joined.labels(triangles.size)).size == 1
 }
 
 // How far each square ring is out from the walls, and how high, from the top of the walls on.
@@ -109,8 +116,26 @@ fn Solid.is_refloored(self, whole: [Triangle]) -> Bool {
 test "any lone house with upright walls that lacks its floor is the same solid" (seed: u64) {
   var rng = random.new(seed)
   for whole in [stacked(edit rng), turned(edit rng)] {
-    expect only(sent_anyhow(edit rng, floorless(whole))).is_refloored(whole)
+    parts = sent_anyhow(edit rng, floorless(whole))
+
+    // A hollow that only the floor joined to the house is a second house, standing inside it.
+    expect if holds_together(floorless(whole)) {
+      only(parts).is_refloored(whole)
+    } else {
+      parts.size > 1 and parts.all(one => one.says("shared=0"))
+    }
   }
+}
+
+test "a crack doesn't keep a house from getting its floor or a triangle back" (seed: u64) {
+  var rng = random.new(seed)
+  whole = turned(edit rng)
+  Triangle { a, b, c } = whole[whole.size - 1]
+  middle = at((a.x + b.x) / 2, (a.y + b.y) / 2, a.z)
+  cracked = whole[..whole.size - 1] + [tri(a, middle, c), tri(middle, b, c)]
+  solid = only(sent_anyhow(edit rng, cracked[rng.below(3)..]))
+  expect solid.says("closed twisted=0")
+    and (solid.volume() - only(sent(whole)).volume()).abs() < 1e-6
 }
 
 test "so is any floorless house on the ground" (seed: u64) {

@@ -2,7 +2,7 @@
 import math { pi }
 import ./book { leaf }
 import ./face { Edge, Face, Side, VertexIndex }
-import ./gap { Gap }
+import ./gap { is_sliver }
 import ./mesh { Mesh }
 import ./wedges { far_ends, is_foot, is_wall }
 
@@ -21,21 +21,23 @@ pub fn missing_triangles(group: Mesh, slack: F64) -> List<Face> {
   found.keys()
 }
 
-// Three open edges may also be the outline of the ground, the feet of a courtyard's walls or a
-// crack, and two may be of different gaps.
+// Three open edges may also be the outline of the ground or the feet of a courtyard's walls, and
+// two may be of different gaps.
 fn is_gap(group: Mesh, missing: Face, slack: F64) -> Bool {
+  // A crack's face could look any way, and would mislead the guess at the rooms.
+  if is_sliver(group, missing, slack) { return false }
+
   open = missing.sides().map(side => side.edge()).filter(edge => group.edges[edge].count == 1)
   widest = open.map(edge => angle_at(group, missing, edge)).max() else panic("it has open edges")
-  is_crack = Gap(group, [missing.a, missing.b, missing.c]).crack_end(group, slack) is not none
-  if open.size == 2 { return widest > pi - flat and not is_crack }
+  if open.size == 2 { return widest > pi - flat }
 
   // If they're the only ones, it's a house that lacks a face, unless it lies there like the ground.
   if group.waiting_edges == 3 {
-    return is_crack or widest > if has_wall_on_lid(group) { steepest_ground } else { flat }
+    return widest > if may_carry_house(group) { steepest_ground } else { flat }
   }
 
   is_courtyard = open.all(edge => is_foot(group, group.edges[edge].first, edge))
-  widest > steepest_ground and not is_courtyard and not is_crack
+  widest > steepest_ground and not is_courtyard
 }
 
 const flat = pi / 36.0
@@ -48,9 +50,9 @@ fn angle_at(group: Mesh, missing: Face, edge: Edge) -> F64 {
   one.cross(other).length().atan2(one.dot(other))
 }
 
-fn has_wall_on_lid(group: Mesh) -> Bool {
+fn may_carry_house(group: Mesh) -> Bool {
   group.edges.any((edge, on) => {
-    [(on.first, on.last), (on.last, on.first)].any(((wall, lid)) => {
+    on.count > 2 or [(on.first, on.last), (on.last, on.first)].any(((wall, lid)) => {
       is_foot(group, wall, edge) and not is_wall(group, lid)
     })
   })

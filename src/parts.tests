@@ -151,3 +151,23 @@ test "any soup comes back whole, and no new face is on a crowded or twisted edge
     }
   }
 }
+
+test "ground with three edges isn't a house that lacks its floor, whether it's level or not" {
+  (feet, far) = ([(0, 0), (6, 0), (0, 8)], spots([(-9, -9), (30, -9), (-9, 30)], each(0, -2)))
+  lids = [8, 0].map(z => tri(spot(0, 0, z), spot(6, 0, z), spot(0, 8, z)))
+  given = houses.walls_on(feet) + lids[..each(1, 2)] + houses.band(far, spots(feet))
+  parts = sent_each_way(given)
+  expect parts.size == 2 and parts.any(one => one.holds(192))
+  expect parts.any(one => one.says("open faces=6 shared=0 filled=0"))
+}
+
+test "an open courtyard with three walls isn't paved" {
+  (outer, inner) = ([(-9, -9), (30, -9), (-9, 30)], [(0, 0), (6, 0), (0, 8)])
+  walls = houses.walls_on(outer) + houses.walls_on(inner.reversed())
+  expect only(sent_each_way(walls + apron(inner, outer, 8))).holds(5892)
+}
+
+test "two loose slivers aren't a house with a crack" {
+  slivers = quad(spot(0, 0), at(3 * meter, -3000, 0), spot(9, 0), at(6 * meter, 3000, 2000))
+  expect only(sent(slivers)).says("open faces=2 filled=0")
+}

@@ -6,7 +6,7 @@
 import graph { UnionFind }
 import vectors { Vec2 }
 import ./book { Skin, back, face_of, front, other_side }
-import ./face { VertexIndex }
+import ./face { FaceIndex, VertexIndex }
 import ./geometry { max_coordinate }
 import ./mesh { Mesh }
 import ./outline { is_steep }
@@ -19,6 +19,15 @@ pub type Role = outer | party | ground
 pub data Spaces { roles: List<Role>, faces_room: List<Bool>, is_left_out: List<Bool> }
 
 pub fn Spaces.role(self, skin: Skin) -> Role { @roles[face_of(skin)] }
+
+pub fn Spaces.ground(self) -> Set<FaceIndex> {
+  var found = Set<FaceIndex>()
+  for at, role in @roles {
+    if role is :ground { found.add(FaceIndex(at)) }
+  }
+
+  found
+}
 
 pub fn Spaces.new(group: Mesh, around: Wedges, slack: F64) -> Spaces {
   layout = Layout(group, around)

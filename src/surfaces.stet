@@ -7,10 +7,10 @@ import ./mesh { Mesh }
 import ./tracer { Crossing, Tracer }
 import ./wedges { has_sliver, is_wall, lies_against_next, pages_on }
 
-// The skins that line each house that's sealed by faces of its own.
-pub fn whole_houses(group: Mesh, slack: F64) -> List<List<Skin>> {
-  var traced = Tracer(group, slack)
-  var houses = inner_sides(group, traced.crossings, traced.closed_faces())
+// The skins that line each house that's sealed by faces of its own, or lacks only its floor.
+pub fn whole_houses(group: Mesh, ground: Set<FaceIndex>, slack: F64) -> List<List<Skin>> {
+  var traced = Tracer(group, ground, slack)
+  var houses = inner_sides(group, traced, slack)
   if traced.crossings.is_empty() or houses.is_empty() { return houses }
 
   var house_of: List<Size?> = List.filled(2 * group.faces.size, none)
@@ -28,15 +28,17 @@ pub fn whole_houses(group: Mesh, slack: F64) -> List<List<Skin>> {
   houses
 }
 
-// This leaves out a surface that has only one side, or holds nothing.
-fn inner_sides(group: Mesh, crossings: [Crossing], is_closed: [Bool]) -> List<List<Skin>> {
+// This leaves out a surface that has only one side, holds nothing, or may go on into a paved yard.
+fn inner_sides(group: Mesh, traced: Tracer, slack: F64) -> List<List<Skin>> {
+  is_closed = traced.closed_faces()
   if not is_closed.has(true) { return [] }
   var joined = UnionFind.new()
   for edge, on in group.edges {
-    if on.count == 2 { join_skins(edit joined, group, edge, [on.first, on.last]) }
+    if on.count != 2 or not is_closed[on.first] or traced.feet.has(edge) { continue }
+    join_skins(edit joined, group, edge, [on.first, on.last])
   }
 
-  for each in crossings { join_skins(edit joined, group, each.edge, each.faces) }
+  for each in traced.crossings { join_skins(edit joined, group, each.edge, each.faces) }
   side_of = joined.labels(2 * group.faces.size)
   var sides = Map<Skin, List<Skin>>()
   for skin, side in side_of {
@@ -46,9 +48,30 @@ fn inner_sides(group: Mesh, crossings: [Crossing], is_closed: [Bool]) -> List<Li
   }
 
   sides.filter_map((_, skins) => {
-    volume = Lining(group, skins).volume
-    if volume > 0.0 { copy skins } else if volume < 0.0 { skins.map(other_side) } else { none }
+    Lining { is_sealed, volume, .. } = Lining(group, skins)
+    if volume == 0.0 or (not is_sealed and has_paving(group, skins, traced.feet, slack)) {
+      return none
+    }
+
+    if volume > 0.0 { copy skins } else { skins.map(other_side) }
   })
+}
+
+// Whether any of its lids is as low as the lowest of its feet.
+fn has_paving(group: Mesh, skins: [Skin], feet: Set<Edge>, slack: F64) -> Bool {
+  var foot_heights = List<Int>(), lid_heights = List<Int>()
+  for at in skins.map(face_of) {
+    is_lid = not is_wall(group, at)
+    for side in group.faces[at].sides() {
+      height = group.vertices.key_at(side.from).z
+      if is_lid { lid_heights.push(height) }
+      if feet.has(side.edge()) {
+        foot_heights.push(min(height, group.vertices.key_at(side.to).z))
+      }
+    }
+  }
+
+  foot_heights.min() is some(foot) and lid_heights.any(height => F64(height - foot) <= slack)
 }
 
 fn join_skins(edit joined: UnionFind, group: Mesh, edge: Edge, faces: [FaceIndex; 2]) {

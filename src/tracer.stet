@@ -3,11 +3,16 @@
 // A sealed house has two faces on each of its edges. So a surface with two faces on an edge only
 // touches the others there, and if that leaves two surfaces, they're one. It doesn't matter whether
 // houses overlap. A party wall leaves three, so the houses of a row don't close here.
+//
+// A surface also counts as closed at a crack, and where its walls stand on nothing or on the
+// ground.
 import graph { UnionFind }
 import ./book { face_of, opening_after }
 import ./face { Edge, FaceIndex }
+import ./fill { loops_in }
+import ./gap { is_sliver }
 import ./mesh { Mesh }
-import ./wedges { has_sliver, is_wall, lies_against_next, pages_on }
+import ./wedges { has_sliver, is_foot, is_wall, lies_against_next, pages_on }
 
 // It goes by the number of one of its faces.
 type Surface = Size
@@ -17,6 +22,8 @@ pub data Crossing { edge: Edge, faces: [FaceIndex; 2] }
 
 pub type Tracer {
   pub readonly crossings: List<Crossing> = [],
+  // The edges that have only the feet of walls, and perhaps the ground.
+  pub readonly feet: Set<Edge> = Set(),
   face_count: Size,
   // Faces that only count as closed if they all do, and some of those that don't.
   bound: UnionFind = UnionFind.new(),
@@ -29,24 +36,59 @@ pub type Tracer {
   ends: Map<Edge, List<FaceIndex>> = Map(),
 }
 
-pub fn Tracer.new(group: Mesh, slack: F64) -> Tracer {
-  var tracer = Tracer { face_count: group.faces.size }
-  for _, on in group.edges {
-    if on.count == 1 { tracer.unclosed.push(on.first) }
-    if on.count == 2 { _ = tracer.bound.union(on.first, on.last) }
+pub fn Tracer.new(group: Mesh, ground: Set<FaceIndex>, slack: F64) -> Tracer {
+  var tracer = Tracer { face_count: group.faces.size, unclosed: ground.map(at => Size(at)) }
+  var open = Set<Edge>()
+  for edge, on in group.edges {
+    if on.count > 2 { continue }
+    if are_feet(group, ground, edge, [on.first, on.last]) {
+      tracer.feet.add(edge)
+    } else if on.count == 1 {
+      open.add(edge)
+    } else {
+      _ = tracer.bound.union(on.first, on.last)
+    }
+  }
+
+  if not open.is_empty() {
+    cracks = crack_edges(group, slack)
+    tracer.feet.remove_all(cracks)
+    tracer.unclosed.extend(open.difference(cracks).map(edge => Size(group.edges[edge].first)))
   }
 
   may_close = tracer.closed_faces()
   if not may_close.has(true) { return tracer }
   for edge, faces in book.crowded_books(group) {
-    for at in faces { tracer.attach(tracer.bound.find(at), edge, at) }
+    if are_feet(group, ground, edge, faces) {
+      tracer.feet.add(edge)
+    } else {
+      for at in faces { tracer.attach(tracer.bound.find(at), edge, at) }
+    }
   }
 
-  // The ground mustn't come between a house's floor and its walls.
+  // The ground mustn't come between a house's floor and its walls, even before it's known.
   tracer.end_where(at => not may_close[at] and not is_wall(group, at))
   tracer.run(group, slack)
   tracer.end_where(_ => true)
   tracer
+}
+
+fn are_feet(group: Mesh, ground: Set<FaceIndex>, edge: Edge, faces: [FaceIndex]) -> Bool {
+  faces.all(at => ground.has(at) or is_foot(group, at, edge))
+    and not faces.all(at => ground.has(at))
+}
+
+// The outline of a few loose slivers is no crack.
+fn crack_edges(group: Mesh, slack: F64) -> Set<Edge> {
+  var found = Set<Edge>()
+  for each in loops_in(group) {
+    if each.crack_end(group, slack) is none { continue }
+    edges = each.sides().map(side => side.edge())
+    if edges.all(edge => is_sliver(group, group.faces[group.edges[edge].first], slack)) { continue }
+    found.extend(edges)
+  }
+
+  found
 }
 
 // For each face, whether it's in a surface that closes.
