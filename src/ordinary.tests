@@ -127,3 +127,15 @@ test "a house with a porch gets its floor back" {
   solid = only(sent_less(with_porch(), floor_of(with_porch())))
   expect solid.holds(900) and solid.says("vertices=20 faces=36 shared=0 filled=6")
 }
+
+test "a house with eaves or a parapet gets a whole wall back" {
+  (whole, volume) = each((hipped(), 744), (with_parapet(), 819))
+  wall_at = 2 * each(1..5)
+  expect only(sent_less(whole, whole[wall_at..wall_at + 2])).holds(volume)
+}
+
+test "two houses with porches and a party wall get their floors back" {
+  pair = with_porch() + moved(with_porch(), p => at(30 * meter - p.x, p.y, p.z))
+  parts = sent_less(pair, floor_of(pair))
+  expect parts.size == 2 and parts.all(one => one.holds(900) and one.says("shared=2 filled=6"))
+}
