@@ -9,12 +9,16 @@ import ./solids { Solid, corner_set, only, sent, sent_anyhow }
 // Its steps make recesses, porches, balconies, wells, arches and courtyards. It has one flat wall
 // all along x = 0.
 fn stacked(edit rng: Rng) -> List<Triangle> {
-  (depth, height) = (rng.between(1, 3), rng.between(1, 3))
+  // Half of them are only cut down along their middle, since chance alone seldom makes a porch.
+  is_notched = rng.chance(0.5)
+  (depth, height) = if is_notched { (3, 2) } else { (rng.between(1, 3), rng.between(1, 3)) }
   loop {
     var cells = List<Triangle>()
+    tops = List.filled_by(4, _ => rng.between(0, height))
     for i in 0..4 * depth * height {
       (x, y, z) = (i % 4, i / 4 % depth, i / 4 / depth)
-      if x > 0 and rng.chance(0.25) { continue }
+      is_air = if is_notched { y == 1 and z >= tops[x] } else { rng.chance(0.25) }
+      if x > 0 and is_air { continue }
       cells.extend(box(spot(4 * x, 4 * y, 3 * z), spot(4 * x + 4, 4 * y + 4, 3 * z + 3)))
     }
 
@@ -127,6 +131,22 @@ test "any lone house with upright walls that lacks its floor is the same solid" 
   }
 }
 
+test "so is any floorless house on the ground" (seed: u64) {
+  var rng = random.new(seed)
+  (whole, ground) = (turned(edit rng), apron(plan, square(-10, 22)))
+  parts = sent_anyhow(edit rng, floorless(whole) + ground)
+  expect parts.size == 2 and parts.any(one => one.is_refloored(whole))
+}
+
+test "so is any floorless house that shares a wall with its mirror image" (seed: u64) {
+  var rng = random.new(seed), whole = stacked(edit rng)
+  while not holds_together(floorless(whole)) { whole = stacked(edit rng) }
+  mirrored = moved(whole, p => at(-p.x, p.y, p.z)).map(flipped)
+  parts = sent_anyhow(edit rng, floorless(whole + mirrored))
+  expect parts.size == 2
+  expect parts.any(one => one.is_refloored(whole)) and parts.any(one => one.is_refloored(mirrored))
+}
+
 test "a crack doesn't keep a house from getting its floor or a triangle back" (seed: u64) {
   var rng = random.new(seed)
   whole = turned(edit rng)
@@ -138,9 +158,10 @@ test "a crack doesn't keep a house from getting its floor or a triangle back" (s
     and (solid.volume() - only(sent(whole)).volume()).abs() < 1e-6
 }
 
-test "so is any floorless house on the ground" (seed: u64) {
+test "any roof stays with a house that lacks a wall" (seed: u64) {
   var rng = random.new(seed)
-  (whole, ground) = (turned(edit rng), apron(plan, square(-10, 22)))
-  parts = sent_anyhow(edit rng, floorless(whole) + ground)
-  expect parts.size == 2 and parts.any(one => one.is_refloored(whole))
+  (whole, wall_at) = (turned(edit rng), 2 * rng.between(1, 4))
+  solid = only(sent_anyhow(edit rng, whole[..wall_at] + whole[wall_at + 2..]))
+  expect solid.says("closed filled=2")
+    and (solid.volume() - only(sent(whole)).volume()).abs() < 1e-6
 }
