@@ -10,7 +10,7 @@ import ./face { FaceIndex, VertexIndex }
 import ./geometry { max_coordinate }
 import ./mesh { Mesh }
 import ./outline { is_steep }
-import ./wedges { Wedge, Wedges }
+import ./wedges { Wedge, Wedges, is_foot }
 
 // A fin that isn't upright counts as ground.
 pub type Role = outer | party | ground
@@ -36,14 +36,10 @@ pub fn Spaces.new(group: Mesh, around: Wedges, slack: F64) -> Spaces {
   misfits = layout.misfits(group, around, kinds)
   var is_party = layout.party_pieces(group, around, kinds, slack)
   for (_, piece) in misfits { is_party[piece] = true }
-  var has_open_edge = List.filled(group.faces.size, false)
-  for _, on in group.edges {
-    if on.count == 1 { has_open_edge[layout.piece_of[on.first]] = true }
-  }
-
+  may_be_ground = layout.loose_pieces(group, around)
   roles = List.filled_by(group.faces.size, at => {
     piece = layout.piece_of[at]
-    is_loose = has_open_edge[piece] and not faces_room[front(at)] and not faces_room[back(at)]
+    is_loose = may_be_ground[piece] and not faces_room[front(at)] and not faces_room[back(at)]
     if is_loose and not around.is_wall(front(at)) { return Role.ground }
     if is_party[piece] { Role.party } else { Role.outer }
   })
@@ -91,6 +87,30 @@ fn is_one_space(group: Mesh, around: Wedges, wedge: Wedge) -> Bool {
 }
 
 fn Layout.piece(self, skin: Skin) -> Piece { @piece_of[face_of(skin)] }
+
+// Those that have an open edge, except a roof that turns back under itself to sit on its walls.
+fn Layout.loose_pieces(self, group: Mesh, around: Wedges) -> List<Bool> {
+  var is_loose = List.filled(@piece_of.size, false)
+  for _, on in group.edges {
+    if on.count == 1 { is_loose[@piece_of[on.first]] = true }
+  }
+
+  var overhanging = Set<Piece>(), on_walls = Set<Piece>()
+  for wedge in around.all {
+    if not wedge.is_hinge or not wedge.is_inside() { continue }
+    for (lid, next) in [(wedge.one, wedge.other), (wedge.other, wedge.one)] {
+      if around.is_wall(lid) or not is_loose[@piece(lid)] { continue }
+      if around.is_wall(next) {
+        if not is_foot(group, face_of(next), wedge.edge) { on_walls.add(@piece(lid)) }
+      } else if around.is_ceiling(group, next) != around.is_ceiling(group, lid) {
+        overhanging.add(@piece(lid))
+      }
+    }
+  }
+
+  for piece in overhanging.intersection(on_walls) { is_loose[piece] = false }
+  is_loose
+}
 
 // Any space but the air is a room.
 type Kind = air | roofed | roofless
@@ -174,10 +194,12 @@ fn Layout.party_pieces(self, group: Mesh, around: Wedges, kinds: [Kind], slack: 
     for skin in wedge.skins() { is_crowded[@piece(skin)] = true }
   }
 
-  var feet: List<Int> = List.filled(@space_of.size, max_coordinate)
+  // The lowest point of each space's walls, and of its lids.
+  var feet: List<Int> = List.filled(@space_of.size, max_coordinate), paving = copy feet
   for skin, space in @space_of {
+    edit lowest = if around.is_wall(skin) { feet[space] } else { paving[space] }
     for corner in group.triangle(group.faces[face_of(skin)]).corners() {
-      feet[space] = min(feet[space], corner.z)
+      lowest = min(lowest, corner.z)
     }
   }
 
@@ -185,7 +207,11 @@ fn Layout.party_pieces(self, group: Mesh, around: Wedges, kinds: [Kind], slack: 
   for skin, space in @space_of {
     if not @is_between_rooms(kinds, skin) { continue }
     behind = @space_of[other_side(skin)]
-    is_yard = kinds[space] is :roofless and F64(feet[space] - feet[behind]) <= slack
+
+    // A porch's roof isn't low enough to be paving, and a house goes down past a well in its roof.
+    is_yard = kinds[space] is :roofless
+      and F64(paving[space] - feet[behind]) <= slack
+      and F64(feet[behind] - feet[space]) <= slack
     if is_yard or is_crowded[@piece(skin)] { is_party[@piece(skin)] = true }
   }
 
