@@ -38,39 +38,55 @@ pub type Tracer {
 
 pub fn Tracer.new(group: Mesh, ground: Set<FaceIndex>, slack: F64) -> Tracer {
   var tracer = Tracer { face_count: group.faces.size, unclosed: ground.map(at => Size(at)) }
-  var open = Set<Edge>()
-  for edge, on in group.edges {
-    if on.count > 2 { continue }
-    if are_feet(group, ground, edge, [on.first, on.last]) {
-      tracer.feet.add(edge)
-    } else if on.count == 1 {
-      open.add(edge)
-    } else {
-      _ = tracer.bound.union(on.first, on.last)
-    }
-  }
-
-  if not open.is_empty() {
-    cracks = crack_edges(group, slack)
-    tracer.feet.remove_all(cracks)
-    tracer.unclosed.extend(open.difference(cracks).map(edge => Size(group.edges[edge].first)))
-  }
-
+  tracer.read_plain_edges(group, ground, slack)
   may_close = tracer.closed_faces()
   if not may_close.has(true) { return tracer }
-  for edge, faces in book.crowded_books(group) {
-    if are_feet(group, ground, edge, faces) {
-      tracer.feet.add(edge)
-    } else {
-      for at in faces { tracer.attach(tracer.bound.find(at), edge, at) }
-    }
-  }
+  tracer.read_crowded_edges(group, ground, may_close)
 
   // The ground mustn't come between a house's floor and its walls, even before it's known.
   tracer.end_where(at => not may_close[at] and not is_wall(group, at))
   tracer.run(group, slack)
   tracer.end_where(_ => true)
   tracer
+}
+
+fn Tracer.read_plain_edges(edit self, group: Mesh, ground: Set<FaceIndex>, slack: F64) {
+  var open = Set<Edge>()
+  for edge, on in group.edges {
+    if on.count > 2 { continue }
+    if are_feet(group, ground, edge, [on.first, on.last]) {
+      @feet.add(edge)
+    } else if on.count == 1 {
+      open.add(edge)
+    } else {
+      _ = @bound.union(on.first, on.last)
+    }
+  }
+
+  if open.is_empty() { return }
+  cracks = crack_edges(group, slack)
+  @feet.remove_all(cracks)
+  @unclosed.extend(open.difference(cracks).map(edge => Size(group.edges[edge].first)))
+}
+
+fn Tracer.read_crowded_edges(edit self, group: Mesh, ground: Set<FaceIndex>, may_close: [Bool]) {
+  surface_of = @bound.labels(@face_count)
+  books = book.crowded_books(group)
+  for edge, faces in books {
+    if are_feet(group, ground, edge, faces) {
+      @feet.add(edge)
+    } else if faces is [a, b, c] and faces.all(at => may_close[at]) {
+      // It saves time to give up on a row here.
+      [one, two, three] = [surface_of[a], surface_of[b], surface_of[c]]
+      if one != two and two != three and three != one { @unclosed.extend([one, two, three]) }
+    }
+  }
+
+  is_hopeful = @closed_faces()
+  for edge, faces in books {
+    if not faces.any(at => is_hopeful[at]) or @feet.has(edge) { continue }
+    for at in faces { @attach(surface_of[at], edge, at) }
+  }
 }
 
 fn are_feet(group: Mesh, ground: Set<FaceIndex>, edge: Edge, faces: [FaceIndex]) -> Bool {
