@@ -1,11 +1,16 @@
 # Notes
 
 ## Open questions about the spec
-- **Does rule 1 go by a corner as it was sent, or as it's rounded?** As it was sent, since the
-  ticket that brought in rounding doesn't change that rule. So with `weld 0.01`, a corner at
-  0.0100004 isn't welded to a vertex at 0, and with `weld 0` a corner that needs rounding still gets
-  `bad_number`. Instead, the rule could allow for the rounding, which is under a millionth, and then
-  the first would be welded and the second accepted.
+- **Is a floorless surface inside a floorless house a hollow in it, or a second house?** A second
+  house. So a house whose hollow underneath was joined to it only by its floor breaks rule 12 when
+  that floor is missing. The two usually share no vertex, so they aren't even in one group. Instead,
+  groups that stand inside others could be held and cut together.
+- **Is a surface whose only gap is a triangle a house, or ground with three edges?** A house, by
+  rule 12, unless it slopes away from that triangle as gently as README.md says the ground does.
+  Instead, it could always be a house, and such ground would then be one solid with what's on it.
+- **Whose faces are whose when two sealed houses cross along a whole loop of shared edges?** The
+  faces can't say, so rule 13 may not hold there. The halves are paired by their angles, and may be
+  swapped or left open. Instead, the order in which the faces arrived could decide.
 
 ## Rules that must always hold
 1. None of my corners moves farther than the tolerance that we agreed. That's measured from where I
@@ -24,6 +29,11 @@
    twisted.
 10. Two spellings of the same number always get the same reply.
 11. If I keep my markers' promises, I never get `behind_line`, however many places I send.
+12. With `solids`, a lone house that's one solid when it's whole comes back as that solid, and
+    nothing else, if it lacks any one triangle. So it does if it has upright walls and lacks just
+    its flat floor.
+13. With `solids`, houses that each arrive sealed, and meet only along edges or at vertices, each
+    come back closed with their own faces, even if they overlap.
 
 ## Other rules
 - The agreed tolerance is the one in `ready`, which has been rounded like any other number.

@@ -171,6 +171,11 @@ its own roof, floor or walls, and only a triangle that both sent is shared. Face
 further parts, connected by their vertices, and are never filled. Fins, the ground, bare walls and
 an open courtyard are no house. Nor is a porch or a well in a roof, or a paved street or recess.
 
+**A surface that closes by its own faces is a house, whatever its shape.** It may lack single
+triangles or have cracks, and it needs no floor where its walls are upright. Such houses may overlap
+and share edges, and the air between them is no house. For the rest, such as a row with party walls
+or a house with a larger gap, the server has to guess from the angles where the rooms are.
+
 **A paved yard with walls all round is taken for a house with no roof.** It shares those walls, has
 its top filled like any other gap, and comes back as a solid. Leave out the paving to keep it open.
 
@@ -178,15 +183,26 @@ A closed house faces outward. One that stays open goes with its row or block: ou
 in it is closed, even by filling, and otherwise the way that most of their own faces arrived.
 
 The rule has its limits:
-- A floorless house with no upright walls, such as a dome, is taken for the ground.
+- A floorless house with no upright walls, such as a dome, is taken for the ground, unless its foot
+  is a triangle.
+- A surface whose only gap is a triangle is a house, unless it's within 5° of lying flat on that
+  triangle along all three edges. That's 30° if a wall stands on it, or it has a crowded edge. So
+  ground with three edges may be taken for a house if it's steeper.
 - A canopy that joins two walls may be taken for a house's roof, and so may the ground above a
   cliff. A partition, or a floor between two stories, makes two houses.
 - Faces have to be joined by edges. A wall that a house's gaps have all but cut off may be left out
-  of it, or a neighbor's may be taken in through a gap. The house then usually stays open.
-- If a party wall has a gap, its two houses are one. If one of two walls that lie against each other
-  has a gap or a sliver, either house may be left open, or the two may be joined.
+  of it, or a neighbor's may be taken in through a gap. The house then usually stays open. A hollow
+  under a house, which only its missing floor joined to it, is a second house.
+- Beside a gap of more than one triangle, a balcony's floor may be taken for the ground. With such a
+  gap, a floorless house with eaves all round may not be found.
+- If a party wall has a gap, its two houses may be one. If one of two walls that lie against each
+  other has a gap or a sliver, either house may be left open, or the two may be joined.
+- Houses that overlap may be left open if they share a face, or one has a larger gap. If two cross
+  along a whole loop of shared edges, nothing says which halves go together, and they may be too.
 - A yard inside a single floorless house is only cut out if its paving is as low as that house's
   foot. Otherwise it's a well in the roof, and the new floor goes under it.
+- Floorless houses that only meet at their corners round a paved yard may not be cut apart if their
+  heights differ. Leave out the paving, or send their floors.
 
 ### Which gaps are filled
 
@@ -217,8 +233,10 @@ triangles.
 Houses whose numbers were doubles in full took nearly twice as long as with four places.
 
 With `solids`, separate floorless houses took about a third longer. A terrace of four million faces
-took a tenth longer, and 1.6 GB. The time to fill a gap grows with the square of its edges, and was
-0.2 s for 2,000.
+took a tenth longer, and 1.6 GB. Following each surface to see whether it closes adds about 3% to
+that, and a quarter to a block in which neighbors split some of their walls along different
+diagonals. A group that lacks single triangles is copied while it's cut. The time to fill a gap
+grows with the square of its edges, and was 0.2 s for 2,000.
 
 ## What's proved, and what's tested
 
@@ -284,6 +302,9 @@ These are only tested:
 - With `solids`, which faces make a house, which way it faces, and the order and group numbers of
   parts. Drawn blocks check the houses' faces and volumes, with gaps, or with uneven heights and
   diagonals.
+- Rules 12 and 13. Drawn houses with eaves, parapets, porches, balconies and arches are sent less a
+  triangle or their floor, and compared with the whole house, alone, on the ground and in pairs.
+  Drawn boxes overlap, or meet along edges.
 - Which gaps are filled, and that the new faces cover them once and have some area. Examples check
   the first, and drawn stars and sets of squares check the rest.
 - That the text reaches the caller, and the quota, timeouts, a full server, shutdown, the read-ahead
