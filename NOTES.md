@@ -1,17 +1,5 @@
 # Notes
 
-## Open questions about the spec
-- **Is a floorless surface inside a floorless house a hollow in it, or a second house?** A second
-  house. So a house whose hollow underneath was joined to it only by its floor breaks rule 12 when
-  that floor is missing. The two usually share no vertex, so they aren't even in one group. Instead,
-  groups that stand inside others could be held and cut together.
-- **Is a surface whose only gap is a triangle a house, or ground with three edges?** A house, by
-  rule 12, unless it slopes away from that triangle as gently as README.md says the ground does.
-  Instead, it could always be a house, and such ground would then be one solid with what's on it.
-- **Whose faces are whose when two sealed houses cross along a whole loop of shared edges?** The
-  faces can't say, so rule 13 may not hold there. The halves are paired by their angles, and may be
-  swapped or left open. Instead, the order in which the faces arrived could decide.
-
 ## Rules that must always hold
 1. None of my corners moves farther than the tolerance that we agreed. That's measured from where I
    sent it, so rounding counts as moving.
@@ -31,39 +19,32 @@
 11. If I keep my markers' promises, I never get `behind_line`, however many places I send.
 12. With `solids`, a lone house that's one solid when it's whole comes back as that solid, and
     nothing else, if it lacks any one triangle. So it does if it has upright walls and lacks just
-    its flat floor.
+    its flat floor. There are two exceptions. A hollow under the house, which only the missing floor
+    joined to it, comes back as a second house. And a surface that slopes away from its missing
+    triangle as gently as README.md says the ground does is taken for ground, and stays open.
 13. With `solids`, houses that each arrive sealed, and meet only along edges or at vertices, each
-    come back closed with their own faces, even if they overlap.
+    come back closed with their own faces, even if they overlap. The exception is two that cross
+    along a whole loop of shared edges. Their halves are paired by their angles, and may be swapped
+    or left open.
 
 ## Other rules
-- The agreed tolerance is the one in `ready`, which has been rounded like any other number.
-- Corners and markers are compared once they're rounded, so a corner that's west of a marker is
-  accepted if it rounds onto the line.
+These are the rules that neither SPEC.md nor README.md gives.
+
 - A tolerance below minus a billion gets `bad_number`, and not `bad_tolerance`.
-- Holes come with their building, at the first marker that clears it, and no earlier.
-- Touching at one corner makes one building, or with `solids` one group. So without `solids` a
-  terrace is one building, and it isn't closed, since three faces meet around a party wall.
-- A face whose three corners are far apart but in a line isn't collapsed.
-- A surface that encloses a volume faces outward. Any other, such as a lone house with no floor, is
-  turned the way that most of its faces arrived, and in a tie the way of the one that's listed
-  first. Rows that only touch at a corner are turned separately.
-- Where walls lie against each other, their outside is the side that can see the open air, looking
-  straight out or steeply up or down. If that doesn't settle it, or thousands of faces overlap, they
-  are turned as an open surface is. With `solids`, each faces out of its own house.
-- A corner goes to the nearest vertex within the tolerance, or becomes a new one. A tie goes to the
-  west, then to the south, and then down. Vertices never move, so the order of arrival matters.
-- A vertex has to be within the tolerance of a corner both as it was sent and as it's rounded, and
-  nearness goes by the rounded one. If only digits past the 24th place could show that it's within
+- A vertex's nearness to a corner is measured from the rounded corner. A tie goes to the west, then
+  to the south, and then down. If only digits past the 24th place could show that a vertex is within
   the tolerance, it's taken not to be.
-- A triangle is collapsed if two of its corners weld together. It leaves no vertex behind.
-- A triangle is a duplicate if a face has the same three vertices, in any order. The first stays.
+- A collapsed triangle leaves no vertex behind. One whose corners are far apart but in a line isn't
+  collapsed.
+- A triangle is a duplicate whatever the order of its three vertices, and the first one stays.
 - A marker that's behind an earlier one changes nothing, and `swept` gives the line that holds.
-- Buildings are sent in the order of their east ends, and numbered from 1.
-- Two faces that alone share an edge, and arrive agreeing, are never turned against each other,
-  unless that edge is a party wall's seam.
+- Buildings are sent in the order of their east ends, and numbered from 1. With `solids`, parts
+  whose east ends tie come with houses first, and then as their first faces would have been listed.
+- If as many of an open surface's faces arrived one way as the other, it's turned the way of the one
+  that's listed first. Rows that only touch at a corner are turned separately.
 - Faces needn't agree across an edge that has three or more. A wall between two rooms has no
   outside, so it agrees with most of its seams, or in a tie is turned as an open surface is.
-- The outer rim of an open sheet, even of a lone triangle, is listed as a hole.
-- With `solids`, parts whose east ends tie come with houses first, and then as their first faces
-  would have been listed.
-- With `solids`, if two houses' walls differ only in their diagonals, either house may get either.
+- Where walls lie against each other, their outside is the side that can see the open air, looking
+  straight out or steeply up or down. If that doesn't settle it, or thousands of faces overlap, they
+  are turned as an open surface is. With `solids`, each faces out of its own house, and if they
+  differ only in their diagonals, either house may get either.

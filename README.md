@@ -53,8 +53,12 @@ have any count of decimal places.
 | `sweep X` | No later corner will have an x less than X | finished buildings, then `swept` |
 | `end` | There are no more triangles | the other buildings, then `done` |
 
-A building is a group of faces that are connected by shared vertices. It's finished once the line is
-more than the tolerance east of all of it. Its `building` line says whether it's `closed` or `open`,
+Each corner is welded to the nearest vertex within the tolerance, or becomes a new one. Vertices
+never move, so the order of arrival matters.
+
+A building is a group of faces that are connected by shared vertices, even by a single one. It's
+finished once the line is more than the tolerance east of all of it, and is sent with its holes at
+the first such marker. Its `building` line says whether it's `closed` or `open`,
 how many faces were `flipped`, and how many lines of each kind follow:
 
 | Line | What it is |
@@ -66,8 +70,10 @@ how many faces were `flipped`, and how many lines of each kind follow:
 | `crowded A B` | An edge with three or more faces, such as a party wall's |
 | `twisted A B` | An edge whose two faces disagree, as on a Möbius strip, or where a party wall can't agree with both houses |
 
-Only a surface that encloses a volume has an outside. Any other, such as a lone house with a gap, is
-turned the way that most of its faces arrived, and may face inward.
+A surface that encloses a volume is turned to face outward. Any other, such as a lone house with a
+gap, is turned the way that most of its faces arrived, and may face inward. Two faces that alone
+share an edge, and arrive agreeing, are never turned against each other, except at a
+[party wall's seam](#party-walls).
 
 `swept` counts what's still held, and the edges in it that have just one face so far.
 
@@ -84,7 +90,9 @@ resets the connection, so only `done` means that you have everything.
 A number is decimal, with or without an exponent, as in `391234.12345678912` or
 `6.123233995736766e-17`. As it's sent, it has to be within a billion of 0, and a tolerance can't be
 below 0. Each is taken to the nearest millionth by its digits as written, and exactly half goes away
-from zero. Replies have at most 6 decimal places, no exponent, and never `-0`.
+from zero. That includes the tolerance and the markers, so a corner that's west of a marker is
+accepted if it rounds onto the line. Replies have at most 6 decimal places, no exponent, and never
+`-0`.
 
 **Rounding a corner counts as moving it,** and no corner moves farther than the tolerance that
 `ready` gives. That shows in two cases:
@@ -95,7 +103,8 @@ from zero. Replies have at most 6 decimal places, no exponent, and never `-0`.
 
 ## Party walls
 
-This section and the next are about a building that's sent whole, without `solids`.
+This section and the next are about a building that's sent whole, without `solids`. A terrace is
+then one building, and it isn't closed, since three faces meet around a party wall.
 
 A party wall is one that two houses share corner for corner, whether it's sent once or twice. Their
 other faces are outer faces. The server goes by this rule: **a party wall is a flat, upright wall
@@ -124,7 +133,7 @@ help.
 
 An edge is open if it has just one face. Each is listed once, in a hole or as a stray, and no hole
 passes a vertex twice. A face that fills a hole in the order given agrees with its neighbors along
-at least half of its edges.
+at least half of its edges. The outer rim of an open sheet, even of a lone triangle, is a hole too.
 
 A gap beside a party wall runs along its open edges and closes along the wall's seams, in the order
 of a face that would agree with the outer faces. No other edge with two faces is ever in a hole. A
