@@ -54,7 +54,8 @@ have any count of decimal places.
 | `end` | There are no more triangles | the other buildings, then `done` |
 
 Each corner is welded to the nearest vertex within the tolerance, or becomes a new one. Vertices
-never move, so the order of arrival matters.
+never move, so the order of arrival matters. The same corner, sent twice, can land on two vertices,
+if a nearer one has arrived in between. A triangle that's repeated is then kept twice.
 
 A building is a group of faces that are connected by shared vertices, even by a single one. It's
 finished once the line is more than the tolerance east of all of it, and is sent with its holes at
@@ -97,9 +98,10 @@ accepted if it rounds onto the line. Replies have at most 6 decimal places, no e
 **Rounding a corner counts as moving it,** and no corner moves farther than the tolerance that
 `ready` gives. That shows in two cases:
 - A corner is only welded to a vertex that's within the tolerance both before and after rounding. So
-  with `weld 0.01`, one at 0.0100004 isn't welded to a vertex at 0, and becomes a vertex at 0.01.
-- With a tolerance of 0, a corner that would have to be rounded gets `bad_number`. `weld 0.000001`
-  allows for any rounding.
+  with `weld 0.01`, one at 0.0100004 isn't welded to a vertex at 0, and becomes a vertex at 0.01. So
+  corners that are sent exactly a tolerance apart, as at 0.0000004 and 0.0100004, may not be welded.
+- With a tolerance that rounds to 0, a corner that would have to be rounded gets `bad_number`, as
+  0.30000000000000004 does. `weld 0.000001` allows for any rounding.
 
 ## Party walls
 
@@ -117,6 +119,8 @@ The rule has its limits:
   that's paved is taken for a house with no roof.
 - A wall that leans, or has lost all of its crowded edges, or has a gap that joins its two rooms, is
   treated as an outer wall. So are the walls of neighbors whose corners don't all match.
+- A terrace whose fronts and backs lean by 7° can hide its gaps, though its party walls are upright.
+  A triangle that's missing beside a party wall may then be in no hole.
 - If a party wall runs straight on into an outer wall, and the face that should meet them there is
   missing, both are taken for the party wall.
 
@@ -149,6 +153,8 @@ no party wall, so all of its open edges are in holes.
 The rule has its limits:
 - It can't tell a courtyard from a house, so the hole under a ring of houses covers the courtyard
   too. Strays can therefore make loops, around a courtyard or a house in the middle of a block.
+- Rarely, a floorless block whose neighbors use different diagonals gets a hole under its middle
+  house as well as its outline. Filling both would lay that floor twice.
 - Loops that are upright or cross each other from above have no true outline. Which of them are
   holes then depends on the order of arrival, and a real gap may be left as strays. If the loops
   include a seam, or there's no crowded edge, they're all holes, but that order can decide how
@@ -192,8 +198,13 @@ A closed house faces outward. One that stays open goes with its row or block: ou
 in it is closed, even by filling, and otherwise the way that most of their own faces arrived.
 
 The rule has its limits:
-- A floorless house with no upright walls, such as a dome, is taken for the ground, unless its foot
-  is a triangle.
+- A `closed` part may not be a house, and nothing warns of it. A parapet with no thickness is given
+  a lid and comes back as a second closed solid, and so does a skirt below a floor.
+- A two-sided model can give a house twice, in the same place, if the back of each side is split
+  along the other diagonal.
+- A floorless house on a closed block of terrain isn't cut out. The two come back as one solid.
+- A floorless house with no upright walls, such as a dome or a pyramid, is taken for the ground and
+  stays open, unless its foot is a triangle.
 - A surface whose only gap is a triangle is a house, unless it's within 5° of lying flat on that
   triangle along all three edges. That's 30° if a wall stands on it, or it has a crowded edge. So
   ground with three edges may be taken for a house if it's steeper.
@@ -226,9 +237,11 @@ courtyard. The new faces go between the two loops, and both count toward the lim
 Any other gap is left, and listed as a hole. That includes one with more than 2,000 edges, and one
 whose new faces would repeat a face or make an edge crowded or twisted. The rule has its limits:
 - A gap that isn't flat is left if it has an upright edge, as when it runs from a missing floor up
-  into a wall, or the foot has a step.
+  into a wall, or the foot has a step. So a floorless box stays open if it also lacks one triangle
+  at the foot of a wall.
 - A missing pitched roof is filled somehow between its eaves and gables, and may not get its ridge.
 - A floorless house that has lost the whole roof inside its parapet is taken to have a courtyard.
+  It comes back as a thin closed ring.
 - New faces avoid the house's existing edges one at a time, without going back. So a gap that such
   an edge crosses may be left, though there was a way.
 
