@@ -10,9 +10,9 @@ import ./holes {
   Hole, Tracing, covers, is_simple, mostly_follows, side_at, times_listed, trace_holes,
 }
 import ./mesh { Mesh }
-import ./orient { turned_faces }
-import ./outline { inner_edges }
-import ./rooms { Rooms }
+import ./whole/orient { turned_faces }
+import ./whole/outline { inner_edges }
+import ./whole/rooms { Rooms }
 
 // A part's own faces come first, then those that it shares with a neighbor, and then the new ones.
 pub data Part { group: Int, shared: Size, filled: Size }

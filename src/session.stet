@@ -3,7 +3,7 @@ import ./building { Building, make_up }
 import ./command { Command, Mode, Refusal }
 import ./geometry { Distance, Point, Triangle, count_either_way }
 import ./mesh { Mesh }
-import ./parts { parts_of }
+import ./solids/parts { parts_of }
 import ./reply { Totals, buildings_text }
 import ./welder { Welder, copies }
 

@@ -1,9 +1,9 @@
 // Finds the houses that show in how a group's faces are joined, without guessing at its rooms.
 import graph { UnionFind }
-import ./book { Skin, back, face_of, front, other_side }
-import ./face { Edge, FaceIndex }
+import ../book { Skin, back, face_of, front, other_side }
+import ../face { Edge, FaceIndex }
 import ./lining { Lining }
-import ./mesh { Mesh }
+import ../mesh { Mesh }
 import ./tracer { Crossing, Tracer }
 import ./wedges { has_sliver, is_wall, lies_against_next, pages_on }
 

@@ -4,8 +4,8 @@
 // tangle's hole is its outline, as seen from above. Seams count here as open edges do.
 import graph { Network, UnionFind }
 import vectors { Vec3 }
-import ./face { Edge, Side, VertexIndex }
-import ./mesh { Mesh }
+import ../face { Edge, Side, VertexIndex }
+import ../mesh { Mesh }
 
 // The edges that are left out of their tangle's holes.
 pub fn inner_edges(building: Mesh, is_party: [Bool], rim: [Edge]) -> Set<Edge> {

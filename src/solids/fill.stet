@@ -2,10 +2,10 @@
 part proofs/fill
 
 import ./courtyards { nested }
-import ./face { Edge, Face, Side, faces_on, is_twisted, twists_only_where }
+import ../face { Edge, Face, Side, faces_on, is_twisted, twists_only_where }
 import ./gap { Gap }
-import ./holes { trace_holes }
-import ./mesh { Mesh }
+import ../holes { trace_holes }
+import ../mesh { Mesh }
 
 // The house's faces have to face outward already, unless it has no gap.
 pub fn fill_gaps(edit house: Mesh, slack: F64) {

@@ -7,11 +7,11 @@
 // A surface also counts as closed at a crack, and where its walls stand on nothing or on the
 // ground.
 import graph { UnionFind }
-import ./book { face_of, opening_after }
-import ./face { Edge, FaceIndex }
+import ../book { face_of, opening_after }
+import ../face { Edge, FaceIndex }
 import ./fill { loops_in }
 import ./gap { is_sliver }
-import ./mesh { Mesh }
+import ../mesh { Mesh }
 import ./wedges { has_sliver, is_foot, is_wall, lies_against_next, pages_on }
 
 // It goes by the number of one of its faces.

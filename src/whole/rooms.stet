@@ -4,9 +4,9 @@
 // inside corner are taken to face one space, and each space is judged by what's around it.
 import graph { UnionFind }
 import math { pi }
-import ./book { Page, Skin, back, face_of, front, opening_after }
-import ./face { Edge, Face, FaceIndex, faces_on }
-import ./mesh { Mesh, are_paired }
+import ../book { Page, Skin, back, face_of, front, opening_after }
+import ../face { Edge, Face, FaceIndex, faces_on }
+import ../mesh { Mesh, are_paired }
 
 // The space in a house. It goes by the number of one of its skins.
 pub type Room = u32

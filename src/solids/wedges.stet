@@ -4,11 +4,11 @@
 // can't say which comes first. So each is put on the side of the house that it's joined to.
 import graph { UnionFind }
 import math { pi }
-import ./book { Page, Skin, face_of, opening_after, other_side }
-import ./face { Edge, Face, FaceIndex, Side, VertexIndex }
-import ./mesh { Mesh }
-import ./outline { is_steep }
-import ./rooms
+import ../book { Page, Skin, face_of, opening_after, other_side }
+import ../face { Edge, Face, FaceIndex, Side, VertexIndex }
+import ../mesh { Mesh }
+import ../whole/outline { is_steep }
+import ../whole/rooms
 
 // From the narrowest to the widest. A fold is the crack between faces that lie against each other.
 pub type Bend = fold | sharp | blunt | straight | outside

@@ -5,11 +5,11 @@
 // is whose.
 import graph { UnionFind }
 import vectors { Vec2 }
-import ./book { Skin, back, face_of, front, other_side }
-import ./face { FaceIndex, VertexIndex }
-import ./geometry { max_coordinate }
-import ./mesh { Mesh }
-import ./outline { is_steep }
+import ../book { Skin, back, face_of, front, other_side }
+import ../face { FaceIndex, VertexIndex }
+import ../geometry { max_coordinate }
+import ../mesh { Mesh }
+import ../whole/outline { is_steep }
 import ./wedges { Wedge, Wedges, is_foot }
 
 // A fin that isn't upright counts as ground.

@@ -1,9 +1,9 @@
 // Finds the single triangles that a group plainly lacks, so that it can be cut as if it were whole.
 import math { pi }
-import ./book { leaf }
-import ./face { Edge, Face, Side, VertexIndex }
+import ../book { leaf }
+import ../face { Edge, Face, Side, VertexIndex }
 import ./gap { is_sliver }
-import ./mesh { Mesh }
+import ../mesh { Mesh }
 import ./wedges { far_ends, is_foot, is_wall }
 
 // Each has three open edges, or two that come to a dead end at a party wall or the ground.

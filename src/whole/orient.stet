@@ -6,11 +6,11 @@
 part orient_walls, proofs/orient
 
 import ./blocks
-import ./face {
+import ../face {
   Edge, Face, FaceIndex, faces_on, has_only_forced_twists, is_seam, is_turning_of, is_twisted,
   keeps_outer_faces, twists_only_seams, twists_only_where,
 }
-import ./mesh { Mesh, are_paired }
+import ../mesh { Mesh, are_paired }
 import ./outside
 import ./rooms { Rooms, Seam }
 

@@ -3,7 +3,7 @@
 // The front is the border of what's still bare. Each step puts a triangle on one of its stretches,
 // inside the bare region, so any such triangle will do. The one with the widest apex is taken, as
 // in a Delaunay triangulation, so corners that are almost in a line don't make slivers.
-import ./face { Edge, Face, Side, VertexIndex }
+import ../face { Edge, Face, Side, VertexIndex }
 
 // A vertex as seen from some direction.
 pub data Spot { vertex: VertexIndex, x: Int, y: Int }

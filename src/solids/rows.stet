@@ -1,6 +1,6 @@
 // Groups a cut's houses into rows or blocks, so that those which stay open can be turned together.
 import graph { UnionFind }
-import ./book { back, front, other_side }
+import ../book { back, front, other_side }
 import ./wedges { Wedge }
 
 // A row arrived the way that most of its houses' own faces did, and in a tie the way of the first.

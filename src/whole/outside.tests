@@ -1,9 +1,9 @@
 // Which way whole houses face, when their neighbors aren't just like them.
 import random { Rng }
-import ./geometry { Point }
+import ../geometry { Point }
 import ./orient
 import ./rooms { Rooms }
-import ./shapes { at, cube, flipped, mesh_of, tri }
+import ../shapes { at, cube, flipped, mesh_of, tri }
 
 const meter = 1_000_000
 

@@ -1,9 +1,9 @@
 // A lining is a set of skins that face one space, such as the inside of a house.
 import vectors { Vec3 }
-import ./book { Skin, back, face_of }
-import ./face { Edge, Face }
-import ./mesh { Mesh }
-import ./outside { rim_of }
+import ../book { Skin, back, face_of }
+import ../face { Edge, Face }
+import ../mesh { Mesh }
+import ../whole/outside { rim_of }
 
 // `volume` is positive if the skins go round their space, and negative if it goes round them.
 pub data Lining { skins: List<Skin>, is_sealed: Bool, volume: F64 }

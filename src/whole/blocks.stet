@@ -1,7 +1,7 @@
 // Decides which patches to turn over. The outer faces of a row or block are turned together.
 import graph { UnionFind }
-import ./book { back, front }
-import ./face { FaceIndex }
+import ../book { back, front }
+import ../face { FaceIndex }
 import ./outside { Facing }
 import ./rooms { Room, Rooms }
 

@@ -1,9 +1,9 @@
 // The shape of a gap in a house, and the faces that would cover it.
 import vectors { Axis, Vec3 }
 import ./cover { Spot, Stretch }
-import ./face { Face, Side, VertexIndex }
-import ./holes { Hole }
-import ./mesh { Mesh }
+import ../face { Face, Side, VertexIndex }
+import ../holes { Hole }
+import ../mesh { Mesh }
 
 // `rim` runs as a face would that fills it, and `normal` is twice as long as that face's area. An
 // island, such as a courtyard, stays uncovered.

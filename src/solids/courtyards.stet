@@ -1,7 +1,7 @@
 // Tells which of a house's loops aren't gaps by themselves, but islands in a larger one.
-import ./book
+import ../book
 import ./gap { Gap }
-import ./mesh { Mesh }
+import ../mesh { Mesh }
 
 // A loop that's the foot of a courtyard becomes an island of the smallest gap that goes round it.
 pub fn nested(house: Mesh, take loops: List<Gap>, slack: F64) -> List<Gap> {

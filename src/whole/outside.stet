@@ -5,10 +5,10 @@
 import big { Integer }
 import graph { UnionFind }
 import vectors { Vec3 }
-import ./face { Edge, Face }
-import ./geometry { Triangle }
-import ./mesh { Mesh }
-import ./book { Page, back, front, opening_after }
+import ../face { Edge, Face }
+import ../geometry { Triangle }
+import ../mesh { Mesh }
+import ../book { Page, back, front, opening_after }
 import ./rays { Corners, Obstacles, Ray }
 
 // Faces that have been turned to agree with each other.

@@ -1,8 +1,8 @@
 // Decides which faces of a group go in which of its parts.
 import graph { UnionFind }
-import ./book { Skin, back, face_of, front, other_side }
+import ../book { Skin, back, face_of, front, other_side }
 import ./lining { Lining }
-import ./mesh { Mesh }
+import ../mesh { Mesh }
 import ./missing { missing_triangles }
 import ./rows { Row, rows_of }
 import ./spaces { Spaces }
