@@ -1,4 +1,5 @@
-// A finished building, as it's sent to the caller.
+// A finished building, as it's sent to the caller. The code in whole/ turns its faces and chooses
+// its holes. With solids, each part goes through here too, once it has been cut out and filled.
 part proofs/building
 
 import ./face {
@@ -12,7 +13,7 @@ import ./holes {
 import ./mesh { Mesh }
 import ./whole/orient { turned_faces }
 import ./whole/outline { inner_edges }
-import ./whole/rooms { Rooms }
+import ./whole/party_walls { PartyWalls }
 
 // A part's own faces come first, then those that it shares with a neighbor, and then the new ones.
 pub data Part { group: Int, shared: Size, filled: Size }
@@ -119,11 +120,13 @@ pub spec fn make_up(batch: [Building], group: Mesh) -> Bool {
     }
 }
 
-pub fn Building.new(welded: Mesh) -> Building { Building.with_layout(welded, Rooms(welded)) }
+pub fn Building.new(welded: Mesh) -> Building {
+  Building.with_party_walls(welded, PartyWalls(welded))
+}
 
-fn Building.with_layout(welded: Mesh, take layout: Rooms) -> Building {
-  proved require layout.is_party.size == welded.faces.size
-  proved require layout.is_party.all(is_party => not is_party)
+fn Building.with_party_walls(welded: Mesh, take walls: PartyWalls) -> Building {
+  proved require walls.is_party.size == welded.faces.size
+  proved require walls.is_party.all(is_party => not is_party)
     or any edge: Edge { faces_on(welded.faces, edge) > 2 }
   claim result.as_part is none
 
@@ -135,9 +138,9 @@ fn Building.with_layout(welded: Mesh, take layout: Rooms) -> Building {
   // An edge is only twisted if it arrived so, or is a seam.
   claim twists_only_seams(result.faces, welded.faces, result.is_party)
 
-  faces = turned_faces(welded, layout)
+  faces = turned_faces(welded, walls)
   crowded = crowded_edges(welded)
-  tracing = openings(welded, faces, layout.is_party, has_crowded_edge: not crowded.is_empty())
+  tracing = openings(welded, faces, walls.is_party, has_crowded_edge: not crowded.is_empty())
   twisted = twisted_edges(welded, faces)
 
   var flipped = 0
@@ -152,7 +155,7 @@ fn Building.with_layout(welded: Mesh, take layout: Rooms) -> Building {
     strays: tracing.strays,
     crowded,
     twisted,
-    is_party: layout.is_party,
+    is_party: walls.is_party,
   }
 }
 
@@ -166,8 +169,8 @@ pub fn Building.new_part(welded: Mesh, as_part: Part, is_turned: [Bool]) -> Buil
 
   // A house that touches itself mustn't be read as having a party wall, or a new face could make a
   // seam with it, and that could be twisted.
-  layout = if as_part.filled > 0 { Rooms.undivided(welded) } else { Rooms(welded) }
-  whole = Building.with_layout(welded, layout)
+  walls = if as_part.filled > 0 { PartyWalls.absent(welded) } else { PartyWalls(welded) }
+  whole = Building.with_party_walls(welded, walls)
   var flipped = 0
   for at, was_turned in is_turned {
     flipped += Int((whole.faces[at] != welded.faces[at]) != was_turned)
@@ -214,7 +217,7 @@ fn seam_sides(welded: Mesh, faces: [Face], is_party: [Bool]) -> List<Side> {
     is_seam(faces, is_party, side.edge()) and has_outer_side(faces, is_party, side)
   }
 
-  rooms.seams(welded, is_party).map(seam => faces[seam.outer].side_on(seam.edge))
+  party_walls.seams(welded, is_party).map(seam => faces[seam.outer].side_on(seam.edge))
 }
 
 fn openings(welded: Mesh, faces: [Face], is_party: [Bool], has_crowded_edge: Bool) -> Tracing {

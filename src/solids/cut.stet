@@ -5,7 +5,7 @@ import ./lining { Lining }
 import ../mesh { Mesh }
 import ./missing { missing_triangles }
 import ./rows { Row, rows_of }
-import ./spaces { Spaces }
+import ./room_guess { RoomGuess }
 import ./surfaces { whole_houses }
 import ./wedges { Wedge, Wedges }
 
@@ -83,10 +83,10 @@ fn houses_and_folds(group: Mesh, slack: F64) -> (List<List<Skin>>, List<Wedge>) 
   around = Wedges(group, slack)
   if is_all { return (houses, around.folds) }
 
-  layout = Spaces(group, around, slack)
-  ground = layout.ground()
+  guess = RoomGuess(group, around, slack)
+  ground = guess.ground()
   if not ground.is_empty() { houses = whole_houses(group, ground, slack) }
-  houses.append(other_houses(group, around, layout, houses))
+  houses.append(other_houses(group, around, guess, houses))
   houses.sort_by(skins => skins[0])
   (houses, around.folds)
 }
@@ -95,21 +95,21 @@ fn houses_and_folds(group: Mesh, slack: F64) -> (List<List<Skin>>, List<Wedge>) 
 fn other_houses(
   group: Mesh,
   around: Wedges,
-  layout: Spaces,
+  guess: RoomGuess,
   known: [List<Skin>],
 ) -> List<List<Skin>> {
-  lining_of = linings(around, layout)
+  lining_of = linings(around, guess)
   var has_room = List.filled(lining_of.size, false)
   for wedge in around.all {
     if around.joins_wall_to_lid(wedge) and lining_of[wedge.one] == lining_of[wedge.other] {
-      if layout.faces_room[wedge.one] { has_room[lining_of[wedge.one]] = true }
+      if guess.faces_room[wedge.one] { has_room[lining_of[wedge.one]] = true }
     }
   }
 
   // A face with the same lining on both sides is a fin.
   var by_lining = Map<Size, List<Skin>>()
   for skin, lining in lining_of {
-    if lining != lining_of[other_side(skin)] and not layout.is_left_out[skin] {
+    if lining != lining_of[other_side(skin)] and not guess.is_left_out[skin] {
       by_lining.get_or_insert(lining, []).push(skin)
     }
   }
@@ -147,22 +147,22 @@ fn other_houses(
 
 // For each skin, the lining that it's in. A lining covers the inside of one house, or some of the
 // outside, and mustn't get from the one to the other through a gap.
-fn linings(around: Wedges, layout: Spaces) -> List<Size> {
+fn linings(around: Wedges, guess: RoomGuess) -> List<Size> {
   var joined = UnionFind.new(), outer_corners = List<Skin>(), crowded = List<Size>()
   for at, wedge in around.all {
-    if wedge.skins().any(skin => layout.is_left_out[skin]) { continue }
+    if wedge.skins().any(skin => guess.is_left_out[skin]) { continue }
     if not wedge.is_hinge {
       crowded.push(at)
-    } else if wedge.bend is not :outside or wedge.skins().all(skin => layout.role(skin) is :outer) {
+    } else if wedge.bend is not :outside or wedge.skins().all(skin => guess.role(skin) is :outer) {
       _ = joined.union(wedge.one, wedge.other)
-      if wedge.bend is :outside and backs_on_room(layout, wedge.one) {
+      if wedge.bend is :outside and backs_on_room(guess, wedge.one) {
         outer_corners.push(wedge.one)
       }
     }
   }
 
   // A sheet is as much of a lining as the hinges join.
-  sheet_of = joined.labels(layout.faces_room.size)
+  sheet_of = joined.labels(guess.faces_room.size)
   outer_sheets = Set.of(outer_corners.map(skin => sheet_of[skin]))
   for on_edge in crowded.chunks_by(at => around.all[at].edge) {
     var visits = Map<Size, Int>()
@@ -175,7 +175,7 @@ fn linings(around: Wedges, layout: Spaces) -> List<Size> {
       wedge = around.all[at]
       is_barred = wedge.skins().any(skin => {
         visits[sheet_of[skin]] == 2
-          or (backs_on_room(layout, skin) and outer_sheets.has(sheet_of[skin]))
+          or (backs_on_room(guess, skin) and outer_sheets.has(sheet_of[skin]))
       })
 
       if wedge.bend is not :outside and not is_barred { _ = joined.union(wedge.one, wedge.other) }
@@ -185,6 +185,6 @@ fn linings(around: Wedges, layout: Spaces) -> List<Size> {
   joined.labels(sheet_of.size)
 }
 
-fn backs_on_room(layout: Spaces, skin: Skin) -> Bool {
-  layout.role(skin) is :outer and layout.faces_room[other_side(skin)]
+fn backs_on_room(guess: RoomGuess, skin: Skin) -> Bool {
+  guess.role(skin) is :outer and guess.faces_room[other_side(skin)]
 }

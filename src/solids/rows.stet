@@ -1,4 +1,6 @@
 // Groups a cut's houses into rows or blocks, so that those which stay open can be turned together.
+// Here a house that closes by filling also shows its row's outside. For a building that's sent
+// whole, whole/inside_out.stet decides instead.
 import graph { UnionFind }
 import ../book { back, front, other_side }
 import ./wedges { Wedge }

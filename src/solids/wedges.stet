@@ -8,7 +8,7 @@ import ../book { Page, Skin, face_of, opening_after, other_side }
 import ../face { Edge, Face, FaceIndex, Side, VertexIndex }
 import ../mesh { Mesh }
 import ../whole/outline { is_steep }
-import ../whole/rooms
+import ../whole/party_walls
 
 // From the narrowest to the widest. A fold is the crack between faces that lie against each other.
 pub type Bend = fold | sharp | blunt | straight | outside
@@ -86,7 +86,7 @@ fn continues(group: Mesh, missing: Face, edge: Edge) -> Bool {
   one.cross(other).length() < least_blur * one.length() * other.length()
 }
 
-pub fn is_wall(group: Mesh, at: Size) -> Bool { rooms.tilt(group, group.faces[at]) <= 0.0 }
+pub fn is_wall(group: Mesh, at: Size) -> Bool { party_walls.tilt(group, group.faces[at]) <= 0.0 }
 
 // Whether a face is a wall that rises from this edge.
 pub fn is_foot(group: Mesh, at: FaceIndex, edge: Edge) -> Bool {

@@ -5,28 +5,28 @@
 // at a seam, since a party wall may not be able to agree with both of its houses.
 part orient_walls, proofs/orient
 
-import ./blocks
+import ./inside_out
 import ../face {
   Edge, Face, FaceIndex, faces_on, has_only_forced_twists, is_seam, is_turning_of, is_twisted,
   keeps_outer_faces, twists_only_seams, twists_only_where,
 }
 import ../mesh { Mesh, are_paired }
 import ./outside
-import ./rooms { Rooms, Seam }
+import ./party_walls { PartyWalls, Seam }
 
-pub fn turned_faces(building: Mesh, layout: Rooms) -> List<Face> {
-  proved require layout.is_party.size == building.faces.size
+pub fn turned_faces(building: Mesh, walls: PartyWalls) -> List<Face> {
+  proved require walls.is_party.size == building.faces.size
 
   // Turning doesn't add, lose or move a face.
   claim is_turning_of(result, building.faces)
-  claim has_only_forced_twists(result, layout.is_party)
-  claim twists_only_seams(result, building.faces, layout.is_party)
+  claim has_only_forced_twists(result, walls.is_party)
+  claim twists_only_seams(result, building.faces, walls.is_party)
 
-  is_party = layout.is_party
+  is_party = walls.is_party
   var flips = List.filled(building.faces.size, false)
   patches = spread_all(building, is_party, edit flips)
   spec agreed = flips
-  turn_outward(building, layout, patches, edit flips)
+  turn_outward(building, walls, patches, edit flips)
   turn_party_walls(building, is_party, patches, edit flips)
   proof stays_patchwork(building, is_party, agreed, flips, patches)
   faces = List.filled_by(building.faces.size, at => turned(building.faces[at], flips[at]))
@@ -194,15 +194,16 @@ fn reach_neighbors(
 }
 
 // Turns over each patch that's inside out.
-fn turn_outward(building: Mesh, layout: Rooms, patches: [List<FaceIndex>], edit flips: [Bool]) {
-  proved require every patch in patches { is_whole(building, layout.is_party, patch) }
-  claim keeps_bonds(building, layout.is_party, old flips, flips)
+fn turn_outward(building: Mesh, walls: PartyWalls, patches: [List<FaceIndex>], edit flips: [Bool]) {
+  proved require every patch in patches { is_whole(building, walls.is_party, patch) }
+  claim keeps_bonds(building, walls.is_party, old flips, flips)
 
   surfaces = patches.map(patch => {
     outside.Patch(building, patch.map(index => turned(building.faces[index], flips[index])))
   })
 
-  is_inside_out = blocks.inside_out(layout, patches, flips, outside.facings(building, surfaces))
+  is_inside_out =
+    inside_out.patches_to_turn(walls, patches, flips, outside.facings(building, surfaces))
   for at, patch in patches {
     if is_inside_out[at] { turn_over(patch, edit flips) }
   }

@@ -4,7 +4,7 @@ import ../shapes { at, cube, flipped, mesh_of, projective_plane, quad, soup, tri
 
 fn turned_triangles(triangles: [Triangle]) -> List<Triangle> {
   building = mesh_of(triangles)
-  turned_faces(building, Rooms(building)).map(each => building.triangle(each))
+  turned_faces(building, PartyWalls(building)).map(each => building.triangle(each))
 }
 
 // Flips the triangles whose bits are set.

@@ -13,7 +13,7 @@ fn turn_party_walls(
   claim keeps_bonds(building, is_party, old flips, flips)
   claim are_walls_held(building, is_party, flips, patches)
 
-  seams = rooms.seams(building, is_party)
+  seams = party_walls.seams(building, is_party)
   if seams.is_empty() { return }
   patch_of = patch_numbers(patches, flips.size)
   votes = seams.map(seam => Vote {

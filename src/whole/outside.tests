@@ -2,7 +2,7 @@
 import random { Rng }
 import ../geometry { Point }
 import ./orient
-import ./rooms { Rooms }
+import ./party_walls { PartyWalls }
 import ../shapes { at, cube, flipped, mesh_of, tri }
 
 const meter = 1_000_000
@@ -43,7 +43,8 @@ fn House.exposed(self) -> List<Triangle> { @polygons()[2..].flat_map(polygon => 
 // How many of the expected triangles come back the wrong way round.
 fn inward_count(given: [Triangle], expected: [Triangle]) -> Int {
   building = mesh_of(given)
-  sent = Set.of(orient.turned_faces(building, Rooms(building)).map(each => building.triangle(each)))
+  sent =
+    Set.of(orient.turned_faces(building, PartyWalls(building)).map(each => building.triangle(each)))
   expected.count(one => not sent.has_any(Set.of(spellings(one))))
 }
 

@@ -1,8 +1,8 @@
-// Finds the rooms of a group that's to be cut, and from them its party walls and its ground.
+// Guesses the rooms of a group that's to be cut, and from them its party walls and its ground.
 //
-// src/rooms.stet does a like job for a building that's sent whole, and its answers mustn't change.
-// It can't serve here: it finds no room in a house around a courtyard, and doesn't say whose wall
-// is whose.
+// whole/party_walls.stet does a like job for a building that's sent whole, by the simpler rule that
+// README.md gives under "Party walls". That can't serve here: it finds no room in a house around a
+// courtyard, and doesn't say whose wall is whose.
 import graph { UnionFind }
 import vectors { Vec2 }
 import ../book { Skin, back, face_of, front, other_side }
@@ -16,11 +16,11 @@ import ./wedges { Wedge, Wedges, is_foot }
 pub type Role = outer | party | ground
 
 // `roles` goes by face, and the others by skin. No house may take a skin that's left out.
-pub data Spaces { roles: List<Role>, faces_room: List<Bool>, is_left_out: List<Bool> }
+pub data RoomGuess { roles: List<Role>, faces_room: List<Bool>, is_left_out: List<Bool> }
 
-pub fn Spaces.role(self, skin: Skin) -> Role { @roles[face_of(skin)] }
+pub fn RoomGuess.role(self, skin: Skin) -> Role { @roles[face_of(skin)] }
 
-pub fn Spaces.ground(self) -> Set<FaceIndex> {
+pub fn RoomGuess.ground(self) -> Set<FaceIndex> {
   var found = Set<FaceIndex>()
   for at, role in @roles {
     if role is :ground { found.add(FaceIndex(at)) }
@@ -29,7 +29,7 @@ pub fn Spaces.ground(self) -> Set<FaceIndex> {
   found
 }
 
-pub fn Spaces.new(group: Mesh, around: Wedges, slack: F64) -> Spaces {
+pub fn RoomGuess.new(group: Mesh, around: Wedges, slack: F64) -> RoomGuess {
   layout = Layout(group, around)
   kinds = layout.kinds(group, around, slack)
   faces_room = layout.space_of.map(space => kinds[space] is not :air)
@@ -48,7 +48,7 @@ pub fn Spaces.new(group: Mesh, around: Wedges, slack: F64) -> Spaces {
     roles[face_of(skin)] is :ground or misfits.has(layout.panel(skin))
   })
 
-  Spaces { roles, faces_room, is_left_out }
+  RoomGuess { roles, faces_room, is_left_out }
 }
 
 // A piece is a flat wall, or a lid of any shape, and goes by the number of one of its faces.
@@ -57,6 +57,7 @@ type Piece = Size
 // Skins that meet in an inside corner face one space, which goes by the number of one of them.
 type Space = Size
 
+// Each face's piece, and each skin's space.
 type Layout { piece_of: List<Piece>, space_of: List<Space> }
 
 fn Layout.new(group: Mesh, around: Wedges) -> Layout {

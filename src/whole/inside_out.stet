@@ -1,16 +1,18 @@
-// Decides which patches to turn over. The outer faces of a row or block are turned together.
+// Decides which patches of a whole building are inside out. The outer faces of a row or block are
+// turned together, and face outward if one of its houses arrived whole. For houses that have been
+// cut apart, solids/rows.stet decides instead.
 import graph { UnionFind }
 import ../book { back, front }
 import ../face { FaceIndex }
 import ./outside { Facing }
-import ./rooms { Room, Rooms }
+import ./party_walls { Room, PartyWalls }
 
 // A patch, and whether it now has its back to its block's rooms.
 data Member { patch: Size, is_outward: Bool }
 
 // Each patch's faces agree once those in `flips` are turned, and its first face is as it arrived.
-pub fn inside_out(
-  layout: Rooms,
+pub fn patches_to_turn(
+  walls: PartyWalls,
   patches: [List<FaceIndex>],
   flips: [Bool],
   facings: [Facing],
@@ -18,7 +20,7 @@ pub fn inside_out(
   claim result.size == patches.size
 
   var is_inside_out = List.filled(patches.size, false)
-  for members in blocks(layout, patches, flips) {
+  for members in blocks(walls, patches, flips) {
     has_whole_house = members.any(member => facings[member.patch] is not :unknown)
     goes_outward = has_whole_house or arrived_outward(members, patches, flips)
     for member in members {
@@ -45,13 +47,13 @@ fn arrived_outward(members: [Member], patches: [List<FaceIndex>], flips: [Bool])
 
 // Groups the patches, in their order. One that has a room behind it goes with all the others whose
 // rooms are linked to that one. Any other, such as a party wall or a fin, is a group by itself.
-fn blocks(layout: Rooms, patches: [List<FaceIndex>], flips: [Bool]) -> List<List<Member>> {
+fn blocks(walls: PartyWalls, patches: [List<FaceIndex>], flips: [Bool]) -> List<List<Member>> {
   var linked = UnionFind.new(), groups = List<List<Member>>(), housed = List<(Room, Member)>()
   for at, patch in patches {
     var first_room: Room? = none, outwardness = 0
     for index in patch {
       for (skin, is_behind) in [(front(index), flips[index]), (back(index), not flips[index])] {
-        room = layout.room_at(skin) else continue
+        room = walls.room_at(skin) else continue
         if first_room is some(first) { _ = linked.union(first, room) } else { first_room = room }
         outwardness += if is_behind { 1 } else { -1 }
       }

@@ -9,7 +9,7 @@ fn expect_party_walls(others: [Triangle], party: [Triangle], seed: u64? = none) 
   rng.shuffle(edit given)
   building = mesh_of(given.map(one => if rng.chance(0.5) { flipped(one) } else { one }))
   expect building.faces.size == given.size
-  expect Rooms(building).is_party == given.map(one => party.has(one))
+  expect PartyWalls(building).is_party == given.map(one => party.has(one))
 }
 
 fn expect_found(terrace: Terrace) { expect_party_walls(terrace.outer, terrace.party) }

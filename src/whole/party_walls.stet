@@ -1,4 +1,5 @@
-// Finds a building's party walls, which are the walls that have a house on both sides.
+// Finds the party walls of a building that's sent whole. They have a house on both sides.
+// solids/room_guess.stet does a like job for a group that's to be cut, and its answers differ.
 //
 // A house may have gaps, so it can't be told by what it encloses. Instead, skins that meet in an
 // inside corner are taken to face one space, and each space is judged by what's around it.
@@ -11,21 +12,21 @@ import ../mesh { Mesh, are_paired }
 // The space in a house. It goes by the number of one of its skins.
 pub type Room = u32
 
-pub type Rooms {
+pub type PartyWalls {
   // For each face, whether it's in a party wall.
   pub readonly is_party: List<Bool>,
   // It's empty if there's no crowded edge.
   by_skin: List<Room?> = [],
 }
 
-pub fn Rooms.new(building: Mesh) -> Rooms {
+pub fn PartyWalls.new(building: Mesh) -> PartyWalls {
   claim result.is_party.size == building.faces.size
 
   // A building with no crowded edge has no party wall.
   claim result.is_party.all(is_party => not is_party)
     or any edge: Edge { faces_on(building.faces, edge) > 2 }
 
-  if building.edges.all((_, on) => on.count <= 2) { return Rooms.undivided(building) }
+  if building.edges.all((_, on) => on.count <= 2) { return PartyWalls.absent(building) }
 
   var survey = Survey(building)
   room_of = survey.rooms()
@@ -36,18 +37,18 @@ pub fn Rooms.new(building: Mesh) -> Rooms {
     if is_party[at] { has_party_wall.extend(sides) }
   }
 
-  Rooms {
+  PartyWalls {
     is_party,
     by_skin: room_of.map(room => if has_party_wall.has(room) { room } else { none }),
   }
 }
 
-pub fn Rooms.undivided(building: Mesh) -> Rooms {
-  Rooms { is_party: List.filled(building.faces.size, false) }
+pub fn PartyWalls.absent(building: Mesh) -> PartyWalls {
+  PartyWalls { is_party: List.filled(building.faces.size, false) }
 }
 
 // The room that one side of a face looks into, if that room has a party wall.
-pub fn Rooms.room_at(self, skin: Skin) -> Room? {
+pub fn PartyWalls.room_at(self, skin: Skin) -> Room? {
   if @by_skin.is_empty() { none } else { @by_skin[skin] }
 }
 
