@@ -8,7 +8,7 @@ import ./face {
 }
 import ./geometry { Point, Triangle, count_either_way }
 import ./holes {
-  Hole, Tracing, covers, is_simple, mostly_follows, side_at, times_listed, trace_holes,
+  Hole, Openings, covers, is_simple, mostly_follows, side_at, times_listed, trace_holes,
 }
 import ./mesh { Mesh }
 import ./whole/orient { turned_faces }
@@ -140,7 +140,7 @@ fn Building.with_party_walls(welded: Mesh, take walls: PartyWalls) -> Building {
 
   faces = turned_faces(welded, walls)
   crowded = crowded_edges(welded)
-  tracing = openings(welded, faces, walls.is_party, has_crowded_edge: not crowded.is_empty())
+  listed = openings(welded, faces, walls.is_party, has_crowded_edge: not crowded.is_empty())
   twisted = twisted_edges(welded, faces)
 
   var flipped = 0
@@ -151,8 +151,8 @@ fn Building.with_party_walls(welded: Mesh, take walls: PartyWalls) -> Building {
     faces,
     is_closed: welded.is_closed(),
     flipped,
-    holes: tracing.holes,
-    strays: tracing.strays,
+    holes: listed.holes,
+    strays: listed.strays,
     crowded,
     twisted,
     is_party: walls.is_party,
@@ -180,32 +180,32 @@ pub fn Building.new_part(welded: Mesh, as_part: Part, is_turned: [Bool]) -> Buil
 }
 
 // The sides that have no neighbor.
-fn rim_of(welded: Mesh, faces: [Face]) -> List<Side> {
+fn open_sides(welded: Mesh, faces: [Face]) -> List<Side> {
   proved require every edge: Edge { faces_on(faces, edge) == faces_on(welded.faces, edge) }
   claim every side in result { has_side(faces, side) }
   claim every edge: Edge { covers(result, edge) == (faces_on(faces, edge) == 1) }
 
-  var rim = List<Side>()
+  var open = List<Side>()
   for at, each in faces {
     invariant every edge: Edge {
-      covers(rim, edge) == (faces_on(faces, edge) == 1 and faces_on(faces[..at], edge) > 0)
+      covers(open, edge) == (faces_on(faces, edge) == 1 and faces_on(faces[..at], edge) > 0)
     }
 
-    add_open_sides(edit rim, welded, each)
+    add_open_sides(edit open, welded, each)
   }
 
-  rim
+  open
 }
 
-fn add_open_sides(edit rim: List<Side>, welded: Mesh, given: Face) {
-  claim every side in rim { (old rim).has(side) or given.runs(side.from, side.to) }
+fn add_open_sides(edit open: List<Side>, welded: Mesh, given: Face) {
+  claim every side in open { (old open).has(side) or given.runs(side.from, side.to) }
   claim every edge: Edge {
-    covers(rim, edge)
-      == (covers(old rim, edge) or (given.has_edge(edge) and faces_on(welded.faces, edge) == 1))
+    covers(open, edge)
+      == (covers(old open, edge) or (given.has_edge(edge) and faces_on(welded.faces, edge) == 1))
   }
 
   for side in given.sides() {
-    if welded.edges[side.edge()].count == 1 { rim.push(side) }
+    if welded.edges[side.edge()].count == 1 { open.push(side) }
   }
 }
 
@@ -220,7 +220,7 @@ fn seam_sides(welded: Mesh, faces: [Face], is_party: [Bool]) -> List<Side> {
   party_walls.seams(welded, is_party).map(seam => faces[seam.outer].side_on(seam.edge))
 }
 
-fn openings(welded: Mesh, faces: [Face], is_party: [Bool], has_crowded_edge: Bool) -> Tracing {
+fn openings(welded: Mesh, faces: [Face], is_party: [Bool], has_crowded_edge: Bool) -> Openings {
   proved require is_turning_of(faces, welded.faces)
   proved require every edge: Edge { faces_on(faces, edge) == faces_on(welded.faces, edge) }
   claim every edge: Edge {
@@ -230,7 +230,7 @@ fn openings(welded: Mesh, faces: [Face], is_party: [Bool], has_crowded_edge: Boo
   claim every hole in result.holes { is_simple(hole) }
   claim every hole in result.holes { 2 * agreeing_neighbors(hole, faces, is_party) >= hole.size }
 
-  rim = rim_of(welded, faces) + seam_sides(welded, faces, is_party)
+  rim = open_sides(welded, faces) + seam_sides(welded, faces, is_party)
 
   // With no crowded edge there's no party wall, and every open edge belongs in a hole.
   inner = if has_crowded_edge {
@@ -246,17 +246,17 @@ fn openings(welded: Mesh, faces: [Face], is_party: [Bool], has_crowded_edge: Boo
 
   prove every edge: Edge { inner.keys().count_of(edge) == Int(inner.has(edge)) }
   prove every side in outer { has_neighbor(faces, is_party, side.reversed()) }
-  var tracing = trace_holes(outer)
-  prove every hole in tracing.holes {
+  var found = trace_holes(outer)
+  prove every hole in found.holes {
     2 * agreeing_neighbors(hole, faces, is_party) >= hole.size
   } by {
     fills_agree(hole, outer, faces, is_party)
   }
 
   // A seam that closes no hole isn't listed.
-  tracing.strays.append(inner.keys())
-  tracing.strays.retain(edge => welded.edges[edge].count == 1)
-  tracing
+  found.strays.append(inner.keys())
+  found.strays.retain(edge => welded.edges[edge].count == 1)
+  found
 }
 
 fn crowded_edges(welded: Mesh) -> List<Edge> {

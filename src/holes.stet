@@ -34,9 +34,10 @@ pub spec fn mostly_follows(hole: [VertexIndex], sides: [Side]) -> Bool {
   2 * range_list(0, hole.size).count(i => sides.has(side_at(hole, i))) >= hole.size
 }
 
-// A stray edge is in no loop. There can be some only if an edge has three or more faces, as at the
-// foot of a fin.
-pub data Tracing { holes: List<Hole> = [], strays: List<Edge> = [] }
+// A stray is an edge that's in none of the holes. `trace_holes` only leaves those that close no
+// loop, as a fin's don't. A building adds those that are in a loop but inside its outline, such as
+// the feet of party walls. There are none of either kind unless an edge has three or more faces.
+pub data Openings { holes: List<Hole> = [], strays: List<Edge> = [] }
 
 // The edges that are still to be walked. Each is listed at both of its ends.
 type Unwalked { edges: Set<Edge> = Set(), neighbors: Map<VertexIndex, List<VertexIndex>> = Map() }
@@ -92,7 +93,7 @@ fn Unwalked.step_from(edit self, here: VertexIndex) -> VertexIndex? {
 
 // Each side has to be on a different edge, and ends up in one hole or as one stray. A hole runs the
 // way that at least half of its sides do.
-pub fn trace_holes(sides: [Side]) -> Tracing {
+pub fn trace_holes(sides: [Side]) -> Openings {
   proved require every side in sides { side.from != side.to }
   claim every edge: Edge {
     times_listed(result.holes, result.strays, edge) == Int(covers(sides, edge))
@@ -101,15 +102,15 @@ pub fn trace_holes(sides: [Side]) -> Tracing {
   claim every hole in result.holes { is_simple(hole) and mostly_follows(hole, sides) }
 
   given = Set.of(sides)
-  var unwalked = Unwalked(sides), tracing = Tracing {}
+  var unwalked = Unwalked(sides), found = Openings {}
   var path = Set<VertexIndex>()  // This stays in order, since only its last vertex is ever removed.
   for at, side in sides {
     invariant path.is_empty() and unwalked.lists_both_ends()
-    invariant accounts_for(sides, unwalked.edges, path, tracing)
+    invariant accounts_for(sides, unwalked.edges, path, found)
     invariant every done in sides[..at] { not unwalked.edges.has(done.edge()) }
 
     // No walk spoils a hole that has been found.
-    invariant every hole in tracing.holes { is_simple(hole) and mostly_follows(hole, sides) }
+    invariant every hole in found.holes { is_simple(hole) and mostly_follows(hole, sides) }
 
     path.add(side.from)
     while last_of(path) is some(here) {
@@ -118,8 +119,8 @@ pub fn trace_holes(sides: [Side]) -> Tracing {
 
       // An edge that has been walked stays so.
       invariant every done in sides[..at] { not unwalked.edges.has(done.edge()) }
-      invariant accounts_for(sides, unwalked.edges, path, tracing)
-      invariant every hole in tracing.holes { is_simple(hole) and mostly_follows(hole, sides) }
+      invariant accounts_for(sides, unwalked.edges, path, found)
+      invariant every hole in found.holes { is_simple(hole) and mostly_follows(hole, sides) }
       invariant if path.is_empty() {
         not unwalked.edges.has(side.edge())
       } else {
@@ -127,7 +128,7 @@ pub fn trace_holes(sides: [Side]) -> Tracing {
       }
 
       next = unwalked.step_from(here) else {
-        if step_back(edit path) is some(edge) { tracing.strays.push(edge) }
+        if step_back(edit path) is some(edge) { found.strays.push(edge) }
         continue
       }
 
@@ -140,14 +141,14 @@ pub fn trace_holes(sides: [Side]) -> Tracing {
         prove every i in 0..walked.size { borders(walked, side_at(walked, i).edge()) }
         hole = turned_with_most(walked, given)
         proof follows_more(hole, given.keys(), sides)
-        tracing.holes.push(hole)
+        found.holes.push(hole)
       } else {
         step_on(edit path, next)
       }
     }
   }
 
-  tracing
+  found
 }
 
 fn last_of(path: Set<VertexIndex>) -> VertexIndex? {

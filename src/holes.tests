@@ -4,12 +4,12 @@ fn sides_along(path: [VertexIndex]) -> List<Side> {
   List.filled_by(path.size - 1, i => Side { from: path[i], to: path[i + 1] })
 }
 
-expect trace_holes([]) == Tracing {}
+expect trace_holes([]) == Openings {}
 
 test "a hole runs the way that its sides do, in whatever order they're given" {
   square = sides_along([0, 1, 2, 3, 0])
-  expect trace_holes(square) == Tracing { holes: [[0, 1, 2, 3]] }
-  expect trace_holes(square.reversed()) == Tracing { holes: [[3, 0, 1, 2]] }
+  expect trace_holes(square) == Openings { holes: [[0, 1, 2, 3]] }
+  expect trace_holes(square.reversed()) == Openings { holes: [[3, 0, 1, 2]] }
 }
 
 test "two holes that touch at a vertex stay apart" {
@@ -17,9 +17,9 @@ test "two holes that touch at a vertex stay apart" {
 }
 
 test "a chain that leads to a hole isn't part of it" {
-  tracing = trace_holes(sides_along([9, 8, 0, 1, 2, 0, 7]))
-  expect tracing.holes == [[0, 1, 2]]
-  expect tracing.strays.map(edge => (edge.low, edge.high)).sorted() == [(0, 7), (0, 8), (8, 9)]
+  found = trace_holes(sides_along([9, 8, 0, 1, 2, 0, 7]))
+  expect found.holes == [[0, 1, 2]]
+  expect found.strays.map(edge => (edge.low, edge.high)).sorted() == [(0, 7), (0, 8), (8, 9)]
 }
 
 type Few = VertexIndex where it < 7
@@ -30,14 +30,14 @@ test "each edge is reported once, and the strays hide no loop" (pairs: List<(Few
     if from != to and given.add(Side { from, to }.edge()) { sides.push(Side { from, to }) }
   }
 
-  tracing = trace_holes(sides)
-  for hole in tracing.holes {
+  found = trace_holes(sides)
+  for hole in found.holes {
     expect hole.size >= 3 and Set.of(hole).size == hole.size
     for side in sides_along(hole + [hole[0]]) { expect given.swap_remove(side.edge()) }
   }
 
   var joined = graph.UnionFind.new()
-  for edge in tracing.strays {
+  for edge in found.strays {
     expect given.swap_remove(edge)
     expect joined.union(edge.low, edge.high)
   }

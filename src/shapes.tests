@@ -1,5 +1,5 @@
 // Shapes that several modules' tests use.
-import ./corner
+import ./corner { Corner }
 import ./geometry { Point, Triangle }
 import ./mesh { Mesh }
 import ./number { Number }
@@ -9,15 +9,11 @@ pub fn at(x: Int, y: Int, z: Int) -> Point { Point { x, y, z } }
 pub fn tri(a: Point, b: Point, c: Point) -> Triangle { Triangle { a, b, c } }
 
 // A corner that was sent as whole millionths.
-pub fn exactly(p: Point) -> corner.Corner {
-  corner.Corner {
-    x: Number { nearest: p.x },
-    y: Number { nearest: p.y },
-    z: Number { nearest: p.z },
-  }
+pub fn exactly(p: Point) -> Corner {
+  Corner { x: Number { nearest: p.x }, y: Number { nearest: p.y }, z: Number { nearest: p.z } }
 }
 
-pub fn exact_corners(triangle: Triangle) -> [corner.Corner; 3] {
+pub fn exact_corners(triangle: Triangle) -> [Corner; 3] {
   [exactly(triangle.a), exactly(triangle.b), exactly(triangle.c)]
 }
 
@@ -41,8 +37,8 @@ pub fn cube(low: Point = at(0, 0, 0), size: Int = 100) -> List<Triangle> {
 }
 
 // Three of a cube's eight corners. With so few, generated faces often share edges.
-pub type Corner = Int where 0 <= it < 8
-pub type Scrap = (Corner, Corner, Corner)
+pub type CubeVertex = Int where 0 <= it < 8
+pub type Scrap = (CubeVertex, CubeVertex, CubeVertex)
 
 pub fn soup(scraps: [Scrap]) -> List<Triangle> {
   points = List.filled_by(8, i => at(i % 2, i / 2 % 2, i / 4))

@@ -6,12 +6,10 @@ spec fn accounts_for(
   sides: [Side],
   unwalked: Set<Edge>,
   path: Set<VertexIndex>,
-  tracing: Tracing,
+  found: Openings,
 ) -> Bool {
   every edge: Edge {
-    Int(unwalked.has(edge))
-        + Int(is_on(path, edge))
-        + times_listed(tracing.holes, tracing.strays, edge)
+    Int(unwalked.has(edge)) + Int(is_on(path, edge)) + times_listed(found.holes, found.strays, edge)
       == Int(covers(sides, edge))
   }
 }

@@ -6,7 +6,7 @@ import ../mesh { Mesh }
 import ./missing { missing_triangles }
 import ./rows { Row, rows_of }
 import ./room_guess { RoomGuess }
-import ./surfaces { whole_houses }
+import ./closed_houses { whole_houses }
 import ./wedges { Wedge, Wedges }
 
 // A face goes to the part behind it as it arrived, and to the part in front of it turned over.

@@ -1,4 +1,4 @@
-// Fills a house's gaps. The geometry only proposes a patch, and `fits` decides whether it's used.
+// Fills a house's gaps. The geometry only proposes a filling, and `fits` decides whether it's used.
 part proofs/fill
 
 import ./courtyards { nested }
@@ -13,8 +13,8 @@ pub fn fill_gaps(edit house: Mesh, slack: F64) {
   claim is_filling_of(house.faces, old house.faces)
 
   for opening in nested(house, loops_in(house), slack) {
-    patch = opening.patch(house, slack) else continue
-    if fits(house, patch) { add_patch(edit house, patch) }
+    filling = opening.filling(house, slack) else continue
+    if fits(house, filling) { add_filling(edit house, filling) }
   }
 }
 
@@ -28,10 +28,10 @@ spec fn is_filling_of(faces: [Face], given: [Face]) -> Bool {
     and twists_only_where(faces, given)
 }
 
-spec fn is_fitting(patch: [Face], given: [Face]) -> Bool {
-  every at, each in patch {
+spec fn is_fitting(filling: [Face], given: [Face]) -> Bool {
+  every at, each in filling {
     (every other in given { are_compatible(each, other) })
-      and (every earlier in 0..at { are_compatible(each, patch[earlier]) })
+      and (every earlier in 0..at { are_compatible(each, filling[earlier]) })
       and every edge: Edge { not each.has_edge(edge) or faces_on(given, edge) <= 1 }
   }
 }
@@ -49,13 +49,13 @@ pub fn loops_in(house: Mesh) -> List<Gap> {
   trace_holes(sides).holes.map(rim => Gap(house, rim))
 }
 
-fn fits(house: Mesh, patch: [Face]) -> Bool {
-  claim if result { is_fitting(patch, house.faces) }
+fn fits(house: Mesh, filling: [Face]) -> Bool {
+  claim if result { is_fitting(filling, house.faces) }
 
   var sides = Set<Side>(), faces = Set<Face>()
-  for at, each in patch {
-    invariant is_fitting(patch[..at], house.faces)
-    invariant every done in patch[..at] {
+  for at, each in filling {
+    invariant is_fitting(filling[..at], house.faces)
+    invariant every done in filling[..at] {
       faces.has(done.sorted())
         and every side: Side { sides.has(side) or not done.runs(side.from, side.to) }
     }
@@ -80,16 +80,16 @@ fn has_room_for(house: Mesh, side: Side) -> Bool {
   on.count == 1 and house.faces[on.first].side_on(side.edge()) != side
 }
 
-fn add_patch(edit house: Mesh, patch: [Face]) {
-  proved require is_fitting(patch, house.faces)
+fn add_filling(edit house: Mesh, filling: [Face]) {
+  proved require is_fitting(filling, house.faces)
   claim identical(house.vertices, old house.vertices)
   claim is_filling_of(house.faces, old house.faces)
 
-  for at, each in patch {
-    invariant house.faces == old house.faces + patch[..at]
+  for at, each in filling {
+    invariant house.faces == old house.faces + filling[..at]
 
     house.add_face(each)
   }
 
-  proof fitting_is_harmless(patch, old house.faces)
+  proof fitting_is_harmless(filling, old house.faces)
 }

@@ -83,7 +83,7 @@ test "a house as large as the coordinates allow is filled" {
   expect only(sent(huge)).says("closed twisted=0 flipped=0 filled=2")
 }
 
-test "a patch doesn't fit if it repeats a face, or crowds or twists an edge" {
+test "a filling doesn't fit if it repeats a face, or crowds or twists an edge" {
   sheet = mesh_of(quad(spot(0, 0), spot(1, 0), spot(1, 1), spot(0, 1)))
   lid = [Face { a: 1, b: 0, c: 3 }, Face { a: 3, b: 2, c: 1 }]
   expect fits(sheet, lid)

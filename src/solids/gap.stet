@@ -27,7 +27,7 @@ fn sides_of(ring: Hole) -> List<Side> {
 const max_edges = 2000
 
 // `slack` is how far a vertex may be out of place.
-pub fn Gap.patch(self, house: Mesh, slack: F64) -> List<Face>? {
+pub fn Gap.filling(self, house: Mesh, slack: F64) -> List<Face>? {
   sides = @sides()
   if sides.size > max_edges { return none }
   if sides.size == 3 { return fan(@rim, 0) }

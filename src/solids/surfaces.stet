@@ -1,117 +1,198 @@
-// Finds the houses that show in how a group's faces are joined, without guessing at its rooms.
+// Follows a group's surfaces across its crowded edges, to see which of them close.
+//
+// A sealed house has two faces on each of its edges. So a surface with two faces on an edge only
+// touches the others there, and if that leaves two surfaces, they're one. It doesn't matter whether
+// houses overlap. A party wall leaves three, so the houses of a row don't close here.
+//
+// A surface also counts as closed at a crack, and where its walls stand on nothing or on the
+// ground.
 import graph { UnionFind }
-import ../book { Skin, back, face_of, front, other_side }
+import ../book { face_of, opening_after }
 import ../face { Edge, FaceIndex }
-import ./lining { Lining }
+import ./fill { loops_in }
+import ./gap { is_sliver }
 import ../mesh { Mesh }
-import ./tracer { Crossing, Tracer }
-import ./wedges { has_sliver, is_wall, lies_against_next, pages_on }
+import ./wedges { has_sliver, is_foot, is_wall, lies_against_next, pages_on }
 
-// The skins that line each house that's sealed by faces of its own, or lacks only its floor.
-pub fn whole_houses(group: Mesh, ground: Set<FaceIndex>, slack: F64) -> List<List<Skin>> {
-  var traced = Tracer(group, ground, slack)
-  var houses = inner_sides(group, traced, slack)
-  if traced.crossings.is_empty() or houses.is_empty() { return houses }
+// It goes by the number of one of its faces.
+type Surface = Size
 
-  var house_of: List<Size?> = List.filled(2 * group.faces.size, none)
-  for number, skins in houses {
-    for skin in skins { house_of[skin] = number }
-  }
+// Two faces between which a surface crosses a crowded edge.
+pub data Crossing { edge: Edge, faces: [FaceIndex; 2] }
 
-  for edge, crossings in traced.crossings.group_by(each => each.edge) {
-    walls = traced.ends_on(edge).filter(at => is_wall(group, at))
-    for at in doubtful_faces(group, edge, crossings, walls, house_of, slack) { traced.give_up(at) }
-  }
-
-  is_closed = traced.closed_faces()
-  houses.retain(skins => is_closed[face_of(skins[0])])
-  houses
+pub type Surfaces {
+  pub readonly crossings: List<Crossing> = [],
+  // The edges that have only the feet of walls, and perhaps the ground.
+  pub readonly feet: Set<Edge> = Set(),
+  face_count: Size,
+  // Faces that only count as closed if they all do, and some of those that don't.
+  bound: UnionFind = UnionFind.new(),
+  unclosed: List<Size> = [],
+  // The edges where each surface has yet to go on, with its face there, and the same by edge.
+  rims: Map<Surface, Map<Edge, FaceIndex>> = Map(),
+  waiting: Map<Edge, Set<Surface>> = Map(),
+  changed: List<Edge> = [],
+  // The faces that go on into no other.
+  ends: Map<Edge, List<FaceIndex>> = Map(),
 }
 
-// This leaves out a surface that has only one side, holds nothing, or may go on into a paved yard.
-fn inner_sides(group: Mesh, traced: Tracer, slack: F64) -> List<List<Skin>> {
-  is_closed = traced.closed_faces()
-  if not is_closed.has(true) { return [] }
-  var joined = UnionFind.new()
+pub fn Surfaces.new(group: Mesh, ground: Set<FaceIndex>, slack: F64) -> Surfaces {
+  var found = Surfaces { face_count: group.faces.size, unclosed: ground.map(at => Size(at)) }
+  found.read_plain_edges(group, ground, slack)
+  may_close = found.closed_faces()
+  if not may_close.has(true) { return found }
+  found.read_crowded_edges(group, ground, may_close)
+
+  // The ground mustn't come between a house's floor and its walls, even before it's known.
+  found.end_where(at => not may_close[at] and not is_wall(group, at))
+  found.run(group, slack)
+  found.end_where(_ => true)
+  found
+}
+
+fn Surfaces.read_plain_edges(edit self, group: Mesh, ground: Set<FaceIndex>, slack: F64) {
+  var open = Set<Edge>()
   for edge, on in group.edges {
-    if on.count != 2 or not is_closed[on.first] or traced.feet.has(edge) { continue }
-    join_skins(edit joined, group, edge, [on.first, on.last])
-  }
-
-  for each in traced.crossings { join_skins(edit joined, group, each.edge, each.faces) }
-  side_of = joined.labels(2 * group.faces.size)
-  var sides = Map<Skin, List<Skin>>()
-  for skin, side in side_of {
-    if is_closed[face_of(skin)] and side < side_of[other_side(skin)] {
-      sides.get_or_insert(side, []).push(skin)
+    if on.count > 2 { continue }
+    if are_feet(group, ground, edge, [on.first, on.last]) {
+      @feet.add(edge)
+    } else if on.count == 1 {
+      open.add(edge)
+    } else {
+      _ = @bound.union(on.first, on.last)
     }
   }
 
-  sides.filter_map((_, skins) => {
-    Lining { is_sealed, volume, .. } = Lining(group, skins)
-    if volume == 0.0 or (not is_sealed and has_paving(group, skins, traced.feet, slack)) {
-      return none
-    }
-
-    if volume > 0.0 { copy skins } else { skins.map(other_side) }
-  })
+  if open.is_empty() { return }
+  cracks = crack_edges(group, slack)
+  @feet.remove_all(cracks)
+  @unclosed.extend(open.difference(cracks).map(edge => Size(group.edges[edge].first)))
 }
 
-// Whether any of its lids is as low as the lowest of its feet.
-fn has_paving(group: Mesh, skins: [Skin], feet: Set<Edge>, slack: F64) -> Bool {
-  var foot_heights = List<Int>(), lid_heights = List<Int>()
-  for at in skins.map(face_of) {
-    is_lid = not is_wall(group, at)
-    for side in group.faces[at].sides() {
-      height = group.vertices.key_at(side.from).z
-      if is_lid { lid_heights.push(height) }
-      if feet.has(side.edge()) {
-        foot_heights.push(min(height, group.vertices.key_at(side.to).z))
-      }
+fn Surfaces.read_crowded_edges(edit self, group: Mesh, ground: Set<FaceIndex>, may_close: [Bool]) {
+  surface_of = @bound.labels(@face_count)
+  books = book.crowded_books(group)
+  for edge, faces in books {
+    if are_feet(group, ground, edge, faces) {
+      @feet.add(edge)
+    } else if faces is [a, b, c] and faces.all(at => may_close[at]) {
+      // It saves time to give up on a row here.
+      [one, two, three] = [surface_of[a], surface_of[b], surface_of[c]]
+      if one != two and two != three and three != one { @unclosed.extend([one, two, three]) }
     }
   }
 
-  foot_heights.min() is some(foot) and lid_heights.any(height => F64(height - foot) <= slack)
-}
-
-fn join_skins(edit joined: UnionFind, group: Mesh, edge: Edge, faces: [FaceIndex; 2]) {
-  [one, other] = faces
-  agree = group.faces[one].agrees_with(group.faces[other], edge)
-  _ = joined.union(front(one), if agree { front(other) } else { back(other) })
-  _ = joined.union(back(one), if agree { back(other) } else { front(other) })
-}
-
-// The faces on a crowded edge whose surfaces may not be one house, though they close. `walls` end
-// on that edge.
-fn doubtful_faces(
-  group: Mesh,
-  edge: Edge,
-  crossings: [Crossing],
-  walls: [FaceIndex],
-  house_of: [Size?],
-  slack: F64,
-) -> List<FaceIndex> {
-  // Two walls that lie against each other are no house, and one that's here twice may be two.
-  var found = List<FaceIndex>(), seen = Set<Size>(), faces = copy walls
-  for each in crossings {
-    at = each.faces[0]
-    house = house_of[front(at)] else house_of[back(at)] else continue
-    pages = pages_on(group, edge, each.faces, slack)
-    is_fold = not has_sliver(pages) and [0, 1].any(i => lies_against_next(pages, i))
-    if not seen.add(house) or is_fold { found.push(at) }
-    faces.extend(each.faces)
+  is_hopeful = @closed_faces()
+  for edge, faces in books {
+    if not faces.any(at => is_hopeful[at]) or @feet.has(edge) { continue }
+    for at in faces { @attach(surface_of[at], edge, at) }
   }
+}
 
-  // A wall that ends inside a house, or against it, may be what's left of one between two.
-  if walls.is_empty() { return found }
-  (pages, is_end) = (pages_on(group, edge, faces, slack), Set.of(walls))
-  for i, page in pages {
-    next = pages[(i + 1) % pages.size]
-    for (skin, opposite) in [(page.ahead, next.behind), (next.behind, page.ahead)] {
-      is_close = house_of[skin] is not none or lies_against_next(pages, i)
-      if is_close and is_end.has(face_of(opposite)) { found.push(face_of(skin)) }
-    }
+fn are_feet(group: Mesh, ground: Set<FaceIndex>, edge: Edge, faces: [FaceIndex]) -> Bool {
+  faces.all(at => ground.has(at) or is_foot(group, at, edge))
+    and not faces.all(at => ground.has(at))
+}
+
+// The outline of a few loose slivers is no crack.
+fn crack_edges(group: Mesh, slack: F64) -> Set<Edge> {
+  var found = Set<Edge>()
+  for each in loops_in(group) {
+    if each.crack_end(group, slack) is none { continue }
+    edges = each.sides().map(side => side.edge())
+    if edges.all(edge => is_sliver(group, group.faces[group.edges[edge].first], slack)) { continue }
+    found.extend(edges)
   }
 
   found
+}
+
+// For each face, whether it's in a surface that closes.
+pub fn Surfaces.closed_faces(self) -> List<Bool> {
+  labels = @bound.labels(@face_count)
+  var is_closed = List.filled(labels.size, true)
+  for at in @unclosed { is_closed[labels[at]] = false }
+  labels.map(label => is_closed[label])
+}
+
+pub fn Surfaces.ends_on(self, edge: Edge) -> List<FaceIndex> { @ends.get(edge) else [] }
+
+pub fn Surfaces.give_up(edit self, at: FaceIndex) { @unclosed.push(at) }
+
+fn Surfaces.attach(edit self, surface: Surface, edge: Edge, at: FaceIndex) {
+  if @rims.get_or_insert(surface, Map()).swap_remove(edge) is some(other) {
+    @waiting[edge].swap_remove(surface)
+    @crossings.push(Crossing { edge, faces: [other, at] })
+  } else {
+    @rims[surface][edge] = at
+    @waiting.get_or_insert(edge, Set()).add(surface)
+  }
+
+  @changed.push(edge)
+}
+
+fn Surfaces.end_where(edit self, is_end: fn(FaceIndex) -> Bool) {
+  for surface, edit rim in @rims {
+    rim.retain((edge, at) => {
+      if not is_end(at) { return true }
+      @waiting[edge].swap_remove(surface)
+      @ends.get_or_insert(edge, []).push(at)
+      @unclosed.push(at)
+      false
+    })
+  }
+}
+
+// It only makes a choice when no join is forced.
+fn Surfaces.run(edit self, group: Mesh, slack: F64) {
+  var choices = List<Edge>()
+  loop {
+    while @changed.pop() is some(edge) {
+      here = @waiting[edge]
+      if here.size == 4 { choices.push(edge) }
+      if here.size == 2 { @join(here.key_at(0), here.key_at(1)) }
+    }
+
+    edge = choices.pop() else return
+    if @waiting[edge].size == 4 { @choose(group, edge, slack) }
+  }
+}
+
+fn Surfaces.join(edit self, one: Surface, other: Surface) {
+  (small, large) = if @rims[one].size < @rims[other].size { (one, other) } else { (other, one) }
+  _ = @bound.union(small, large)
+  rim = @rims.swap_remove(small) else panic("a surface that waits has a rim")
+  for edge, at in rim {
+    @waiting[edge].swap_remove(small)
+    @attach(large, edge, at)
+  }
+
+  // Its rim may now be the same as another's.
+  if not @rims[large].is_empty() { @changed.push(@rims[large].key_at(0)) }
+}
+
+// Joins two of the four surfaces on an edge, if two that are side by side have the same rim. If
+// those lie against each other, they're in different houses, and either house may have either.
+// Otherwise they close each other, unless what's between them is the open air.
+fn Surfaces.choose(edit self, group: Mesh, edge: Edge, slack: F64) {
+  surface_of = Map.of(@waiting[edge].keys(), surface => (@rims[surface][edge], surface))
+  pages = pages_on(group, edge, surface_of.keys(), slack)
+  if has_sliver(pages) { return }
+  surfaces = pages.map(page => surface_of[face_of(page.ahead)])
+  air = [0, 1, 2, 3].max_by(i => opening_after(pages, i)) else panic("there are four")
+  alike = [1, 2, 3]
+    .map(step => (air + step) % 4)
+    .filter(i => @have_same_rim(surfaces[i], surfaces[(i + 1) % 4]))
+  twin = alike.first_where(i => lies_against_next(pages, i))
+  first = twin else alike.first() else return
+
+  // If one of the two houses doesn't close, its rooms may call for the other choice.
+  for surface in surfaces { _ = @bound.union(surface, surfaces[first]) }
+  @join(surfaces[first], surfaces[(first + if twin is none { 1 } else { 2 }) % 4])
+}
+
+// It doesn't count if an odd number meet on any of it, since one of them may be a party wall.
+fn Surfaces.have_same_rim(self, one: Surface, other: Surface) -> Bool {
+  @rims[one].size == @rims[other].size
+    and @rims[one].all((edge, _) => @rims[other].has(edge) and @waiting[edge].size % 2 == 0)
 }

@@ -9,7 +9,7 @@ import ../face { Edge, Face }
 import ../geometry { Triangle }
 import ../mesh { Mesh }
 import ../book { Page, back, front, opening_after }
-import ./rays { Corners, Obstacles, Ray }
+import ./rays { Facet, Obstacles, Ray }
 
 // Faces that have been turned to agree with each other.
 pub type Patch { faces: List<Face>, rim: Map<Edge, Int>, volume: Integer }
@@ -111,11 +111,11 @@ fn shells_ending_at(pages: [Page], shell_of: [Shell]) -> List<Shell> {
 
 // Marks the unclosed shells from which a ray gets away. None can from a room.
 fn look_outside(building: Mesh, patches: [Patch], shells: Shells, edit is_outside: [Bool]) {
-  var walls = List<Corners>(), doubtful = List<Size>()
+  var walls = List<Facet>(), doubtful = List<Size>()
   for at, patch in patches {
     sides = [shells.of[front(at)], shells.of[back(at)]]
     if sides[0] == sides[1] { continue }
-    for each in patch.faces { walls.push(corners_of(building, each)) }
+    for each in patch.faces { walls.push(facet_of(building, each)) }
     if not sides.any(shell => is_outside[shell]) { doubtful.push(at) }
   }
 
@@ -127,34 +127,34 @@ fn look_outside(building: Mesh, patches: [Patch], shells: Shells, edit is_outsid
       shell = shells.of[skin]
       if is_outside[shell] or not shells.unclosed.has(shell) { continue }
       is_outside[shell] =
-        faces.any(corners => rays_from(corners, way).any(ray => not obstacles.stop(ray)))
+        faces.any(facet => rays_from(facet, way).any(ray => not obstacles.stop(ray)))
     }
   }
 }
 
-fn corners_of(building: Mesh, given: Face) -> Corners {
+fn facet_of(building: Mesh, given: Face) -> Facet {
   [building.offset(0, given.a), building.offset(0, given.b), building.offset(0, given.c)]
 }
 
 // This leaves out a patch's slivers, whose fronts may look any way.
-fn broad_faces(building: Mesh, patch: Patch) -> List<Corners> {
-  faces = patch.faces.map(each => corners_of(building, each))
+fn broad_faces(building: Mesh, patch: Patch) -> List<Facet> {
+  faces = patch.faces.map(each => facet_of(building, each))
   broadest = faces.map(breadth).max() else panic("a patch has a face")
-  faces.filter(corners => breadth(corners) > broadest / 10.0)
+  faces.filter(facet => breadth(facet) > broadest / 10.0)
 }
 
 // A triangle's height above its longest side.
-fn breadth(corners: Corners) -> F64 {
-  [a, b, c] = corners
+fn breadth(facet: Facet) -> F64 {
+  [a, b, c] = facet
   (b - a).cross(c - a).length() / max((b - a).length(), max((c - b).length(), (a - c).length()))
 }
 
 // Straight out from a face's front (1) or back (-1), and steeply up and down to clear a neighbor.
 // They start just off the face, so that neither it nor a second copy of its wall is in the way.
-fn rays_from(corners: Corners, way: F64) -> List<Ray> {
-  [a, b, c] = corners
+fn rays_from(facet: Facet, way: F64) -> List<Ray> {
+  [a, b, c] = facet
   out = (b - a).cross(c - a).normalize_or_zero().scale(way)
-  from = (a + b + c).scale(1.0 / 3.0) + out.scale(breadth(corners) * 1e-5)
+  from = (a + b + c).scale(1.0 / 3.0) + out.scale(breadth(facet) * 1e-5)
   [0.0, 20.0, -20.0].map(climb => Ray { from, direction: Vec3 { ..out, z: out.z + climb } })
 }
 

@@ -90,14 +90,14 @@ type Survey {
   tilts: List<F64>,
   pieces: UnionFind = UnionFind.new(),
   spaces: UnionFind = UnionFind.new(),
-  corners: List<Corner> = [],
+  joints: List<Joint> = [],
   // Faces that have a crowded edge, and faces that lie against another.
   crowded: List<FaceIndex> = [],
   doubled: List<FaceIndex> = [],
 }
 
 // Two skins that meet along an edge, at less than a straight angle or at more.
-data Corner { one: Skin, other: Skin, is_inside: Bool }
+data Joint { one: Skin, other: Skin, is_inside: Bool }
 
 fn Survey.new(building: Mesh) -> Survey {
   var survey = Survey { tilts: building.faces.map(each => tilt(building, each)) }
@@ -144,7 +144,7 @@ fn Survey.read(edit self, building: Mesh, edge: Edge, faces: [FaceIndex]) {
       @join(page.behind, next.behind)
       @doubled.push(face_of(page.ahead))
     } else {
-      @corners.push(Corner { one: page.ahead, other: next.behind, is_inside: opening < pi })
+      @joints.push(Joint { one: page.ahead, other: next.behind, is_inside: opening < pi })
       if opening < pi { _ = @spaces.union(page.ahead, next.behind) }
     }
   }
@@ -162,8 +162,8 @@ fn Survey.rooms(edit self) -> List<Room?> {
   space_of = List.filled_by(2 * @tilts.size, skin => @spaces.find(skin))
   var inward_turns = List.filled(space_of.size, 0), has_lid = List.filled(space_of.size, false)
   var first_walls = Map<(Size, Size), Size>()
-  for corner in @corners {
-    Corner { one, other, is_inside } = corner
+  for joint in @joints {
+    Joint { one, other, is_inside } = joint
     space = space_of[one]
     if space != space_of[other] { continue }
     if @is_upright(one) and @is_upright(other) {

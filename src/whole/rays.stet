@@ -1,7 +1,8 @@
 // Whether a ray gets away, or is stopped by one of many triangles.
 import vectors { Vec3 }
 
-pub type Corners = [Vec3<F64>; 3]
+// A triangle's three corners, as floats.
+pub type Facet = [Vec3<F64>; 3]
 
 pub data Ray { from: Vec3<F64>, direction: Vec3<F64> }
 
@@ -13,7 +14,7 @@ pub type Obstacles { tree: Tree, tries_left: Int }
 // overlap would have each ray try most of them.
 const tries_per_triangle = 1000
 
-pub fn Obstacles.new(take triangles: List<Corners>) -> Obstacles {
+pub fn Obstacles.new(take triangles: List<Facet>) -> Obstacles {
   require not triangles.is_empty()
 
   Obstacles { tries_left: tries_per_triangle * triangles.size, tree: Tree(edit triangles) }
@@ -25,11 +26,11 @@ pub fn Obstacles.stop(edit self, ray: Ray) -> Bool {
 }
 
 // Boxes within boxes, so that a ray only has to try the triangles that are near its way.
-type Tree { bounds: Bounds, triangles: List<Corners> = [], halves: List<Tree> = [] }
+type Tree { bounds: Bounds, triangles: List<Facet> = [], halves: List<Tree> = [] }
 
 const leaf_size = 8
 
-fn Tree.new(edit triangles: [Corners]) -> Tree {
+fn Tree.new(edit triangles: [Facet]) -> Tree {
   claim terminates
 
   var bounds = Bounds { low: triangles[0][0], high: triangles[0][0] }
@@ -53,8 +54,7 @@ fn Tree.stops(self, ray: Ray, edit tries_left: Int) -> Bool {
   if not ray.enters(@bounds) { return false }
 
   tries_left -= @triangles.size
-  @triangles.any(corners => ray.hits(corners))
-    or @halves.any(half => half.stops(ray, edit tries_left))
+  @triangles.any(facet => ray.hits(facet)) or @halves.any(half => half.stops(ray, edit tries_left))
 }
 
 // The box is taken to be a little larger, so that a ray along one of its sides is inside it.
@@ -70,8 +70,8 @@ fn Ray.enters(self, bounds: Bounds) -> Bool {
 const margin = 1e-9
 
 // It hits if its direction is a mix of those to the three corners.
-fn Ray.hits(self, corners: Corners) -> Bool {
-  (a, b, c) = (corners[0] - @from, corners[1] - @from, corners[2] - @from)
+fn Ray.hits(self, facet: Facet) -> Bool {
+  (a, b, c) = (facet[0] - @from, facet[1] - @from, facet[2] - @from)
   toward = if a.cross(b).dot(c) > 0.0 { @direction } else { @direction.scale(-1.0) }
   shares = [b.cross(c).dot(toward), c.cross(a).dot(toward), a.cross(b).dot(toward)]
   total = shares[0] + shares[1] + shares[2]

@@ -39,7 +39,7 @@ fn drawn_vector(edit rng: Rng, size: F64) -> Vec3<F64> {
 
 test "the tree stops just the rays that hit one of its triangles" (seed: u64) {
   var rng = random.new(seed)
-  triangles: List<Corners> = List.filled_by(rng.between(1, 200), _ => {
+  triangles: List<Facet> = List.filled_by(rng.between(1, 200), _ => {
     a = drawn_vector(edit rng, 100.0)
     [a, a + drawn_vector(edit rng, 60.0), a + drawn_vector(edit rng, 60.0)]
   })
@@ -47,6 +47,6 @@ test "the tree stops just the rays that hit one of its triangles" (seed: u64) {
   var tree = Obstacles(triangles)
   for _ in 0..20 {
     ray = Ray { from: drawn_vector(edit rng, 100.0), direction: drawn_vector(edit rng, 1.0) }
-    expect tree.stop(ray) == triangles.any(corners => ray.hits(corners))
+    expect tree.stop(ray) == triangles.any(facet => ray.hits(facet))
   }
 }

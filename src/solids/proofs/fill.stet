@@ -1,22 +1,22 @@
-// Why a patch that fits does no harm. Of three faces on an edge, two would run the same way.
+// Why a filling that fits does no harm. Of three faces on an edge, two would run the same way.
 part of fill
 
-proof fn fitting_is_harmless(patch: [Face], given: [Face]) {
-  require is_fitting(patch, given)
-  claim is_filling_of(given + patch, given)
-  decreases patch.size
+proof fn fitting_is_harmless(filling: [Face], given: [Face]) {
+  require is_fitting(filling, given)
+  claim is_filling_of(given + filling, given)
+  decreases filling.size
 
-  if patch.size > 0 {
-    (rest, last) = (patch[..patch.size - 1], patch[patch.size - 1])
+  if filling.size > 0 {
+    (rest, last) = (filling[..filling.size - 1], filling[filling.size - 1])
     fitting_is_harmless(rest, given)
     prove every edge: Edge {
-      faces_on(given + patch, edge) <= max(faces_on(given, edge), 2)
+      faces_on(given + filling, edge) <= max(faces_on(given, edge), 2)
     } by {
-      counts_by_direction(patch, given, edge)
+      counts_by_direction(filling, given, edge)
     }
 
     prove every edge: Edge {
-      if is_twisted(given + patch, edge) { is_twisted(given + rest, edge) }
+      if is_twisted(given + filling, edge) { is_twisted(given + rest, edge) }
     } by {
       adds_no_twist(given + rest, last, edge)
     }
@@ -27,21 +27,21 @@ spec fn any_runs(faces: [Face], from: face.VertexIndex, to: face.VertexIndex) ->
   any each in faces { each.runs(from, to) }
 }
 
-proof fn counts_by_direction(patch: [Face], given: [Face], edge: Edge) {
-  require is_fitting(patch, given)
+proof fn counts_by_direction(filling: [Face], given: [Face], edge: Edge) {
+  require is_fitting(filling, given)
   claim if faces_on(given, edge) <= 1 {
-    faces_on(given + patch, edge)
-      <= Int(any_runs(given + patch, edge.low, edge.high))
-        + Int(any_runs(given + patch, edge.high, edge.low))
+    faces_on(given + filling, edge)
+      <= Int(any_runs(given + filling, edge.low, edge.high))
+        + Int(any_runs(given + filling, edge.high, edge.low))
   } else {
-    faces_on(patch, edge) == 0
+    faces_on(filling, edge) == 0
   }
 
-  decreases patch.size
+  decreases filling.size
 
-  if patch.size > 0 {
-    counts_by_direction(patch[..patch.size - 1], given, edge)
-    prove given + patch == (given + patch[..patch.size - 1]) + [patch[patch.size - 1]]
+  if filling.size > 0 {
+    counts_by_direction(filling[..filling.size - 1], given, edge)
+    prove given + filling == (given + filling[..filling.size - 1]) + [filling[filling.size - 1]]
   }
 }
 
