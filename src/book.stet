@@ -1,7 +1,8 @@
 // The faces on an edge stand around it like the pages of a book.
-import math { tau }
+import math { pi, tau }
 import vectors { Vec3 }
 import ./face { Edge, Face, FaceIndex, VertexIndex }
+import ./measures { normal }
 import ./mesh { Mesh }
 
 // A skin is one side of a surface, which may be a single face or a patch of them.
@@ -16,17 +17,9 @@ pub fn face_of(skin: Skin) -> FaceIndex { FaceIndex(skin / 2) }
 pub fn other_side(skin: Skin) -> Skin { skin ^ 1 }
 
 // The way that one side of a face looks. It's twice as long as the face's area.
-pub fn normal(building: Mesh, skin: Skin) -> Vec3<F64> {
-  Face { a, b, c } = building.faces[face_of(skin)]
-  ahead = building.offset(a, b).cross(building.offset(a, c))
+pub fn skin_normal(building: Mesh, skin: Skin) -> Vec3<F64> {
+  ahead = normal(building, building.faces[face_of(skin)])
   if skin == front(face_of(skin)) { ahead } else { ahead.scale(-1.0) }
-}
-
-// The way that a face runs out from one of its edges, at a right angle. It's 0 if it has no area.
-pub fn leaf(building: Mesh, given: Face, edge: Edge) -> Vec3<F64> {
-  side = given.side_on(edge)
-  ahead = building.offset(given.a, given.b).cross(building.offset(given.a, given.c))
-  ahead.cross(building.offset(side.from, side.to))
 }
 
 // The faces on each edge that has three or more.
@@ -64,7 +57,7 @@ pub fn Page.new(building: Mesh, given: Face, edge: Edge, surface: Size) -> Page 
 }
 
 // The same page, if its corners are known to be out by at most this part of its edge's length.
-pub fn Page.sharpened(self, known_looseness: F64) -> Page {
+fn Page.sharpened(self, known_looseness: F64) -> Page {
   Page { ..self, blur: @blur * min(known_looseness / looseness, 1.0) }
 }
 
@@ -83,4 +76,30 @@ fn angle_around(building: Mesh, edge: Edge, vertex: VertexIndex) -> (F64, F64) {
   angle = arm.dot(axis.cross(across)).atan2(arm.dot(across) * axis.length())
   distance = arm.cross(axis).length() / axis.length()
   (angle, looseness * (axis.length() + arm.length()) / distance)
+}
+
+// Two degrees, for models that were rounded more coarsely than their tolerance.
+pub const least_blur = pi / 90.0
+
+// A face with more blur than this is a sliver, which may look any way.
+const most_blur = pi / 5.0
+
+// These faces in their order around an edge.
+pub fn pages_on(group: Mesh, edge: Edge, faces: [FaceIndex], slack: F64) -> List<Page> {
+  length = group.offset(edge.low, edge.high).length()
+  var pages = faces.map(at => Page(group, group.faces[at], edge, at).sharpened(slack / length))
+  pages.sort_by(page => page.angle)
+  pages
+}
+
+// Whether the order of these pages is in doubt.
+pub fn has_sliver(pages: [Page]) -> Bool { pages.any(page => page.blur > most_blur) }
+
+// How far the angle from a page to the next may be out.
+pub fn blur_after(pages: [Page], i: Int) -> F64 {
+  least_blur + pages[i].blur + pages[(i + 1) % pages.size].blur
+}
+
+pub fn lies_against_next(pages: [Page], i: Int) -> Bool {
+  opening_after(pages, i) <= blur_after(pages, i)
 }

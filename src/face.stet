@@ -54,6 +54,21 @@ pub fn Face.sorted(self) -> Face {
   Face { a: min(low, @c), b: max(low, min(high, @c)), c: max(high, @c) }
 }
 
+// The edges that some faces run along more often in one direction than in the other, and by how
+// much.
+pub fn rim_of(faces: [Face]) -> Map<Edge, Int> {
+  var unbalanced = Map<Edge, Int>()
+  for each in faces {
+    for side in each.sides() {
+      edit balance = unbalanced.get_or_insert(side.edge(), 0)
+      balance += if side.from < side.to { 1 } else { -1 }
+      if balance == 0 { unbalanced.swap_remove(side.edge()) }
+    }
+  }
+
+  unbalanced
+}
+
 pub spec fn Face.has_vertex(self, vertex: VertexIndex) -> Bool {
   @a == vertex or @b == vertex or @c == vertex
 }

@@ -3,8 +3,8 @@ import ./building { Building, make_up }
 import ./command { Command, Mode, Refusal }
 import ./geometry { Distance, Point, Triangle, count_either_way }
 import ./mesh { Mesh }
-import ./solids/parts { parts_of }
 import ./reply { Totals, buildings_text }
+import ./solids/parts { parts_of }
 import ./welder { Welder, copies }
 
 // How many faces a caller may have waiting for the sweep.

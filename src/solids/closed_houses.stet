@@ -1,11 +1,11 @@
 // Finds the houses that show in how a group's faces are joined, without guessing at its rooms.
 import graph { UnionFind }
-import ../book { Skin, back, face_of, front, other_side }
+import ../book { Skin, back, face_of, front, has_sliver, lies_against_next, other_side, pages_on }
 import ../face { Edge, FaceIndex }
-import ./lining { Lining }
+import ../measures { is_wall }
 import ../mesh { Mesh }
+import ./lining { Lining }
 import ./surfaces { Crossing, Surfaces }
-import ./wedges { has_sliver, is_wall, lies_against_next, pages_on }
 
 // The skins that line each house that's sealed by faces of its own, or lacks only its floor.
 pub fn whole_houses(group: Mesh, ground: Set<FaceIndex>, slack: F64) -> List<List<Skin>> {

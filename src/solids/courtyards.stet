@@ -1,7 +1,7 @@
 // Tells which of a house's loops aren't gaps by themselves, but islands in a larger one.
-import ../book
-import ./gap { Gap }
+import ../measures { normal }
 import ../mesh { Mesh }
+import ./gap { Gap }
 
 // A loop that's the foot of a courtyard becomes an island of the smallest gap that goes round it.
 pub fn nested(house: Mesh, take loops: List<Gap>, slack: F64) -> List<Gap> {
@@ -44,7 +44,7 @@ fn is_yard(house: Mesh, ring: Gap) -> Bool {
   var lead = 0.0
   for side in ring.sides() {
     step = house.offset(side.from, side.to)
-    neighbor = book.normal(house, book.front(house.edges[side.edge()].first))
+    neighbor = normal(house, house.faces[house.edges[side.edge()].first])
     (onward, inward) = (step.cross(neighbor).normalize_or_zero(), ahead.cross(step))
 
     // A tie isn't enough, or half of a roof that's missing inside a parapet would count.

@@ -1,12 +1,12 @@
 // Decides which faces of a group go in which of its parts.
 import graph { UnionFind }
 import ../book { Skin, back, face_of, front, other_side }
-import ./lining { Lining }
 import ../mesh { Mesh }
-import ./missing { missing_triangles }
-import ./rows { Row, rows_of }
-import ./room_guess { RoomGuess }
 import ./closed_houses { whole_houses }
+import ./lining { Lining }
+import ./missing { missing_triangles }
+import ./room_guess { RoomGuess }
+import ./rows { Row, rows_of }
 import ./wedges { Wedge, Wedges }
 
 // A face goes to the part behind it as it arrived, and to the part in front of it turned over.

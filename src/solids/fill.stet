@@ -1,11 +1,10 @@
 // Fills a house's gaps. The geometry only proposes a filling, and `fits` decides whether it's used.
 part proofs/fill
 
-import ./courtyards { nested }
 import ../face { Edge, Face, Side, faces_on, is_twisted, twists_only_where }
-import ./gap { Gap }
-import ../holes { trace_holes }
 import ../mesh { Mesh }
+import ./courtyards { nested }
+import ./gap { loops_in }
 
 // The house's faces have to face outward already, unless it has no gap.
 pub fn fill_gaps(edit house: Mesh, slack: F64) {
@@ -38,15 +37,6 @@ spec fn is_fitting(filling: [Face], given: [Face]) -> Bool {
 
 spec fn are_compatible(one: Face, other: Face) -> Bool {
   one.sorted() != other.sorted() and every edge: Edge { not one.clashes_with(other, edge) }
-}
-
-pub fn loops_in(house: Mesh) -> List<Gap> {
-  var sides = List<Side>()
-  for edge, on in house.edges {
-    if on.count == 1 { sides.push(house.faces[on.first].side_on(edge).reversed()) }
-  }
-
-  trace_holes(sides).holes.map(rim => Gap(house, rim))
 }
 
 fn fits(house: Mesh, filling: [Face]) -> Bool {

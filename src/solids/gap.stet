@@ -1,9 +1,9 @@
 // The shape of a gap in a house, and the faces that would cover it.
 import vectors { Axis, Vec3 }
-import ./cover { Spot, Stretch }
 import ../face { Face, Side, VertexIndex }
-import ../holes { Hole }
+import ../holes { Hole, trace_holes }
 import ../mesh { Mesh }
+import ./cover { Spot, Stretch }
 
 // `rim` runs as a face would that fills it, and `normal` is twice as long as that face's area. An
 // island, such as a courtyard, stays uncovered.
@@ -16,6 +16,16 @@ pub fn Gap.new(house: Mesh, take rim: Hole) -> Gap {
   }
 
   Gap { rim, normal }
+}
+
+// Each loop of a mesh's open edges, as a gap with no islands.
+pub fn loops_in(house: Mesh) -> List<Gap> {
+  var sides = List<Side>()
+  for edge, on in house.edges {
+    if on.count == 1 { sides.push(house.faces[on.first].side_on(edge).reversed()) }
+  }
+
+  trace_holes(sides).holes.map(rim => Gap(house, rim))
 }
 
 pub fn Gap.sides(self) -> List<Side> { sides_of(@rim) + @islands.flat_map(sides_of) }

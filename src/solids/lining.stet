@@ -1,9 +1,9 @@
 // A lining is a set of skins that face one space, such as the inside of a house.
 import vectors { Vec3 }
 import ../book { Skin, back, face_of }
-import ../face { Edge, Face }
+import ../face { Edge, Face, rim_of }
+import ../measures { normal }
 import ../mesh { Mesh }
-import ../whole/outside { rim_of }
 
 // `volume` is positive if the skins go round their space, and negative if it goes round them.
 pub data Lining { skins: List<Skin>, is_sealed: Bool, volume: F64 }
@@ -30,8 +30,5 @@ fn volume(group: Mesh, faces: [Face], rim: [Edge]) -> F64 {
   }
 
   apex = if rim.is_empty() { moment } else { moment.scale(1.0 / length) }
-  faces.sum(each => {
-    normal = group.offset(each.a, each.b).cross(group.offset(each.a, each.c))
-    normal.dot(group.offset(origin, each.a) - apex)
-  })
+  faces.sum(each => normal(group, each).dot(group.offset(origin, each.a) - apex))
 }

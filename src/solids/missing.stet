@@ -1,10 +1,10 @@
 // Finds the single triangles that a group plainly lacks, so that it can be cut as if it were whole.
 import math { pi }
-import ../book { leaf }
+import ../book { least_blur }
 import ../face { Edge, Face, Side, VertexIndex }
-import ./gap { is_sliver }
+import ../measures { is_foot, is_wall, leaf, normal }
 import ../mesh { Mesh }
-import ./wedges { far_ends, is_foot, is_wall }
+import ./gap { is_sliver }
 
 // Each has three open edges, or two that come to a dead end at a party wall or the ground.
 pub fn missing_triangles(group: Mesh, slack: F64) -> List<Face> {
@@ -56,4 +56,44 @@ fn may_carry_house(group: Mesh) -> Bool {
       is_foot(group, wall, edge) and not is_wall(group, lid)
     })
   })
+}
+
+// Where open edges come to a dead end, the gap goes on along edges that have other faces. If it's a
+// triangle that's missing from a flat side, these are the edges where it would meet other sides.
+pub fn gap_edges(group: Mesh) -> Set<Edge> {
+  var dead_ends = far_ends(group)
+  dead_ends.retain((_, ends) => ends.size == 1)
+  var found = Set<Edge>()
+  for edge, on in group.edges {
+    if on.count == 1 { continue }
+    for (a, c) in [(edge.low, edge.high), (edge.high, edge.low)] {
+      ends = dead_ends.get(a) else continue
+      missing = Face { a, b: ends[0], c }
+      edges = missing.sides().map(side => side.edge())
+      if not group.edges.has(edges[1]) or group.has_face(missing) { continue }
+      if edges.any(each => group.edges[each].count == 1 and continues(group, missing, each)) {
+        found.extend(edges.filter(each => not continues(group, missing, each)))
+      }
+    }
+  }
+
+  found
+}
+
+// For each vertex that has open edges, where they lead.
+fn far_ends(group: Mesh) -> Map<VertexIndex, List<VertexIndex>> {
+  var found = Map<VertexIndex, List<VertexIndex>>()
+  for edge, on in group.edges {
+    if on.count != 1 { continue }
+    found.get_or_insert(edge.low, []).push(edge.high)
+    found.get_or_insert(edge.high, []).push(edge.low)
+  }
+
+  found
+}
+
+// Whether a face would be in the plane of the first face on one of its edges.
+fn continues(group: Mesh, missing: Face, edge: Edge) -> Bool {
+  (one, other) = (normal(group, missing), normal(group, group.faces[group.edges[edge].first]))
+  one.cross(other).length() < least_blur * one.length() * other.length()
 }

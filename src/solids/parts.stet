@@ -1,9 +1,9 @@
 // Makes the buildings that a finished group is sent as, when the caller has asked for solids.
 import ../building { Building, Part, make_up }
-import ./cut { Cut, Owners }
-import ./fill { fill_gaps }
 import ../geometry { Distance, Point, Triangle, count_either_way, max_coordinate }
 import ../mesh { Mesh, is_corner }
+import ./cut { Cut, Owners }
+import ./fill { fill_gaps }
 import ./rows { Row }
 
 // The parts come in the order of their east ends.

@@ -5,12 +5,12 @@
 // courtyard, and doesn't say whose wall is whose.
 import graph { UnionFind }
 import vectors { Vec2 }
-import ../book { Skin, back, face_of, front, other_side }
+import ../book { Skin, back, face_of, front, other_side, skin_normal }
 import ../face { FaceIndex, VertexIndex }
 import ../geometry { max_coordinate }
+import ../measures { is_foot, is_steep }
 import ../mesh { Mesh }
-import ../whole/outline { is_steep }
-import ./wedges { Wedge, Wedges, is_foot }
+import ./wedges { Wedge, Wedges }
 
 // A fin that isn't upright counts as ground.
 pub type Role = outer | party | ground
@@ -166,7 +166,7 @@ fn Layout.borders(self, group: Mesh, around: Wedges) -> Map<Lid, Border> {
     [wall, lid] = if around.is_wall(wedge.one) { wedge.skins() } else { [wedge.other, wedge.one] }
     (from, to) = (group.offset(0, wedge.edge.low).xy(), group.offset(0, wedge.edge.high).xy())
     (middle, across) = ((from + to).scale(0.5), Vec2 { x: from.y - to.y, y: to.x - from.x })
-    normal = across.scale(if across.dot(book.normal(group, wall).xy()) < 0.0 { -1.0 } else { 1.0 })
+    normal = across.scale(if across.dot(skin_normal(group, wall).xy()) < 0.0 { -1.0 } else { 1.0 })
     key = Lid { space: @space_of[lid], piece: @piece(lid), is_roof: around.is_ceiling(group, lid) }
     edit border = borders.get_or_insert(key, Border {})
     border.count += 1.0

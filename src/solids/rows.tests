@@ -2,9 +2,9 @@
 import random
 import ../geometry { Triangle }
 import ../houses { Terrace, floorless }
-import ./parts { parts_of }
 import ../shapes { at, flipped, mesh_of, moved, tri }
 import ../solids { Solid, only, sent }
+import ./parts { parts_of }
 
 // Its gap runs from the floor up into the south wall, so it isn't filled.
 fn ruin(x: Int, y: Int = 0) -> List<Triangle> { floorless(x, y)[..2] + floorless(x, y)[4..] }

@@ -7,12 +7,11 @@
 // A surface also counts as closed at a crack, and where its walls stand on nothing or on the
 // ground.
 import graph { UnionFind }
-import ../book { face_of, opening_after }
+import ../book { face_of, has_sliver, lies_against_next, opening_after, pages_on }
 import ../face { Edge, FaceIndex }
-import ./fill { loops_in }
-import ./gap { is_sliver }
+import ../measures { is_foot, is_wall }
 import ../mesh { Mesh }
-import ./wedges { has_sliver, is_foot, is_wall, lies_against_next, pages_on }
+import ./gap { is_sliver, loops_in }
 
 // It goes by the number of one of its faces.
 type Surface = Size

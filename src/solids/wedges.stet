@@ -4,11 +4,14 @@
 // can't say which comes first. So each is put on the side of the house that it's joined to.
 import graph { UnionFind }
 import math { pi }
-import ../book { Page, Skin, face_of, opening_after, other_side }
+import ../book {
+  Skin, blur_after, face_of, has_sliver, lies_against_next, opening_after, other_side, pages_on,
+  skin_normal,
+}
 import ../face { Edge, Face, FaceIndex, Side, VertexIndex }
+import ../measures { is_wall }
 import ../mesh { Mesh }
-import ../whole/outline { is_steep }
-import ../whole/party_walls
+import ./missing { gap_edges }
 
 // From the narrowest to the widest. A fold is the crack between faces that lie against each other.
 pub type Bend = fold | sharp | blunt | straight | outside
@@ -25,7 +28,7 @@ pub type Wedges {
   // These leave out the folds, and every skin that lies against another face.
   pub readonly all: List<Wedge>,
   pub readonly folds: List<Wedge> = [],
-  // For each face, whether it's upright. Any other is a lid, such as a roof or a floor.
+  // For each face, whether it's a wall.
   walls: List<Bool>,
 }
 
@@ -45,88 +48,14 @@ pub fn Wedges.new(group: Mesh, slack: F64) -> Wedges {
   found
 }
 
-// Where open edges come to a dead end, the gap goes on along edges that have other faces. If it's a
-// triangle that's missing from a flat side, these are the edges where it would meet other sides.
-fn gap_edges(group: Mesh) -> Set<Edge> {
-  var dead_ends = far_ends(group)
-  dead_ends.retain((_, ends) => ends.size == 1)
-  var found = Set<Edge>()
-  for edge, on in group.edges {
-    if on.count == 1 { continue }
-    for (a, c) in [(edge.low, edge.high), (edge.high, edge.low)] {
-      ends = dead_ends.get(a) else continue
-      missing = Face { a, b: ends[0], c }
-      edges = missing.sides().map(side => side.edge())
-      if not group.edges.has(edges[1]) or group.has_face(missing) { continue }
-      if edges.any(each => group.edges[each].count == 1 and continues(group, missing, each)) {
-        found.extend(edges.filter(each => not continues(group, missing, each)))
-      }
-    }
-  }
-
-  found
-}
-
-// For each vertex that has open edges, where they lead.
-pub fn far_ends(group: Mesh) -> Map<VertexIndex, List<VertexIndex>> {
-  var found = Map<VertexIndex, List<VertexIndex>>()
-  for edge, on in group.edges {
-    if on.count != 1 { continue }
-    found.get_or_insert(edge.low, []).push(edge.high)
-    found.get_or_insert(edge.high, []).push(edge.low)
-  }
-
-  found
-}
-
-// Whether a face would be in the plane of the first face on one of its edges.
-fn continues(group: Mesh, missing: Face, edge: Edge) -> Bool {
-  one = group.offset(missing.a, missing.b).cross(group.offset(missing.a, missing.c))
-  other = book.normal(group, book.front(group.edges[edge].first))
-  one.cross(other).length() < least_blur * one.length() * other.length()
-}
-
-pub fn is_wall(group: Mesh, at: Size) -> Bool { party_walls.tilt(group, group.faces[at]) <= 0.0 }
-
-// Whether a face is a wall that rises from this edge.
-pub fn is_foot(group: Mesh, at: FaceIndex, edge: Edge) -> Bool {
-  not is_steep(group.offset(edge.low, edge.high))
-    and book.leaf(group, group.faces[at], edge).z > 0.0
-    and is_wall(group, at)
-}
-
 pub fn Wedges.is_wall(self, skin: Skin) -> Bool { @walls[face_of(skin)] }
 
 pub fn Wedges.is_ceiling(self, group: Mesh, skin: Skin) -> Bool {
-  not @is_wall(skin) and book.normal(group, skin).z < 0.0
+  not @is_wall(skin) and skin_normal(group, skin).z < 0.0
 }
 
 pub fn Wedges.joins_wall_to_lid(self, wedge: Wedge) -> Bool {
   wedge.is_inside() and @is_wall(wedge.one) != @is_wall(wedge.other)
-}
-
-// Two degrees, for models that were rounded more coarsely than their tolerance.
-const least_blur = pi / 90.0
-
-// A face with more blur than this is a sliver, which may look any way.
-const most_blur = pi / 5.0
-
-// These faces in their order around an edge.
-pub fn pages_on(group: Mesh, edge: Edge, faces: [FaceIndex], slack: F64) -> List<Page> {
-  length = group.offset(edge.low, edge.high).length()
-  var pages = faces.map(at => Page(group, group.faces[at], edge, at).sharpened(slack / length))
-  pages.sort_by(page => page.angle)
-  pages
-}
-
-pub fn has_sliver(pages: [Page]) -> Bool { pages.any(page => page.blur > most_blur) }
-
-fn blur_after(pages: [Page], i: Int) -> F64 {
-  least_blur + pages[i].blur + pages[(i + 1) % pages.size].blur
-}
-
-pub fn lies_against_next(pages: [Page], i: Int) -> Bool {
-  opening_after(pages, i) <= blur_after(pages, i)
 }
 
 fn Wedges.read(edit self, group: Mesh, edge: Edge, faces: [FaceIndex], slack: F64) {

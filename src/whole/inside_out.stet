@@ -5,7 +5,7 @@ import graph { UnionFind }
 import ../book { back, front }
 import ../face { FaceIndex }
 import ./outside { Facing }
-import ./party_walls { Room, PartyWalls }
+import ./party_walls { PartyWalls, Room }
 
 // A patch, and whether it now has its back to its block's rooms.
 data Member { patch: Size, is_outward: Bool }

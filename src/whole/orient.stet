@@ -5,12 +5,12 @@
 // at a seam, since a party wall may not be able to agree with both of its houses.
 part orient_walls, proofs/orient
 
-import ./inside_out
 import ../face {
   Edge, Face, FaceIndex, faces_on, has_only_forced_twists, is_seam, is_turning_of, is_twisted,
   keeps_outer_faces, twists_only_seams, twists_only_where,
 }
 import ../mesh { Mesh, are_paired }
+import ./inside_out
 import ./outside
 import ./party_walls { PartyWalls, Seam }
 

@@ -3,8 +3,8 @@
 // Two edges are in the same tangle if a loop can run along both without passing a vertex twice. A
 // tangle's hole is its outline, as seen from above. Seams count here as open edges do.
 import graph { Network, UnionFind }
-import vectors { Vec3 }
 import ../face { Edge, Side, VertexIndex }
+import ../measures { is_steep }
 import ../mesh { Mesh }
 
 // The edges that are left out of their tangle's holes.
@@ -146,8 +146,6 @@ fn bearing(building: Mesh, neighbors: Map<VertexIndex, List<VertexIndex>>, first
   ahead = building.offset(first.from, side.to)
   ahead.y.atan2(ahead.x)
 }
-
-pub fn is_steep(step: Vec3<F64>) -> Bool { step.z.abs() > step.x.hypot(step.y) }
 
 // Twice the area inside a closed walk, which is negative if it runs clockwise as seen from above.
 fn plan_area(building: Mesh, walk: [Side]) -> F64 {

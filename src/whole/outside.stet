@@ -5,10 +5,10 @@
 import big { Integer }
 import graph { UnionFind }
 import vectors { Vec3 }
-import ../face { Edge, Face }
+import ../book { Page, back, front, opening_after }
+import ../face { Edge, Face, rim_of }
 import ../geometry { Triangle }
 import ../mesh { Mesh }
-import ../book { Page, back, front, opening_after }
 import ./rays { Facet, Obstacles, Ray }
 
 // Faces that have been turned to agree with each other.
@@ -156,21 +156,6 @@ fn rays_from(facet: Facet, way: F64) -> List<Ray> {
   out = (b - a).cross(c - a).normalize_or_zero().scale(way)
   from = (a + b + c).scale(1.0 / 3.0) + out.scale(breadth(facet) * 1e-5)
   [0.0, 20.0, -20.0].map(climb => Ray { from, direction: Vec3 { ..out, z: out.z + climb } })
-}
-
-// The edges that a patch runs along more often in one direction than in the other, and by how
-// much.
-pub fn rim_of(faces: [Face]) -> Map<Edge, Int> {
-  var unbalanced = Map<Edge, Int>()
-  for each in faces {
-    for side in each.sides() {
-      edit balance = unbalanced.get_or_insert(side.edge(), 0)
-      balance += if side.from < side.to { 1 } else { -1 }
-      if balance == 0 { unbalanced.swap_remove(side.edge()) }
-    }
-  }
-
-  unbalanced
 }
 
 // Six times the signed volume between a triangle and the plane z = 0. It may not fit in an i128.

@@ -1,9 +1,9 @@
 // Which way whole houses face, when their neighbors aren't just like them.
 import random { Rng }
 import ../geometry { Point }
+import ../shapes { at, cube, flipped, mesh_of, tri }
 import ./orient
 import ./party_walls { PartyWalls }
-import ../shapes { at, cube, flipped, mesh_of, tri }
 
 const meter = 1_000_000
 

@@ -7,6 +7,7 @@ import graph { UnionFind }
 import math { pi }
 import ../book { Page, Skin, back, face_of, front, opening_after }
 import ../face { Edge, Face, FaceIndex, faces_on }
+import ../measures { tilt }
 import ../mesh { Mesh, are_paired }
 
 // The space in a house. It goes by the number of one of its skins.
@@ -111,16 +112,6 @@ fn Survey.new(building: Mesh) -> Survey {
   }
 
   survey
-}
-
-// The sine of 5 degrees.
-const max_lean = 0.087
-
-// It's positive unless the face is upright. It grows with the face's area, so that a sliver, which
-// may look any way, counts for nothing in a sum.
-pub fn tilt(building: Mesh, given: Face) -> F64 {
-  normal = building.offset(given.a, given.b).cross(building.offset(given.a, given.c))
-  normal.z.abs() - max_lean * normal.length()
 }
 
 fn Survey.is_upright(self, skin: Skin) -> Bool { @tilts[face_of(skin)] <= 0.0 }
