@@ -2,7 +2,7 @@
 import math { pi, tau }
 import vectors { Vec3 }
 import ./face { Edge, Face, FaceIndex, VertexIndex }
-import ./measures { normal }
+import ./measures { Slack, normal }
 import ./mesh { Mesh }
 
 // A skin is one side of a surface, which may be a single face or a patch of them.
@@ -85,7 +85,7 @@ pub const least_blur = pi / 90.0
 const most_blur = pi / 5.0
 
 // These faces in their order around an edge.
-pub fn pages_on(group: Mesh, edge: Edge, faces: [FaceIndex], slack: F64) -> List<Page> {
+pub fn pages_on(group: Mesh, edge: Edge, faces: [FaceIndex], slack: Slack) -> List<Page> {
   length = group.offset(edge.low, edge.high).length()
   var pages = faces.map(at => Page(group, group.faces[at], edge, at).sharpened(slack / length))
   pages.sort_by(page => page.angle)

@@ -3,7 +3,16 @@
 // These are floats, and only guide choices. Whatever has to be exact is in geometry.stet.
 import vectors { Vec3 }
 import ./face { Edge, Face, FaceIndex }
+import ./geometry { Distance }
 import ./mesh { Mesh }
+
+// How far a vertex may be from its true place, in millionths. The corners of a flat wall or a level
+// floor only almost meet, so the code for solids allows this much when it asks whether vertices are
+// in a plane, in a line or equally high, and how sure an angle is.
+pub type Slack = F64
+
+// Even with no tolerance, the model's coordinates were rounded to millionths.
+pub fn slack_for(tolerance: Distance) -> Slack { F64(tolerance + 2) }
 
 // The way that a face's front looks. It's twice as long as the face's area.
 pub fn normal(building: Mesh, given: Face) -> Vec3<F64> {

@@ -2,15 +2,15 @@
 import graph { UnionFind }
 import ../book { Skin, back, face_of, front, has_sliver, lies_against_next, other_side, pages_on }
 import ../face { Edge, FaceIndex }
-import ../measures { is_wall }
+import ../measures { Slack, is_wall }
 import ../mesh { Mesh }
 import ./lining { Lining }
 import ./surfaces { Crossing, Surfaces }
 
 // The skins that line each house that's sealed by faces of its own, or lacks only its floor.
-pub fn whole_houses(group: Mesh, ground: Set<FaceIndex>, slack: F64) -> List<List<Skin>> {
+pub fn whole_houses(group: Mesh, ground: Set<FaceIndex>, slack: Slack) -> List<List<Skin>> {
   var followed = Surfaces(group, ground, slack)
-  var houses = inner_sides(group, followed, slack)
+  var houses = inner_sides(group, followed)
   if followed.crossings.is_empty() or houses.is_empty() { return houses }
 
   var house_of: List<Size?> = List.filled(2 * group.faces.size, none)
@@ -31,7 +31,7 @@ pub fn whole_houses(group: Mesh, ground: Set<FaceIndex>, slack: F64) -> List<Lis
 }
 
 // This leaves out a surface that has only one side, holds nothing, or may go on into a paved yard.
-fn inner_sides(group: Mesh, followed: Surfaces, slack: F64) -> List<List<Skin>> {
+fn inner_sides(group: Mesh, followed: Surfaces) -> List<List<Skin>> {
   is_closed = followed.closed_faces()
   if not is_closed.has(true) { return [] }
   var joined = UnionFind.new()
@@ -51,29 +51,28 @@ fn inner_sides(group: Mesh, followed: Surfaces, slack: F64) -> List<List<Skin>> 
 
   sides.filter_map((_, skins) => {
     Lining { is_sealed, volume, .. } = Lining(group, skins)
-    if volume == 0.0 or (not is_sealed and has_paving(group, skins, followed.feet, slack)) {
-      return none
-    }
+    if volume == 0.0 or (not is_sealed and has_paving(group, skins, followed)) { return none }
 
     if volume > 0.0 { copy skins } else { skins.map(other_side) }
   })
 }
 
 // Whether any of its lids is as low as the lowest of its feet.
-fn has_paving(group: Mesh, skins: [Skin], feet: Set<Edge>, slack: F64) -> Bool {
+fn has_paving(group: Mesh, skins: [Skin], followed: Surfaces) -> Bool {
   var foot_heights = List<Int>(), lid_heights = List<Int>()
   for at in skins.map(face_of) {
     is_lid = not is_wall(group, at)
     for side in group.faces[at].sides() {
       height = group.vertices.key_at(side.from).z
       if is_lid { lid_heights.push(height) }
-      if feet.has(side.edge()) {
+      if followed.feet.has(side.edge()) {
         foot_heights.push(min(height, group.vertices.key_at(side.to).z))
       }
     }
   }
 
-  foot_heights.min() is some(foot) and lid_heights.any(height => F64(height - foot) <= slack)
+  foot_heights.min() is some(foot)
+    and lid_heights.any(height => F64(height - foot) <= followed.slack)
 }
 
 fn join_skins(edit joined: UnionFind, group: Mesh, edge: Edge, faces: [FaceIndex; 2]) {
@@ -91,7 +90,7 @@ fn doubtful_faces(
   crossings: [Crossing],
   walls: [FaceIndex],
   house_of: [Size?],
-  slack: F64,
+  slack: Slack,
 ) -> List<FaceIndex> {
   // Two walls that lie against each other are no house, and one that's here twice may be two.
   var found = List<FaceIndex>(), seen = Set<Size>(), faces = copy walls

@@ -4,11 +4,11 @@ import ../mesh { Mesh }
 import ./gap { Gap }
 
 // A loop that's the foot of a courtyard becomes an island of the smallest gap that goes round it.
-pub fn nested(house: Mesh, take loops: List<Gap>, slack: F64) -> List<Gap> {
+pub fn nested(house: Mesh, take loops: List<Gap>) -> List<Gap> {
   var gaps = List<Gap>(), yards = List<Gap>()
   for each in take loops {
     // A crack may seem to look any way.
-    is_island = is_yard(house, each) and each.crack_end(house, slack) is none
+    is_island = is_yard(house, each) and each.crack_end(house) is none
     if is_island { yards.push(each) } else { gaps.push(each) }
   }
 
@@ -18,10 +18,10 @@ pub fn nested(house: Mesh, take loops: List<Gap>, slack: F64) -> List<Gap> {
   var is_placed = List.filled(yards.size, false)
   for edit outer in gaps {
     xs = outer.rim.map(vertex => F64(house.vertices.key_at(vertex).x)).sorted_by(x => x)
-    first = yards.partition_point(yard => start_x(house, yard) < xs[0] - slack)
-    end = yards.partition_point(yard => start_x(house, yard) <= xs[xs.size - 1] + slack)
+    first = yards.partition_point(yard => start_x(house, yard) < xs[0] - outer.slack)
+    end = yards.partition_point(yard => start_x(house, yard) <= xs[xs.size - 1] + outer.slack)
     for at in first..end {
-      if is_placed[at] or not outer.surrounds(house, yards[at], slack) { continue }
+      if is_placed[at] or not outer.surrounds(house, yards[at]) { continue }
       outer.islands.push(yards[at].rim)
       is_placed[at] = true
     }

@@ -1,6 +1,7 @@
 // Decides which faces of a group go in which of its parts.
 import graph { UnionFind }
 import ../book { Skin, back, face_of, front, other_side }
+import ../measures { Slack }
 import ../mesh { Mesh }
 import ./closed_houses { whole_houses }
 import ./lining { Lining }
@@ -15,7 +16,7 @@ pub data Owners { behind: Size?, in_front: Size? } where behind != in_front
 // The parts are numbered from 0. The houses come first, and `rows` has the row of each.
 pub data Cut { owners: List<Owners>, rows: List<Row>, part_count: Size }
 
-pub fn Cut.new(group: Mesh, slack: F64) -> Cut {
+pub fn Cut.new(group: Mesh, slack: Slack) -> Cut {
   claim result.owners.size == group.faces.size
 
   (houses, folds) = if group.is_closed() {
@@ -59,7 +60,7 @@ fn closed_surfaces(group: Mesh) -> List<List<Skin>> {
 }
 
 // The missing triangles only help to find the houses. Each house's own gaps are filled later.
-fn as_if_whole(group: Mesh, slack: F64) -> (List<List<Skin>>, List<Wedge>) {
+fn as_if_whole(group: Mesh, slack: Slack) -> (List<List<Skin>>, List<Wedge>) {
   missing = missing_triangles(group, slack)
   if missing.is_empty() { return houses_and_folds(group, slack) }
 
@@ -73,7 +74,7 @@ fn as_if_whole(group: Mesh, slack: F64) -> (List<List<Skin>>, List<Wedge>) {
 }
 
 // The houses come in the order of their first faces.
-fn houses_and_folds(group: Mesh, slack: F64) -> (List<List<Skin>>, List<Wedge>) {
+fn houses_and_folds(group: Mesh, slack: Slack) -> (List<List<Skin>>, List<Wedge>) {
   var houses = whole_houses(group, Set(), slack)
   is_all = houses.sum(skins => skins.size) == group.faces.size
 
@@ -83,7 +84,7 @@ fn houses_and_folds(group: Mesh, slack: F64) -> (List<List<Skin>>, List<Wedge>) 
   around = Wedges(group, slack)
   if is_all { return (houses, around.folds) }
 
-  guess = RoomGuess(group, around, slack)
+  guess = RoomGuess(group, around)
   ground = guess.ground()
   if not ground.is_empty() { houses = whole_houses(group, ground, slack) }
   houses.append(other_houses(group, around, guess, houses))

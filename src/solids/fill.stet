@@ -2,17 +2,18 @@
 part proofs/fill
 
 import ../face { Edge, Face, Side, faces_on, is_twisted, twists_only_where }
+import ../measures { Slack }
 import ../mesh { Mesh }
 import ./courtyards { nested }
 import ./gap { loops_in }
 
 // The house's faces have to face outward already, unless it has no gap.
-pub fn fill_gaps(edit house: Mesh, slack: F64) {
+pub fn fill_gaps(edit house: Mesh, slack: Slack) {
   claim identical(house.vertices, old house.vertices)
   claim is_filling_of(house.faces, old house.faces)
 
-  for opening in nested(house, loops_in(house), slack) {
-    filling = opening.filling(house, slack) else continue
+  for opening in nested(house, loops_in(house, slack)) {
+    filling = opening.filling(house) else continue
     if fits(house, filling) { add_filling(edit house, filling) }
   }
 }

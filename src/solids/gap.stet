@@ -2,30 +2,31 @@
 import vectors { Axis, Vec3 }
 import ../face { Face, Side, VertexIndex }
 import ../holes { Hole, trace_holes }
+import ../measures { Slack }
 import ../mesh { Mesh }
 import ./cover { Spot, Stretch }
 
 // `rim` runs as a face would that fills it, and `normal` is twice as long as that face's area. An
 // island, such as a courtyard, stays uncovered.
-pub data Gap { rim: Hole, normal: Vec3<F64>, islands: List<Hole> = [] }
+pub data Gap { rim: Hole, normal: Vec3<F64>, slack: Slack, islands: List<Hole> = [] }
 
-pub fn Gap.new(house: Mesh, take rim: Hole) -> Gap {
+pub fn Gap.new(house: Mesh, take rim: Hole, slack: Slack) -> Gap {
   var normal = Vec3<F64>.zero()
   for side in sides_of(rim) {
     normal += house.offset(rim[0], side.from).cross(house.offset(side.from, side.to))
   }
 
-  Gap { rim, normal }
+  Gap { rim, normal, slack }
 }
 
 // Each loop of a mesh's open edges, as a gap with no islands.
-pub fn loops_in(house: Mesh) -> List<Gap> {
+pub fn loops_in(house: Mesh, slack: Slack) -> List<Gap> {
   var sides = List<Side>()
   for edge, on in house.edges {
     if on.count == 1 { sides.push(house.faces[on.first].side_on(edge).reversed()) }
   }
 
-  trace_holes(sides).holes.map(rim => Gap(house, rim))
+  trace_holes(sides).holes.map(rim => Gap(house, rim, slack))
 }
 
 pub fn Gap.sides(self) -> List<Side> { sides_of(@rim) + @islands.flat_map(sides_of) }
@@ -36,27 +37,26 @@ fn sides_of(ring: Hole) -> List<Side> {
 
 const max_edges = 2000
 
-// `slack` is how far a vertex may be out of place.
-pub fn Gap.filling(self, house: Mesh, slack: F64) -> List<Face>? {
+pub fn Gap.filling(self, house: Mesh) -> List<Face>? {
   sides = @sides()
   if sides.size > max_edges { return none }
   if sides.size == 3 { return fan(@rim, 0) }
 
-  if @is_level_with(house, sides.map(side => side.from), slack) {
+  if @is_level_with(house, sides.map(side => side.from)) {
     if @covered(house, sides, @view()) is some(faces) { return faces }
-  } else if not sides.any(side => is_upright(house.offset(side.from, side.to), slack)) {
+  } else if not sides.any(side => @is_upright(house.offset(side.from, side.to))) {
     if @covered(house, sides, from_above) is some(faces) { return faces }
   }
 
-  if @islands.is_empty() { fan(@rim, try @crack_end(house, slack)) } else { none }
+  if @islands.is_empty() { fan(@rim, try @crack_end(house)) } else { none }
 }
 
 // Whether another loop runs the other way inside this one, in its plane or as seen from above.
-pub fn Gap.surrounds(self, house: Mesh, inner: Gap, slack: F64) -> Bool {
+pub fn Gap.surrounds(self, house: Mesh, inner: Gap) -> Bool {
   view = @view()
   if @normal.component(view) * inner.normal.component(view) >= 0.0 { return false }
   are_lids = view == from_above and inner.view() == from_above
-  if not are_lids and not @is_level_with(house, inner.rim, slack) { return false }
+  if not are_lids and not @is_level_with(house, inner.rim) { return false }
 
   // A rim that's too long to fill would be too slow to try against each of many courtyards.
   @rim.size > max_edges
@@ -72,7 +72,7 @@ const from_above: Axis = 2
 fn Gap.view(self) -> Axis { Vec3 { ..@normal, z: 4.0 * @normal.z }.dominant_axis() }
 
 // Whether the vertices are in one plane that looks the way that the gap does.
-fn Gap.is_level_with(self, house: Mesh, vertices: [VertexIndex], slack: F64) -> Bool {
+fn Gap.is_level_with(self, house: Mesh, vertices: [VertexIndex]) -> Bool {
   (ahead, size) = (@normal.normalize_or_zero(), @normal.length().sqrt())
   var low = 0.0, high = 0.0
   for vertex in vertices {
@@ -81,12 +81,12 @@ fn Gap.is_level_with(self, house: Mesh, vertices: [VertexIndex], slack: F64) -> 
   }
 
   // The tolerance may be finer than the model's rounding, or as coarse as the gap itself.
-  high - low <= (2.0 * slack).clamp(size / 1000.0, size / 10.0)
+  high - low <= (2.0 * @slack).clamp(size / 1000.0, size / 10.0)
 }
 
 // As seen from above, a gap meets itself at such an edge.
-fn is_upright(step: Vec3<F64>, slack: F64) -> Bool {
-  step.xy().length() <= min(slack, step.z.abs() / 10.0)
+fn Gap.is_upright(self, step: Vec3<F64>) -> Bool {
+  step.xy().length() <= min(@slack, step.z.abs() / 10.0)
 }
 
 fn Gap.covered(self, house: Mesh, sides: [Side], view: Axis) -> List<Face>? {
@@ -105,16 +105,16 @@ fn Gap.spot(self, house: Mesh, vertex: VertexIndex, view: Axis) -> Spot {
 }
 
 // A crack's vertices are in a line, as at a T-junction. This is the place in the rim of one end.
-pub fn Gap.crack_end(self, house: Mesh, slack: F64) -> Size? {
+pub fn Gap.crack_end(self, house: Mesh) -> Size? {
   at = try @rim.find_max_by(vertex => house.offset(@rim[0], vertex).length())
   arms = @rim.map(vertex => house.offset(@rim[at], vertex))
   line = try arms.max_by(arm => arm.length())
-  width = min(slack, line.length() / 100.0)
+  width = min(@slack, line.length() / 100.0)
   if arms.all(arm => arm.cross(line).length() <= width * line.length()) { at } else { none }
 }
 
-pub fn is_sliver(house: Mesh, given: Face, slack: F64) -> Bool {
-  Gap(house, [given.a, given.b, given.c]).crack_end(house, slack) is not none
+pub fn is_sliver(house: Mesh, given: Face, slack: Slack) -> Bool {
+  Gap(house, [given.a, given.b, given.c], slack).crack_end(house) is not none
 }
 
 fn fan(ring: Hole, from: Size) -> List<Face> {

@@ -2,12 +2,12 @@
 import math { pi }
 import ../book { least_blur }
 import ../face { Edge, Face, Side, VertexIndex }
-import ../measures { is_foot, is_wall, leaf, normal }
+import ../measures { Slack, is_foot, is_wall, leaf, normal }
 import ../mesh { Mesh }
 import ./gap { is_sliver }
 
 // Each has three open edges, or two that come to a dead end at a party wall or the ground.
-pub fn missing_triangles(group: Mesh, slack: F64) -> List<Face> {
+pub fn missing_triangles(group: Mesh, slack: Slack) -> List<Face> {
   var found = Set<Face>()
   ends_at = far_ends(group)
   for b, ends in ends_at {
@@ -23,7 +23,7 @@ pub fn missing_triangles(group: Mesh, slack: F64) -> List<Face> {
 
 // Three open edges may also be the outline of the ground or the feet of a courtyard's walls, and
 // two may be of different gaps.
-fn is_gap(group: Mesh, missing: Face, slack: F64) -> Bool {
+fn is_gap(group: Mesh, missing: Face, slack: Slack) -> Bool {
   // A crack's face could look any way, and would mislead the guess at the rooms.
   if is_sliver(group, missing, slack) { return false }
 

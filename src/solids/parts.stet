@@ -1,6 +1,7 @@
 // Makes the buildings that a finished group is sent as, when the caller has asked for solids.
 import ../building { Building, Part, make_up }
 import ../geometry { Distance, Point, Triangle, count_either_way, max_coordinate }
+import ../measures { Slack, slack_for }
 import ../mesh { Mesh, is_corner }
 import ./cut { Cut, Owners }
 import ./fill { fill_gaps }
@@ -11,8 +12,7 @@ pub fn parts_of(group: Mesh, number: Int, tolerance: Distance) -> List<Building>
   claim make_up(result, group)
   claim every each in result { each.as_part?.group == number }
 
-  // Even with no tolerance, coordinates were rounded to millionths.
-  slack = F64(tolerance + 2)
+  slack = slack_for(tolerance)
   all = drafts(group, Cut(group, slack))
   righted = righted_rows(all, slack)
   var parts = List<Building>()
@@ -125,7 +125,7 @@ fn Draft.add(edit self, given: Triangle, is_turned: Bool, is_shared: Bool) {
 }
 
 // The rows that arrived inside out, and have a house that closes and so shows their outside.
-fn righted_rows(all: [Draft], slack: F64) -> Set<Row> {
+fn righted_rows(all: [Draft], slack: Slack) -> Set<Row> {
   var righted = Set<Row>()
   for draft in all {
     row = draft.row else continue
@@ -136,7 +136,7 @@ fn righted_rows(all: [Draft], slack: F64) -> Set<Row> {
   righted
 }
 
-fn Draft.finished(self, group: Int, righted: Set<Row>, slack: F64) -> Building {
+fn Draft.finished(self, group: Int, righted: Set<Row>, slack: Slack) -> Building {
   claim result.as_part?.group == group and result.halves() == @halves()
   claim every given: Triangle { result.halves_of(given) == @halves_of(given) }
   claim every vertex in result.vertices { @has_corner(vertex) }
@@ -168,7 +168,7 @@ fn Draft.finished(self, group: Int, righted: Set<Row>, slack: F64) -> Building {
   sent
 }
 
-fn Draft.filled(self, slack: F64) -> Mesh {
+fn Draft.filled(self, slack: Slack) -> Mesh {
   claim (@own + @shared).is_prefix_of(result.triangles())
   claim every point: Point { result.vertices.has(point) == @has_corner(point) }
 

@@ -8,7 +8,7 @@ import vectors { Vec2 }
 import ../book { Skin, back, face_of, front, other_side, skin_normal }
 import ../face { FaceIndex, VertexIndex }
 import ../geometry { max_coordinate }
-import ../measures { is_foot, is_steep }
+import ../measures { Slack, is_foot, is_steep }
 import ../mesh { Mesh }
 import ./wedges { Wedge, Wedges }
 
@@ -29,12 +29,12 @@ pub fn RoomGuess.ground(self) -> Set<FaceIndex> {
   found
 }
 
-pub fn RoomGuess.new(group: Mesh, around: Wedges, slack: F64) -> RoomGuess {
+pub fn RoomGuess.new(group: Mesh, around: Wedges) -> RoomGuess {
   layout = Layout(group, around)
-  kinds = layout.kinds(group, around, slack)
+  kinds = layout.kinds(group, around)
   faces_room = layout.space_of.map(space => kinds[space] is not :air)
   misfits = layout.misfits(group, around, kinds)
-  var is_party = layout.party_pieces(group, around, kinds, slack)
+  var is_party = layout.party_pieces(group, around, kinds)
   for (_, piece) in misfits { is_party[piece] = true }
   may_be_ground = layout.loose_pieces(group, around)
   roles = List.filled_by(group.faces.size, at => {
@@ -118,10 +118,10 @@ type Kind = air | roofed | roofless
 
 // A space is a room if its walls go round a roof or floor. Around the ground or under eaves, they
 // go the other way.
-fn Layout.kinds(self, group: Mesh, around: Wedges, slack: F64) -> List<Kind> {
+fn Layout.kinds(self, group: Mesh, around: Wedges) -> List<Kind> {
   var areas = List.filled(@space_of.size, 0.0), has_roof = List.filled(@space_of.size, false)
   for lid, border in @borders(group, around) {
-    area = border.area(slack)
+    area = border.area(around.slack)
     areas[lid.space] += area
     if lid.is_roof and area > 0.0 { has_roof[lid.space] = true }
   }
@@ -181,14 +181,14 @@ fn Layout.borders(self, group: Mesh, around: Wedges) -> Map<Lid, Border> {
 
 // The area between the edges and their middle, which is negative if the walls face away from it.
 // It's 0 if they're in a line, as a fin's are.
-fn Border.area(self, slack: F64) -> F64 {
+fn Border.area(self, slack: Slack) -> F64 {
   area = (@middles.dot(@normals) / @count - @flux) / 2.0
   if area.abs() > @length * min(slack, @length / 1000.0) { area } else { 0.0 }
 }
 
 // A party wall has a different room on each side. So have the walls of a porch, or of a well in a
 // roof, so it also needs a crowded edge, or to stand between a house and a yard at its foot.
-fn Layout.party_pieces(self, group: Mesh, around: Wedges, kinds: [Kind], slack: F64) -> List<Bool> {
+fn Layout.party_pieces(self, group: Mesh, around: Wedges, kinds: [Kind]) -> List<Bool> {
   var is_crowded = List.filled(@piece_of.size, false)
   for wedge in around.all {
     if wedge.is_hinge { continue }
@@ -211,8 +211,8 @@ fn Layout.party_pieces(self, group: Mesh, around: Wedges, kinds: [Kind], slack: 
 
     // A porch's roof isn't low enough to be paving, and a house goes down past a well in its roof.
     is_yard = kinds[space] is :roofless
-      and F64(paving[space] - feet[behind]) <= slack
-      and F64(feet[behind] - feet[space]) <= slack
+      and F64(paving[space] - feet[behind]) <= around.slack
+      and F64(feet[behind] - feet[space]) <= around.slack
     if is_yard or is_crowded[@piece(skin)] { is_party[@piece(skin)] = true }
   }
 

@@ -8,7 +8,7 @@ fn expect_roles(terrace: Terrace, ground: [Triangle] = [], seed: u64? = none) {
   var rng = random.new(seed else u64(each(0..10))), given = terrace.outer + terrace.party + ground
   rng.shuffle(edit given)
   group = mesh_of(given.map(one => if rng.chance(0.5) { flipped(one) } else { one }))
-  expect RoomGuess(group, Wedges(group, 10_000.0), 10_000.0).roles == given.map(one => {
+  expect RoomGuess(group, Wedges(group, 10_000.0)).roles == given.map(one => {
     if ground.has(one) { return Role.ground }
     if terrace.party.has(one) { Role.party } else { Role.outer }
   })

@@ -9,7 +9,7 @@
 import graph { UnionFind }
 import ../book { face_of, has_sliver, lies_against_next, opening_after, pages_on }
 import ../face { Edge, FaceIndex }
-import ../measures { is_foot, is_wall }
+import ../measures { Slack, is_foot, is_wall }
 import ../mesh { Mesh }
 import ./gap { is_sliver, loops_in }
 
@@ -23,6 +23,7 @@ pub type Surfaces {
   pub readonly crossings: List<Crossing> = [],
   // The edges that have only the feet of walls, and perhaps the ground.
   pub readonly feet: Set<Edge> = Set(),
+  pub readonly slack: Slack,
   face_count: Size,
   // Faces that only count as closed if they all do, and some of those that don't.
   bound: UnionFind = UnionFind.new(),
@@ -35,21 +36,21 @@ pub type Surfaces {
   ends: Map<Edge, List<FaceIndex>> = Map(),
 }
 
-pub fn Surfaces.new(group: Mesh, ground: Set<FaceIndex>, slack: F64) -> Surfaces {
-  var found = Surfaces { face_count: group.faces.size, unclosed: ground.map(at => Size(at)) }
-  found.read_plain_edges(group, ground, slack)
+pub fn Surfaces.new(group: Mesh, ground: Set<FaceIndex>, slack: Slack) -> Surfaces {
+  var found = Surfaces { slack, face_count: group.faces.size, unclosed: ground.map(at => Size(at)) }
+  found.read_plain_edges(group, ground)
   may_close = found.closed_faces()
   if not may_close.has(true) { return found }
   found.read_crowded_edges(group, ground, may_close)
 
   // The ground mustn't come between a house's floor and its walls, even before it's known.
   found.end_where(at => not may_close[at] and not is_wall(group, at))
-  found.run(group, slack)
+  found.run(group)
   found.end_where(_ => true)
   found
 }
 
-fn Surfaces.read_plain_edges(edit self, group: Mesh, ground: Set<FaceIndex>, slack: F64) {
+fn Surfaces.read_plain_edges(edit self, group: Mesh, ground: Set<FaceIndex>) {
   var open = Set<Edge>()
   for edge, on in group.edges {
     if on.count > 2 { continue }
@@ -63,7 +64,7 @@ fn Surfaces.read_plain_edges(edit self, group: Mesh, ground: Set<FaceIndex>, sla
   }
 
   if open.is_empty() { return }
-  cracks = crack_edges(group, slack)
+  cracks = crack_edges(group, @slack)
   @feet.remove_all(cracks)
   @unclosed.extend(open.difference(cracks).map(edge => Size(group.edges[edge].first)))
 }
@@ -94,10 +95,10 @@ fn are_feet(group: Mesh, ground: Set<FaceIndex>, edge: Edge, faces: [FaceIndex])
 }
 
 // The outline of a few loose slivers is no crack.
-fn crack_edges(group: Mesh, slack: F64) -> Set<Edge> {
+fn crack_edges(group: Mesh, slack: Slack) -> Set<Edge> {
   var found = Set<Edge>()
-  for each in loops_in(group) {
-    if each.crack_end(group, slack) is none { continue }
+  for each in loops_in(group, slack) {
+    if each.crack_end(group) is none { continue }
     edges = each.sides().map(side => side.edge())
     if edges.all(edge => is_sliver(group, group.faces[group.edges[edge].first], slack)) { continue }
     found.extend(edges)
@@ -143,7 +144,7 @@ fn Surfaces.end_where(edit self, is_end: fn(FaceIndex) -> Bool) {
 }
 
 // It only makes a choice when no join is forced.
-fn Surfaces.run(edit self, group: Mesh, slack: F64) {
+fn Surfaces.run(edit self, group: Mesh) {
   var choices = List<Edge>()
   loop {
     while @changed.pop() is some(edge) {
@@ -153,7 +154,7 @@ fn Surfaces.run(edit self, group: Mesh, slack: F64) {
     }
 
     edge = choices.pop() else return
-    if @waiting[edge].size == 4 { @choose(group, edge, slack) }
+    if @waiting[edge].size == 4 { @choose(group, edge) }
   }
 }
 
@@ -173,9 +174,9 @@ fn Surfaces.join(edit self, one: Surface, other: Surface) {
 // Joins two of the four surfaces on an edge, if two that are side by side have the same rim. If
 // those lie against each other, they're in different houses, and either house may have either.
 // Otherwise they close each other, unless what's between them is the open air.
-fn Surfaces.choose(edit self, group: Mesh, edge: Edge, slack: F64) {
+fn Surfaces.choose(edit self, group: Mesh, edge: Edge) {
   surface_of = Map.of(@waiting[edge].keys(), surface => (@rims[surface][edge], surface))
-  pages = pages_on(group, edge, surface_of.keys(), slack)
+  pages = pages_on(group, edge, surface_of.keys(), @slack)
   if has_sliver(pages) { return }
   surfaces = pages.map(page => surface_of[face_of(page.ahead)])
   air = [0, 1, 2, 3].max_by(i => opening_after(pages, i)) else panic("there are four")

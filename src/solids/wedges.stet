@@ -9,7 +9,7 @@ import ../book {
   skin_normal,
 }
 import ../face { Edge, Face, FaceIndex, Side, VertexIndex }
-import ../measures { is_wall }
+import ../measures { Slack, is_wall }
 import ../mesh { Mesh }
 import ./missing { gap_edges }
 
@@ -30,16 +30,17 @@ pub type Wedges {
   pub readonly folds: List<Wedge> = [],
   // For each face, whether it's a wall.
   walls: List<Bool>,
+  pub readonly slack: Slack,
 }
 
-// `slack` is how far a vertex may be out of place.
-pub fn Wedges.new(group: Mesh, slack: F64) -> Wedges {
-  var found = Wedges { all: [], walls: List.filled_by(group.faces.size, at => is_wall(group, at)) }
+pub fn Wedges.new(group: Mesh, slack: Slack) -> Wedges {
+  walls = List.filled_by(group.faces.size, at => is_wall(group, at))
+  var found = Wedges { all: [], walls, slack }
   for edge, on in group.edges {
-    if on.count == 2 { found.read(group, edge, [on.first, on.last], slack) }
+    if on.count == 2 { found.read(group, edge, [on.first, on.last]) }
   }
 
-  for edge, faces in book.crowded_books(group) { found.read(group, edge, faces, slack) }
+  for edge, faces in book.crowded_books(group) { found.read(group, edge, faces) }
 
   // A missing triangle may have stood between a floor and the ground, or between two walls.
   doubtful = gap_edges(group)
@@ -58,8 +59,8 @@ pub fn Wedges.joins_wall_to_lid(self, wedge: Wedge) -> Bool {
   wedge.is_inside() and @is_wall(wedge.one) != @is_wall(wedge.other)
 }
 
-fn Wedges.read(edit self, group: Mesh, edge: Edge, faces: [FaceIndex], slack: F64) {
-  pages = pages_on(group, edge, faces, slack)
+fn Wedges.read(edit self, group: Mesh, edge: Edge, faces: [FaceIndex]) {
+  pages = pages_on(group, edge, faces, @slack)
   is_blurred = has_sliver(pages)
   if is_blurred and pages.size > 2 { return }
 
