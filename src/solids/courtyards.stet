@@ -37,6 +37,10 @@ pub fn nested(house: Mesh, take loops: List<Gap>) -> List<Gap> {
 
 fn start_x(house: Mesh, yard: Gap) -> F64 { F64(house.vertices.key_at(yard.rim[0]).x) }
 
+// Each edge's face counts from 1 for a yard to -1 against, and on average they have to beat this. A
+// tie isn't enough, or half of a roof that's missing inside a parapet would count.
+const yard_margin = 0.5
+
 // Whether the faces around a loop stand in front of the face that would fill it, or lie inside it.
 // Those around a skylight or a missing floor are behind it, or lie outside.
 fn is_yard(house: Mesh, ring: Gap) -> Bool {
@@ -46,9 +50,7 @@ fn is_yard(house: Mesh, ring: Gap) -> Bool {
     step = house.offset(side.from, side.to)
     neighbor = normal(house, house.faces[house.edges[side.edge()].first])
     (onward, inward) = (step.cross(neighbor).normalize_or_zero(), ahead.cross(step))
-
-    // A tie isn't enough, or half of a roof that's missing inside a parapet would count.
-    lead += (onward.dot(ahead) - 0.5) * inward.length() + onward.dot(inward)
+    lead += (onward.dot(ahead) - yard_margin) * inward.length() + onward.dot(inward)
   }
 
   lead > 0.0

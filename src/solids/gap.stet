@@ -35,6 +35,7 @@ fn sides_of(ring: Hole) -> List<Side> {
   List.filled_by(ring.size, i => Side { from: ring[i], to: ring[(i + 1) % ring.size] })
 }
 
+// The time to cover a gap grows with the square of its edges.
 const max_edges = 2000
 
 pub fn Gap.filling(self, house: Mesh) -> List<Face>? {
@@ -68,8 +69,20 @@ pub fn Gap.surrounds(self, house: Mesh, inner: Gap) -> Bool {
 
 const from_above: Axis = 2
 
-// The axis to look along, which is the upright one unless the gap is almost upright itself.
-fn Gap.view(self) -> Axis { Vec3 { ..@normal, z: 4.0 * @normal.z }.dominant_axis() }
+// A gap is seen from above unless it's almost upright, which this takes as within about 14 degrees.
+const favor_for_above = 4.0
+
+// The axis to look along.
+fn Gap.view(self) -> Axis {
+  Vec3 { ..@normal, z: favor_for_above * @normal.z }.dominant_axis()
+}
+
+// The tolerance may be finer than the model's rounding, or as coarse as the gap itself. So whatever
+// the slack, a gap is flat if it's this many times as wide as it's thick.
+const always_flat_ratio = 1000.0
+
+// And it's never flat unless it's this many times as wide.
+const least_flat_ratio = 10.0
 
 // Whether the vertices are in one plane that looks the way that the gap does.
 fn Gap.is_level_with(self, house: Mesh, vertices: [VertexIndex]) -> Bool {
@@ -80,13 +93,16 @@ fn Gap.is_level_with(self, house: Mesh, vertices: [VertexIndex]) -> Bool {
     (low, high) = (min(low, height), max(high, height))
   }
 
-  // The tolerance may be finer than the model's rounding, or as coarse as the gap itself.
-  high - low <= (2.0 * @slack).clamp(size / 1000.0, size / 10.0)
+  high - low <= (2.0 * @slack).clamp(size / always_flat_ratio, size / least_flat_ratio)
 }
+
+// An upright edge rises at least this many times as far as it runs. Otherwise a coarse tolerance
+// would make any short edge upright, even a level one.
+const least_upright_slope = 10.0
 
 // As seen from above, a gap meets itself at such an edge.
 fn Gap.is_upright(self, step: Vec3<F64>) -> Bool {
-  step.xy().length() <= min(@slack, step.z.abs() / 10.0)
+  step.xy().length() <= min(@slack, step.z.abs() / least_upright_slope)
 }
 
 fn Gap.covered(self, house: Mesh, sides: [Side], view: Axis) -> List<Face>? {
@@ -104,12 +120,16 @@ fn Gap.spot(self, house: Mesh, vertex: VertexIndex, view: Axis) -> Spot {
   if @normal.component(view) > 0.0 { Spot { vertex, x, y } } else { Spot { vertex, x: y, y: x } }
 }
 
+// A crack is at least this many times as long as it's wide. Otherwise a coarse tolerance would make
+// any small gap a crack.
+const least_crack_ratio = 100.0
+
 // A crack's vertices are in a line, as at a T-junction. This is the place in the rim of one end.
 pub fn Gap.crack_end(self, house: Mesh) -> Size? {
   at = try @rim.find_max_by(vertex => house.offset(@rim[0], vertex).length())
   arms = @rim.map(vertex => house.offset(@rim[at], vertex))
   line = try arms.max_by(arm => arm.length())
-  width = min(@slack, line.length() / 100.0)
+  width = min(@slack, line.length() / least_crack_ratio)
   if arms.all(arm => arm.cross(line).length() <= width * line.length()) { at } else { none }
 }
 

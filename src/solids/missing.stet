@@ -40,7 +40,10 @@ fn is_gap(group: Mesh, missing: Face, slack: Slack) -> Bool {
   widest > steepest_ground and not is_courtyard
 }
 
+// Within 5 degrees, two faces are taken to be in one plane.
 const flat = pi / 36.0
+
+// Ground may slope away from its outline by up to 30 degrees.
 const steepest_ground = pi / 6.0
 
 // The angle between a missing face and its neighbor, which is 0 if that lies against it.

@@ -179,11 +179,15 @@ fn Layout.borders(self, group: Mesh, around: Wedges) -> Map<Lid, Border> {
   borders
 }
 
+// Edges are only in a line if they're this many times as long as they're spread. Otherwise a coarse
+// tolerance would make any small roof a fin.
+const least_line_ratio = 1000.0
+
 // The area between the edges and their middle, which is negative if the walls face away from it.
 // It's 0 if they're in a line, as a fin's are.
 fn Border.area(self, slack: Slack) -> F64 {
   area = (@middles.dot(@normals) / @count - @flux) / 2.0
-  if area.abs() > @length * min(slack, @length / 1000.0) { area } else { 0.0 }
+  if area.abs() > @length * min(slack, @length / least_line_ratio) { area } else { 0.0 }
 }
 
 // A party wall has a different room on each side. So have the walls of a porch, or of a well in a

@@ -82,9 +82,12 @@ fn Wedges.read(edit self, group: Mesh, edge: Edge, faces: [FaceIndex]) {
   }
 }
 
+// This is halfway between a house's square corner and a straight wall.
+const widest_sharp = 0.75 * pi
+
 fn bend_of(opening: F64, blur: F64) -> Bend {
   if (opening - pi).abs() <= blur { return :straight }
-  if opening > pi { :outside } else if opening > 0.75 * pi { :blunt } else { :sharp }
+  if opening > pi { :outside } else if opening > widest_sharp { :blunt } else { :sharp }
 }
 
 // Takes out the hidden skins. If one was on the outside of a fold, the fold's faces were in the
@@ -112,6 +115,10 @@ fn uncovered(edge: Edge, first: Skin, behind: Map<(Edge, Skin), Skin>, is_hidden
   skin
 }
 
+// A corner with a roof or floor is the best sign of whose wall it is. It counts this many times, so
+// that corners with other walls only decide when those with lids don't.
+const lid_weight = 1000.0
+
 // Two flat walls that lie against each other show opposite sides. Each shows the side on which it
 // makes corners of its own, above all with a roof or floor. If neither has any, either way will do.
 fn Wedges.hidden_skins(self, group: Mesh, behind: Map<(Edge, Skin), Skin>) -> List<Bool> {
@@ -130,7 +137,7 @@ fn Wedges.hidden_skins(self, group: Mesh, behind: Map<(Edge, Skin), Skin>) -> Li
   for fold in @folds { is_folded[sides[fold.one]] = true }
   for wedge in @all {
     if not wedge.is_inside() { continue }
-    weight = if @joins_wall_to_lid(wedge) { 1000.0 } else { 1.0 }
+    weight = if @joins_wall_to_lid(wedge) { lid_weight } else { 1.0 }
     for skin in wedge.skins() {
       if behind.has((wedge.edge, skin)) { continue }
       votes[sides[skin]] += weight * group.offset(wedge.edge.low, wedge.edge.high).length()

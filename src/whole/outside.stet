@@ -136,11 +136,14 @@ fn facet_of(building: Mesh, given: Face) -> Facet {
   [building.offset(0, given.a), building.offset(0, given.b), building.offset(0, given.c)]
 }
 
+// A face counts as a sliver if its patch has one that's this many times as broad.
+const sliver_ratio = 10.0
+
 // This leaves out a patch's slivers, whose fronts may look any way.
 fn broad_faces(building: Mesh, patch: Patch) -> List<Facet> {
   faces = patch.faces.map(each => facet_of(building, each))
   broadest = faces.map(breadth).max() else panic("a patch has a face")
-  faces.filter(facet => breadth(facet) > broadest / 10.0)
+  faces.filter(facet => breadth(facet) > broadest / sliver_ratio)
 }
 
 // A triangle's height above its longest side.
@@ -149,13 +152,20 @@ fn breadth(facet: Facet) -> F64 {
   (b - a).cross(c - a).length() / max((b - a).length(), max((c - b).length(), (a - c).length()))
 }
 
-// Straight out from a face's front (1) or back (-1), and steeply up and down to clear a neighbor.
-// They start just off the face, so that neither it nor a second copy of its wall is in the way.
+// A ray starts this part of a face's breadth off it, so that neither the face nor a second copy of
+// its wall is in the way.
+const ray_head_start = 1e-5
+
+// A ray that rises this many times as far as it runs can clear a neighbor across a narrow alley.
+const steep_climb = 20.0
+
+// Straight out from a face's front (1) or back (-1), and steeply up and down.
 fn rays_from(facet: Facet, way: F64) -> List<Ray> {
   [a, b, c] = facet
   out = (b - a).cross(c - a).normalize_or_zero().scale(way)
-  from = (a + b + c).scale(1.0 / 3.0) + out.scale(breadth(facet) * 1e-5)
-  [0.0, 20.0, -20.0].map(climb => Ray { from, direction: Vec3 { ..out, z: out.z + climb } })
+  from = (a + b + c).scale(1.0 / 3.0) + out.scale(breadth(facet) * ray_head_start)
+  climbs = [0.0, steep_climb, -steep_climb]
+  climbs.map(climb => Ray { from, direction: Vec3 { ..out, z: out.z + climb } })
 }
 
 // Six times the signed volume between a triangle and the plane z = 0. It may not fit in an i128.
