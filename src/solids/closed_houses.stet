@@ -4,34 +4,29 @@ import ../book { Skin, back, face_of, front, has_sliver, lies_against_next, othe
 import ../face { Edge, FaceIndex }
 import ../measures { Slack, is_wall }
 import ../mesh { Mesh }
+import ./house { House, HouseIndex }
 import ./lining { Lining }
 import ./surfaces { Crossing, Surfaces }
 
-// The skins that line each house that's sealed by faces of its own, or lacks only its floor.
-pub fn whole_houses(group: Mesh, ground: Set<FaceIndex>, slack: Slack) -> List<List<Skin>> {
+// Each house that's sealed by faces of its own, or lacks only its floor.
+pub fn whole_houses(group: Mesh, ground: Set<FaceIndex>, slack: Slack) -> List<House> {
   var followed = Surfaces(group, ground, slack)
   var houses = inner_sides(group, followed)
   if followed.crossings.is_empty() or houses.is_empty() { return houses }
 
-  var house_of: List<Size?> = List.filled(2 * group.faces.size, none)
-  for number, skins in houses {
-    for skin in skins { house_of[skin] = number }
-  }
-
+  index = HouseIndex(group, houses)
   for edge, crossings in followed.crossings.group_by(each => each.edge) {
     walls = followed.ends_on(edge).filter(at => is_wall(group, at))
-    for at in doubtful_faces(group, edge, crossings, walls, house_of, slack) {
-      followed.give_up(at)
-    }
+    for at in doubtful_faces(group, edge, crossings, walls, index, slack) { followed.give_up(at) }
   }
 
   is_closed = followed.closed_faces()
-  houses.retain(skins => is_closed[face_of(skins[0])])
+  houses.retain(house => is_closed[face_of(house.skins[0])])
   houses
 }
 
 // This leaves out a surface that has only one side, holds nothing, or may go on into a paved yard.
-fn inner_sides(group: Mesh, followed: Surfaces) -> List<List<Skin>> {
+fn inner_sides(group: Mesh, followed: Surfaces) -> List<House> {
   is_closed = followed.closed_faces()
   if not is_closed.has(true) { return [] }
   var joined = UnionFind.new()
@@ -53,7 +48,7 @@ fn inner_sides(group: Mesh, followed: Surfaces) -> List<List<Skin>> {
     Lining { is_sealed, volume, .. } = Lining(group, skins)
     if volume == 0.0 or (not is_sealed and has_paving(group, skins, followed)) { return none }
 
-    if volume > 0.0 { copy skins } else { skins.map(other_side) }
+    House { skins: if volume > 0.0 { copy skins } else { skins.map(other_side) } }
   })
 }
 
@@ -89,14 +84,14 @@ fn doubtful_faces(
   edge: Edge,
   crossings: [Crossing],
   walls: [FaceIndex],
-  house_of: [Size?],
+  houses: HouseIndex,
   slack: Slack,
 ) -> List<FaceIndex> {
   // Two walls that lie against each other are no house, and one that's here twice may be two.
   var found = List<FaceIndex>(), seen = Set<Size>(), faces = copy walls
   for each in crossings {
     at = each.faces[0]
-    house = house_of[front(at)] else house_of[back(at)] else continue
+    house = houses.at_either_side(front(at)) else continue
     pages = pages_on(group, edge, each.faces, slack)
     is_fold = not has_sliver(pages) and [0, 1].any(i => lies_against_next(pages, i))
     if not seen.add(house) or is_fold { found.push(at) }
@@ -109,7 +104,7 @@ fn doubtful_faces(
   for i, page in pages {
     next = pages[(i + 1) % pages.size]
     for (skin, opposite) in [(page.ahead, next.behind), (next.behind, page.ahead)] {
-      is_close = house_of[skin] is not none or lies_against_next(pages, i)
+      is_close = houses.has(skin) or lies_against_next(pages, i)
       if is_close and is_end.has(face_of(opposite)) { found.push(face_of(skin)) }
     }
   }

@@ -4,6 +4,7 @@ import ../book { Skin, back, face_of, front, other_side }
 import ../measures { Slack }
 import ../mesh { Mesh }
 import ./closed_houses { whole_houses }
+import ./house { House, HouseIndex }
 import ./lining { Lining }
 import ./missing { missing_triangles }
 import ./room_guess { RoomGuess }
@@ -25,20 +26,16 @@ pub fn Cut.new(group: Mesh, slack: Slack) -> Cut {
     as_if_whole(group, slack)
   }
 
-  var house_of: List<Size?> = List.filled(2 * group.faces.size, none)
-  for number, skins in houses {
-    for skin in skins { house_of[skin] = number }
-  }
-
+  index = HouseIndex(group, houses)
   var joined = UnionFind.new()
   for at, each in group.faces {
-    if house_of[front(at)] is not none or house_of[back(at)] is not none { continue }
+    if index.beside(at) is not (none, none) { continue }
     for side in each.sides() { _ = joined.union(side.from, side.to) }
   }
 
   var owners = List<Owners>(), others = Map<Size, Size>()
   for at, each in group.faces {
-    (behind, in_front) = (house_of[back(at)], house_of[front(at)])
+    (behind, in_front) = index.beside(at)
     if behind is none and in_front is none {
       other = others.get_or_insert(joined.find(each.a), houses.size + others.size)
       owners.push(Owners { behind: other, in_front })
@@ -47,36 +44,37 @@ pub fn Cut.new(group: Mesh, slack: Slack) -> Cut {
     }
   }
 
-  Cut { owners, rows: rows_of(house_of, houses.size, folds), part_count: houses.size + others.size }
+  Cut { owners, rows: rows_of(index, folds), part_count: houses.size + others.size }
 }
 
 // These can only touch at vertices. Their faces are left as they arrived, since a closed part is
 // turned outward in any case.
-fn closed_surfaces(group: Mesh) -> List<List<Skin>> {
+fn closed_surfaces(group: Mesh) -> List<House> {
   var joined = UnionFind.new()
   for _, on in group.edges { _ = joined.union(on.first, on.last) }
   surface_of = joined.labels(group.faces.size)
-  List.filled_by(group.faces.size, back).group_by(skin => surface_of[face_of(skin)]).values()
+  backs = List.filled_by(group.faces.size, back)
+  backs.group_by(skin => surface_of[face_of(skin)]).map((_, skins) => House { skins })
 }
 
 // The missing triangles only help to find the houses. Each house's own gaps are filled later.
-fn as_if_whole(group: Mesh, slack: Slack) -> (List<List<Skin>>, List<Wedge>) {
+fn as_if_whole(group: Mesh, slack: Slack) -> (List<House>, List<Wedge>) {
   missing = missing_triangles(group, slack)
   if missing.is_empty() { return houses_and_folds(group, slack) }
 
   var mended = copy group
   for each in missing { mended.add_face(each) }
   var (houses, folds) = houses_and_folds(mended, slack)
-  for edit skins in houses { skins.retain(skin => face_of(skin) < group.faces.size) }
-  houses.retain(skins => not skins.is_empty())
+  for edit house in houses { house.skins.retain(skin => face_of(skin) < group.faces.size) }
+  houses.retain(house => not house.skins.is_empty())
   folds.retain(fold => fold.skins().all(skin => face_of(skin) < group.faces.size))
   (houses, folds)
 }
 
 // The houses come in the order of their first faces.
-fn houses_and_folds(group: Mesh, slack: Slack) -> (List<List<Skin>>, List<Wedge>) {
+fn houses_and_folds(group: Mesh, slack: Slack) -> (List<House>, List<Wedge>) {
   var houses = whole_houses(group, Set(), slack)
-  is_all = houses.sum(skins => skins.size) == group.faces.size
+  is_all = houses.sum(house => house.skins.size) == group.faces.size
 
   // Folds only matter where one house may stay open beside another.
   if is_all and (houses.size == 1 or group.waiting_edges == 0) { return (houses, []) }
@@ -88,17 +86,12 @@ fn houses_and_folds(group: Mesh, slack: Slack) -> (List<List<Skin>>, List<Wedge>
   ground = guess.ground()
   if not ground.is_empty() { houses = whole_houses(group, ground, slack) }
   houses.append(other_houses(group, around, guess, houses))
-  houses.sort_by(skins => skins[0])
+  houses.sort_by(house => house.skins[0])
   (houses, around.folds)
 }
 
 // The houses that only their rooms show. They may share the walls of those that are `known`.
-fn other_houses(
-  group: Mesh,
-  around: Wedges,
-  guess: RoomGuess,
-  known: [List<Skin>],
-) -> List<List<Skin>> {
+fn other_houses(group: Mesh, around: Wedges, guess: RoomGuess, known: [House]) -> List<House> {
   lining_of = linings(around, guess)
   var has_room = List.filled(lining_of.size, false)
   for wedge in around.all {
@@ -117,7 +110,7 @@ fn other_houses(
 
   // What's inside a known house is no other house, and nor is the air between them.
   var is_inside = List.filled(lining_of.size, false)
-  for skin in known.flat_map(skins => skins) { is_inside[skin] = true }
+  for skin in known.flat_map(house => house.skins) { is_inside[skin] = true }
   by_lining.retain((_, skins) => {
     not skins.any(skin => is_inside[skin]) and not skins.all(skin => is_inside[other_side(skin)])
   })
@@ -143,7 +136,7 @@ fn other_houses(
     })
   }
 
-  houses.map(house => house.skins)
+  houses.map(house => House { skins: house.skins })
 }
 
 // For each skin, the lining that it's in. A lining covers the inside of one house, or some of the
