@@ -4,8 +4,8 @@ import ../book { Skin, back, face_of, front, has_sliver, lies_against_next, othe
 import ../face { Edge, FaceIndex }
 import ../measures { Slack, is_wall }
 import ../mesh { Mesh }
+import ./enclosure { Enclosure }
 import ./house { House, HouseIndex }
-import ./lining { Lining }
 import ./surfaces { Crossing, Surfaces }
 
 // Each house that's sealed by faces of its own, or lacks only its floor.
@@ -45,7 +45,7 @@ fn inner_sides(group: Mesh, followed: Surfaces) -> List<House> {
   }
 
   sides.filter_map((_, skins) => {
-    Lining { is_sealed, volume, .. } = Lining(group, skins)
+    Enclosure { is_sealed, volume } = Enclosure(group, skins)
     if volume == 0.0 or (not is_sealed and has_paving(group, skins, followed)) { return none }
 
     House { skins: if volume > 0.0 { copy skins } else { skins.map(other_side) } }

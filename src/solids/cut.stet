@@ -5,9 +5,9 @@ import ../measures { Slack }
 import ../mesh { Mesh }
 import ./closed_houses { whole_houses }
 import ./house { House, HouseIndex }
-import ./lining { Lining }
 import ./missing { missing_triangles }
 import ./room_guess { RoomGuess }
+import ./room_houses { room_houses }
 import ./rows { Row, rows_of }
 import ./wedges { Wedge, Wedges }
 
@@ -85,100 +85,7 @@ fn houses_and_folds(group: Mesh, slack: Slack) -> (List<House>, List<Wedge>) {
   guess = RoomGuess(group, around)
   ground = guess.ground()
   if not ground.is_empty() { houses = whole_houses(group, ground, slack) }
-  houses.append(other_houses(group, around, guess, houses))
+  houses.append(room_houses(group, around, guess, houses))
   houses.sort_by(house => house.skins[0])
   (houses, around.folds)
-}
-
-// The houses that only their rooms show. They may share the walls of those that are `known`.
-fn other_houses(group: Mesh, around: Wedges, guess: RoomGuess, known: [House]) -> List<House> {
-  lining_of = linings(around, guess)
-  var has_room = List.filled(lining_of.size, false)
-  for wedge in around.all {
-    if around.joins_wall_to_lid(wedge) and lining_of[wedge.one] == lining_of[wedge.other] {
-      if guess.faces_room[wedge.one] { has_room[lining_of[wedge.one]] = true }
-    }
-  }
-
-  // A face with the same lining on both sides is a fin.
-  var by_lining = Map<Size, List<Skin>>()
-  for skin, lining in lining_of {
-    if lining != lining_of[other_side(skin)] and not guess.is_left_out[skin] {
-      by_lining.get_or_insert(lining, []).push(skin)
-    }
-  }
-
-  // What's inside a known house is no other house, and nor is the air between them.
-  var is_inside = List.filled(lining_of.size, false)
-  for skin in known.flat_map(house => house.skins) { is_inside[skin] = true }
-  by_lining.retain((_, skins) => {
-    not skins.any(skin => is_inside[skin]) and not skins.all(skin => is_inside[other_side(skin)])
-  })
-
-  var houses = List<Lining>()
-  for lining, skins in by_lining {
-    house = Lining(group, skins)
-    if (house.is_sealed or has_room[lining]) and house.volume > 0.0 {
-      for skin in skins { is_inside[skin] = true }
-      houses.push(house)
-    }
-  }
-
-  // A hollow in the outside of other houses has no face of its own. Wells go first, since one may
-  // have taken the only such face of the house below it.
-  for has_roof in [false, true] {
-    houses.retain(house => {
-      is_hollow = not house.is_sealed
-        and house.skins.all(skin => is_inside[other_side(skin)])
-        and house.skins.any(skin => around.is_ceiling(group, skin)) == has_roof
-      for skin in house.skins { is_inside[skin] = not is_hollow }
-      not is_hollow
-    })
-  }
-
-  houses.map(house => House { skins: house.skins })
-}
-
-// For each skin, the lining that it's in. A lining covers the inside of one house, or some of the
-// outside, and mustn't get from the one to the other through a gap.
-fn linings(around: Wedges, guess: RoomGuess) -> List<Size> {
-  var joined = UnionFind.new(), outer_corners = List<Skin>(), crowded = List<Size>()
-  for at, wedge in around.all {
-    if wedge.skins().any(skin => guess.is_left_out[skin]) { continue }
-    if not wedge.is_hinge {
-      crowded.push(at)
-    } else if wedge.bend is not :outside or wedge.skins().all(skin => guess.role(skin) is :outer) {
-      _ = joined.union(wedge.one, wedge.other)
-      if wedge.bend is :outside and backs_on_room(guess, wedge.one) {
-        outer_corners.push(wedge.one)
-      }
-    }
-  }
-
-  // A sheet is as much of a lining as the hinges join.
-  sheet_of = joined.labels(guess.faces_room.size)
-  outer_sheets = Set.of(outer_corners.map(skin => sheet_of[skin]))
-  for on_edge in crowded.chunks_by(at => around.all[at].edge) {
-    var visits = Map<Size, Int>()
-    for at in on_edge {
-      for skin in around.all[at].skins() { visits.increment(sheet_of[skin]) }
-    }
-
-    for at in on_edge {
-      // A sheet that's on the edge twice only touches it, and may even cut through the others.
-      wedge = around.all[at]
-      is_barred = wedge.skins().any(skin => {
-        visits[sheet_of[skin]] == 2
-          or (backs_on_room(guess, skin) and outer_sheets.has(sheet_of[skin]))
-      })
-
-      if wedge.bend is not :outside and not is_barred { _ = joined.union(wedge.one, wedge.other) }
-    }
-  }
-
-  joined.labels(sheet_of.size)
-}
-
-fn backs_on_room(guess: RoomGuess, skin: Skin) -> Bool {
-  guess.role(skin) is :outer and guess.faces_room[other_side(skin)]
 }

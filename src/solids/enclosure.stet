@@ -1,4 +1,4 @@
-// A lining is a set of skins that face one space, such as the inside of a house.
+// Measures the space that some skins look into, such as the inside of a house.
 import vectors { Vec3 }
 import ../book { Skin, back, face_of }
 import ../face { Edge, Face, rim_of }
@@ -6,12 +6,12 @@ import ../measures { normal }
 import ../mesh { Mesh }
 
 // `volume` is positive if the skins go round their space, and negative if it goes round them.
-pub data Lining { skins: List<Skin>, is_sealed: Bool, volume: F64 }
+pub data Enclosure { is_sealed: Bool, volume: F64 }
 
-pub fn Lining.new(group: Mesh, take skins: List<Skin>) -> Lining {
+pub fn Enclosure.new(group: Mesh, skins: [Skin]) -> Enclosure {
   faces = skins.map(skin => facing_away(group, skin))
   rim = rim_of(faces).keys()
-  Lining { skins, is_sealed: rim.is_empty(), volume: volume(group, faces, rim) }
+  Enclosure { is_sealed: rim.is_empty(), volume: volume(group, faces, rim) }
 }
 
 fn facing_away(group: Mesh, skin: Skin) -> Face {
