@@ -8,8 +8,9 @@ import ./enclosure { Enclosure }
 import ./house { House, HouseIndex }
 import ./surfaces { Crossing, Surfaces }
 
-// Each house that's sealed by faces of its own, or lacks only its floor.
-pub fn whole_houses(group: Mesh, ground: Set<FaceIndex>, slack: Slack) -> List<House> {
+// Each house that's sealed by faces of its own, or lacks only its floor. Its walls may stand on
+// the faces that are known to be `ground`.
+pub fn closed_houses(group: Mesh, ground: Set<FaceIndex>, slack: Slack) -> List<House> {
   var followed = Surfaces(group, ground, slack)
   var houses = inner_sides(group, followed)
   if followed.crossings.is_empty() or houses.is_empty() { return houses }

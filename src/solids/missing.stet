@@ -1,4 +1,11 @@
-// Finds the single triangles that a group plainly lacks, so that it can be cut as if it were whole.
+// Finds where a group lacks single triangles. There are two ways, since the signs differ in
+// strength.
+//
+// A triangle that has left two or three open edges can be named, so `missing_triangles` returns it,
+// and the group is cut as if it had it. But one that stood between a party wall and the ground
+// leaves only one open edge, and several triangles may fit that. Adding the wrong one could join or
+// split houses. So for the gaps that are left, `doubtful_edges` only says where a triangle may have
+// stood, and the guess at the rooms doesn't let a surface run straight on there.
 import math { pi }
 import ../book { least_blur }
 import ../face { Edge, Face, Side, VertexIndex }
@@ -63,7 +70,7 @@ fn may_carry_house(group: Mesh) -> Bool {
 
 // Where open edges come to a dead end, the gap goes on along edges that have other faces. If it's a
 // triangle that's missing from a flat side, these are the edges where it would meet other sides.
-pub fn gap_edges(group: Mesh) -> Set<Edge> {
+pub fn doubtful_edges(group: Mesh) -> Set<Edge> {
   var dead_ends = far_ends(group)
   dead_ends.retain((_, ends) => ends.size == 1)
   var found = Set<Edge>()

@@ -11,7 +11,7 @@ import ../book {
 import ../face { Edge, Face, FaceIndex, Side, VertexIndex }
 import ../measures { Slack, is_wall }
 import ../mesh { Mesh }
-import ./missing { gap_edges }
+import ./missing { doubtful_edges }
 
 // From the narrowest to the widest. A fold is the crack between faces that lie against each other.
 pub type Bend = fold | sharp | blunt | straight | outside
@@ -43,7 +43,7 @@ pub fn Wedges.new(group: Mesh, slack: Slack) -> Wedges {
   for edge, faces in book.crowded_books(group) { found.read(group, edge, faces) }
 
   // A missing triangle may have stood between a floor and the ground, or between two walls.
-  doubtful = gap_edges(group)
+  doubtful = doubtful_edges(group)
   found.all.retain(wedge => wedge.bend is not :straight or not doubtful.has(wedge.edge))
   if not found.folds.is_empty() { found.unfold(group) }
   found

@@ -1,0 +1,26 @@
+import ../geometry { Point }
+import ../houses { apron, house, spot }
+import ../shapes { mesh_of, tri }
+
+const slack = 10_000.0
+
+fn places(group: Mesh, vertices: [VertexIndex]) -> Set<Point> {
+  Set.of(vertices.map(vertex => group.vertices.key_at(vertex)))
+}
+
+test "a triangle that leaves two open edges is named" {
+  lost = tri(spot(0, 0), spot(6, 0), spot(6, 0, 8))
+  group = mesh_of((house(0) + house(6)).filter(one => one != lost))
+  expect missing_triangles(group, slack).map(each => places(group, [each.a, each.b, each.c]))
+    == [Set.of(lost.corners())]
+}
+
+test "a triangle between a party wall and the ground isn't named, but puts its edges in doubt" {
+  feet = [(0, 0), (6, 0), (12, 0), (12, 10), (6, 10), (0, 10)]
+  ground = apron(feet, [(-3, -3), (6, -3), (15, -3), (15, 13), (6, 13), (-3, 13)])
+  lost = tri(spot(0, 0), spot(6, 0), spot(6, 0, 8))
+  group = mesh_of((house(0) + house(6) + ground).filter(one => one != lost))
+  expect missing_triangles(group, slack).is_empty()
+  doubtful = doubtful_edges(group).map(edge => places(group, [edge.low, edge.high]))
+  expect doubtful.has(Set.of([lost.a, lost.b])) and doubtful.has(Set.of([lost.b, lost.c]))
+}
