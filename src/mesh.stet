@@ -1,4 +1,5 @@
-// A building that's still growing, with its faces turned as they arrived.
+// Faces on shared vertices, with a count of the faces on each edge. The welder grows one for each
+// building, with its faces as they arrived. With solids, each part is turned and filled in another.
 import vectors { Vec3 }
 import ./face { Edge, Face, FaceIndex, VertexIndex, faces_on }
 import ./geometry { Coordinate, Point, Triangle, max_coordinate }
@@ -84,15 +85,12 @@ pub fn Mesh.add(edit self, triangle: Triangle) -> Bool {
   claim result or any other in (old self).triangles() { has_corners(other, triangle) }
 
   // The new face is just where the triangle was, and no earlier face moves.
-  claim @faces.size == old @faces.size + Int(result)
-  claim if result { @triangle(@faces[old @faces.size]) == triangle }
-  claim every at, face in old @faces { @triangle(@faces[at]) == (old self).triangle(face) }
+  claim @triangles()
+    == if result { (old self).triangles() + [triangle] } else { (old self).triangles() }
   claim every point: Point {
     @vertices.has(point) == ((old @vertices).has(point) or is_corner(point, triangle))
   }
 
-  claim @triangles()
-    == if result { (old self).triangles() + [triangle] } else { (old self).triangles() }
   claim @east >= old @east
   claim result or every point: Point { @vertices.has(point) == (old @vertices).has(point) }
 
@@ -143,17 +141,11 @@ pub spec fn has_corners(one: Triangle, other: Triangle) -> Bool {
 // Adds all the faces of a mesh that has no vertex in common with this one.
 pub fn Mesh.absorb(edit self, other: Mesh) {
   // No face of either mesh is lost or moved.
-  claim @faces.size == old @faces.size + other.faces.size
-  claim every at, face in old @faces { @triangle(@faces[at]) == (old self).triangle(face) }
-  claim every at, face in other.faces {
-    @triangle(@faces[old @faces.size + at]) == other.triangle(face)
-  }
-
+  claim @triangles() == (old self).triangles() + other.triangles()
   claim every point: Point {
     @vertices.has(point) == ((old @vertices).has(point) or other.vertices.has(point))
   }
 
-  claim @triangles() == (old self).triangles() + other.triangles()
   claim @east >= old @east
 
   for done, face in other.faces {

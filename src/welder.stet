@@ -92,6 +92,7 @@ pub fn Welder.add(edit self, corners: [Corner; 3]) fails BehindLine | CannotRoun
   claim if fails { identical(self, old self) }
 
   // If the triangle is kept, none of its corners has moved farther than the tolerance.
+  // `has_welded` doesn't cover this, since it doesn't say that the face is its building's newest.
   claim if @tally.held > old @tally.held {
     any _, building in @buildings { ends_near(building, corners, @grid.tolerance) }
   }
@@ -362,22 +363,8 @@ pub fn Welder.sweep_to_end(edit self) { @sweep(2 * max_coordinate + 1) }
 
 // Returns the next building that the sweep has passed, in the order of their east ends.
 pub fn Welder.release(edit self) -> Mesh? {
-  // No corner that can still arrive is near enough to be welded to it.
-  claim if result is some(building) {
-    every vertex in building.vertices {
-      every corner: Point {
-        corner.x < @line or not is_within(corner, vertex, @grid.tolerance)
-      }
-    }
-  }
-
-  // Nor does it share a vertex with a building that's still held, and could still grow.
-  claim if result is some(building) {
-    every _, held in @buildings {
-      every vertex in building.vertices { not held.vertices.has(vertex) }
-    }
-  }
-
+  // No corner that can still arrive is near enough to be welded to it. Nor does it share a vertex
+  // with a building that's still held, and could still grow.
   claim if result is some(building) {
     every vertex in building.vertices { @is_out_of_reach(vertex) }
   }
