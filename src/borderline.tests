@@ -1,10 +1,10 @@
 // Streams that sit on a tie or a threshold, where a small change would give another answer.
-import ./caller
 import ./geometry { Triangle }
-import ./houses { Terrace, apron, box, house, meter, spot, spots, square, walls_on }
 import ./session { Session }
-import ./shapes { at, moved, tri }
-import ./solids { only, sent, tri_line }
+import ./testing/caller
+import ./testing/houses { Terrace, apron, box, house, meter, spot, spots, square, walls_on }
+import ./testing/sending { only, sent, tri_line }
+import ./testing/shapes { at, moved, tri }
 
 // The reply to a whole stream without solids.
 fn welded(lines: [Text]) -> caller.Reply {

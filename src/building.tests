@@ -1,6 +1,8 @@
 import random
 import ./geometry { Triangle }
-import ./shapes { Scrap, at, cube, flipped, mesh_of, moebius_strip, projective_plane, soup, tri }
+import ./testing/shapes {
+  Scrap, at, cube, flipped, mesh_of, moebius_strip, projective_plane, soup, tri,
+}
 
 fn built(triangles: [Triangle]) -> Building { Building(mesh_of(triangles)) }
 

@@ -1,4 +1,4 @@
-import ./shapes { at, exactly }
+import ./testing/shapes { at, exactly }
 
 test "numbers are read exactly" {
   expect parse("weld 0.01") == :weld(10_000, :plain)

@@ -1,7 +1,7 @@
 import random
 import ./geometry { max_coordinate }
-import ./shapes { at }
-import ./spelling { drawn_near, exact, nearest_millionth, spelled_anyhow }
+import ./testing/shapes { at }
+import ./testing/spelling { drawn_near, exact, nearest_millionth, spelled_anyhow }
 
 fn corner_at(text: Str) -> Corner {
   [x, y, z] = text.words().filter_map(word => Number.read(word)) else panic("that isn't a corner")

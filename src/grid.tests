@@ -1,5 +1,5 @@
 import ./geometry { max_coordinate }
-import ./shapes { at, exactly }
+import ./testing/shapes { at, exactly }
 
 fn grid_of(tolerance: Distance, points: [Point]) -> Grid {
   var built = Grid(tolerance)

@@ -2,9 +2,9 @@
 import graph
 import random { Rng }
 import ./geometry { Point, Triangle }
-import ./houses { Terrace, apron, band, box, spot, spots, square }
-import ./shapes { at, flipped, mesh_of, moved, quad, tri }
-import ./solids { Solid, corner_set, only, sent, sent_anyhow }
+import ./testing/houses { Terrace, apron, band, box, spot, spots, square }
+import ./testing/sending { Solid, corner_set, only, sent, sent_anyhow }
+import ./testing/shapes { at, flipped, mesh_of, moved, quad, tri }
 
 // Its steps make recesses, porches, balconies, wells, arches and courtyards. It has one flat wall
 // all along x = 0.
@@ -114,7 +114,7 @@ fn Solid.is_refloored(self, whole: [Triangle]) -> Bool {
   floor = whole.filter(one => one.corners().all(p => p.z == 0))
   @says("closed twisted=0")
     and outline(floorless(@faces)) == outline(floorless(whole))
-    and @has_floor_of(-floor.sum(solids.plan_area))
+    and @has_floor_of(-floor.sum(sending.plan_area))
 }
 
 test "any lone house with upright walls that lacks its floor is the same solid" (seed: u64) {

@@ -1,5 +1,5 @@
 import random
-import ./spelling { drawn_near, exact, nearest_millionth, power_of_ten, spelled_anyhow }
+import ./testing/spelling { drawn_near, exact, nearest_millionth, power_of_ten, spelled_anyhow }
 
 fn nearest(word: Str) -> Int? { Number.read(word)?.nearest }
 

@@ -1,9 +1,9 @@
 // Houses with eaves, parapets, porches and balconies, when they lack some of their faces.
 import random
 import ./geometry { Point, Triangle }
-import ./houses { apron, band, meter, spot, spots, square, walls_on }
-import ./shapes { at, flipped, moved, quad, tri }
-import ./solids { only, sent_anyhow }
+import ./testing/houses { apron, band, meter, spot, spots, square, walls_on }
+import ./testing/sending { only, sent_anyhow }
+import ./testing/shapes { at, flipped, moved, quad, tri }
 
 fn fan(corners: [Point]) -> List<Triangle> {
   List.filled_by(corners.size - 2, i => tri(corners[0], corners[i + 1], corners[i + 2]))
@@ -67,7 +67,7 @@ fn with_balcony() -> List<Triangle> {
 }
 
 // The test is run for each of a few ways.
-fn sent_less(whole: [Triangle], lost: [Triangle]) -> List<solids.Solid> {
+fn sent_less(whole: [Triangle], lost: [Triangle]) -> List<sending.Solid> {
   var rng = random.new(u64(each(0..4) + 4 * (whole.find(lost[0]) else panic("it had the face"))))
   sent_anyhow(edit rng, whole.filter(one => not lost.has(one)))
 }
@@ -104,7 +104,7 @@ test "two houses with parapets and a party wall get any other triangle back" {
 }
 
 fn is_same(one: Triangle, other: Triangle) -> Bool {
-  solids.corner_set(one) == solids.corner_set(other)
+  sending.corner_set(one) == sending.corner_set(other)
 }
 
 fn floor_of(whole: [Triangle]) -> List<Triangle> {

@@ -1,11 +1,11 @@
 // What a caller is told of houses that share party walls, when they have gaps or flipped faces.
 import random
 import ./geometry { Point, Triangle }
-import ./houses {
+import ./testing/houses {
   Outcome, Roof, Terrace, block, drawn_terrace, edges_of, faces_on, floorless, house, roofed, row,
   row_with_floors, spot, spots,
 }
-import ./shapes { tri }
+import ./testing/shapes { tri }
 
 test "a house with no floor, beside one with no roof, isn't turned inside out" {
   var rng = random.new(u64(each(0..40)))

@@ -1,5 +1,5 @@
-import ./caller
 import ./geometry { Coordinate }
+import ./testing/caller
 
 // The claim on a building's text leaves this out.
 test "any coordinate is written exactly, in a form that can be sent back" (length: Coordinate) {

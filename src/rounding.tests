@@ -1,6 +1,6 @@
 // Streams whose numbers have more places than a reply does.
-import ./houses { floorless, meter }
 import ./session { Session }
+import ./testing/houses { floorless, meter }
 
 fn replies_to(lines: [Str]) -> List<Text> {
   var conversation = Session(100), output = ""

@@ -1,9 +1,9 @@
 // Houses that each arrive sealed, and share no face.
 import random { Rng }
 import ./geometry { Triangle }
-import ./houses { box, house, resplit, spot, spots, square }
-import ./shapes { tri }
-import ./solids { Solid, corner_set, sent_anyhow, sent_each_way }
+import ./testing/houses { box, house, resplit, spot, spots, square }
+import ./testing/sending { Solid, corner_set, sent_anyhow, sent_each_way }
+import ./testing/shapes { tri }
 
 test "two wings that overlap and share an edge each come back as they arrived" {
   (corner, volume) = each((spot(10, 4, 8), 320), (spot(6, 4, 12), 288))

@@ -1,6 +1,6 @@
-import ./caller
-import ./houses { house }
-import ./solids
+import ./testing/caller
+import ./testing/houses { house }
+import ./testing/sending
 
 fn replies_to(lines: [Str]) -> List<Text> {
   var conversation = Session(100), output = ""
@@ -91,7 +91,7 @@ test "any lines end in done or an error" (lines: List<Text>) {
 
 fn Session.hear(edit self, triangles: [Triangle], line: Str) -> caller.Reply {
   var output = ""
-  for one in triangles { @answer(solids.tri_line(one.corners()), edit output) }
+  for one in triangles { @answer(sending.tri_line(one.corners()), edit output) }
   @answer(line, edit output)
   caller.read_reply(output, has_solids: true)
 }

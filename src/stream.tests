@@ -1,12 +1,12 @@
 // Whole streams, judged only by the text that goes in and the text that comes out.
 import big { Integer }
 import random { Rng }
-import ./caller { Reply, Report, read_reply }
 import ./geometry { Point, Triangle }
-import ./model { Model, Sent, is_near_as_sent }
 import ./session { Session }
-import ./shapes { Scrap, at, cube, flipped, moebius_strip, projective_plane, soup, tri }
-import ./spelling { drawn_near, nearest_millionth, spelled_anyhow }
+import ./testing/caller { Reply, Report, read_reply }
+import ./testing/model { Model, Sent, is_near_as_sent }
+import ./testing/shapes { Scrap, at, cube, flipped, moebius_strip, projective_plane, soup, tri }
+import ./testing/spelling { drawn_near, nearest_millionth, spelled_anyhow }
 
 fn Session.say(edit self, line: Str) -> Text {
   var output = ""

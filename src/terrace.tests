@@ -2,8 +2,8 @@
 import random { Rng }
 import ./building { Building }
 import ./geometry { Point, Triangle }
-import ./houses { floorless, house, meter, normalized, on_the_map, spot, spots }
-import ./shapes { at, flipped, mesh_of, quad, tri }
+import ./testing/houses { floorless, house, meter, normalized, on_the_map, spot, spots }
+import ./testing/shapes { at, flipped, mesh_of, quad, tri }
 
 // The three roofs, then the south walls, and so on.
 fn terrace() -> List<Triangle> {

@@ -1,6 +1,6 @@
 import random
-import ./model { Model }
-import ./shapes { at, cube, exact_corners, flipped, tri }
+import ./testing/model { Model }
+import ./testing/shapes { at, cube, exact_corners, flipped, tri }
 
 fn welded(tolerance: Distance, triangles: [Triangle]) -> Welder {
   var stream = Welder(tolerance)

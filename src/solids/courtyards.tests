@@ -1,7 +1,7 @@
 import ../geometry { Triangle }
-import ../houses { apron, ring_house, spot, spots, square, walls_on }
-import ../shapes { at, flipped, moved, quad, tri }
-import ../solids { only, sent, sent_each_way }
+import ../testing/houses { apron, ring_house, spot, spots, square, walls_on }
+import ../testing/sending { only, sent, sent_each_way }
+import ../testing/shapes { at, flipped, moved, quad, tri }
 
 test "a floor goes between the two loops of a house around a courtyard" {
   solid = only(sent_each_way(ring_house()))

@@ -1,7 +1,7 @@
 import ../geometry { Triangle }
-import ../houses { floorless, house, spot }
-import ../shapes { at, moved, quad, tri }
-import ../solids { sent, sent_each_way }
+import ../testing/houses { floorless, house, spot }
+import ../testing/sending { sent, sent_each_way }
+import ../testing/shapes { at, moved, quad, tri }
 
 test "a row of whole houses is cut into boxes, from the west" {
   parts = sent(house(12) + house(0) + house(6))

@@ -1,7 +1,7 @@
 import ../geometry { Triangle }
-import ../houses { floorless, hall, house, meter, spot, spots, walls_on }
-import ../shapes { at, flipped, mesh_of, moved, quad, tri }
-import ../solids { corner_set, only, sent, sent_each_way }
+import ../testing/houses { floorless, hall, house, meter, spot, spots, walls_on }
+import ../testing/sending { corner_set, only, sent, sent_each_way }
+import ../testing/shapes { at, flipped, mesh_of, moved, quad, tri }
 
 test "a floorless house that arrives inside out gets a floor, and faces outward" {
   box = only(sent(floorless(0).map(flipped)))

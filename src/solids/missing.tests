@@ -1,6 +1,6 @@
 import ../geometry { Point }
-import ../houses { apron, house, spot }
-import ../shapes { mesh_of, tri }
+import ../testing/houses { apron, house, spot }
+import ../testing/shapes { mesh_of, tri }
 
 const slack = 10_000.0
 

@@ -1,12 +1,12 @@
 // What a caller gets for rows and blocks.
 import random
 import ../geometry { Point }
-import ../houses {
+import ../reply
+import ../testing/houses {
   Terrace, apron, drawn_terrace, floorless, house, meter, resplit, roofed, spot, spots, square,
 }
-import ../reply
-import ../shapes { Scrap, at, flipped, mesh_of, moved, quad, soup, tri }
-import ../solids { Solid, corner_set, only, sent, sent_anyhow, sent_each_way }
+import ../testing/sending { Solid, corner_set, only, sent, sent_anyhow, sent_each_way }
+import ../testing/shapes { Scrap, at, flipped, mesh_of, moved, quad, soup, tri }
 
 // A row of three, with or without its floors.
 fn row_of(each_house: fn(Int) -> List<Triangle>) -> List<Solid> {

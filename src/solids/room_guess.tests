@@ -1,7 +1,9 @@
 import random
 import ../geometry { Triangle }
-import ../houses { Terrace, apron, drawn_terrace, floorless, house, ring_house, spot, spots }
-import ../shapes { at, flipped, mesh_of, moved, quad, tri }
+import ../testing/houses {
+  Terrace, apron, drawn_terrace, floorless, house, ring_house, spot, spots,
+}
+import ../testing/shapes { at, flipped, mesh_of, moved, quad, tri }
 
 // Sends the triangles in any order and turned either way.
 fn expect_roles(terrace: Terrace, ground: [Triangle] = [], seed: u64? = none) {

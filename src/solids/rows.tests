@@ -1,9 +1,9 @@
 // Which way a house faces if it stays open.
 import random
 import ../geometry { Triangle }
-import ../houses { Terrace, floorless }
-import ../shapes { at, flipped, mesh_of, moved, tri }
-import ../solids { Solid, only, sent }
+import ../testing/houses { Terrace, floorless }
+import ../testing/sending { Solid, only, sent }
+import ../testing/shapes { at, flipped, mesh_of, moved, tri }
 import ./parts { parts_of }
 
 // Its gap runs from the floor up into the south wall, so it isn't filled.

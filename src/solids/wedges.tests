@@ -1,7 +1,7 @@
 import random
 import ../geometry { Point, Triangle }
-import ../houses { floorless, house, spot }
-import ../shapes { at, flipped, mesh_of, tri }
+import ../testing/houses { floorless, house, spot }
+import ../testing/shapes { at, flipped, mesh_of, tri }
 
 // The wedges around the edge between two points, each with the heights of its two faces.
 fn wedges_on(given: [Triangle], ends: [Point]) -> List<(Text, List<Int>)> {

@@ -1,6 +1,6 @@
 import random
 import ../geometry { Point, Triangle, max_coordinate }
-import ../shapes { at, cube, flipped, mesh_of, projective_plane, quad, soup, tri }
+import ../testing/shapes { at, cube, flipped, mesh_of, projective_plane, quad, soup, tri }
 
 fn turned_triangles(triangles: [Triangle]) -> List<Triangle> {
   building = mesh_of(triangles)

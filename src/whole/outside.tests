@@ -1,7 +1,7 @@
 // Which way whole houses face, when their neighbors aren't just like them.
 import random { Rng }
 import ../geometry { Point }
-import ../shapes { at, cube, flipped, mesh_of, tri }
+import ../testing/shapes { at, cube, flipped, mesh_of, tri }
 import ./orient
 import ./party_walls { PartyWalls }
 

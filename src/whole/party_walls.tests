@@ -1,7 +1,7 @@
 import random
 import ../geometry { Triangle }
-import ../houses { Terrace, drawn_terrace, floorless, house, meter, row, spot, spots }
-import ../shapes { at, flipped, mesh_of, moved, quad, tri }
+import ../testing/houses { Terrace, drawn_terrace, floorless, house, meter, row, spot, spots }
+import ../testing/shapes { at, flipped, mesh_of, moved, quad, tri }
 
 // Sends the triangles in any order and turned either way.
 fn expect_party_walls(others: [Triangle], party: [Triangle], seed: u64? = none) {

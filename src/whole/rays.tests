@@ -1,6 +1,6 @@
 import random { Rng }
 import ../geometry { Point }
-import ../shapes { at, cube }
+import ../testing/shapes { at, cube }
 
 fn vector(p: Point) -> Vec3<F64> { Vec3 { x: F64(p.x), y: F64(p.y), z: F64(p.z) } }
 

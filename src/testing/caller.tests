@@ -1,7 +1,7 @@
 // Reads the server's replies as a caller would. It's written from README.md, and shares only the
 // type of points with the server.
 import vectors { Vec3 }
-import ./geometry { Point }
+import ../geometry { Point }
 
 // Vertices by their numbers, which start at 1. The last joins the first.
 pub type Ring = List<Int>

@@ -1,7 +1,7 @@
 // A slow welder, written from the rules alone, that keeps a plain list of triangles. It shares
 // only the types of points and triangles with the real one.
 import big { Integer }
-import ./geometry { Point, Triangle }
+import ../geometry { Point, Triangle }
 import ./spelling { exact, is_within, nearest_millionth }
 
 pub data Model {

@@ -1,8 +1,8 @@
 // Shapes that several modules' tests use.
-import ./corner { Corner }
-import ./geometry { Point, Triangle }
-import ./mesh { Mesh }
-import ./number { Number }
+import ../corner { Corner }
+import ../geometry { Point, Triangle }
+import ../mesh { Mesh }
+import ../number { Number }
 
 pub fn at(x: Int, y: Int, z: Int) -> Point { Point { x, y, z } }
 

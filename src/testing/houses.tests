@@ -1,8 +1,8 @@
 // Rows and blocks of houses, and what the server makes of them.
 import random { Rng }
+import ../geometry { Length, Point, Triangle }
+import ../session { Session }
 import ./caller { read_reply }
-import ./geometry { Length, Point, Triangle }
-import ./session { Session }
 import ./shapes { at, flipped, quad, tri }
 
 pub const meter = 1_000_000

@@ -1,9 +1,9 @@
 // Sends models with `solids`, and holds every reply to the rules that must always hold.
 import random { Rng }
+import ../geometry { Coordinate, Length, Point, Triangle }
+import ../session { Session }
 import ./caller { Report, read_reply }
-import ./geometry { Coordinate, Length, Point, Triangle }
 import ./houses { jogged, meter, on_the_map }
-import ./session { Session }
 import ./shapes { flipped, tri }
 
 // A part that came back, with its vertices put back where they were drawn.
