@@ -1,10 +1,9 @@
 // Streams that sit on a tie or a threshold, where a small change would give another answer.
-import ./geometry { Triangle }
 import ./session { Session }
 import ./testing/caller
 import ./testing/houses { Terrace, apron, box, house, meter, spot, spots, square, walls_on }
 import ./testing/sending { only, sent, tri_line }
-import ./testing/shapes { at, moved, tri }
+import ./testing/shapes { at, cone, moved, tri }
 
 // The reply to a whole stream without solids.
 fn welded(lines: [Text]) -> caller.Reply {
@@ -46,22 +45,17 @@ test "a party wall may lean by just under 5 degrees, and no more" {
   expect report.header.starts_with("1 open vertices=12 faces=21 {counts} crowded=3 twisted=0 ")
 }
 
-fn rising(plan: [(Int, Int)], peak: geometry.Point) -> List<Triangle> {
-  foot = spots(plan)
-  List.filled_by(foot.size, i => tri(foot[i], foot[(i + 1) % foot.size], peak))
-}
-
 test "a surface that rises from a triangle is ground if it's almost flat, and otherwise a house" {
-  plan = [(0, 0), (12, 0), (0, 12)]
-  ground = only(sent(rising(plan, at(3 * meter, 3 * meter, 200_000))))
+  foot = spots([(0, 0), (12, 0), (0, 12)])
+  ground = only(sent(cone(foot, at(3 * meter, 3 * meter, 200_000))))
   expect ground.says("open faces=3 holes=1 filled=0")
 
-  tent = only(sent(rising(plan, at(3 * meter, 3 * meter, 300_000))))
+  tent = only(sent(cone(foot, at(3 * meter, 3 * meter, 300_000))))
   expect tent.says("closed faces=4 filled=1") and (tent.volume() - 7.2).abs() < 1e-6
 }
 
 test "a floorless pyramid on a square stays open" {
-  expect only(sent(rising(square(0, 12), spot(6, 6, 6)))).says("open faces=4 holes=1 filled=0")
+  expect only(sent(cone(spots(square(0, 12)), spot(6, 6, 6)))).says("open faces=4 holes=1 filled=0")
 }
 
 test "a house comes before a fin whose east end ties with its own" {

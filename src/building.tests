@@ -1,5 +1,6 @@
 import random
 import ./geometry { Triangle }
+import ./testing/jumble { jumbled }
 import ./testing/shapes {
   Scrap, at, cube, flipped, mesh_of, moebius_strip, projective_plane, soup, tri,
 }
@@ -142,8 +143,7 @@ test "no turning of any soup mends a twisted edge without twisting another" (
 
   triangles.append(soup(scraps))
   triangles.truncate(10)
-  rng.shuffle(edit triangles)
-  report = built(triangles.map(one => if rng.chance(0.5) { flipped(one) } else { one }))
+  report = built(jumbled(edit rng, triangles))
 
   told = Set.of(report.twisted.map(edge => (edge.low, edge.high)))
   outer_bits = List.filled_by(report.faces.size, i => Int(not report.is_party[i]) << i).sum()

@@ -2,9 +2,9 @@
 import graph
 import random { Rng }
 import ./geometry { Point, Triangle }
-import ./testing/houses { Terrace, apron, band, box, spot, spots, square }
-import ./testing/sending { Solid, corner_set, only, sent, sent_anyhow }
-import ./testing/shapes { at, flipped, mesh_of, moved, quad, tri }
+import ./testing/houses { Terrace, apron, band, box, normalized, spot, spots, square }
+import ./testing/sending { Solid, only, plan_area, sent, sent_anyhow }
+import ./testing/shapes { at, cone, fan, flipped, mesh_of, moved, quad, tri }
 
 // Its steps make recesses, porches, balconies, wells, arches and courtyards. It has one flat wall
 // all along x = 0.
@@ -56,15 +56,14 @@ fn turned(edit rng: Rng) -> List<Triangle> {
   peak = spot(6, 6, profile[profile.size - 1].1 + rng.between(1, 4))
   quad(foot[0], foot[3], foot[2], foot[1])
     + List.filled_by(rings.size - 1, i => band(rings[i], rings[i + 1])).flat_map(faces => faces)
-    + List.filled_by(4, i => tri(top[i], top[(i + 1) % 4], peak))
+    + cone(top, peak)
 }
 
 // It has no upright wall.
 fn tent(edit rng: Rng) -> List<Triangle> {
   foot = spots([(0, 0), (12, 0), (12, 12), (0, 12)][..rng.between(3, 4)])
   peak = spot(9, 3, rng.between(1, 9))
-  List.filled_by(foot.size, i => tri(foot[i], foot[(i + 1) % foot.size], peak))
-    + List.filled_by(foot.size - 2, i => tri(foot[0], foot[i + 2], foot[i + 1]))
+  cone(foot, peak) + fan(foot).map(flipped)
 }
 
 fn less_one(edit rng: Rng, triangles: [Triangle]) -> List<Triangle> {
@@ -74,7 +73,7 @@ fn less_one(edit rng: Rng, triangles: [Triangle]) -> List<Triangle> {
 
 // Each face with the way that it looks, whichever corner it starts at.
 fn outline(faces: [Triangle]) -> List<List<(Int, Int, Int)>> {
-  houses.normalized(faces.map(one => copy one.corners()[..]))
+  normalized(faces.map(one => copy one.corners()[..]))
 }
 
 fn Solid.is_just(self, whole: [Triangle]) -> Bool {
@@ -114,7 +113,7 @@ fn Solid.is_refloored(self, whole: [Triangle]) -> Bool {
   floor = whole.filter(one => one.corners().all(p => p.z == 0))
   @says("closed twisted=0")
     and outline(floorless(@faces)) == outline(floorless(whole))
-    and @has_floor_of(-floor.sum(sending.plan_area))
+    and @has_floor_of(-floor.sum(plan_area))
 }
 
 test "any lone house with upright walls that lacks its floor is the same solid" (seed: u64) {

@@ -1,15 +1,9 @@
 // Houses with eaves, parapets, porches and balconies, when they lack some of their faces.
 import random
 import ./geometry { Point, Triangle }
-import ./testing/houses { apron, band, meter, spot, spots, square, walls_on }
-import ./testing/sending { only, sent_anyhow }
-import ./testing/shapes { at, flipped, moved, quad, tri }
-
-fn fan(corners: [Point]) -> List<Triangle> {
-  List.filled_by(corners.size - 2, i => tri(corners[0], corners[i + 1], corners[i + 2]))
-}
-
-fn level(plan: [(Int, Int)], z: Int) -> List<Triangle> { fan(spots(plan, z)) }
+import ./testing/houses { Terrace, apron, band, level, meter, spot, spots, square, walls_on }
+import ./testing/sending { Solid, corner_set, only, sent_anyhow }
+import ./testing/shapes { at, cone, fan, flipped, moved, quad }
 
 fn floor(plan: [(Int, Int)]) -> List<Triangle> { level(plan, 0).map(flipped) }
 
@@ -19,7 +13,7 @@ fn hipped(drop: Int = 0) -> List<Triangle> {
   floor(square(0, 10))
     + walls_on(square(0, 10), top: 6)
     + band(spots(square(0, 10), 6), edge)
-    + List.filled_by(4, i => tri(edge[i], edge[(i + 1) % 4], spot(5, 5, 9)))
+    + cone(edge, spot(5, 5, 9))
 }
 
 fn with_parapet() -> List<Triangle> {
@@ -67,7 +61,7 @@ fn with_balcony() -> List<Triangle> {
 }
 
 // The test is run for each of a few ways.
-fn sent_less(whole: [Triangle], lost: [Triangle]) -> List<sending.Solid> {
+fn sent_less(whole: [Triangle], lost: [Triangle]) -> List<Solid> {
   var rng = random.new(u64(each(0..4) + 4 * (whole.find(lost[0]) else panic("it had the face"))))
   sent_anyhow(edit rng, whole.filter(one => not lost.has(one)))
 }
@@ -94,7 +88,7 @@ test "a house with a balcony gets any one triangle back" {
 }
 
 test "two houses with parapets and a party wall get any other triangle back" {
-  pair = houses.Terrace(with_parapet() + moved(with_parapet(), p => at(20 * meter - p.x, p.y, p.z)))
+  pair = Terrace(with_parapet() + moved(with_parapet(), p => at(20 * meter - p.x, p.y, p.z)))
   expect pair.outer.size == 52
   lost = pair.outer[each(0..52)]
   parts = sent_less(pair.outer + pair.party, [lost])
@@ -103,9 +97,7 @@ test "two houses with parapets and a party wall get any other triangle back" {
   expect parts.sum(one => one.report.filled) == 1
 }
 
-fn is_same(one: Triangle, other: Triangle) -> Bool {
-  sending.corner_set(one) == sending.corner_set(other)
-}
+fn is_same(one: Triangle, other: Triangle) -> Bool { corner_set(one) == corner_set(other) }
 
 fn floor_of(whole: [Triangle]) -> List<Triangle> {
   whole.filter(one => one.corners().all(p => p.z == 0))

@@ -5,10 +5,11 @@ import ./testing/houses {
   Outcome, Roof, Terrace, block, drawn_terrace, edges_of, faces_on, floorless, house, roofed, row,
   row_with_floors, spot, spots,
 }
+import ./testing/jumble { each_rng, shuffled }
 import ./testing/shapes { tri }
 
 test "a house with no floor, beside one with no roof, isn't turned inside out" {
-  var rng = random.new(u64(each(0..40)))
+  var rng = each_rng(40)
   pair = Terrace(floorless(0) + house(6)[2..])
   outcome = pair.sent(edit rng)
   expect pair.outer.size == 16 and outcome.inward_count(pair.outer) == 0
@@ -19,7 +20,7 @@ test "a house with no floor, beside one with no roof, isn't turned inside out" {
 }
 
 test "a row of three that lacks any two outer triangles has no outer face inward" {
-  var rng = random.new(u64(each(0..4)))
+  var rng = each_rng(4)
   whole = row(3)
   expect whole.outer.size == 28
   for i, one in whole.outer {
@@ -52,7 +53,7 @@ fn middle_of(one: Triangle) -> (Int, Int) {
 }
 
 test "a floorless house that arrives inside out is turned to match its neighbors" {
-  var rng = random.new(u64(each(0..20)))
+  var rng = each_rng(20)
   (roof, outer_count, counts) = each(
     (Roof.flat, 22, "vertices=16 faces=26 crowded=6"),
     (Roof.ridge_along, 30, "faces=36 crowded=8"),
@@ -69,7 +70,7 @@ test "a floorless house that arrives inside out is turned to match its neighbors
 }
 
 test "the middle roof of a floorless block is turned to match the rest" {
-  var rng = random.new(u64(each(0..10)))
+  var rng = each_rng(10)
   terrace = block(3, 3, (x, y) => floorless(x, y))
   (from, to) = each((0, 1), (1, 2), (0, 2))
   outcome = terrace.sent(edit rng, turned_over: house(6, 10)[from..to])
@@ -78,7 +79,7 @@ test "the middle roof of a floorless block is turned to match the rest" {
 }
 
 test "one whole house turns its floorless neighbors outward" {
-  var rng = random.new(u64(each(0..20)))
+  var rng = each_rng(20)
   terrace = row_with_floors(3, [1])
   outcome = terrace.sent(edit rng, turned_over: terrace.outer)
   expect terrace.outer.size == 24 and outcome.inward_count(terrace.outer) == 0
@@ -90,7 +91,7 @@ test "one whole house turns its floorless neighbors outward" {
 }
 
 test "a fin doesn't stop a row from facing outward, and its edges are strays" {
-  var rng = random.new(u64(each(0..20)))
+  var rng = each_rng(20)
   whole = row(3)
   finned = Terrace { ..whole, outer: whole.outer + [tri(spot(6, 0), spot(12, 0), spot(9, -4))] }
   outcome = finned.sent(edit rng, turned_over: whole.outer[..each(0, 14, 28)])
@@ -104,8 +105,7 @@ test "any row or block faces outward if a house is whole, or else as most of it 
 ) {
   var rng = random.new(seed)
   terrace = drawn_terrace(edit rng)
-  var turned_over = copy terrace.outer
-  rng.shuffle(edit turned_over)
+  var turned_over = shuffled(edit rng, terrace.outer)
   count = terrace.outer.size
   turned_over.truncate([rng.between(0, count), count / 2 + rng.between(-1, 1)][rng.below(2)])
   outcome = terrace.sent(edit rng, turned_over)
@@ -126,7 +126,7 @@ fn has_whole_house(terrace: Terrace) -> Bool {
 }
 
 test "two rows that only touch at a corner are turned separately" {
-  var rng = random.new(u64(each(0..10)))
+  var rng = each_rng(10)
   (near, far) = (block(3, 1, (x, _) => floorless(x)), block(2, 1, (x, _) => floorless(x + 18, 10)))
   both = Terrace { outer: near.outer + far.outer, party: near.party + far.party }
   outcome = both.sent(edit rng, turned_over: far.outer)
@@ -134,14 +134,14 @@ test "two rows that only touch at a corner are turned separately" {
 }
 
 test "a missing floor between two party walls is a hole" {
-  var rng = random.new(u64(each(0..20)))
+  var rng = each_rng(20)
   outcome = row_with_floors(3, [1, 3]).sent(edit rng)
   expect outcome.says("vertices=16 faces=30 holes=1 strays=0 crowded=6 twisted=0")
   outcome.expect_openings([spots([(6, 0), (6, 10), (12, 10), (12, 0)])], [])
 }
 
 test "missing floors that meet are one hole, and those that don't are two" {
-  var rng = random.new(u64(each(0..20)))
+  var rng = each_rng(20)
   outcome = row_with_floors(5, [3, 5]).sent(edit rng)
   expect outcome.says("holes=2 strays=1 twisted=0")
   west = spots([(0, 0), (0, 10), (6, 10), (12, 10), (12, 0), (6, 0)])
@@ -150,7 +150,7 @@ test "missing floors that meet are one hole, and those that don't are two" {
 }
 
 test "any one outer triangle that a row of ten lacks is its hole" {
-  var rng = random.new(u64(each(0..4)))
+  var rng = each_rng(4)
   whole = row(10)
   expect whole.outer.size == 84
   for gap in whole.outer {
@@ -161,7 +161,7 @@ test "any one outer triangle that a row of ten lacks is its hole" {
 }
 
 test "a floor or roof that's missing from the middle of a block is a hole, with no open edge" {
-  var rng = random.new(u64(each(0..10)))
+  var rng = each_rng(10)
   (from, rim) = each(
     (10, spots([(6, 10), (6, 20), (12, 20), (12, 10)])),
     (0, spots([(6, 10), (12, 10), (12, 20), (6, 20)], 8)),
@@ -200,13 +200,13 @@ test "a row of three that's inside out and lacks any two outer triangles can be 
 }
 
 test "gaps in a floorless row's front that touch each other and its foot are all in holes" {
-  var rng = random.new(u64(each(0..20)))
+  var rng = each_rng(20)
   terrace = row_with_floors(3, []).without([house(0)[3], house(6)[3]])
   expect_closed_by_holes(terrace, terrace.sent(edit rng))
 }
 
 test "a row with no front has one hole, and the ends of its party walls are strays" {
-  var rng = random.new(u64(each(0..20)))
+  var rng = each_rng(20)
   terrace = row(3).without([0, 6, 12].flat_map(x => copy house(x)[2..4]))
   front = [0, 6, 12, 18].map(x => spot(x, 0))[..] + [18, 12, 6, 0].map(x => spot(x, 0, 8))
   ends: List<List<Point>> = [[spot(6, 0), spot(6, 0, 8)], [spot(12, 0), spot(12, 0, 8)]]

@@ -1,9 +1,9 @@
 // Houses that each arrive sealed, and share no face.
 import random { Rng }
 import ./geometry { Triangle }
-import ./testing/houses { box, house, resplit, spot, spots, square }
+import ./testing/houses { box, house, meter, resplit, spot, spots, square }
 import ./testing/sending { Solid, corner_set, sent_anyhow, sent_each_way }
-import ./testing/shapes { tri }
+import ./testing/shapes { cone, tri }
 
 test "two wings that overlap and share an edge each come back as they arrived" {
   (corner, volume) = each((spot(10, 4, 8), 320), (spot(6, 4, 12), 288))
@@ -15,7 +15,7 @@ test "two wings that overlap and share an edge each come back as they arrived" {
 // Two sides that differ only in their diagonals may have changed places.
 fn is_same_box(solid: Solid, given: [Triangle]) -> Bool {
   (low, high) = (given[10].a, given[0].c)
-  sizes = [high.x - low.x, high.y - low.y, high.z - low.z].map(size => size / houses.meter)
+  sizes = [high.x - low.x, high.y - low.y, high.z - low.z].map(size => size / meter)
   solid.holds(sizes[0] * sizes[1] * sizes[2])
     and solid.says("faces=12 filled=0")
     and solid.faces.all(face => {
@@ -66,14 +66,11 @@ test "the hollows between any boxes that meet along edges are no houses" (seed: 
 }
 
 // Four triangles from the top of a house that's 6 m square.
-fn cone(top: Int) -> List<Triangle> {
-  eaves = spots(square(0, 6), 8)
-  List.filled_by(4, i => tri(eaves[i], eaves[(i + 1) % 4], spot(3, 3, top)))
-}
+fn cap(top: Int) -> List<Triangle> { cone(spots(square(0, 6), 8), spot(3, 3, top)) }
 
 test "a house and a sealed cap that meet all round its eaves each keep their own faces" {
-  sunken = box(spot(0, 0), spot(6, 6, 8))[2..] + cone(6)
-  parts = sent_each_way(sunken + cone(10) + cone(13))
+  sunken = box(spot(0, 0), spot(6, 6, 8))[2..] + cap(6)
+  parts = sent_each_way(sunken + cap(10) + cap(13))
   expect parts.size == 2 and parts.all(one => one.says("shared=0 filled=0"))
   expect parts.any(one => one.holds(264)) and parts.any(one => one.holds(36))
 }

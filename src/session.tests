@@ -1,6 +1,6 @@
 import ./testing/caller
-import ./testing/houses { house }
-import ./testing/sending
+import ./testing/houses { floorless, house }
+import ./testing/sending { tri_line }
 
 fn replies_to(lines: [Str]) -> List<Text> {
   var conversation = Session(100), output = ""
@@ -91,7 +91,7 @@ test "any lines end in done or an error" (lines: List<Text>) {
 
 fn Session.hear(edit self, triangles: [Triangle], line: Str) -> caller.Reply {
   var output = ""
-  for one in triangles { @answer(sending.tri_line(one.corners()), edit output) }
+  for one in triangles { @answer(tri_line(one.corners()), edit output) }
   @answer(line, edit output)
   caller.read_reply(output, has_solids: true)
 }
@@ -119,6 +119,6 @@ test "a group is held whole, and its parts come together" {
 test "new faces don't count against the quota" {
   var conversation = Session(10)
   _ = conversation.hear([], "weld 0.01 solids")
-  expect conversation.hear(houses.floorless(0), "end").last_line
+  expect conversation.hear(floorless(0), "end").last_line
     == "done triangles=10 faces=10 collapsed=0 duplicates=0 buildings=1 filled=2"
 }

@@ -3,7 +3,8 @@ import random { Rng }
 import ./building { Building }
 import ./geometry { Point, Triangle }
 import ./testing/houses { floorless, house, meter, normalized, on_the_map, spot, spots }
-import ./testing/shapes { at, flipped, mesh_of, quad, tri }
+import ./testing/jumble { each_rng, shuffled }
+import ./testing/shapes { at, flipped, mesh_of, moved, quad, tri }
 
 // The three roofs, then the south walls, and so on.
 fn terrace() -> List<Triangle> {
@@ -16,10 +17,10 @@ fn terrace_foot() -> List<Point> {
 
 fn party_edges(z: Int = 0) -> List<List<Point>> { [6, 12].map(x => spots([(x, 0), (x, 10)], z)) }
 
-fn shuffled(take triangles: List<Triangle>, seed: Int) -> Building {
-  var rng = random.new(u64(seed))
-  rng.shuffle(edit triangles)
-  Building(mesh_of(triangles))
+// The test is run once for each of this many orders.
+fn built_each_way(triangles: [Triangle], ways: Int) -> Building {
+  var rng = each_rng(ways)
+  Building(mesh_of(shuffled(edit rng, triangles)))
 }
 
 fn expect_openings(report: Building, holes: [List<Point>], strays: [List<Point>]) {
@@ -41,17 +42,17 @@ test "a floorless terrace has one hole, and the feet of its party walls are stra
 
 test "a terrace may arrive in any order, with its party walls once or twice" {
   triangles = each(terrace(), house(0)[..8] + house(6)[..8] + floorless(12))
-  expect_openings(shuffled(triangles, each(0..50)), [terrace_foot()], party_edges())
+  expect_openings(built_each_way(triangles, ways: 50), [terrace_foot()], party_edges())
 }
 
 test "a terrace may stand at an angle, far from the origin" {
-  triangles = terrace().map(t => tri(on_the_map(t.a), on_the_map(t.b), on_the_map(t.c)))
+  triangles = moved(terrace(), on_the_map)
   strays = party_edges().map(ends => ends.map(on_the_map))
-  expect_openings(shuffled(triangles, each(0..50)), [terrace_foot().map(on_the_map)], strays)
+  expect_openings(built_each_way(triangles, ways: 50), [terrace_foot().map(on_the_map)], strays)
 }
 
 test "a row of 1,000 houses has one hole" {
-  report = shuffled(List.filled_by(1000, i => 6 * i).flat_map(x => floorless(x)), 1)
+  report = built_each_way(List.filled_by(1000, i => 6 * i).flat_map(x => floorless(x)), ways: 1)
   expect sizes(report) == (4004, 8002, 2997)
   north = List.filled_by(1001, i => spot(6 * i, 10))
   south = List.filled_by(1001, i => spot(6 * i, 0))
@@ -61,7 +62,7 @@ test "a row of 1,000 houses has one hole" {
 
 test "a block of four houses has one hole" {
   triangles = floorless(0, 0) + floorless(6, 0) + floorless(0, 10) + floorless(6, 10)
-  report = shuffled(triangles, each(0..50))
+  report = built_each_way(triangles, ways: 50)
   expect sizes(report) == (18, 32, 9)
   foot = spots([(0, 0), (0, 10), (0, 20), (6, 20), (12, 20), (12, 10), (12, 0), (6, 0)])
   strays = [(0, 10), (12, 10), (6, 0), (6, 20)].map(end => spots([(6, 10), end]))
@@ -69,18 +70,18 @@ test "a block of four houses has one hole" {
 }
 
 test "a terrace with floors and no roofs has one hole" {
-  report = shuffled(house(0)[2..] + house(6)[2..] + house(12)[2..], each(0..50))
+  report = built_each_way(house(0)[2..] + house(6)[2..] + house(12)[2..], ways: 50)
   eaves = spots([(0, 0), (6, 0), (12, 0), (18, 0), (18, 10), (12, 10), (6, 10), (0, 10)], 8)
   expect_openings(report, [eaves], party_edges(8))
 }
 
 test "two missing triangles that touch are two holes" {
-  report = shuffled([house()[1]] + house()[3..], each(0..50))
+  report = built_each_way([house()[1]] + house()[3..], ways: 50)
   expect_openings(report, [0, 2].map(i => copy house()[i].corners()[..]), [])
 }
 
 test "a house's fin is two strays" {
-  report = shuffled(house() + [tri(spot(0, 0), spot(6, 0), spot(3, -4))], each(0..50))
+  report = built_each_way(house() + [tri(spot(0, 0), spot(6, 0), spot(3, -4))], ways: 50)
   expect report.crowded.size == 1
   expect_openings(report, [], [spots([(0, 0), (3, -4)]), spots([(6, 0), (3, -4)])])
 }
@@ -89,14 +90,14 @@ test "a gap in a wall that touches a terrace's foot is a hole of its own" {
   var triangles = terrace()
   gap = triangles.remove(7)  // The upper half of the first south wall.
   holes = [terrace_foot(), copy gap.corners()[..]]
-  expect_openings(shuffled(triangles, each(0..20)), holes, party_edges())
+  expect_openings(built_each_way(triangles, ways: 20), holes, party_edges())
 }
 
 test "a gap beside a party wall is a hole, though two faces are left on their edge" {
   var triangles = terrace()
   gap = triangles.remove(each(9, 11))
   holes = [terrace_foot(), copy gap.corners()[..]]
-  expect_openings(shuffled(triangles, each(0..20)), holes, party_edges())
+  expect_openings(built_each_way(triangles, ways: 20), holes, party_edges())
 }
 
 test "a low house's unwelded seam with its party wall doesn't hide its floor" {
@@ -105,12 +106,12 @@ test "a low house's unwelded seam with its party wall doesn't hide its floor" {
   triangles = floorless(0) + floorless(6) + lowered.map(c => tri(c[0], c[1], c[2]))
   seam = [spot(12, 0), spot(12, 0, 4), spot(12, 10, 4), spot(12, 10)]
   strays = party_edges() + List.filled_by(3, i => copy seam[i..i + 2])
-  expect_openings(shuffled(triangles, each(0..50)), [terrace_foot()], strays)
+  expect_openings(built_each_way(triangles, ways: 50), [terrace_foot()], strays)
 }
 
 test "the hole under a ring of houses covers their courtyard" {
   ring = [(0, 0), (6, 0), (12, 0), (12, 10), (12, 20), (6, 20), (0, 20), (0, 10)]
-  report = shuffled(ring.flat_map(((x, y)) => floorless(x, y)), each(0..20))
+  report = built_each_way(ring.flat_map(((x, y)) => floorless(x, y)), ways: 20)
   expect report.holes.map(hole => hole.size) == [12] and report.strays.size == 8 + 4
 }
 
@@ -193,8 +194,7 @@ test "any row or block is open along its outer walls, and its party walls' edges
   while foot.size < clockwise.size { foot.push(clockwise[foot[foot.size - 1]]) }
   (eaves, party_tops) = (foot.reversed().map(raised), party_feet.map(ends => ends.map(raised)))
 
-  rng.shuffle(edit triangles)
-  report = Building(mesh_of(triangles))
+  report = Building(mesh_of(shuffled(edit rng, triangles)))
   match lids {
     :roofs => expect_openings(report, [foot], party_feet)
     :floors => expect_openings(report, [eaves], party_tops)

@@ -1,7 +1,6 @@
-import ../geometry { Triangle }
-import ../testing/houses { apron, ring_house, spot, spots, square, walls_on }
+import ../testing/houses { apron, level, meter, ring_house, spot, square, walls_on }
 import ../testing/sending { only, sent, sent_each_way }
-import ../testing/shapes { at, flipped, moved, quad, tri }
+import ../testing/shapes { at, flipped, moved, tri }
 
 test "a floor goes between the two loops of a house around a courtyard" {
   solid = only(sent_each_way(ring_house()))
@@ -18,14 +17,14 @@ test "so does a roof, or a wall around a tunnel" {
 
 test "a courtyard may be on uneven ground" {
   solid = only(sent_each_way(moved(ring_house(), p => {
-    if p == spot(10, 10) or p == spot(30, 0) { at(p.x, p.y, houses.meter) } else { p }
+    if p == spot(10, 10) or p == spot(30, 0) { at(p.x, p.y, meter) } else { p }
   })))
 
   expect solid.says("closed twisted=0 filled=8") and solid.has_floor_of(800.0)
 }
 
 test "one house's paved yard is taken for another house" {
-  parts = sent_each_way(ring_house() + lid(square(10, 20), 0))
+  parts = sent_each_way(ring_house() + level(square(10, 20), 0))
   expect parts.size == 2 and parts[0].holds(800) and parts[1].holds(6400)
 }
 
@@ -43,22 +42,17 @@ test "what's left of a floor may touch both loops" {
   expect solid.holds(6400) and solid.says("faces=32")
 }
 
-fn lid(plan: [(Int, Int)], z: Int) -> List<Triangle> {
-  corners = spots(plan, z)
-  quad(corners[0], corners[1], corners[2], corners[3])
-}
-
 test "a roof inside a parapet is no courtyard, and no house" {
   (outer, inner) = (square(0, 10), square(1, 9))
   shell = walls_on(outer) + apron(inner, outer, 8) + walls_on(inner.reversed(), foot: 7)
-  rest = each(lid(inner, 7), copy lid(inner, 7)[..1], lid(outer, 0).map(flipped))
+  rest = each(level(inner, 7), copy level(inner, 7)[..1], level(outer, 0).map(flipped))
   expect only(sent_each_way(shell + rest)).holds(736)
 }
 
 test "a courtyard's edges count toward the limit, and it stays uncovered if the floor is left" {
   // The south wall's lower triangle is cut into this many.
   count = each(1993, 1994, 2100)
-  foot = List.filled_by(count + 1, i => at(30 * houses.meter * i / count, 0, 0))
+  foot = List.filled_by(count + 1, i => at(30 * meter * i / count, 0, 0))
   strips = List.filled_by(count, i => tri(foot[i], foot[i + 1], spot(30, 0, 8)))
   solid = only(sent(strips + ring_house()[1..]))
   expect if count == 1993 { solid.holds(6400) } else { solid.says("open holes=2 filled=0") }

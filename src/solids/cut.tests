@@ -1,7 +1,7 @@
 import ../geometry { Triangle }
-import ../testing/houses { floorless, house, spot }
+import ../testing/houses { Terrace, floorless, ground_round_pair, house, meter, spot }
 import ../testing/sending { sent, sent_each_way }
-import ../testing/shapes { at, moved, quad, tri }
+import ../testing/shapes { at, moved, quad, tetrahedron, tri }
 
 test "a row of whole houses is cut into boxes, from the west" {
   parts = sent(house(12) + house(0) + house(6))
@@ -11,7 +11,7 @@ test "a row of whole houses is cut into boxes, from the west" {
 
 test "whole houses that meet at an edge or a corner are cut apart" {
   (x, y, z) = each((6, 10, 0), (6, 10, 8), (6, 0, 8))
-  parts = sent_each_way(house() + moved(house(x, y), p => at(p.x, p.y, p.z + z * houses.meter)))
+  parts = sent_each_way(house() + moved(house(x, y), p => at(p.x, p.y, p.z + z * meter)))
   expect parts.size == 2 and parts.all(one => one.is_box() and one.says("group=1 shared=0"))
 }
 
@@ -26,10 +26,9 @@ test "a fin is a part by itself, whether it's outside a house or inside" {
 
 test "solids that cut through each other are cut apart" {
   (foot, top) = (spot(0, 0), spot(0, 0, 9))
-  parts = sent_each_way([(spot(8, 0), spot(0, 8)), (spot(8, 8), spot(-8, 0))].flat_map(((b, c)) => {
-    [tri(foot, c, b), tri(foot, b, top), tri(b, c, top), tri(c, foot, top)]
-  }))
-
+  pair =
+    tetrahedron(foot, spot(8, 0), spot(0, 8), top) + tetrahedron(foot, spot(8, 8), spot(-8, 0), top)
+  parts = sent_each_way(pair)
   expect parts.size == 2 and parts.all(one => one.holds(96))
 }
 
@@ -56,9 +55,7 @@ test "a house with a gap in its own wall doesn't take its neighbor's" {
 test "a floor isn't lost to the ground where a wall lacks a triangle" {
   var gapped = house()
   _ = gapped.remove(each(2..8))
-  feet = [(0, 0), (6, 0), (12, 0), (12, 10), (6, 10), (0, 10)]
-  ground = houses.apron(feet, [(-3, -3), (6, -3), (15, -3), (15, 13), (6, 13), (-3, 13)])
-  parts = sent_each_way(gapped + house(6) + ground)
+  parts = sent_each_way(gapped + house(6) + ground_round_pair())
   expect parts.size == 3 and parts[0].is_box() and parts[1].is_box()
   expect parts[2].says("faces=12 filled=0")
 }
@@ -88,12 +85,12 @@ test "a gap is put back however the sides around it are split" {
 }
 
 fn raised(triangles: [Triangle]) -> List<Triangle> {
-  moved(triangles, p => at(p.x, p.y, p.z + 8 * houses.meter))
+  moved(triangles, p => at(p.x, p.y, p.z + 8 * meter))
 }
 
 test "a floorless house shares the middle of its wall with a low annex that has a floor" {
   lots = [0, 10, 20].flat_map(y => house(0, y)[2..10] + raised(floorless(0, y)))
-  parts = sent_each_way(houses.Terrace(lots).outer + house(6, 10))
+  parts = sent_each_way(Terrace(lots).outer + house(6, 10))
   expect parts.size == 2 and parts.all(one => one.says("shared=2"))
   expect parts.any(one => one.holds(2880)) and parts.any(one => one.is_box())
 }
@@ -104,7 +101,7 @@ test "a floorless house doesn't take the wall of one whose eaves it stands on" {
 }
 
 test "a deep house that lacks part of its roof still shares its walls with shallow ones" {
-  var deep = houses.Terrace(floorless(0, 0) + floorless(0, 10)).outer
+  var deep = Terrace(floorless(0, 0) + floorless(0, 10)).outer
   deep.retain(one => one != house(0, 10)[0])
   parts = sent_each_way(deep + floorless(6, 10) + floorless(-6, 10))
   expect parts.size == 3 and parts.any(one => one.holds(960) and one.says("shared=4"))
@@ -119,7 +116,7 @@ test "the well above a low house among taller ones is no house" {
 }
 
 test "an annex that lacks part of its side doesn't take the outer wall beside its party wall" {
-  deep = houses.Terrace(floorless(0, 0) + floorless(0, 10)).outer
+  deep = Terrace(floorless(0, 0) + floorless(0, 10)).outer
   parts = sent_each_way(deep + floorless(6, 10).filter(one => one != house(6, 10)[3]))
   expect parts.size == 2 and parts.any(one => one.holds(960)) and parts.any(one => one.is_box())
 }

@@ -1,5 +1,5 @@
 import ../geometry { Triangle }
-import ../testing/houses { floorless, hall, house, meter, spot, spots, walls_on }
+import ../testing/houses { floorless, hall, house, level, meter, spot, walls_on }
 import ../testing/sending { corner_set, only, sent, sent_each_way }
 import ../testing/shapes { at, flipped, mesh_of, moved, quad, tri }
 
@@ -34,9 +34,7 @@ test "a crack at a T-junction is filled with faces that have no area, with or wi
 
 test "a concave foot is covered once" {
   plan = [(0, 0), (12, 0), (12, 4), (4, 4), (4, 10), (0, 10)]
-  top = spots(plan, 8)
-  roof = List.filled_by(4, i => tri(top[0], top[i + 1], top[i + 2]))
-  solid = only(sent_each_way(walls_on(plan) + roof))
+  solid = only(sent_each_way(walls_on(plan) + level(plan, 8)))
   expect solid.holds(576) and solid.says("vertices=12 faces=20 filled=4")
   expect solid.has_floor_of(72.0)
 }

@@ -1,5 +1,5 @@
 import ../geometry { Point }
-import ../testing/houses { apron, house, spot }
+import ../testing/houses { ground_round_pair, house, spot }
 import ../testing/shapes { mesh_of, tri }
 
 const slack = 10_000.0
@@ -16,10 +16,8 @@ test "a triangle that leaves two open edges is named" {
 }
 
 test "a triangle between a party wall and the ground isn't named, but puts its edges in doubt" {
-  feet = [(0, 0), (6, 0), (12, 0), (12, 10), (6, 10), (0, 10)]
-  ground = apron(feet, [(-3, -3), (6, -3), (15, -3), (15, 13), (6, 13), (-3, 13)])
   lost = tri(spot(0, 0), spot(6, 0), spot(6, 0, 8))
-  group = mesh_of((house(0) + house(6) + ground).filter(one => one != lost))
+  group = mesh_of((house(0) + house(6) + ground_round_pair()).filter(one => one != lost))
   expect missing_triangles(group, slack).is_empty()
   doubtful = doubtful_edges(group).map(edge => places(group, [edge.low, edge.high]))
   expect doubtful.has(Set.of([lost.a, lost.b])) and doubtful.has(Set.of([lost.b, lost.c]))

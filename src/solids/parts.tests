@@ -3,10 +3,12 @@ import random
 import ../geometry { Point }
 import ../reply
 import ../testing/houses {
-  Terrace, apron, drawn_terrace, floorless, house, meter, resplit, roofed, spot, spots, square,
+  Terrace, apron, band, drawn_terrace, floorless, ground_round_pair, house, meter, resplit, roofed,
+  spot, spots, square, walls_on,
 }
+import ../testing/jumble { each_rng }
 import ../testing/sending { Solid, corner_set, only, sent, sent_anyhow, sent_each_way }
-import ../testing/shapes { Scrap, at, flipped, mesh_of, moved, quad, soup, tri }
+import ../testing/shapes { Scrap, at, cone, cube, flipped, mesh_of, moved, quad, soup, tri }
 
 // A row of three, with or without its floors.
 fn row_of(each_house: fn(Int) -> List<Triangle>) -> List<Solid> {
@@ -69,7 +71,7 @@ test "floorless houses that meet along an edge are cut apart" {
 }
 
 test "any outer triangle of three houses around an inside corner is put back" {
-  var rng = random.new(u64(each(0..8)))
+  var rng = each_rng(8)
   whole = house(0, 0) + house(6, 0) + house(0, 10)
   lost = Terrace(whole).outer[each(0..28)]
   parts = sent_anyhow(edit rng, whole.filter(one => one != lost))
@@ -78,19 +80,13 @@ test "any outer triangle of three houses around an inside corner is put back" {
 }
 
 test "the ground is cut from a row's feet, and isn't filled" {
-  feet = [(0, 0), (6, 0), (12, 0), (12, 10), (6, 10), (0, 10)]
-  ground = apron(feet, [(-3, -3), (6, -3), (15, -3), (15, 13), (6, 13), (-3, 13)])
-  parts = sent_each_way(floorless(0) + each(house(6), floorless(6)) + ground)
+  parts = sent_each_way(floorless(0) + each(house(6), floorless(6)) + ground_round_pair())
   expect parts.size == 3 and parts[0].is_box() and parts[1].is_box()
   expect parts[2].says("open faces=12 holes=2 shared=0 filled=0")
 }
 
 test "what has no house comes back as it does without solids" {
-  corners = spots(square(0, 20))
-  var given = each(
-    List.filled_by(4, i => tri(corners[i], corners[(i + 1) % 4], spot(10, 10, 1))),
-    copy house()[2..4],
-  )
+  var given = each(cone(spots(square(0, 20)), spot(10, 10, 1)), copy house()[2..4])
   for i in 0..each(0, 1, 2) { given[i] = flipped(given[i]) }
   group = mesh_of(given)
   var plain = "", cut_up = "", totals = reply.Totals {}, other_totals = reply.Totals {}
@@ -140,7 +136,7 @@ test "any soup comes back whole, and no new face is on a crowded or twisted edge
   scraps: List<Scrap>,
 ) {
   var triangles = soup(scraps)
-  for i, one in shapes.cube(size: 1) {
+  for i, one in cube(size: 1) {
     if ((kept >> i) & 1) == 0 { triangles.push(one) }
   }
 
@@ -155,7 +151,7 @@ test "any soup comes back whole, and no new face is on a crowded or twisted edge
 test "ground with three edges isn't a house that lacks its floor, whether it's level or not" {
   (feet, far) = ([(0, 0), (6, 0), (0, 8)], spots([(-9, -9), (30, -9), (-9, 30)], each(0, -2)))
   lids = [8, 0].map(z => tri(spot(0, 0, z), spot(6, 0, z), spot(0, 8, z)))
-  given = houses.walls_on(feet) + lids[..each(1, 2)] + houses.band(far, spots(feet))
+  given = walls_on(feet) + lids[..each(1, 2)] + band(far, spots(feet))
   parts = sent_each_way(given)
   expect parts.size == 2 and parts.any(one => one.holds(192))
   expect parts.any(one => one.says("open faces=6 shared=0 filled=0"))
@@ -163,7 +159,7 @@ test "ground with three edges isn't a house that lacks its floor, whether it's l
 
 test "an open courtyard with three walls isn't paved" {
   (outer, inner) = ([(-9, -9), (30, -9), (-9, 30)], [(0, 0), (6, 0), (0, 8)])
-  walls = houses.walls_on(outer) + houses.walls_on(inner.reversed())
+  walls = walls_on(outer) + walls_on(inner.reversed())
   expect only(sent_each_way(walls + apron(inner, outer, 8))).holds(5892)
 }
 

@@ -1,15 +1,14 @@
 import random
 import ../geometry { Triangle }
-import ../testing/houses {
-  Terrace, apron, drawn_terrace, floorless, house, ring_house, spot, spots,
-}
-import ../testing/shapes { at, flipped, mesh_of, moved, quad, tri }
+import ../testing/houses { Terrace, apron, drawn_terrace, floorless, house, ring_house, spot }
+import ../testing/jumble { shuffled, some_flipped }
+import ../testing/shapes { mesh_of, quad, tri }
 
 // Sends the triangles in any order and turned either way.
 fn expect_roles(terrace: Terrace, ground: [Triangle] = [], seed: u64? = none) {
-  var rng = random.new(seed else u64(each(0..10))), given = terrace.outer + terrace.party + ground
-  rng.shuffle(edit given)
-  group = mesh_of(given.map(one => if rng.chance(0.5) { flipped(one) } else { one }))
+  var rng = random.new(seed else u64(each(0..10)))
+  given = shuffled(edit rng, terrace.outer + terrace.party + ground)
+  group = mesh_of(some_flipped(edit rng, given))
   expect RoomGuess(group, Wedges(group, 10_000.0)).roles == given.map(one => {
     if ground.has(one) { return Role.ground }
     if terrace.party.has(one) { Role.party } else { Role.outer }

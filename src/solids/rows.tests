@@ -1,8 +1,9 @@
 // Which way a house faces if it stays open.
 import random
 import ../geometry { Triangle }
-import ../testing/houses { Terrace, floorless }
-import ../testing/sending { Solid, only, sent }
+import ../testing/houses { block, floorless }
+import ../testing/jumble { shuffled }
+import ../testing/sending { Solid, sent }
 import ../testing/shapes { at, flipped, mesh_of, moved, tri }
 import ./parts { parts_of }
 
@@ -18,12 +19,10 @@ fn faces_outward(solid: Solid, outward: [Triangle]) -> Bool {
 test "an open row goes the way that most of its own faces arrived, or else its first" (seed: u64) {
   var rng = random.new(seed)
   count = rng.between(1, 3)
-  terrace = houses.block(count, 1, (x, _) => ruin(x))
+  terrace = block(count, 1, (x, _) => ruin(x))
   turned = terrace.outer.size / 2 + rng.between(-1, 1)
-  var outer = copy terrace.outer
-  rng.shuffle(edit outer)
-  var given = outer[..turned].map(flipped) + outer[turned..]
-  rng.shuffle(edit given)
+  outer = shuffled(edit rng, terrace.outer)
+  given = shuffled(edit rng, outer[..turned].map(flipped) + outer[turned..])
   is_outward = 2 * turned < outer.size or (2 * turned == outer.size and outer.has(given[0]))
 
   // This goes round the welder, which needn't list faces in the order that they arrived.

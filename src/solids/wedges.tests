@@ -1,13 +1,12 @@
-import random
 import ../geometry { Point, Triangle }
-import ../testing/houses { floorless, house, spot }
-import ../testing/shapes { at, flipped, mesh_of, tri }
+import ../testing/houses { floorless, house, meter, spot }
+import ../testing/jumble { each_rng, jumbled }
+import ../testing/shapes { at, mesh_of, moved, tri }
 
 // The wedges around the edge between two points, each with the heights of its two faces.
 fn wedges_on(given: [Triangle], ends: [Point]) -> List<(Text, List<Int>)> {
-  var rng = random.new(u64(each(0..10))), triangles = copy given
-  rng.shuffle(edit triangles)
-  group = mesh_of(triangles.map(one => if rng.chance(0.5) { flipped(one) } else { one }))
+  var rng = each_rng(10)
+  group = mesh_of(jumbled(edit rng, given))
   on_edge = Wedges(group, 10_000.0).all.filter(wedge => {
     [wedge.edge.low, wedge.edge.high].all(end => ends.has(group.vertices.key_at(end)))
   })
@@ -19,12 +18,10 @@ fn wedges_on(given: [Triangle], ends: [Point]) -> List<(Text, List<Int>)> {
 
 fn height(group: Mesh, skin: Skin) -> Int {
   Triangle { a, b, c } = group.triangle(group.faces[face_of(skin)])
-  max(a.z, max(b.z, c.z)) / houses.meter
+  max(a.z, max(b.z, c.z)) / meter
 }
 
-fn taller(triangles: [Triangle]) -> List<Triangle> {
-  shapes.moved(triangles, p => at(p.x, p.y, 2 * p.z))
-}
+fn taller(triangles: [Triangle]) -> List<Triangle> { moved(triangles, p => at(p.x, p.y, 2 * p.z)) }
 
 const foot = [spot(6, 0), spot(6, 10)]
 
@@ -44,7 +41,7 @@ test "a floor faces its own house's wall, and not the one that lies against it" 
 }
 
 test "a long, thin wall's corners are told from a straight angle" {
-  hall = shapes.moved(house(), p => at(200 * p.x, p.y, p.z))
+  hall = moved(house(), p => at(200 * p.x, p.y, p.z))
   expect wedges_on(hall, [spot(0, 0), spot(1200, 0)]) == [("outside", [0, 8]), ("sharp", [0, 8])]
 }
 

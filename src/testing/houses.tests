@@ -3,7 +3,8 @@ import random { Rng }
 import ../geometry { Length, Point, Triangle }
 import ../session { Session }
 import ./caller { read_reply }
-import ./shapes { at, flipped, quad, tri }
+import ./jumble { some_flipped }
+import ./shapes { at, fan, flipped, quad, tri }
 
 pub const meter = 1_000_000
 
@@ -62,6 +63,9 @@ pub fn walls_on(plan: [(Int, Int)], foot: Int = 0, top: Int = 8) -> List<Triangl
   band(spots(plan, foot), spots(plan, top))
 }
 
+// It looks up if the plan runs counterclockwise.
+pub fn level(plan: [(Int, Int)], z: Int = 0) -> List<Triangle> { fan(spots(plan, z)) }
+
 // A level ring that looks up.
 pub fn apron(near: [(Int, Int)], far: [(Int, Int)], z: Int = 0) -> List<Triangle> {
   band(spots(far, z), spots(near, z))
@@ -69,6 +73,12 @@ pub fn apron(near: [(Int, Int)], far: [(Int, Int)], z: Int = 0) -> List<Triangle
 
 pub fn square(from: Int, to: Int) -> List<(Int, Int)> {
   [(from, from), (to, from), (to, to), (from, to)]
+}
+
+// The ground around the houses at x = 0 and x = 6.
+pub fn ground_round_pair() -> List<Triangle> {
+  feet = [(0, 0), (6, 0), (12, 0), (12, 10), (6, 10), (0, 10)]
+  apron(feet, [(-3, -3), (6, -3), (15, -3), (15, 13), (6, 13), (-3, 13)])
 }
 
 // One floorless house around a courtyard.
@@ -148,9 +158,7 @@ pub data Outcome {
 // it's far away and at an angle, with each coordinate up to 2 mm out.
 pub fn Terrace.sent(self, edit rng: Rng, turned_over: [Triangle] = []) -> Outcome {
   var triangles = @outer.map(one => if turned_over.has(one) { flipped(one) } else { one })
-  for _ in 0..rng.between(1, 2) {
-    triangles.append(@party.map(one => if rng.chance(0.5) { flipped(one) } else { one }))
-  }
+  for _ in 0..rng.between(1, 2) { triangles.append(some_flipped(edit rng, @party)) }
 
   rng.shuffle(edit triangles)
   is_far = rng.chance(0.5)

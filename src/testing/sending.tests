@@ -4,7 +4,8 @@ import ../geometry { Coordinate, Length, Point, Triangle }
 import ../session { Session }
 import ./caller { Report, read_reply }
 import ./houses { jogged, meter, on_the_map }
-import ./shapes { flipped, tri }
+import ./jumble { each_rng, flipped_anyhow, shuffled }
+import ./shapes { tri }
 
 // A part that came back, with its vertices put back where they were drawn.
 pub data Solid { report: Report, faces: List<Triangle> }
@@ -53,21 +54,19 @@ pub fn tri_line(corners: [Point]) -> Text {
 // In any order, with any of them flipped, and with or without the duplicates. Half of the time it's
 // far away and at an angle, with each coordinate up to 2 mm out.
 pub fn sent_anyhow(edit rng: Rng, given: [Triangle]) -> List<Solid> {
-  var triangles = copy given
-  rng.shuffle(edit triangles)
+  var triangles = shuffled(edit rng, given)
   if rng.chance(0.5) {
     triangles = triangles.group_by(corner_set).values().map(same => same[0])
   }
 
-  flip_chance = [0.0, 0.5, 1.0][rng.below(3)]
-  triangles = triangles.map(one => if rng.chance(flip_chance) { flipped(one) } else { one })
+  triangles = flipped_anyhow(edit rng, triangles)
   is_far = rng.chance(0.5)
   sent_moved(triangles, p => if is_far { jogged(edit rng, on_the_map(p)) } else { p })
 }
 
 // The test is run once for each of many ways.
 pub fn sent_each_way(triangles: [Triangle]) -> List<Solid> {
-  var rng = random.new(u64(each(0..20)))
+  var rng = each_rng(20)
   sent_anyhow(edit rng, triangles)
 }
 

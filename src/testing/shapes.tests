@@ -27,6 +27,21 @@ pub fn quad(a: Point, b: Point, c: Point, d: Point) -> List<Triangle> {
   [tri(a, b, c), tri(a, c, d)]
 }
 
+// A polygon's triangles, which all start at one of its corners.
+pub fn fan(polygon: [Point], from: Int = 0) -> List<Triangle> {
+  ring = polygon[from..] + polygon[..from]
+  List.filled_by(ring.size - 2, i => tri(ring[0], ring[i + 1], ring[i + 2]))
+}
+
+// A triangle from each side of a loop to one point.
+pub fn cone(foot: [Point], peak: Point) -> List<Triangle> {
+  List.filled_by(foot.size, i => tri(foot[i], foot[(i + 1) % foot.size], peak))
+}
+
+pub fn tetrahedron(a: Point, b: Point, c: Point, d: Point) -> List<Triangle> {
+  [tri(a, c, b), tri(a, b, d), tri(b, c, d), tri(c, a, d)]
+}
+
 // Twelve triangles that face outward, in pairs: the floor, the roof, and the south, north, west
 // and east walls.
 pub fn cube(low: Point = at(0, 0, 0), size: Int = 100) -> List<Triangle> {

@@ -1,6 +1,9 @@
 import random
 import ../geometry { Point, Triangle, max_coordinate }
-import ../testing/shapes { at, cube, flipped, mesh_of, projective_plane, quad, soup, tri }
+import ../testing/jumble { each_rng, jumbled, shuffled }
+import ../testing/shapes {
+  at, cube, flipped, mesh_of, projective_plane, quad, soup, tetrahedron, tri,
+}
 
 fn turned_triangles(triangles: [Triangle]) -> List<Triangle> {
   building = mesh_of(triangles)
@@ -73,11 +76,9 @@ test "any block of rooms faces outward, however its faces arrive" (
   }
 
   if is_skewed { walls = walls.map(skewed) }
-  rng.shuffle(edit walls)
 
   // A wall between two rooms is in the list both ways round, and an outer wall only outward.
-  given = walls.map(wall => if rng.below(2) == 0 { flipped(wall) } else { wall })
-  expect turned_triangles(given).all(wall => walls.has(wall))
+  expect turned_triangles(jumbled(edit rng, walls)).all(wall => walls.has(wall))
 }
 
 test "a party wall may be split along a different diagonal by each house" {
@@ -85,10 +86,6 @@ test "a party wall may be split along a different diagonal by each house" {
   party = cube()[10..] + quad(at(100, 100, 0), at(100, 100, 100), at(100, 0, 100), at(100, 0, 0))
   expect turned_triangles(with_flips(outer + party, each(0, 0x3ff, 0xfffff, 0x5a5a5a)))[..20]
     == outer
-}
-
-fn tetrahedron(a: Point, b: Point, c: Point, d: Point) -> List<Triangle> {
-  [tri(a, c, b), tri(a, b, d), tri(b, c, d), tri(c, a, d)]
 }
 
 test "solids on one edge each face outward, even if one cuts through the other" {
@@ -107,9 +104,11 @@ test "one twisted edge doesn't turn over the good faces around it" {
   // Two floorless houses have lost three triangles. What's left of their party wall is joined to
   // the first house's roof and to the second's front, so one of those edges has to be twisted.
   (first, second) = (cube(), cube(at(100, 0, 0)))
-  var given = first[2..4] + first[5..10] + [first[11]] + [second[2]] + second[4..8] + second[10..]
-  var rng = random.new(u64(each(0..20)))
-  rng.shuffle(edit given)
+  var rng = each_rng(20)
+  given = shuffled(
+    edit rng,
+    first[2..4] + first[5..10] + [first[11]] + [second[2]] + second[4..8] + second[10..],
+  )
   expect turned_triangles(given) == given
 }
 

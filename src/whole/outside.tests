@@ -1,11 +1,11 @@
 // Which way whole houses face, when their neighbors aren't just like them.
 import random { Rng }
 import ../geometry { Point }
-import ../testing/shapes { at, cube, flipped, mesh_of, tri }
+import ../testing/houses { meter }
+import ../testing/jumble { each_rng, flipped_anyhow, shuffled }
+import ../testing/shapes { at, cube, fan, flipped, mesh_of, tri }
 import ./orient
 import ./party_walls { PartyWalls }
-
-const meter = 1_000_000
 
 // Its corners run counterclockwise as seen from outside.
 type Polygon = List<Point>
@@ -30,11 +30,6 @@ fn House.polygons(self) -> List<Polygon> {
   [west, east] + around
 }
 
-fn fan(polygon: Polygon, from: Int = 0) -> List<Triangle> {
-  ring = polygon[from..] + polygon[..from]
-  List.filled_by(ring.size - 2, i => tri(ring[0], ring[i + 1], ring[i + 2]))
-}
-
 fn House.triangles(self) -> List<Triangle> { @polygons().flat_map(polygon => fan(polygon)) }
 
 // Those that no neighbor in its row can hide.
@@ -52,10 +47,9 @@ fn spellings(one: Triangle) -> [Triangle; 3] {
   [one, tri(one.b, one.c, one.a), tri(one.c, one.a, one.b)]
 }
 
-fn expect_mended(take triangles: List<Triangle>, expected: [Triangle]) {
-  var rng = random.new(u64(each(0..20)))
-  rng.shuffle(edit triangles)
-  expect inward_count(triangles.map(flipped), expected) == 0
+fn expect_mended(triangles: [Triangle], expected: [Triangle]) {
+  var rng = each_rng(20)
+  expect inward_count(shuffled(edit rng, triangles).map(flipped), expected) == 0
 }
 
 fn expect_row_mended(houses: [House]) {
@@ -176,8 +170,6 @@ test "any whole house faces outward, whatever its neighbors are like" (seed: u64
   }
 
   block = block.placed(edit rng, slack: [0, 10_000][rng.below(2)])
-  rng.shuffle(edit block.triangles)
-  flip_chance = [0.0, 0.5, 1.0][rng.below(3)]
-  given = block.triangles.map(one => if rng.chance(flip_chance) { flipped(one) } else { one })
-  expect inward_count(given, block.exposed) == 0
+  given = shuffled(edit rng, block.triangles)
+  expect inward_count(flipped_anyhow(edit rng, given), block.exposed) == 0
 }

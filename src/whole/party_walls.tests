@@ -1,13 +1,14 @@
 import random
 import ../geometry { Triangle }
 import ../testing/houses { Terrace, drawn_terrace, floorless, house, meter, row, spot, spots }
-import ../testing/shapes { at, flipped, mesh_of, moved, quad, tri }
+import ../testing/jumble { shuffled, some_flipped }
+import ../testing/shapes { at, mesh_of, moved, quad, tetrahedron, tri }
 
 // Sends the triangles in any order and turned either way.
 fn expect_party_walls(others: [Triangle], party: [Triangle], seed: u64? = none) {
-  var rng = random.new(seed else u64(each(0..10))), given = others + party
-  rng.shuffle(edit given)
-  building = mesh_of(given.map(one => if rng.chance(0.5) { flipped(one) } else { one }))
+  var rng = random.new(seed else u64(each(0..10)))
+  given = shuffled(edit rng, others + party)
+  building = mesh_of(some_flipped(edit rng, given))
   expect building.faces.size == given.size
   expect PartyWalls(building).is_party == given.map(one => party.has(one))
 }
@@ -80,10 +81,8 @@ test "walls that lie against each other aren't a party wall unless all of their 
 
 test "solids that cut through each other have no party wall" {
   (foot, top) = (spot(0, 0), spot(0, 0, 9))
-  pair = [(spot(9, 0), spot(0, 9)), (spot(8, 8), spot(-8, 8))].flat_map(((b, c)) => {
-    [tri(foot, c, b), tri(foot, b, top), tri(b, c, top), tri(c, foot, top)]
-  })
-
+  pair =
+    tetrahedron(foot, spot(9, 0), spot(0, 9), top) + tetrahedron(foot, spot(8, 8), spot(-8, 8), top)
   expect_party_walls(pair, [])
 }
 
