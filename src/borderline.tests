@@ -1,32 +1,23 @@
 // Streams that sit on a tie or a threshold, where a small change would give another answer.
-import ./session { Session }
-import ./testing/caller
-import ./testing/houses { Terrace, apron, box, house, meter, spot, spots, square, walls_on }
-import ./testing/sending { only, sent, tri_line }
+import ./testing/houses { apron, box, house, meter, spot, spots, square, walls_on }
+import ./testing/returned { only }
+import ./testing/sending { reply_to_end, sent }
 import ./testing/shapes { at, cone, moved, tri }
-
-// The reply to a whole stream without solids.
-fn welded(lines: [Text]) -> caller.Reply {
-  var conversation = Session(100), output = ""
-  conversation.answer("weld 0.01", edit output)
-  output.clear()
-  for line in lines + ["end"] { conversation.answer(line, edit output) }
-  caller.read_reply(output)
-}
+import ./testing/terraces { Terrace }
 
 test "a corner that's as near to one vertex as to another goes south, or else down" {
   (winner, loser, vertex) =
     each(("0 -0.006 0", "0 0.006 0", at(0, -6000, 0)), ("0 0 -0.006", "0 0 0.006", at(0, 0, -6000)))
   var lines: List<Text> = ["tri {loser} 1 0 0 1 1 0", "tri {winner} 2 0 0 2 1 0"]
   if each(false, true) { lines.reverse() }
-  reports = welded(lines + ["tri 0 0 0 3 0 0 3 1 0"]).reports
+  reports = reply_to_end(lines + ["tri 0 0 0 3 0 0 3 1 0"], :plain).reports
   expect reports.map(report => (report.number, report.faces.size)) == [(1, 1), (2, 2)]
   expect reports[1].faces.all(face => face.any(number => reports[1].vertices[number - 1] == vertex))
 }
 
 test "a corner that's sent again goes to a nearer vertex that has arrived since" {
   again = "tri 0.008 0 0 0 5 0 0 0 6"
-  reply = welded(["tri 0 0 0 0 5 0 0 0 5", again, "tri 0.012 0 0 0 5 0 0 0 7", again])
+  reply = reply_to_end(["tri 0 0 0 0 5 0 0 0 5", again, "tri 0.012 0 0 0 5 0 0 0 7", again], :plain)
   [report] = reply.reports else panic("they all share a corner")
   expect report.header.contains(" vertices=6 faces=4 ")
   expect report.faces.map(face => report.vertices[face[0] - 1].x) == [0, 0, 12_000, 12_000]
@@ -40,9 +31,7 @@ test "a party wall may lean by just under 5 degrees, and no more" {
     if p.x == 6 * meter and p.z > 0 { at(top, p.y, p.z) } else { p }
   })
 
-  [report] = welded(leaning.map(one => tri_line(one.corners()))).reports
-    else panic("a terrace is one building")
-  expect report.header.starts_with("1 open vertices=12 faces=21 {counts} crowded=3 twisted=0 ")
+  expect only(sent(leaning, :plain)).says("open vertices=12 faces=21 {counts} crowded=3 twisted=0")
 }
 
 test "a surface that rises from a triangle is ground if it's almost flat, and otherwise a house" {

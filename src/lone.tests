@@ -2,9 +2,11 @@
 import graph
 import random { Rng }
 import ./geometry { Point, Triangle }
-import ./testing/houses { Terrace, apron, band, box, normalized, spot, spots, square }
-import ./testing/sending { Solid, only, plan_area, sent, sent_anyhow }
-import ./testing/shapes { at, cone, fan, flipped, mesh_of, moved, quad, tri }
+import ./testing/houses { apron, band, box, spot, spots, square }
+import ./testing/returned { Returned, only, plan_area }
+import ./testing/sending { sent, sent_anyhow }
+import ./testing/shapes { at, cone, fan, flipped, mesh_of, moved, normalized, quad, tri }
+import ./testing/terraces { Terrace }
 
 // Its steps make recesses, porches, balconies, wells, arches and courtyards. It has one flat wall
 // all along x = 0.
@@ -76,7 +78,7 @@ fn outline(faces: [Triangle]) -> List<List<(Int, Int, Int)>> {
   normalized(faces.map(one => copy one.corners()[..]))
 }
 
-fn Solid.is_just(self, whole: [Triangle]) -> Bool {
+fn Returned.is_just(self, whole: [Triangle]) -> Bool {
   @says("closed twisted=0") and outline(@faces) == outline(whole)
 }
 
@@ -109,7 +111,7 @@ fn floorless(whole: [Triangle]) -> List<Triangle> {
 }
 
 // The new floor may be split along other diagonals.
-fn Solid.is_refloored(self, whole: [Triangle]) -> Bool {
+fn Returned.is_refloored(self, whole: [Triangle]) -> Bool {
   floor = whole.filter(one => one.corners().all(p => p.z == 0))
   @says("closed twisted=0")
     and outline(floorless(@faces)) == outline(floorless(whole))

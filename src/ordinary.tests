@@ -1,9 +1,11 @@
 // Houses with eaves, parapets, porches and balconies, when they lack some of their faces.
 import random
 import ./geometry { Point, Triangle }
-import ./testing/houses { Terrace, apron, band, level, meter, spot, spots, square, walls_on }
-import ./testing/sending { Solid, corner_set, only, sent_anyhow }
-import ./testing/shapes { at, cone, fan, flipped, moved, quad }
+import ./testing/houses { apron, band, level, meter, spot, spots, square, walls_on }
+import ./testing/returned { Returned, only }
+import ./testing/sending { sent_anyhow }
+import ./testing/shapes { at, cone, corner_set, fan, flipped, moved, quad }
+import ./testing/terraces { Terrace }
 
 fn floor(plan: [(Int, Int)]) -> List<Triangle> { level(plan, 0).map(flipped) }
 
@@ -61,7 +63,7 @@ fn with_balcony() -> List<Triangle> {
 }
 
 // The test is run for each of a few ways.
-fn sent_less(whole: [Triangle], lost: [Triangle]) -> List<Solid> {
+fn sent_less(whole: [Triangle], lost: [Triangle]) -> List<Returned> {
   var rng = random.new(u64(each(0..4) + 4 * (whole.find(lost[0]) else panic("it had the face"))))
   sent_anyhow(edit rng, whole.filter(one => not lost.has(one)))
 }

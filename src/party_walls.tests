@@ -1,12 +1,13 @@
 // What a caller is told of houses that share party walls, when they have gaps or flipped faces.
 import random
 import ./geometry { Point, Triangle }
-import ./testing/houses {
-  Outcome, Roof, Terrace, block, drawn_terrace, edges_of, faces_on, floorless, house, roofed, row,
-  row_with_floors, spot, spots,
-}
+import ./testing/houses { Roof, floorless, house, roofed, spot, spots }
 import ./testing/jumble { each_rng, shuffled }
+import ./testing/returned { Returned }
 import ./testing/shapes { tri }
+import ./testing/terraces {
+  Terrace, block, drawn_terrace, edges_of, faces_on, row, row_with_floors,
+}
 
 test "a house with no floor, beside one with no roof, isn't turned inside out" {
   var rng = each_rng(40)
@@ -14,7 +15,7 @@ test "a house with no floor, beside one with no roof, isn't turned inside out" {
   outcome = pair.sent(edit rng)
   expect pair.outer.size == 16 and outcome.inward_count(pair.outer) == 0
   expect outcome.says("open vertices=12 faces=18 holes=2 strays=0 crowded=2 twisted=1")
-  expect outcome.twisted[0].all(end => end.x == spot(6, 0).x)
+  expect outcome.twisted()[0].all(end => end.x == spot(6, 0).x)
   floor = spots([(0, 0), (0, 10), (6, 10), (6, 0)])
   outcome.expect_openings([floor, spots([(6, 0), (12, 0), (12, 10), (6, 10)], 8)], [])
 }
@@ -38,10 +39,10 @@ test "any row or block that's sent right comes back right, whatever it lacks" (s
   expect outcome.inward_count(terrace.outer) == 0
 
   // A twisted edge is a party wall's, and the wall agrees with at least as many outer faces.
-  for ends in outcome.twisted { expect faces_on(terrace.party, ends) > 0 }
+  for ends in outcome.twisted() { expect faces_on(terrace.party, ends) > 0 }
   for _, wall in terrace.party.group_by(middle_of) {
     seams = wall.flat_map(edges_of).filter(ends => terrace.is_seam(ends))
-    expect 2 * seams.count(ends => outcome.twisted.any(other => other.all(end => ends.has(end))))
+    expect 2 * seams.count(ends => outcome.twisted().any(other => other.all(end => ends.has(end))))
       <= seams.size
   }
 }
@@ -171,13 +172,13 @@ test "a floor or roof that's missing from the middle of a block is a hole, with 
 }
 
 // With the holes filled, each edge is run along once in each direction.
-fn expect_closed_by_holes(terrace: Terrace, outcome: Outcome) {
-  rings = terrace.outer.map(one => copy one.corners()[..]) + outcome.holes
+fn expect_closed_by_holes(terrace: Terrace, outcome: Returned) {
+  rings = terrace.outer.map(one => copy one.corners()[..]) + outcome.holes()
   sides =
     rings.flat_map(ring => List.filled_by(ring.size, i => (ring[i], ring[(i + 1) % ring.size])))
   expect Set.of(sides).size == sides.size
   expect Set.of(sides) == Set.of(sides.map(((from, to)) => (to, from)))
-  expect outcome.strays.all(ends => faces_on(terrace.party, ends) == 1)
+  expect outcome.strays().all(ends => faces_on(terrace.party, ends) == 1)
 }
 
 test "filling the holes of any row or block closes its outer faces" (seed: u64) {

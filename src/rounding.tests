@@ -1,15 +1,6 @@
 // Streams whose numbers have more places than a reply does.
-import ./session { Session }
 import ./testing/houses { floorless, meter }
-
-fn replies_to(lines: [Str]) -> List<Text> {
-  var conversation = Session(100), output = ""
-  for line in lines {
-    if not conversation.is_over { conversation.answer(line, edit output) }
-  }
-
-  output.lines().map(line => copy line)
-}
+import ./testing/sending { replies_to }
 
 // The `v` lines and the last line of a stream of these triangles, with or without solids.
 fn outcome(triangles: [Str], tolerance: Str = "0.01") -> (List<Text>, Text) {

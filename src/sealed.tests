@@ -2,8 +2,9 @@
 import random { Rng }
 import ./geometry { Triangle }
 import ./testing/houses { box, house, meter, resplit, spot, spots, square }
-import ./testing/sending { Solid, corner_set, sent_anyhow, sent_each_way }
-import ./testing/shapes { cone, tri }
+import ./testing/returned { Returned }
+import ./testing/sending { sent_anyhow, sent_each_way }
+import ./testing/shapes { cone, corner_set, tri }
 
 test "two wings that overlap and share an edge each come back as they arrived" {
   (corner, volume) = each((spot(10, 4, 8), 320), (spot(6, 4, 12), 288))
@@ -13,7 +14,7 @@ test "two wings that overlap and share an edge each come back as they arrived" {
 }
 
 // Two sides that differ only in their diagonals may have changed places.
-fn is_same_box(solid: Solid, given: [Triangle]) -> Bool {
+fn is_same_box(solid: Returned, given: [Triangle]) -> Bool {
   (low, high) = (given[10].a, given[0].c)
   sizes = [high.x - low.x, high.y - low.y, high.z - low.z].map(size => size / meter)
   solid.holds(sizes[0] * sizes[1] * sizes[2])

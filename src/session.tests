@@ -1,15 +1,6 @@
 import ./testing/caller
 import ./testing/houses { floorless, house }
-import ./testing/sending { tri_line }
-
-fn replies_to(lines: [Str]) -> List<Text> {
-  var conversation = Session(100), output = ""
-  for line in lines {
-    if not conversation.is_over { conversation.answer(line, edit output) }
-  }
-
-  output.lines().map(line => copy line)
-}
+import ./testing/sending { replies_to, tri_line }
 
 test "a building comes back at the first marker that clears it" {
   expect replies_to([
@@ -91,7 +82,7 @@ test "any lines end in done or an error" (lines: List<Text>) {
 
 fn Session.hear(edit self, triangles: [Triangle], line: Str) -> caller.Reply {
   var output = ""
-  for one in triangles { @answer(tri_line(one.corners()), edit output) }
+  for one in triangles { @answer(tri_line(one), edit output) }
   @answer(line, edit output)
   caller.read_reply(output, has_solids: true)
 }

@@ -5,6 +5,7 @@ import ./geometry { Point, Triangle }
 import ./session { Session }
 import ./testing/caller { Reply, Report, read_reply }
 import ./testing/model { Model, Sent, is_near_as_sent }
+import ./testing/sending { spelled, tri_line }
 import ./testing/shapes { Scrap, at, cube, flipped, moebius_strip, projective_plane, soup, tri }
 import ./testing/spelling { drawn_near, nearest_millionth, spelled_anyhow }
 
@@ -12,15 +13,6 @@ fn Session.say(edit self, line: Str) -> Text {
   var output = ""
   @answer(line, edit output)
   output
-}
-
-fn spelled(millionths: Int) -> Text {
-  (whole, fraction) = (millionths.abs() / 1_000_000, millionths.abs() % 1_000_000)
-  "{if millionths < 0 { "-" } else { "" }}{whole}.{fraction.zero_pad(6)}"
-}
-
-fn tri_line(triangle: Triangle) -> Text {
-  "tri " + triangle.corners().flat_map(p => [p.x, p.y, p.z]).map(spelled).join(" ")
 }
 
 // What's said of one building, apart from its vertices and faces, in alphabetical order.

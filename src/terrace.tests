@@ -2,9 +2,9 @@
 import random { Rng }
 import ./building { Building }
 import ./geometry { Point, Triangle }
-import ./testing/houses { floorless, house, meter, normalized, on_the_map, spot, spots }
+import ./testing/houses { floorless, house, meter, on_the_map, spot, spots }
 import ./testing/jumble { each_rng, shuffled }
-import ./testing/shapes { at, flipped, mesh_of, moved, quad, tri }
+import ./testing/shapes { at, flipped, mesh_of, moved, normalized, quad, tri }
 
 // The three roofs, then the south walls, and so on.
 fn terrace() -> List<Triangle> {

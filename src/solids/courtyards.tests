@@ -1,5 +1,6 @@
 import ../testing/houses { apron, level, meter, ring_house, spot, square, walls_on }
-import ../testing/sending { only, sent, sent_each_way }
+import ../testing/returned { only }
+import ../testing/sending { sent, sent_each_way }
 import ../testing/shapes { at, flipped, moved, tri }
 
 test "a floor goes between the two loops of a house around a courtyard" {

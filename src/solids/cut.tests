@@ -1,7 +1,8 @@
 import ../geometry { Triangle }
-import ../testing/houses { Terrace, floorless, ground_round_pair, house, meter, spot }
+import ../testing/houses { floorless, ground_round_pair, house, meter, spot }
 import ../testing/sending { sent, sent_each_way }
 import ../testing/shapes { at, moved, quad, tetrahedron, tri }
+import ../testing/terraces { Terrace }
 
 test "a row of whole houses is cut into boxes, from the west" {
   parts = sent(house(12) + house(0) + house(6))

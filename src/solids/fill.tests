@@ -1,7 +1,8 @@
 import ../geometry { Triangle }
 import ../testing/houses { floorless, hall, house, level, meter, spot, walls_on }
-import ../testing/sending { corner_set, only, sent, sent_each_way }
-import ../testing/shapes { at, flipped, mesh_of, moved, quad, tri }
+import ../testing/returned { only }
+import ../testing/sending { sent, sent_each_way }
+import ../testing/shapes { at, corner_set, flipped, mesh_of, moved, quad, tri }
 
 test "a floorless house that arrives inside out gets a floor, and faces outward" {
   box = only(sent(floorless(0).map(flipped)))

@@ -3,15 +3,19 @@ import random
 import ../geometry { Point }
 import ../reply
 import ../testing/houses {
-  Terrace, apron, band, drawn_terrace, floorless, ground_round_pair, house, meter, resplit, roofed,
-  spot, spots, square, walls_on,
+  apron, band, floorless, ground_round_pair, house, meter, resplit, roofed, spot, spots, square,
+  walls_on,
 }
 import ../testing/jumble { each_rng }
-import ../testing/sending { Solid, corner_set, only, sent, sent_anyhow, sent_each_way }
-import ../testing/shapes { Scrap, at, cone, cube, flipped, mesh_of, moved, quad, soup, tri }
+import ../testing/returned { Returned, only }
+import ../testing/sending { sent, sent_anyhow, sent_each_way }
+import ../testing/shapes {
+  Scrap, at, cone, corner_set, cube, flipped, mesh_of, moved, quad, soup, tri,
+}
+import ../testing/terraces { Terrace, drawn_terrace }
 
 // A row of three, with or without its floors.
-fn row_of(each_house: fn(Int) -> List<Triangle>) -> List<Solid> {
+fn row_of(each_house: fn(Int) -> List<Triangle>) -> List<Returned> {
   has_floors = each(true, false)
   parts = sent_each_way([0, 6, 12].flat_map(x => {
     if has_floors { each_house(x) + house(x)[10..] } else { each_house(x) }

@@ -1,8 +1,9 @@
 import random
 import ../geometry { Triangle }
-import ../testing/houses { Terrace, apron, drawn_terrace, floorless, house, ring_house, spot }
+import ../testing/houses { apron, floorless, house, ring_house, spot }
 import ../testing/jumble { shuffled, some_flipped }
 import ../testing/shapes { mesh_of, quad, tri }
+import ../testing/terraces { Terrace, drawn_terrace }
 
 // Sends the triangles in any order and turned either way.
 fn expect_roles(terrace: Terrace, ground: [Triangle] = [], seed: u64? = none) {

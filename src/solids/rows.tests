@@ -1,16 +1,18 @@
 // Which way a house faces if it stays open.
 import random
 import ../geometry { Triangle }
-import ../testing/houses { block, floorless }
+import ../testing/houses { floorless }
 import ../testing/jumble { shuffled }
-import ../testing/sending { Solid, sent }
+import ../testing/returned { Returned }
+import ../testing/sending { sent }
 import ../testing/shapes { at, flipped, mesh_of, moved, tri }
+import ../testing/terraces { block }
 import ./parts { parts_of }
 
 // Its gap runs from the floor up into the south wall, so it isn't filled.
 fn ruin(x: Int, y: Int = 0) -> List<Triangle> { floorless(x, y)[..2] + floorless(x, y)[4..] }
 
-fn faces_outward(solid: Solid, outward: [Triangle]) -> Bool {
+fn faces_outward(solid: Returned, outward: [Triangle]) -> Bool {
   agreeing = solid.own().count(one => outward.has(one))
   expect solid.says("twisted=0") and (agreeing == 0 or agreeing == solid.own().size)
   agreeing > 0

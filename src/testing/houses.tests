@@ -1,10 +1,7 @@
-// Rows and blocks of houses, and what the server makes of them.
+// Houses, walls and ground, drawn in meters.
 import random { Rng }
-import ../geometry { Length, Point, Triangle }
-import ../session { Session }
-import ./caller { read_reply }
-import ./jumble { some_flipped }
-import ./shapes { at, fan, flipped, quad, tri }
+import ../geometry { Point, Triangle }
+import ./shapes { at, fan, quad, tri }
 
 pub const meter = 1_000_000
 
@@ -105,141 +102,4 @@ pub fn hall(length: Int) -> List<Triangle> {
 
 pub fn on_the_map(p: Point) -> Point {
   at((3 * p.x - 4 * p.y) / 5 + 391_000 * meter, (4 * p.x + 3 * p.y) / 5 + 5_820_000 * meter, p.z)
-}
-
-// Two lists of loops give the same result if they differ only in order and in where each starts.
-pub fn normalized(loops: [List<Point>]) -> List<List<(Int, Int, Int)>> {
-  loops
-    .map(ring => {
-      keys: List<(Int, Int, Int)> = ring.map(p => (p.x, p.y, p.z))
-      start = keys.find_min_by(key => key) else panic("a loop has vertices")
-      keys[start..] + keys[..start]
-    })
-    .sorted()
-}
-
-// A triangle that two houses both have is in `party`, once, and any other is in `outer`.
-pub data Terrace { outer: List<Triangle>, party: List<Triangle> }
-
-pub fn Terrace.new(triangles: [Triangle]) -> Terrace {
-  copies = triangles.group_by(one => one.corners().map(p => (p.x, p.y, p.z)).sorted()).values()
-  Terrace {
-    outer: copies.filter(same => same.size == 1).map(same => same[0]),
-    party: copies.filter(same => same.size == 2).map(same => same[0]),
-  }
-}
-
-pub fn block(columns: Int, rows: Int, each_house: fn(Int, Int) -> List<Triangle>) -> Terrace {
-  houses = List.filled_by(columns * rows, i => each_house(6 * (i % columns), 10 * (i / columns)))
-  Terrace(houses.flat_map(triangles => triangles))
-}
-
-pub fn row(count: Int) -> Terrace { block(count, 1, (x, y) => house(x, y)) }
-
-// A row in which only the houses with these numbers, from 1, have floors.
-pub fn row_with_floors(count: Int, floored: [Int]) -> Terrace {
-  block(count, 1, (x, _) => if floored.has(x / 6 + 1) { house(x) } else { floorless(x) })
-}
-
-pub fn Terrace.without(self, gaps: [Triangle]) -> Terrace {
-  Terrace { ..self, outer: @outer.filter(one => not gaps.has(one)) }
-}
-
-// A building that came back, with its vertices put back where they were drawn.
-pub data Outcome {
-  header: Text,
-  faces: List<Triangle>,
-  holes: List<List<Point>>,
-  strays: List<List<Point>>,
-  twisted: List<List<Point>>,
-}
-
-// Sends it in any order, with its party walls once or twice and turned either way. Half of the time
-// it's far away and at an angle, with each coordinate up to 2 mm out.
-pub fn Terrace.sent(self, edit rng: Rng, turned_over: [Triangle] = []) -> Outcome {
-  var triangles = @outer.map(one => if turned_over.has(one) { flipped(one) } else { one })
-  for _ in 0..rng.between(1, 2) { triangles.append(some_flipped(edit rng, @party)) }
-
-  rng.shuffle(edit triangles)
-  is_far = rng.chance(0.5)
-  var conversation = Session(10_000), output = "", drawn = Map<Point, Point>()
-  conversation.answer("weld 0.01", edit output)
-  for one in triangles {
-    var line = "tri"
-    for corner in one.corners() {
-      p = if is_far { jogged(edit rng, on_the_map(corner)) } else { corner }
-      drawn[p] = corner
-      for n in [p.x, p.y, p.z] { line.add(" {Length.units(n).text()}") }
-    }
-
-    conversation.answer(line, edit output)
-  }
-
-  output.clear()
-  conversation.answer("end", edit output)
-  [report] = read_reply(output).reports else panic("a terrace is one building")
-  report.expect_true_to_its_faces()
-  points = report.vertices.map(vertex => drawn[vertex])
-  Outcome {
-    header: copy output.lines()[0],
-    faces: placed(report.faces, points).map(corners => tri(corners[0], corners[1], corners[2])),
-    holes: placed(report.holes, points),
-    strays: placed(report.strays, points),
-    twisted: placed(report.twisted, points),
-  }
-}
-
-pub fn jogged(edit rng: Rng, p: Point) -> Point {
-  [x, y, z] = [p.x, p.y, p.z].map(n => n + rng.between(-2000, 2000)) else panic("there are three")
-  at(x, y, z)
-}
-
-fn placed(rings: [List<Int>], points: [Point]) -> List<List<Point>> {
-  rings.map(ring => ring.map(number => points[number - 1]))
-}
-
-pub fn Outcome.says(self, words: Str) -> Bool {
-  words.words().all(word => @header.words().has(word))
-}
-
-// How many of these came back turned over, or not at all.
-pub fn Outcome.inward_count(self, outward: [Triangle]) -> Int {
-  outward.count(one => not @faces.has(one))
-}
-
-// Up to five by three houses, each of which may lack one of its outer sides or half of one. In
-// some, all of the floors are missing as well, but no house lacks the whole of both floor and roof.
-pub fn drawn_terrace(edit rng: Rng) -> Terrace {
-  (columns, rows) = (rng.between(2, 5), rng.between(1, 3))
-  (has_floors, flaw_chance) = (rng.chance(0.6), [0.2, 0.6, 1.0][rng.below(3)])
-  var triangles = List<Triangle>(), gaps = List<Triangle>()
-  for i in 0..columns * rows {
-    (x, y) = (6 * (i % columns), 10 * (i / columns))
-    sides = if has_floors { house(x, y) } else { floorless(x, y) }
-    triangles.extend(sides)
-    if not rng.chance(flaw_chance) { continue }
-    lost = rng.below(sides.size)
-    gaps.push(sides[lost])
-    if (has_floors or lost >= 2) and rng.chance(0.5) { gaps.push(sides[lost ^ 1]) }
-  }
-
-  Terrace(triangles).without(gaps)
-}
-
-pub fn edges_of(one: Triangle) -> List<List<Point>> {
-  [[one.a, one.b], [one.b, one.c], [one.c, one.a]]
-}
-
-pub fn faces_on(triangles: [Triangle], ends: [Point]) -> Int {
-  triangles.count(one => ends.all(end => one.corners().has(end)))
-}
-
-// Whether the edge has just a party wall and one outer face.
-pub fn Terrace.is_seam(self, ends: [Point]) -> Bool {
-  faces_on(@party, ends) == 1 and faces_on(@outer, ends) == 1
-}
-
-pub fn Outcome.expect_openings(self, holes: [List<Point>], strays: [List<Point>]) {
-  expect normalized(@holes) == normalized(holes)
-  expect normalized(@strays) == normalized(strays)
 }

@@ -1,113 +1,101 @@
-// Sends models with `solids`, and holds every reply to the rules that must always hold.
+// Sends lines or models to a session, and holds each model's reply to the rules that must always
+// hold.
 import random { Rng }
-import ../geometry { Coordinate, Length, Point, Triangle }
+import ../command { Mode }
+import ../geometry { Point, Triangle }
 import ../session { Session }
-import ./caller { Report, read_reply }
-import ./houses { jogged, meter, on_the_map }
+import ./caller { Reply, Report, read_reply }
+import ./houses { on_the_map }
 import ./jumble { each_rng, flipped_anyhow, shuffled }
-import ./shapes { tri }
+import ./returned { Returned }
+import ./shapes { at, corner_set, moved }
 
-// A part that came back, with its vertices put back where they were drawn.
-pub data Solid { report: Report, faces: List<Triangle> }
-
-pub fn Solid.says(self, words: Str) -> Bool {
-  words.words().all(word => @report.header.words().has(word))
+pub fn spelled(millionths: Int) -> Text {
+  (whole, fraction) = (millionths.abs() / 1_000_000, millionths.abs() % 1_000_000)
+  "{if millionths < 0 { "-" } else { "" }}{whole}.{fraction.zero_pad(6)}"
 }
 
-pub fn Solid.own(self) -> [Triangle] { @faces[..@faces.size - @report.shared - @report.filled] }
-
-pub fn Solid.shared(self) -> [Triangle] { @faces[@own().size..@faces.size - @report.filled] }
-
-pub fn Solid.filled(self) -> [Triangle] { @faces[@faces.size - @report.filled..] }
-
-// In square meters as seen from above, and negative if it looks down.
-pub fn plan_area(one: Triangle) -> F64 {
-  Triangle { a, b, c } = one
-  F64((b.x - a.x) * (c.y - a.y) - (b.y - a.y) * (c.x - a.x)) / F64(2 * meter * meter)
+pub fn tri_line(triangle: Triangle) -> Text {
+  "tri " + triangle.corners().flat_map(p => [p.x, p.y, p.z]).map(spelled).join(" ")
 }
 
-// In cubic meters, and negative if it faces inward.
-pub fn Solid.volume(self) -> F64 {
-  @faces.sum(one => plan_area(one) * F64(one.a.z + one.b.z + one.c.z) / F64(3 * meter))
-}
-
-// Whether it's closed, faces outward and holds this many cubic meters.
-pub fn Solid.holds(self, volume: Int) -> Bool {
-  @says("closed holes=0 strays=0 crowded=0 twisted=0") and (@volume() - F64(volume)).abs() < 1e-6
-}
-
-pub fn Solid.is_box(self) -> Bool { @holds(480) and @says("vertices=8 faces=12") }
-
-pub fn only(parts: [Solid]) -> Solid {
-  expect parts.size == 1
-  parts[0]
-}
-
-pub fn Solid.has_floor_of(self, area: F64) -> Bool {
-  @filled().all(one => plan_area(one) < 0.0) and @filled().sum(plan_area) == -area
-}
-
-pub fn tri_line(corners: [Point]) -> Text {
-  "tri " + corners.flat_map(p => [p.x, p.y, p.z]).map(n => "{Length.units(n).text()}").join(" ")
-}
-
-// In any order, with any of them flipped, and with or without the duplicates. Half of the time it's
-// far away and at an angle, with each coordinate up to 2 mm out.
-pub fn sent_anyhow(edit rng: Rng, given: [Triangle]) -> List<Solid> {
-  var triangles = shuffled(edit rng, given)
-  if rng.chance(0.5) {
-    triangles = triangles.group_by(corner_set).values().map(same => same[0])
+// All that's sent back for these lines, up to the end of the stream.
+pub fn replies_to(lines: [Str]) -> List<Text> {
+  var conversation = Session(100), output = ""
+  for line in lines {
+    if not conversation.is_over { conversation.answer(line, edit output) }
   }
 
-  triangles = flipped_anyhow(edit rng, triangles)
-  is_far = rng.chance(0.5)
-  sent_moved(triangles, p => if is_far { jogged(edit rng, on_the_map(p)) } else { p })
+  output.lines().map(line => copy line)
 }
 
-// The test is run once for each of many ways.
-pub fn sent_each_way(triangles: [Triangle]) -> List<Solid> {
+// The reply to the `end` of a stream of these triangles, with a tolerance of 0.01.
+pub fn reply_to_end(tri_lines: [Text], mode: Mode) -> Reply {
+  var conversation = Session(100_000), output = ""
+  conversation.answer(if mode is :solids { "weld 0.01 solids" } else { "weld 0.01" }, edit output)
+  for line in tri_lines { conversation.answer(line, edit output) }
+  output.clear()
+  conversation.answer("end", edit output)
+  read_reply(output, has_solids: mode is :solids)
+}
+
+// Sends them just as they are.
+pub fn sent(triangles: [Triangle], mode: Mode = :solids) -> List<Returned> {
+  sent_moved(triangles, mode, p => p)
+}
+
+// Sends them with solids, in any order, with any flipped, and with or without the duplicates.
+pub fn sent_anyhow(edit rng: Rng, given: [Triangle]) -> List<Returned> {
+  var triangles = shuffled(edit rng, given)
+  if rng.chance(0.5) { triangles = without_duplicates(triangles) }
+  triangles = flipped_anyhow(edit rng, triangles)
+  sent_near_or_far(edit rng, triangles, :solids)
+}
+
+// The test is run once for each of many such ways.
+pub fn sent_each_way(triangles: [Triangle]) -> List<Returned> {
   var rng = each_rng(20)
   sent_anyhow(edit rng, triangles)
 }
 
-pub fn sent(triangles: [Triangle]) -> List<Solid> { sent_moved(triangles, p => p) }
+// Half of the time they're far away and at an angle, with each coordinate up to 2 mm out.
+pub fn sent_near_or_far(edit rng: Rng, triangles: [Triangle], mode: Mode) -> List<Returned> {
+  is_far = rng.chance(0.5)
+  sent_moved(triangles, mode, p => if is_far { jogged(edit rng, on_the_map(p)) } else { p })
+}
 
-fn sent_moved(triangles: [Triangle], to: fn(Point) -> Point) -> List<Solid> {
-  var conversation = Session(100_000), output = "", drawn = Map<Point, Point>()
-  conversation.answer("weld 0.01 solids", edit output)
-  for one in triangles {
-    corners = one.corners().map(corner => to(corner))
-    for i, corner in one.corners() { drawn[corners[i]] = corner }
-    conversation.answer(tri_line(corners), edit output)
+fn jogged(edit rng: Rng, p: Point) -> Point {
+  [x, y, z] = [p.x, p.y, p.z].map(n => n + rng.between(-2000, 2000)) else panic("there are three")
+  at(x, y, z)
+}
+
+fn sent_moved(triangles: [Triangle], mode: Mode, to: fn(Point) -> Point) -> List<Returned> {
+  var drawn_at = Map<Point, Point>(), lines = List<Text>()
+  for i, placed in moved(triangles, to) {
+    for k, corner in placed.corners() { drawn_at[corner] = triangles[i].corners()[k] }
+    lines.push(tri_line(placed))
   }
 
-  output.clear()
-  conversation.answer("end", edit output)
-  reply = read_reply(output, has_solids: true)
-  parts = reply.reports.map(report => {
-    points = report.vertices.map(vertex => drawn[vertex])
-    faces = report.faces.map(f => tri(points[f[0] - 1], points[f[1] - 1], points[f[2] - 1]))
-    Solid { report, faces }
-  })
-
-  kept = triangles.group_by(corner_set).values().map(same => same[0])
+  reply = reply_to_end(lines, mode)
+  parts = reply.reports.map(report => Returned(report, drawn_at))
+  kept = without_duplicates(triangles)
   expect_all_back(kept, parts)
   expect reply.last_line
     == "done triangles={triangles.size} faces={kept.size} collapsed=0"
       + " duplicates={triangles.size - kept.size} buildings={parts.size}"
-      + " filled={parts.sum(one => one.report.filled)}"
+      + if mode is :solids { " filled={parts.sum(one => one.report.filled)}" } else { "" }
   parts
 }
 
-pub fn corner_set(one: Triangle) -> List<(Coordinate, Coordinate, Coordinate)> {
-  one.corners().map(p => (p.x, p.y, p.z)).sorted()
+fn without_duplicates(triangles: [Triangle]) -> List<Triangle> {
+  triangles.group_by(corner_set).values().map(same => same[0])
 }
 
 fn east_end(report: Report) -> Int {
   report.vertices.map(p => p.x).max() else panic("a part has vertices")
 }
 
-fn expect_all_back(kept: [Triangle], parts: [Solid]) {
+fn expect_all_back(kept: [Triangle], parts: [Returned]) {
   sharers = parts
     .flat_map(one => one.shared().map(face => (corner_set(face), one.report.group)))
     .group_by(pair => pair.0)
@@ -117,8 +105,8 @@ fn expect_all_back(kept: [Triangle], parts: [Solid]) {
   expect parts.map(one => (one.report.group, east_end(one.report))).is_sorted()
 
   as_sent = Set.of(kept)
-  for at, one in parts {
-    expect one.report.number == at + 1
+  for i, one in parts {
+    expect one.report.number == i + 1
     expect one.report.flipped == one.own().count(face => not as_sent.has(face))
     expect Set.of(one.faces.map(corner_set)).size == one.faces.size
 

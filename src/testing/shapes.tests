@@ -1,6 +1,6 @@
 // Shapes that several modules' tests use.
 import ../corner { Corner }
-import ../geometry { Point, Triangle }
+import ../geometry { Coordinate, Point, Triangle }
 import ../mesh { Mesh }
 import ../number { Number }
 
@@ -21,6 +21,22 @@ pub fn flipped(triangle: Triangle) -> Triangle { tri(triangle.a, triangle.c, tri
 
 pub fn moved(triangles: [Triangle], to: fn(Point) -> Point) -> List<Triangle> {
   triangles.map(one => tri(to(one.a), to(one.b), to(one.c)))
+}
+
+// It's the same for any order of the corners.
+pub fn corner_set(one: Triangle) -> List<(Coordinate, Coordinate, Coordinate)> {
+  one.corners().map(p => (p.x, p.y, p.z)).sorted()
+}
+
+// Two lists of loops give the same result if they differ only in order and in where each starts.
+pub fn normalized(loops: [List<Point>]) -> List<List<(Int, Int, Int)>> {
+  loops
+    .map(ring => {
+      keys: List<(Int, Int, Int)> = ring.map(p => (p.x, p.y, p.z))
+      start = keys.find_min_by(key => key) else panic("a loop has vertices")
+      keys[start..] + keys[..start]
+    })
+    .sorted()
 }
 
 pub fn quad(a: Point, b: Point, c: Point, d: Point) -> List<Triangle> {

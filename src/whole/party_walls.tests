@@ -1,8 +1,9 @@
 import random
 import ../geometry { Triangle }
-import ../testing/houses { Terrace, drawn_terrace, floorless, house, meter, row, spot, spots }
+import ../testing/houses { floorless, house, meter, spot, spots }
 import ../testing/jumble { shuffled, some_flipped }
 import ../testing/shapes { at, mesh_of, moved, quad, tetrahedron, tri }
+import ../testing/terraces { Terrace, drawn_terrace, row }
 
 // Sends the triangles in any order and turned either way.
 fn expect_party_walls(others: [Triangle], party: [Triangle], seed: u64? = none) {
