@@ -1,5 +1,6 @@
 // Streams that sit on a tie or a threshold, where a small change would give another answer.
-import ./testing/houses { apron, box, house, meter, spot, spots, square, walls_on }
+import ./testing/boxes { box, lacking, lower_half }
+import ./testing/houses { apron, house, meter, spot, spots, square, walls_on }
 import ./testing/returned { only }
 import ./testing/sending { reply_to_end, sent }
 import ./testing/shapes { at, cone, moved, tri }
@@ -26,7 +27,7 @@ test "a corner that's sent again goes to a nearer vertex that has arrived since"
 
 test "a party wall may lean by just under 5 degrees, and no more" {
   (top, counts) = each((6_690_000, "holes=1 strays=0"), (6_710_000, "holes=0 strays=2"))
-  pair = Terrace(house(0) + house(6)).without([tri(spot(0, 0), spot(6, 0), spot(6, 0, 8))])
+  pair = Terrace(house(0) + house(6)).without([lower_half(house(0), :south)])
   leaning = moved(pair.outer + pair.party + pair.party, p => {
     if p.x == 6 * meter and p.z > 0 { at(top, p.y, p.z) } else { p }
   })
@@ -61,7 +62,8 @@ test "a parapet with no thickness is given a lid, and is a second solid" {
 }
 
 test "a floorless house on a closed block of terrain is one solid with it" {
-  terrain = box(spot(-10, -10, -2), spot(20, 20))[2..] + apron(square(0, 10), square(-10, 20))
-  solid = only(sent(terrain + box(spot(0, 0), spot(10, 10, 6))[..10]))
+  base = lacking(box(spot(-10, -10, -2), spot(20, 20)), [:roof])
+  terrain = base + apron(square(0, 10), square(-10, 20))
+  solid = only(sent(terrain + lacking(box(spot(0, 0), spot(10, 10, 6)), [:floor])))
   expect solid.says("closed vertices=16 faces=28 filled=0") and solid.holds(2400)
 }

@@ -1,9 +1,8 @@
 import random
 import ./geometry { Triangle }
+import ./testing/boxes { BoxSide, cube, four_walls, side_of, sides_of }
 import ./testing/jumble { jumbled }
-import ./testing/shapes {
-  Scrap, at, cube, flipped, mesh_of, moebius_strip, projective_plane, soup, tri,
-}
+import ./testing/shapes { Scrap, at, flipped, mesh_of, moebius_strip, projective_plane, soup, tri }
 
 fn built(triangles: [Triangle]) -> Building { Building(mesh_of(triangles)) }
 
@@ -23,7 +22,7 @@ test "a hole is the face that's missing" {
 }
 
 test "walls with no floor or roof have two holes" {
-  expect built(cube()[4..]).holes.map(hole => hole.size) == [4, 4]
+  expect built(sides_of(cube(), four_walls)).holes.map(hole => hole.size) == [4, 4]
 }
 
 test "a cube has no strays, whichever of its faces are missing" {
@@ -75,8 +74,9 @@ test "a hole that doesn't branch agrees with most of its neighbors, and not just
 }
 
 test "a floor that's filled in under a terrace doesn't face up into a house" {
-  houses = [0, 100, 200].map(x => cube(at(x, 0, 0)))
-  terrace = built([2, 4, 6, 8, 10].flat_map(i => houses.flat_map(house => copy house[i..i + 2])))
+  cubes = [0, 100, 200].map(x => cube(at(x, 0, 0)))
+  sides: List<BoxSide> = [:roof, :south, :north, :west, :east]
+  terrace = built(sides.flat_map(side => cubes.flat_map(whole => side_of(whole, side))))
   expect not terrace.holes.is_empty()
   for hole in terrace.holes { expect 2 * agreeing_edges(terrace, hole) >= hole.size }
 }

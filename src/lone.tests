@@ -2,7 +2,8 @@
 import graph
 import random { Rng }
 import ./geometry { Point, Triangle }
-import ./testing/houses { apron, band, box, spot, spots, square }
+import ./testing/boxes { box }
+import ./testing/houses { apron, band, spot, spots, square }
 import ./testing/returned { Returned, only, plan_area }
 import ./testing/sending { sent, sent_anyhow }
 import ./testing/shapes { at, cone, fan, flipped, mesh_of, moved, normalized, quad, tri }

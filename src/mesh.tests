@@ -1,4 +1,5 @@
-import ./testing/shapes { at, cube, flipped, mesh_of, tri }
+import ./testing/boxes { cube }
+import ./testing/shapes { at, flipped, mesh_of, tri }
 
 test "a cube's edges wait until its last face arrives" {
   var box = mesh_of(cube()[..11])

@@ -1,10 +1,10 @@
 // Houses with eaves, parapets, porches and balconies, when they lack some of their faces.
 import random
 import ./geometry { Point, Triangle }
-import ./testing/houses { apron, band, level, meter, spot, spots, square, walls_on }
+import ./testing/houses { apron, band, level, meter, spot, spots, square, walls_along, walls_on }
 import ./testing/returned { Returned, only }
 import ./testing/sending { sent_anyhow }
-import ./testing/shapes { at, cone, corner_set, fan, flipped, moved, quad }
+import ./testing/shapes { at, cone, corner_set, fan, flipped, moved, quad, without }
 import ./testing/terraces { Terrace }
 
 fn floor(plan: [(Int, Int)]) -> List<Triangle> { level(plan, 0).map(flipped) }
@@ -43,7 +43,7 @@ fn with_porch() -> List<Triangle> {
   side = [(5, 3), (10, 3), (10, 6), (0, 6), (0, 0), (5, 0)]
   notched(15, 5, 0).map(flipped)
     + notched(15, 10, 6)
-    + walls_on([(0, 4), (0, 0), (15, 0), (15, 12), (0, 12), (0, 8)], top: 6)[..10]
+    + walls_along([(0, 4), (0, 0), (15, 0), (15, 12), (0, 12), (0, 8)], top: 6)
     + wall(side, (x, z) => spot(x, 4, z))
     + wall(side, (x, z) => spot(x, 8, z)).map(flipped)
     + quad(spot(5, 8), spot(5, 4), spot(5, 4, 3), spot(5, 8, 3))
@@ -55,8 +55,8 @@ fn with_balcony() -> List<Triangle> {
   (outer, inner) = ([(0, 0), (10, 0), (10, 12), (0, 12)], [(0, 4), (2, 4), (2, 8), (0, 8)])
   floor(outer)
     + notched(10, 2, 6)
-    + walls_on(outer, top: 6)[..6]
-    + walls_on(inner, foot: 3, top: 6)[..6].map(flipped)
+    + walls_along(outer, top: 6)
+    + walls_along(inner, foot: 3, top: 6).map(flipped)
     + level(inner, 3)
     + wall([(4, 3), (8, 3), (0, 0), (0, 6), (4, 6)], (y, z) => spot(0, y, z))
     + wall([(8, 3), (8, 6), (12, 6), (12, 0), (0, 0)], (y, z) => spot(0, y, z))
@@ -65,7 +65,7 @@ fn with_balcony() -> List<Triangle> {
 // The test is run for each of a few ways.
 fn sent_less(whole: [Triangle], lost: [Triangle]) -> List<Returned> {
   var rng = random.new(u64(each(0..4) + 4 * (whole.find(lost[0]) else panic("it had the face"))))
-  sent_anyhow(edit rng, whole.filter(one => not lost.has(one)))
+  sent_anyhow(edit rng, without(whole, lost))
 }
 
 fn expect_any_triangle_back(whole: [Triangle], counts: Str, volume: Int) {

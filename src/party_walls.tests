@@ -1,6 +1,7 @@
 // What a caller is told of houses that share party walls, when they have gaps or flipped faces.
 import random
 import ./geometry { Point, Triangle }
+import ./testing/boxes { BoxSide, lacking, side_of, upper_half }
 import ./testing/houses { Roof, floorless, house, roofed, spot, spots }
 import ./testing/jumble { each_rng, shuffled }
 import ./testing/returned { Returned }
@@ -11,7 +12,7 @@ import ./testing/terraces {
 
 test "a house with no floor, beside one with no roof, isn't turned inside out" {
   var rng = each_rng(40)
-  pair = Terrace(floorless(0) + house(6)[2..])
+  pair = Terrace(floorless(0) + lacking(house(6), [:roof]))
   outcome = pair.sent(edit rng)
   expect pair.outer.size == 16 and outcome.inward_count(pair.outer) == 0
   expect outcome.says("open vertices=12 faces=18 holes=2 strays=0 crowded=2 twisted=1")
@@ -73,8 +74,8 @@ test "a floorless house that arrives inside out is turned to match its neighbors
 test "the middle roof of a floorless block is turned to match the rest" {
   var rng = each_rng(10)
   terrace = block(3, 3, (x, y) => floorless(x, y))
-  (from, to) = each((0, 1), (1, 2), (0, 2))
-  outcome = terrace.sent(edit rng, turned_over: house(6, 10)[from..to])
+  roof = side_of(house(6, 10), :roof)
+  outcome = terrace.sent(edit rng, turned_over: each(copy roof[..1], copy roof[1..], roof))
   expect terrace.outer.size == 42 and outcome.inward_count(terrace.outer) == 0
   expect outcome.says("vertices=32 faces=66 holes=1 strays=12 crowded=24 twisted=0")
 }
@@ -163,11 +164,11 @@ test "any one outer triangle that a row of ten lacks is its hole" {
 
 test "a floor or roof that's missing from the middle of a block is a hole, with no open edge" {
   var rng = each_rng(10)
-  (from, rim) = each(
-    (10, spots([(6, 10), (6, 20), (12, 20), (12, 10)])),
-    (0, spots([(6, 10), (12, 10), (12, 20), (6, 20)], 8)),
+  (lost, rim) = each(
+    (BoxSide.floor, spots([(6, 10), (6, 20), (12, 20), (12, 10)])),
+    (BoxSide.roof, spots([(6, 10), (12, 10), (12, 20), (6, 20)], 8)),
   )
-  terrace = block(3, 3, (x, y) => house(x, y)).without(house(6, 10)[from..from + 2])
+  terrace = block(3, 3, (x, y) => house(x, y)).without(side_of(house(6, 10), lost))
   terrace.sent(edit rng).expect_openings([rim], [])
 }
 
@@ -202,13 +203,13 @@ test "a row of three that's inside out and lacks any two outer triangles can be 
 
 test "gaps in a floorless row's front that touch each other and its foot are all in holes" {
   var rng = each_rng(20)
-  terrace = row_with_floors(3, []).without([house(0)[3], house(6)[3]])
+  terrace = row_with_floors(3, []).without([0, 6].map(x => upper_half(house(x), :south)))
   expect_closed_by_holes(terrace, terrace.sent(edit rng))
 }
 
 test "a row with no front has one hole, and the ends of its party walls are strays" {
   var rng = each_rng(20)
-  terrace = row(3).without([0, 6, 12].flat_map(x => copy house(x)[2..4]))
+  terrace = row(3).without([0, 6, 12].flat_map(x => side_of(house(x), :south)))
   front = [0, 6, 12, 18].map(x => spot(x, 0))[..] + [18, 12, 6, 0].map(x => spot(x, 0, 8))
   ends: List<List<Point>> = [[spot(6, 0), spot(6, 0, 8)], [spot(12, 0), spot(12, 0, 8)]]
   terrace.sent(edit rng).expect_openings([front], ends)

@@ -1,7 +1,8 @@
 // Houses that each arrive sealed, and share no face.
 import random { Rng }
 import ./geometry { Triangle }
-import ./testing/houses { box, house, meter, resplit, spot, spots, square }
+import ./testing/boxes { box, lacking, lower_half, side_of }
+import ./testing/houses { house, meter, resplit, spot, spots, square }
 import ./testing/returned { Returned }
 import ./testing/sending { sent_anyhow, sent_each_way }
 import ./testing/shapes { cone, corner_set, tri }
@@ -15,7 +16,7 @@ test "two wings that overlap and share an edge each come back as they arrived" {
 
 // Two sides that differ only in their diagonals may have changed places.
 fn is_same_box(solid: Returned, given: [Triangle]) -> Bool {
-  (low, high) = (given[10].a, given[0].c)
+  (low, high) = (side_of(given, :floor)[0].a, side_of(given, :roof)[0].c)
   sizes = [high.x - low.x, high.y - low.y, high.z - low.z].map(size => size / meter)
   solid.holds(sizes[0] * sizes[1] * sizes[2])
     and solid.says("faces=12 filled=0")
@@ -51,7 +52,8 @@ test "any boxes that share no face come back closed, even with a flap at one's f
     given.extend(faces)
   }
 
-  if rng.chance(0.5) { given.push(tri(boxes[0][2].a, boxes[0][2].b, spot(3, -5))) }
+  front = lower_half(boxes[0], :south)
+  if rng.chance(0.5) { given.push(tri(front.a, front.b, spot(3, -5))) }
   expect_boxes_back(edit rng, boxes, given)
 }
 
@@ -70,7 +72,7 @@ test "the hollows between any boxes that meet along edges are no houses" (seed: 
 fn cap(top: Int) -> List<Triangle> { cone(spots(square(0, 6), 8), spot(3, 3, top)) }
 
 test "a house and a sealed cap that meet all round its eaves each keep their own faces" {
-  sunken = box(spot(0, 0), spot(6, 6, 8))[2..] + cap(6)
+  sunken = lacking(box(spot(0, 0), spot(6, 6, 8)), [:roof]) + cap(6)
   parts = sent_each_way(sunken + cap(10) + cap(13))
   expect parts.size == 2 and parts.all(one => one.says("shared=0 filled=0"))
   expect parts.any(one => one.holds(264)) and parts.any(one => one.holds(36))

@@ -3,10 +3,11 @@ import big { Integer }
 import random { Rng }
 import ./geometry { Point, Triangle }
 import ./session { Session }
+import ./testing/boxes { cube }
 import ./testing/caller { Reply, Report, read_reply }
 import ./testing/model { Model, Sent, is_near_as_sent }
 import ./testing/sending { spelled, tri_line }
-import ./testing/shapes { Scrap, at, cube, flipped, moebius_strip, projective_plane, soup, tri }
+import ./testing/shapes { Scrap, at, flipped, moebius_strip, projective_plane, soup, tri }
 import ./testing/spelling { drawn_near, nearest_millionth, spelled_anyhow }
 
 fn Session.say(edit self, line: Str) -> Text {

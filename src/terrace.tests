@@ -2,13 +2,15 @@
 import random { Rng }
 import ./building { Building }
 import ./geometry { Point, Triangle }
+import ./testing/boxes { BoxSide, lacking, lower_half, side_of, upper_half }
 import ./testing/houses { floorless, house, meter, on_the_map, spot, spots }
 import ./testing/jumble { each_rng, shuffled }
-import ./testing/shapes { at, flipped, mesh_of, moved, normalized, quad, tri }
+import ./testing/shapes { at, flipped, mesh_of, moved, normalized, quad, tri, without }
 
 // The three roofs, then the south walls, and so on.
 fn terrace() -> List<Triangle> {
-  [0, 2, 4, 6, 8].flat_map(i => [0, 6, 12].flat_map(x => copy house(x)[i..i + 2]))
+  sides: List<BoxSide> = [:roof, :south, :north, :west, :east]
+  sides.flat_map(side => [0, 6, 12].flat_map(x => side_of(house(x), side)))
 }
 
 fn terrace_foot() -> List<Point> {
@@ -41,7 +43,8 @@ test "a floorless terrace has one hole, and the feet of its party walls are stra
 }
 
 test "a terrace may arrive in any order, with its party walls once or twice" {
-  triangles = each(terrace(), house(0)[..8] + house(6)[..8] + floorless(12))
+  once = [0, 6].flat_map(x => lacking(house(x), [:floor, :east])) + floorless(12)
+  triangles = each(terrace(), once)
   expect_openings(built_each_way(triangles, ways: 50), [terrace_foot()], party_edges())
 }
 
@@ -70,14 +73,15 @@ test "a block of four houses has one hole" {
 }
 
 test "a terrace with floors and no roofs has one hole" {
-  report = built_each_way(house(0)[2..] + house(6)[2..] + house(12)[2..], ways: 50)
+  report = built_each_way([0, 6, 12].flat_map(x => lacking(house(x), [:roof])), ways: 50)
   eaves = spots([(0, 0), (6, 0), (12, 0), (18, 0), (18, 10), (12, 10), (6, 10), (0, 10)], 8)
   expect_openings(report, [eaves], party_edges(8))
 }
 
 test "two missing triangles that touch are two holes" {
-  report = built_each_way([house()[1]] + house()[3..], ways: 50)
-  expect_openings(report, [0, 2].map(i => copy house()[i].corners()[..]), [])
+  gaps = [side_of(house(), :roof)[0], lower_half(house(), :south)]
+  report = built_each_way(without(house(), gaps), ways: 50)
+  expect_openings(report, gaps.map(gap => copy gap.corners()[..]), [])
 }
 
 test "a house's fin is two strays" {
@@ -87,23 +91,20 @@ test "a house's fin is two strays" {
 }
 
 test "a gap in a wall that touches a terrace's foot is a hole of its own" {
-  var triangles = terrace()
-  gap = triangles.remove(7)  // The upper half of the first south wall.
+  gap = upper_half(house(0), :south)
   holes = [terrace_foot(), copy gap.corners()[..]]
-  expect_openings(built_each_way(triangles, ways: 20), holes, party_edges())
+  expect_openings(built_each_way(without(terrace(), [gap]), ways: 20), holes, party_edges())
 }
 
 test "a gap beside a party wall is a hole, though two faces are left on their edge" {
-  var triangles = terrace()
-  gap = triangles.remove(each(9, 11))
+  gap = upper_half(house(each(6, 12)), :south)
   holes = [terrace_foot(), copy gap.corners()[..]]
-  expect_openings(built_each_way(triangles, ways: 20), holes, party_edges())
+  expect_openings(built_each_way(without(terrace(), [gap]), ways: 20), holes, party_edges())
 }
 
 test "a low house's unwelded seam with its party wall doesn't hide its floor" {
-  lowered =
-    (house(12)[..6] + house(12)[8..10]).map(t => t.corners().map(p => at(p.x, p.y, p.z / 2)))
-  triangles = floorless(0) + floorless(6) + lowered.map(c => tri(c[0], c[1], c[2]))
+  lowered = moved(lacking(house(12), [:floor, :west]), p => at(p.x, p.y, p.z / 2))
+  triangles = floorless(0) + floorless(6) + lowered
   seam = [spot(12, 0), spot(12, 0, 4), spot(12, 10, 4), spot(12, 10)]
   strays = party_edges() + List.filled_by(3, i => copy seam[i..i + 2])
   expect_openings(built_each_way(triangles, ways: 50), [terrace_foot()], strays)

@@ -1,6 +1,7 @@
 import random
+import ./testing/boxes { cube }
 import ./testing/model { Model }
-import ./testing/shapes { at, cube, exact_corners, flipped, tri }
+import ./testing/shapes { at, exact_corners, flipped, tri }
 
 fn welded(tolerance: Distance, triangles: [Triangle]) -> Welder {
   var stream = Welder(tolerance)

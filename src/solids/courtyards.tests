@@ -1,7 +1,7 @@
 import ../testing/houses { apron, level, meter, ring_house, spot, square, walls_on }
 import ../testing/returned { only }
 import ../testing/sending { sent, sent_each_way }
-import ../testing/shapes { at, flipped, moved, tri }
+import ../testing/shapes { at, flipped, moved, tri, without }
 
 test "a floor goes between the two loops of a house around a courtyard" {
   solid = only(sent_each_way(ring_house()))
@@ -30,9 +30,8 @@ test "one house's paved yard is taken for another house" {
 }
 
 test "a gap in the roof isn't taken for a courtyard" {
-  var triangles = ring_house()
-  _ = triangles.remove(each(16..24))
-  solid = only(sent_each_way(triangles))
+  roof = apron(square(10, 20), square(0, 30), 8)
+  solid = only(sent_each_way(without(ring_house(), [each(roof)])))
   expect solid.holds(6400) and solid.says("filled=9")
 }
 
@@ -55,6 +54,6 @@ test "a courtyard's edges count toward the limit, and it stays uncovered if the 
   count = each(1993, 1994, 2100)
   foot = List.filled_by(count + 1, i => at(30 * meter * i / count, 0, 0))
   strips = List.filled_by(count, i => tri(foot[i], foot[i + 1], spot(30, 0, 8)))
-  solid = only(sent(strips + ring_house()[1..]))
+  solid = only(sent(strips + without(ring_house(), [tri(spot(0, 0), spot(30, 0), spot(30, 0, 8))])))
   expect if count == 1993 { solid.holds(6400) } else { solid.says("open holes=2 filled=0") }
 }

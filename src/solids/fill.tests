@@ -1,8 +1,9 @@
 import ../geometry { Triangle }
+import ../testing/boxes { BoxSide, lacking, lower_half, side_of }
 import ../testing/houses { floorless, hall, house, level, meter, spot, walls_on }
 import ../testing/returned { only }
 import ../testing/sending { sent, sent_each_way }
-import ../testing/shapes { at, corner_set, flipped, mesh_of, moved, quad, tri }
+import ../testing/shapes { at, corner_set, flipped, mesh_of, moved, quad, tri, without }
 
 test "a floorless house that arrives inside out gets a floor, and faces outward" {
   box = only(sent(floorless(0).map(flipped)))
@@ -13,12 +14,19 @@ test "a floorless house that arrives inside out gets a floor, and faces outward"
 }
 
 test "any side of a house is filled, and so are two that are opposite" {
-  (side, opposite) = each((0, 5), (1, 2), (2, 2), (3, 3), (4, 3), (0, 0))
-  lost = house()[2 * side..2 * side + 2] + house()[2 * opposite..2 * opposite + 2]
-  rest = only(sent_each_way(house().filter(one => not lost.has(one))))
+  choices: List<List<BoxSide>> = [
+    [:roof, :floor],
+    [:south, :north],
+    [:north],
+    [:west],
+    [:east, :west],
+    [:roof],
+  ]
+  lost = each(choices)
+  rest = only(sent_each_way(lacking(house(), lost)))
 
   // Walls alone are no house.
-  expect if opposite == 5 { rest.says("open holes=2 filled=0") } else { rest.is_box() }
+  expect if lost.has(:floor) { rest.says("open holes=2 filled=0") } else { rest.is_box() }
 }
 
 test "a crack at a T-junction is filled with faces that have no area, with or without a floor" {
@@ -27,8 +35,9 @@ test "a crack at a T-junction is filled with faces that have no area, with or wi
     tri(spot(stops[i], 0, 8), spot(stops[i + 1], 0, 8), spot(6, 10, 8))
   })
 
-  (lost, extra) = (each(0, 2), stops.size - 2)
-  solid = only(sent_each_way(roof + house()[1..12 - lost]))
+  rest = without(each(house(), floorless(0)), side_of(house(), :roof)[..1])
+  (lost, extra) = (11 - rest.size, stops.size - 2)
+  solid = only(sent_each_way(roof + rest))
   expect solid.holds(480)
   expect solid.says("vertices={8 + extra} faces={12 + 2 * extra} filled={lost + extra}")
 }
@@ -48,9 +57,10 @@ test "a foot on uneven ground is filled" {
 }
 
 test "a gap that goes round a corner is left, though the house's others are filled" {
-  rest = only(sent_each_way(floorless(0)[1..2] + floorless(0)[3..]))
+  skylight = side_of(house(), :roof)[0]
+  rest = only(sent_each_way(without(floorless(0), [skylight, lower_half(house(), :south)])))
   expect rest.says("open holes=1 strays=0 filled=1") and rest.report.holes[0].size == 5
-  expect corner_set(rest.filled()[0]) == corner_set(house()[0])
+  expect corner_set(rest.filled()[0]) == corner_set(skylight)
 }
 
 test "a foot that crosses itself is left" {
@@ -88,5 +98,5 @@ test "a filling doesn't fit if it repeats a face, or crowds or twists an edge" {
   expect fits(sheet, lid)
   expect not fits(sheet, [lid[0].flipped()]) and not fits(sheet, [lid[0], lid[0]])
   expect not fits(sheet, [Face { a: 0, b: 2, c: 4 }])
-  expect not fits(mesh_of(house()[..1]), [Face { a: 0, b: 2, c: 1 }])
+  expect not fits(mesh_of(side_of(house(), :roof)[..1]), [Face { a: 0, b: 2, c: 1 }])
 }

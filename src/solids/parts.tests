@@ -2,6 +2,7 @@
 import random
 import ../geometry { Point }
 import ../reply
+import ../testing/boxes { cube, lacking, side_of, split_the_other_way }
 import ../testing/houses {
   apron, band, floorless, ground_round_pair, house, meter, resplit, roofed, spot, spots, square,
   walls_on,
@@ -10,7 +11,7 @@ import ../testing/jumble { each_rng }
 import ../testing/returned { Returned, only }
 import ../testing/sending { sent, sent_anyhow, sent_each_way }
 import ../testing/shapes {
-  Scrap, at, cone, corner_set, cube, flipped, mesh_of, moved, quad, soup, tri,
+  Scrap, at, cone, corner_set, flipped, mesh_of, moved, quad, soup, tri, without,
 }
 import ../testing/terraces { Terrace, drawn_terrace }
 
@@ -18,7 +19,7 @@ import ../testing/terraces { Terrace, drawn_terrace }
 fn row_of(each_house: fn(Int) -> List<Triangle>) -> List<Returned> {
   has_floors = each(true, false)
   parts = sent_each_way([0, 6, 12].flat_map(x => {
-    if has_floors { each_house(x) + house(x)[10..] } else { each_house(x) }
+    if has_floors { each_house(x) + side_of(house(x), :floor) } else { each_house(x) }
   }))
 
   expect parts.size == 3 and parts.all(one => one.report.filled == if has_floors { 0 } else { 2 })
@@ -27,7 +28,7 @@ fn row_of(each_house: fn(Int) -> List<Triangle>) -> List<Returned> {
 
 test "neighbors that split their wall along different diagonals share nothing" {
   parts = row_of(x => {
-    floorless(x)[..8] + quad(spot(x + 6, 10), spot(x + 6, 10, 8), spot(x + 6, 0, 8), spot(x + 6, 0))
+    lacking(house(x), [:floor, :east]) + split_the_other_way(side_of(house(x), :east))
   })
 
   expect parts.all(one => one.is_box() and one.says("shared=0"))
@@ -64,7 +65,7 @@ test "an open courtyard is no house" {
 }
 
 test "a paved yard is taken for a house, and gets a roof" {
-  parts = sent_each_way(floorless_block(around_a_yard) + house(6, 10)[10..])
+  parts = sent_each_way(floorless_block(around_a_yard) + side_of(house(6, 10), :floor))
   expect parts.size == 9 and parts.all(one => one.is_box() and one.says("filled=2"))
 }
 
@@ -78,7 +79,7 @@ test "any outer triangle of three houses around an inside corner is put back" {
   var rng = each_rng(8)
   whole = house(0, 0) + house(6, 0) + house(0, 10)
   lost = Terrace(whole).outer[each(0..28)]
-  parts = sent_anyhow(edit rng, whole.filter(one => one != lost))
+  parts = sent_anyhow(edit rng, without(whole, [lost]))
   expect parts.size == 3 and parts.all(one => one.is_box())
   expect parts.flat_map(one => one.filled().map(corner_set)) == [corner_set(lost)]
 }
@@ -90,7 +91,7 @@ test "the ground is cut from a row's feet, and isn't filled" {
 }
 
 test "what has no house comes back as it does without solids" {
-  var given = each(cone(spots(square(0, 20)), spot(10, 10, 1)), copy house()[2..4])
+  var given = each(cone(spots(square(0, 20)), spot(10, 10, 1)), side_of(house(), :south))
   for i in 0..each(0, 1, 2) { given[i] = flipped(given[i]) }
   group = mesh_of(given)
   var plain = "", cut_up = "", totals = reply.Totals {}, other_totals = reply.Totals {}

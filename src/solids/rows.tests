@@ -1,7 +1,8 @@
 // Which way a house faces if it stays open.
 import random
 import ../geometry { Triangle }
-import ../testing/houses { floorless }
+import ../testing/boxes { lacking }
+import ../testing/houses { floorless, house }
 import ../testing/jumble { shuffled }
 import ../testing/returned { Returned }
 import ../testing/sending { sent }
@@ -10,7 +11,7 @@ import ../testing/terraces { block }
 import ./parts { parts_of }
 
 // Its gap runs from the floor up into the south wall, so it isn't filled.
-fn ruin(x: Int, y: Int = 0) -> List<Triangle> { floorless(x, y)[..2] + floorless(x, y)[4..] }
+fn ruin(x: Int, y: Int = 0) -> List<Triangle> { lacking(house(x, y), [:floor, :south]) }
 
 fn faces_outward(solid: Returned, outward: [Triangle]) -> Bool {
   agreeing = solid.own().count(one => outward.has(one))

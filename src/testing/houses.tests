@@ -1,6 +1,7 @@
 // Houses, walls and ground, drawn in meters.
 import random { Rng }
 import ../geometry { Point, Triangle }
+import ./boxes { box, four_walls, lacking, sides_of, split_the_other_way }
 import ./shapes { at, fan, quad, tri }
 
 pub const meter = 1_000_000
@@ -9,22 +10,15 @@ pub fn spot(x: Int, y: Int, z: Int = 0) -> Point { at(x * meter, y * meter, z * 
 
 pub fn spots(plan: [(Int, Int)], z: Int = 0) -> List<Point> { plan.map(((x, y)) => spot(x, y, z)) }
 
-// In pairs: the roof, the south, north, west and east walls, and the floor.
+// A box that's 6 m wide, 10 m deep and 8 m high.
 pub fn house(x: Int = 0, y: Int = 0) -> List<Triangle> { box(spot(x, y), spot(x + 6, y + 10, 8)) }
 
-pub fn box(low: Point, high: Point) -> List<Triangle> {
-  ends = [low, high]
-  corners = List.filled_by(8, i => at(ends[i % 2].x, ends[i / 2 % 2].y, ends[i / 4].z))
-  walls = [(4, 5, 7, 6), (0, 1, 5, 4), (2, 6, 7, 3), (0, 4, 6, 2), (1, 3, 7, 5), (0, 2, 3, 1)]
-  walls.flat_map(((a, b, c, d)) => quad(corners[a], corners[b], corners[c], corners[d]))
-}
-
-pub fn floorless(x: Int, y: Int = 0) -> List<Triangle> { copy house(x, y)[..10] }
+pub fn floorless(x: Int, y: Int = 0) -> List<Triangle> { lacking(house(x, y), [:floor]) }
 
 // The same sides, with any of them split along the other diagonal.
 pub fn resplit(edit rng: Rng, sides: [Triangle]) -> List<Triangle> {
   sides.chunks(2).list().flat_map(pair => {
-    if rng.chance(0.5) { copy pair } else { quad(pair[0].b, pair[0].c, pair[1].c, pair[0].a) }
+    if rng.chance(0.5) { copy pair } else { split_the_other_way(pair) }
   })
 }
 
@@ -39,7 +33,7 @@ pub fn roofed(x: Int, roof: Roof) -> List<Triangle> {
     :ridge_across => (eaves[1..] + eaves[..1], spots([(x + 3, 0), (x + 3, 10)], 12))
   }
 
-  floorless(x)[2..]
+  sides_of(house(x), four_walls)
     + quad(around[0], around[1], ridge[1], ridge[0])
     + quad(around[2], around[3], ridge[0], ridge[1])
     + [tri(around[1], around[2], ridge[1]), tri(around[3], around[0], ridge[0])]
@@ -58,6 +52,12 @@ pub fn band(one: [Point], other: [Point]) -> List<Triangle> {
 // They face outward if the plan runs counterclockwise.
 pub fn walls_on(plan: [(Int, Int)], foot: Int = 0, top: Int = 8) -> List<Triangle> {
   band(spots(plan, foot), spots(plan, top))
+}
+
+// The same walls, without the one from the plan's last corner back to its first.
+pub fn walls_along(plan: [(Int, Int)], foot: Int = 0, top: Int = 8) -> List<Triangle> {
+  walls = walls_on(plan, foot, top)
+  copy walls[..walls.size - 2]
 }
 
 // It looks up if the plan runs counterclockwise.

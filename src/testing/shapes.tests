@@ -39,6 +39,10 @@ pub fn normalized(loops: [List<Point>]) -> List<List<(Int, Int, Int)>> {
     .sorted()
 }
 
+pub fn without(triangles: [Triangle], lost: [Triangle]) -> List<Triangle> {
+  triangles.filter(one => not lost.has(one))
+}
+
 pub fn quad(a: Point, b: Point, c: Point, d: Point) -> List<Triangle> {
   [tri(a, b, c), tri(a, c, d)]
 }
@@ -56,15 +60,6 @@ pub fn cone(foot: [Point], peak: Point) -> List<Triangle> {
 
 pub fn tetrahedron(a: Point, b: Point, c: Point, d: Point) -> List<Triangle> {
   [tri(a, c, b), tri(a, b, d), tri(b, c, d), tri(c, a, d)]
-}
-
-// Twelve triangles that face outward, in pairs: the floor, the roof, and the south, north, west
-// and east walls.
-pub fn cube(low: Point = at(0, 0, 0), size: Int = 100) -> List<Triangle> {
-  corners =
-    List.filled_by(8, i => at(low.x + i % 2 * size, low.y + i / 2 % 2 * size, low.z + i / 4 * size))
-  walls = [(0, 2, 3, 1), (4, 5, 7, 6), (0, 1, 5, 4), (2, 6, 7, 3), (0, 4, 6, 2), (1, 3, 7, 5)]
-  walls.flat_map(((a, b, c, d)) => quad(corners[a], corners[b], corners[c], corners[d]))
 }
 
 // Three of a cube's eight corners. With so few, generated faces often share edges.

@@ -1,11 +1,12 @@
 // Rows and blocks of houses that share party walls.
 import random { Rng }
 import ../geometry { Point, Triangle }
+import ./boxes { BoxSide, side_of, sides_of }
 import ./houses { floorless, house }
 import ./jumble { shuffled, some_flipped }
 import ./returned { Returned, only }
 import ./sending { sent_near_or_far }
-import ./shapes { corner_set, flipped }
+import ./shapes { corner_set, flipped, without }
 
 // A triangle that two houses both have is in `party`, once, and any other is in `outer`.
 pub data Terrace { outer: List<Triangle>, party: List<Triangle> }
@@ -31,7 +32,7 @@ pub fn row_with_floors(count: Int, floored: [Int]) -> Terrace {
 }
 
 pub fn Terrace.without(self, gaps: [Triangle]) -> Terrace {
-  Terrace { ..self, outer: @outer.filter(one => not gaps.has(one)) }
+  Terrace { ..self, outer: without(@outer, gaps) }
 }
 
 // Up to five by three houses, each of which may lack one of its outer sides or half of one. In
@@ -39,15 +40,16 @@ pub fn Terrace.without(self, gaps: [Triangle]) -> Terrace {
 pub fn drawn_terrace(edit rng: Rng) -> Terrace {
   (columns, rows) = (rng.between(2, 5), rng.between(1, 3))
   (has_floors, flaw_chance) = (rng.chance(0.6), [0.2, 0.6, 1.0][rng.below(3)])
+  sides = BoxSide.all.filter(side => has_floors or side is not :floor)
   var triangles = List<Triangle>(), gaps = List<Triangle>()
   for i in 0..columns * rows {
     (x, y) = (6 * (i % columns), 10 * (i / columns))
-    sides = if has_floors { house(x, y) } else { floorless(x, y) }
-    triangles.extend(sides)
+    triangles.append(sides_of(house(x, y), sides))
     if not rng.chance(flaw_chance) { continue }
-    lost = rng.below(sides.size)
-    gaps.push(sides[lost])
-    if (has_floors or lost >= 2) and rng.chance(0.5) { gaps.push(sides[lost ^ 1]) }
+    flawed = sides[rng.below(sides.size)]
+    halves = side_of(house(x, y), flawed)
+    is_all_lost = (has_floors or flawed is not :roof) and rng.chance(0.5)
+    if is_all_lost { gaps.append(halves) } else { gaps.push(halves[rng.below(2)]) }
   }
 
   Terrace(triangles).without(gaps)

@@ -1,8 +1,9 @@
 import random
 import ../geometry { Point, Triangle, max_coordinate }
+import ../testing/boxes { cube, lacking, lower_half, side_of, split_the_other_way }
 import ../testing/jumble { each_rng, jumbled, shuffled }
 import ../testing/shapes {
-  at, cube, flipped, mesh_of, projective_plane, quad, soup, tetrahedron, tri,
+  at, flipped, mesh_of, projective_plane, quad, soup, tetrahedron, tri, without,
 }
 
 fn turned_triangles(triangles: [Triangle]) -> List<Triangle> {
@@ -34,7 +35,7 @@ test "the largest cube and the smallest, far away, face outward" {
 }
 
 test "a cube with no floor goes with most of its faces, and in a tie with its first" {
-  walls = cube()[2..]
+  walls = lacking(cube(), [:floor])
   expect turned_triangles(with_flips(walls, 0b00000_01111)) == walls
   expect turned_triangles(with_flips(walls, 0b11111_00000)) == walls
   expect turned_triangles(with_flips(walls, 0b00000_11111)) == walls.map(flipped)
@@ -52,8 +53,8 @@ test "a fin doesn't stop a cube from facing outward" {
 }
 
 test "houses with a party wall keep their outsides out" {
-  terrace = cube() + cube(at(100, 0, 0))
-  expect turned_triangles(with_flips(terrace, 0x411_083)) == terrace[..20] + terrace[22..]
+  (first, second) = (cube(), cube(at(100, 0, 0)))
+  expect turned_triangles(with_flips(first + second, 0x411_083)) == first + lacking(second, [:west])
 }
 
 // Leans and stretches a triangle so that no edge is along an axis. It doesn't mirror it.
@@ -82,10 +83,11 @@ test "any block of rooms faces outward, however its faces arrive" (
 }
 
 test "a party wall may be split along a different diagonal by each house" {
-  outer = cube()[..10] + cube(at(100, 0, 0))[..8] + cube(at(100, 0, 0))[10..]
-  party = cube()[10..] + quad(at(100, 100, 0), at(100, 100, 100), at(100, 0, 100), at(100, 0, 0))
-  expect turned_triangles(with_flips(outer + party, each(0, 0x3ff, 0xfffff, 0x5a5a5a)))[..20]
-    == outer
+  outer = lacking(cube(), [:east]) + lacking(cube(at(100, 0, 0)), [:west])
+  party = side_of(cube(), :east) + split_the_other_way(side_of(cube(), :east))
+  expect turned_triangles(
+    with_flips(outer + party, each(0, 0x3ff, 0xfffff, 0x5a5a5a))
+  )[..outer.size] == outer
 }
 
 test "solids on one edge each face outward, even if one cuts through the other" {
@@ -104,11 +106,10 @@ test "one twisted edge doesn't turn over the good faces around it" {
   // Two floorless houses have lost three triangles. What's left of their party wall is joined to
   // the first house's roof and to the second's front, so one of those edges has to be twisted.
   (first, second) = (cube(), cube(at(100, 0, 0)))
+  pair = lacking(first, [:floor]) + lacking(second, [:floor, :west])
+  lost = [lower_half(first, :south), lower_half(first, :east), side_of(second, :roof)[1]]
   var rng = each_rng(20)
-  given = shuffled(
-    edit rng,
-    first[2..4] + first[5..10] + [first[11]] + [second[2]] + second[4..8] + second[10..],
-  )
+  given = shuffled(edit rng, without(pair, lost))
   expect turned_triangles(given) == given
 }
 

@@ -1,9 +1,10 @@
 // Which way whole houses face, when their neighbors aren't just like them.
 import random { Rng }
 import ../geometry { Point }
+import ../testing/boxes { BoxSide, box, four_walls, lacking, sides_of }
 import ../testing/houses { meter }
 import ../testing/jumble { each_rng, flipped_anyhow, shuffled }
-import ../testing/shapes { at, cube, fan, flipped, mesh_of, tri }
+import ../testing/shapes { at, fan, flipped, mesh_of, tri }
 import ./orient
 import ./party_walls { PartyWalls }
 
@@ -13,27 +14,38 @@ type Polygon = List<Point>
 // It's 6 m wide and 10 m deep, and its ridge runs east. A roof that doesn't rise is flat.
 data House { column: Int = 0, row: Int = 0, eaves: Int = 8, rise: Int = 0 }
 
-// The west, east, south and north walls, then the floor and the roof.
-fn House.polygons(self) -> List<Polygon> {
+// Each side is one polygon, except for a pitched roof.
+fn House.polygons(self, side: BoxSide) -> List<Polygon> {
   (south, north) = (10 * @row, 10 * @row + 10)
   var profile: List<(Int, Int)> = [(south, @eaves), (south, 0), (north, 0), (north, @eaves)]
   if @rise > 0 { profile.push((south + 5, @eaves + @rise)) }
   var west = profile.map(((y, z)) => at(6 * @column * meter, y * meter, z * meter))
   east = west.map(p => at(p.x + 6 * meter, p.y, p.z))
-  var around: List<Polygon> = List.filled_by(profile.size, i => {
+  strips: List<Polygon> = List.filled_by(profile.size, i => {
     next = (i + 1) % profile.size
     [west[i], west[next], east[next], east[i]]
   })
 
-  around.swap(1, 2)
   west[1..].reverse()
-  [west, east] + around
+  match side {
+    :south => [strips[0]]
+    :floor => [strips[1]]
+    :north => [strips[2]]
+    :roof => copy strips[3..]
+    :west => [west]
+    :east => [east]
+  }
 }
 
-fn House.triangles(self) -> List<Triangle> { @polygons().flat_map(polygon => fan(polygon)) }
+// Each polygon is split from the corner with this number.
+fn House.sides(self, chosen: [BoxSide], from: Int = 0) -> List<Triangle> {
+  chosen.flat_map(side => @polygons(side)).flat_map(polygon => fan(polygon, from))
+}
+
+fn House.triangles(self) -> List<Triangle> { @sides(BoxSide.all) }
 
 // Those that no neighbor in its row can hide.
-fn House.exposed(self) -> List<Triangle> { @polygons()[2..].flat_map(polygon => fan(polygon)) }
+fn House.exposed(self) -> List<Triangle> { @sides([:floor, :roof, :south, :north]) }
 
 // How many of the expected triangles come back the wrong way round.
 fn inward_count(given: [Triangle], expected: [Triangle]) -> Int {
@@ -69,28 +81,26 @@ test "a terrace faces outward though one ridge is higher" {
 
 test "a house faces outward though a wall is sent again along its other diagonal" {
   house = House {}
-  expect_mended(house.triangles() + fan(house.polygons()[0], 1), house.exposed())
+  expect_mended(house.triangles() + house.sides([:west], from: 1), house.exposed())
 }
 
 // A box that's 20 m square, between two heights in cm.
 fn slab(west: Int, bottom: Int, top: Int) -> List<Triangle> {
-  cube(size: 1).map(one => {
-    corners = one.corners()
-      .map(p => at((west + 20 * p.x) * meter, 20 * p.y * meter, [bottom, top][p.z] * meter / 100))
-    tri(corners[0], corners[1], corners[2])
-  })
+  box(
+    at(west * meter, 0, bottom * meter / 100),
+    at((west + 20) * meter, 20 * meter, top * meter / 100),
+  )
 }
 
 test "a thin slab between two stories faces outward, and so does its balcony" {
   (floor, balcony) = (slab(0, 300, 310), slab(20, 300, 310))
-  exposed = floor[4..10] + balcony[..8] + balcony[10..]
+  exposed = sides_of(floor, [:south, :north, :west]) + lacking(balcony, [:west])
   expect_mended(slab(0, 0, 300) + floor + balcony + slab(0, 310, 600), exposed)
 }
 
 test "a floorless house is left as it arrived, even if a wall is sent twice" {
-  polygons = House {}.polygons()
-  walls = (polygons[..4] + polygons[5..]).flat_map(polygon => fan(polygon))
-  given = walls + fan(polygons[each(0, 2, 5)], 1)
+  walls = House {}.sides(four_walls + [:roof])
+  given = walls + House {}.sides([each(BoxSide.west, BoxSide.south, BoxSide.roof)], from: 1)
   expect inward_count(given, walls) == 0
   expect inward_count(given.map(flipped), walls.map(flipped)) == 0
 }
@@ -108,9 +118,10 @@ data Block { triangles: List<Triangle> = [], exposed: List<Triangle> = [] }
 
 type Flaw = nothing | gaps | slivers | doubled_walls
 
-fn Block.add(edit self, edit rng: Rng, house: House, has_neighbor: [Bool], flaw: Flaw) {
+fn Block.add(edit self, edit rng: Rng, house: House, hidden: [BoxSide], flaw: Flaw) {
   is_flawed = rng.chance(0.4)
-  for i, polygon in house.polygons() {
+  polygons = BoxSide.all.flat_map(side => house.polygons(side).map(polygon => (side, polygon)))
+  for (side, polygon) in polygons {
     from = rng.below(polygon.size)
     var triangles = fan(polygon, from)
     if is_flawed and rng.chance(0.3) {
@@ -127,7 +138,7 @@ fn Block.add(edit self, edit rng: Rng, house: House, has_neighbor: [Bool], flaw:
     }
 
     is_whole = not (is_flawed and flaw is :gaps)
-    if is_whole and has_neighbor.get(i) != true { @exposed.extend(triangles) }
+    if is_whole and not hidden.has(side) { @exposed.extend(triangles) }
     @triangles.append(triangles)
   }
 }
@@ -165,7 +176,14 @@ test "any whole house faces outward, whatever its neighbors are like" (seed: u64
         rise: [0, 3, 3, 4][rng.below(4)],
       }
 
-      block.add(edit rng, house, [column > 0, column < columns - 1, row > 0, row < rows - 1], flaw)
+      hidden = four_walls.filter(wall => match wall {
+        :west => column > 0
+        :east => column < columns - 1
+        :south => row > 0
+        else => row < rows - 1
+      })
+
+      block.add(edit rng, house, hidden, flaw)
     }
   }
 

@@ -1,5 +1,6 @@
 import random
 import ../geometry { Triangle }
+import ../testing/boxes { four_walls, side_of, sides_of, split_the_other_way }
 import ../testing/houses { floorless, house, meter, spot, spots }
 import ../testing/jumble { shuffled, some_flipped }
 import ../testing/shapes { at, mesh_of, moved, quad, tetrahedron, tri }
@@ -32,7 +33,7 @@ test "the walls of a courtyard or a recess aren't party walls" {
 }
 
 test "a house with neither roof nor floor is taken for a yard" {
-  terrace = Terrace(house(0) + house(6)[2..10])
+  terrace = Terrace(house(0) + sides_of(house(6), four_walls))
   expect_party_walls(terrace.outer + terrace.party, [])
 }
 
@@ -71,7 +72,7 @@ test "a narrow annex shares a party wall with its house, and its own walls are o
 
 test "a party wall may be split along a different diagonal by each house" {
   terrace = row(2)
-  other_copy = quad(spot(6, 10), spot(6, 10, 8), spot(6, 0, 8), spot(6, 0))
+  other_copy = split_the_other_way(side_of(house(0), :east))
   expect_party_walls(terrace.outer, terrace.party + other_copy)
 }
 

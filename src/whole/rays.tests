@@ -1,6 +1,7 @@
 import random { Rng }
 import ../geometry { Point }
-import ../testing/shapes { at, cube }
+import ../testing/boxes { cube }
+import ../testing/shapes { at }
 
 fn vector(p: Point) -> Vec3<F64> { Vec3 { x: F64(p.x), y: F64(p.y), z: F64(p.z) } }
 
