@@ -9,7 +9,7 @@ test "a floor goes between the two loops of a house around a courtyard" {
   expect solid.has_floor_of(800.0)
 }
 
-test "so does a roof, or a wall around a tunnel" {
+test "a roof goes between the two loops around a courtyard, and a wall around a tunnel" {
   turned =
     each(moved(ring_house(), p => at(p.y, p.x, -p.z)), moved(ring_house(), p => at(p.z, p.x, p.y)))
   solid = only(sent_each_way(turned))
