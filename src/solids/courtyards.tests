@@ -1,3 +1,4 @@
+// Gaps that go round a courtyard, and loops that only look like one.
 import ../testing/houses { apron, level, meter, ring_house, spot, square, walls_on }
 import ../testing/returned { only }
 import ../testing/sending { sent, sent_each_way }

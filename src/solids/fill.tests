@@ -1,3 +1,4 @@
+// Which gaps of a house are filled, and with what.
 import ../geometry { Triangle }
 import ../testing/boxes { BoxSide, lacking, lower_half, side_of }
 import ../testing/houses { floorless, hall, house, level, meter, spot, walls_on }

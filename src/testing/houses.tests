@@ -2,7 +2,7 @@
 import random { Rng }
 import ../geometry { Point, Triangle }
 import ./boxes { box, four_walls, lacking, sides_of, split_the_other_way }
-import ./shapes { at, fan, quad, tri }
+import ./shapes { at, fan, moved, quad, tri }
 
 pub const meter = 1_000_000
 
@@ -103,3 +103,15 @@ pub fn hall(length: Int) -> List<Triangle> {
 pub fn on_the_map(p: Point) -> Point {
   at((3 * p.x - 4 * p.y) / 5 + 391_000 * meter, (4 * p.x + 3 * p.y) / 5 + 5_820_000 * meter, p.z)
 }
+
+// The same, one story higher.
+pub fn raised(triangles: [Triangle]) -> List<Triangle> {
+  moved(triangles, p => at(p.x, p.y, p.z + 8 * meter))
+}
+
+// Floorless houses on these lots of a block of three by three.
+pub fn floorless_block(lots: [Int]) -> List<Triangle> {
+  lots.flat_map(i => floorless(i % 3 * 6, i / 3 * 10))
+}
+
+pub const around_a_yard = [0, 1, 2, 3, 5, 6, 7, 8]

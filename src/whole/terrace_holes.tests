@@ -1,11 +1,11 @@
-// The holes and strays of houses that share party walls.
+// Where several loops of open edges meet in a row or block, which are holes and which are strays.
 import random { Rng }
-import ./building { Building }
-import ./geometry { Point, Triangle }
-import ./testing/boxes { BoxSide, lacking, lower_half, side_of, upper_half }
-import ./testing/houses { floorless, house, meter, on_the_map, spot, spots }
-import ./testing/jumble { each_rng, shuffled }
-import ./testing/shapes { at, flipped, mesh_of, moved, normalized, quad, tri, without }
+import ../building { Building }
+import ../geometry { Point, Triangle }
+import ../testing/boxes { BoxSide, lacking, lower_half, side_of, upper_half }
+import ../testing/houses { floorless, house, meter, on_the_map, spot, spots }
+import ../testing/jumble { each_rng, shuffled }
+import ../testing/shapes { at, flipped, mesh_of, moved, normalized, quad, tri, without }
 
 // The three roofs, then the south walls, and so on.
 fn terrace() -> List<Triangle> {
@@ -160,7 +160,7 @@ fn drawn_ground(edit rng: Rng, is_curved: Bool) -> Map<(Int, Int), Point> {
   ground
 }
 
-fn raised(p: Point) -> Point { at(p.x, p.y, p.z + 8 * meter) }
+fn above(p: Point) -> Point { at(p.x, p.y, p.z + 8 * meter) }
 
 test "any row or block is open along its outer walls, and its party walls' edges are strays" (
   seed: u64,
@@ -174,12 +174,12 @@ test "any row or block is open along its outer walls, and its party walls' edges
   var clockwise = Map<Point, Point>(), party_feet = List<List<Point>>()
   for (x, y) in block.cells {
     feet = [(x, y), (x + 1, y), (x + 1, y + 1), (x, y + 1)].map(corner => block.ground[corner])
-    tops = feet.map(raised)
+    tops = feet.map(above)
     if lids is :roofs { triangles.append(quad(tops[0], tops[1], tops[2], tops[3])) }
     if lids is :floors { triangles.append(quad(feet[3], feet[2], feet[1], feet[0])) }
     for i, neighbor in [(x, y - 1), (x + 1, y), (x, y + 1), (x - 1, y)] {
       (from, to) = (feet[i], feet[(i + 1) % 4])
-      wall = quad(from, to, raised(to), raised(from))
+      wall = quad(from, to, above(to), above(from))
       if not block.cells.has(neighbor) {
         triangles.append(wall)
         clockwise[to] = from
@@ -193,7 +193,7 @@ test "any row or block is open along its outer walls, and its party walls' edges
 
   var foot: List<Point> = [clockwise.key_at(0)]
   while foot.size < clockwise.size { foot.push(clockwise[foot[foot.size - 1]]) }
-  (eaves, party_tops) = (foot.reversed().map(raised), party_feet.map(ends => ends.map(raised)))
+  (eaves, party_tops) = (foot.reversed().map(above), party_feet.map(ends => ends.map(above)))
 
   report = Building(mesh_of(shuffled(edit rng, triangles)))
   match lids {

@@ -1,11 +1,12 @@
-// Houses that each arrive sealed, and share no face.
+// Houses that each arrive sealed, and share no face, come back as they arrived. Rule 13 of NOTES.md
+// is tested here.
 import random { Rng }
-import ./geometry { Triangle }
-import ./testing/boxes { box, lacking, lower_half, side_of }
-import ./testing/houses { house, meter, resplit, spot, spots, square }
-import ./testing/returned { Returned }
-import ./testing/sending { sent_anyhow, sent_each_way }
-import ./testing/shapes { cone, corner_set, tri }
+import ../geometry { Triangle }
+import ../testing/boxes { box, lacking, lower_half, side_of }
+import ../testing/houses { house, meter, resplit, spot, spots, square }
+import ../testing/returned { Returned }
+import ../testing/sending { sent_anyhow, sent_each_way }
+import ../testing/shapes { at, cone, corner_set, moved, tetrahedron, tri }
 
 test "two wings that overlap and share an edge each come back as they arrived" {
   (corner, volume) = each((spot(10, 4, 8), 320), (spot(6, 4, 12), 288))
@@ -76,4 +77,18 @@ test "a house and a sealed cap that meet all round its eaves each keep their own
   parts = sent_each_way(sunken + cap(10) + cap(13))
   expect parts.size == 2 and parts.all(one => one.says("shared=0 filled=0"))
   expect parts.any(one => one.holds(264)) and parts.any(one => one.holds(36))
+}
+
+test "whole houses that meet at an edge or a corner are cut apart" {
+  (x, y, z) = each((6, 10, 0), (6, 10, 8), (6, 0, 8))
+  parts = sent_each_way(house() + moved(house(x, y), p => at(p.x, p.y, p.z + z * meter)))
+  expect parts.size == 2 and parts.all(one => one.is_box() and one.says("group=1 shared=0"))
+}
+
+test "solids that cut through each other are cut apart" {
+  (foot, top) = (spot(0, 0), spot(0, 0, 9))
+  pair =
+    tetrahedron(foot, spot(8, 0), spot(0, 8), top) + tetrahedron(foot, spot(8, 8), spot(-8, 0), top)
+  parts = sent_each_way(pair)
+  expect parts.size == 2 and parts.all(one => one.holds(96))
 }

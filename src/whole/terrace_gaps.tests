@@ -1,12 +1,12 @@
-// What a caller is told of houses that share party walls, when they have gaps or flipped faces.
+// How a row or block that's sent whole is turned, and how the gaps beside its party walls close.
 import random
-import ./geometry { Point, Triangle }
-import ./testing/boxes { BoxSide, lacking, side_of, upper_half }
-import ./testing/houses { Roof, floorless, house, roofed, spot, spots }
-import ./testing/jumble { each_rng, shuffled }
-import ./testing/returned { Returned }
-import ./testing/shapes { tri }
-import ./testing/terraces {
+import ../geometry { Point, Triangle }
+import ../testing/boxes { BoxSide, lacking, side_of, upper_half }
+import ../testing/houses { Roof, floorless, house, roofed, spot, spots }
+import ../testing/jumble { each_rng, shuffled }
+import ../testing/returned { Returned }
+import ../testing/shapes { tri }
+import ../testing/terraces {
   Terrace, block, drawn_terrace, edges_of, faces_on, row, row_with_floors,
 }
 
