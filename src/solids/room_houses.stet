@@ -24,6 +24,7 @@ pub fn room_houses(group: Mesh, around: Wedges, guess: RoomGuess, known: [House]
     }
   }
 
+  if unsealed.is_empty() { return found }
   is_hollow = hollows(group, around, known_index, found, unsealed)
   var houses = List<House>()
   for number, house in take found {
