@@ -2,6 +2,8 @@ import ./geometry { max_coordinate }
 import ./testing/shapes { at, exactly }
 
 fn grid_of(tolerance: Distance, points: [Point]) -> Grid {
+  require Set.of(points).size == points.size
+
   var built = Grid(tolerance)
   for building, point in points { built.add(Vertex { point, building }) }
   built
